@@ -1,0 +1,121 @@
+// The shape of the world: a grid of junctions that wraps around both ways, and the lanes that join
+// them. Junctions are numbered in rows from the top left, and south is down the screen.
+
+pub const longest_side = 128
+
+// With fewer than three junctions to a side, two links would join the same pair.
+pub type Side = Int where 3 <= it <= longest_side
+pub type Junction = Int where 0 <= it < longest_side * longest_side
+
+pub table Heading | dx: Int | dy: Int {
+  east            | 1       | 0
+  south           | 0       | 1
+  west            | -1      | 0
+  north           | 0       | -1
+}
+
+pub table Heading.opposite(self) -> Heading {
+  :east  => :west
+  :south => :north
+  :west  => :east
+  :north => :south
+}
+
+// The side seam joins the last column to the first, and the top seam joins the last row to the
+// first.
+pub type Seam = side | top
+
+// A link carries traffic both ways, in lanes of its own for each. A lane leaves the junction
+// `from`.
+pub data Lane { from: Junction, heading: Heading, is_second: Bool = false }
+
+pub const lanes_per_junction = 8
+
+// Where to find this lane in a list that has an item for each.
+pub fn Lane.index(self) -> Size {
+  @from * lanes_per_junction + Int(@heading) * 2 + (if @is_second { 1 } else { 0 })
+}
+
+pub fn Lane.at(index: Size) -> Lane {
+  require index < longest_side * longest_side * lanes_per_junction
+  claim result.index() == index
+
+  Lane {
+    from: index / lanes_per_junction,
+    heading: Heading.all[index / 2 % 4],
+    is_second: index % 2 == 1,
+  }
+}
+
+pub data Grid { width: Side, height: Side }
+
+pub fn Grid.junction_count(self) -> Size { @width * @height }
+
+pub fn Grid.lane_count(self) -> Size { @junction_count() * lanes_per_junction }
+
+pub fn Grid.has(self, junction: Junction) -> Bool { junction < @junction_count() }
+
+pub fn Grid.column(self, junction: Junction) -> Int { junction % @width }
+
+pub fn Grid.row(self, junction: Junction) -> Int { junction / @width }
+
+// Any column and row will do, since the grid repeats for ever.
+pub fn Grid.junction_at(self, column: Int, row: Int) -> Junction {
+  claim @has(result)
+
+  row.floor_mod(@height) * @width + column.floor_mod(@width)
+}
+
+pub fn Grid.center(self) -> Junction { @junction_at(@width / 2, @height / 2) }
+
+pub fn Grid.neighbor(self, junction: Junction, heading: Heading) -> Junction {
+  claim @has(result)
+
+  @junction_at(@column(junction) + heading.dx, @row(junction) + heading.dy)
+}
+
+// The junction that a lane leads to.
+pub fn Grid.end_of(self, lane: Lane) -> Junction { @neighbor(lane.from, lane.heading) }
+
+// The seam that's crossed by leaving a junction this way, if any is.
+pub fn Grid.seam_crossed(self, from: Junction, heading: Heading) -> Seam? {
+  match heading {
+    :east if @column(from) == @width - 1 => :side
+    :west if @column(from) == 0 => :side
+    :south if @row(from) == @height - 1 => :top
+    :north if @row(from) == 0 => :top
+    else => none
+  }
+}
+
+// The fewest links between two junctions, if nothing is banned or cut.
+pub fn Grid.distance(self, a: Junction, b: Junction) -> Int {
+  across = (@column(a) - @column(b)).abs()
+  down = (@row(a) - @row(b)).abs()
+  min(across, @width - across) + min(down, @height - down)
+}
+
+// A link is named from its west or north end, so that both directions give it the same name.
+pub data Link { from: Junction, is_vertical: Bool }
+
+pub fn Link.index(self) -> Size {
+  @from * 2 + (if @is_vertical { 1 } else { 0 })
+}
+
+pub fn Grid.link(self, from: Junction, heading: Heading) -> Link {
+  claim if @has(from) { @has(result.from) }
+
+  match heading {
+    :east => Link { from, is_vertical: false }
+    :south => Link { from, is_vertical: true }
+    :west => Link { from: @neighbor(from, :west), is_vertical: false }
+    :north => Link { from: @neighbor(from, :north), is_vertical: true }
+  }
+}
+
+pub fn Grid.links_across(self, seam: Seam) -> List<Link> {
+  match seam {
+    :side => List.filled_by(@height, row => @link(@junction_at(0, row), :west))
+    :top => List.filled_by(@width, column => @link(@junction_at(column, 0), :north))
+  }
+}
