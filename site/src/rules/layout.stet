@@ -1,0 +1,109 @@
+// A layout is all that the student chooses: the turns that are banned at each junction, the links
+// that are cut, and the seams that have second lanes. It decides which moves are permitted.
+import ./grid { Grid, Heading, Junction, Lane, Link, Seam }
+import ./turns { Turn, Turns, turn_between }
+
+pub type Layout {
+  pub readonly grid: Grid,
+  bans: List<Turns>,
+  cuts: List<Bool>,
+  doubled: [Bool; 2] = [false, false],
+} where bans.size == grid.junction_count() and cuts.size == grid.junction_count() * 2
+
+// A layout with nothing banned, cut or doubled.
+pub fn Layout.new(grid: Grid) -> Layout {
+  Layout {
+    grid,
+    bans: List.filled(grid.junction_count(), Turns()),
+    cuts: List.filled(grid.junction_count() * 2, false),
+  }
+}
+
+// ## The student's choices
+
+pub fn Layout.bans_at(self, junction: Junction) -> Turns { @bans[junction] }
+
+pub fn Layout.is_cut(self, link: Link) -> Bool { @cuts[link.index()] }
+
+pub fn Layout.is_doubled(self, seam: Seam) -> Bool { @doubled[Int(seam)] }
+
+pub fn Layout.has_second_lanes(self) -> Bool { @is_doubled(:side) or @is_doubled(:top) }
+
+pub fn Layout.ban_at(edit self, junction: Junction, turn: Turn, is_banned: Bool) {
+  require @grid.has(junction)
+  claim @bans_at(junction).has(turn) == is_banned
+
+  @bans[junction].set(turn, is_banned)
+}
+
+pub fn Layout.ban_everywhere(edit self, turn: Turn, is_banned: Bool) {
+  claim every junction in 0..@grid.junction_count() { @bans_at(junction).has(turn) == is_banned }
+
+  for edit banned in @bans { banned.set(turn, is_banned) }
+}
+
+pub fn Layout.cut(edit self, link: Link, is_cut: Bool) {
+  require @grid.has(link.from)
+  claim @is_cut(link) == is_cut
+
+  @cuts[link.index()] = is_cut
+}
+
+pub fn Layout.cut_seam(edit self, seam: Seam, is_cut: Bool) {
+  for link in @grid.links_across(seam) { @cut(link, is_cut) }
+}
+
+pub fn Layout.double(edit self, seam: Seam, is_doubled: Bool) { @doubled[Int(seam)] = is_doubled }
+
+// ## The moves that they permit
+
+// Whether a worm may be in this lane at all.
+pub fn Layout.is_open(self, lane: Lane) -> Bool {
+  @grid.has(lane.from)
+    and not @is_cut(@grid.link(lane.from, lane.heading))
+    and (not lane.is_second or (@has_second_lanes() and not @crosses_doubled_seam(lane)))
+}
+
+fn Layout.crosses_doubled_seam(self, lane: Lane) -> Bool {
+  @grid.seam_crossed(lane.from, lane.heading) is some(seam) and @is_doubled(seam)
+}
+
+// A worm that crosses a doubled seam goes on in the second lanes, and stays in them. They stop
+// short of every doubled seam, so they can't lead it round again.
+fn Layout.leads_to_second(self, lane: Lane) -> Bool {
+  lane.is_second or @crosses_doubled_seam(lane)
+}
+
+// Whether a worm may go straight from one lane into another. If so, the first lane depends on the
+// second, since a worm may hold the one while it waits for the other.
+pub fn Layout.permits(self, from: Lane, to: Lane) -> Bool {
+  // No permitted move takes a banned turn.
+  claim if result {
+    every turn: Turn {
+      if turn.from == from.heading and turn.to == to.heading { not @bans_at(to.from).has(turn) }
+    }
+  }
+
+  @is_open(from)
+    and @is_open(to)
+    and to.from == @grid.end_of(from)
+    and to.is_second == @leads_to_second(from)
+    and @may_turn(to.from, from.heading, to.heading)
+}
+
+fn Layout.may_turn(self, at: Junction, from: Heading, to: Heading) -> Bool {
+  turn = turn_between(from, to) else return from == to
+  not @bans_at(at).has(turn)
+}
+
+// The lane that a worm enters if it leaves `lane` with this heading, or none if it may not.
+pub fn Layout.next(self, lane: Lane, heading: Heading) -> Lane? {
+  claim if result is some(to) { @permits(lane, to) and to.heading == heading }
+  claim every to: Lane {
+    if to.heading == heading and @permits(lane, to) { result == to }
+  }
+
+  if not @is_open(lane) { return none }
+  to = Lane { from: @grid.end_of(lane), heading, is_second: @leads_to_second(lane) }
+  if @may_turn(to.from, lane.heading, heading) and @is_open(to) { to } else { none }
+}
