@@ -107,3 +107,18 @@ pub fn Layout.next(self, lane: Lane, heading: Heading) -> Lane? {
   to = Lane { from: @grid.end_of(lane), heading, is_second: @leads_to_second(lane) }
   if @may_turn(to.from, lane.heading, heading) and @is_open(to) { to } else { none }
 }
+
+// Each of these lanes leads into the next by a permitted move.
+pub spec fn is_path(layout: Layout, lanes: [Lane]) -> Bool {
+  every k in 1..lanes.size { layout.permits(lanes[k - 1], lanes[k]) }
+}
+
+pub fn Layout.permits_all(self, lanes: [Lane]) -> Bool {
+  claim result == is_path(self, lanes)
+
+  for k in 1..lanes.size {
+    if not @permits(lanes[k - 1], lanes[k]) { return false }
+  }
+
+  true
+}

@@ -1,0 +1,36 @@
+// Small layouts of every kind, for tests that generate their inputs.
+import ./grid { Grid, Heading, Lane, Seam }
+import ./layout { Layout }
+import ./turns { Turn }
+
+pub type SmallSide = Int where 3 <= it <= 5
+
+pub type Change =
+  | ban_everywhere(Turn)
+  | ban_at(column: u8, row: u8, turn: Turn)
+  | cut(column: u8, row: u8, heading: Heading)
+  | cut_seam(Seam)
+  | double(Seam)
+
+pub data Sample { width: SmallSide, height: SmallSide, changes: List<Change> }
+
+pub fn Sample.layout(self) -> Layout {
+  var layout = Layout(Grid { width: @width, height: @height })
+  for change in @changes { apply(edit layout, change) }
+  layout
+}
+
+pub fn apply(edit layout: Layout, change: Change) {
+  grid = layout.grid
+  match change {
+    :ban_everywhere(turn) => layout.ban_everywhere(turn, true)
+    :ban_at(column, row, turn) => layout.ban_at(grid.junction_at(column, row), turn, true)
+    :cut(column, row, heading) => layout.cut(grid.link(grid.junction_at(column, row), heading), true)
+    :cut_seam(seam) => layout.cut_seam(seam, true)
+    :double(seam) => layout.double(seam, true)
+  }
+}
+
+pub fn open_lanes(layout: Layout) -> List<Lane> {
+  List.filled_by(layout.grid.lane_count(), index => Lane.at(index)).filter(lane => layout.is_open(lane))
+}
