@@ -1,5 +1,5 @@
 // Small layouts of every kind, for tests that generate their inputs.
-import ./grid { Grid, Heading, Lane, Seam }
+import ./grid { Grid, Heading, Junction, Lane, Seam }
 import ./layout { Layout }
 import ./turns { Turn }
 
@@ -25,12 +25,26 @@ pub fn apply(edit layout: Layout, change: Change) {
   match change {
     :ban_everywhere(turn) => layout.ban_everywhere(turn, true)
     :ban_at(column, row, turn) => layout.ban_at(grid.junction_at(column, row), turn, true)
-    :cut(column, row, heading) => layout.cut(grid.link(grid.junction_at(column, row), heading), true)
+    :cut(column, row, heading) =>
+      layout.cut(grid.link(grid.junction_at(column, row), heading), true)
     :cut_seam(seam) => layout.cut_seam(seam, true)
     :double(seam) => layout.double(seam, true)
   }
 }
 
 pub fn open_lanes(layout: Layout) -> List<Lane> {
-  List.filled_by(layout.grid.lane_count(), index => Lane.at(index)).filter(lane => layout.is_open(lane))
+  List
+    .filled_by(layout.grid.lane_count(), index => Lane.at(index))
+    .filter(lane => layout.is_open(lane))
+}
+
+// The first lanes from a junction along these headings, whether or not a layout would permit them.
+pub fn walk(grid: Grid, from: Junction, headings: [Heading]) -> List<Lane> {
+  var lanes = List<Lane>(), at = from
+  for heading in headings {
+    lanes.push(Lane { from: at, heading })
+    at = grid.neighbor(at, heading)
+  }
+
+  lanes
 }

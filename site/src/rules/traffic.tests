@@ -1,0 +1,61 @@
+import ./grid { Grid, Heading, Junction }
+import ./samples
+
+const six_by_five = Grid { width: 6, height: 5 }
+
+fn worm_along(from: Junction, headings: [Heading], length: Length) -> Worm {
+  Worm(samples.walk(six_by_five, from, headings), length)
+}
+
+fn held_from(traffic: Traffic) -> List<Junction> {
+  samples.open_lanes(traffic.layout)
+    .filter(lane => traffic.holder(lane) is not none)
+    .map(lane => lane.from)
+}
+
+test "a worm holds each lane from when its head enters until its tail leaves" {
+  var traffic = Traffic(Layout(six_by_five))
+  _ = traffic.send(worm_along(4, [:east, :east, :east], 2))
+  held: List<List<Junction>> = [[4], [4, 5], [0, 5], [0]]
+  for junctions in held {
+    expect traffic.tick().is_empty()
+    expect held_from(traffic) == junctions
+  }
+
+  expect traffic.tick().size == 1
+  expect held_from(traffic).is_empty() and traffic.worms.is_empty()
+}
+
+test "the older worm gets a lane that two want, and the other waits for its tail" {
+  var traffic = Traffic(Layout(six_by_five))
+  expect traffic.send(worm_along(6, [:east, :east, :east], 3)) == 0
+  expect traffic.send(worm_along(1, [:south, :east, :south], 3)) == 1
+  for _ in 0..4 { _ = traffic.tick() }
+  expect traffic.blocker(1) == 0
+  expect traffic.worms[1].progress == 1 and traffic.worms[1].waited == 3
+
+  _ = traffic.tick()
+  expect traffic.worms[1].progress == 2 and traffic.worms[1].waited == 0
+}
+
+test "a route is refused if it takes a banned turn, turns back or has a gap" {
+  var layout = Layout(six_by_five)
+  layout.ban_at(7, :east_south, true)
+  var traffic = Traffic(layout)
+  expect traffic.send(worm_along(6, [:east, :south], 3)) is none
+  expect traffic.send(worm_along(6, [:east, :west], 3)) is none
+  expect traffic.send(Worm([Lane { from: 6, heading: :east }, Lane { from: 8, heading: :east }], 3))
+    is none
+  expect traffic.send(worm_along(6, [:east, :north], 3)) is not none
+}
+
+test "a new ban recalls the worm that has yet to clear that turn, and spares one that's past it" {
+  var layout = Layout(six_by_five), traffic = Traffic(layout)
+  _ = traffic.send(worm_along(0, [:east, :south, :south, :south], 2))
+  _ = traffic.send(worm_along(2, [:east, :east, :south, :south], 2))
+  for _ in 0..3 { _ = traffic.tick() }
+
+  layout.ban_everywhere(:east_south, true)
+  expect traffic.lay_out(layout).size == 1
+  expect traffic.worms.keys() == [0] and held_from(traffic) == [1, 7]
+}

@@ -1,0 +1,50 @@
+// A worm is a message on its way. It's a train of segments that follow the head along a route, one
+// to a lane. They come out of the sender one at a time, and go into the receiver in the same order.
+import ./grid { Lane }
+
+pub type Length = Int where 1 <= it <= 64
+
+// `progress` counts the worm's moves, and `waited` counts the ticks since the last of them.
+pub type Worm {
+  pub readonly route: List<Lane>,
+  pub readonly length: Length,
+  pub readonly progress: Size = 0,
+  pub readonly waited: Size = 0,
+} where route.size > 0
+
+pub fn Worm.new(take route: List<Lane>, length: Length) -> Worm {
+  require route.size > 0
+
+  Worm { route, length }
+}
+
+// The worm lies on `route[tail()..nose()]`.
+pub fn Worm.tail(self) -> Size { (@progress - @length).clamp(0, @route.size) }
+
+pub fn Worm.nose(self) -> Size { min(@progress, @route.size) }
+
+// The lane that it needs for its next move. Once its head is in the receiver, it needs no more.
+pub fn Worm.wanted(self) -> Lane? { @route.get(@progress) }
+
+pub fn Worm.is_delivered(self) -> Bool { @progress >= @route.size + @length }
+
+// The lane that a segment is in, counting from 0 at the head. It's none before the segment has left
+// the sender, and after it has reached the receiver.
+pub spec fn Worm.lane_of(self, segment: Int) -> Lane? {
+  step = @progress - 1 - segment
+  if 0 <= segment < @length and 0 <= step < @route.size { @route[step] } else { none }
+}
+
+pub fn Worm.crawl(edit self) {
+  claim identical(self, Worm { ..old self, progress: old @progress + 1, waited: 0 })
+
+  // The head takes the lane that it wanted, and each other segment takes the place of the one
+  // ahead.
+  claim @lane_of(0) == (old self).wanted()
+  claim every segment in 1..@length { @lane_of(segment) == (old self).lane_of(segment - 1) }
+
+  @progress += 1
+  @waited = 0
+}
+
+pub fn Worm.wait(edit self) { @waited += 1 }
