@@ -2,6 +2,7 @@
 import ./grid { Grid, Heading, Junction, Lane, Seam }
 import ./layout { Layout }
 import ./turns { Turn }
+import ./worm { Length, Worm }
 
 pub type SmallSide = Int where 3 <= it <= 5
 
@@ -47,4 +48,10 @@ pub fn walk(grid: Grid, from: Junction, headings: [Heading]) -> List<Lane> {
   }
 
   lanes
+}
+
+// Four worms that each go along one side of the square south-east of `corner`, and turn right.
+pub fn chasing_round_a_square(grid: Grid, corner: Junction, side: Size, length: Length) -> List<Worm> {
+  round = walk(grid, corner, [Heading.all, Heading.all].flat_map(lap => lap.flat_map(heading => List.filled(side, heading))))
+  List.filled_by(4, k => Worm(round[k * side..k * side + side + 1], length))
 }

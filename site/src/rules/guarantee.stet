@@ -1,0 +1,51 @@
+// What "knot-free" is worth: on such a layout, no traffic at all can knot. This is Dally and Seitz's
+// theorem, from "Deadlock-Free Message Routing in Multiprocessor Interconnection Networks" (1987).
+import ./knots { is_knot }
+import ./traffic { Traffic, WormId }
+import ./verdict { is_downhill }
+
+pub proof fn knot_free_layouts_never_knot(traffic: Traffic, heights: [Size], ids: [WormId]) {
+  require is_downhill(traffic.layout, heights)
+  claim not is_knot(traffic, ids)
+
+  if is_knot(traffic, ids) { cannot_be_knotted(traffic, heights, ids, ids[0]) }
+}
+
+// As long as there are worms, one of them is free to move. Traffic.tick claims that one then does.
+pub proof fn knot_free_layouts_never_stop(traffic: Traffic, heights: [Size]) {
+  require is_downhill(traffic.layout, heights) and not traffic.worms.is_empty()
+  claim any id, _ in traffic.worms { traffic.blocker(id) is none }
+
+  knot_free_layouts_never_knot(traffic, heights, traffic.worms.keys())
+}
+
+// A worm's blocker lies in the lane that the worm wants, and wants a lane that's further down. So
+// going from blocker to blocker inside a knot would lead downhill for ever.
+proof fn cannot_be_knotted(traffic: Traffic, heights: [Size], ids: [WormId], id: WormId) {
+  require is_downhill(traffic.layout, heights) and is_knot(traffic, ids) and ids.has(id)
+  decreases height_wanted(traffic, heights, id)
+  claim false
+
+  if traffic.blocker(id) is some(blocker) {
+    spec worm = traffic.worms[blocker]
+    prove every step in worm.tail()..worm.progress {
+      heights[worm.route[step].index()] > heights[worm.route[worm.progress].index()]
+    } by { way_descends(traffic, heights, blocker, step, worm.progress) }
+    cannot_be_knotted(traffic, heights, ids, blocker)
+  }
+}
+
+spec fn height_wanted(traffic: Traffic, heights: [Size], id: WormId) -> Int {
+  worm = traffic.worms.get(id) else return 0
+  lane = worm.wanted() else return 0
+  heights.get(lane.index()) else 0
+}
+
+proof fn way_descends(traffic: Traffic, heights: [Size], id: WormId, from: Size, to: Size) {
+  require is_downhill(traffic.layout, heights) and traffic.worms.has(id)
+  spec worm = traffic.worms[id]
+  require worm.tail() <= from < to < worm.route.size
+  claim heights[worm.route[from].index()] > heights[worm.route[to].index()]
+
+  if from < to - 1 { way_descends(traffic, heights, id, from, to - 1) }
+}
