@@ -108,6 +108,11 @@ pub fn Layout.next(self, lane: Lane, heading: Heading) -> Lane? {
   if @may_turn(to.from, lane.heading, heading) and @is_open(to) { to } else { none }
 }
 
+// The lanes by which a message may set out from a junction.
+pub fn Layout.exits(self, from: Junction) -> List<Lane> {
+  Heading.all.map(heading => Lane { from, heading }).filter(lane => @is_open(lane))
+}
+
 // Each of these lanes leads into the next by a permitted move.
 pub spec fn is_path(layout: Layout, lanes: [Lane]) -> Bool {
   every k in 1..lanes.size { layout.permits(lanes[k - 1], lanes[k]) }

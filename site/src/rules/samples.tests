@@ -55,3 +55,16 @@ pub fn chasing_round_a_square(grid: Grid, corner: Junction, side: Size, length: 
   round = walk(grid, corner, [Heading.all, Heading.all].flat_map(lap => lap.flat_map(heading => List.filled(side, heading))))
   List.filled_by(4, k => Worm(round[k * side..k * side + side + 1], length))
 }
+
+// The length of the shortest route, found slowly by trying every lane after every other.
+pub fn fewest_hops(layout: Layout, from: Junction, to: Junction) -> Int? {
+  lanes = open_lanes(layout)
+  var reached = lanes.filter(lane => lane.from == from and not lane.is_second), hops = 1
+  while not reached.any(lane => layout.grid.end_of(lane) == to) {
+    further = lanes.filter(lane => reached.any(last => last == lane or layout.permits(last, lane)))
+    if further.size == reached.size { return none }
+    (reached, hops) = (further, hops + 1)
+  }
+
+  hops
+}

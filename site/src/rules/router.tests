@@ -1,0 +1,37 @@
+import ./samples { Sample }
+import ./turns { Turn }
+
+fn plan_once(layout: Layout, from: Junction, to: Junction) -> List<Lane>? {
+  var router = Router(layout.grid), rng = random.new(1)
+  router.plan(layout, from, to, edit rng)
+}
+
+test "a route is permitted, and is as short as any" (sample: Sample, column: u8, row: u8) {
+  layout = sample.layout()
+  to = layout.grid.junction_at(column, row)
+  planned = plan_once(layout, 4, to)
+  expect planned.map(route => route.size) == samples.fewest_hops(layout, 4, to)
+  if planned is some(route) {
+    expect layout.permits_all(route) and layout.exits(4).has(route[0])
+    expect layout.grid.end_of(route[route.size - 1]) == to
+  }
+}
+
+test "a route goes over a seam, or the long way round once that's cut" {
+  var layout = Layout(Grid { width: 10, height: 3 })
+  expect plan_once(layout, 9, 0) == [Lane { from: 9, heading: :east }]
+  layout.cut_seam(:side, true)
+  expect plan_once(layout, 9, 0)?.size == 9
+}
+
+test "with every turn banned, there's no way to another row and column" {
+  var layout = Layout(Grid { width: 5, height: 5 })
+  for turn in Turn.all { layout.ban_everywhere(turn, true) }
+  expect plan_once(layout, 0, 6) is none
+}
+
+test "a route may have 48 hops, and no more" {
+  layout = Layout(Grid { width: 128, height: 3 })
+  expect plan_once(layout, 0, 48)?.size == 48
+  expect plan_once(layout, 0, 49) is none
+}
