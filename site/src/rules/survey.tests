@@ -1,0 +1,61 @@
+import ./grid { Grid, Seam }
+import ./samples { Sample }
+import ./schemes { Scheme }
+import ./turns { Turn }
+
+fn circle_of(layout: Layout) -> List<Lane> {
+  match Survey.of(layout).verdict {
+    :circle(lanes) => lanes
+    :knot_free(_) => []
+  }
+}
+
+test "the circle that's shown is a small square, then a figure of eight, then one round the world" {
+  var layout = Layout(Grid { width: 16, height: 12 })
+  expect circle_of(layout).size == 4 and circle_of(layout)[0].from == layout.grid.center()
+
+  layout.ban_everywhere(:east_south, true)
+  layout.ban_everywhere(:south_east, true)
+  expect circle_of(layout).size == 8
+
+  Scheme.across_first.apply(edit layout)
+  expect circle_of(layout).size == 12 and circle_of(layout).all(lane => lane.heading.dx == 0)
+}
+
+test "each textbook scheme is knot-free and joins every pair, once the seams are dealt with" {
+  scheme = each(Scheme.all.filter(it => it != :anything_goes))
+  var layout = Layout(Grid { width: 8, height: 6 })
+  scheme.apply(edit layout)
+  expect Scheme.all.filter(it => it.is_followed_by(layout)) == [scheme]
+  expect not Survey.of(layout).is_knot_free()
+
+  for seam in Seam.all {
+    if each(true, false) { layout.double(seam, true) } else { layout.cut_seam(seam, true) }
+  }
+
+  survey = Survey.of(layout)
+  expect survey.is_knot_free()
+  expect survey.reach == Reach { pairs: 48 * 47, joined: 48 * 47, is_sampled: false }
+}
+
+test "with every turn banned, a junction reaches just its own row and column" {
+  var layout = Layout(Grid { width: 5, height: 4 })
+  for turn in Turn.all { layout.ban_everywhere(turn, true) }
+  reach = Survey.of(layout).reach
+  expect reach.joined == 20 * (4 + 3) and reach.pairs == 20 * 19
+  expect reach.stranded == Trip { from: 12, to: 6 }
+}
+
+test "a huge grid's reach is sampled" {
+  expect Survey.of(Layout(Grid { width: 30, height: 20 })).reach
+    == Reach { pairs: 12 * 599, joined: 12 * 599, is_sampled: true }
+}
+
+test "a stranded pair really has no route" (sample: Sample) {
+  layout = sample.layout()
+  reach = Survey.of(layout).reach
+  expect (reach.stranded is none) == (reach.joined == reach.pairs)
+  if reach.stranded is some(trip) {
+    expect samples.fewest_hops(layout, trip.from, trip.to) is none
+  }
+}
