@@ -1,5 +1,6 @@
-// What "knot-free" is worth: on such a layout, no traffic at all can knot. This is Dally and Seitz's
-// theorem, from "Deadlock-Free Message Routing in Multiprocessor Interconnection Networks" (1987).
+// What "knot-free" is worth: on such a layout, no traffic at all can knot. This is Dally and
+// Seitz's theorem, from "Deadlock-Free Message Routing in Multiprocessor Interconnection Networks"
+// (1987).
 import ./knots { is_knot }
 import ./traffic { Traffic, WormId }
 import ./verdict { is_downhill }
@@ -30,7 +31,10 @@ proof fn cannot_be_knotted(traffic: Traffic, heights: [Size], ids: [WormId], id:
     spec worm = traffic.worms[blocker]
     prove every step in worm.tail()..worm.progress {
       heights[worm.route[step].index()] > heights[worm.route[worm.progress].index()]
-    } by { way_descends(traffic, heights, blocker, step, worm.progress) }
+    } by {
+      way_descends(traffic, heights, blocker, step, worm.progress)
+    }
+
     cannot_be_knotted(traffic, heights, ids, blocker)
   }
 }
@@ -43,8 +47,11 @@ spec fn height_wanted(traffic: Traffic, heights: [Size], id: WormId) -> Int {
 
 proof fn way_descends(traffic: Traffic, heights: [Size], id: WormId, from: Size, to: Size) {
   require is_downhill(traffic.layout, heights) and traffic.worms.has(id)
+
   spec worm = traffic.worms[id]
+
   require worm.tail() <= from < to < worm.route.size
+
   claim heights[worm.route[from].index()] > heights[worm.route[to].index()]
 
   if from < to - 1 { way_descends(traffic, heights, id, from, to - 1) }

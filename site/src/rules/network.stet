@@ -15,7 +15,7 @@ pub const ticks_until_snap = 40
 
 // `crowding` is the share of the first lanes that the worms would fill, in percent, if each were
 // stretched out in full. Their lengths vary around `length`.
-pub data Settings { crowding: Crowding = 30, length: TypicalLength = 7, knots_snap: Bool = true }
+pub data Settings { crowding: Crowding = 40, length: TypicalLength = 7, knots_snap: Bool = true }
 
 pub type Crowding = Int where 0 <= it <= 80
 pub type TypicalLength = Int where 2 <= it <= 24
@@ -81,11 +81,12 @@ fn Network.look_for_knots(edit self) {
   @stuck = knots.stuck_behind(@traffic, @knots)
 }
 
-// A real router gives up on the messages in a deadlock after a timeout, and so does this one.
+// A real router gives up on the messages in a deadlock after a timeout, and so does this one. The
+// queues go too, or they'd knot again at once.
 fn Network.snap_old_knots(edit self) {
   doomed = @knots.filter(knot => knot.is_tight and @age_of(knot) >= ticks_until_snap)
   if doomed.is_empty() { return }
-  for worm in take @traffic.recall(Set.of(doomed.flat_map(knot => knot.worms))) {
+  for worm in take @traffic.recall(knots.stuck_behind(@traffic, doomed)) {
     @events.push(:snapped(worm))
   }
 }

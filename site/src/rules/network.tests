@@ -46,6 +46,13 @@ test "a knot snaps after 40 ticks, if knots may" {
   expect network.take_events().count(event => event is :snapped(_)) == 4
 }
 
+test "a snap takes the whole jam with it" {
+  var network = open_network()
+  run(edit network, rush_hour, 400)
+  network.tick(Settings { crowding: 0 })
+  expect network.traffic.worms.is_empty()
+}
+
 test "a message with no route is counted as lost" {
   var layout = Layout(Grid { width: 12, height: 8 })
   for turn in Turn.all { layout.ban_everywhere(turn, true) }

@@ -7,15 +7,16 @@ import ./layout { Layout }
 // A message gives up on a route that's longer than this, which keeps searches short on a huge grid.
 pub const most_hops = 48
 
-// One way of reaching a lane. `previous` is a position in the list of visits.
-data Visit { lane: Lane, hops: Int, previous: Size?, priority: Int }
+// One way of reaching a lane. At least `left` more hops will be needed after it, and `previous` is
+// a position in the list of visits.
+data Visit { lane: Lane, hops: Int, left: Int, previous: Size?, whim: Int }
 
 // `visited_in` has the number of the last search that reached each lane, so it's never cleared.
 pub type Router { visited_in: List<Size>, search: Size = 0 }
 
 pub fn Router.new(grid: Grid) -> Router { Router { visited_in: List.filled(grid.lane_count(), 0) } }
 
-// Chance chooses among the routes that are equally short.
+// Chance chooses among the routes that are equally short, and favors going straight on.
 pub fn Router.plan(
   edit self,
   layout: Layout,
@@ -26,39 +27,32 @@ pub fn Router.plan(
   @search += 1
   var visits = List<Visit>(), frontier = Heap<Visit>()
   for lane in layout.exits(from) {
-    consider(edit frontier, layout.grid, lane, 1, none, to, edit rng)
+    left = layout.grid.distance(layout.grid.end_of(lane), to)
+    frontier.push(Visit { lane, hops: 1, left, previous: none, whim: rng.below(16) }, is_sooner)
   }
 
-  while frontier.pop(is_sooner) is some(visit) {
+  while frontier.pop(is_sooner) is some(visit) and visit.hops + visit.left <= most_hops {
     if replace(edit @visited_in[visit.lane.index()], @search) == @search { continue }
     visits.push(visit)
-    if layout.grid.end_of(visit.lane) == to { return route_to_last(visits) }
+    if visit.left == 0 { return route_to_last(visits) }
 
     for heading in Heading.all {
       lane = layout.next(visit.lane, heading) else continue
-      consider(edit frontier, layout.grid, lane, visit.hops + 1, visits.size - 1, to, edit rng)
+      left = layout.grid.distance(layout.grid.end_of(lane), to)
+      whim = rng.below(16) + (if heading == visit.lane.heading { 0 } else { 6 })
+      frontier.push(
+        Visit { lane, hops: visit.hops + 1, left, previous: visits.size - 1, whim },
+        is_sooner,
+      )
     }
   }
 
   none
 }
 
-fn is_sooner(a: Visit, b: Visit) -> Bool { a.priority < b.priority }
-
 // The shortest routes are tried first, and of those, the ones that are nearest to the end.
-fn consider(
-  edit frontier: Heap<Visit>,
-  grid: Grid,
-  lane: Lane,
-  hops: Int,
-  previous: Size?,
-  to: Junction,
-  edit rng: Rng,
-) {
-  left = grid.distance(grid.end_of(lane), to)
-  if hops + left > most_hops { return }
-  priority = ((hops + left) * (most_hops + 1) + left) * 16 + rng.below(16)
-  frontier.push(Visit { lane, hops, previous, priority }, is_sooner)
+fn is_sooner(a: Visit, b: Visit) -> Bool {
+  (a.hops + a.left, a.left, a.whim) < (b.hops + b.left, b.left, b.whim)
 }
 
 fn route_to_last(visits: [Visit]) -> List<Lane> {

@@ -51,8 +51,17 @@ pub fn walk(grid: Grid, from: Junction, headings: [Heading]) -> List<Lane> {
 }
 
 // Four worms that each go along one side of the square south-east of `corner`, and turn right.
-pub fn chasing_round_a_square(grid: Grid, corner: Junction, side: Size, length: Length) -> List<Worm> {
-  round = walk(grid, corner, [Heading.all, Heading.all].flat_map(lap => lap.flat_map(heading => List.filled(side, heading))))
+pub fn chasing_round_a_square(
+  grid: Grid,
+  corner: Junction,
+  side: Size,
+  length: Length,
+) -> List<Worm> {
+  round = walk(
+    grid,
+    corner,
+    [Heading.all, Heading.all].flat_map(lap => lap.flat_map(heading => List.filled(side, heading))),
+  )
   List.filled_by(4, k => Worm(round[k * side..k * side + side + 1], length))
 }
 

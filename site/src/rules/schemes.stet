@@ -2,30 +2,32 @@
 import ./layout { Layout }
 import ./turns { Turn }
 
-pub table Scheme | label: Str | rule: Str {
-  anything_goes | "Anything goes" | "No turn is banned."
-  across_first | "Across first" | "A worm that's going north or south never turns."
-  west_first | "West first" | "No worm turns to the west."
-  north_last | "North last" | "A worm that's going north never turns."
+pub table Scheme | label: Str       | rule: Str {
+  anything_goes  | "Anything goes"  | "No turn is banned."
+  across_first   | "Across first"   | "A worm that's going north or south never turns."
+  west_first     | "West first"     | "No worm turns to the west."
+  north_last     | "North last"     | "A worm that's going north never turns."
   negative_first | "Negative first" | "A worm does all its going west and south before any going east or north."
-  odd_even | "Odd and even" | "Even columns ban turning off the way east, and odd ones ban turning to the west."
+  odd_even       | "Odd and even"   | "Even columns ban turning off the way east, and odd ones ban turning to the west."
 }
 
 table bans(scheme: Scheme, turn: Turn, is_even_column: Bool) -> Bool {
-  :across_first | :north_east or :north_west or :south_east or :south_west | _ => true
-  :west_first | :north_west or :south_west | _ => true
-  :north_last | :north_east or :north_west | _ => true
-  :negative_first | :north_west or :east_south | _ => true
-  :odd_even | :east_north or :east_south | true => true
-  :odd_even | :north_west or :south_west | false => true
-  _ | _ | _ => false
+  :across_first   | :north_east or :north_west or :south_east or :south_west | _ => true
+  :west_first     | :north_west or :south_west | _                               => true
+  :north_last     | :north_east or :north_west | _                               => true
+  :negative_first | :north_west or :east_south | _                               => true
+  :odd_even       | :east_north or :east_south | true                            => true
+  :odd_even       | :north_west or :south_west | false                           => true
+  _               | _                          | _                               => false
 }
 
 // Replaces all of the layout's bans, and leaves its cuts and lanes as they are.
 pub fn Scheme.apply(self, edit layout: Layout) {
   for junction in 0..layout.grid.junction_count() {
     is_even_column = layout.grid.column(junction) % 2 == 0
-    for turn in Turn.all { layout.ban_at(junction, turn, bans(self, turn, is_even_column)) }
+    for turn in Turn.all {
+      layout.ban_at(junction, turn, bans(self, turn, is_even_column))
+    }
   }
 }
 
