@@ -1,0 +1,33 @@
+import test_tabs { css, open_tab, wait }
+import ./looking { brightness, is_worm }
+import ./rules/grid { Lane }
+import ./rules/network { Network }
+
+with test_tabs
+
+// The network that the page opens with, as it is during the first tick.
+fn opening_network() -> Network {
+  var network = Network(Layout(Grid { width: 24, height: 16 }), 1)
+  for _ in 0..16 { network.tick(Settings {}) }
+  network
+}
+
+test "worms are drawn in the lanes that they hold, and free lanes are dark" {
+  screen = looking.open()
+  screen.draw()
+  traffic = opening_network().traffic
+  stretched = traffic.worms.values().filter(worm => worm.nose() - worm.tail() >= 5)
+  for worm in stretched[..8] { expect is_worm(screen.color_of(worm.route[worm.nose() - 3])) }
+
+  on_a_route = Set.of(traffic.worms.values().flat_map(worm => worm.route))
+  free = List
+    .filled_by(20, k => Lane { from: 100 + 7 * k, heading: :west })
+    .filter(lane => not on_a_route.has(lane))
+  expect free.size > 5 and free.all(lane => brightness(screen.color_of(lane)) < 90)
+}
+
+test "without a GPU, the page says what it needs" {
+  tab = open_tab("/")
+  wait(100ms)
+  expect tab.is_visible("This page needs WebGPU.")
+}

@@ -1,0 +1,114 @@
+// Draws what the worms crawl on: the links that aren't cut, a rail for each permitted move, and the
+// seams. One shader does it all, from a tile for each junction.
+import gpu
+import graphics { RenderPass }
+import shading { Rgb, Vec2, abs, exp, fract, mix, rgb, saturate, smoothstep, vec2 }
+import ../rules/grid { Heading, Junction }
+import ../rules/layout { Layout }
+import ../rules/turns { Turn }
+import ./track { first_offset, first_stop, second_offset }
+import ./viewport { Viewport, direction_of, wrapped }
+
+const ground = rgb(0.002, 0.003, 0.0075)
+const paving = rgb(0.0052, 0.0088, 0.021)
+const steel = rgb(0.015, 0.028, 0.064)
+const seam_light = rgb(0.16, 0.24, 0.42)
+
+const road_half_width: F32 = 0.24
+
+// `banned` has a bit for each turn, and `open` has one for each heading whose link isn't cut.
+data Tile { banned: u32, open: u32 }
+
+pub type Floor { tiles: gpu.Buffer<Tile>, columns: i32, rows: i32 }
+
+pub fn Floor.new(layout: Layout) -> Floor {
+  grid = layout.grid
+  tiles = List.filled_by(grid.junction_count(), junction => tile_at(layout, junction))
+  Floor { tiles: gpu.Buffer.of(tiles), columns: i32(grid.width), rows: i32(grid.height) }
+}
+
+fn tile_at(layout: Layout, junction: Junction) -> Tile {
+  var open: u32 = 0
+  for heading in Heading.all {
+    if not layout.is_cut(layout.grid.link(junction, heading)) { open |= u32(1) << Int(heading) }
+  }
+
+  Tile { banned: layout.bans_at(junction).bits, open }
+}
+
+pub fn Floor.draw(self, edit pass: RenderPass, view: Viewport) {
+  pass.fill(pixel => {
+    at = wrapped(pixel.position_2d(), view.period)
+    index = at.y.to_int_clamped(0, 127) * @columns + at.x.to_int_clamped(0, 127)
+    tile = @tiles.items().get(index) else return ground
+    tile.color_at(at.map(fract) - 0.5, view.pixel) + seams(at, view)
+  })
+}
+
+fn Tile.is_open(self, heading: Heading) -> Bool { (@open & (u32(1) << Int(heading))) != 0 }
+
+fn Tile.allows(self, turn: Turn) -> Bool {
+  (@banned & (u32(1) << Int(turn))) == 0 and @is_open(turn.from.opposite()) and @is_open(turn.to)
+}
+
+// `at` is measured from the junction.
+fn Tile.color_at(self, at: Vec2, pixel: F32) -> Rgb {
+  road = saturate(0.5 - @distance_to_road(at) / pixel)
+  rails = line(@distance_to_rails(at), 0.009, pixel)
+  ground.mix(paving, road).mix(steel, rails)
+}
+
+// The roads meet in a disc, and their corners are rounded off to leave room for the turns.
+fn Tile.distance_to_road(self, at: Vec2) -> F32 {
+  across: F32 = if @is_open(if at.x > 0 { :east } else { :west }) { abs(at.y) } else { at.length() }
+  down: F32 = if @is_open(if at.y > 0 { :south } else { :north }) { abs(at.x) } else { at.length() }
+  is_corner = @is_open(if at.x > 0 { :east } else { :west })
+    and @is_open(if at.y > 0 { :south } else { :north })
+  if not is_corner { return min(across, down) - road_half_width }
+
+  rounding: F32 = 0.13
+  into_corner = vec2(down, across) - (road_half_width + rounding)
+  rounding - into_corner.min(Vec2.zero()).length() + max(min(into_corner.x, into_corner.y), 0)
+}
+
+fn Tile.distance_to_rails(self, at: Vec2) -> F32 {
+  var nearest: F32 = 1
+  for heading in Heading.all {
+    forward = direction_of(heading)
+    is_through = @is_open(heading) and @is_open(heading.opposite())
+    if is_through or (@is_open(heading) and at.dot(forward) > first_stop) {
+      nearest = min(nearest, abs(abs(at.cross(forward)) - first_offset))
+    }
+  }
+
+  for turn in Turn.all {
+    if @allows(turn) { nearest = min(nearest, distance_to_turn(at, turn)) }
+  }
+
+  nearest
+}
+
+// A turn is a quarter of a circle round one corner of the junction. Worms keep to the right, so a
+// right turn is the tighter one.
+fn distance_to_turn(at: Vec2, turn: Turn) -> F32 {
+  (inward, outward) = (direction_of(turn.from), direction_of(turn.to))
+  from_corner = at - (outward - inward) * first_stop
+  if from_corner.dot(inward) < 0 or from_corner.dot(outward) > 0 { return 1 }
+  abs(from_corner.length() - (first_stop - first_offset * inward.cross(outward)))
+}
+
+// A line that's thinner than a pixel is drawn fainter in its place.
+fn line(distance: F32, half_width: F32, pixel: F32) -> F32 {
+  saturate((max(half_width, pixel / 2) - distance) / pixel + 0.5) * min(half_width * 2 / pixel, 1)
+}
+
+// A seam is a row of stitches, with a faint glow.
+fn seams(at: Vec2, view: Viewport) -> Rgb {
+  away = at.min(view.period - at)
+  seam_light * (stitches(away.x, at.y, view.pixel) + stitches(away.y, at.x, view.pixel))
+}
+
+fn stitches(distance: F32, along: F32, pixel: F32) -> F32 {
+  is_between_links = smoothstep(0.3, 0.34, abs(fract(along) - 0.5))
+  line(distance, max(0.018, pixel * 0.6), pixel) * is_between_links + exp(-distance * 5) * 0.05
+}

@@ -1,0 +1,100 @@
+// Where a lane lies in the world. Worms keep to the right, and the second lanes are on the outside.
+import shading { Rgba, Vec2, vec2 }
+import ../rules/grid { Grid, Lane }
+import ./viewport { Viewport, direction_of, place_of }
+
+// How far each lane is from the middle of its link.
+pub const first_offset: F32 = 0.125
+pub const second_offset: F32 = 0.335
+
+// How far short of a junction each lane ends. That's where a worm waits, and where a turn begins.
+pub const first_stop: F32 = 0.36
+pub const second_stop: F32 = 0.46
+
+// With handles of this length, a Bézier curve is very nearly a quarter of a circle.
+const quarter_circle_handle: F32 = 0.55
+
+// The way through one junction and along the lane beyond it. It's a Bézier curve from `start` to
+// `exit`, which takes up `bend` of the `length`, and then a straight line to `end`. The points are
+// measured from the `junction`.
+pub data Track {
+  junction: Vec2,
+  start: Vec2,
+  start_handle: Vec2,
+  exit_handle: Vec2,
+  exit: Vec2,
+  end: Vec2,
+  bend: F32,
+  length: F32,
+}
+
+// A route's first track starts at its junction, with no `previous` lane, and its last one runs on
+// to the junction at its end.
+pub fn Track.new(grid: Grid, previous: Lane?, lane: Lane, is_last: Bool = false) -> Track {
+  before = previous else lane
+  (inward, outward) = (direction_of(before.heading), direction_of(lane.heading))
+  start = beside(before) - inward * (if previous is none { 0 } else { stop_of(before) })
+  exit = beside(lane) + outward * stop_of(lane)
+  end = beside(lane) + outward * (if is_last { 1 } else { 1 - stop_of(lane) })
+
+  is_straight = before.heading == lane.heading
+  handle = if is_straight { 1.0 / 3.0 } else { quarter_circle_handle }
+  curve_length = (exit - start).length() * (if is_straight { 1 } else { 1.11 })
+  length = curve_length + (end - exit).length()
+  Track {
+    junction: place_of(grid, lane.from),
+    start,
+    start_handle: start + inward * ((exit - start).dot(inward) * handle),
+    exit_handle: exit - outward * ((exit - start).dot(outward) * handle),
+    exit,
+    end,
+    bend: curve_length / length,
+    length,
+  }
+}
+
+// The track of one step of a route.
+pub fn Track.along(grid: Grid, route: [Lane], step: Size) -> Track {
+  previous = if step == 0 { none } else { route[step - 1] }
+  Track(grid, previous, route[step], is_last: step == route.size - 1)
+}
+
+fn beside(lane: Lane) -> Vec2 {
+  direction_of(lane.heading).perpendicular()
+    * (if lane.is_second { second_offset } else { first_offset })
+}
+
+fn stop_of(lane: Lane) -> F32 {
+  if lane.is_second { second_stop } else { first_stop }
+}
+
+// A point on the track, and the direction there, as `share` goes from 0 to 1.
+pub fn Track.point_at(self, share: F32) -> (Vec2, Vec2) {
+  if share >= @bend {
+    return (@exit.mix(@end, (share - @bend) / (1 - @bend)), (@end - @exit).normalize_or_zero())
+  }
+
+  t = share / @bend
+  middle = @start_handle.mix(@exit_handle, t)
+  near = @start.mix(@start_handle, t).mix(middle, t)
+  far = middle.mix(@exit_handle.mix(@exit, t), t)
+  (near.mix(far, t), (far - near).normalize_or_zero())
+}
+
+// A place on a ribbon that's laid along a track. `share` runs from 0 to 1, `aside` is the distance
+// to the right of the middle, and `right` is that direction.
+pub data RibbonPoint { share: F32, aside: F32, right: Vec2 }
+
+const ribbon_slices = 9
+pub const ribbon_corners = 2 * (ribbon_slices + 1)
+
+// The corners of a triangle strip that covers the ribbon. All its slices but the last are in the
+// bend. The position is measured from the junction.
+pub fn Track.ribbon_corner(self, corner: Size, half_width: F32) -> (Vec2, RibbonPoint) {
+  slice = corner / 2
+  share = if slice >= ribbon_slices { 1 } else { @bend * F32(slice) / F32(ribbon_slices - 1) }
+  aside = if corner % 2 == 0 { -half_width } else { half_width }
+  (point, direction) = @point_at(share)
+  right = direction.perpendicular()
+  (point + right * aside, RibbonPoint { share, aside, right })
+}

@@ -1,0 +1,142 @@
+// Draws the worms. Each is a ribbon along its route, out of which a shader cuts the body, and which
+// is only built again at each tick. In between, the shader slides the body along it.
+import gpu
+import graphics { RenderPass }
+import math { tau }
+import shading {
+  Rgb, Rgba, Vec2, abs, cos, fract, gray, mix, random, rgb, saturate, sin, smoothstep, sqrt, vec2,
+  vec3,
+}
+import ../rules/grid { Grid }
+import ../rules/network { Network }
+import ../rules/worm { Worm }
+import ./track { RibbonPoint, Track }
+import ./viewport { Viewport }
+
+const girth: F32 = 0.1
+const shadow_width: F32 = 0.045
+
+// Red and gold are left out, since they stand for knots and circles.
+const hues: [Rgb; _] = [
+  rgb(0.30, 0.85, 0.16),
+  rgb(0.03, 0.80, 0.42),
+  rgb(0.02, 0.70, 0.80),
+  rgb(0.07, 0.38, 1.00),
+  rgb(0.30, 0.22, 1.00),
+  rgb(0.66, 0.22, 0.95),
+]
+
+// One lane's share of a worm. `step`, `head` and `route_size` count lanes along the route. `head`
+// is where the head will be at the end of this tick, and `waited` is 0 if it's on its way there.
+pub data Piece { track: Track, step: F32, body: Body }
+
+data Body { color: Rgb, head: F32, length: F32, route_size: F32, waited: F32 }
+
+// A worm's color comes from its trip, so that it never changes.
+pub fn color_of(worm: Worm) -> Rgb {
+  seed = worm.route[0].index() * 61 + worm.route[worm.route.size - 1].index() * 7 + worm.length
+  place = random(seed) * F32(hues.size - 1)
+  below = place.to_int_clamped(0, hues.size - 2)
+  hues[below].mix(hues[below + 1], fract(place))
+}
+
+// `arriving` has the worms that were delivered by this tick, whose tails are still to be seen.
+pub fn pieces_of(network: Network, arriving: [Worm]) -> List<Piece> {
+  grid = network.traffic.layout.grid
+  var pieces = List<Piece>()
+  for worm in arriving { add_pieces(edit pieces, grid, worm) }
+  for _, worm in network.traffic.worms { add_pieces(edit pieces, grid, worm) }
+  pieces
+}
+
+fn add_pieces(edit pieces: List<Piece>, grid: Grid, worm: Worm) {
+  body = Body {
+    color: color_of(worm),
+    head: F32(worm.progress),
+    length: F32(worm.length),
+    route_size: F32(worm.route.size),
+    waited: F32(worm.waited),
+  }
+
+  // The tail is still sliding out of the lane that it has given up.
+  for step in max(worm.tail() - 1, 0)..worm.nose() {
+    pieces.push(Piece { track: Track.along(grid, worm.route, step), step: F32(step), body })
+  }
+}
+
+// `phase` runs from 0 to 1 between one tick and the next.
+pub fn draw(edit pass: RenderPass, pieces: gpu.Buffer<Piece>, view: Viewport, phase: F32) {
+  camera = view.camera()
+  half_width = girth * 1.25 + shadow_width + view.pixel
+  for shift in view.shifts() {
+    pass.draw(
+      :triangle_strip,
+      track.ribbon_corners,
+      pieces.size,
+      :premultiplied,
+      (corner, k) => {
+        piece = pieces.items()[k]
+        (at, point) = piece.track.ribbon_corner(corner, half_width)
+        (camera.project(view.first_copy(piece.track.junction) + shift + at), point)
+      },
+      (_, point, k) => pieces.items()[k].color_at(point, phase, view.pixel),
+    )
+  }
+}
+
+fn Piece.color_at(self, point: RibbonPoint, phase: F32, pixel: F32) -> Rgba? {
+  body = @body
+  along = @step + point.share
+  head = if body.waited == 0 { body.head - 1 + phase } else { body.head }
+  behind = head - along
+  if behind < 0 or behind > body.length { return none }
+
+  // The wiggle belongs to the route, so each part of the body follows the head through it.
+  aside = point.aside - sin(along * 4.3 + body.color.g * 40) * 0.014
+  from_nose = behind * @track.length
+  burrow = smoothstep(0, 0.3, min(along, body.route_size - along))
+  radius = body.radius_at(behind, from_nose) * sqrt(burrow)
+  coverage = saturate((radius - abs(aside)) / pixel + 0.5) * saturate(radius / pixel * 2)
+  shadow = smoothstep(radius + shadow_width, radius, abs(aside)) * saturate(radius / girth) * 0.75
+
+  detail = smoothstep(0.09, 0.03, pixel)
+  skin =
+    body.color * mix(0.55, 1, smoothstep(body.length, 0, behind)) * banding(behind, aside, detail)
+  lit = shade(
+    skin + gray(0.22) * smoothstep(0.7, 0, from_nose),
+    aside / max(radius, 0.001),
+    point.right,
+    detail,
+  )
+  color = with_eyes(lit, vec2(from_nose, abs(aside)), pixel) * burrow
+  (color * coverage).with_alpha(max(coverage, shadow))
+}
+
+// The head is round, there's a waist between one segment and the next, and the tail tapers.
+fn Body.radius_at(self, behind: F32, from_nose: F32) -> F32 {
+  nose = sqrt(saturate(1 - (1 - saturate(from_nose / 0.14)).powi(2)))
+  skull = 1 + 0.14 * smoothstep(0.55, 0.2, from_nose)
+  waist = 1 - 0.16 * smoothstep(0.12, 0, abs(fract(behind + 0.5) - 0.5)) * saturate(behind)
+  tail = sqrt(saturate((@length - behind) / 1.3))
+  girth * nose * skull * waist * tail
+}
+
+// Each segment has five rings, which bow toward the head so that the body looks round.
+fn banding(behind: F32, aside: F32, detail: F32) -> F32 {
+  ring = 0.5 + 0.5 * cos((behind - aside * aside * 4) * tau * 5)
+  1 - ring.powi(3) * 0.4 * detail * smoothstep(0.25, 0.45, behind)
+}
+
+// Lights the body as a wet tube. `across` runs from -1 at its left edge to 1 at its right.
+fn shade(skin: Rgb, across: F32, right: Vec2, detail: F32) -> Rgb {
+  height = sqrt(saturate(1 - across * across))
+  facing = saturate(vec3(right.x * across, right.y * across, height).dot(vec3(-0.33, -0.45, 0.83)))
+  skin.mix(skin * (0.2 + facing * facing * 1.05) + gray(0.3) * facing.powi(24), 0.3 + 0.7 * detail)
+}
+
+// `at` is the distance from the nose and from the spine, so one eye serves for both.
+fn with_eyes(color: Rgb, at: Vec2, pixel: F32) -> Rgb {
+  white = saturate((0.043 - (at - vec2(0.135, 0.052)).length()) / pixel + 0.5)
+  pupil = saturate((0.024 - (at - vec2(0.12, 0.052)).length()) / pixel + 0.5)
+  color.mix(gray(0.95), white).mix(gray(0), pupil)
+}

@@ -1,0 +1,49 @@
+// Helpers for tests that look at the picture.
+import test_tabs { BrowserTab, TestColor, css, open_blank_tab, wait }
+import ./rules/grid { Grid, Lane }
+
+// A tab, and the grid that its canvas shows whole.
+pub data Screen { tab: BrowserTab, grid: Grid = Grid { width: 24, height: 16 } }
+
+pub fn open() -> Screen {
+  tab = open_blank_tab()
+  tab.add_gpu()
+  tab.resize(900, 600)
+  tab.set_gpu_drawing(false)
+  tab.visit("/")
+  Screen { tab }
+}
+
+// The GPU is slow in a test, so it only draws when it's asked to.
+pub fn Screen.draw(self) {
+  @tab.set_gpu_drawing(true)
+  wait(40ms)
+  @tab.set_gpu_drawing(false)
+}
+
+// Where a point of the world is on the canvas.
+pub fn Screen.pixel_of(self, x: F64, y: F64) -> (F64, F64) {
+  box = @tab.bounding_box(css("canvas"))
+  (width, height) = (F64(@grid.width), F64(@grid.height))
+  scale = box.height / 18.0
+  (box.width / 2.0 + (x - width / 2.0) * scale, box.height / 2.0 + (y - height / 2.0) * scale)
+}
+
+pub fn Screen.color_at(self, x: F64, y: F64) -> TestColor {
+  (left, top) = @pixel_of(x, y)
+  @tab.color_at(css("canvas"), left, top)
+}
+
+// The color half way along a lane, which is to the right of its link's middle.
+pub fn Screen.color_of(self, lane: Lane) -> TestColor {
+  (dx, dy) = (F64(lane.heading.dx), F64(lane.heading.dy))
+  aside = if lane.is_second { 0.335 } else { 0.125 }
+  @color_at(
+    F64(@grid.column(lane.from)) + 0.5 + dx * 0.5 - dy * aside,
+    F64(@grid.row(lane.from)) + 0.5 + dy * 0.5 + dx * aside,
+  )
+}
+
+pub fn brightness(color: TestColor) -> Int { max(color.r, max(color.g, color.b)) }
+
+pub fn is_worm(color: TestColor) -> Bool { brightness(color) > 110 and color.r < brightness(color) }
