@@ -1,7 +1,8 @@
 import test_tabs { css, open_tab, wait }
 import ./looking { brightness, is_worm }
-import ./rules/grid { Lane }
-import ./rules/network { Network }
+import ./rules/grid { Grid, Lane }
+import ./rules/layout { Layout }
+import ./rules/network { Network, Settings }
 
 with test_tabs
 
@@ -24,6 +25,32 @@ test "worms are drawn in the lanes that they hold, and free lanes are dark" {
     .filled_by(20, k => Lane { from: 100 + 7 * k, heading: :west })
     .filter(lane => not on_a_route.has(lane))
   expect free.size > 5 and free.all(lane => brightness(screen.color_of(lane)) < 90)
+}
+
+test "the world repeats, dimly, beyond the seams" {
+  screen = looking.open()
+  screen.draw()
+  on_the_left = opening_network().traffic.worms
+      .values()
+      .filter(worm => worm.nose() - worm.tail() >= 5)
+      .flat_map(worm => worm.route[worm.tail() + 1..worm.nose() - 2])
+      .first_where(lane => lane.from % 24 == 0 and lane.heading == :east)
+    else panic("a worm is there")
+  y = F64(on_the_left.from / 24) + 0.625
+  expect 60 < brightness(screen.color_at(25.0, y)) < brightness(screen.color_at(1.0, y)) * 2 / 3
+}
+
+test "a drag brings the seam into the middle" {
+  screen = looking.open()
+  screen.draw()
+  expect brightness(screen.color_at(12.0, 3.0)) < 50
+
+  screen.point_at(6.0, 8.0)
+  screen.tab.pointer_down()
+  screen.point_at(18.0, 8.0)
+  screen.tab.pointer_up()
+  screen.draw()
+  expect brightness(screen.color_at(12.0, 3.0)) > 90
 }
 
 test "without a GPU, the page says what it needs" {

@@ -25,7 +25,7 @@ pub fn Screen.draw(self) {
 pub fn Screen.pixel_of(self, x: F64, y: F64) -> (F64, F64) {
   box = @tab.bounding_box(css("canvas"))
   (width, height) = (F64(@grid.width), F64(@grid.height))
-  scale = box.height / 18.0
+  scale = min(box.width / width, box.height / height) * 0.88
   (box.width / 2.0 + (x - width / 2.0) * scale, box.height / 2.0 + (y - height / 2.0) * scale)
 }
 
@@ -47,3 +47,8 @@ pub fn Screen.color_of(self, lane: Lane) -> TestColor {
 pub fn brightness(color: TestColor) -> Int { max(color.r, max(color.g, color.b)) }
 
 pub fn is_worm(color: TestColor) -> Bool { brightness(color) > 110 and color.r < brightness(color) }
+
+pub fn Screen.point_at(self, x: F64, y: F64) {
+  (left, top) = @pixel_of(x, y)
+  @tab.point_at(css("canvas"), left, top)
+}

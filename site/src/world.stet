@@ -3,8 +3,9 @@
 import browser
 import gpu
 import graphics { Frame }
-import shading { black }
+import shading { transparent }
 import ./look/floor { Floor }
+import ./look/lens
 import ./look/viewport { Viewport }
 import ./look/worms { Piece }
 import ./rules/layout { Layout }
@@ -40,9 +41,12 @@ pub fn World.advance(edit self, ticks: F64, settings: Settings) {
 }
 
 pub fn World.draw(self, canvas: HTMLCanvasElement, view: Viewport) {
-  Frame.new(canvas).render_to_screen(black, (edit pass) => {
+  var frame = Frame.new(canvas)
+  scene = frame.render_to_texture(frame.width, frame.height, transparent, (edit pass) => {
     pass.camera = view.camera()
     @floor.draw(edit pass, view)
     worms.draw(edit pass, @pieces, view, F32(@phase))
   })
+
+  lens.show(frame, scene, view)
 }
