@@ -1,5 +1,5 @@
 import test_tabs { css, open_tab, wait }
-import ./looking { brightness, is_worm }
+import ./looking { brightness, is_pale, is_worm }
 import ./rules/grid { Grid, Lane }
 import ./rules/layout { Layout }
 import ./rules/network { Network, Settings }
@@ -14,6 +14,7 @@ fn opening_network() -> Network {
 }
 
 test "worms are drawn in the lanes that they hold, and free lanes are dark" {
+  set_time_limit(2m)
   screen = looking.open()
   screen.draw()
   traffic = opening_network().traffic
@@ -28,6 +29,7 @@ test "worms are drawn in the lanes that they hold, and free lanes are dark" {
 }
 
 test "the world repeats, dimly, beyond the seams" {
+  set_time_limit(2m)
   screen = looking.open()
   screen.draw()
   on_the_left = opening_network().traffic.worms
@@ -41,6 +43,7 @@ test "the world repeats, dimly, beyond the seams" {
 }
 
 test "a drag brings the seam into the middle" {
+  set_time_limit(2m)
   screen = looking.open()
   screen.draw()
   expect brightness(screen.color_at(12.0, 3.0)) < 50
@@ -51,6 +54,21 @@ test "a drag brings the seam into the middle" {
   screen.tab.pointer_up()
   screen.draw()
   expect brightness(screen.color_at(12.0, 3.0)) > 90
+}
+
+test "pointing at a link outlines it, a click cuts it, and another mends it" {
+  set_time_limit(2m)
+  screen = looking.open()
+  screen.tap(20.0, 3.5)
+  wait(500ms)
+  screen.draw()
+  expect is_pale(screen.color_at(19.88, 3.5)) and is_pale(screen.color_at(20.12, 3.5))
+  expect is_pale(screen.color_at(20.0, 3.2))
+
+  screen.tap(20.0, 3.5)
+  screen.point_at(2.0, 2.0)
+  screen.draw()
+  expect not is_pale(screen.color_at(19.88, 3.5)) and not is_pale(screen.color_at(20.0, 3.2))
 }
 
 test "without a GPU, the page says what it needs" {

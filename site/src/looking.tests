@@ -46,9 +46,17 @@ pub fn Screen.color_of(self, lane: Lane) -> TestColor {
 
 pub fn brightness(color: TestColor) -> Int { max(color.r, max(color.g, color.b)) }
 
+pub fn is_pale(color: TestColor) -> Bool { color.r > 130 and color.g > 130 and color.b > 130 }
+
 pub fn is_worm(color: TestColor) -> Bool { brightness(color) > 110 and color.r < brightness(color) }
 
 pub fn Screen.point_at(self, x: F64, y: F64) {
   (left, top) = @pixel_of(x, y)
   @tab.point_at(css("canvas"), left, top)
+}
+
+pub fn Screen.tap(self, x: F64, y: F64) {
+  @point_at(x, y)
+  @tab.pointer_down()
+  @tab.pointer_up()
 }

@@ -1,22 +1,22 @@
 // The canvas. It runs the world, draws it on each frame, and follows the pointer.
 import browser
-import extra/gestures { Motion }
-import extra/zoomable/buttons
 import gpu
 import graphics
 import shading { Vec2, vec2 }
+import extra/gestures { Motion }
+import extra/zoomable/buttons
 import ./camera { Camera }
-import ./rules/grid { Grid }
-import ./rules/layout { Layout }
+import ./look/marks { Mark }
 import ./rules/network { Settings }
+import ./session
+import ./target { Target }
 import ./world { World }
-
-const board = Grid { width: 24, height: 16 }
 
 var surface: HTMLCanvasElement? = none
 var has_gpu: Bool? = none
 var camera = Camera {}
 var pointers = gestures.Pointers.new()
+var hovered: Target? = none
 
 // A browser may take its GPU away, as after a long sleep, and then have none for a while.
 task find_gpu {
@@ -34,48 +34,80 @@ task find_gpu {
 task play {
   run while @has_gpu == true and @surface is some(canvas)
 
-  var world = World(Layout(board), Settings {}, 1)
+  var world = World(session.layout, Settings {}, 1), revision = session.revision
   var last_frame = await Window.next_frame()
   loop {
     now = await Window.next_frame()
+    if replace(edit revision, session.revision) != session.revision {
+      world.lay_out(session.layout)
+    }
 
     // A hidden tab gets no frames, so the gap is limited.
     world.advance(min(now - last_frame, 250.0) / 1000.0 * 5.0, Settings {})
     last_frame = now
     graphics.resize_to_display(canvas)
-    world.draw(canvas, @camera.viewport(board, vec2(F32(canvas.width), F32(canvas.height))))
+    view = @camera.viewport(session.grid, vec2(F32(canvas.width), F32(canvas.height)))
+    world.draw(canvas, view, current_marks())
   }
+}
+
+fn current_marks() -> List<Mark> {
+  var shown = List<Mark>()
+  if @hovered is some(target) {
+    shown.push(Mark.around(session.grid, target, marks.pointed_at))
+  }
+
+  shown
 }
 
 fn size_of(event: PointerEvent) -> Vec2 { vec2(F32(event.width), F32(event.height)) }
 
+fn target_under(event: PointerEvent) -> Target? {
+  Target.at(
+    session.grid,
+    @camera.point_under(session.grid, size_of(event), vec2(F32(event.x), F32(event.y))),
+  )
+}
+
 fn move_pointer(event: PointerEvent) {
-  if @pointers.move(event) is some(motion) { @camera.follow(board, size_of(event), motion) }
+  if @pointers.move(event) is some(motion) { @camera.follow(session.grid, size_of(event), motion) }
+  @hovered = if event.touch { none } else { target_under(event) }
+}
+
+fn lift_pointer(event: PointerEvent) {
+  is_tap = @pointers.lift(event)
+  if is_tap and target_under(event) is some(:link(link)) { session.toggle_cut(link) }
 }
 
 fn turn_wheel(event: PointerEvent) {
   event.prevent_default()
-  @camera.follow(board, size_of(event), gestures.wheel(event, always_zooms: true))
+  @camera.follow(session.grid, size_of(event), gestures.wheel(event, always_zooms: true))
 }
 
 // A factor of 0 goes back to the whole grid.
 fn zoom(factor: F64) {
-  if factor == 0.0 { @camera = Camera {} } else { @camera.zoom_by(board, F32(factor)) }
+  if factor == 0.0 { @camera = Camera {} } else { @camera.zoom_by(session.grid, F32(factor)) }
 }
 
 pub view Stage() {
   <div class="stage">
     <canvas
       role="img"
+      class.on-target={@hovered is not none}
       aria-label="Worms crawling over a grid that wraps around"
       on.mount={@surface = element}
       on.pointerdown={@pointers.press(event)}
       on.pointermove={move_pointer(event)}
-      on.pointerup={@pointers.lift(event)}
+      on.pointerup={lift_pointer(event)}
+      on.pointerleave={@hovered = none}
       on.pointercancel={@pointers.cancel(event)}
       on.wheel={turn_wheel(event)}
     ></canvas>
-    <buttons.Buttons can_zoom_in={@camera.can_zoom_in(board)} can_zoom_out={@camera.can_zoom_out()} on.zoom={zoom(value)}/>
+    <buttons.Buttons
+      can_zoom_in={@camera.can_zoom_in(session.grid)}
+      can_zoom_out={@camera.can_zoom_out()}
+      on.zoom={zoom(value)}
+    />
     if @has_gpu == false { <p class="no-gpu">"This page needs WebGPU."</p> }
   </div>
 }

@@ -6,6 +6,7 @@ import graphics { Frame }
 import shading { transparent }
 import ./look/floor { Floor }
 import ./look/lens
+import ./look/marks { Mark }
 import ./look/viewport { Viewport }
 import ./look/worms { Piece }
 import ./rules/layout { Layout }
@@ -29,6 +30,12 @@ pub fn World.new(layout: Layout, settings: Settings, seed: Int) -> World {
   World { floor: Floor(layout), pieces: gpu.Buffer.of(worms.pieces_of(network, [])), network }
 }
 
+pub fn World.lay_out(edit self, layout: Layout) {
+  @network.lay_out(layout)
+  @floor = Floor(layout)
+  @pieces = gpu.Buffer.of(worms.pieces_of(@network, []))
+}
+
 pub fn World.advance(edit self, ticks: F64, settings: Settings) {
   @phase += ticks
   while @phase >= 1.0 {
@@ -40,12 +47,13 @@ pub fn World.advance(edit self, ticks: F64, settings: Settings) {
   }
 }
 
-pub fn World.draw(self, canvas: HTMLCanvasElement, view: Viewport) {
+pub fn World.draw(self, canvas: HTMLCanvasElement, view: Viewport, outlines: List<Mark>) {
   var frame = Frame.new(canvas)
   scene = frame.render_to_texture(frame.width, frame.height, transparent, (edit pass) => {
     pass.camera = view.camera()
     @floor.draw(edit pass, view)
     worms.draw(edit pass, @pieces, view, F32(@phase))
+    marks.draw(edit pass, outlines, view)
   })
 
   lens.show(frame, scene, view)

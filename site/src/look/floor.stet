@@ -12,6 +12,7 @@ import ./viewport { Viewport, direction_of, wrapped }
 const ground = rgb(0.002, 0.003, 0.0075)
 const paving = rgb(0.0052, 0.0088, 0.021)
 const steel = rgb(0.015, 0.028, 0.064)
+const barrier = rgb(0.5, 0.52, 0.6)
 const seam_light = rgb(0.16, 0.24, 0.42)
 
 const road_half_width: F32 = 0.24
@@ -55,7 +56,22 @@ fn Tile.allows(self, turn: Turn) -> Bool {
 fn Tile.color_at(self, at: Vec2, pixel: F32) -> Rgb {
   road = saturate(0.5 - @distance_to_road(at) / pixel)
   rails = line(@distance_to_rails(at), 0.009, pixel)
-  ground.mix(paving, road).mix(steel, rails)
+  ground
+    .mix(paving, road)
+    .mix(steel, rails)
+    .mix(barrier, line(@distance_to_barrier(at), 0.022, pixel))
+}
+
+// There's a bar across each end of a link that's cut.
+fn Tile.distance_to_barrier(self, at: Vec2) -> F32 {
+  var nearest: F32 = 1
+  for heading in Heading.all {
+    forward = direction_of(heading)
+    from_bar = vec2(at.dot(forward) - 0.38, max(abs(at.cross(forward)) - 0.19, 0))
+    if not @is_open(heading) { nearest = min(nearest, from_bar.length()) }
+  }
+
+  nearest
 }
 
 // The roads meet in a disc, and their corners are rounded off to leave room for the turns.

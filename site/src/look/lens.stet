@@ -10,9 +10,24 @@ const blur_reach = 5
 pub fn show(take frame: Frame, scene: Texture, view: Viewport) {
   columns = (glow_rows * frame.width / frame.height).clamp(1, 4 * glow_rows)
   texel = vec2(1 / F32(columns), 1 / F32(glow_rows))
-  small = frame.render_to_texture(columns, glow_rows, transparent, (edit pass) => pass.fill(pixel => shrunk(scene, pixel.uv, texel)))
-  wide = frame.render_to_texture(columns, glow_rows, transparent, (edit pass) => pass.fill(pixel => blurred(small, pixel.uv, texel * vec2(1.5, 0))))
-  glow = frame.render_to_texture(columns, glow_rows, transparent, (edit pass) => pass.fill(pixel => blurred(wide, pixel.uv, texel * vec2(0, 1.5))))
+  small = frame.render_to_texture(
+    columns,
+    glow_rows,
+    transparent,
+    (edit pass) => pass.fill(pixel => shrunk(scene, pixel.uv, texel)),
+  )
+  wide = frame.render_to_texture(
+    columns,
+    glow_rows,
+    transparent,
+    (edit pass) => pass.fill(pixel => blurred(small, pixel.uv, texel * vec2(1.5, 0))),
+  )
+  glow = frame.render_to_texture(
+    columns,
+    glow_rows,
+    transparent,
+    (edit pass) => pass.fill(pixel => blurred(wide, pixel.uv, texel * vec2(0, 1.5))),
+  )
 
   frame.render_to_screen(black, (edit pass) => pass.fill(pixel => {
     light = scene.sample(pixel.uv).rgb() + glow.sample(pixel.uv).rgb() * 0.2
@@ -22,7 +37,12 @@ pub fn show(take frame: Frame, scene: Texture, view: Viewport) {
 
 fn shrunk(scene: Texture, uv: Vec2, texel: Vec2) -> Rgb {
   (rising, falling) = (texel * vec2(0.25, -0.25), texel * 0.25)
-  (scene.sample(uv + rising) + scene.sample(uv - rising) + scene.sample(uv + falling) + scene.sample(uv - falling)).rgb() / 4
+  (
+    scene.sample(uv + rising)
+      + scene.sample(uv - rising)
+      + scene.sample(uv + falling)
+      + scene.sample(uv - falling)
+  ).rgb() / 4
 }
 
 fn blurred(picture: Texture, uv: Vec2, stride: Vec2) -> Rgb {

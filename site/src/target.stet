@@ -1,0 +1,30 @@
+// What a point of the world picks out.
+import shading { Vec2, abs, floor, fract, vec2 }
+import ./rules/grid { Grid, Heading, Junction, Link }
+
+// A link can be picked from this far to either side, and a junction from this far each way.
+const reach: F32 = 0.27
+
+pub type Target = link(Link) | junction(Junction)
+
+// It's none in the gaps between the links.
+pub fn Target.at(grid: Grid, point: Vec2) -> Target? {
+  junction = grid.junction_at(floor(point.x).to_int_clamped(), floor(point.y).to_int_clamped())
+  offset = point.map(fract) - 0.5
+  match (abs(offset.x) < reach, abs(offset.y) < reach) {
+    (true, true) => :junction(junction)
+    (false, true) => :link(grid.link(junction, if offset.x > 0 { :east } else { :west }))
+    (true, false) => :link(grid.link(junction, if offset.y > 0 { :south } else { :north }))
+    (false, false) => none
+  }
+}
+
+const board = Grid { width: 5, height: 4 }
+
+expect Target.at(board, vec2(2.4, 1.6)) == :junction(7)
+expect Target.at(board, vec2(2.5, 1.1)) == :link(Link { from: 2, is_vertical: true })
+expect Target.at(board, vec2(2.9, 1.9)) is none
+
+// The link over the side seam is the same from either side, and in any copy of the world.
+expect Target.at(board, vec2(each(4.9, 0.1, -0.1, 10.1), 1.5))
+  == :link(Link { from: 9, is_vertical: false })
