@@ -6,12 +6,72 @@
   --font-size: 14px;
   --spacing: 3.5px;
   --night: #070a14;
+  --slate: #0d1322;
+  --raised: #151d31;
+  --rule: #232e49;
+  --quiet: #93a1c0;
+  --gold: #ffcf5c;
+  --red: #ff6b5e;
+  --mint: #4fe3b4;
 }
 
 html, body { height: 100%; margin: 0; overflow: hidden; background: var(--night); }
-main { display: grid; height: 100dvh; }
+main { display: grid; grid-template-columns: 344px 1fr; height: 100dvh; }
+
+/* The stage */
 
 .stage { position: relative; min-width: 0; min-height: 0; }
 .stage canvas { position: absolute; inset: 0; width: 100%; height: 100%; touch-action: none; cursor: grab; }
 .stage canvas.on-target { cursor: pointer; }
 .no-gpu { position: absolute; inset: 45% 1rem auto; text-align: center; }
+
+/* The panel */
+
+.panel {
+  display: flex;
+  flex-direction: column;
+  gap: 16px;
+  padding: 20px;
+  overflow-y: auto;
+  background: var(--slate);
+  border-right: 1px solid var(--rule);
+}
+
+.panel > * { flex: none; }
+.panel h1 { font-size: 22px; letter-spacing: -0.01em; }
+.panel hgroup p { margin-top: 4px; color: var(--quiet); }
+.panel section { display: grid; gap: 10px; }
+.panel section > header { display: flex; align-items: baseline; gap: 6px; }
+.panel h3 { font-size: 14px; }
+.panel button[aria-pressed=true]:not(.turn) { color: var(--mint); border-color: currentColor; background: #4fe3b414; }
+.scope { color: var(--quiet); }
+.scope.chosen { color: white; }
+
+.verdict { --tone: var(--gold); display: grid; gap: 8px; padding: 14px; border-radius: 10px; background: var(--raised); }
+.verdict.safe { --tone: var(--mint); }
+.verdict h2 { display: flex; align-items: center; gap: 8px; font-size: 18px; color: var(--tone); }
+
+/* The dials mustn't move under the pointer when the verdict's words change. */
+.reason { min-height: 4lh; }
+.reach { display: flex; align-items: center; gap: 6px; color: var(--quiet); }
+.reach.stranded { color: #f7a8e0; }
+
+.dials { display: flex; justify-content: space-evenly; }
+.dial { position: relative; display: grid; grid-template-columns: 62px 62px; }
+.dial span { position: absolute; inset: 0; width: 3.5em; height: 2lh; margin: auto; font-size: 12px; line-height: 1.2; text-align: center; color: var(--quiet); pointer-events: none; }
+.turn { display: block; height: 62px; padding: 0; border-radius: 12px; color: #cfe0ff; cursor: pointer; }
+.turn:hover { background: var(--raised); }
+.turn svg { display: block; width: 100%; height: 100%; fill: none; stroke: currentColor; stroke-width: 3; stroke-linecap: round; stroke-linejoin: round; }
+.turn .cross { display: none; stroke: var(--red); }
+.turn.ban-everywhere { color: #39456a; }
+.turn.ban-somewhere .way { stroke-dasharray: 1 6; }
+.turn.ban-somewhere .cross { display: block; opacity: 0.55; }
+.turn.ban-everywhere .cross { display: block; }
+.schemes { display: grid; grid-template-columns: repeat(3, 1fr); gap: 6px; }
+.schemes button { padding-inline: 0; font-size: 12px; }
+
+@media (max-width: 720px) {
+  main { grid-template: 52dvh 1fr / 1fr; }
+  .stage { order: -1; }
+  .panel { padding: 14px; border-right: 0; border-top: 1px solid var(--rule); }
+}

@@ -71,6 +71,15 @@ test "pointing at a link outlines it, a click cuts it, and another mends it" {
   expect not is_pale(screen.color_at(19.88, 3.5)) and not is_pale(screen.color_at(20.0, 3.2))
 }
 
+test "a chosen junction is ringed" {
+  set_time_limit(2m)
+  screen = looking.open()
+  screen.tap(12.5, 8.5)
+  screen.point_at(2.0, 2.0)
+  screen.draw()
+  expect is_pale(screen.color_at(12.5 + 0.255, 8.5 - 0.255))
+}
+
 test "without a GPU, the page says what it needs" {
   tab = open_tab("/")
   wait(100ms)

@@ -8,7 +8,7 @@ pub data Screen { tab: BrowserTab, grid: Grid = Grid { width: 24, height: 16 } }
 pub fn open() -> Screen {
   tab = open_blank_tab()
   tab.add_gpu()
-  tab.resize(900, 600)
+  tab.resize(1100, 560)
   tab.set_gpu_drawing(false)
   tab.visit("/")
   Screen { tab }

@@ -1,7 +1,9 @@
 // What the student has chosen. The panel and the canvas both change it through these functions.
-import ./rules/grid { Grid, Link }
+import ./rules/grid { Grid, Junction, Link }
 import ./rules/layout { Layout }
+import ./rules/schemes { Scheme }
 import ./rules/survey { Survey }
+import ./rules/turns { Turn }
 
 pub var layout = Layout(Grid { width: 24, height: 16 })
 pub live grid = @layout.grid
@@ -9,6 +11,11 @@ pub live survey = Survey.of(@layout)
 
 // This goes up at each change to the layout, so that the stage needn't compare it at every frame.
 pub var revision = 0
+
+// The junction whose turns the dials show. If it's none, they show every junction's.
+pub var selected: Junction? = none
+
+pub fn select(junction: Junction?) { @selected = junction }
 
 fn change(make_change: fn(edit Layout)) {
   var changed = copy @layout
@@ -19,3 +26,26 @@ fn change(make_change: fn(edit Layout)) {
 }
 
 pub fn toggle_cut(link: Link) { change((edit it) => it.cut(link, not it.is_cut(link))) }
+
+pub fn follow(scheme: Scheme) { change((edit it) => scheme.apply(edit it)) }
+
+pub table Ban | label: Str | pressed: Literal {
+  nowhere | "allowed" | "false"
+  somewhere | "banned at some junctions" | "mixed"
+  everywhere | "banned" | "true"
+}
+
+// How widely a turn is banned, among the junctions that the dials show.
+pub fn ban_on(turn: Turn) -> Ban {
+  if @selected is some(junction) { return if @layout.bans_at(junction).has(turn) { :everywhere } else { :nowhere } }
+
+  count = @layout.count_bans(turn)
+  if count == 0 { :nowhere } else if count < @grid.junction_count() { :somewhere } else { :everywhere }
+}
+
+pub fn toggle_ban(turn: Turn) {
+  (is_banned, place) = (ban_on(turn) != :everywhere, @selected)
+  change((edit it) => {
+    if place is some(junction) { it.ban_at(junction, turn, is_banned) } else { it.ban_everywhere(turn, is_banned) }
+  })
+}

@@ -57,6 +57,7 @@ fn current_marks() -> List<Mark> {
     shown.push(Mark.around(session.grid, target, marks.pointed_at))
   }
 
+  if session.selected is some(junction) { shown.push(Mark.around(session.grid, :junction(junction), marks.chosen)) }
   shown
 }
 
@@ -75,8 +76,12 @@ fn move_pointer(event: PointerEvent) {
 }
 
 fn lift_pointer(event: PointerEvent) {
-  is_tap = @pointers.lift(event)
-  if is_tap and target_under(event) is some(:link(link)) { session.toggle_cut(link) }
+  if not @pointers.lift(event) { return }
+  match target_under(event) {
+    some(:link(link)) => session.toggle_cut(link)
+    some(:junction(junction)) if junction != session.selected => session.select(junction)
+    else => session.select(none)
+  }
 }
 
 fn turn_wheel(event: PointerEvent) {

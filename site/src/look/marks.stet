@@ -7,6 +7,7 @@ import ../target { Target }
 import ./viewport { Viewport, place_of }
 
 pub const pointed_at = rgb(0.55, 0.62, 0.75)
+pub const chosen = rgb(1.2, 1.3, 1.4)
 
 // A box with round corners. It's a circle if `rounding` is all of its `half_size`.
 pub data Mark { center: Vec2, half_size: Vec2, rounding: F32, color: Rgb }

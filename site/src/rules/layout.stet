@@ -23,6 +23,9 @@ pub fn Layout.new(grid: Grid) -> Layout {
 
 pub fn Layout.bans_at(self, junction: Junction) -> Turns { @bans[junction] }
 
+// The number of junctions at which a turn is banned.
+pub fn Layout.count_bans(self, turn: Turn) -> Int { @bans.count(banned => banned.has(turn)) }
+
 pub fn Layout.is_cut(self, link: Link) -> Bool { @cuts[link.index()] }
 
 pub fn Layout.is_doubled(self, seam: Seam) -> Bool { @doubled[Int(seam)] }

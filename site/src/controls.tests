@@ -1,0 +1,61 @@
+// The panel works without a GPU, so these tests are quick.
+import test_tabs { BrowserTab, css, open_tab }
+
+with test_tabs
+
+fn verdict_in(tab: BrowserTab) -> List<Text> { tab.texts(css(".verdict h2, .verdict p")) }
+
+test "banning turns changes the circle that's described" {
+  tab = open_tab("/")
+  expect verdict_in(tab) == [
+    "Can knot",
+    "Worms could wait on each other in these 4 gold lanes, going round clockwise. Ban one of its turns, or cut one of its links.",
+    "Every junction can reach every other.",
+  ]
+
+  tab.click("Ban east to south")
+  expect tab.has_text(css(".reason"), "these 4 gold lanes, going round anticlockwise")
+  tab.click("Ban south to east")
+  expect tab.has_text(css(".reason"), "these 8 gold lanes, in a figure of eight")
+  tab.click("Across first")
+  expect tab.has_text(css(".reason"), "these 16 gold lanes, all the way round the world")
+}
+
+test "the dials and the schemes follow each other" {
+  tab = open_tab("/")
+  tab.click("Ban north to west")
+  tab.click("Ban south to west")
+  expect tab.texts(css(".schemes [aria-pressed=true]")) == ["West first"]
+
+  tab.click("Odd and even")
+  expect tab.attribute("Ban north to west", "aria-pressed") == "mixed"
+  expect tab.attribute("Ban north to east", "aria-pressed") == "false"
+  tab.click("Ban north to west")
+  expect tab.attribute("Ban north to west", "aria-pressed") == "true"
+}
+
+// A junction reaches only the 23 others in its row and the 15 in its column, out of 383.
+test "too many bans strand most trips" {
+  tab = open_tab("/")
+  tab.click("Across first")
+  for turn in ["east to south", "east to north", "west to south", "west to north"] {
+    tab.click("Ban {turn}")
+  }
+
+  expect tab.texts(css(".reach")) == ["91% of trips have no route."]
+}
+
+test "a click on a junction narrows the dials to it" {
+  tab = open_tab("/")
+  box = tab.bounding_box(css("canvas"))
+  link = min(box.width / 24.0, box.height / 16.0) * 0.88
+  tab.point_at(css("canvas"), box.width / 2.0 + link / 2.0, box.height / 2.0 + link / 2.0)
+  tab.pointer_down()
+  tab.pointer_up()
+  expect tab.texts(css(".scope")) == ["at column 13, row 9"]
+
+  tab.click("Ban east to south")
+  expect tab.attribute("Ban east to south", "aria-pressed") == "true"
+  tab.click("Everywhere")
+  expect tab.attribute("Ban east to south", "aria-pressed") == "mixed"
+}
