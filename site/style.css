@@ -43,8 +43,10 @@ main { display: grid; grid-template-columns: 344px 1fr; height: 100dvh; }
 .panel section { display: grid; gap: 10px; }
 .panel section > header { display: flex; align-items: baseline; gap: 6px; }
 .panel h3 { font-size: 14px; }
-.panel button[aria-pressed=true]:not(.turn) { color: var(--mint); border-color: currentColor; background: #4fe3b414; }
-.scope { color: var(--quiet); }
+.panel button:not(.turn, .link, [role=tab]), .stage button { background: var(--raised); border: 1px solid var(--rule); }
+.panel button:not(.turn, .link, [role=tab], :disabled):hover, .stage button:hover { background: var(--rule); }
+.panel button[aria-pressed=true]:not(.turn, .link, [role=tab]) { color: var(--mint); border-color: currentColor; background: #4fe3b414; }
+.scope, .panel .muted { color: var(--quiet); }
 .scope.chosen { color: white; }
 
 .verdict { --tone: var(--gold); display: grid; gap: 8px; padding: 14px; border-radius: 10px; background: var(--raised); }
@@ -69,6 +71,8 @@ main { display: grid; grid-template-columns: 344px 1fr; height: 100dvh; }
 .turn.ban-everywhere .cross { display: block; }
 .schemes { display: grid; grid-template-columns: repeat(3, 1fr); gap: 6px; }
 .schemes button { padding-inline: 0; font-size: 12px; }
+.seam { display: grid; grid-template-columns: auto 1fr auto auto; align-items: center; gap: 6px; }
+.seam > svg { color: var(--quiet); }
 
 @media (max-width: 720px) {
   main { grid-template: 52dvh 1fr / 1fr; }

@@ -1,5 +1,6 @@
 // The page: a panel of controls, beside the stage that the world is drawn on.
 import widgets/tooltips { Tooltips }
+import ./panel/seam_switches { SeamSwitches }
 import ./panel/turn_dials { TurnDials }
 import ./panel/verdict_card { VerdictCard }
 import ./stage { Stage }
@@ -15,6 +16,7 @@ view Page() {
       </hgroup>
       <VerdictCard/>
       <TurnDials/>
+      <SeamSwitches/>
     </aside>
     <Stage/>
     <Tooltips/>

@@ -1,5 +1,5 @@
 import test_tabs { css, open_tab, wait }
-import ./looking { brightness, is_pale, is_worm }
+import ./looking { brightness, is_pale, is_violet, is_worm }
 import ./rules/grid { Grid, Lane }
 import ./rules/layout { Layout }
 import ./rules/network { Network, Settings }
@@ -78,6 +78,21 @@ test "a chosen junction is ringed" {
   screen.point_at(2.0, 2.0)
   screen.draw()
   expect is_pale(screen.color_at(12.5 + 0.255, 8.5 - 0.255))
+}
+
+test "second lanes are drawn beside the first, and their seam turns violet" {
+  set_time_limit(2m)
+  screen = looking.open()
+  screen.draw()
+  beside_links =
+    List.filled_by(12, k => Lane { from: 50 + 25 * k, heading: :east, is_second: true })
+  expect not is_violet(screen.color_at(0.0, 3.0))
+  expect beside_links.count(lane => brightness(screen.color_of(lane)) < 45) > 8
+
+  screen.tab.click("Second lanes at the side seam")
+  screen.draw()
+  expect is_violet(screen.color_at(0.0, 3.0)) and not is_violet(screen.color_at(3.0, 0.0))
+  expect beside_links.all(lane => brightness(screen.color_of(lane)) >= 45)
 }
 
 test "without a GPU, the page says what it needs" {

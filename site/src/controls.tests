@@ -59,3 +59,17 @@ test "a click on a junction narrows the dials to it" {
   tab.click("Everywhere")
   expect tab.attribute("Ban east to south", "aria-pressed") == "mixed"
 }
+
+test "a scheme is knot-free once both seams have second lanes or are cut" {
+  tab = open_tab("/")
+  tab.click("West first")
+  tab.click("Second lanes at the top seam")
+  expect tab.has_text(css(".reason"), "these 24 gold lanes, all the way round the world")
+  tab.click("Cut the side seam")
+  expect verdict_in(tab)[0] == "Knot-free"
+    and verdict_in(tab)[2] == "Every junction can reach every other."
+  expect tab.texts(css(".seam [aria-pressed=true]")) == ["Cut", "Second lanes"]
+
+  tab.click("Cut the side seam")
+  expect verdict_in(tab)[0] == "Can knot"
+}

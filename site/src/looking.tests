@@ -48,6 +48,8 @@ pub fn brightness(color: TestColor) -> Int { max(color.r, max(color.g, color.b))
 
 pub fn is_pale(color: TestColor) -> Bool { color.r > 130 and color.g > 130 and color.b > 130 }
 
+pub fn is_violet(color: TestColor) -> Bool { color.b > 150 and color.b > color.r > color.g + 10 }
+
 pub fn is_worm(color: TestColor) -> Bool { brightness(color) > 110 and color.r < brightness(color) }
 
 pub fn Screen.point_at(self, x: F64, y: F64) {

@@ -1,5 +1,5 @@
 // What the student has chosen. The panel and the canvas both change it through these functions.
-import ./rules/grid { Grid, Junction, Link }
+import ./rules/grid { Grid, Junction, Link, Seam }
 import ./rules/layout { Layout }
 import ./rules/schemes { Scheme }
 import ./rules/survey { Survey }
@@ -27,25 +27,45 @@ fn change(make_change: fn(edit Layout)) {
 
 pub fn toggle_cut(link: Link) { change((edit it) => it.cut(link, not it.is_cut(link))) }
 
+pub fn toggle_seam_cut(seam: Seam) {
+  change((edit it) => it.cut_seam(seam, not it.is_seam_cut(seam)))
+}
+
+pub fn toggle_second_lanes(seam: Seam) {
+  change((edit it) => it.double(seam, not it.is_doubled(seam)))
+}
+
 pub fn follow(scheme: Scheme) { change((edit it) => scheme.apply(edit it)) }
 
-pub table Ban | label: Str | pressed: Literal {
-  nowhere | "allowed" | "false"
-  somewhere | "banned at some junctions" | "mixed"
-  everywhere | "banned" | "true"
+pub table Ban | label: Str                 | pressed: Literal {
+  nowhere     | "allowed"                  | "false"
+  somewhere   | "banned at some junctions" | "mixed"
+  everywhere  | "banned"                   | "true"
 }
 
 // How widely a turn is banned, among the junctions that the dials show.
 pub fn ban_on(turn: Turn) -> Ban {
-  if @selected is some(junction) { return if @layout.bans_at(junction).has(turn) { :everywhere } else { :nowhere } }
+  if @selected is some(junction) {
+    return if @layout.bans_at(junction).has(turn) { :everywhere } else { :nowhere }
+  }
 
   count = @layout.count_bans(turn)
-  if count == 0 { :nowhere } else if count < @grid.junction_count() { :somewhere } else { :everywhere }
+  if count == 0 {
+    :nowhere
+  } else if count < @grid.junction_count() {
+    :somewhere
+  } else {
+    :everywhere
+  }
 }
 
 pub fn toggle_ban(turn: Turn) {
   (is_banned, place) = (ban_on(turn) != :everywhere, @selected)
   change((edit it) => {
-    if place is some(junction) { it.ban_at(junction, turn, is_banned) } else { it.ban_everywhere(turn, is_banned) }
+    if place is some(junction) {
+      it.ban_at(junction, turn, is_banned)
+    } else {
+      it.ban_everywhere(turn, is_banned)
+    }
   })
 }

@@ -57,7 +57,10 @@ fn current_marks() -> List<Mark> {
     shown.push(Mark.around(session.grid, target, marks.pointed_at))
   }
 
-  if session.selected is some(junction) { shown.push(Mark.around(session.grid, :junction(junction), marks.chosen)) }
+  if session.selected is some(junction) {
+    shown.push(Mark.around(session.grid, :junction(junction), marks.chosen))
+  }
+
   shown
 }
 

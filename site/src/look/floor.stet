@@ -3,7 +3,7 @@
 import gpu
 import graphics { RenderPass }
 import shading { Rgb, Vec2, abs, exp, fract, mix, rgb, saturate, smoothstep, vec2 }
-import ../rules/grid { Heading, Junction }
+import ../rules/grid { Heading, Junction, Lane, Seam }
 import ../rules/layout { Layout }
 import ../rules/turns { Turn }
 import ./track { first_offset, first_stop, second_offset }
@@ -13,40 +13,55 @@ const ground = rgb(0.002, 0.003, 0.0075)
 const paving = rgb(0.0052, 0.0088, 0.021)
 const steel = rgb(0.015, 0.028, 0.064)
 const barrier = rgb(0.5, 0.52, 0.6)
-const seam_light = rgb(0.16, 0.24, 0.42)
+const second_steel = rgb(0.036, 0.018, 0.1)
+const plain_seam = rgb(0.16, 0.24, 0.42)
+const doubled_seam = rgb(0.55, 0.3, 1.1)
 
 const road_half_width: F32 = 0.24
 
-// `banned` has a bit for each turn, and `open` has one for each heading whose link isn't cut.
-data Tile { banned: u32, open: u32 }
+// `banned` has a bit for each turn. `open` has one for each heading whose link isn't cut, and
+// `second` has one for each whose link has second lanes.
+data Tile { banned: u32, open: u32, second: u32 }
 
-pub type Floor { tiles: gpu.Buffer<Tile>, columns: i32, rows: i32 }
+pub type Floor { tiles: gpu.Buffer<Tile>, columns: i32, side_seam: Rgb, top_seam: Rgb }
 
 pub fn Floor.new(layout: Layout) -> Floor {
   grid = layout.grid
   tiles = List.filled_by(grid.junction_count(), junction => tile_at(layout, junction))
-  Floor { tiles: gpu.Buffer.of(tiles), columns: i32(grid.width), rows: i32(grid.height) }
+  Floor {
+    tiles: gpu.Buffer.of(tiles),
+    columns: i32(grid.width),
+    side_seam: seam_color(layout, :side),
+    top_seam: seam_color(layout, :top),
+  }
+}
+
+fn seam_color(layout: Layout, seam: Seam) -> Rgb {
+  if layout.is_doubled(seam) { doubled_seam } else { plain_seam }
 }
 
 fn tile_at(layout: Layout, junction: Junction) -> Tile {
-  var open: u32 = 0
+  var open: u32 = 0, second: u32 = 0
   for heading in Heading.all {
-    if not layout.is_cut(layout.grid.link(junction, heading)) { open |= u32(1) << Int(heading) }
+    if not layout.is_cut(layout.grid.link(junction, heading)) { open |= bit(heading) }
+    if layout.is_open(Lane { from: junction, heading, is_second: true }) { second |= bit(heading) }
   }
 
-  Tile { banned: layout.bans_at(junction).bits, open }
+  Tile { banned: layout.bans_at(junction).bits, open, second }
 }
+
+fn bit(heading: Heading) -> u32 { u32(1) << Int(heading) }
 
 pub fn Floor.draw(self, edit pass: RenderPass, view: Viewport) {
   pass.fill(pixel => {
     at = wrapped(pixel.position_2d(), view.period)
     index = at.y.to_int_clamped(0, 127) * @columns + at.x.to_int_clamped(0, 127)
     tile = @tiles.items().get(index) else return ground
-    tile.color_at(at.map(fract) - 0.5, view.pixel) + seams(at, view)
+    tile.color_at(at.map(fract) - 0.5, view.pixel) + @seams(at, view)
   })
 }
 
-fn Tile.is_open(self, heading: Heading) -> Bool { (@open & (u32(1) << Int(heading))) != 0 }
+fn Tile.is_open(self, heading: Heading) -> Bool { (@open & bit(heading)) != 0 }
 
 fn Tile.allows(self, turn: Turn) -> Bool {
   (@banned & (u32(1) << Int(turn))) == 0 and @is_open(turn.from.opposite()) and @is_open(turn.to)
@@ -59,6 +74,7 @@ fn Tile.color_at(self, at: Vec2, pixel: F32) -> Rgb {
   ground
     .mix(paving, road)
     .mix(steel, rails)
+    .mix(second_steel, line(@distance_to_second_lanes(at), 0.014, pixel))
     .mix(barrier, line(@distance_to_barrier(at), 0.022, pixel))
 }
 
@@ -104,6 +120,18 @@ fn Tile.distance_to_rails(self, at: Vec2) -> F32 {
   nearest
 }
 
+// The second lanes' turns aren't drawn, since the junctions have enough rails already.
+fn Tile.distance_to_second_lanes(self, at: Vec2) -> F32 {
+  var nearest: F32 = 1
+  for heading in Heading.all {
+    forward = direction_of(heading)
+    from_lane = vec2(min(at.dot(forward), 0), abs(at.cross(forward)) - second_offset)
+    if (@second & bit(heading)) != 0 { nearest = min(nearest, from_lane.length()) }
+  }
+
+  nearest
+}
+
 // A turn is a quarter of a circle round one corner of the junction. Worms keep to the right, so a
 // right turn is the tighter one.
 fn distance_to_turn(at: Vec2, turn: Turn) -> F32 {
@@ -119,9 +147,9 @@ fn line(distance: F32, half_width: F32, pixel: F32) -> F32 {
 }
 
 // A seam is a row of stitches, with a faint glow.
-fn seams(at: Vec2, view: Viewport) -> Rgb {
+fn Floor.seams(self, at: Vec2, view: Viewport) -> Rgb {
   away = at.min(view.period - at)
-  seam_light * (stitches(away.x, at.y, view.pixel) + stitches(away.y, at.x, view.pixel))
+  @side_seam * stitches(away.x, at.y, view.pixel) + @top_seam * stitches(away.y, at.x, view.pixel)
 }
 
 fn stitches(distance: F32, along: F32, pixel: F32) -> F32 {

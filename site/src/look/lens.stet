@@ -14,7 +14,7 @@ pub fn show(take frame: Frame, scene: Texture, view: Viewport) {
     columns,
     glow_rows,
     transparent,
-    (edit pass) => pass.fill(pixel => shrunk(scene, pixel.uv, texel)),
+    (edit pass) => pass.fill(pixel => highlights(shrunk(scene, pixel.uv, texel))),
   )
   wide = frame.render_to_texture(
     columns,
@@ -30,7 +30,7 @@ pub fn show(take frame: Frame, scene: Texture, view: Viewport) {
   )
 
   frame.render_to_screen(black, (edit pass) => pass.fill(pixel => {
-    light = scene.sample(pixel.uv).rgb() + glow.sample(pixel.uv).rgb() * 0.2
+    light = scene.sample(pixel.uv).rgb() + glow.sample(pixel.uv).rgb() * 0.3
     overflow_to_white(light) * spotlight((pixel.uv - 0.5) * view.size, view)
   }))
 }
@@ -44,6 +44,9 @@ fn shrunk(scene: Texture, uv: Vec2, texel: Vec2) -> Rgb {
       + scene.sample(uv - falling)
   ).rgb() / 4
 }
+
+// Dim things don't glow, or the whole floor would be hazy.
+fn highlights(light: Rgb) -> Rgb { light * smoothstep(0.1, 1.4, max(light.r, max(light.g, light.b))) }
 
 fn blurred(picture: Texture, uv: Vec2, stride: Vec2) -> Rgb {
   var sum = black, weights: F32 = 0
@@ -64,5 +67,5 @@ fn overflow_to_white(light: Rgb) -> Rgb {
 // The bright rectangle is exactly one grid in size, and stays put while the world slides under it.
 fn spotlight(from_center: Vec2, view: Viewport) -> F32 {
   beyond = (from_center.abs() - view.period / 2).max(Vec2.zero()).length() / view.period.y
-  mix(1, 0.3, smoothstep(0.002, 0.012, beyond)) * mix(1, 0.35, smoothstep(0, 0.3, beyond))
+  mix(1, 0.24, smoothstep(0.002, 0.012, beyond)) * mix(1, 0.35, smoothstep(0, 0.3, beyond))
 }

@@ -13,7 +13,7 @@ import ../rules/worm { Worm }
 import ./track { RibbonPoint, Track }
 import ./viewport { Viewport }
 
-const girth: F32 = 0.1
+const girth: F32 = 0.108
 const shadow_width: F32 = 0.045
 
 // Red and gold are left out, since they stand for knots and circles.

@@ -5,15 +5,17 @@ import ../rules/survey { Reach }
 import ../rules/turns { turn_between }
 import ../session
 
-table Shape | description: Str {
-  clockwise | "going round clockwise. Ban one of its turns, or cut one of its links."
-  anticlockwise | "going round anticlockwise. Ban one of its turns, or cut one of its links."
+table Shape       | description: Str {
+  clockwise       | "going round clockwise. Ban one of its turns, or cut one of its links."
+  anticlockwise   | "going round anticlockwise. Ban one of its turns, or cut one of its links."
   figure_of_eight | "in a figure of eight. Three turns one way make up for a banned turn the other way."
   round_the_world | "all the way round the world. Cut the seam that it crosses, or give that seam second lanes."
 }
 
 fn shape_of(circle: [Lane]) -> Shape {
-  if circle.sum(lane => lane.heading.dx) != 0 or circle.sum(lane => lane.heading.dy) != 0 { return :round_the_world }
+  if circle.sum(lane => lane.heading.dx) != 0 or circle.sum(lane => lane.heading.dy) != 0 {
+    return :round_the_world
+  }
 
   var right_turns = 0
   for k, lane in circle {
@@ -21,13 +23,23 @@ fn shape_of(circle: [Lane]) -> Shape {
     right_turns += if turn.is_clockwise() { 1 } else { -1 }
   }
 
-  if right_turns > 0 { :clockwise } else if right_turns < 0 { :anticlockwise } else { :figure_of_eight }
+  if right_turns > 0 {
+    :clockwise
+  } else if right_turns < 0 {
+    :anticlockwise
+  } else {
+    :figure_of_eight
+  }
 }
 
 // The share is rounded up, so that a layout that strands anyone never shows 0%.
 fn describe(reach: Reach) -> Text {
   if reach.joined == reach.pairs {
-    return if reach.is_sampled { "A sample of senders can all reach every junction." } else { "Every junction can reach every other." }
+    return if reach.is_sampled {
+      "A sample of senders can all reach every junction."
+    } else {
+      "Every junction can reach every other."
+    }
   }
 
   percent = ((reach.pairs - reach.joined) * 100).ceil_div(reach.pairs)
@@ -41,11 +53,15 @@ pub view VerdictCard() {
     match session.survey.verdict {
       :knot_free(_) => {
         <h2><Icon name={icons.shield_check}/>"Knot-free"</h2>
-        <p class="reason">"No lanes can wait in a circle, so however heavy the traffic, some worm can always move."</p>
+        <p class="reason">
+          "No lanes can wait in a circle, so however heavy the traffic, some worm can always move."
+        </p>
       }
       :circle(lanes) => {
         <h2><Icon name={icons.refresh_cw}/>"Can knot"</h2>
-        <p class="reason">"Worms could wait on each other in these {lanes.size} gold lanes, {shape_of(lanes).description}"</p>
+        <p class="reason">
+          "Worms could wait on each other in these {lanes.size} gold lanes, {shape_of(lanes).description}"
+        </p>
       }
     }
     <p class="reach" class.stranded={@reach.stranded is not none}>

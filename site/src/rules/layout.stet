@@ -28,6 +28,10 @@ pub fn Layout.count_bans(self, turn: Turn) -> Int { @bans.count(banned => banned
 
 pub fn Layout.is_cut(self, link: Link) -> Bool { @cuts[link.index()] }
 
+pub fn Layout.is_seam_cut(self, seam: Seam) -> Bool {
+  @grid.links_across(seam).all(link => @is_cut(link))
+}
+
 pub fn Layout.is_doubled(self, seam: Seam) -> Bool { @doubled[Int(seam)] }
 
 pub fn Layout.has_second_lanes(self) -> Bool { @is_doubled(:side) or @is_doubled(:top) }
