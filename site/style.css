@@ -49,9 +49,10 @@ main { display: grid; grid-template-columns: 344px 1fr; height: 100dvh; }
 .scope, .panel .muted { color: var(--quiet); }
 .scope.chosen { color: white; }
 
-.verdict { --tone: var(--gold); display: grid; gap: 8px; padding: 14px; border-radius: 10px; background: var(--raised); }
+.verdict { --tone: var(--gold); position: relative; display: grid; gap: 8px; padding: 14px; border-radius: 10px; background: var(--raised); }
 .verdict.safe { --tone: var(--mint); }
-.verdict h2 { display: flex; align-items: center; gap: 8px; font-size: 18px; color: var(--tone); }
+.panel .verdict button.small { position: absolute; top: 12px; right: 12px; color: var(--gold); border-color: #ffcf5c66; }
+.verdict h2 { display: flex; align-items: center; gap: 8px; margin: 0; font-size: 18px; color: var(--tone); }
 
 /* The dials mustn't move under the pointer when the verdict's words change. */
 .reason { min-height: 4lh; }

@@ -1,5 +1,5 @@
 import test_tabs { css, open_tab, wait }
-import ./looking { brightness, is_pale, is_violet, is_worm }
+import ./looking { brightness, is_gold, is_pale, is_red, is_violet, is_worm }
 import ./rules/grid { Grid, Lane }
 import ./rules/layout { Layout }
 import ./rules/network { Network, Settings }
@@ -93,6 +93,45 @@ test "second lanes are drawn beside the first, and their seam turns violet" {
   screen.draw()
   expect is_violet(screen.color_at(0.0, 3.0)) and not is_violet(screen.color_at(3.0, 0.0))
   expect beside_links.all(lane => brightness(screen.color_of(lane)) >= 45)
+}
+
+// The circle that's shown at first, which goes round the square south-east of the middle junction.
+const middle_square = [
+  Lane { from: 204, heading: :east },
+  Lane { from: 205, heading: :south },
+  Lane { from: 229, heading: :west },
+  Lane { from: 228, heading: :north },
+]
+
+test "a possible circle is drawn in gold, and moves when the rules change" {
+  set_time_limit(2m)
+  screen = looking.open()
+  screen.draw()
+  expect middle_square.all(lane => is_gold(screen.color_of(lane)))
+
+  screen.tab.click("Across first")
+  screen.draw()
+  expect not is_gold(screen.color_of(middle_square[0]))
+  expect [0, 5, 15].all(row => is_gold(screen.color_of(Lane {
+    from: row * 24 + 12,
+    heading: :south,
+  })))
+}
+
+test "tying the circle makes a red knot there, which a ban undoes" {
+  set_time_limit(2m)
+  screen = looking.open()
+  screen.tab.click("Tie it")
+  wait(2s)
+  screen.draw()
+
+  // A waiting worm's eyes are half way along its lane, so this looks behind them.
+  expect middle_square.all(lane => is_red(screen.color_of(lane, along: 0.33)))
+
+  screen.tab.click("Across first")
+  wait(3s)
+  screen.draw()
+  expect not middle_square.any(lane => is_red(screen.color_of(lane)))
 }
 
 test "without a GPU, the page says what it needs" {

@@ -34,13 +34,13 @@ pub fn Screen.color_at(self, x: F64, y: F64) -> TestColor {
   @tab.color_at(css("canvas"), left, top)
 }
 
-// The color half way along a lane, which is to the right of its link's middle.
-pub fn Screen.color_of(self, lane: Lane) -> TestColor {
+// The color part of the way along a lane, which is to the right of its link's middle.
+pub fn Screen.color_of(self, lane: Lane, along: F64 = 0.5) -> TestColor {
   (dx, dy) = (F64(lane.heading.dx), F64(lane.heading.dy))
   aside = if lane.is_second { 0.335 } else { 0.125 }
   @color_at(
-    F64(@grid.column(lane.from)) + 0.5 + dx * 0.5 - dy * aside,
-    F64(@grid.row(lane.from)) + 0.5 + dy * 0.5 + dx * aside,
+    F64(@grid.column(lane.from)) + 0.5 + dx * along - dy * aside,
+    F64(@grid.row(lane.from)) + 0.5 + dy * along + dx * aside,
   )
 }
 
@@ -49,6 +49,14 @@ pub fn brightness(color: TestColor) -> Int { max(color.r, max(color.g, color.b))
 pub fn is_pale(color: TestColor) -> Bool { color.r > 130 and color.g > 130 and color.b > 130 }
 
 pub fn is_violet(color: TestColor) -> Bool { color.b > 150 and color.b > color.r > color.g + 10 }
+
+pub fn is_gold(color: TestColor) -> Bool {
+  color.r > 200 and color.g > 170 and color.b < color.g - 40
+}
+
+pub fn is_red(color: TestColor) -> Bool {
+  color.r > 170 and color.r > color.g + 60 and color.r > color.b + 60
+}
 
 pub fn is_worm(color: TestColor) -> Bool { brightness(color) > 110 and color.r < brightness(color) }
 

@@ -1,5 +1,5 @@
 // What the student has chosen. The panel and the canvas both change it through these functions.
-import ./rules/grid { Grid, Junction, Link, Seam }
+import ./rules/grid { Grid, Junction, Lane, Link, Seam }
 import ./rules/layout { Layout }
 import ./rules/schemes { Scheme }
 import ./rules/survey { Survey }
@@ -15,6 +15,8 @@ pub var revision = 0
 // The junction whose turns the dials show. If it's none, they show every junction's.
 pub var selected: Junction? = none
 
+var trap: List<Lane>? = none
+
 pub fn select(junction: Junction?) { @selected = junction }
 
 fn change(make_change: fn(edit Layout)) {
@@ -23,7 +25,15 @@ fn change(make_change: fn(edit Layout)) {
   if changed == @layout { return }
   @layout = changed
   @revision += 1
+  @trap = none
 }
+
+// Asks the stage to fill the gold circle with worms.
+pub fn spring_trap() {
+  if @survey.verdict is :circle(lanes) { @trap = lanes }
+}
+
+pub fn take_trap() -> List<Lane>? { @trap.take() }
 
 pub fn toggle_cut(link: Link) { change((edit it) => it.cut(link, not it.is_cut(link))) }
 

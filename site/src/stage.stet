@@ -34,16 +34,18 @@ task find_gpu {
 task play {
   run while @has_gpu == true and @surface is some(canvas)
 
-  var world = World(session.layout, Settings {}, 1), revision = session.revision
+  var world = World(session.layout, session.survey, Settings {}, 1), revision = session.revision
   var last_frame = await Window.next_frame()
   loop {
     now = await Window.next_frame()
     if replace(edit revision, session.revision) != session.revision {
-      world.lay_out(session.layout)
+      world.lay_out(session.layout, session.survey)
     }
 
+    if session.take_trap() is some(circle) { world.spring_trap(circle) }
+
     // A hidden tab gets no frames, so the gap is limited.
-    world.advance(min(now - last_frame, 250.0) / 1000.0 * 5.0, Settings {})
+    world.advance(min(now - last_frame, 250.0) / 1000.0, 5.0, Settings {})
     last_frame = now
     graphics.resize_to_display(canvas)
     view = @camera.viewport(session.grid, vec2(F32(canvas.width), F32(canvas.height)))

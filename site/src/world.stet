@@ -7,52 +7,104 @@ import shading { transparent }
 import ./look/floor { Floor }
 import ./look/lens
 import ./look/marks { Mark }
+import ./look/ropes { Strand }
 import ./look/viewport { Viewport }
 import ./look/worms { Piece }
+import ./rules/grid { Lane }
 import ./rules/layout { Layout }
 import ./rules/network { Network, Settings }
+import ./rules/survey { Survey }
+import ./rules/traffic { WormId }
+import ./rules/worm { Worm }
 
 // The world has been running for this long when it's first seen, so that it isn't empty.
 const head_start_ticks = 16
 
-// `phase` runs from 0 to 1 between one tick and the next.
+// `phase` runs from 0 to 1 between one tick and the next. `circle` is the one that the survey
+// found, and `arriving` has the worms that the last tick delivered.
 pub type World {
   pub readonly network: Network,
+  phase: F64 = 0.0,
+  seconds: F64 = 0.0,
+  circle: List<Lane>,
+  arriving: List<Worm> = [],
+  stuck_for: Map<WormId, Int> = Map(),
   floor: Floor,
   pieces: gpu.Buffer<Piece>,
-  phase: F64 = 0.0,
+  strands: gpu.Buffer<Strand>,
 }
 
-pub fn World.new(layout: Layout, settings: Settings, seed: Int) -> World {
+pub fn World.new(layout: Layout, survey: Survey, settings: Settings, seed: Int) -> World {
   var network = Network(layout, seed)
   for _ in 0..head_start_ticks { network.tick(settings) }
   _ = network.take_events()
-  World { floor: Floor(layout), pieces: gpu.Buffer.of(worms.pieces_of(network, [])), network }
+
+  var world = World {
+    network,
+    circle: survey.circle(),
+    floor: Floor(layout),
+    pieces: gpu.Buffer.of(List<Piece>()),
+    strands: gpu.Buffer.of(List<Strand>()),
+  }
+
+  world.catch_up()
+  world
 }
 
-pub fn World.lay_out(edit self, layout: Layout) {
+pub fn World.lay_out(edit self, layout: Layout, survey: Survey) {
   @network.lay_out(layout)
+  @circle = survey.circle()
   @floor = Floor(layout)
-  @pieces = gpu.Buffer.of(worms.pieces_of(@network, []))
+  @catch_up()
 }
 
-pub fn World.advance(edit self, ticks: F64, settings: Settings) {
-  @phase += ticks
+pub fn World.spring_trap(edit self, circle: [Lane]) {
+  @network.spring_trap(circle)
+  @catch_up()
+}
+
+pub fn World.advance(edit self, seconds: F64, ticks_a_second: F64, settings: Settings) {
+  @seconds += seconds
+  @phase += seconds * ticks_a_second
+  if @phase < 1.0 { return }
   while @phase >= 1.0 {
     @phase -= 1.0
-    @network.tick(settings)
-    arriving = @network.take_events()
-      .filter_map(event => if event is :delivered(worm) { worm } else { none })
-    @pieces = gpu.Buffer.of(worms.pieces_of(@network, arriving))
+    @tick(settings)
   }
+
+  @catch_up()
+}
+
+fn World.tick(edit self, settings: Settings) {
+  @network.tick(settings)
+  @arriving =
+    @network.take_events().filter_map(event => if event is :delivered(worm) { worm } else { none })
+
+  var stuck_for = Map<WormId, Int>()
+  for id in @network.stuck { stuck_for[id] = (@stuck_for.get(id) else 0) + 1 }
+  @stuck_for = stuck_for
+}
+
+// Brings what's on the GPU up to date with the network.
+fn World.catch_up(edit self) {
+  @stuck_for.retain((id, _) => @network.stuck.has(id))
+  @pieces = gpu.Buffer.of(worms.pieces_of(@network, @arriving, @stuck_for))
+
+  // The gold circle would hide a real knot that's on the same lanes.
+  is_tied = @network.knots.any(knot => Set.of(knot.lanes) == Set.of(@circle))
+  possible = if is_tied { [] } else { ropes.circle(@network.traffic.layout.grid, @circle) }
+  @strands = gpu.Buffer.of(possible + ropes.of_knots(@network))
 }
 
 pub fn World.draw(self, canvas: HTMLCanvasElement, view: Viewport, outlines: List<Mark>) {
+  (phase, beat) = (F32(@phase), F32(@seconds - @seconds.floor()))
   var frame = Frame.new(canvas)
   scene = frame.render_to_texture(frame.width, frame.height, transparent, (edit pass) => {
     pass.camera = view.camera()
     @floor.draw(edit pass, view)
-    worms.draw(edit pass, @pieces, view, F32(@phase))
+    ropes.draw_halos(edit pass, @strands, view, phase)
+    worms.draw(edit pass, @pieces, view, phase)
+    ropes.draw(edit pass, @strands, view, phase, beat)
     marks.draw(edit pass, outlines, view)
   })
 

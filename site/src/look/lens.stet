@@ -46,7 +46,9 @@ fn shrunk(scene: Texture, uv: Vec2, texel: Vec2) -> Rgb {
 }
 
 // Dim things don't glow, or the whole floor would be hazy.
-fn highlights(light: Rgb) -> Rgb { light * smoothstep(0.1, 1.4, max(light.r, max(light.g, light.b))) }
+fn highlights(light: Rgb) -> Rgb {
+  light * smoothstep(0.1, 1.4, max(light.r, max(light.g, light.b)))
+}
 
 fn blurred(picture: Texture, uv: Vec2, stride: Vec2) -> Rgb {
   var sum = black, weights: F32 = 0

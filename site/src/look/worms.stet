@@ -9,12 +9,16 @@ import shading {
 }
 import ../rules/grid { Grid }
 import ../rules/network { Network }
+import ../rules/traffic { WormId }
 import ../rules/worm { Worm }
 import ./track { RibbonPoint, Track }
 import ./viewport { Viewport }
 
 const girth: F32 = 0.108
 const shadow_width: F32 = 0.045
+
+const ember = rgb(1.25, 0.05, 0.035)
+const frost = rgb(0.15, 0.17, 0.22)
 
 // Red and gold are left out, since they stand for knots and circles.
 const hues: [Rgb; _] = [
@@ -30,7 +34,17 @@ const hues: [Rgb; _] = [
 // is where the head will be at the end of this tick, and `waited` is 0 if it's on its way there.
 pub data Piece { track: Track, step: F32, body: Body }
 
-data Body { color: Rgb, head: F32, length: F32, route_size: F32, waited: F32 }
+// `stuck_for` counts the ticks that the worm has been in a knot or behind one, and it turns to
+// `stuck_color` over the first few.
+data Body {
+  color: Rgb,
+  head: F32,
+  length: F32,
+  route_size: F32,
+  waited: F32,
+  stuck_for: F32 = 0,
+  stuck_color: Rgb = frost,
+}
 
 // A worm's color comes from its trip, so that it never changes.
 pub fn color_of(worm: Worm) -> Rgb {
@@ -41,23 +55,33 @@ pub fn color_of(worm: Worm) -> Rgb {
 }
 
 // `arriving` has the worms that were delivered by this tick, whose tails are still to be seen.
-pub fn pieces_of(network: Network, arriving: [Worm]) -> List<Piece> {
+pub fn pieces_of(network: Network, arriving: [Worm], stuck_for: Map<WormId, Int>) -> List<Piece> {
   grid = network.traffic.layout.grid
   var pieces = List<Piece>()
-  for worm in arriving { add_pieces(edit pieces, grid, worm) }
-  for _, worm in network.traffic.worms { add_pieces(edit pieces, grid, worm) }
+  for worm in arriving { add_pieces(edit pieces, grid, worm, body_of(worm)) }
+
+  knotted = Set.of(network.knots.filter(knot => knot.is_tight).flat_map(knot => knot.worms))
+  for id, worm in network.traffic.worms {
+    var body = body_of(worm)
+    body.stuck_for = F32(stuck_for.get(id) else 0)
+    if knotted.has(id) { body.stuck_color = ember }
+    add_pieces(edit pieces, grid, worm, body)
+  }
+
   pieces
 }
 
-fn add_pieces(edit pieces: List<Piece>, grid: Grid, worm: Worm) {
-  body = Body {
+fn body_of(worm: Worm) -> Body {
+  Body {
     color: color_of(worm),
     head: F32(worm.progress),
     length: F32(worm.length),
     route_size: F32(worm.route.size),
     waited: F32(worm.waited),
   }
+}
 
+fn add_pieces(edit pieces: List<Piece>, grid: Grid, worm: Worm, body: Body) {
   // The tail is still sliding out of the lane that it has given up.
   for step in max(worm.tail() - 1, 0)..worm.nose() {
     pieces.push(Piece { track: Track.along(grid, worm.route, step), step: F32(step), body })
@@ -101,15 +125,23 @@ fn Piece.color_at(self, point: RibbonPoint, phase: F32, pixel: F32) -> Rgba? {
 
   detail = smoothstep(0.09, 0.03, pixel)
   skin =
-    body.color * mix(0.55, 1, smoothstep(body.length, 0, behind)) * banding(behind, aside, detail)
+    body.color_now(phase) * mix(0.55, 1, smoothstep(body.length, 0, behind)) * banding(behind, aside, detail)
   lit = shade(
-    skin + gray(0.22) * smoothstep(0.7, 0, from_nose),
+    skin + (skin * 0.25 + gray(0.07)) * smoothstep(0.7, 0, from_nose),
     aside / max(radius, 0.001),
     point.right,
     detail,
   )
   color = with_eyes(lit, vec2(from_nose, abs(aside)), pixel) * burrow
   (color * coverage).with_alpha(max(coverage, shadow))
+}
+
+fn Body.color_now(self, phase: F32) -> Rgb {
+  if @stuck_for == 0 {
+    @color
+  } else {
+    @color.mix(@stuck_color, smoothstep(1, 4, @stuck_for + phase))
+  }
 }
 
 // The head is round, there's a waist between one segment and the next, and the tail tapers.

@@ -59,6 +59,13 @@ pub view VerdictCard() {
       }
       :circle(lanes) => {
         <h2><Icon name={icons.refresh_cw}/>"Can knot"</h2>
+        <button
+          class="small"
+          data-tip="Sends worms round the gold circle, to make the knot real."
+          on.click={session.spring_trap()}
+        >
+          "Tie it"
+        </button>
         <p class="reason">
           "Worms could wait on each other in these {lanes.size} gold lanes, {shape_of(lanes).description}"
         </p>

@@ -31,6 +31,11 @@ pub fn Survey.of(layout: Layout) -> Survey {
 
 pub fn Survey.is_knot_free(self) -> Bool { @verdict is :knot_free(_) }
 
+// It's empty if the layout is knot-free.
+pub fn Survey.circle(self) -> List<Lane> {
+  if @verdict is :circle(lanes) { lanes } else { [] }
+}
+
 // For each lane's index, the indexes of the lanes that it leads into.
 type Moves = List<List<Size>>
 

@@ -3,12 +3,7 @@ import ./samples { Sample }
 import ./schemes { Scheme }
 import ./turns { Turn }
 
-fn circle_of(layout: Layout) -> List<Lane> {
-  match Survey.of(layout).verdict {
-    :circle(lanes) => lanes
-    :knot_free(_) => []
-  }
-}
+fn circle_of(layout: Layout) -> List<Lane> { Survey.of(layout).circle() }
 
 test "the circle that's shown is a small square, then a figure of eight, then one round the world" {
   var layout = Layout(Grid { width: 16, height: 12 })
