@@ -95,12 +95,13 @@ test "second lanes are drawn beside the first, and their seam turns violet" {
   expect beside_links.all(lane => brightness(screen.color_of(lane)) >= 45)
 }
 
-// The circle that's shown at first, which goes round the square south-east of the middle junction.
+// One lane from each side of the circle that's shown at first, which is a square of three links by
+// three. When it's tied, these lanes have the middles of the four worms.
 const middle_square = [
-  Lane { from: 204, heading: :east },
-  Lane { from: 205, heading: :south },
-  Lane { from: 229, heading: :west },
-  Lane { from: 228, heading: :north },
+  Lane { from: 7 * 24 + 12, heading: :east },
+  Lane { from: 8 * 24 + 14, heading: :south },
+  Lane { from: 10 * 24 + 13, heading: :west },
+  Lane { from: 9 * 24 + 11, heading: :north },
 ]
 
 test "a possible circle is drawn in gold, and moves when the rules change" {
@@ -124,9 +125,7 @@ test "tying the circle makes a red knot there, which a ban undoes" {
   screen.tab.click("Tie it")
   wait(2s)
   screen.draw()
-
-  // A waiting worm's eyes are half way along its lane, so this looks behind them.
-  expect middle_square.all(lane => is_red(screen.color_of(lane, along: 0.33)))
+  expect middle_square.all(lane => is_red(screen.color_of(lane)))
 
   screen.tab.click("Across first")
   wait(3s)

@@ -9,14 +9,14 @@ test "banning turns changes the circle that's described" {
   tab = open_tab("/")
   expect verdict_in(tab) == [
     "Can knot",
-    "Worms could wait on each other in these 4 gold lanes, going round clockwise. Ban one of its turns, or cut one of its links.",
+    "Worms could wait on each other in these 12 gold lanes, going round clockwise. Ban one of its turns, or cut one of its links.",
     "Every junction can reach every other.",
   ]
 
   tab.click("Ban east to south")
-  expect tab.has_text(css(".reason"), "these 4 gold lanes, going round anticlockwise")
+  expect tab.has_text(css(".reason"), "these 12 gold lanes, going round anticlockwise")
   tab.click("Ban south to east")
-  expect tab.has_text(css(".reason"), "these 8 gold lanes, in a figure of eight")
+  expect tab.has_text(css(".reason"), "these 24 gold lanes, in a figure of eight")
   tab.click("Across first")
   expect tab.has_text(css(".reason"), "these 16 gold lanes, all the way round the world")
 }

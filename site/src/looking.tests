@@ -34,13 +34,13 @@ pub fn Screen.color_at(self, x: F64, y: F64) -> TestColor {
   @tab.color_at(css("canvas"), left, top)
 }
 
-// The color part of the way along a lane, which is to the right of its link's middle.
-pub fn Screen.color_of(self, lane: Lane, along: F64 = 0.5) -> TestColor {
+// The color half way along a lane, which is to the right of its link's middle.
+pub fn Screen.color_of(self, lane: Lane) -> TestColor {
   (dx, dy) = (F64(lane.heading.dx), F64(lane.heading.dy))
   aside = if lane.is_second { 0.335 } else { 0.125 }
   @color_at(
-    F64(@grid.column(lane.from)) + 0.5 + dx * along - dy * aside,
-    F64(@grid.row(lane.from)) + 0.5 + dy * along + dx * aside,
+    F64(@grid.column(lane.from)) + 0.5 + dx * 0.5 - dy * aside,
+    F64(@grid.row(lane.from)) + 0.5 + dy * 0.5 + dx * aside,
   )
 }
 

@@ -124,8 +124,8 @@ fn Piece.color_at(self, point: RibbonPoint, phase: F32, pixel: F32) -> Rgba? {
   shadow = smoothstep(radius + shadow_width, radius, abs(aside)) * saturate(radius / girth) * 0.75
 
   detail = smoothstep(0.09, 0.03, pixel)
-  skin =
-    body.color_now(phase) * mix(0.55, 1, smoothstep(body.length, 0, behind)) * banding(behind, aside, detail)
+  skin = body.color_now(phase) * mix(0.55, 1, smoothstep(body.length, 0, behind))
+    * banding(behind, aside, detail)
   lit = shade(
     skin + (skin * 0.25 + gray(0.07)) * smoothstep(0.7, 0, from_nose),
     aside / max(radius, 0.001),

@@ -1,7 +1,7 @@
 // Says whether the layout can knot, and who can still reach whom.
 import icons { Icon }
 import ../rules/grid { Lane }
-import ../rules/survey { Reach }
+import ../rules/reach { Reach }
 import ../rules/turns { turn_between }
 import ../session
 

@@ -1,20 +1,26 @@
 import ./grid { Grid, Seam }
+import ./reach { Trip }
 import ./samples { Sample }
 import ./schemes { Scheme }
 import ./turns { Turn }
 
 fn circle_of(layout: Layout) -> List<Lane> { Survey.of(layout).circle() }
 
-test "the circle that's shown is a small square, then a figure of eight, then one round the world" {
+test "the circle that's shown is a square, then a figure of eight, then one round the world" {
   var layout = Layout(Grid { width: 16, height: 12 })
-  expect circle_of(layout).size == 4 and circle_of(layout)[0].from == layout.grid.center()
+  expect circle_of(layout).size == 4 * 3
+  expect circle_of(layout).all(lane => layout.grid.distance(lane.from, layout.grid.center()) <= 4)
 
   layout.ban_everywhere(:east_south, true)
   layout.ban_everywhere(:south_east, true)
-  expect circle_of(layout).size == 8
+  expect circle_of(layout).size == 8 * 3
 
   Scheme.across_first.apply(edit layout)
   expect circle_of(layout).size == 12 and circle_of(layout).all(lane => lane.heading.dx == 0)
+}
+
+test "a circle is left small where there's no room to enlarge it" {
+  expect circle_of(Layout(Grid { width: 5, height: 4 })).size == 4
 }
 
 test "each textbook scheme is knot-free and joins every pair, once the seams are dealt with" {
