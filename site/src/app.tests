@@ -1,8 +1,9 @@
 import test_tabs { css, open_tab, wait }
-import ./looking { brightness, is_gold, is_pale, is_red, is_violet, is_worm }
+import ./looking { Screen, brightness, is_gold, is_gray, is_pale, is_red, is_violet, is_worm }
 import ./rules/grid { Grid, Lane }
 import ./rules/layout { Layout }
 import ./rules/network { Network, Settings }
+import ./rules/worm { Worm }
 
 with test_tabs
 
@@ -131,6 +132,88 @@ test "tying the circle makes a red knot there, which a ban undoes" {
   wait(3s)
   screen.draw()
   expect not middle_square.any(lane => is_red(screen.color_of(lane)))
+}
+
+// Runs the network on until it's ready, and the page on to the middle of that tick. The page moves
+// five ticks a second, and this and a draw take a whole number of them, to keep the two in step.
+fn run_until(screen: Screen, edit network: Network, is_ready: fn(Network) -> Bool) {
+  var ticks = 0
+  while not is_ready(network) {
+    _ = network.take_events()
+    network.tick(Settings {})
+    ticks += 1
+  }
+
+  wait(200ms * ticks + 80ms)
+  screen.draw()
+  wait(80ms)
+  network.tick(Settings {})
+}
+
+// The lane behind a worm's head, if it's well out of its burrow.
+fn neck_of(worm: Worm) -> Lane? {
+  if worm.nose() - worm.tail() >= 4 { worm.route[worm.nose() - 2] } else { none }
+}
+
+test "the first knot is corded as it closes, turns red, grays its queue, and snaps into embers" {
+  set_time_limit(2m)
+  screen = looking.open()
+  var network = opening_network()
+  run_until(screen, edit network, it => it.knots.any(knot => not knot.is_tight))
+  knot = network.knots[0]
+  lane = knot.lanes.first_where(it => it.heading == :south) else panic("it's a circle")
+  outside =
+    screen.colors_between(screen.beside(lane, 0.0, -0.05), screen.beside(lane, 1.0, -0.05), 16)
+  expect outside.any(is_red)
+
+  run_until(screen, edit network, it => it.age_of(it.knots[0]) == 25)
+  (knotted, queued) = (
+    network.knots[0].worms,
+    network.traffic.worms.filter((id, worm) => network.stuck.has(id) and worm.waited > 15),
+  )
+  necks = queued.filter_map((id, worm) => if knotted.has(id) { none } else { neck_of(worm) })
+  expect knotted
+      .filter_map(id => neck_of(network.traffic.worms[id]))
+      .count(neck => is_red(screen.color_of(neck)))
+    >= 2
+  expect necks.count(neck => is_gray(screen.color_of(neck))) > necks.size * 2 / 3 > 2
+
+  run_until(screen, edit network, it => it.knots.is_empty())
+  expect necks.count(
+    neck => screen.colors_between(
+      screen.beside(neck, 0.0, 0.125),
+      screen.beside(neck, 1.0, 0.125),
+      8,
+    ).any(is_red)
+  ) > necks.size / 2
+}
+
+test "a worm that's coming out has a black burrow with a bright rim" {
+  set_time_limit(2m)
+  screen = looking.open()
+  screen.draw()
+  worms = opening_network().traffic.worms.values()
+
+  // Another worm that's passing the junction would cover the burrow.
+  emerging = worms.filter(
+    worm => 2 <= worm.progress < worm.length - 1
+      and worms.count(other => passes(other, worm.route[0].from)) == 1
+  )
+  expect not emerging.is_empty()
+  for worm in emerging {
+    colors = screen.colors_between(
+      screen.beside(worm.route[0], -0.06, 0.125),
+      screen.beside(worm.route[0], -0.22, 0.125),
+      6,
+    )
+    expect brightness(colors[0]) < 30 and colors.any(color => brightness(color) > 80)
+  }
+}
+
+fn passes(worm: Worm, junction: Int) -> Bool {
+  worm.route[max(worm.tail() - 1, 0)..worm.nose()].any(
+    lane => lane.from == junction or Grid { width: 24, height: 16 }.end_of(lane) == junction
+  )
 }
 
 test "without a GPU, the page says what it needs" {

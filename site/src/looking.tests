@@ -34,14 +34,27 @@ pub fn Screen.color_at(self, x: F64, y: F64) -> TestColor {
   @tab.color_at(css("canvas"), left, top)
 }
 
-// The color half way along a lane, which is to the right of its link's middle.
-pub fn Screen.color_of(self, lane: Lane) -> TestColor {
+// The point that's `along` a lane's link from its start, and `aside` to the right of its middle.
+pub fn Screen.beside(self, lane: Lane, along: F64, aside: F64) -> (F64, F64) {
   (dx, dy) = (F64(lane.heading.dx), F64(lane.heading.dy))
-  aside = if lane.is_second { 0.335 } else { 0.125 }
-  @color_at(
-    F64(@grid.column(lane.from)) + 0.5 + dx * 0.5 - dy * aside,
-    F64(@grid.row(lane.from)) + 0.5 + dy * 0.5 + dx * aside,
+  (
+    F64(@grid.column(lane.from)) + 0.5 + dx * along - dy * aside,
+    F64(@grid.row(lane.from)) + 0.5 + dy * along + dx * aside,
   )
+}
+
+// The color half way along a lane.
+pub fn Screen.color_of(self, lane: Lane) -> TestColor {
+  (x, y) = @beside(lane, 0.5, if lane.is_second { 0.335 } else { 0.125 })
+  @color_at(x, y)
+}
+
+// The colors at even steps from one point to another.
+pub fn Screen.colors_between(self, from: (F64, F64), to: (F64, F64), count: Size) -> List<TestColor> {
+  List.filled_by(count, k => {
+    share = F64(k) / F64(count)
+    @color_at(from.0 + (to.0 - from.0) * share, from.1 + (to.1 - from.1) * share)
+  })
 }
 
 pub fn brightness(color: TestColor) -> Int { max(color.r, max(color.g, color.b)) }
@@ -57,6 +70,8 @@ pub fn is_gold(color: TestColor) -> Bool {
 pub fn is_red(color: TestColor) -> Bool {
   color.r > 170 and color.r > color.g + 60 and color.r > color.b + 60
 }
+
+pub fn is_gray(color: TestColor) -> Bool { 55 < color.r <= color.g <= color.b < color.r * 3 / 2 }
 
 pub fn is_worm(color: TestColor) -> Bool { brightness(color) > 110 and color.r < brightness(color) }
 

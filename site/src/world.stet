@@ -4,10 +4,12 @@ import browser
 import gpu
 import graphics { Frame }
 import shading { transparent }
+import ./look/burrows { Burrow }
 import ./look/floor { Floor }
 import ./look/lens
 import ./look/marks { Mark }
 import ./look/ropes { Strand }
+import ./look/sparks { Sparks }
 import ./look/viewport { Viewport }
 import ./look/worms { Piece }
 import ./rules/grid { Lane }
@@ -30,6 +32,8 @@ pub type World {
   arriving: List<Worm> = [],
   stuck_for: Map<WormId, Int> = Map(),
   floor: Floor,
+  sparks: Sparks = Sparks(),
+  holes: gpu.Buffer<Burrow>,
   pieces: gpu.Buffer<Piece>,
   strands: gpu.Buffer<Strand>,
 }
@@ -43,6 +47,7 @@ pub fn World.new(layout: Layout, survey: Survey, settings: Settings, seed: Int) 
     network,
     circle: survey.circle(),
     floor: Floor(layout),
+    holes: gpu.Buffer.of(List<Burrow>()),
     pieces: gpu.Buffer.of(List<Piece>()),
     strands: gpu.Buffer.of(List<Strand>()),
   }
@@ -55,21 +60,25 @@ pub fn World.lay_out(edit self, layout: Layout, survey: Survey) {
   @network.lay_out(layout)
   @circle = survey.circle()
   @floor = Floor(layout)
+  @mark_events(0)
   @catch_up()
 }
 
 pub fn World.spring_trap(edit self, circle: [Lane]) {
   @network.spring_trap(circle)
+  @mark_events(0)
   @catch_up()
 }
 
 pub fn World.advance(edit self, seconds: F64, ticks_a_second: F64, settings: Settings) {
   @seconds += seconds
+  @sparks.advance(F32(seconds))
   @phase += seconds * ticks_a_second
   if @phase < 1.0 { return }
   while @phase >= 1.0 {
     @phase -= 1.0
     @tick(settings)
+    @mark_events(F32(1.0 / ticks_a_second))
   }
 
   @catch_up()
@@ -77,17 +86,24 @@ pub fn World.advance(edit self, seconds: F64, ticks_a_second: F64, settings: Set
 
 fn World.tick(edit self, settings: Settings) {
   @network.tick(settings)
-  @arriving =
-    @network.take_events().filter_map(event => if event is :delivered(worm) { worm } else { none })
+  @arriving.clear()
 
   var stuck_for = Map<WormId, Int>()
   for id in @network.stuck { stuck_for[id] = (@stuck_for.get(id) else 0) + 1 }
   @stuck_for = stuck_for
 }
 
+fn World.mark_events(edit self, tick_seconds: F32) {
+  for event in take @network.take_events() {
+    @sparks.mark(@network.traffic.layout.grid, event, tick_seconds)
+    if event is :delivered(worm) { @arriving.push(worm) }
+  }
+}
+
 // Brings what's on the GPU up to date with the network.
 fn World.catch_up(edit self) {
   @stuck_for.retain((id, _) => @network.stuck.has(id))
+  @holes = gpu.Buffer.of(burrows.of(@network, @arriving))
   @pieces = gpu.Buffer.of(worms.pieces_of(@network, @arriving, @stuck_for))
 
   // The gold circle would hide a real knot that's on the same lanes.
@@ -103,8 +119,10 @@ pub fn World.draw(self, canvas: HTMLCanvasElement, view: Viewport, outlines: Lis
     pass.camera = view.camera()
     @floor.draw(edit pass, view)
     ropes.draw_halos(edit pass, @strands, view, phase)
+    burrows.draw(edit pass, @holes, view, phase)
     worms.draw(edit pass, @pieces, view, phase)
     ropes.draw(edit pass, @strands, view, phase, beat)
+    @sparks.draw(edit pass, view)
     marks.draw(edit pass, outlines, view)
   })
 

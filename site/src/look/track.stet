@@ -59,6 +59,16 @@ pub fn Track.along(grid: Grid, route: [Lane], step: Size) -> Track {
   Track(grid, previous, route[step], is_last: step == route.size - 1)
 }
 
+// Where a worm comes out at the start of a route, and where it goes in at the end.
+pub fn start_of(grid: Grid, route: [Lane]) -> Vec2 {
+  place_of(grid, route[0].from) + beside(route[0])
+}
+
+pub fn end_of(grid: Grid, route: [Lane]) -> Vec2 {
+  last = route[route.size - 1]
+  place_of(grid, grid.end_of(last)) + beside(last)
+}
+
 fn beside(lane: Lane) -> Vec2 {
   direction_of(lane.heading).perpendicular()
     * (if lane.is_second { second_offset } else { first_offset })

@@ -18,7 +18,7 @@ const girth: F32 = 0.108
 const shadow_width: F32 = 0.045
 
 const ember = rgb(1.25, 0.05, 0.035)
-const frost = rgb(0.15, 0.17, 0.22)
+const frost = rgb(0.17, 0.2, 0.29)
 
 // Red and gold are left out, since they stand for knots and circles.
 const hues: [Rgb; _] = [

@@ -23,12 +23,7 @@ pub type TypicalLength = Int where 2 <= it <= 24
 // What has happened since the network was made. `lost` counts the messages that had no route.
 pub data Tally { delivered: Int = 0, lost: Int = 0, knots: Int = 0 }
 
-pub type Event =
-  | delivered(Worm)
-  | no_route(Junction)
-  | recalled(Worm)
-  | snapped(Worm)
-  | knotted(Knot)
+pub type Event = delivered(Worm) | no_route(Junction) | recalled(Worm) | snapped(Worm)
 
 // `stuck` has the worms that are in a tight knot or behind one. Nothing is sent for `quiet_ticks`.
 pub type Network {
@@ -58,12 +53,7 @@ pub fn Network.tick(edit self, settings: Settings) {
   }
 
   @look_for_knots()
-  for knot in @knots {
-    if knot.is_tight and @age_of(knot) == 0 {
-      @tally.knots += 1
-      @events.push(:knotted(knot))
-    }
-  }
+  @tally.knots += @knots.count(knot => knot.is_tight and @age_of(knot) == 0)
 }
 
 // The ticks since any worm in this knot last moved.
