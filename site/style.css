@@ -25,6 +25,17 @@ main { display: grid; grid-template-columns: 344px 1fr; height: 100dvh; }
 .stage canvas.on-target { cursor: pointer; }
 .no-gpu { position: absolute; inset: 45% 1rem auto; text-align: center; }
 
+.gauges, .alarm { position: absolute; left: 50%; translate: -50%; white-space: nowrap; border-radius: 12px; }
+.gauges { top: 12px; display: flex; align-items: center; gap: 18px; padding: 7px 10px; background: #0d1322e6; border: 1px solid var(--rule); }
+.gauges dl { display: flex; gap: 14px; margin: 0; }
+.gauges dl > div { display: flex; flex-direction: column-reverse; min-width: 52px; line-height: 1.2; }
+.gauges dt { font-size: 11px; font-weight: normal; color: var(--quiet); }
+.gauges dd { margin: 0; font-size: 17px; font-weight: 600; font-variant-numeric: tabular-nums; }
+.gauges > svg { width: 170px; height: 36px; border-radius: 5px; background: var(--night); }
+.gauges .moving { fill: var(--mint); opacity: 0.55; }
+.gauges .stuck { fill: var(--red); }
+.alarm { bottom: 16px; padding: 7px 14px; color: #ffd9d4; background: #4a0f0ce6; border: 1px solid #a5332a; pointer-events: none; }
+
 /* The panel */
 
 .panel {
@@ -74,6 +85,13 @@ main { display: grid; grid-template-columns: 344px 1fr; height: 100dvh; }
 .schemes button { padding-inline: 0; font-size: 12px; }
 .seam { display: grid; grid-template-columns: auto 1fr auto auto; align-items: center; gap: 6px; }
 .seam > svg { color: var(--quiet); }
+
+.panel [role=tabpanel] { display: grid; gap: 18px; padding: 0; }
+.sizes { display: grid; grid-template-columns: repeat(4, 1fr); gap: 6px; }
+.slider > * { grid-area: auto; }
+.slider { display: grid; grid-template-columns: 68px 1fr 68px; align-items: center; gap: 8px; }
+.slider input { min-width: 0; }
+.slider output { color: var(--quiet); text-align: end; font-variant-numeric: tabular-nums; }
 
 @media (max-width: 720px) {
   main { grid-template: 52dvh 1fr / 1fr; }

@@ -1,9 +1,18 @@
 // The page: a panel of controls, beside the stage that the world is drawn on.
+import widgets/tabs
 import widgets/tooltips { Tooltips }
 import ./panel/seam_switches { SeamSwitches }
+import ./panel/traffic_controls { TrafficControls }
 import ./panel/turn_dials { TurnDials }
 import ./panel/verdict_card { VerdictCard }
 import ./stage { Stage }
+
+table Part | label: Str {
+  layout   | "Layout"
+  traffic  | "Traffic"
+}
+
+var open_part = Part.layout
 
 view Page() {
   <main class="dark">
@@ -15,8 +24,24 @@ view Page() {
         </p>
       </hgroup>
       <VerdictCard/>
-      <TurnDials/>
-      <SeamSwitches/>
+      <tabs.Tabs
+        id="parts"
+        aria-label="Controls"
+        items={Part.all}
+        selected={@open_part}
+        on.select={@open_part = value}
+      >
+        view label(item) { {item.label} }
+      </tabs.Tabs>
+      <tabs.Panel id="parts">
+        match @open_part {
+          :layout => {
+            <TurnDials/>
+            <SeamSwitches/>
+          }
+          :traffic => <TrafficControls/>
+        }
+      </tabs.Panel>
     </aside>
     <Stage/>
     <Tooltips/>

@@ -216,6 +216,52 @@ fn passes(worm: Worm, junction: Int) -> Bool {
   )
 }
 
+fn figures(screen: Screen) -> List<Text> { screen.tab.texts(css(".gauges dd")) }
+
+test "the figures and the alarm follow the network, and stop while it's paused" {
+  set_time_limit(2m)
+  screen = looking.open()
+  var network = opening_network()
+  for _ in 0..40 { network.tick(Settings {}) }
+  wait(8100ms)
+  screen.tab.click("Pause")
+  wait(3s)
+
+  (tally, knotted) = (network.tally, network.knots[0].worms.size)
+  flow = F64(tally.delivered - opening_network().tally.delivered) / 40.0
+  expect figures(screen)
+    == ["{network.traffic.worms.size}", "{tally.delivered}", flow.to_fixed(1), "1"]
+  expect screen.tab.texts(css(".alarm"))
+    == ["{knotted} worms are knotted, with {network.stuck.size - knotted} stuck behind."]
+
+  screen.tab.click("Across first")
+  wait(50ms)
+  expect screen.tab.count(css(".alarm")) == 0
+}
+
+test "the sliders change the traffic" {
+  set_time_limit(2m)
+  screen = looking.open()
+  screen.tab.click("Traffic")
+  screen.tab.type(css("input[max='80']"), "0")
+  screen.tab.type(css("input[max='30']"), "30")
+  wait(5s)
+  expect figures(screen)[0] == "0"
+}
+
+test "the vast grid has thousands of worms" {
+  set_time_limit(2m)
+  screen = Screen { ..looking.open(), grid: Grid { width: 128, height: 80 } }
+  screen.tab.click("Traffic")
+  screen.tab.click("Vast")
+  wait(100ms)
+  screen.draw()
+  expect figures(screen)[0].replace(",", "").to_int() is some(count) and count > 2000
+  expect screen.colors_between((100.0, 70.3), (128.0, 79.0), 30)
+      .count(color => brightness(color) > 90)
+    > 5
+}
+
 test "without a GPU, the page says what it needs" {
   tab = open_tab("/")
   wait(100ms)

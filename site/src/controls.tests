@@ -73,3 +73,16 @@ test "a scheme is knot-free once both seams have second lanes or are cut" {
   tab.click("Cut the side seam")
   expect verdict_in(tab)[0] == "Can knot"
 }
+
+test "another size of grid keeps the rules" {
+  tab = open_tab("/")
+  scheme = each("Odd and even", "North last")
+  for label in [scheme, "Cut the top seam", "Second lanes at the side seam", "Traffic", "Small"] {
+    tab.click(label)
+  }
+
+  expect tab.is_visible("12 by 8 junctions") and verdict_in(tab)[0] == "Knot-free"
+
+  tab.click("Layout")
+  expect tab.texts(css(".panel [aria-pressed=true].small")) == [scheme, "Second lanes", "Cut"]
+}

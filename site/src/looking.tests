@@ -50,7 +50,12 @@ pub fn Screen.color_of(self, lane: Lane) -> TestColor {
 }
 
 // The colors at even steps from one point to another.
-pub fn Screen.colors_between(self, from: (F64, F64), to: (F64, F64), count: Size) -> List<TestColor> {
+pub fn Screen.colors_between(
+  self,
+  from: (F64, F64),
+  to: (F64, F64),
+  count: Size,
+) -> List<TestColor> {
   List.filled_by(count, k => {
     share = F64(k) / F64(count)
     @color_at(from.0 + (to.0 - from.0) * share, from.1 + (to.1 - from.1) * share)

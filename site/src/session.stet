@@ -35,6 +35,12 @@ pub fn spring_trap() {
 
 pub fn take_trap() -> List<Lane>? { @trap.take() }
 
+pub fn resize(to: Grid) {
+  if to == @grid { return }
+  @selected = none
+  change((edit it) => { it = schemes.carried_over(it, to) })
+}
+
 pub fn toggle_cut(link: Link) { change((edit it) => it.cut(link, not it.is_cut(link))) }
 
 pub fn toggle_seam_cut(seam: Seam) {

@@ -6,16 +6,22 @@ import shading { Vec2, vec2 }
 import extra/gestures { Motion }
 import extra/zoomable/buttons
 import ./camera { Camera }
+import ./gauges { Gauges }
 import ./look/marks { Mark }
-import ./rules/network { Settings }
+import ./pace
+import ./rules/meter { Meter }
 import ./session
 import ./target { Target }
 import ./world { World }
+
+// With this seed, the opening world ties its first knot within a few seconds.
+const seed = 1
 
 var surface: HTMLCanvasElement? = none
 var has_gpu: Bool? = none
 var camera = Camera {}
 var pointers = gestures.Pointers.new()
+var meter = Meter()
 var hovered: Target? = none
 
 // A browser may take its GPU away, as after a long sleep, and then have none for a while.
@@ -31,22 +37,31 @@ task find_gpu {
   }
 }
 
+// The world is large and changes at every frame, so it's kept in this task and not in a var.
 task play {
   run while @has_gpu == true and @surface is some(canvas)
+  restart on session.grid
 
-  var world = World(session.layout, session.survey, Settings {}, 1), revision = session.revision
+  var world = World(session.layout, session.survey, pace.settings, seed)
+  var revision = session.revision
+  (@camera, @hovered) = (Camera {}, none)
   var last_frame = await Window.next_frame()
   loop {
     now = await Window.next_frame()
-    if replace(edit revision, session.revision) != session.revision {
-      world.lay_out(session.layout, session.survey)
-    }
-
+    if revision != session.revision { world.lay_out(session.layout, session.survey) }
+    revision = session.revision
     if session.take_trap() is some(circle) { world.spring_trap(circle) }
 
     // A hidden tab gets no frames, so the gap is limited.
-    world.advance(min(now - last_frame, 250.0) / 1000.0, 5.0, Settings {})
+    seconds = min(now - last_frame, 250.0) / 1000.0
     last_frame = now
+    world.advance(
+      seconds,
+      if pace.is_paused { 0.0 } else { F64(pace.ticks_a_second) },
+      pace.settings,
+    )
+    if @meter != world.meter { @meter = world.meter }
+
     graphics.resize_to_display(canvas)
     view = @camera.viewport(session.grid, vec2(F32(canvas.width), F32(canvas.height)))
     world.draw(canvas, view, current_marks())
@@ -113,6 +128,7 @@ pub view Stage() {
       on.pointercancel={@pointers.cancel(event)}
       on.wheel={turn_wheel(event)}
     ></canvas>
+    <Gauges meter={@meter}/>
     <buttons.Buttons
       can_zoom_in={@camera.can_zoom_in(session.grid)}
       can_zoom_out={@camera.can_zoom_out()}

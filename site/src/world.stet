@@ -14,6 +14,7 @@ import ./look/viewport { Viewport }
 import ./look/worms { Piece }
 import ./rules/grid { Lane }
 import ./rules/layout { Layout }
+import ./rules/meter { Meter, Sample }
 import ./rules/network { Network, Settings }
 import ./rules/survey { Survey }
 import ./rules/traffic { WormId }
@@ -26,6 +27,7 @@ const head_start_ticks = 16
 // found, and `arriving` has the worms that the last tick delivered.
 pub type World {
   pub readonly network: Network,
+  pub readonly meter: Meter = Meter(),
   phase: F64 = 0.0,
   seconds: F64 = 0.0,
   circle: List<Lane>,
@@ -86,6 +88,7 @@ pub fn World.advance(edit self, seconds: F64, ticks_a_second: F64, settings: Set
 
 fn World.tick(edit self, settings: Settings) {
   @network.tick(settings)
+  @meter.record(Sample.of(@network))
   @arriving.clear()
 
   var stuck_for = Map<WormId, Int>()
@@ -100,8 +103,9 @@ fn World.mark_events(edit self, tick_seconds: F32) {
   }
 }
 
-// Brings what's on the GPU up to date with the network.
+// Brings the meter and what's on the GPU up to date with the network.
 fn World.catch_up(edit self) {
+  @meter.amend(Sample.of(@network))
   @stuck_for.retain((id, _) => @network.stuck.has(id))
   @holes = gpu.Buffer.of(burrows.of(@network, @arriving))
   @pieces = gpu.Buffer.of(worms.pieces_of(@network, @arriving, @stuck_for))

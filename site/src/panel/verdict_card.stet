@@ -36,7 +36,7 @@ fn shape_of(circle: [Lane]) -> Shape {
 fn describe(reach: Reach) -> Text {
   if reach.joined == reach.pairs {
     return if reach.is_sampled {
-      "A sample of senders can all reach every junction."
+      "Every trip in a sample has a route."
     } else {
       "Every junction can reach every other."
     }

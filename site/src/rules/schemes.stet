@@ -1,4 +1,5 @@
 // The turning rules from the textbooks, for the student to start from.
+import ./grid { Grid, Seam }
 import ./layout { Layout }
 import ./turns { Turn }
 
@@ -38,4 +39,20 @@ pub fn Scheme.is_followed_by(self, layout: Layout) -> Bool {
   }
 
   true
+}
+
+// The same rules on another grid, without those that were about one junction or one link.
+pub fn carried_over(layout: Layout, grid: Grid) -> Layout {
+  var carried = Layout(grid)
+  for turn in Turn.all {
+    carried.ban_everywhere(turn, layout.count_bans(turn) == layout.grid.junction_count())
+  }
+
+  if Scheme.odd_even.is_followed_by(layout) { Scheme.odd_even.apply(edit carried) }
+  for seam in Seam.all {
+    carried.cut_seam(seam, layout.is_seam_cut(seam))
+    carried.double(seam, layout.is_doubled(seam))
+  }
+
+  carried
 }
