@@ -2,6 +2,7 @@
 import icons { Icon }
 import ./pace
 import ./rules/meter { Meter, Sample, window_ticks }
+import ./rules/router { most_hops }
 
 pub view Gauges(meter: Meter) {
   now = meter.latest()
@@ -20,7 +21,7 @@ pub view Gauges(meter: Meter) {
       <div class="wide-only"><dt>"per tick"</dt><dd>{meter.flow().to_fixed(1)}</dd></div>
       <div><dt>"knots tied"</dt><dd>{now.tally.knots.with_commas()}</dd></div>
       if now.tally.lost > 0 {
-        <div><dt>"no route"</dt><dd>{now.tally.lost.with_commas()}</dd></div>
+        <div data-tip="Messages that found no route of {most_hops} links or fewer."><dt>"gave up"</dt><dd>{now.tally.lost.with_commas()}</dd></div>
       }
     </dl>
     <svg

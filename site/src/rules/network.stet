@@ -1,7 +1,7 @@
 // The running network. It sends messages between random junctions, moves them a tick at a time, and
 // watches for knots.
 import random { Rng }
-import ./grid { Junction, Lane }
+import ./grid { Junction, Lane, Seam }
 import ./knots { Knot }
 import ./layout { Layout }
 import ./router { Router }
@@ -10,6 +10,10 @@ import ./worm { Length, Worm }
 
 // A message goes at most this many columns and this many rows from its sender.
 const farthest_trip = 12
+
+// Finding that there's no route is slow, so on a poor layout fewer messages are sent, and the
+// picture doesn't stutter.
+const most_visits_per_tick = 8000
 
 pub const ticks_until_snap = 40
 
@@ -85,17 +89,20 @@ fn Network.snap_old_knots(edit self) {
 fn Network.send_messages(edit self, settings: Settings) {
   first_lanes = @traffic.layout.grid.junction_count() * 4
   crowd = (first_lanes * settings.crowding).ceil_div(100 * settings.length)
+  walls = Seam.all.filter(seam => @traffic.layout.is_seam_cut(seam))
+  last_visit = @router.visit_count + most_visits_per_tick
   for _ in 0..min(crowd - @traffic.worms.size, crowd.ceil_div(10)) {
-    @send_message(settings.length)
+    if @router.visit_count > last_visit { return }
+    @send_message(settings.length, walls)
   }
 }
 
-fn Network.send_message(edit self, typical_length: TypicalLength) {
+fn Network.send_message(edit self, typical_length: TypicalLength, walls: [Seam]) {
   grid = @traffic.layout.grid
   from = @rng.below(grid.junction_count())
   to = grid.junction_at(
-    grid.column(from) + @trip_along(grid.width),
-    grid.row(from) + @trip_along(grid.height),
+    @somewhere_near(grid.column(from), grid.width, walls.has(:side)),
+    @somewhere_near(grid.row(from), grid.height, walls.has(:top)),
   )
   if to == from { return }
 
@@ -110,9 +117,13 @@ fn Network.send_message(edit self, typical_length: TypicalLength) {
   _ = @traffic.send(Worm(route, typical_length - spread + @rng.below(2 * spread + 1)))
 }
 
-fn Network.trip_along(edit self, side: Int) -> Int {
+// Picks a column or a row. On a large grid, those beyond a seam that's been cut aren't near any
+// more.
+fn Network.somewhere_near(edit self, here: Int, side: Int, has_wall: Bool) -> Int {
   choices = min(side, 2 * farthest_trip + 1)
-  @rng.below(choices) - choices / 2
+  offset = @rng.below(choices) - choices / 2
+  is_out_of_reach = has_wall and choices < side and not 0 <= here + offset < side
+  if is_out_of_reach { here - offset } else { here + offset }
 }
 
 // Turns a circle of permitted moves into a real knot. It clears the circle, and sends a few worms

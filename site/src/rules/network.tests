@@ -1,4 +1,4 @@
-import ./grid { Grid, Seam }
+import ./grid { Grid, Heading, Seam }
 import ./samples { Change, Sample }
 import ./schemes { Scheme }
 import ./survey { Survey }
@@ -59,6 +59,28 @@ test "a message with no route is counted as lost" {
   var network = Network(layout, 1)
   run(edit network, Settings {}, 20)
   expect network.tally.lost == network.take_events().count(event => event is :no_route(_)) > 20
+}
+
+test "a large grid keeps its crowd when its seams are cut" {
+  var layout = Layout(Grid { width: 100, height: 60 })
+  Scheme.across_first.apply(edit layout)
+  for seam in Seam.all { layout.cut_seam(seam, true) }
+  var network = Network(layout, 1)
+  run(edit network, Settings {}, 16)
+  expect network.traffic.worms.size > 1200 and network.tally.lost == 0
+}
+
+test "a tick gives up on sending once it has searched for long enough" {
+  var layout = Layout(Grid { width: 100, height: 60 })
+  for junction in 0..6000 by 2 {
+    for heading in Heading.all {
+      if junction % 200 < 100 { layout.cut(layout.grid.link(junction, heading), true) }
+    }
+  }
+
+  var network = Network(layout, 1)
+  network.tick(Settings {})
+  expect 8000 < network.router.visit_count < 16_000
 }
 
 test "any circle that's shown can be made a real knot, even in traffic" (sample: Sample, seed: u8) {

@@ -12,7 +12,8 @@ pub const most_hops = 48
 data Visit { lane: Lane, hops: Int, left: Int, previous: Size?, whim: Int }
 
 // `visited_in` has the number of the last search that reached each lane, so it's never cleared.
-pub type Router { visited_in: List<Size>, search: Size = 0 }
+// `visit_count` measures the work of all the searches so far.
+pub type Router { visited_in: List<Size>, search: Size = 0, pub readonly visit_count: Size = 0 }
 
 pub fn Router.new(grid: Grid) -> Router { Router { visited_in: List.filled(grid.lane_count(), 0) } }
 
@@ -34,6 +35,7 @@ pub fn Router.plan(
   while frontier.pop(is_sooner) is some(visit) and visit.hops + visit.left <= most_hops {
     if replace(edit @visited_in[visit.lane.index()], @search) == @search { continue }
     visits.push(visit)
+    @visit_count += 1
     if visit.left == 0 { return route_to_last(visits) }
 
     for heading in Heading.all {
