@@ -62,7 +62,7 @@ main { display: grid; grid-template-columns: 344px 1fr; height: 100dvh; }
 
 .verdict { --tone: var(--gold); position: relative; display: grid; gap: 8px; padding: 14px; border-radius: 10px; background: var(--raised); }
 .verdict.safe { --tone: var(--mint); }
-.panel .verdict button.small { position: absolute; top: 12px; right: 12px; color: var(--gold); border-color: #ffcf5c66; }
+.panel .verdict button.small { position: absolute; top: 12px; right: 12px; color: var(--tone); border-color: color-mix(in srgb, var(--tone) 45%, transparent); }
 .verdict h2 { display: flex; align-items: center; gap: 8px; margin: 0; font-size: 18px; color: var(--tone); }
 
 /* The dials mustn't move under the pointer when the verdict's words change. */

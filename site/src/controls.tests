@@ -42,7 +42,7 @@ test "too many bans strand most trips" {
     tab.click("Ban {turn}")
   }
 
-  expect tab.texts(css(".reach")) == ["91% of trips have no route."]
+  expect tab.texts(css(".reach")) == ["No route for 91% of trips, like ○ to □."]
 }
 
 test "a click on a junction narrows the dials to it" {

@@ -21,7 +21,9 @@ pub view Gauges(meter: Meter) {
       <div class="wide-only"><dt>"per tick"</dt><dd>{meter.flow().to_fixed(1)}</dd></div>
       <div><dt>"knots tied"</dt><dd>{now.tally.knots.with_commas()}</dd></div>
       if now.tally.lost > 0 {
-        <div data-tip="Messages that found no route of {most_hops} links or fewer."><dt>"gave up"</dt><dd>{now.tally.lost.with_commas()}</dd></div>
+        <div data-tip="Messages that found no route of {most_hops} links or fewer.">
+          <dt>"gave up"</dt><dd>{now.tally.lost.with_commas()}</dd>
+        </div>
       }
     </dl>
     <svg

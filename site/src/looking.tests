@@ -78,6 +78,10 @@ pub fn is_red(color: TestColor) -> Bool {
 
 pub fn is_gray(color: TestColor) -> Bool { 55 < color.r <= color.g <= color.b < color.r * 3 / 2 }
 
+pub fn is_pink(color: TestColor) -> Bool { color.r > 200 and color.r >= color.b > color.g + 25 }
+
+pub fn is_mint(color: TestColor) -> Bool { color.g > 130 and color.g > color.b > color.r + 25 }
+
 pub fn is_worm(color: TestColor) -> Bool { brightness(color) > 110 and color.r < brightness(color) }
 
 pub fn Screen.point_at(self, x: F64, y: F64) {

@@ -1,5 +1,5 @@
 // What the student has chosen. The panel and the canvas both change it through these functions.
-import ./rules/grid { Grid, Junction, Lane, Link, Seam }
+import ./rules/grid { Grid, Junction, Link, Seam }
 import ./rules/layout { Layout }
 import ./rules/schemes { Scheme }
 import ./rules/survey { Survey }
@@ -15,7 +15,7 @@ pub var revision = 0
 // The junction whose turns the dials show. If it's none, they show every junction's.
 pub var selected: Junction? = none
 
-var trap: List<Lane>? = none
+var wants_demonstration = false
 
 pub fn select(junction: Junction?) { @selected = junction }
 
@@ -25,15 +25,12 @@ fn change(make_change: fn(edit Layout)) {
   if changed == @layout { return }
   @layout = changed
   @revision += 1
-  @trap = none
 }
 
-// Asks the stage to fill the gold circle with worms.
-pub fn spring_trap() {
-  if @survey.verdict is :circle(lanes) { @trap = lanes }
-}
+// Asks the stage to act out the verdict.
+pub fn demonstrate() { @wants_demonstration = true }
 
-pub fn take_trap() -> List<Lane>? { @trap.take() }
+pub fn take_demonstration() -> Bool { replace(edit @wants_demonstration, false) }
 
 pub fn resize(to: Grid) {
   if to == @grid { return }

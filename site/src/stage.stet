@@ -50,7 +50,7 @@ task play {
     now = await Window.next_frame()
     if revision != session.revision { world.lay_out(session.layout, session.survey) }
     revision = session.revision
-    if session.take_trap() is some(circle) { world.spring_trap(circle) }
+    if session.take_demonstration() { world.demonstrate() }
 
     // A hidden tab gets no frames, so the gap is limited.
     seconds = min(now - last_frame, 250.0) / 1000.0
@@ -78,6 +78,7 @@ fn current_marks() -> List<Mark> {
     shown.push(Mark.around(session.grid, :junction(junction), marks.chosen))
   }
 
+  if session.survey.reach.stranded is some(trip) { shown.extend(marks.ends_of(session.grid, trip)) }
   shown
 }
 

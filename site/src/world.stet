@@ -10,6 +10,7 @@ import ./look/lens
 import ./look/marks { Mark }
 import ./look/ropes { Strand }
 import ./look/sparks { Sparks }
+import ./look/tide { Tide }
 import ./look/viewport { Viewport }
 import ./look/worms { Piece }
 import ./rules/grid { Lane }
@@ -37,6 +38,7 @@ pub type World {
   arriving: List<Worm> = [],
   stuck_for: Map<WormId, Int> = Map(),
   floor: Floor,
+  tide: Tide,
   sparks: Sparks = Sparks(),
   holes: gpu.Buffer<Burrow>,
   pieces: gpu.Buffer<Piece>,
@@ -52,6 +54,7 @@ pub fn World.new(layout: Layout, survey: Survey, settings: Settings, seed: Int) 
     network,
     circle: survey.circle(),
     floor: Floor(layout),
+    tide: Tide(layout, survey.verdict),
     holes: gpu.Buffer.of(List<Burrow>()),
     pieces: gpu.Buffer.of(List<Piece>()),
     strands: gpu.Buffer.of(List<Strand>()),
@@ -63,14 +66,18 @@ pub fn World.new(layout: Layout, survey: Survey, settings: Settings, seed: Int) 
 
 pub fn World.lay_out(edit self, layout: Layout, survey: Survey) {
   @network.lay_out(layout)
-  @circle = survey.circle()
   @floor = Floor(layout)
+  @tide = Tide(layout, survey.verdict)
+  if survey.is_knot_free() and not @circle.is_empty() { @tide.start() }
+  @circle = survey.circle()
   @mark_events(0)
   @catch_up()
 }
 
-pub fn World.spring_trap(edit self, circle: [Lane]) {
-  @network.spring_trap(circle)
+// Acts out the verdict, by tying a knot on the circle or else by showing the tide again.
+pub fn World.demonstrate(edit self) {
+  if @circle.is_empty() { return @tide.start() }
+  @network.spring_trap(@circle)
   @mark_events(0)
   @catch_up()
 }
@@ -78,6 +85,7 @@ pub fn World.spring_trap(edit self, circle: [Lane]) {
 pub fn World.advance(edit self, seconds: F64, ticks_a_second: F64, settings: Settings) {
   @seconds += seconds
   @sparks.advance(F32(seconds))
+  @tide.advance(F32(seconds))
   @phase += min(seconds * ticks_a_second, most_ticks_per_frame)
   if @phase < 1.0 { return }
   while @phase >= 1.0 {
@@ -128,6 +136,7 @@ pub fn World.draw(self, canvas: HTMLCanvasElement, view: Viewport, outlines: Lis
     ropes.draw_halos(edit pass, @strands, view, phase)
     burrows.draw(edit pass, @holes, view, phase)
     worms.draw(edit pass, @pieces, view, phase)
+    @tide.draw(edit pass, view)
     ropes.draw(edit pass, @strands, view, phase, beat)
     @sparks.draw(edit pass, view)
     marks.draw(edit pass, outlines, view)

@@ -5,32 +5,39 @@ import graphics { RenderPass }
 import shading { Rgb, Vec2, abs, exp, fract, mix, rgb, saturate, smoothstep, vec2 }
 import ../rules/grid { Heading, Junction, Lane, Seam }
 import ../rules/layout { Layout }
-import ../rules/turns { Turn }
+import ../rules/turns { Turn, Turns }
 import ./track { first_offset, first_stop, second_offset }
 import ./viewport { Viewport, direction_of, wrapped }
 
 const ground = rgb(0.002, 0.003, 0.0075)
 const paving = rgb(0.0052, 0.0088, 0.021)
 const steel = rgb(0.015, 0.028, 0.064)
+const forbidden = rgb(0.5, 0.04, 0.06)
 const barrier = rgb(0.5, 0.52, 0.6)
-const second_steel = rgb(0.036, 0.018, 0.1)
+const second_steel = rgb(0.026, 0.015, 0.075)
 const plain_seam = rgb(0.16, 0.24, 0.42)
 const doubled_seam = rgb(0.55, 0.3, 1.1)
 
 const road_half_width: F32 = 0.24
 
-// `banned` has a bit for each turn. `open` has one for each heading whose link isn't cut, and
-// `second` has one for each whose link has second lanes.
-data Tile { banned: u32, open: u32, second: u32 }
+// `banned` has a bit for each turn, and `singled_out` has those that aren't banned everywhere.
+// `open` has one for each heading whose link isn't cut, and `second` has one for each whose link
+// has second lanes.
+data Tile { banned: u32, singled_out: u32, open: u32, second: u32 }
 
-pub type Floor { tiles: gpu.Buffer<Tile>, columns: i32, side_seam: Rgb, top_seam: Rgb }
+pub type Floor { tiles: gpu.Buffer<Tile>, columns: i32, ban_color: Rgb, side_seam: Rgb, top_seam: Rgb }
 
 pub fn Floor.new(layout: Layout) -> Floor {
   grid = layout.grid
-  tiles = List.filled_by(grid.junction_count(), junction => tile_at(layout, junction))
+  common = layout.common_bans()
+  tiles = List.filled_by(grid.junction_count(), junction => tile_at(layout, junction, common))
+
+  // A scheme that singles out most junctions would paint the whole floor red.
+  is_patterned = tiles.count(tile => tile.singled_out != 0) > max(tiles.size / 4, 20)
   Floor {
     tiles: gpu.Buffer.of(tiles),
     columns: i32(grid.width),
+    ban_color: if is_patterned { forbidden * 0.2 } else { forbidden },
     side_seam: seam_color(layout, :side),
     top_seam: seam_color(layout, :top),
   }
@@ -40,14 +47,15 @@ fn seam_color(layout: Layout, seam: Seam) -> Rgb {
   if layout.is_doubled(seam) { doubled_seam } else { plain_seam }
 }
 
-fn tile_at(layout: Layout, junction: Junction) -> Tile {
+fn tile_at(layout: Layout, junction: Junction, common: Turns) -> Tile {
   var open: u32 = 0, second: u32 = 0
   for heading in Heading.all {
     if not layout.is_cut(layout.grid.link(junction, heading)) { open |= bit(heading) }
     if layout.is_open(Lane { from: junction, heading, is_second: true }) { second |= bit(heading) }
   }
 
-  Tile { banned: layout.bans_at(junction).bits, open, second }
+  banned = layout.bans_at(junction).bits
+  Tile { banned, singled_out: banned & ~common.bits, open, second }
 }
 
 fn bit(heading: Heading) -> u32 { u32(1) << Int(heading) }
@@ -57,7 +65,7 @@ pub fn Floor.draw(self, edit pass: RenderPass, view: Viewport) {
     at = wrapped(pixel.position_2d(), view.period)
     index = at.y.to_int_clamped(0, 127) * @columns + at.x.to_int_clamped(0, 127)
     tile = @tiles.items().get(index) else return ground
-    tile.color_at(at.map(fract) - 0.5, view.pixel) + @seams(at, view)
+    tile.color_at(at.map(fract) - 0.5, view.pixel, @ban_color) + @seams(at, view)
   })
 }
 
@@ -68,13 +76,14 @@ fn Tile.allows(self, turn: Turn) -> Bool {
 }
 
 // `at` is measured from the junction.
-fn Tile.color_at(self, at: Vec2, pixel: F32) -> Rgb {
+fn Tile.color_at(self, at: Vec2, pixel: F32, ban_color: Rgb) -> Rgb {
   road = saturate(0.5 - @distance_to_road(at) / pixel)
   rails = line(@distance_to_rails(at), 0.009, pixel)
   ground
     .mix(paving, road)
     .mix(steel, rails)
     .mix(second_steel, line(@distance_to_second_lanes(at), 0.014, pixel))
+    .mix(ban_color, line(@distance_to_own_bans(at), 0.012, pixel))
     .mix(barrier, line(@distance_to_barrier(at), 0.022, pixel))
 }
 
@@ -115,6 +124,19 @@ fn Tile.distance_to_rails(self, at: Vec2) -> F32 {
 
   for turn in Turn.all {
     if @allows(turn) { nearest = min(nearest, distance_to_turn(at, turn)) }
+  }
+
+  nearest
+}
+
+// A turn that's banned everywhere just loses its rail. One that's banned only here is drawn in red,
+// or it would be too hard to find again.
+fn Tile.distance_to_own_bans(self, at: Vec2) -> F32 {
+  var nearest: F32 = 1
+  for turn in Turn.all {
+    if (@singled_out & (u32(1) << Int(turn))) != 0 {
+      nearest = min(nearest, distance_to_turn(at, turn))
+    }
   }
 
   nearest

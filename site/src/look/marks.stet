@@ -3,11 +3,13 @@ import gpu
 import graphics { RenderPass }
 import shading { Quad, Rgb, Vec2, abs, rgb, saturate, vec2 }
 import ../rules/grid { Grid }
+import ../rules/reach { Trip }
 import ../target { Target }
 import ./viewport { Viewport, place_of }
 
 pub const pointed_at = rgb(0.55, 0.62, 0.75)
 pub const chosen = rgb(1.2, 1.3, 1.4)
+const stranded = rgb(1.3, 0.4, 0.9)
 
 // A box with round corners. It's a circle if `rounding` is all of its `half_size`.
 pub data Mark { center: Vec2, half_size: Vec2, rounding: F32, color: Rgb }
@@ -30,6 +32,15 @@ pub fn Mark.around(grid: Grid, target: Target, color: Rgb) -> Mark {
       }
     }
   }
+}
+
+// A ring round a trip's sender, and a square round the junction that it can't reach.
+pub fn ends_of(grid: Grid, trip: Trip) -> [Mark; 2] {
+  half_size = vec2(0.3, 0.3)
+  [
+    Mark { center: place_of(grid, trip.from), half_size, rounding: 0.3, color: stranded },
+    Mark { center: place_of(grid, trip.to), half_size, rounding: 0.03, color: stranded },
+  ]
 }
 
 pub fn draw(edit pass: RenderPass, marks: List<Mark>, view: Viewport) {

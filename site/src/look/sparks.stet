@@ -11,7 +11,7 @@ import ./track { Track }
 import ./viewport { Viewport, place_of }
 import ./worms
 
-pub const lost_color = rgb(0.9, 0.3, 0.7)
+const lost_color = rgb(0.9, 0.3, 0.7)
 const snap_color = rgb(2.2, 0.4, 0.1)
 
 const motes_per_lane = 5

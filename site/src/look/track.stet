@@ -69,7 +69,8 @@ pub fn end_of(grid: Grid, route: [Lane]) -> Vec2 {
   place_of(grid, grid.end_of(last)) + beside(last)
 }
 
-fn beside(lane: Lane) -> Vec2 {
+// How far a lane is from the middle of its link, and to which side.
+pub fn beside(lane: Lane) -> Vec2 {
   direction_of(lane.heading).perpendicular()
     * (if lane.is_second { second_offset } else { first_offset })
 }

@@ -43,7 +43,7 @@ fn describe(reach: Reach) -> Text {
   }
 
   percent = ((reach.pairs - reach.joined) * 100).ceil_div(reach.pairs)
-  "{percent}% of {if reach.is_sampled { "sampled trips" } else { "trips" }} have no route."
+  "No route for {if reach.is_sampled { "~" } else { "" }}{percent}% of trips, like ○ to □."
 }
 
 pub view VerdictCard() {
@@ -53,8 +53,15 @@ pub view VerdictCard() {
     match session.survey.verdict {
       :knot_free(_) => {
         <h2><Icon name={icons.shield_check}/>"Knot-free"</h2>
+        <button
+          class="small"
+          data-tip="Runs the green tide again."
+          on.click={session.demonstrate()}
+        >
+          "Show why"
+        </button>
         <p class="reason">
-          "No lanes can wait in a circle, so however heavy the traffic, some worm can always move."
+          "Every move leads to a lane that the green tide reaches later. So worms can never wait in a circle, however heavy the traffic."
         </p>
       }
       :circle(lanes) => {
@@ -62,7 +69,7 @@ pub view VerdictCard() {
         <button
           class="small"
           data-tip="Sends worms round the gold circle, to make the knot real."
-          on.click={session.spring_trap()}
+          on.click={session.demonstrate()}
         >
           "Tie it"
         </button>

@@ -26,6 +26,16 @@ pub fn Layout.bans_at(self, junction: Junction) -> Turns { @bans[junction] }
 // The number of junctions at which a turn is banned.
 pub fn Layout.count_bans(self, turn: Turn) -> Int { @bans.count(banned => banned.has(turn)) }
 
+// The turns that are banned at every junction.
+pub fn Layout.common_bans(self) -> Turns {
+  var common = Turns()
+  for turn in Turn.all {
+    common.set(turn, @count_bans(turn) == @grid.junction_count())
+  }
+
+  common
+}
+
 pub fn Layout.is_cut(self, link: Link) -> Bool { @cuts[link.index()] }
 
 pub fn Layout.is_seam_cut(self, seam: Seam) -> Bool {

@@ -44,9 +44,8 @@ pub fn Scheme.is_followed_by(self, layout: Layout) -> Bool {
 // The same rules on another grid, without those that were about one junction or one link.
 pub fn carried_over(layout: Layout, grid: Grid) -> Layout {
   var carried = Layout(grid)
-  for turn in Turn.all {
-    carried.ban_everywhere(turn, layout.count_bans(turn) == layout.grid.junction_count())
-  }
+  common = layout.common_bans()
+  for turn in Turn.all { carried.ban_everywhere(turn, common.has(turn)) }
 
   if Scheme.odd_even.is_followed_by(layout) { Scheme.odd_even.apply(edit carried) }
   for seam in Seam.all {

@@ -1,0 +1,67 @@
+// These look at the layout itself, on a small grid from which the worms have gone.
+import test_tabs { css, wait }
+import ./looking { Screen, brightness, is_mint, is_pink, is_red }
+import ./rules/grid { Grid, Lane }
+
+with test_tabs
+
+fn empty_grid() -> Screen {
+  screen = Screen { ..looking.open(), grid: Grid { width: 12, height: 8 } }
+  screen.tab.click("Traffic")
+  screen.tab.type(css("input[max='80']"), "0")
+  screen.tab.click("Small")
+  screen.tab.click("Layout")
+  screen
+}
+
+// The middle of the rail that turns from east to north, at the junction in column 2 and row 1.
+fn rail_color(screen: Screen) -> test_tabs.TestColor { screen.color_at(2.5 - 0.017, 1.5 - 0.017) }
+
+test "a turn's rail goes when it's banned everywhere, and is red where it alone is banned" {
+  set_time_limit(2m)
+  screen = empty_grid()
+  for turn in ["north to west", "west to south", "south to east"] { screen.tab.click("Ban {turn}") }
+  screen.draw()
+  allowed = brightness(rail_color(screen))
+
+  screen.tab.click("Ban east to north")
+  screen.draw()
+  expect brightness(rail_color(screen)) < allowed - 15
+
+  screen.tab.click("Ban east to north")
+  screen.tap(2.5, 1.5)
+  screen.tab.click("Ban east to north")
+  screen.draw()
+  expect is_red(rail_color(screen))
+}
+
+test "the ends of a trip that has no route are marked in pink" {
+  set_time_limit(2m)
+  screen = empty_grid()
+  for (x, y) in [(6.0, 3.5), (7.0, 3.5), (6.5, 3.0), (6.5, 4.0)] { screen.tap(x, y) }
+  screen.draw()
+
+  // The sender is the middle junction, and its ring doesn't reach as far out as a square's corner.
+  expect is_pink(screen.color_at(6.5 + 0.21, 4.5 + 0.21))
+    and not is_pink(screen.color_at(6.5 + 0.3, 4.5 + 0.26))
+  expect is_pink(screen.color_at(6.5 + 0.3, 3.5 + 0.26))
+}
+
+// Under these rules the highest lane has 18 moves below it, counting itself. `high` has 14 and
+// `low` has 2, so the tide reaches them 4 and 16 eighteenths of the way through its five seconds.
+test "the tide runs when a layout becomes knot-free, from the high lanes to the low" {
+  set_time_limit(2m)
+  screen = empty_grid()
+  for label in ["Across first", "Cut the side seam", "Cut the top seam"] { screen.tab.click(label) }
+  (high, low) =
+    (Lane { from: 3 * 12 + 1, heading: :east }, Lane { from: 5 * 12 + 3, heading: :south })
+  wait(1300ms)
+  screen.draw()
+  expect is_mint(screen.color_of(high)) and not is_mint(screen.color_of(low))
+
+  wait(10s)
+  screen.tab.click("Show why")
+  wait(4700ms)
+  screen.draw()
+  expect is_mint(screen.color_of(low)) and not is_mint(screen.color_of(high))
+}
