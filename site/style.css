@@ -50,7 +50,7 @@ main { display: grid; grid-template-columns: 344px 1fr; height: 100dvh; }
 
 .panel > * { flex: none; }
 .panel h1 { font-size: 22px; letter-spacing: -0.01em; }
-.panel hgroup p { margin-top: 4px; color: var(--quiet); }
+.intro { margin-top: -12px; }
 .panel section { display: grid; gap: 10px; }
 .panel section > header { display: flex; align-items: baseline; gap: 6px; }
 .panel h3 { font-size: 14px; }
@@ -92,6 +92,16 @@ main { display: grid; grid-template-columns: 344px 1fr; height: 100dvh; }
 .slider { display: grid; grid-template-columns: 68px 1fr 68px; align-items: center; gap: 8px; }
 .slider input { min-width: 0; }
 .slider output { color: var(--quiet); text-align: end; font-variant-numeric: tabular-nums; }
+
+.puzzles, .puzzle ul { display: grid; gap: 6px; margin: 0; padding: 0; list-style: none; }
+.puzzles button { display: grid; grid-template-columns: auto 1fr; gap: 2px 8px; justify-items: start; width: 100%; height: auto; padding: 8px 10px; text-align: start; white-space: normal; }
+.puzzles small { grid-column: 2; font-weight: normal; color: var(--quiet); }
+.panel .puzzle { gap: 6px; }
+.puzzle h2 { font-size: 16px; }
+.puzzle .link + .link { margin-left: 6px; }
+.puzzle li { display: flex; align-items: center; gap: 6px; margin: 0; font-size: 13px; }
+.met > svg, li.met { color: var(--mint); }
+.toasts { --toasts-inset: auto 1rem 4rem auto; }
 
 @media (max-width: 720px) {
   main { grid-template: 52dvh 1fr / 1fr; }

@@ -1,15 +1,19 @@
 // The page: a panel of controls, beside the stage that the world is drawn on.
 import widgets/tabs
+import widgets/toasts { ToastList }
 import widgets/tooltips { Tooltips }
+import ./panel/puzzle_cards { PuzzleCard, PuzzleList }
 import ./panel/seam_switches { SeamSwitches }
 import ./panel/traffic_controls { TrafficControls }
 import ./panel/turn_dials { TurnDials }
 import ./panel/verdict_card { VerdictCard }
+import ./session
 import ./stage { Stage }
 
 table Part | label: Str {
   layout   | "Layout"
   traffic  | "Traffic"
+  puzzles | "Puzzles"
 }
 
 var open_part = Part.layout
@@ -17,12 +21,12 @@ var open_part = Part.layout
 view Page() {
   <main class="dark">
     <aside class="panel">
-      <hgroup>
-        <h1>"Worms Without Edges"</h1>
-        <p>
-          "A worm holds every lane beneath it until its tail has passed. Keep them from knotting."
-        </p>
-      </hgroup>
+      <h1>"Worms Without Edges"</h1>
+      if session.puzzle is some(puzzle) {
+        <PuzzleCard puzzle={puzzle}/>
+      } else {
+        <p class="intro muted">"A worm holds every lane beneath it until its tail has passed. Keep them from knotting."</p>
+      }
       <VerdictCard/>
       <tabs.Tabs
         id="parts"
@@ -40,10 +44,12 @@ view Page() {
             <SeamSwitches/>
           }
           :traffic => <TrafficControls/>
+          :puzzles => <PuzzleList on.start={@open_part = :layout}/>
         }
       </tabs.Panel>
     </aside>
     <Stage/>
     <Tooltips/>
+    <ToastList/>
   </main>
 }

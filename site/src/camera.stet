@@ -16,7 +16,8 @@ pub data Camera { center: Vec2 = vec2(0.5, 0.5), zoom: F32 = 1 }
 // What a canvas of this many pixels shows.
 pub fn Camera.viewport(self, grid: Grid, canvas: Vec2) -> Viewport {
   period = period_of(grid)
-  pixel = max(period.x / max(canvas.x, 1), period.y / max(canvas.y, 1)) / (fit * @zoom)
+  framed = framed_size(grid)
+  pixel = max(framed.x / max(canvas.x, 1), framed.y / max(canvas.y, 1)) / (fit * @zoom)
   Viewport { center: @center * period, size: canvas * pixel, period, pixel }
 }
 
@@ -41,4 +42,7 @@ pub fn Camera.can_zoom_in(self, grid: Grid) -> Bool { @zoom < most_zoom(grid) }
 
 pub fn Camera.can_zoom_out(self) -> Bool { @zoom > least_zoom }
 
-fn most_zoom(grid: Grid) -> F32 { F32(grid.height) / fewest_links_in_sight }
+// A tiny grid is framed with some of its copies, so that its worms aren't enormous.
+fn framed_size(grid: Grid) -> Vec2 { period_of(grid).max(vec2(6, 6)) }
+
+fn most_zoom(grid: Grid) -> F32 { framed_size(grid).y / fewest_links_in_sight }

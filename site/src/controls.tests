@@ -86,3 +86,26 @@ test "another size of grid keeps the rules" {
   tab.click("Layout")
   expect tab.texts(css(".panel [aria-pressed=true].small")) == [scheme, "Second lanes", "Cut"]
 }
+
+test "a puzzle's goals are ticked off, and leaving it brings back the layout from before" {
+  tab = open_tab("/")
+  for label in ["North last", "Puzzles", "One each way", "Ban north to west"] { tab.click(label) }
+  expect tab.texts(css(".puzzle li.met")) == ["Done: The seams cut, and nothing else"]
+  expect not tab.is_visible("Next puzzle")
+
+  tab.click("Ban south to west")
+  expect tab.count(css(".puzzle li.met")) == 3
+    and tab.has_text(css(".toast"), "You solved “One each way”.")
+  tab.click("Next puzzle")
+  expect tab.texts(css(".puzzle h2")) == ["The loophole"]
+
+  tab.click("Traffic")
+  expect tab.texts(css("output")) == ["50%", "3 lanes", "2 ticks/s"]
+
+  tab.click("Leave")
+  expect tab.texts(css("output")) == ["40%", "7 lanes", "5 ticks/s"]
+  tab.click("Layout")
+  expect tab.texts(css(".schemes [aria-pressed=true]")) == ["North last"]
+  tab.click("Puzzles")
+  expect tab.is_visible("One each way, solved") and tab.is_visible("The loophole")
+}

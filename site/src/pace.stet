@@ -5,6 +5,20 @@ pub var settings = Settings {}
 pub var ticks_a_second = 5
 pub var is_paused = false
 
+// The pace from before a puzzle.
+var set_aside: (Settings, Int)? = none
+
+// A puzzle's grid is tiny, and suits shorter and slower worms.
+pub fn ease_off() {
+  if @set_aside is not none { return }
+  @set_aside = (@settings, @ticks_a_second)
+  (@settings, @ticks_a_second) = (Settings { length: 3, crowding: 50 }, 2)
+}
+
+pub fn resume() {
+  if @set_aside.take() is some(earlier) { (@settings, @ticks_a_second) = earlier }
+}
+
 pub fn toggle_pause() { @is_paused = not @is_paused }
 
 pub view Sliders() {

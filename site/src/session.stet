@@ -1,6 +1,9 @@
 // What the student has chosen. The panel and the canvas both change it through these functions.
+import widgets/toasts
+import ./pace
 import ./rules/grid { Grid, Junction, Link, Seam }
 import ./rules/layout { Layout }
+import ./rules/puzzles { Goal, Puzzle }
 import ./rules/schemes { Scheme }
 import ./rules/survey { Survey }
 import ./rules/turns { Turn }
@@ -15,6 +18,13 @@ pub var revision = 0
 // The junction whose turns the dials show. If it's none, they show every junction's.
 pub var selected: Junction? = none
 
+pub var puzzle: Puzzle? = none
+pub var solved = Set<Puzzle>()
+pub live goals = if @puzzle is some(puzzle) { puzzle.goals(@layout, @survey) } else { List<Goal>() }
+
+// The student's own layout, which comes back when a puzzle is left.
+var set_aside: Layout? = none
+
 var wants_demonstration = false
 
 pub fn select(junction: Junction?) { @selected = junction }
@@ -22,9 +32,29 @@ pub fn select(junction: Junction?) { @selected = junction }
 fn change(make_change: fn(edit Layout)) {
   var changed = copy @layout
   make_change(edit changed)
-  if changed == @layout { return }
+  if changed != @layout { show(changed) }
+}
+
+fn show(take changed: Layout) {
+  if changed.grid != @grid { @selected = none }
   @layout = changed
   @revision += 1
+  if @puzzle is some(puzzle) and @goals.all(goal => goal.is_met) and @solved.add(puzzle) {
+    toasts.show("You solved “{puzzle.title}”.", kind: :success)
+  }
+}
+
+pub fn start(chosen: Puzzle) {
+  if @puzzle is none { @set_aside = @layout }
+  (@puzzle, @selected) = (chosen, none)
+  pace.ease_off()
+  show(chosen.start())
+}
+
+pub fn leave_puzzle() {
+  @puzzle = none
+  pace.resume()
+  if @set_aside.take() is some(earlier) { show(earlier) }
 }
 
 // Asks the stage to act out the verdict.
@@ -33,8 +63,8 @@ pub fn demonstrate() { @wants_demonstration = true }
 pub fn take_demonstration() -> Bool { replace(edit @wants_demonstration, false) }
 
 pub fn resize(to: Grid) {
+  leave_puzzle()
   if to == @grid { return }
-  @selected = none
   change((edit it) => { it = schemes.carried_over(it, to) })
 }
 

@@ -9,7 +9,7 @@ table Shape       | description: Str {
   clockwise       | "going round clockwise. Ban one of its turns, or cut one of its links."
   anticlockwise   | "going round anticlockwise. Ban one of its turns, or cut one of its links."
   figure_of_eight | "in a figure of eight. Three turns one way make up for a banned turn the other way."
-  round_the_world | "all the way round the world. Cut the seam that it crosses, or give that seam second lanes."
+  round_the_world | "all the way round the world. Cut it somewhere, or add second lanes at its seam."
 }
 
 fn shape_of(circle: [Lane]) -> Shape {

@@ -38,6 +38,8 @@ pub fn Layout.common_bans(self) -> Turns {
 
 pub fn Layout.is_cut(self, link: Link) -> Bool { @cuts[link.index()] }
 
+pub fn Layout.count_cuts(self) -> Int { @cuts.count(is_cut => is_cut) }
+
 pub fn Layout.is_seam_cut(self, seam: Seam) -> Bool {
   @grid.links_across(seam).all(link => @is_cut(link))
 }

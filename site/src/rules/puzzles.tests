@@ -1,0 +1,54 @@
+import ./samples { Change }
+
+fn solves(puzzle: Puzzle, changes: [Change]) -> Bool {
+  var layout = puzzle.start()
+  for change in changes { samples.apply(edit layout, change) }
+  puzzle.goals(layout, Survey.of(layout)).all(goal => goal.is_met)
+}
+
+test "no puzzle is solved at the start" { expect not solves(each(Puzzle.all), []) }
+
+test "two bans solve either the first puzzle or the second" {
+  (right, left) = (Turn.all[each(0..4)], Turn.all[each(4..8)])
+  changes: List<Change> = [:ban_everywhere(right), :ban_everywhere(left)]
+  expect solves(:one_each_way, changes) != solves(:loophole, changes)
+  expect not solves(:loophole, changes[..1])
+  expect not solves(:loophole, [:ban_everywhere(right), :ban_at(0, 0, left)])
+}
+
+test "round the world takes second lanes, and not cuts" {
+  expect solves(:round_the_world, [:double(:side), :double(:top)])
+  expect not solves(:round_the_world, [:double(:side), :cut_seam(:top)])
+}
+
+test "a ragged edge takes a cut in each row and each column" {
+  rows: List<Change> = List.filled_by(4, row => :cut(u8(row), u8(row), :east))
+  columns: List<Change> = List.filled_by(5, column => :cut(u8(column), u8(column % 3), :south))
+  expect solves(:ragged_edge, rows + columns)
+  expect not solves(:ragged_edge, rows + columns[1..])
+  expect not solves(:ragged_edge, [:cut_seam(:side), :cut_seam(:top)])
+}
+
+test "scissors only takes a tree" {
+  var comb: List<Change> = [:cut_seam(:side), :cut_seam(:top)]
+  for column in 0..3 {
+    comb.extend([:cut(u8(column), 1, :east), :cut(u8(column), 2, :east)])
+  }
+
+  expect solves(:scissors, comb)
+  expect not solves(:scissors, comb + [:cut(0, 0, :east)])
+  expect not solves(:scissors, comb[..comb.size - 1])
+}
+
+test "local laws takes two bans for each block" {
+  var west_first = List<Change>()
+  for (column, row) in [(1, 0), (2, 0), (1, 1), (2, 1)] {
+    west_first.extend([
+      :ban_at(u8(column), u8(row), :north_west),
+      :ban_at(u8(column), u8(row + 1), :south_west),
+    ])
+  }
+
+  expect solves(:local_laws, west_first)
+  expect not solves(:local_laws, [:ban_everywhere(:north_west), :ban_everywhere(:south_west)])
+}
