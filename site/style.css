@@ -103,6 +103,12 @@ main { display: grid; grid-template-columns: 344px 1fr; height: 100dvh; }
 .met > svg, li.met { color: var(--mint); }
 .toasts { --toasts-inset: auto 1rem 4rem auto; }
 
+.panel > footer { display: grid; gap: 8px; margin-top: auto; font-size: 13px; }
+.help[open] { display: grid; gap: 12px; width: min(34rem, 92vw); background: var(--slate); }
+.help ul { display: grid; gap: 6px; margin: 0; padding: 0; list-style: none; }
+.help li { display: flex; align-items: baseline; gap: 10px; margin: 0; }
+.help i { flex: none; width: 20px; height: 8px; border-radius: 4px; }
+
 @media (max-width: 720px) {
   main { grid-template: 52dvh 1fr / 1fr; }
   .stage { order: -1; }

@@ -234,6 +234,11 @@ test "the figures and the alarm follow the network, and stop while it's paused" 
   expect screen.tab.texts(css(".alarm"))
     == ["{knotted} worms are knotted, with {network.stuck.size - knotted} stuck behind."]
 
+  screen.tab.press(".")
+  wait(1s)
+  network.tick(Settings {})
+  expect figures(screen)[..2] == ["{network.traffic.worms.size}", "{network.tally.delivered}"]
+
   screen.tab.click("Across first")
   wait(50ms)
   expect screen.tab.count(css(".alarm")) == 0

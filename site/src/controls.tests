@@ -109,3 +109,30 @@ test "a puzzle's goals are ticked off, and leaving it brings back the layout fro
   tab.click("Puzzles")
   expect tab.is_visible("One each way, solved") and tab.is_visible("The loophole")
 }
+
+test "a change can be undone and redone, and so can starting over" {
+  tab = open_tab("/")
+  expect tab.is_disabled("Undo")
+  for label in ["West first", "North last", "Undo"] { tab.click(label) }
+  expect tab.texts(css(".schemes [aria-pressed=true]")) == ["West first"]
+  tab.press("ctrl+shift+z")
+  expect tab.texts(css(".schemes [aria-pressed=true]")) == ["North last"]
+
+  tab.click("Start over")
+  expect tab.texts(css(".schemes [aria-pressed=true]")) == ["Anything goes"]
+  tab.press("ctrl+z")
+  expect tab.texts(css(".schemes [aria-pressed=true]")) == ["North last"]
+}
+
+test "the help explains the colors" {
+  tab = open_tab("/")
+  tab.press("?")
+  expect tab.has_text(css("dialog"), "Gray worms are stuck behind a knot.")
+  tab.click("Close")
+  expect tab.count(css("dialog")) == 0
+}
+
+test "no run of clicks breaks the page" {
+  set_time_limit(2m)
+  open_tab("/").run_random_steps(60)
+}

@@ -1,9 +1,13 @@
 // How hard and how fast the network is run.
-import ./rules/network { Crowding, Settings, TypicalLength }
+import ./rules/network { Settings }
+
+// A slow machine runs the world more slowly, and doesn't fall further behind at each frame.
+const most_ticks_per_frame = 2.0
 
 pub var settings = Settings {}
 pub var ticks_a_second = 5
 pub var is_paused = false
+var wants_step = false
 
 // The pace from before a puzzle.
 var set_aside: (Settings, Int)? = none
@@ -20,6 +24,14 @@ pub fn resume() {
 }
 
 pub fn toggle_pause() { @is_paused = not @is_paused }
+
+pub fn step() { (@is_paused, @wants_step) = (true, true) }
+
+// How many ticks the world should move on by, in a frame that's this long.
+pub fn take_ticks(seconds: F64) -> F64 {
+  if replace(edit @wants_step, false) { return 1.0 }
+  if @is_paused { 0.0 } else { min(seconds * F64(@ticks_a_second), most_ticks_per_frame) }
+}
 
 pub view Sliders() {
   <label class="slider">

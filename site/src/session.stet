@@ -1,4 +1,5 @@
 // What the student has chosen. The panel and the canvas both change it through these functions.
+import extra/undo { History }
 import widgets/toasts
 import ./pace
 import ./rules/grid { Grid, Junction, Link, Seam }
@@ -11,6 +12,7 @@ import ./rules/turns { Turn }
 pub var layout = Layout(Grid { width: 24, height: 16 })
 pub live grid = @layout.grid
 pub live survey = Survey.of(@layout)
+pub var history = History<Layout>.new(max_steps: 200)
 
 // This goes up at each change to the layout, so that the stage needn't compare it at every frame.
 pub var revision = 0
@@ -32,7 +34,24 @@ pub fn select(junction: Junction?) { @selected = junction }
 fn change(make_change: fn(edit Layout)) {
   var changed = copy @layout
   make_change(edit changed)
-  if changed != @layout { show(changed) }
+  if changed == @layout { return }
+  @history.record(@layout)
+  show(changed)
+}
+
+pub fn undo() {
+  var earlier = copy @layout
+  if @history.undo(edit earlier) { show(earlier) }
+}
+
+pub fn redo() {
+  var later = copy @layout
+  if @history.redo(edit later) { show(later) }
+}
+
+pub fn start_over() {
+  fresh = @puzzle?.start() else Layout(@grid)
+  change((edit it) => { it = fresh })
 }
 
 fn show(take changed: Layout) {
@@ -47,14 +66,17 @@ fn show(take changed: Layout) {
 pub fn start(chosen: Puzzle) {
   if @puzzle is none { @set_aside = @layout }
   (@puzzle, @selected) = (chosen, none)
+  @history.clear()
   pace.ease_off()
   show(chosen.start())
 }
 
 pub fn leave_puzzle() {
+  earlier = @set_aside.take() else return
   @puzzle = none
+  @history.clear()
   pace.resume()
-  if @set_aside.take() is some(earlier) { show(earlier) }
+  show(earlier)
 }
 
 // Asks the stage to act out the verdict.

@@ -55,11 +55,7 @@ task play {
     // A hidden tab gets no frames, so the gap is limited.
     seconds = min(now - last_frame, 250.0) / 1000.0
     last_frame = now
-    world.advance(
-      seconds,
-      if pace.is_paused { 0.0 } else { F64(pace.ticks_a_second) },
-      pace.settings,
-    )
+    world.advance(seconds, pace.take_ticks(seconds), pace.settings)
     if @meter != world.meter { @meter = world.meter }
 
     graphics.resize_to_display(canvas)

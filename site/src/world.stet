@@ -24,9 +24,6 @@ import ./rules/worm { Worm }
 // The world has been running for this long when it's first seen, so that it isn't empty.
 const head_start_ticks = 16
 
-// A slow machine runs the world more slowly, and doesn't fall further behind at each frame.
-const most_ticks_per_frame = 2.0
-
 // `phase` runs from 0 to 1 between one tick and the next. `circle` is the one that the survey
 // found, and `arriving` has the worms that the last tick delivered.
 pub type World {
@@ -82,16 +79,17 @@ pub fn World.demonstrate(edit self) {
   @catch_up()
 }
 
-pub fn World.advance(edit self, seconds: F64, ticks_a_second: F64, settings: Settings) {
+// The worms move on by `ticks`, and the lights by `seconds`, so those still fade during a pause.
+pub fn World.advance(edit self, seconds: F64, ticks: F64, settings: Settings) {
   @seconds += seconds
   @sparks.advance(F32(seconds))
   @tide.advance(F32(seconds))
-  @phase += min(seconds * ticks_a_second, most_ticks_per_frame)
+  @phase += ticks
   if @phase < 1.0 { return }
   while @phase >= 1.0 {
     @phase -= 1.0
     @tick(settings)
-    @mark_events(F32(1.0 / ticks_a_second))
+    @mark_events(F32(min(seconds / ticks, 1.0)))
   }
 
   @catch_up()

@@ -1,0 +1,60 @@
+// What the colors mean, and the keys.
+import widgets/dialog { Dialog }
+import widgets/shortcuts { Command }
+import ../pace
+import ../session
+
+pub type Action = pause | step | demonstrate | undo | redo | help
+
+pub const commands: List<Command<Action>> = [
+  Command { id: :pause, label: "Pause or play", keys: "p" },
+  Command { id: :step, label: "Pause, and move on one tick", keys: "." },
+  Command { id: :demonstrate, label: "Tie the circle, or show why there's none", keys: "t" },
+  Command { id: :undo, label: "Undo", keys: "mod+z" },
+  Command { id: :redo, label: "Redo", keys: "mod+shift+z" },
+  Command { id: :help, label: "Help", keys: "?" },
+]
+
+var is_open = false
+
+pub fn run(action: Action) {
+  match action {
+    :pause => pace.toggle_pause()
+    :step => pace.step()
+    :demonstrate => session.demonstrate()
+    :undo => session.undo()
+    :redo => session.redo()
+    :help => @is_open = true
+  }
+}
+
+table Swatch | color: Literal | meaning: Str {
+  worm | "#4fd6c0" | "A worm is a message. It takes a shortest permitted route from one burrow to another, and stops dead if its next lane is held."
+  circle | "#ffcf5c" | "Gold arrows show one circle of lanes in which worms could all wait on each other."
+  knot | "#ff5a4a" | "A loose cord is a knot that's about to close. It pulls tight, and its worms turn red, once none of them can move."
+  stuck | "#7c849b" | "Gray worms are stuck behind a knot."
+  second | "#a985f5" | "Violet marks second lanes, and the seams where worms move over to them."
+  stranded | "#f7a8e0" | "Pink marks trips that have no route."
+}
+
+pub view Help() {
+  <footer>
+    <p class="muted">"Click a link to cut it, or a junction to ban turns only there. Drag and scroll to look around."</p>
+    <div class="row">
+      <button class="small" disabled={not session.history.can_undo()} on.click={run(:undo)}>"Undo"</button>
+      <button class="small" on.click={session.start_over()}>"Start over"</button>
+      <button class="small end" on.click={run(:help)}>"Help"</button>
+    </div>
+  </footer>
+  if @is_open {
+    <Dialog aria-label="Help" class="help" on.close={@is_open = false}>
+      <h2>"What you're looking at"</h2>
+      <p>"Whatever leaves one side of the grid returns on the other. The dim grids around it are the same one again."</p>
+      <ul>
+        for swatch in Swatch.all { <li><i style.background-color={swatch.color}></i>{swatch.meaning}</li> }
+      </ul>
+      <shortcuts.Sheet commands={commands}/>
+      <button on.click={@is_open = false}>"Close"</button>
+    </Dialog>
+  }
+}
