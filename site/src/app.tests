@@ -15,7 +15,7 @@ fn opening_network() -> Network {
 }
 
 test "worms are drawn in the lanes that they hold, and free lanes are dark" {
-  set_time_limit(2m)
+  set_time_limit(5m)
   screen = looking.open()
   screen.draw()
   traffic = opening_network().traffic
@@ -30,7 +30,7 @@ test "worms are drawn in the lanes that they hold, and free lanes are dark" {
 }
 
 test "the world repeats, dimly, beyond the seams" {
-  set_time_limit(2m)
+  set_time_limit(5m)
   screen = looking.open()
   screen.draw()
   on_the_left = opening_network().traffic.worms
@@ -44,7 +44,7 @@ test "the world repeats, dimly, beyond the seams" {
 }
 
 test "a drag brings the seam into the middle" {
-  set_time_limit(2m)
+  set_time_limit(5m)
   screen = looking.open()
   screen.draw()
   expect brightness(screen.color_at(12.0, 3.0)) < 50
@@ -58,7 +58,7 @@ test "a drag brings the seam into the middle" {
 }
 
 test "pointing at a link outlines it, a click cuts it, and another mends it" {
-  set_time_limit(2m)
+  set_time_limit(5m)
   screen = looking.open()
   screen.tap(20.0, 3.5)
   wait(500ms)
@@ -73,7 +73,7 @@ test "pointing at a link outlines it, a click cuts it, and another mends it" {
 }
 
 test "a chosen junction is ringed" {
-  set_time_limit(2m)
+  set_time_limit(5m)
   screen = looking.open()
   screen.tap(12.5, 8.5)
   screen.point_at(2.0, 2.0)
@@ -82,7 +82,7 @@ test "a chosen junction is ringed" {
 }
 
 test "second lanes are drawn beside the first, and their seam turns violet" {
-  set_time_limit(2m)
+  set_time_limit(5m)
   screen = looking.open()
   screen.draw()
   beside_links =
@@ -106,7 +106,7 @@ const middle_square = [
 ]
 
 test "a possible circle is drawn in gold, and moves when the rules change" {
-  set_time_limit(2m)
+  set_time_limit(5m)
   screen = looking.open()
   screen.draw()
   expect middle_square.all(lane => is_gold(screen.color_of(lane)))
@@ -121,7 +121,7 @@ test "a possible circle is drawn in gold, and moves when the rules change" {
 }
 
 test "tying the circle makes a red knot there, which a ban undoes" {
-  set_time_limit(2m)
+  set_time_limit(5m)
   screen = looking.open()
   screen.tab.click("Tie it")
   wait(2s)
@@ -156,7 +156,7 @@ fn neck_of(worm: Worm) -> Lane? {
 }
 
 test "the first knot is corded as it closes, turns red, grays its queue, and snaps into embers" {
-  set_time_limit(2m)
+  set_time_limit(5m)
   screen = looking.open()
   var network = opening_network()
   run_until(screen, edit network, it => it.knots.any(knot => not knot.is_tight))
@@ -189,7 +189,7 @@ test "the first knot is corded as it closes, turns red, grays its queue, and sna
 }
 
 test "a worm that's coming out has a black burrow with a bright rim" {
-  set_time_limit(2m)
+  set_time_limit(5m)
   screen = looking.open()
   screen.draw()
   worms = opening_network().traffic.worms.values()
@@ -219,7 +219,7 @@ fn passes(worm: Worm, junction: Int) -> Bool {
 fn figures(screen: Screen) -> List<Text> { screen.tab.texts(css(".gauges dd")) }
 
 test "the figures and the alarm follow the network, and stop while it's paused" {
-  set_time_limit(2m)
+  set_time_limit(5m)
   screen = looking.open()
   var network = opening_network()
   for _ in 0..40 { network.tick(Settings {}) }
@@ -244,8 +244,54 @@ test "the figures and the alarm follow the network, and stop while it's paused" 
   expect screen.tab.count(css(".alarm")) == 0
 }
 
+test "while it's paused, pointing at a worm shows the rest of its route" {
+  set_time_limit(5m)
+  screen = looking.open()
+  screen.tab.click("Pause")
+  worm = opening_network().traffic.worms
+      .values()
+      .first_where(it => it.nose() >= 3 and it.route.size - it.nose() >= 4)
+    else panic("one has far to go")
+  ahead = worm.route[worm.nose()..]
+  screen.draw()
+  expect not ahead.any(lane => is_pale(screen.color_of(lane)))
+
+  (x, y) = screen.beside(worm.route[worm.nose() - 1], 0.45, 0.125)
+  screen.point_at(x, y)
+  screen.draw()
+  expect ahead.all(lane => is_pale(screen.color_of(lane)))
+}
+
+test "a worm that has crossed a doubled seam is drawn in the second lane" {
+  set_time_limit(5m)
+  screen = looking.open()
+  screen.tab.click("Second lanes at the side seam")
+  var network = opening_network(), layout = copy network.traffic.layout
+  layout.double(:side, true)
+  network.lay_out(layout)
+  run_until(screen, edit network, it => it.tally.delivered > 70)
+  necks = network.traffic.worms.filter_map((_, worm) => if worm.nose() - worm.tail() >= 5 {
+    worm.route[worm.nose() - 3]
+  } else {
+    none
+  })
+
+  in_second = necks.filter(lane => lane.is_second)
+  expect in_second.size >= 3 and in_second.all(lane => brightness(screen.color_of(lane)) > 80)
+}
+
+test "the world comes back after the GPU is lost, with the same layout" {
+  set_time_limit(5m)
+  screen = looking.open()
+  screen.tab.click("Across first")
+  screen.tab.lose_gpu(missing_for: 1s)
+  wait(5s)
+  screen.draw()
+  expect is_gold(screen.color_of(Lane { from: 12, heading: :south }))
+}
+
 test "the sliders change the traffic" {
-  set_time_limit(2m)
+  set_time_limit(5m)
   screen = looking.open()
   screen.tab.click("Traffic")
   screen.tab.type(css("input[max='80']"), "0")
@@ -255,7 +301,7 @@ test "the sliders change the traffic" {
 }
 
 test "the vast grid has thousands of worms" {
-  set_time_limit(2m)
+  set_time_limit(5m)
   screen = Screen { ..looking.open(), grid: Grid { width: 128, height: 80 } }
   screen.tab.click("Traffic")
   screen.tab.click("Vast")

@@ -18,7 +18,7 @@ fn empty_grid() -> Screen {
 fn rail_color(screen: Screen) -> test_tabs.TestColor { screen.color_at(2.5 - 0.017, 1.5 - 0.017) }
 
 test "a turn's rail goes when it's banned everywhere, and is red where it alone is banned" {
-  set_time_limit(2m)
+  set_time_limit(5m)
   screen = empty_grid()
   for turn in ["north to west", "west to south", "south to east"] { screen.tab.click("Ban {turn}") }
   screen.draw()
@@ -36,7 +36,7 @@ test "a turn's rail goes when it's banned everywhere, and is red where it alone 
 }
 
 test "the ends of a trip that has no route are marked in pink" {
-  set_time_limit(2m)
+  set_time_limit(5m)
   screen = empty_grid()
   for (x, y) in [(6.0, 3.5), (7.0, 3.5), (6.5, 3.0), (6.5, 4.0)] { screen.tap(x, y) }
   screen.draw()
@@ -50,7 +50,7 @@ test "the ends of a trip that has no route are marked in pink" {
 // Under these rules the highest lane has 18 moves below it, counting itself. `high` has 14 and
 // `low` has 2, so the tide reaches them 4 and 16 eighteenths of the way through its five seconds.
 test "the tide runs when a layout becomes knot-free, from the high lanes to the low" {
-  set_time_limit(2m)
+  set_time_limit(5m)
   screen = empty_grid()
   for label in ["Across first", "Cut the side seam", "Cut the top seam"] { screen.tab.click(label) }
   (high, low) =

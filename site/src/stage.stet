@@ -60,7 +60,8 @@ task play {
 
     graphics.resize_to_display(canvas)
     view = @camera.viewport(session.grid, vec2(F32(canvas.width), F32(canvas.height)))
-    world.draw(canvas, view, current_marks())
+    inspected = if pace.is_paused and @hovered is some(:link(link)) { link } else { none }
+    world.draw(canvas, view, current_marks(), inspected)
   }
 }
 

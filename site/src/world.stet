@@ -13,7 +13,7 @@ import ./look/sparks { Sparks }
 import ./look/tide { Tide }
 import ./look/viewport { Viewport }
 import ./look/worms { Piece }
-import ./rules/grid { Lane }
+import ./rules/grid { Lane, Link }
 import ./rules/layout { Layout }
 import ./rules/meter { Meter, Sample }
 import ./rules/network { Network, Settings }
@@ -125,7 +125,22 @@ fn World.catch_up(edit self) {
   @strands = gpu.Buffer.of(possible + ropes.of_knots(@network))
 }
 
-pub fn World.draw(self, canvas: HTMLCanvasElement, view: Viewport, outlines: List<Mark>) {
+// The plans of the worms that are on this link.
+fn World.plans_on(self, link: Link) -> List<Strand> {
+  traffic = @network.traffic
+  grid = traffic.layout.grid
+  grid.lanes_of(link)
+    .filter_map(lane => traffic.holder(lane))
+    .flat_map(id => ropes.of_plan(grid, traffic.worms[id]))
+}
+
+pub fn World.draw(
+  self,
+  canvas: HTMLCanvasElement,
+  view: Viewport,
+  outlines: List<Mark>,
+  inspected: Link?,
+) {
   (phase, beat) = (F32(@phase), F32(@seconds - @seconds.floor()))
   var frame = Frame.new(canvas)
   scene = frame.render_to_texture(frame.width, frame.height, transparent, (edit pass) => {
@@ -136,6 +151,10 @@ pub fn World.draw(self, canvas: HTMLCanvasElement, view: Viewport, outlines: Lis
     worms.draw(edit pass, @pieces, view, phase)
     @tide.draw(edit pass, view)
     ropes.draw(edit pass, @strands, view, phase, beat)
+    if inspected is some(link) {
+      ropes.draw(edit pass, gpu.Buffer.of(@plans_on(link)), view, phase, beat)
+    }
+
     @sparks.draw(edit pass, view)
     marks.draw(edit pass, outlines, view)
   })

@@ -25,7 +25,13 @@ const road_half_width: F32 = 0.24
 // has second lanes.
 data Tile { banned: u32, singled_out: u32, open: u32, second: u32 }
 
-pub type Floor { tiles: gpu.Buffer<Tile>, columns: i32, ban_color: Rgb, side_seam: Rgb, top_seam: Rgb }
+pub type Floor {
+  tiles: gpu.Buffer<Tile>,
+  columns: i32,
+  ban_color: Rgb,
+  side_seam: Rgb,
+  top_seam: Rgb,
+}
 
 pub fn Floor.new(layout: Layout) -> Floor {
   grid = layout.grid

@@ -1,10 +1,14 @@
-// Draws circles of lanes: gold arrows where worms could knot, and a twisted cord where they have.
+// Draws lines along the lanes: gold arrows where worms could knot, a twisted cord where they have,
+// and white beads where one is going.
 import gpu
 import graphics { RenderPass }
 import math { tau }
-import shading { Quad, Rgb, Rgba, abs, cos, fract, mix, rgb, saturate, sin, smoothstep, vec2 }
+import shading {
+  Quad, Rgb, Rgba, abs, black, cos, fract, mix, rgb, saturate, sin, smoothstep, vec2, white,
+}
 import ../rules/grid { Grid, Lane }
 import ../rules/network { Network, ticks_until_snap }
+import ../rules/worm { Worm }
 import ./track { RibbonPoint, Track }
 import ./viewport { Viewport }
 
@@ -15,7 +19,7 @@ const scarlet = rgb(1.0, 0.06, 0.03)
 // One lane of a rope. `age` is the ticks since a knot was tied.
 pub data Strand { track: Track, kind: Kind, age: F32 = 0 }
 
-pub type Kind = possible | closing | tight
+pub type Kind = possible | closing | tight | plan
 
 pub fn circle(grid: Grid, lanes: [Lane], kind: Kind = :possible, age: Int = 0) -> List<Strand> {
   List.filled_by(lanes.size, k => Strand {
@@ -35,6 +39,14 @@ pub fn of_knots(network: Network) -> List<Strand> {
       network.age_of(knot),
     )
   )
+}
+
+// The way that a worm has still to go.
+pub fn of_plan(grid: Grid, worm: Worm) -> List<Strand> {
+  List.filled_by(worm.route.size - worm.nose(), k => Strand {
+    track: Track.along(grid, worm.route, worm.nose() + k),
+    kind: :plan,
+  })
 }
 
 // Lights the floor under each rope, so that it can be found from far away.
@@ -58,6 +70,7 @@ fn Strand.halo(self, phase: F32) -> Rgb {
   match @kind {
     :possible => gold * 0.035
     :closing => amber * 0.03
+    :plan => black
     :tight => scarlet * (0.045 + 0.07 * @strain(phase) + 0.3 * smoothstep(4, 0, @age + phase))
   }
 }
@@ -88,10 +101,10 @@ pub fn draw(
       },
       (_, point, k) => {
         strand = strands.items()[k]
-        if strand.kind == :possible {
-          strand.arrows(point, beat, view.pixel)
-        } else {
-          strand.cord(point, phase, beat, view.pixel)
+        match strand.kind {
+          :possible => strand.arrows(point, beat, view.pixel)
+          :closing | :tight => strand.cord(point, phase, beat, view.pixel)
+          :plan => strand.dots(point, beat, view.pixel)
         }
       },
     )
@@ -105,6 +118,14 @@ fn Strand.arrows(self, point: RibbonPoint, beat: F32, pixel: F32) -> Rgba {
   to_arrowhead = max(abs(ahead + aside - 0.06) * 0.7 - 0.022, aside - 0.11)
   outside = min(aside - max(0.022, pixel), to_arrowhead)
   (gold * (1.3 * saturate(0.5 - outside / pixel))).with_alpha(smoothstep(0.05, 0, outside) * 0.85)
+}
+
+// A white line, with beads that run along it.
+fn Strand.dots(self, point: RibbonPoint, beat: F32, pixel: F32) -> Rgba {
+  to_bead =
+    vec2((fract(point.share * 3 - beat) - 0.5) * @track.length / 3, point.aside).length() - 0.06
+  outside = min(abs(point.aside) - max(0.016, pixel * 0.7), to_bead)
+  (white * saturate(0.5 - outside / pixel)).with_alpha(smoothstep(0.04, 0, outside))
 }
 
 // Two threads wind round the worms. They hang loose while the knot is closing, then pull in, and

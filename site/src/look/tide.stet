@@ -18,7 +18,11 @@ const afterglow_seconds: F32 = 1.5
 data Gleam { at: Vec2, forward: Vec2, due: F32 }
 
 // `lane_seconds` is how long the tide takes to go down by one.
-pub type Tide { gleams: gpu.Buffer<Gleam>, lane_seconds: F32, age: F32 = ebb_seconds + afterglow_seconds }
+pub type Tide {
+  gleams: gpu.Buffer<Gleam>,
+  lane_seconds: F32,
+  age: F32 = ebb_seconds + afterglow_seconds,
+}
 
 // There's nothing to see until it's started, or unless the verdict is knot-free.
 pub fn Tide.new(layout: Layout, verdict: Verdict) -> Tide {
@@ -46,7 +50,8 @@ pub fn Tide.draw(self, edit pass: RenderPass, view: Viewport) {
   if @gleams.size == 0 or @age >= ebb_seconds + afterglow_seconds { return }
 
   // Everything else is dimmed meanwhile, or the tide would be lost among the worms.
-  dusk = 0.75 * smoothstep(0, 0.5, @age) * smoothstep(ebb_seconds + afterglow_seconds, ebb_seconds, @age)
+  dusk =
+    0.75 * smoothstep(0, 0.5, @age) * smoothstep(ebb_seconds + afterglow_seconds, ebb_seconds, @age)
   pass.fill_with_alpha(:alpha, _ => black.with_alpha(dusk))
 
   half_width = max(0.05, view.pixel)

@@ -29,19 +29,23 @@ pub fn run(action: Action) {
 }
 
 table Swatch | color: Literal | meaning: Str {
-  worm | "#4fd6c0" | "A worm is a message. It takes a shortest permitted route from one burrow to another, and stops dead if its next lane is held."
-  circle | "#ffcf5c" | "Gold arrows show one circle of lanes in which worms could all wait on each other."
-  knot | "#ff5a4a" | "A loose cord is a knot that's about to close. It pulls tight, and its worms turn red, once none of them can move."
-  stuck | "#7c849b" | "Gray worms are stuck behind a knot."
-  second | "#a985f5" | "Violet marks second lanes, and the seams where worms move over to them."
-  stranded | "#f7a8e0" | "Pink marks trips that have no route."
+  worm       | "#4fd6c0"      | "A worm is a message. It takes a shortest permitted route from one burrow to another, and stops dead if its next lane is held."
+  circle     | "#ffcf5c"      | "Gold arrows show one circle of lanes in which worms could all wait on each other."
+  knot       | "#ff5a4a"      | "A loose cord is a knot that's about to close. It pulls tight, and its worms turn red, once none of them can move."
+  stuck      | "#7c849b"      | "Gray worms are stuck behind a knot."
+  second     | "#a985f5"      | "Violet marks second lanes, and the seams where worms move over to them."
+  stranded   | "#f7a8e0"      | "Pink marks trips that have no route."
 }
 
 pub view Help() {
   <footer>
-    <p class="muted">"Click a link to cut it, or a junction to ban turns only there. Drag and scroll to look around."</p>
+    <p class="muted">
+      "Click a link to cut it, or a junction to ban turns only there. Drag and scroll to look around."
+    </p>
     <div class="row">
-      <button class="small" disabled={not session.history.can_undo()} on.click={run(:undo)}>"Undo"</button>
+      <button class="small" disabled={not session.history.can_undo()} on.click={run(:undo)}>
+        "Undo"
+      </button>
       <button class="small" on.click={session.start_over()}>"Start over"</button>
       <button class="small end" on.click={run(:help)}>"Help"</button>
     </div>
@@ -49,10 +53,15 @@ pub view Help() {
   if @is_open {
     <Dialog aria-label="Help" class="help" on.close={@is_open = false}>
       <h2>"What you're looking at"</h2>
-      <p>"Whatever leaves one side of the grid returns on the other. The dim grids around it are the same one again."</p>
+      <p>
+        "Whatever leaves one side of the grid returns on the other. The dim grids around it are the same one again."
+      </p>
       <ul>
-        for swatch in Swatch.all { <li><i style.background-color={swatch.color}></i>{swatch.meaning}</li> }
+        for swatch in Swatch.all {
+          <li><i style.background-color={swatch.color}></i>{swatch.meaning}</li>
+        }
       </ul>
+      <p>"While it's paused, point at a worm to see where it's going."</p>
       <shortcuts.Sheet commands={commands}/>
       <button on.click={@is_open = false}>"Close"</button>
     </Dialog>

@@ -8,7 +8,14 @@ pub view PuzzleList(on.start) {
     for puzzle in Puzzle.all {
       is_solved = session.solved.has(puzzle)
       <li>
-        <button aria-label="{puzzle.title}{if is_solved { ", solved" } else { "" }}" class.met={is_solved} on.click={session.start(puzzle); on.start()}>
+        <button
+          aria-label="{puzzle.title}{if is_solved { ", solved" } else { "" }}"
+          class.met={is_solved}
+          on.click={
+            session.start(puzzle)
+            on.start()
+          }
+        >
           <Icon name={if is_solved { icons.circle_check } else { icons.circle }}/>
           <strong>{puzzle.title}</strong>
           <small>{puzzle.task}</small>
@@ -32,7 +39,9 @@ pub view PuzzleCard(puzzle: Puzzle) {
       for k, goal in session.goals key k {
         <li class.met={goal.is_met}>
           <Icon name={if goal.is_met { icons.circle_check } else { icons.circle }}/>
-          <span class="sr-only">if goal.is_met { "Done: " } else { "To do: " }</span>
+          <span class="sr-only">
+            if goal.is_met { "Done: " } else { "To do: " }
+          </span>
           {goal.label}
         </li>
       }

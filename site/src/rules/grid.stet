@@ -119,3 +119,10 @@ pub fn Grid.links_across(self, seam: Seam) -> List<Link> {
     :top => List.filled_by(@width, column => @link(@junction_at(column, 0), :north))
   }
 }
+
+pub fn Grid.lanes_of(self, link: Link) -> List<Lane> {
+  heading: Heading = if link.is_vertical { :south } else { :east }
+  there = Lane { from: link.from, heading }
+  back = Lane { from: @end_of(there), heading: heading.opposite() }
+  [there, back, Lane { ..there, is_second: true }, Lane { ..back, is_second: true }]
+}

@@ -34,3 +34,8 @@ test "the short way between opposite corners is over the seams" {
 }
 
 test "a lane is found again from its index" (lane: Lane) { expect Lane.at(lane.index()) == lane }
+
+test "each lane is one of its link's four" {
+  lane = Lane.at(each(0..160))
+  expect five_by_four.lanes_of(five_by_four.link(lane.from, lane.heading)).has(lane)
+}
