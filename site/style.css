@@ -25,7 +25,7 @@ main { display: grid; grid-template-columns: 344px 1fr; height: 100dvh; }
 .stage canvas.on-target { cursor: pointer; }
 .no-gpu { position: absolute; inset: 45% 1rem auto; text-align: center; }
 
-.gauges, .alarm { position: absolute; left: 50%; translate: -50%; white-space: nowrap; border-radius: 12px; }
+.gauges, .alarm, .hint { position: absolute; left: 50%; translate: -50%; width: max-content; margin: 0; border-radius: 12px; }
 .gauges { top: 12px; display: flex; align-items: center; gap: 18px; padding: 7px 10px; background: #0d1322e6; border: 1px solid var(--rule); }
 .gauges dl { display: flex; gap: 14px; margin: 0; }
 .gauges dl > div { display: flex; flex-direction: column-reverse; min-width: 52px; line-height: 1.2; }
@@ -34,7 +34,9 @@ main { display: grid; grid-template-columns: 344px 1fr; height: 100dvh; }
 .gauges > svg { width: 170px; height: 36px; border-radius: 5px; background: var(--night); }
 .gauges .moving { fill: var(--mint); opacity: 0.55; }
 .gauges .stuck { fill: var(--red); }
-.alarm { bottom: 16px; padding: 7px 14px; color: #ffd9d4; background: #4a0f0ce6; border: 1px solid #a5332a; pointer-events: none; }
+.alarm, .hint { bottom: 10px; max-width: calc(100% - 240px); padding: 6px 14px; pointer-events: none; }
+.alarm { color: #ffd9d4; background: #4a0f0ce6; border: 1px solid #a5332a; }
+.hint { color: #c3cee6; background: #0d1322e6; border: 1px solid var(--rule); }
 
 /* The panel */
 
@@ -49,8 +51,9 @@ main { display: grid; grid-template-columns: 344px 1fr; height: 100dvh; }
 }
 
 .panel > * { flex: none; }
+.panel :is(h1, h2, p) { margin: 0; }
 .panel h1 { font-size: 22px; letter-spacing: -0.01em; }
-.intro { margin-top: -12px; }
+.panel .intro { margin-top: -12px; }
 .panel section { display: grid; gap: 10px; }
 .panel section > header { display: flex; align-items: baseline; gap: 6px; }
 .panel h3 { font-size: 14px; }
@@ -93,6 +96,8 @@ main { display: grid; grid-template-columns: 344px 1fr; height: 100dvh; }
 .slider input { min-width: 0; }
 .slider output { color: var(--quiet); text-align: end; font-variant-numeric: tabular-nums; }
 
+/* The puzzles */
+
 .puzzles, .puzzle ul { display: grid; gap: 6px; margin: 0; padding: 0; list-style: none; }
 .puzzles button { display: grid; grid-template-columns: auto 1fr; gap: 2px 8px; justify-items: start; width: 100%; height: auto; padding: 8px 10px; text-align: start; white-space: normal; }
 .puzzles small { grid-column: 2; font-weight: normal; color: var(--quiet); }
@@ -103,7 +108,10 @@ main { display: grid; grid-template-columns: 344px 1fr; height: 100dvh; }
 .met > svg, li.met { color: var(--mint); }
 .toasts { --toasts-inset: auto 1rem 4rem auto; }
 
-.panel > footer { display: grid; gap: 8px; margin-top: auto; font-size: 13px; }
+/* The tools and the help */
+
+.parts { position: relative; }
+.tools { position: absolute; top: 0; right: 0; display: flex; gap: 4px; }
 .help[open] { display: grid; gap: 12px; width: min(34rem, 92vw); background: var(--slate); }
 .help ul { display: grid; gap: 6px; margin: 0; padding: 0; list-style: none; }
 .help li { display: flex; align-items: baseline; gap: 10px; margin: 0; }
@@ -112,5 +120,7 @@ main { display: grid; grid-template-columns: 344px 1fr; height: 100dvh; }
 @media (max-width: 720px) {
   main { grid-template: 52dvh 1fr / 1fr; }
   .stage { order: -1; }
+  .gauges, .gauges dl { gap: 8px; }
+  .alarm, .hint { left: 8px; translate: none; max-width: calc(100% - 130px); font-size: 12px; }
   .panel { padding: 14px; border-right: 0; border-top: 1px solid var(--rule); }
 }

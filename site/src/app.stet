@@ -3,7 +3,7 @@ import widgets/shortcuts
 import widgets/tabs
 import widgets/toasts { ToastList }
 import widgets/tooltips { Tooltips }
-import ./panel/help { Help }
+import ./panel/tools { Tools }
 import ./panel/puzzle_cards { PuzzleCard, PuzzleList }
 import ./panel/seam_switches { SeamSwitches }
 import ./panel/traffic_controls { TrafficControls }
@@ -21,10 +21,17 @@ table Part | label: Str {
 var open_part = Part.layout
 var keys = shortcuts.Listener()
 
+// Choosing a junction is no use unless its dials are showing.
+task show_dials {
+  restart on session.selected
+
+  if session.selected is not none { @open_part = :layout }
+}
+
 view Page() {
   <main
     class="dark"
-    on.keydown={if @keys.press(event, help.commands) is some(action) { help.run(action) }}
+    on.keydown={if @keys.press(event, tools.commands) is some(action) { tools.run(action) }}
   >
     <aside class="panel">
       <h1>"Worms Without Edges"</h1>
@@ -36,15 +43,18 @@ view Page() {
         </p>
       }
       <VerdictCard/>
-      <tabs.Tabs
-        id="parts"
-        aria-label="Controls"
-        items={Part.all}
-        selected={@open_part}
-        on.select={@open_part = value}
-      >
-        view label(item) { {item.label} }
-      </tabs.Tabs>
+      <div class="parts">
+        <tabs.Tabs
+          id="parts"
+          aria-label="Controls"
+          items={Part.all}
+          selected={@open_part}
+          on.select={@open_part = value}
+        >
+          view label(item) { {item.label} }
+        </tabs.Tabs>
+        <Tools/>
+      </div>
       <tabs.Panel id="parts">
         match @open_part {
           :layout => {
@@ -55,7 +65,6 @@ view Page() {
           :puzzles => <PuzzleList on.start={@open_part = :layout}/>
         }
       </tabs.Panel>
-      <Help/>
     </aside>
     <Stage/>
     <Tooltips/>

@@ -228,7 +228,9 @@ test "the figures and the alarm follow the network, and stop while it's paused" 
   wait(3s)
 
   (tally, knotted) = (network.tally, network.knots[0].worms.size)
-  flow = F64(tally.delivered - opening_network().tally.delivered) / 40.0
+
+  // Nothing arrives in the first of the 56 ticks, which is where the mean starts from.
+  flow = F64(tally.delivered) / 55.0
   expect figures(screen)
     == ["{network.traffic.worms.size}", "{tally.delivered}", flow.to_fixed(1), "1"]
   expect screen.tab.texts(css(".alarm"))

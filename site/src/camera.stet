@@ -43,6 +43,6 @@ pub fn Camera.can_zoom_in(self, grid: Grid) -> Bool { @zoom < most_zoom(grid) }
 pub fn Camera.can_zoom_out(self) -> Bool { @zoom > least_zoom }
 
 // A tiny grid is framed with some of its copies, so that its worms aren't enormous.
-fn framed_size(grid: Grid) -> Vec2 { period_of(grid).max(vec2(6, 6)) }
+fn framed_size(grid: Grid) -> Vec2 { period_of(grid).max(vec2(5, 5)) }
 
 fn most_zoom(grid: Grid) -> F32 { framed_size(grid).y / fewest_links_in_sight }

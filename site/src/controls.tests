@@ -47,6 +47,7 @@ test "too many bans strand most trips" {
 
 test "a click on a junction narrows the dials to it" {
   tab = open_tab("/")
+  tab.click("Traffic")
   box = tab.bounding_box(css("canvas"))
   link = min(box.width / 24.0, box.height / 16.0) * 0.88
   tab.point_at(css("canvas"), box.width / 2.0 + link / 2.0, box.height / 2.0 + link / 2.0)
@@ -135,4 +136,12 @@ test "the help explains the colors" {
 test "no run of clicks breaks the page" {
   set_time_limit(2m)
   open_tab("/").run_random_steps(60)
+}
+
+test "the page fits a phone, with the canvas above the panel" {
+  tab = open_tab("/")
+  tab.resize(390, 800)
+  expect not tab.overflows_horizontally(css(".panel"))
+  expect tab.bounding_box(css(".gauges")).x >= 0.0
+  expect tab.bounding_box(css("canvas")).height <= tab.bounding_box(css(".panel")).y + 1.0
 }

@@ -22,6 +22,7 @@ var has_gpu: Bool? = none
 var camera = Camera {}
 var pointers = gestures.Pointers.new()
 var meter = Meter()
+var has_been_touched = false
 var hovered: Target? = none
 
 // A browser may take its GPU away, as after a long sleep, and then have none for a while.
@@ -95,6 +96,7 @@ fn move_pointer(event: PointerEvent) {
 
 fn lift_pointer(event: PointerEvent) {
   if not @pointers.lift(event) { return }
+  @has_been_touched = true
   match target_under(event) {
     some(:link(link)) => session.toggle_cut(link)
     some(:junction(junction)) if junction != session.selected => session.select(junction)
@@ -127,6 +129,11 @@ pub view Stage() {
       on.wheel={turn_wheel(event)}
     ></canvas>
     <Gauges meter={@meter}/>
+    if not @has_been_touched and @meter.latest().knotted == 0 and @has_gpu == true {
+      <p class="hint">
+        "Click a link to cut it, or a junction to give it its own rules. Drag to look around."
+      </p>
+    }
     <buttons.Buttons
       can_zoom_in={@camera.can_zoom_in(session.grid)}
       can_zoom_out={@camera.can_zoom_out()}

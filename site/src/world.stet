@@ -43,12 +43,8 @@ pub type World {
 }
 
 pub fn World.new(layout: Layout, survey: Survey, settings: Settings, seed: Int) -> World {
-  var network = Network(layout, seed)
-  for _ in 0..head_start_ticks { network.tick(settings) }
-  _ = network.take_events()
-
   var world = World {
-    network,
+    network: Network(layout, seed),
     circle: survey.circle(),
     floor: Floor(layout),
     tide: Tide(layout, survey.verdict),
@@ -57,6 +53,8 @@ pub fn World.new(layout: Layout, survey: Survey, settings: Settings, seed: Int) 
     strands: gpu.Buffer.of(List<Strand>()),
   }
 
+  for _ in 0..head_start_ticks { world.tick(settings) }
+  _ = world.network.take_events()
   world.catch_up()
   world
 }

@@ -136,7 +136,7 @@ fn Strand.cord(self, point: RibbonPoint, phase: F32, beat: F32, pixel: F32) -> R
   twist = (point.share - beat / 2) * tau
   slope = cos(twist) * width * tau / @track.length
   distance = abs(abs(point.aside) - abs(sin(twist)) * width) / vec2(1, slope).length()
-  thread = saturate((max(0.012, pixel * 0.5) - distance) / pixel + 0.5)
+  thread = saturate((max(0.015, pixel * 0.6) - distance) / pixel + 0.5)
   color = if @kind == :tight {
     scarlet.mix(amber, 0.25) * (1.8 + @strain(phase).powi(4) * 7)
   } else {

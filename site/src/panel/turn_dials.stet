@@ -17,7 +17,7 @@ pub view TurnDials() {
         </span>
         <button class="link end" on.click={session.select(none)}>"Everywhere"</button>
       } else {
-        <span class="scope">"at every junction"</span>
+        <span class="scope">"click one to ban it everywhere"</span>
       }
     </header>
     <div class="dials">

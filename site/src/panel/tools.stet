@@ -1,4 +1,5 @@
-// What the colors mean, and the keys.
+// The buttons and keys that work anywhere on the page, and the help that one of them opens.
+import icons { Icon }
 import widgets/dialog { Dialog }
 import widgets/shortcuts { Command }
 import ../pace
@@ -37,19 +38,21 @@ table Swatch | color: Literal | meaning: Str {
   stranded   | "#f7a8e0"      | "Pink marks trips that have no route."
 }
 
-pub view Help() {
-  <footer>
-    <p class="muted">
-      "Click a link to cut it, or a junction to ban turns only there. Drag and scroll to look around."
-    </p>
-    <div class="row">
-      <button class="small" disabled={not session.history.can_undo()} on.click={run(:undo)}>
-        "Undo"
-      </button>
-      <button class="small" on.click={session.start_over()}>"Start over"</button>
-      <button class="small end" on.click={run(:help)}>"Help"</button>
-    </div>
-  </footer>
+view Tool(label: Str, icon: icons.Drawing, ...button) {
+  <button class="icon small" aria-label={label} data-tip={label} ...><Icon name={icon}/></button>
+}
+
+pub view Tools() {
+  <div class="tools">
+    <Tool
+      label="Undo"
+      icon={icons.undo_2}
+      disabled={not session.history.can_undo()}
+      on.click={run(:undo)}
+    />
+    <Tool label="Start over" icon={icons.eraser} on.click={session.start_over()}/>
+    <Tool label="Help" icon={icons.circle_question_mark} on.click={run(:help)}/>
+  </div>
   if @is_open {
     <Dialog aria-label="Help" class="help" on.close={@is_open = false}>
       <h2>"What you're looking at"</h2>
@@ -61,7 +64,9 @@ pub view Help() {
           <li><i style.background-color={swatch.color}></i>{swatch.meaning}</li>
         }
       </ul>
-      <p>"While it's paused, point at a worm to see where it's going."</p>
+      <p>
+        "Click a link to cut or mend it, or a junction to ban turns there alone. While it's paused, point at a worm to see where it's going."
+      </p>
       <shortcuts.Sheet commands={commands}/>
       <button on.click={@is_open = false}>"Close"</button>
     </Dialog>
