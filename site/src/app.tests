@@ -3,6 +3,8 @@ import ./looking { Screen, brightness, is_gold, is_gray, is_pale, is_red, is_vio
 import ./rules/grid { Grid, Lane }
 import ./rules/layout { Layout }
 import ./rules/network { Network, Settings }
+import ./rules/schemes { Scheme }
+import ./rules/turns { Turn }
 import ./rules/worm { Worm }
 
 with test_tabs
@@ -290,6 +292,61 @@ test "the world comes back after the GPU is lost, with the same layout" {
   wait(5s)
   screen.draw()
   expect is_gold(screen.color_of(Lane { from: 12, heading: :south }))
+}
+
+// Pauses the page and takes one step. The worms then stay put, so only a spark can make any of
+// these points brighter soon after than it is later.
+fn flashes_at(screen: Screen, points: [(F64, F64)]) -> Bool {
+  screen.tab.press(".")
+  wait(250ms)
+  screen.draw()
+  soon = points.map(((x, y)) => screen.color_at(x, y))
+  wait(2s)
+  screen.draw()
+  for k, (x, y) in points {
+    later = screen.color_at(x, y)
+    if soon[k].r + soon[k].g + soon[k].b > later.r + later.g + later.b + 60 { return true }
+  }
+
+  false
+}
+
+test "a ripple spreads from where a message arrives" {
+  set_time_limit(5m)
+  screen = looking.open()
+  var network = opening_network()
+  _ = network.take_events()
+  network.tick(Settings {})
+  some(:delivered(worm)) = network.take_events().first() else panic("one arrives in this tick")
+  last = worm.route[worm.route.size - 1]
+
+  // By the time that it's looked at, the ring is about 0.4 of a link from the burrow.
+  expect flashes_at(
+    screen,
+    List.filled_by(10, k => screen.beside(last, 1.25 + F64(k) * 0.03, 0.125)),
+  )
+}
+
+test "a cross marks a sender that has no route, and the figures count it" {
+  set_time_limit(5m)
+  screen = looking.open()
+  screen.tab.click("Pause")
+  for label in ["Across first", "Ban east to south", "Ban west to south", "Cut the top seam"] {
+    screen.tab.click(label)
+  }
+
+  wait(7s)
+
+  var network = opening_network(), layout = copy network.traffic.layout
+  Scheme.across_first.apply(edit layout)
+  for turn in [Turn.east_south, Turn.west_south] { layout.ban_everywhere(turn, true) }
+  layout.cut_seam(:top, true)
+  network.lay_out(layout)
+  network.tick(Settings {})
+  senders =
+    network.take_events().filter_map(event => if event is :no_route(from) { from } else { none })
+  expect flashes_at(screen, [screen.beside(Lane { from: senders[0], heading: :east }, 0.0, 0.0)])
+  expect figures(screen)[4] == "{senders.size}"
 }
 
 test "the sliders change the traffic" {
