@@ -1,10 +1,50 @@
-// What "knot-free" is worth: on such a layout, no traffic at all can knot. This is Dally and
-// Seitz's theorem, from "Deadlock-Free Message Routing in Multiprocessor Interconnection Networks"
-// (1987).
+// What the world promises, about any traffic that there could ever be. None of this runs.
 import ./knots { is_knot }
 import ./traffic { Traffic, WormId }
+import ./turns { Turn }
 import ./verdict { is_downhill }
 
+// No lane ever has two segments in it, whether of two worms or of one.
+pub proof fn lanes_are_never_shared(traffic: Traffic, a: WormId, i: Int, b: WormId, j: Int) {
+  require traffic.worms.has(a) and traffic.worms.has(b)
+  claim if traffic.worms[a].lane_of(i) is some(lane) and traffic.worms[b].lane_of(j) == lane {
+    a == b and i == j
+  }
+}
+
+// Each segment is right behind the one ahead, and a permitted move leads from the one to the other.
+pub proof fn segments_stay_in_order(traffic: Traffic, id: WormId, segment: Int) {
+  require traffic.worms.has(id)
+
+  spec worm = traffic.worms[id]
+  claim if worm.lane_of(segment) is some(ahead) and worm.lane_of(segment + 1) is some(behind) {
+    traffic.layout.permits(behind, ahead)
+  }
+}
+
+// Wherever a worm's head is about to go, it doesn't take a turn that's banned there.
+pub proof fn no_worm_takes_a_banned_turn(traffic: Traffic, id: WormId, turn: Turn) {
+  require traffic.worms.has(id)
+
+  spec worm = traffic.worms[id]
+  claim if worm.lane_of(0) is some(here) and worm.wanted() is some(next) {
+    not (here.heading == turn.from
+      and next.heading == turn.to
+      and traffic.layout.bans_at(next.from).has(turn))
+  }
+}
+
+pub proof fn no_worm_is_on_a_cut_link(traffic: Traffic, id: WormId, segment: Int) {
+  require traffic.worms.has(id)
+
+  spec layout = traffic.layout
+  claim if traffic.worms[id].lane_of(segment) is some(lane) {
+    not layout.is_cut(layout.grid.link(lane.from, lane.heading))
+  }
+}
+
+// This is what "knot-free" is worth. It's Dally and Seitz's theorem, from "Deadlock-Free Message
+// Routing in Multiprocessor Interconnection Networks" (1987).
 pub proof fn knot_free_layouts_never_knot(traffic: Traffic, heights: [Size], ids: [WormId]) {
   require is_downhill(traffic.layout, heights)
   claim not is_knot(traffic, ids)

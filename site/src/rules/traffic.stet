@@ -1,8 +1,8 @@
 // The worms on a layout, and who holds each lane. Other modules can only change a Traffic through
 // these methods, so its claims hold whatever they do.
 import ./grid { Lane }
-import ./layout { Layout, is_path }
-import ./worm { Length, Worm }
+import ./layout { Layout }
+import ./worm { Worm }
 
 pub type WormId = Size
 
@@ -192,24 +192,4 @@ pub fn Traffic.lay_out(edit self, take layout: Layout) -> List<Worm> {
   recalled = @recall(stranded)
   @layout = layout
   recalled
-}
-
-// ## What follows from the claims
-
-// No lane ever has two segments in it, whether of two worms or of one.
-pub proof fn lanes_are_never_shared(traffic: Traffic, a: WormId, i: Int, b: WormId, j: Int) {
-  require traffic.worms.has(a) and traffic.worms.has(b)
-  claim if traffic.worms[a].lane_of(i) is some(lane) and traffic.worms[b].lane_of(j) == lane {
-    a == b and i == j
-  }
-}
-
-// Each segment is right behind the one ahead, and a permitted move leads from the one to the other.
-pub proof fn segments_stay_in_order(traffic: Traffic, id: WormId, segment: Int) {
-  require traffic.worms.has(id)
-
-  spec worm = traffic.worms[id]
-  claim if worm.lane_of(segment) is some(ahead) and worm.lane_of(segment + 1) is some(behind) {
-    traffic.layout.permits(behind, ahead)
-  }
 }

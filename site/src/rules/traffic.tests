@@ -1,5 +1,6 @@
 import ./grid { Grid, Heading, Junction }
 import ./samples
+import ./worm { Length }
 
 const six_by_five = Grid { width: 6, height: 5 }
 
