@@ -46,8 +46,6 @@ fn shortened(layout: Layout, moves: Moves, circle: List<Lane>) -> List<Lane> {
   nearest = circle.sorted_by(lane => layout.grid.distance(lane.from, center))
   var best = circle
   for start in layout.exits(center) + nearest[..min(nearest.size, 4)] {
-    invariant is_circle(layout, best)
-
     if circle_through(moves, start, best.size - 1) is some(lanes) and is_circle(layout, lanes) {
       best = lanes
     }

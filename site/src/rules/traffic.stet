@@ -109,7 +109,6 @@ pub fn Traffic.tick(edit self) -> List<Worm> {
       @holds == old @holds and every k in 0..at { (old self).blocker(ids[k]) is not none }
     }
 
-    invariant identical(@layout, old @layout)
     invariant every k in 0..ids.size {
       @worms.get(ids[k]) is some(worm)
         and if k < at {

@@ -37,7 +37,6 @@ pub fn judge(layout: Layout) -> Verdict {
   count = layout.grid.lane_count()
   var heights: List<Size> = List.filled(count, 0), was_entered = List.filled(count, false)
   for index in 0..count {
-    invariant heights.size == count and is_downhill_so_far(layout, heights)
     invariant every done in 0..index { heights[done] > 0 }
 
     if heights[index] > 0 { continue }
@@ -80,9 +79,6 @@ fn explore(
   var path: List<Lane> = [start]
   while path.size > 0 {
     invariant is_downhill_so_far(layout, heights) and is_path(layout, path)
-    invariant every index in 0..heights.size {
-      if (old heights)[index] > 0 { heights[index] > 0 }
-    }
 
     invariant if path.size == 0 { heights[start.index()] > 0 } else { path[0] == start }
 
