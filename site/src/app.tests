@@ -31,6 +31,23 @@ test "worms are drawn in the lanes that they hold, and free lanes are dark" {
   expect free.size > 5 and free.all(lane => brightness(screen.color_of(lane)) < 90)
 }
 
+test "between ticks, a moving worm's head glides into its new lane" {
+  set_time_limit(5m)
+  screen = looking.open()
+  screen.tab.click("Traffic")
+  screen.tab.type(css("input[max='30']"), "1")
+  moving = opening_network().traffic.worms
+    .values()
+    .filter(worm => worm.waited == 0 and 3 <= worm.progress < worm.route.size)
+  entered = moving[..5].map(worm => worm.route[worm.progress - 1])
+  screen.draw()
+  expect not entered.any(lane => is_worm(screen.color_of(lane, along: 0.42)))
+
+  wait(850ms)
+  screen.draw()
+  expect entered.all(lane => brightness(screen.color_of(lane, along: 0.42)) > 110)
+}
+
 test "the world repeats, dimly, beyond the seams" {
   set_time_limit(5m)
   screen = looking.open()
@@ -129,6 +146,9 @@ test "tying the circle makes a red knot there, which a ban undoes" {
   wait(2s)
   screen.draw()
   expect middle_square.all(lane => is_red(screen.color_of(lane)))
+
+  // The whites of the first worm's eyes are in the last lane before the corner.
+  expect is_pale(screen.color_of(Lane { from: 7 * 24 + 13, heading: :east }))
 
   screen.tab.click("Across first")
   wait(3s)

@@ -43,9 +43,9 @@ pub fn Screen.beside(self, lane: Lane, along: F64, aside: F64) -> (F64, F64) {
   )
 }
 
-// The color half way along a lane.
-pub fn Screen.color_of(self, lane: Lane) -> TestColor {
-  (x, y) = @beside(lane, 0.5, if lane.is_second { 0.335 } else { 0.125 })
+// The color in the middle of a lane's width.
+pub fn Screen.color_of(self, lane: Lane, along: F64 = 0.5) -> TestColor {
+  (x, y) = @beside(lane, along, if lane.is_second { 0.335 } else { 0.125 })
   @color_at(x, y)
 }
 
