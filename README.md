@@ -32,12 +32,14 @@ verdict.stet beside it.
 3. **No worm takes a banned turn or lies on a cut link,** even just after the layout has changed.
 4. **A layout is called knot-free only if its lanes' dependencies have no cycle.** Otherwise the circle
    that's given really is one, made of permitted moves.
-5. **On a knot-free layout, worms never knot,** and at each tick at least one of them moves.
+5. **On a knot-free layout, worms never knot,** and while there are any, at least one moves at each
+   tick.
 
 These are only tested:
 
-- That the check comes to an end, and the shape of the grid: which junction is next to which, and which
-  links cross a seam. The proofs take that shape as it's written.
+- That the check comes to an end.
+- Which junction is next to which, which link a lane is on, and where the second lanes begin and end.
+  The proofs take those as they're written.
 - That every real knot is found, that it's noticed as it closes, and who is stuck behind it. It's
   proved that a knot that's called tight is a real one.
 - That routes are as short as they can be, the count of trips that have no route, the textbook

@@ -314,10 +314,9 @@ test "the world comes back after the GPU is lost, with the same layout" {
   expect is_gold(screen.color_of(Lane { from: 12, heading: :south }))
 }
 
-// Pauses the page and takes one step. The worms then stay put, so only a spark can make any of
-// these points brighter soon after than it is later.
+// While the page is paused the worms stay put, so only a spark can make any of these points
+// brighter now than it is later.
 fn flashes_at(screen: Screen, points: [(F64, F64)]) -> Bool {
-  screen.tab.press(".")
   wait(250ms)
   screen.draw()
   soon = points.map(((x, y)) => screen.color_at(x, y))
@@ -339,11 +338,26 @@ test "a ripple spreads from where a message arrives" {
   network.tick(Settings {})
   some(:delivered(worm)) = network.take_events().first() else panic("one arrives in this tick")
   last = worm.route[worm.route.size - 1]
+  screen.tab.press(".")
 
   // By the time that it's looked at, the ring is about 0.4 of a link from the burrow.
   expect flashes_at(
     screen,
     List.filled_by(10, k => screen.beside(last, 1.25 + F64(k) * 0.03, 0.125)),
+  )
+}
+
+test "a worm whose link is cut dissolves into motes" {
+  set_time_limit(5m)
+  screen = looking.open()
+  screen.tab.click("Pause")
+  worm = opening_network().traffic.worms.values().first_where(it => it.nose() - it.tail() >= 5)
+    else panic("one is that long")
+  (x, y) = screen.beside(worm.route[worm.tail()], 0.5, 0.0)
+  screen.tap(x, y)
+  expect flashes_at(
+    screen,
+    List.filled_by(12, k => screen.beside(worm.route[worm.tail() + 2], F64(k) / 12.0, 0.125)),
   )
 }
 
@@ -365,6 +379,7 @@ test "a cross marks a sender that has no route, and the figures count it" {
   network.tick(Settings {})
   senders =
     network.take_events().filter_map(event => if event is :no_route(from) { from } else { none })
+  screen.tab.press(".")
   expect flashes_at(screen, [screen.beside(Lane { from: senders[0], heading: :east }, 0.0, 0.0)])
   expect figures(screen)[4] == "{senders.size}"
 }

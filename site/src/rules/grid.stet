@@ -47,6 +47,9 @@ pub fn Lane.at(index: Size) -> Lane {
   }
 }
 
+// No two lanes have the same index.
+claim every lane: Lane { Lane.at(lane.index()) == lane }
+
 pub data Grid { width: Side, height: Side }
 
 pub fn Grid.junction_count(self) -> Size { @width * @height }
