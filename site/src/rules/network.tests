@@ -13,9 +13,19 @@ fn run(edit network: Network, settings: Settings, ticks: Int) {
 
 fn open_network() -> Network { Network(Layout(Grid { width: 12, height: 8 }), 1) }
 
-test "with no rules, heavy traffic knots and everything stops" {
+// The first knot comes by chance, after about 200 ticks on average, and then the jam spreads.
+fn jammed_network() -> Network {
   var network = open_network()
-  run(edit network, rush_hour, 400)
+  for _ in 0..2000 {
+    if network.stuck.is_empty() { network.tick(rush_hour) }
+  }
+
+  run(edit network, rush_hour, 250)
+  network
+}
+
+test "with no rules, heavy traffic knots and everything stops" {
+  var network = jammed_network()
   delivered = network.tally.delivered
   run(edit network, rush_hour, 50)
   expect network.tally.delivered == delivered
@@ -47,8 +57,7 @@ test "a knot snaps after 40 ticks, if knots may" {
 }
 
 test "a snap takes the whole jam with it" {
-  var network = open_network()
-  run(edit network, rush_hour, 400)
+  var network = jammed_network()
   network.tick(Settings { crowding: 0 })
   expect network.traffic.worms.is_empty()
 }
@@ -93,20 +102,105 @@ test "any circle that's shown can be made a real knot, even in traffic" (sample:
   expect network.knots.any(knot => knot.is_tight and Set.of(knot.lanes) == Set.of(lanes))
 }
 
+// Who waits for whom, worked out from where the worms lie, and not from the traffic's own records.
+fn waits_in(traffic: Traffic) -> Map<WormId, WormId> {
+  var lying_in = Map<Lane, WormId>(), waits = Map<WormId, WormId>()
+  for id, worm in traffic.worms {
+    for lane in worm.route[worm.tail()..worm.nose()] { lying_in[lane] = id }
+  }
+
+  for id, worm in traffic.worms {
+    if worm.wanted() is some(lane) and lying_in.get(lane) is some(other) { waits[id] = other }
+  }
+
+  waits
+}
+
+// A worm is stuck if its chain of waiting never ends, and a ring is a chain that comes back to its
+// start. Each ring is given from its oldest worm.
+fn jams_in(traffic: Traffic) -> (List<List<WormId>>, Set<WormId>) {
+  waits = waits_in(traffic)
+  var rings = List<List<WormId>>(), stuck = Set<WormId>()
+  for start, _ in waits {
+    var chain: List<WormId> = [start]
+    while waits.get(chain[chain.size - 1]) is some(next) {
+      if chain.has(next) {
+        stuck.add(start)
+        if next == start and start == chain.min() { rings.push(chain) }
+        break
+      }
+
+      chain.push(next)
+    }
+  }
+
+  (rings, stuck)
+}
+
+fn tight_rings(network: Network) -> List<List<WormId>> {
+  network.knots.filter(knot => knot.is_tight).map(knot => knot.worms).sorted()
+}
+
+fn expect_plain_jams(network: Network) {
+  (rings, stuck) = jams_in(network.traffic)
+  expect tight_rings(network) == rings.sorted() and network.stuck == stuck
+  expect network.knots.all(knot => is_circle(network.traffic.layout, knot.lanes))
+}
+
+// At each tick, the knots have to be the plain search's, and each new one has to be counted.
+fn run_watched(edit network: Network, settings: Settings, ticks: Int) {
+  for _ in 0..ticks {
+    (earlier, count) = (tight_rings(network), network.tally.knots)
+    network.tick(settings)
+    expect_plain_jams(network)
+    expect network.tally.knots == count + tight_rings(network).count(ring => not earlier.has(ring))
+  }
+}
+
+test "knots that tie themselves are found and counted in the tick that they close" {
+  var network = Network(Layout(Grid { width: 12, height: 8 }), each(1..=6))
+  run_watched(edit network, Settings { ..rush_hour, knots_snap: true }, 600)
+  expect network.tally.knots > 0
+}
+
+test "a ring of 14 worms round the vast grid is found, and so is one of 22 round the largest" {
+  (height, count) = each((80, 14), (128, 22))
+  var layout = Layout(Grid { width: 128, height })
+  Scheme.across_first.apply(edit layout)
+  var network = Network(layout, 1)
+  network.spring_trap(Survey.of(layout).circle())
+  run_watched(edit network, Settings { crowding: 0 }, 6)
+  expect network.knots is [knot] and knot.is_tight and knot.lanes.size == height
+  expect network.stuck.size == count and network.tally.knots == 1
+}
+
+// Traffic on a small grid seldom knots by itself, so this ties one wherever it can.
+fn tie_a_knot(edit network: Network) {
+  survey = Survey.of(network.traffic.layout)
+  if not survey.is_knot_free() { network.spring_trap(survey.circle()) }
+  expect_plain_jams(network)
+  run_watched(edit network, rush_hour, 6)
+  expect network.stuck.is_empty() == survey.is_knot_free()
+}
+
 // The slow way to learn which worms are stuck is to send no more, and see who never arrives.
 test "knots are found whenever some worms can never arrive, as the layout changes" (
   changes: List<Change>,
   seed: u8,
+  is_roomy: Bool,
 ) {
-  var layout = Layout(Grid { width: 5, height: 4 }), network = Network(layout, seed)
+  set_time_limit(2m)
+  grid = if is_roomy { Grid { width: 9, height: 7 } } else { Grid { width: 5, height: 4 } }
+  var layout = Layout(grid), network = Network(layout, seed)
   for change in changes {
-    run(edit network, rush_hour, 6)
-    expect network.knots.all(knot => is_circle(layout, knot.lanes))
+    tie_a_knot(edit network)
     samples.apply(edit layout, change)
     network.lay_out(layout)
+    expect_plain_jams(network)
   }
 
-  run(edit network, rush_hour, 30)
+  tie_a_knot(edit network)
+  run_watched(edit network, rush_hour, 30)
   stuck_early = network.stuck
   run(edit network, Settings { ..rush_hour, crowding: 0 }, 200)
   expect network.stuck == Set.of(network.traffic.worms.keys())

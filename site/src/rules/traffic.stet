@@ -98,6 +98,9 @@ pub fn Traffic.tick(edit self) -> List<Worm> {
     or any id, before in old @worms { @worms.get(id)?.progress != before.progress }
   claim identical(@layout, old @layout)
 
+  // A lane can come free partway through a tick, after an older worm has had its chance. So only
+  // the first to ask for a lane may have it.
+  var asked_for = Set<Size>()
   ids = @worms.keys()
   spec var mover: Int? = none
   for at, id in ids {
@@ -119,7 +122,11 @@ pub fn Traffic.tick(edit self) -> List<Worm> {
     }
 
     spec mover = if @blocker(id) is none { at } else { mover }
-    @advance(id)
+    if @worms[id].wanted() is some(lane) and not asked_for.add(lane.index()) {
+      @worms[id].wait()
+    } else {
+      @advance(id)
+    }
   }
 
   delivered = @worms.filter_map((_, worm) => if worm.is_delivered() { worm } else { none })

@@ -39,6 +39,27 @@ test "the older worm gets a lane that two want, and the other waits for its tail
   expect traffic.worms[1].progress == 2 and traffic.worms[1].waited == 0
 }
 
+// Worm 1 leaves the lane in the third tick, between the turns of the two that want it.
+test "the older worm gets a lane that comes free after its own turn" {
+  var traffic = Traffic(Layout(six_by_five))
+  _ = traffic.send(worm_along(18, [:north, :north, :east, :east], 2))
+  _ = traffic.send(worm_along(6, [:east, :east], 2))
+  _ = traffic.send(worm_along(0, [:south, :east, :east], 2))
+  wanted = Lane { from: 6, heading: :east }
+  for holder in [some(1), some(1), none, some(0), some(0), some(2)] {
+    _ = traffic.tick()
+    expect traffic.holder(wanted) == holder
+  }
+}
+
+test "a stream of younger worms can't keep an older one waiting" {
+  var traffic = Traffic(Layout(six_by_five))
+  _ = traffic.send(worm_along(18, [:north, :north, :east], 2))
+  for _ in 0..20 { _ = traffic.send(worm_along(6, [:east, :east], 3)) }
+  for _ in 0..7 { _ = traffic.tick() }
+  expect not traffic.worms.has(0)
+}
+
 test "a route is refused if it takes a banned turn, turns back or has a gap" {
   var layout = Layout(six_by_five)
   layout.ban_at(7, :east_south, true)
