@@ -1,6 +1,6 @@
 import test_tabs { css, open_tab, wait }
 import ./looking { Screen, brightness, is_gold, is_gray, is_pale, is_red, is_violet, is_worm }
-import ./rules/grid { Grid, Lane }
+import ./rules/grid { Grid, Lane, Seam }
 import ./rules/layout { Layout }
 import ./rules/network { Network, Settings }
 import ./rules/schemes { Scheme }
@@ -266,6 +266,36 @@ test "the figures and the alarm follow the network, and stop while it's paused" 
   screen.tab.click("Across first")
   wait(50ms)
   expect screen.tab.count(css(".alarm")) == 0
+}
+
+// The figures depend on every worm's route, so they'd soon differ on any other layout.
+fn expect_to_run_on(screen: Screen, edit network: Network, layout: Layout, verdict: Str) {
+  expect screen.tab.texts(css(".verdict h2")) == [verdict]
+  network.lay_out(layout)
+  for _ in 0..6 {
+    screen.tab.press(".")
+    wait(40ms)
+    network.tick(Settings {})
+    expect figures(screen)[..2] == ["{network.traffic.worms.size}", "{network.tally.delivered}"]
+  }
+}
+
+test "the worms run on the layout that the panel judges, through undo, redo and starting over" {
+  set_time_limit(5m)
+  screen = looking.open()
+  screen.tab.click("Pause")
+  var network = opening_network(), open = copy network.traffic.layout, safe = copy open
+  Scheme.across_first.apply(edit safe)
+  for seam in Seam.all { safe.cut_seam(seam, true) }
+
+  for label in ["Across first", "Cut the side seam", "Cut the top seam"] { screen.tab.click(label) }
+  expect_to_run_on(screen, edit network, safe, "Knot-free")
+  screen.tab.click("Start over")
+  expect_to_run_on(screen, edit network, open, "Can knot")
+  screen.tab.click("Undo")
+  expect_to_run_on(screen, edit network, safe, "Knot-free")
+  screen.tab.press("ctrl+shift+z")
+  expect_to_run_on(screen, edit network, open, "Can knot")
 }
 
 test "while it's paused, pointing at a worm shows the rest of its route" {

@@ -14,9 +14,6 @@ pub live grid = @layout.grid
 pub live survey = Survey.of(@layout)
 pub var history = History<Layout>.new(max_steps: 200)
 
-// This goes up at each change to the layout, so that the stage needn't compare it at every frame.
-pub var revision = 0
-
 // The junction whose turns the dials show. If it's none, they show every junction's.
 pub var selected: Junction? = none
 
@@ -57,7 +54,6 @@ pub fn start_over() {
 fn show(take changed: Layout) {
   if changed.grid != @grid { @selected = none }
   @layout = changed
-  @revision += 1
   if @puzzle is some(puzzle) and @goals.all(goal => goal.is_met) and @solved.add(puzzle) {
     toasts.show("You solved “{puzzle.title}”.", kind: :success)
   }

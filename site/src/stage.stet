@@ -43,20 +43,17 @@ task play {
   run while @has_gpu == true and @surface is some(canvas)
   restart on session.grid
 
-  var world = World(session.layout, session.survey, pace.settings, seed)
-  var revision = session.revision
+  var world = World(session.survey, pace.settings, seed)
   (@camera, @hovered) = (Camera {}, none)
   var last_frame = await Window.next_frame()
   loop {
     now = await Window.next_frame()
-    if revision != session.revision { world.lay_out(session.layout, session.survey) }
-    revision = session.revision
-    if session.take_demonstration() { world.demonstrate() }
+    if session.take_demonstration() { world.demonstrate(session.survey) }
 
     // A hidden tab gets no frames, so the gap is limited.
     seconds = min(now - last_frame, 250.0) / 1000.0
     last_frame = now
-    world.advance(seconds, pace.take_ticks(seconds), pace.settings)
+    world.advance(session.survey, seconds, pace.take_ticks(seconds), pace.settings)
     if @meter != world.meter { @meter = world.meter }
 
     graphics.resize_to_display(canvas)

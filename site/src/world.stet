@@ -14,7 +14,6 @@ import ./look/tide { Tide }
 import ./look/viewport { Viewport }
 import ./look/worms { Piece }
 import ./rules/grid { Lane, Link }
-import ./rules/layout { Layout }
 import ./rules/meter { Meter, Sample }
 import ./rules/network { Network, Settings }
 import ./rules/survey { Survey }
@@ -42,7 +41,8 @@ pub type World {
   strands: gpu.Buffer<Strand>,
 }
 
-pub fn World.new(layout: Layout, survey: Survey, settings: Settings, seed: Int) -> World {
+pub fn World.new(survey: Survey, settings: Settings, seed: Int) -> World {
+  layout = survey.layout
   var world = World {
     network: Network(layout, seed),
     circle: survey.circle(),
@@ -59,7 +59,10 @@ pub fn World.new(layout: Layout, survey: Survey, settings: Settings, seed: Int) 
   world
 }
 
-pub fn World.lay_out(edit self, layout: Layout, survey: Survey) {
+// This compares the layouts themselves, so that nothing has to tell the world of a change.
+fn World.follow(edit self, survey: Survey) {
+  layout = survey.layout
+  if layout == @network.traffic.layout { return }
   @network.lay_out(layout)
   @floor = Floor(layout)
   @tide = Tide(layout, survey.verdict)
@@ -70,7 +73,8 @@ pub fn World.lay_out(edit self, layout: Layout, survey: Survey) {
 }
 
 // Acts out the verdict, by tying a knot on the circle or else by showing the tide again.
-pub fn World.demonstrate(edit self) {
+pub fn World.demonstrate(edit self, survey: Survey) {
+  @follow(survey)
   if @circle.is_empty() { return @tide.start() }
   @network.spring_trap(@circle)
   @mark_events(0)
@@ -78,7 +82,8 @@ pub fn World.demonstrate(edit self) {
 }
 
 // The worms move on by `ticks`, and the lights by `seconds`, so those still fade during a pause.
-pub fn World.advance(edit self, seconds: F64, ticks: F64, settings: Settings) {
+pub fn World.advance(edit self, survey: Survey, seconds: F64, ticks: F64, settings: Settings) {
+  @follow(survey)
   @seconds += seconds
   @sparks.advance(F32(seconds))
   @tide.advance(F32(seconds))

@@ -6,11 +6,17 @@ import ./moves
 import ./reach { Reach }
 import ./verdict { Verdict, is_circle, is_downhill, judge }
 
-pub data Survey { verdict: Verdict, reach: Reach }
+// It keeps the layout that it's about, so that a verdict can't be paired with another one.
+pub type Survey {
+  pub readonly layout: Layout,
+  pub readonly verdict: Verdict,
+  pub readonly reach: Reach,
+}
+  claim if @verdict is :circle(lanes) { is_circle(@layout, lanes) }
+  claim if @verdict is :knot_free(heights) { is_downhill(@layout, heights) }
 
 pub fn Survey.of(layout: Layout) -> Survey {
-  claim if result.verdict is :circle(lanes) { is_circle(layout, lanes) }
-  claim if result.verdict is :knot_free(heights) { is_downhill(layout, heights) }
+  claim identical(result.layout, layout)
 
   permitted = moves.table_of(layout)
   verdict: Verdict = match judge(layout) {
@@ -18,7 +24,7 @@ pub fn Survey.of(layout: Layout) -> Survey {
     :knot_free(heights) => :knot_free(heights)
   }
 
-  Survey { verdict, reach: Reach.of(layout, permitted) }
+  Survey { layout, verdict, reach: Reach.of(layout, permitted) }
 }
 
 pub fn Survey.is_knot_free(self) -> Bool { @verdict is :knot_free(_) }
