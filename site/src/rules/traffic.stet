@@ -18,6 +18,11 @@ pub type Traffic {
 }
   claim @holds.size == @layout.grid.lane_count()
   claim every id, _ in @worms { id < @next_id }
+  claim every later in 0..@worms.size {
+    every earlier in 0..later {
+      @worms.entry_list()[earlier].key < @worms.entry_list()[later].key
+    }
+  }
   // From its tail to its receiver, every worm's way is permitted.
   claim every _, worm in @worms { is_way_clear(@layout, worm) }
   // A worm holds every lane beneath it.
@@ -56,6 +61,8 @@ fn can_finish(layout: Layout, worm: Worm) -> Bool {
 }
 
 pub fn Traffic.new(take layout: Layout) -> Traffic {
+  claim identical(result.layout, old layout) and result.worms.is_empty()
+
   Traffic { holds: List.filled(layout.grid.lane_count(), none), layout }
 }
 
@@ -76,6 +83,14 @@ pub fn Traffic.send(edit self, take worm: Worm) -> WormId? {
   claim if result is some(id) { not (old @worms).has(id) and @worms.get(id) == old worm }
   claim every id, other in old @worms { @worms.get(id) == other }
 
+  // It adds no other worm, and this one is the youngest.
+  claim every id, _ in @worms { (old @worms).has(id) or result == id }
+  claim every id, _ in old @worms {
+    if result is some(sent) { id < sent }
+  }
+
+  claim identical(@layout, old @layout)
+
   if not can_finish(@layout, worm) { return none }
   @worms[@next_id] = worm
   @next_id += 1
@@ -93,9 +108,70 @@ pub fn Traffic.tick(edit self) -> List<Worm> {
     }
   }
 
+  // It adds no worm, and returns just those that it takes off, which are all that have arrived.
+  claim every id, worm in @worms { (old @worms).has(id) and not worm.is_delivered() }
+  claim result.size == (old @worms).size - @worms.size
+  claim every worm in result {
+    worm.is_delivered()
+      and any id, before in old @worms { not @worms.has(id) and is_at_most_a_move_on(before, worm) }
+  }
+
+  claim every id, before in old @worms {
+    @worms.has(id) or any worm in result { is_at_most_a_move_on(before, worm) }
+  }
+
+  claim every id, _ in old @worms { takes_its_turn(old self, self, id) }
+
   // Unless every worm was blocked, one of them has moved.
   claim (every id, _ in old @worms { (old self).blocker(id) is not none })
-    or any id, before in old @worms { @worms.get(id)?.progress != before.progress }
+    or any id, _ in old @worms { has_moved(old self, self, id) }
+  claim identical(@layout, old @layout)
+
+  @move_worms()
+  @take_delivered()
+}
+
+// Of the worms that want one lane, all but the oldest wait. That one moves if the lane is free, and
+// otherwise only if the worm in its way has moved first.
+pub spec fn takes_its_turn(before: Traffic, after: Traffic, id: WormId) -> Bool {
+  moved = has_moved(before, after, id)
+  if not before.worms.has(id) {
+    false
+  } else if has_older_rival(before.worms, id) {
+    not moved
+  } else if before.blocker(id) is some(other) {
+    not moved or (other < id and has_moved(before, after, other))
+  } else {
+    moved
+  }
+}
+
+// A worm that was delivered has moved too.
+pub spec fn has_moved(before: Traffic, after: Traffic, id: WormId) -> Bool {
+  after.worms.get(id)?.progress != before.worms.get(id)?.progress
+}
+
+// Ids are given out in order, so the lower one is the older.
+spec fn has_older_rival(worms: Map<WormId, Worm>, id: WormId) -> Bool {
+  worms.get(id)?.wanted() is some(lane)
+    and any other, worm in worms { other < id and worm.wanted() == lane }
+}
+
+spec fn is_at_most_a_move_on(before: Worm, after: Worm) -> Bool {
+  after.route == before.route
+    and after.length == before.length
+    and before.progress <= after.progress <= before.progress + 1
+}
+
+fn Traffic.move_worms(edit self) {
+  claim @worms.keys() == (old @worms).keys()
+  claim every id, before in old @worms {
+    @worms.get(id) is some(after) and is_at_most_a_move_on(before, after)
+  }
+
+  claim every id, _ in old @worms { takes_its_turn(old self, self, id) }
+  claim (every id, _ in old @worms { (old self).blocker(id) is not none })
+    or any id, _ in old @worms { has_moved(old self, self, id) }
   claim identical(@layout, old @layout)
 
   // A lane can come free partway through a tick, after an older worm has had its chance. So only
@@ -104,14 +180,7 @@ pub fn Traffic.tick(edit self) -> List<Worm> {
   ids = @worms.keys()
   spec var mover: Int? = none
   for at, id in ids {
-    invariant if mover is some(k) {
-      0 <= k < at
-        and @worms.get(ids[k]) is some(worm)
-        and worm.progress > (old @worms)[ids[k]].progress
-    } else {
-      @holds == old @holds and every k in 0..at { (old self).blocker(ids[k]) is not none }
-    }
-
+    invariant @worms.keys() == ids
     invariant every k in 0..ids.size {
       @worms.get(ids[k]) is some(worm)
         and if k < at {
@@ -121,23 +190,74 @@ pub fn Traffic.tick(edit self) -> List<Worm> {
         }
     }
 
-    spec mover = if @blocker(id) is none { at } else { mover }
+    invariant every k in 0..at {
+      if (old @worms)[ids[k]].wanted() is some(lane) { asked_for.has(lane.index()) }
+    }
+
+    invariant every index in asked_for {
+      any k in 0..at { (old @worms)[ids[k]].wanted()?.index() == index }
+    }
+
+    invariant every index in 0..@holds.size {
+      if @holds[index] is not none and (old @holds)[index] is none { asked_for.has(index) }
+    }
+
+    invariant every index in 0..@holds.size {
+      if (old @holds)[index] is some(hold) and @holds[index] != hold {
+        has_moved(old self, self, hold.worm)
+      }
+    }
+
+    invariant every k in 0..at { takes_its_turn(old self, self, ids[k]) }
+    invariant if mover is some(k) {
+      0 <= k < at and has_moved(old self, self, ids[k])
+    } else {
+      (every index in asked_for { 0 <= index < @holds.size and (old @holds)[index] is not none })
+        and every k in 0..at { (old self).blocker(ids[k]) is not none }
+    }
+
+    spec earlier = self
+    prove every other, _ in old @worms {
+      if has_moved(old self, self, other) { other < id }
+    }
+
+    prove has_older_rival(old @worms, id)
+      == (@worms[id].wanted() is some(lane) and asked_for.has(lane.index()))
+    spec mover = if mover is none and (old self).blocker(id) is none { at } else { mover }
     if @worms[id].wanted() is some(lane) and not asked_for.add(lane.index()) {
       @worms[id].wait()
     } else {
       @advance(id)
     }
+
+    prove every other, _ in old @worms {
+      other == id or has_moved(old self, self, other) == has_moved(old self, earlier, other)
+    }
+
+    prove takes_its_turn(old self, self, id)
   }
+}
+
+fn Traffic.take_delivered(edit self) -> List<Worm> {
+  claim every id, worm in old @worms {
+    @worms.get(id) == (if worm.is_delivered() { none } else { some(worm) })
+  }
+
+  claim every id, _ in @worms { (old @worms).has(id) }
+  claim result.size == (old @worms).size - @worms.size
+  claim every worm in result {
+    worm.is_delivered() and any _, other in old @worms { other == worm }
+  }
+
+  claim every _, worm in old @worms {
+    if worm.is_delivered() { result.has(worm) }
+  }
+
+  claim identical(@layout, old @layout)
 
   delivered = @worms.filter_map((_, worm) => if worm.is_delivered() { worm } else { none })
   @worms.retain((_, worm) => not worm.is_delivered())
   delivered
-}
-
-spec fn is_at_most_a_move_on(before: Worm, after: Worm) -> Bool {
-  after.route == before.route
-    and after.length == before.length
-    and before.progress <= after.progress <= before.progress + 1
 }
 
 fn Traffic.advance(edit self, id: WormId) {
@@ -149,6 +269,13 @@ fn Traffic.advance(edit self, id: WormId) {
     and (worm.progress > (old @worms)[id].progress) == ((old self).blocker(id) is none)
   claim every other, worm in old @worms { other == id or @worms.get(other) == worm }
   claim (old self).blocker(id) is none or @holds == old @holds
+  claim @worms.keys() == (old @worms).keys()
+  claim every index in 0..@holds.size {
+    if @holds[index] is not none and (old @holds)[index] is none {
+      (old @worms)[id].wanted()?.index() == index
+    }
+  }
+
   claim identical(@layout, old @layout)
 
   if @blocker(id) is not none { return @worms[id].wait() }
@@ -169,6 +296,7 @@ pub fn Traffic.recall(edit self, ids: Set<WormId>) -> List<Worm> {
   }
 
   claim every id, _ in @worms { (old @worms).has(id) }
+  claim are_those_gone(result, old @worms, @worms)
   claim identical(@layout, old @layout)
 
   recalled = @worms.filter_map((id, worm) => if ids.has(id) { worm } else { none })
@@ -180,11 +308,19 @@ pub fn Traffic.recall(edit self, ids: Set<WormId>) -> List<Worm> {
   recalled
 }
 
+spec fn are_those_gone(gone: [Worm], before: Map<WormId, Worm>, after: Map<WormId, Worm>) -> Bool {
+  (every id, worm in before { after.has(id) or gone.has(worm) }) and every worm in gone {
+    any id, other in before { other == worm and not after.has(id) }
+  }
+}
+
 // Changes the layout under the worms, and recalls just those whose way it closes.
 pub fn Traffic.lay_out(edit self, take layout: Layout) -> List<Worm> {
   require layout.grid == @layout.grid
   claim identical(@layout, old layout)
   claim every id, worm in old @worms { @worms.has(id) == is_way_clear(@layout, worm) }
+  claim every id, worm in @worms { (old @worms).get(id) == worm }
+  claim are_those_gone(result, old @worms, @worms)
 
   var stranded = Set<WormId>()
   for id, worm in @worms {
