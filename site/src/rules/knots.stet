@@ -23,10 +23,32 @@ pub fn is_knot(traffic: Traffic, ids: [WormId]) -> Bool {
     )
 }
 
+// However many worms block each other, one of the tight knots is made of some of them. And a knot
+// is only called tight if it's real.
+pub spec fn are_all_found(traffic: Traffic, knots: [Knot]) -> Bool {
+  (every knot in knots { knot.is_tight == is_knot(traffic, knot.worms) })
+    and every ids: List<WormId> {
+      if is_knot(traffic, ids) {
+        any knot in knots { knot.is_tight and is_among(knot.worms, ids) }
+      }
+    }
+}
+
+spec fn is_among(few: [WormId], all: [WormId]) -> Bool {
+  every id in few { all.has(id) }
+}
+
 // The first held lane on a worm's way, who holds it, and how many moves the worm has before then.
 data Obstacle { lane: Lane, holder: WormId, gap: Size }
 
 fn obstacle_ahead(traffic: Traffic, id: WormId) -> Obstacle? {
+  claim if traffic.worms.has(id) and traffic.blocker(id) is some(holder) {
+    result is some(obstacle)
+      and obstacle.holder == holder
+      and obstacle.gap == 0
+      and traffic.worms[id].wanted() == obstacle.lane
+  }
+
   worm = traffic.worms[id]
   for step in worm.progress..min(worm.progress + foresight, worm.route.size) {
     lane = worm.route[step]
@@ -39,10 +61,18 @@ fn obstacle_ahead(traffic: Traffic, id: WormId) -> Obstacle? {
 }
 
 pub fn find(traffic: Traffic) -> List<Knot> {
-  claim every knot in result { knot.is_tight == is_knot(traffic, knot.worms) }
+  claim are_all_found(traffic, result)
 
   var knots = List<Knot>()
-  for ring in rings(traffic) {
+  found = rings(traffic)
+  for at, ring in found {
+    invariant every knot in knots { knot.is_tight == is_knot(traffic, knot.worms) }
+    invariant every k in 0..at {
+      if is_knot(traffic, found[k]) {
+        any knot in knots { knot.worms == found[k] }
+      }
+    }
+
     lanes = circle_under(traffic, ring) else continue
     knots.push(Knot { is_tight: is_knot(traffic, ring), worms: ring, lanes })
   }
@@ -54,29 +84,114 @@ pub fn find(traffic: Traffic) -> List<Knot> {
 // trail, or comes back to itself. Each ring is given from its oldest worm, so that it's the same
 // list from one tick to the next.
 fn rings(traffic: Traffic) -> List<List<WormId>> {
+  claim every ids: List<WormId> {
+    if is_knot(traffic, ids) { has_ring_among(traffic, result, ids) }
+  }
+
   var found = List<List<WormId>>(), seen = Set<WormId>(), trail = List<WormId>()
   for start, _ in traffic.worms {
+    invariant every id, _ in traffic.worms { _rest.has(id) or seen.has(id) }
+    invariant every ids: List<WormId> {
+      if is_knot(traffic, ids) {
+        has_ring_among(traffic, found, ids) or every id in ids { not seen.has(id) }
+      }
+    }
+
+    spec seen_before = seen
+    spec found_before = found
     trail.clear()
     var next: WormId? = start
     while next is some(id) and not seen.has(id) {
+      invariant every other: WormId {
+        seen.has(other) == (seen_before.has(other) or trail.has(other))
+      }
+
+      invariant is_trail(traffic, trail)
+      invariant if trail.last() is some(last) {
+        trail[0] == start and leads_to(traffic, last, next)
+      } else {
+        next == start
+      }
+
       seen.add(id)
       trail.push(id)
       next = obstacle_ahead(traffic, id)?.holder
     }
 
     if next is some(id) and trail.find(id) is some(at) { found.push(from_oldest(trail[at..])) }
+    prove every ids: List<WormId> {
+      if is_knot(traffic, ids) {
+        has_ring_among(traffic, found, ids) or every id in ids { not seen.has(id) }
+      }
+    } by {
+      if not has_ring_among(traffic, found_before, ids)
+          and trail.find_where(id => ids.has(id)) is some(entry) {
+        trail_stays_in_knot(traffic, trail, ids, entry)
+        prove next is some(id) and ids.has(id) and trail.has(id)
+        if next is some(id) and trail.find(id) is some(at) {
+          trail_stays_in_knot(traffic, trail, ids, at)
+          ring_is_knot(traffic, trail[at..], found[found.size - 1], ids)
+        }
+      }
+    }
   }
 
   found
 }
 
+spec fn has_ring_among(traffic: Traffic, found: [List<WormId>], ids: [WormId]) -> Bool {
+  any ring in found { is_knot(traffic, ring) and is_among(ring, ids) }
+}
+
+// The trail goes on from a worm that's blocked to the one that blocks it.
+spec fn leads_to(traffic: Traffic, id: WormId, next: WormId?) -> Bool {
+  if traffic.worms.has(id) and traffic.blocker(id) is some(holder) { next == holder } else { true }
+}
+
+spec fn is_trail(traffic: Traffic, trail: [WormId]) -> Bool {
+  every k in 1..trail.size { leads_to(traffic, trail[k - 1], trail[k]) }
+}
+
+proof fn trail_stays_in_knot(traffic: Traffic, trail: [WormId], ids: [WormId], from: Size) {
+  require is_trail(traffic, trail)
+    and is_knot(traffic, ids)
+    and from < trail.size
+    and ids.has(trail[from])
+  decreases trail.size - from
+  claim every k in from..trail.size { ids.has(trail[k]) }
+
+  if from + 1 < trail.size { trail_stays_in_knot(traffic, trail, ids, from + 1) }
+}
+
+proof fn ring_is_knot(traffic: Traffic, trail: [WormId], ring: [WormId], ids: [WormId]) {
+  require trail.size > 0
+    and is_trail(traffic, trail)
+    and leads_to(traffic, trail[trail.size - 1], trail[0])
+  require is_knot(traffic, ids)
+    and is_among(trail, ids)
+    and is_among(ring, trail)
+    and is_among(trail, ring)
+  claim is_knot(traffic, ring) and is_among(ring, ids)
+
+  prove every k in 0..trail.size {
+    traffic.worms.has(trail[k])
+      and traffic.blocker(trail[k]) == trail[if k + 1 < trail.size { k + 1 } else { 0 }]
+  }
+
+  prove ring.has(trail[0])
+}
+
 fn from_oldest(ring: [WormId]) -> List<WormId> {
+  claim is_among(result, ring) and is_among(ring, result)
+
   at = ring.find_where(id => id == ring.min()) else 0
   ring[at..] + ring[..at]
 }
 
 // It's none if one of the worms will pull its tail clear before it has to stop.
 fn circle_under(traffic: Traffic, ring: [WormId]) -> List<Lane>? {
+  claim if is_knot(traffic, ring) { result is not none }
+
   var lanes = List<Lane>()
   for id in ring {
     obstacle = try obstacle_ahead(traffic, id)
@@ -92,20 +207,86 @@ fn circle_under(traffic: Traffic, ring: [WormId]) -> List<Lane>? {
 
 // The worms that are in a tight knot, and all those that are queued behind them.
 pub fn stuck_behind(traffic: Traffic, knots: [Knot]) -> Set<WormId> {
+  proved require every knot in knots {
+    if knot.is_tight { is_knot(traffic, knot.worms) }
+  }
+
+  claim block_each_other(traffic, result)
+  claim every knot in knots {
+    if knot.is_tight {
+      every id in knot.worms { result.has(id) }
+    }
+  }
+
+  claim has_its_queues(traffic, result)
+
   var to_visit = knots.filter(knot => knot.is_tight).flat_map(knot => knot.worms)
   var stuck = Set.of(to_visit)
+  prove every knot in knots {
+    if knot.is_tight {
+      every id in knot.worms { stuck.has(id) }
+    }
+  }
+
+  prove block_each_other(traffic, stuck)
   if to_visit.is_empty() { return stuck }
+  spec knotted = stuck
 
   var queues = Map<WormId, List<WormId>>()
   for id, _ in traffic.worms {
+    invariant every blocker, queue in queues {
+      every waiting in queue {
+        traffic.worms.has(waiting) and traffic.blocker(waiting) == blocker
+      }
+    }
+
+    invariant every waiting, _ in traffic.worms {
+      if not _rest.has(waiting) and traffic.blocker(waiting) is some(blocker) {
+        queues.get(blocker) is some(queue) and queue.has(waiting)
+      }
+    }
+
     if traffic.blocker(id) is some(blocker) { queues.get_or_insert(blocker, []).push(id) }
   }
 
   while to_visit.pop() is some(blocker) {
-    for id in queues.get(blocker) else continue {
+    invariant block_each_other(traffic, stuck)
+    invariant every id in knotted { stuck.has(id) }
+    invariant every id in to_visit { stuck.has(id) }
+    invariant every id, _ in traffic.worms {
+      if traffic.blocker(id) is some(other) and stuck.has(other) {
+        stuck.has(id) or to_visit.has(other)
+      }
+    }
+
+    queue = queues.get(blocker) else continue
+    for at, id in queue {
+      invariant block_each_other(traffic, stuck) and stuck.has(blocker)
+      invariant every other in knotted { stuck.has(other) }
+      invariant every other in to_visit { stuck.has(other) }
+      invariant every k in 0..at { stuck.has(queue[k]) }
+      invariant every waiting, _ in traffic.worms {
+        if traffic.blocker(waiting) is some(other) and stuck.has(other) {
+          stuck.has(waiting) or to_visit.has(other) or other == blocker
+        }
+      }
+
       if stuck.add(id) { to_visit.push(id) }
     }
   }
 
   stuck
+}
+
+pub spec fn block_each_other(traffic: Traffic, stuck: Set<WormId>) -> Bool {
+  every id in stuck {
+    traffic.worms.has(id) and traffic.blocker(id) is some(other) and stuck.has(other)
+  }
+}
+
+// Whoever waits for one of these worms is one of them too.
+pub spec fn has_its_queues(traffic: Traffic, stuck: Set<WormId>) -> Bool {
+  every id, _ in traffic.worms {
+    if traffic.blocker(id) is some(other) and stuck.has(other) { stuck.has(id) }
+  }
 }
