@@ -1,7 +1,7 @@
 // Finds the real knots in the traffic: rings of worms in which each waits for a lane that the next
 // one holds.
 import ./grid { Lane }
-import ./traffic { Traffic, WormId }
+import ./traffic { Traffic, WormId, has_moved, takes_its_turn }
 
 // A ring is noticed once each of its worms is within this many moves of the next.
 const foresight = 6
@@ -32,6 +32,100 @@ pub spec fn are_all_found(traffic: Traffic, knots: [Knot]) -> Bool {
         any knot in knots { knot.is_tight and is_among(knot.worms, ids) }
       }
     }
+}
+
+// These are just the worms that can never move: all that are in a knot, however large, and no
+// other.
+pub spec fn are_all_stuck(traffic: Traffic, stuck: Set<WormId>) -> Bool {
+  block_each_other(traffic, stuck) and every ids: List<WormId> {
+    if is_knot(traffic, ids) {
+      every id in ids { stuck.has(id) }
+    }
+  }
+}
+
+// The knots, and the worms that are in them or behind them.
+pub fn jams_in(traffic: Traffic) -> (List<Knot>, Set<WormId>) {
+  claim are_all_found(traffic, result.0) and are_all_stuck(traffic, result.1)
+
+  knots = find(traffic)
+  stuck = stuck_behind(traffic, knots)
+
+  prove every ids: List<WormId> {
+    if is_knot(traffic, ids) {
+      every id in ids { stuck.has(id) }
+    }
+  } by {
+    none_is_left_out(traffic, knots, stuck, ids, ids.filter(id => not stuck.has(id)))
+  }
+
+  (knots, stuck)
+}
+
+// Any that were left out would make a knot by themselves, and that would have been found.
+proof fn none_is_left_out(
+  traffic: Traffic,
+  knots: [Knot],
+  stuck: Set<WormId>,
+  ids: [WormId],
+  left_out: List<WormId>,
+) {
+  require are_all_found(traffic, knots)
+    and is_knot(traffic, ids)
+    and holds_jams(traffic, knots, stuck)
+  require every id in left_out { ids.has(id) and not stuck.has(id) }
+  require every id in ids { stuck.has(id) or left_out.has(id) }
+  claim left_out.is_empty()
+
+  if not left_out.is_empty() {
+    prove is_knot(traffic, left_out)
+    prove any knot in knots { knot.is_tight and is_among(knot.worms, left_out) }
+    prove every knot in knots {
+      if knot.is_tight { knot.worms.size > 0 and not left_out.has(knot.worms[0]) }
+    }
+  }
+}
+
+// The set has the worms of each tight knot, and whoever waits for a worm that's in it.
+pub spec fn holds_jams(traffic: Traffic, knots: [Knot], stuck: Set<WormId>) -> Bool {
+  (every knot in knots {
+    if knot.is_tight {
+      every id in knot.worms { stuck.has(id) }
+    }
+  })
+    and every id, _ in traffic.worms {
+      if traffic.blocker(id) is some(other) and stuck.has(other) { stuck.has(id) }
+    }
+}
+
+// Worms that block each other are all among the stuck.
+pub proof fn takes_in(traffic: Traffic, stuck: Set<WormId>, some_stuck: Set<WormId>) {
+  require are_all_stuck(traffic, stuck) and block_each_other(traffic, some_stuck)
+  claim every id in some_stuck { stuck.has(id) }
+
+  spec ids = traffic.worms.keys().filter(id => some_stuck.has(id))
+  prove every id in some_stuck { ids.has(id) }
+  if not ids.is_empty() {
+    prove is_knot(traffic, ids)
+    knot_is_stuck(traffic, stuck, ids)
+  }
+}
+
+pub proof fn knot_is_stuck(traffic: Traffic, stuck: Set<WormId>, ids: List<WormId>) {
+  require are_all_stuck(traffic, stuck) and is_knot(traffic, ids)
+  claim every id in ids { stuck.has(id) }
+}
+
+// A worm can only move after an older one that's in its way, and the oldest of these has none.
+pub proof fn stuck_worm_stays(before: Traffic, after: Traffic, stuck: Set<WormId>, id: WormId) {
+  require block_each_other(before, stuck) and stuck.has(id)
+  require every other, _ in before.worms { takes_its_turn(before, after, other) }
+  decreases id
+  claim not has_moved(before, after, id)
+
+  if before.blocker(id) is some(other) and other < id {
+    stuck_worm_stays(before, after, stuck, other)
+  }
 }
 
 spec fn is_among(few: [WormId], all: [WormId]) -> Bool {
@@ -211,14 +305,7 @@ pub fn stuck_behind(traffic: Traffic, knots: [Knot]) -> Set<WormId> {
     if knot.is_tight { is_knot(traffic, knot.worms) }
   }
 
-  claim block_each_other(traffic, result)
-  claim every knot in knots {
-    if knot.is_tight {
-      every id in knot.worms { result.has(id) }
-    }
-  }
-
-  claim has_its_queues(traffic, result)
+  claim block_each_other(traffic, result) and holds_jams(traffic, knots, result)
 
   var to_visit = knots.filter(knot => knot.is_tight).flat_map(knot => knot.worms)
   var stuck = Set.of(to_visit)
@@ -281,12 +368,5 @@ pub fn stuck_behind(traffic: Traffic, knots: [Knot]) -> Set<WormId> {
 pub spec fn block_each_other(traffic: Traffic, stuck: Set<WormId>) -> Bool {
   every id in stuck {
     traffic.worms.has(id) and traffic.blocker(id) is some(other) and stuck.has(other)
-  }
-}
-
-// Whoever waits for one of these worms is one of them too.
-pub spec fn has_its_queues(traffic: Traffic, stuck: Set<WormId>) -> Bool {
-  every id, _ in traffic.worms {
-    if traffic.blocker(id) is some(other) and stuck.has(other) { stuck.has(id) }
   }
 }

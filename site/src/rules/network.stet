@@ -1,19 +1,13 @@
 // The running network. It sends messages between random junctions, moves them a tick at a time, and
 // watches for knots.
-import random { Rng }
-import ./grid { Junction, Lane, Seam }
-import ./knots { Knot }
+import ./grid { Junction, Lane }
+import ./knots { Knot, are_all_found, are_all_stuck }
 import ./layout { Layout }
-import ./router { Router }
-import ./traffic { Traffic, WormId }
-import ./worm { Length, Worm }
-
-// A message goes at most this many columns and this many rows from its sender.
-const farthest_trip = 12
-
-// Finding that there's no route is slow, so on a poor layout fewer messages are sent, and the
-// picture doesn't stutter.
-const most_visits_per_tick = 8000
+import ./senders { Senders }
+import ./traffic {
+  Traffic, WormId, has_moved, is_at_most_a_move_on, is_way_clear, only_adds_worms, takes_its_turn,
+}
+import ./worm { Worm }
 
 pub const ticks_until_snap = 40
 
@@ -35,29 +29,119 @@ pub type Network {
   pub readonly knots: List<Knot> = [],
   pub readonly stuck: Set<WormId> = Set(),
   pub readonly tally: Tally = Tally {},
-  router: Router,
-  rng: Rng,
+  senders: Senders,
   events: List<Event> = [],
   quiet_ticks: Int = 0,
 }
+  // Whatever has just happened to the traffic, the knots and the stuck worms are up to date.
+  claim are_all_found(@traffic, @knots)
+  claim are_all_stuck(@traffic, @stuck)
 
 pub fn Network.new(take layout: Layout, seed: Int) -> Network {
-  Network { router: Router(layout.grid), traffic: Traffic(layout), rng: random.new(seed) }
+  claim identical(result.traffic.layout, old layout) and result.traffic.worms.is_empty()
+
+  Network { senders: Senders(layout.grid, seed), traffic: Traffic(layout) }
 }
 
 // Returns what has happened since this was last called.
-pub fn Network.take_events(edit self) -> List<Event> { replace(edit @events, []) }
+pub fn Network.take_events(edit self) -> List<Event> {
+  claim identical(@traffic, old @traffic)
+
+  replace(edit @events, [])
+}
 
 pub fn Network.tick(edit self, settings: Settings) {
+  claim identical(@traffic.layout, old @traffic.layout)
+
+  // Only a worm that's stuck can be taken off before it arrives, and only if knots may snap.
+  claim every id, before in old @traffic.worms {
+    if @traffic.worms.get(id) is some(after) {
+      is_at_most_a_move_on(before, after)
+    } else {
+      before.progress + 1 >= before.route.size + before.length
+        or (settings.knots_snap and (old @stuck).has(id))
+    }
+  }
+
+  // If there are worms and none is stuck, one of them moves. A new worm doesn't count.
+  claim if (old @stuck).is_empty() and not (old @traffic.worms).is_empty() {
+    any id, _ in old @traffic.worms { has_moved(old @traffic, @traffic, id) }
+  }
+
+  // A worm that's called stuck really is. It stays put, and stays stuck, until its knot snaps.
+  claim if not settings.knots_snap {
+    every id in old @stuck { @stuck.has(id) and not has_moved(old @traffic, @traffic, id) }
+  }
+
   if settings.knots_snap { @snap_old_knots() }
-  if @quiet_ticks > 0 { @quiet_ticks -= 1 } else { @send_messages(settings) }
+  if @quiet_ticks > 0 {
+    @quiet_ticks -= 1
+  } else {
+    for from in @senders.send(edit @traffic, settings) {
+      @tally.lost += 1
+      @events.push(:no_route(from))
+    }
+  }
+
+  spec ready = @traffic
   for worm in take @traffic.tick() {
     @tally.delivered += 1
     @events.push(:delivered(worm))
   }
 
-  @look_for_knots()
+  (@knots, @stuck) = knots.jams_in(@traffic)
+  prove if (old @stuck).is_empty() and not (old @traffic.worms).is_empty() {
+    any id, _ in old @traffic.worms { has_moved(old @traffic, @traffic, id) }
+  } by {
+    one_moves(old @traffic, ready, @traffic, old @stuck)
+  }
+
+  prove if not settings.knots_snap {
+    every id in old @stuck { @stuck.has(id) and not has_moved(old @traffic, @traffic, id) }
+  } by {
+    stuck_worms_stay(old @traffic, ready, @traffic, old @stuck)
+    knots.takes_in(@traffic, @stuck, old @stuck)
+  }
+
   @tally.knots += @knots.count(knot => knot.is_tight and @age_of(knot) == 0)
+}
+
+proof fn one_moves(before: Traffic, ready: Traffic, after: Traffic, stuck: Set<WormId>) {
+  require are_all_stuck(before, stuck) and stuck.is_empty() and not before.worms.is_empty()
+  require only_adds_worms(before, ready)
+  require every id, _ in ready.worms { takes_its_turn(ready, after, id) }
+  claim any id, _ in before.worms { has_moved(before, after, id) }
+
+  spec ids = before.worms.keys()
+  if knots.is_knot(before, ids) {
+    knots.knot_is_stuck(before, stuck, ids)
+    prove stuck.has(ids[0])
+  }
+
+  prove any id in ids { before.blocker(id) is none }
+  if ids.first_where(id => before.blocker(id) is none) is some(id) {
+    traffic.free_lane_is_taken(ready, after, id)
+  }
+}
+
+proof fn stuck_worms_stay(before: Traffic, ready: Traffic, after: Traffic, stuck: Set<WormId>) {
+  require knots.block_each_other(before, stuck) and only_adds_worms(before, ready)
+  require every id, _ in ready.worms { takes_its_turn(ready, after, id) }
+  require every id, worm in ready.worms {
+    if after.worms.get(id) is some(later) { is_at_most_a_move_on(worm, later) }
+  }
+
+  claim knots.block_each_other(after, stuck)
+    and every id in stuck { not has_moved(before, after, id) }
+
+  prove knots.block_each_other(ready, stuck)
+  prove every id in stuck { not has_moved(ready, after, id) } by {
+    knots.stuck_worm_stays(ready, after, stuck, id)
+  }
+
+  prove every id in stuck {
+    after.worms.has(id) and after.blocker(id) == ready.blocker(id)
+  }
 }
 
 // The ticks since any worm in this knot last moved.
@@ -66,70 +150,48 @@ pub fn Network.age_of(self, knot: Knot) -> Size {
 }
 
 pub fn Network.lay_out(edit self, take layout: Layout) {
-  for worm in take @traffic.lay_out(layout) { @events.push(:recalled(worm)) }
-  @look_for_knots()
-}
+  claim identical(@traffic.layout, old layout)
 
-fn Network.look_for_knots(edit self) {
-  @knots = knots.find(@traffic)
-  @stuck = knots.stuck_behind(@traffic, @knots)
+  // Just the worms whose way is closed go, and the rest are as they were.
+  claim every id, worm in old @traffic.worms {
+    @traffic.worms.has(id) == is_way_clear(@traffic.layout, worm)
+  }
+
+  claim every id, worm in @traffic.worms { (old @traffic.worms).get(id) == worm }
+
+  for worm in take @traffic.lay_out(layout) { @events.push(:recalled(worm)) }
+  (@knots, @stuck) = knots.jams_in(@traffic)
 }
 
 // A real router gives up on the messages in a deadlock after a timeout, and so does this one. The
 // queues go too, or they'd knot again at once.
 fn Network.snap_old_knots(edit self) {
+  claim identical(@traffic.layout, old @traffic.layout)
+  claim every id, worm in old @traffic.worms {
+    @traffic.worms.get(id) == worm or ((old @stuck).has(id) and not @traffic.worms.has(id))
+  }
+
+  claim if (old @stuck).is_empty() { identical(@traffic, old @traffic) }
+
   doomed = @knots.filter(knot => knot.is_tight and @age_of(knot) >= ticks_until_snap)
   if doomed.is_empty() { return }
-  for worm in take @traffic.recall(knots.stuck_behind(@traffic, doomed)) {
-    @events.push(:snapped(worm))
-  }
-}
+  jam = knots.stuck_behind(@traffic, doomed)
+  proof knots.takes_in(@traffic, @stuck, jam)
+  prove jam.has(doomed[0].worms[0])
+  for worm in take @traffic.recall(jam) { @events.push(:snapped(worm)) }
 
-// The crowd is made up a little at a time, so that worms don't all set out and arrive together.
-fn Network.send_messages(edit self, settings: Settings) {
-  first_lanes = @traffic.layout.grid.junction_count() * 4
-  crowd = (first_lanes * settings.crowding).ceil_div(100 * settings.length)
-  walls = Seam.all.filter(seam => @traffic.layout.is_seam_cut(seam))
-  last_visit = @router.visit_count + most_visits_per_tick
-  for _ in 0..min(crowd - @traffic.worms.size, crowd.ceil_div(10)) {
-    if @router.visit_count > last_visit { return }
-    @send_message(settings.length, walls)
-  }
-}
-
-fn Network.send_message(edit self, typical_length: TypicalLength, walls: [Seam]) {
-  grid = @traffic.layout.grid
-  from = @rng.below(grid.junction_count())
-  to = grid.junction_at(
-    @somewhere_near(grid.column(from), grid.width, walls.has(:side)),
-    @somewhere_near(grid.row(from), grid.height, walls.has(:top)),
-  )
-  if to == from { return }
-
-  route = @router.plan(@traffic.layout, from, to, edit @rng) else {
-    @tally.lost += 1
-    return @events.push(:no_route(from))
-  }
-
-  // A sender whose way out is taken tries again some other time.
-  if @traffic.holder(route[0]) is not none { return }
-  spread = typical_length / 3
-  _ = @traffic.send(Worm(route, typical_length - spread + @rng.below(2 * spread + 1)))
-}
-
-// Picks a column or a row. On a large grid, those beyond a seam that's been cut aren't near any
-// more.
-fn Network.somewhere_near(edit self, here: Int, side: Int, has_wall: Bool) -> Int {
-  choices = min(side, 2 * farthest_trip + 1)
-  offset = @rng.below(choices) - choices / 2
-  is_out_of_reach = has_wall and choices < side and not 0 <= here + offset < side
-  if is_out_of_reach { here - offset } else { here + offset }
+  (@knots, @stuck) = knots.jams_in(@traffic)
 }
 
 // Turns a circle of permitted moves into a real knot. It clears the circle, and sends a few worms
 // round it at even spaces, each of which will run into the next one's tail.
 pub fn Network.spring_trap(edit self, circle: [Lane]) {
-  @clear(Set.of(circle))
+  claim identical(@traffic.layout, old @traffic.layout)
+
+  for worm in take @traffic.recall(in_the_way(@traffic, Set.of(circle))) {
+    @events.push(:recalled(worm))
+  }
+
   count = min(circle.size, max(4, circle.size.ceil_div(6)))
   two_laps = circle + circle
   for k in 0..count {
@@ -138,13 +200,14 @@ pub fn Network.spring_trap(edit self, circle: [Lane]) {
   }
 
   @quiet_ticks = circle.size.ceil_div(count)
-  @look_for_knots()
+  (@knots, @stuck) = knots.jams_in(@traffic)
 }
 
-// Recalls every worm that's in one of these lanes, or on its way to one.
-fn Network.clear(edit self, lanes: Set<Lane>) {
-  in_the_way = @traffic.worms.filter_map(
-    (id, worm) => if worm.route[worm.tail()..].any(lane => lanes.has(lane)) { id } else { none }
+// The worms that are in one of these lanes, or on their way to one.
+fn in_the_way(traffic: Traffic, lanes: Set<Lane>) -> Set<WormId> {
+  Set.of(
+    traffic.worms.filter_map(
+      (id, worm) => if worm.route[worm.tail()..].any(lane => lanes.has(lane)) { id } else { none }
+    )
   )
-  for worm in take @traffic.recall(Set.of(in_the_way)) { @events.push(:recalled(worm)) }
 }

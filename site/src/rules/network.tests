@@ -62,6 +62,18 @@ test "a snap takes the whole jam with it" {
   expect network.traffic.worms.is_empty()
 }
 
+test "a snap leaves a younger knot alone" {
+  var network = open_network()
+  for corner in [0, 40] {
+    network.spring_trap(samples.walk(network.traffic.layout.grid, corner, [
+      :east, :south, :west, :north,
+    ]))
+    run(edit network, Settings { crowding: 0 }, 25)
+  }
+
+  expect network.traffic.worms.keys() == [4, 5, 6, 7] and network.tally.knots == 2
+}
+
 test "a message with no route is counted as lost" {
   var layout = Layout(Grid { width: 12, height: 8 })
   for turn in Turn.all { layout.ban_everywhere(turn, true) }
@@ -89,7 +101,7 @@ test "a tick gives up on sending once it has searched for long enough" {
 
   var network = Network(layout, 1)
   network.tick(Settings {})
-  expect 8000 < network.router.visit_count < 16_000
+  expect 8000 < network.senders.router.visit_count < 16_000
 }
 
 test "any circle that's shown can be made a real knot, even in traffic" (sample: Sample, seed: u8) {
@@ -118,7 +130,7 @@ fn waits_in(traffic: Traffic) -> Map<WormId, WormId> {
 
 // A worm is stuck if its chain of waiting never ends, and a ring is a chain that comes back to its
 // start. Each ring is given from its oldest worm.
-fn jams_in(traffic: Traffic) -> (List<List<WormId>>, Set<WormId>) {
+fn plain_jams_in(traffic: Traffic) -> (List<List<WormId>>, Set<WormId>) {
   waits = waits_in(traffic)
   var rings = List<List<WormId>>(), stuck = Set<WormId>()
   for start, _ in waits {
@@ -142,7 +154,7 @@ fn tight_rings(network: Network) -> List<List<WormId>> {
 }
 
 fn expect_plain_jams(network: Network) {
-  (rings, stuck) = jams_in(network.traffic)
+  (rings, stuck) = plain_jams_in(network.traffic)
   expect tight_rings(network) == rings.sorted() and network.stuck == stuck
   expect network.knots.all(knot => is_circle(network.traffic.layout, knot.lanes))
 }

@@ -81,20 +81,24 @@ pub fn Traffic.send(edit self, take worm: Worm) -> WormId? {
   proved require worm.progress == 0
   claim (result is none) == not is_way_clear(@layout, old worm)
   claim if result is some(id) { not (old @worms).has(id) and @worms.get(id) == old worm }
-  claim every id, other in old @worms { @worms.get(id) == other }
 
-  // It adds no other worm, and this one is the youngest.
+  // It adds no other worm, and leaves the layout and the rest of the traffic alone.
   claim every id, _ in @worms { (old @worms).has(id) or result == id }
-  claim every id, _ in old @worms {
-    if result is some(sent) { id < sent }
-  }
-
-  claim identical(@layout, old @layout)
+  claim only_adds_worms(old self, self)
 
   if not can_finish(@layout, worm) { return none }
   @worms[@next_id] = worm
   @next_id += 1
   @next_id - 1
+}
+
+// The worms that were there are as they were, and any others are younger.
+pub spec fn only_adds_worms(before: Traffic, after: Traffic) -> Bool {
+  identical(after.layout, before.layout)
+    and (every id, worm in before.worms { after.worms.get(id) == worm })
+    and (every id, _ in after.worms { before.worms.has(id) or id >= before.next_id })
+    and after.next_id >= before.next_id
+    and after.holds == before.holds
 }
 
 // Gives each worm a chance to move, the oldest first, and returns those that are now delivered.
@@ -146,6 +150,22 @@ pub spec fn takes_its_turn(before: Traffic, after: Traffic, id: WormId) -> Bool 
   }
 }
 
+// If the lane that a worm wants is free, then it moves, or else an older one does.
+pub proof fn free_lane_is_taken(before: Traffic, after: Traffic, id: WormId) {
+  require before.worms.has(id) and before.blocker(id) is none
+  require every other, _ in before.worms { takes_its_turn(before, after, other) }
+  decreases id
+  claim any other, _ in before.worms { other <= id and has_moved(before, after, other) }
+
+  prove every other, worm in before.worms {
+    if other < id and worm.wanted() == before.worms[id].wanted() {
+      any mover, _ in before.worms { mover <= id and has_moved(before, after, mover) }
+    }
+  } by {
+    free_lane_is_taken(before, after, other)
+  }
+}
+
 // A worm that was delivered has moved too.
 pub spec fn has_moved(before: Traffic, after: Traffic, id: WormId) -> Bool {
   after.worms.get(id)?.progress != before.worms.get(id)?.progress
@@ -157,7 +177,7 @@ spec fn has_older_rival(worms: Map<WormId, Worm>, id: WormId) -> Bool {
     and any other, worm in worms { other < id and worm.wanted() == lane }
 }
 
-spec fn is_at_most_a_move_on(before: Worm, after: Worm) -> Bool {
+pub spec fn is_at_most_a_move_on(before: Worm, after: Worm) -> Bool {
   after.route == before.route
     and after.length == before.length
     and before.progress <= after.progress <= before.progress + 1

@@ -1,0 +1,75 @@
+// Sends messages between random junctions, to keep the grid as crowded as it's meant to be.
+import random { Rng }
+import ./grid { Grid, Junction, Seam }
+import ./network { Settings, TypicalLength }
+import ./router { Router }
+import ./traffic { Traffic, only_adds_worms }
+import ./worm { Worm }
+
+// A message goes at most this many columns and this many rows from its sender.
+const farthest_trip = 12
+
+// Finding that there's no route is slow, so on a poor layout fewer messages are sent, and the
+// picture doesn't stutter.
+const most_visits_per_tick = 8000
+
+pub type Senders { pub readonly router: Router, rng: Rng }
+
+pub fn Senders.new(grid: Grid, seed: Int) -> Senders {
+  Senders { router: Router(grid), rng: random.new(seed) }
+}
+
+// The crowd is made up a little at a time, so that worms don't all set out and arrive together.
+// Returns the sender of each message that had no route.
+pub fn Senders.send(edit self, edit traffic: Traffic, settings: Settings) -> List<Junction> {
+  claim only_adds_worms(old traffic, traffic)
+
+  first_lanes = traffic.layout.grid.junction_count() * 4
+  crowd = (first_lanes * settings.crowding).ceil_div(100 * settings.length)
+  walls = Seam.all.filter(seam => traffic.layout.is_seam_cut(seam))
+  last_visit = @router.visit_count + most_visits_per_tick
+  var gave_up = List<Junction>()
+  for _ in 0..min(crowd - traffic.worms.size, crowd.ceil_div(10)) {
+    invariant only_adds_worms(old traffic, traffic)
+
+    if @router.visit_count > last_visit { break }
+    if @send_one(edit traffic, settings.length, walls) is some(from) { gave_up.push(from) }
+  }
+
+  gave_up
+}
+
+// Returns the sender if its message had no route.
+fn Senders.send_one(
+  edit self,
+  edit traffic: Traffic,
+  typical_length: TypicalLength,
+  walls: [Seam],
+) -> Junction? {
+  claim only_adds_worms(old traffic, traffic)
+
+  grid = traffic.layout.grid
+  from = @rng.below(grid.junction_count())
+  to = grid.junction_at(
+    @somewhere_near(grid.column(from), grid.width, walls.has(:side)),
+    @somewhere_near(grid.row(from), grid.height, walls.has(:top)),
+  )
+  if to == from { return none }
+
+  route = @router.plan(traffic.layout, from, to, edit @rng) else return from
+
+  // A sender whose way out is taken tries again some other time.
+  if traffic.holder(route[0]) is not none { return none }
+  spread = typical_length / 3
+  _ = traffic.send(Worm(route, typical_length - spread + @rng.below(2 * spread + 1)))
+  none
+}
+
+// Picks a column or a row. On a large grid, those beyond a seam that's been cut aren't near any
+// more.
+fn Senders.somewhere_near(edit self, here: Int, side: Int, has_wall: Bool) -> Int {
+  choices = min(side, 2 * farthest_trip + 1)
+  offset = @rng.below(choices) - choices / 2
+  is_out_of_reach = has_wall and choices < side and not 0 <= here + offset < side
+  if is_out_of_reach { here - offset } else { here + offset }
+}

@@ -1,0 +1,43 @@
+import ./layout { Layout }
+
+// The worms that ten rounds of sending put on an empty grid.
+fn sent_on(layout: Layout, settings: Settings) -> List<Worm> {
+  var traffic = Traffic(layout), senders = Senders(layout.grid, 1)
+  for _ in 0..10 { _ = senders.send(edit traffic, settings) }
+  traffic.worms.values()
+}
+
+test "a message goes up to 12 columns and 12 rows each way, and no further" {
+  var layout = Layout(Grid { width: 60, height: 40 })
+  if each(true, false) {
+    for seam in Seam.all { layout.cut_seam(seam, true) }
+  }
+
+  worms = sent_on(layout, Settings {})
+  across = worms.map(worm => worm.route.sum(lane => lane.heading.dx))
+  down = worms.map(worm => worm.route.sum(lane => lane.heading.dy))
+  expect across.min() == -12 and across.max() == 12 and down.min() == -12 and down.max() == 12
+}
+
+// There are 1,536 first lanes, and a fifth of those would hold 34.1 worms of length 9.
+test "the crowd and the worms' lengths follow the settings" {
+  var traffic = Traffic(Layout(Grid { width: 24, height: 16 }))
+  var senders = Senders(traffic.layout.grid, 1)
+  for _ in 0..20 {
+    _ = senders.send(edit traffic, Settings { crowding: 20, length: 9 })
+  }
+
+  expect traffic.worms.size == 35
+  expect Set.of(traffic.worms.values().map(worm => worm.length)) == Set.of([6, 7, 8, 9, 10, 11, 12])
+}
+
+test "a trip starts in the first lanes, and crosses one doubled seam at most" {
+  var layout = Layout(Grid { width: 24, height: 16 })
+  for seam in Seam.all { layout.double(seam, true) }
+  worms = sent_on(layout, Settings { crowding: 80 })
+  expect not worms.any(worm => worm.route[0].is_second)
+  crossings = worms.map(
+    worm => worm.route.count(lane => layout.grid.seam_crossed(lane.from, lane.heading) is not none)
+  )
+  expect crossings.max() == 1
+}
