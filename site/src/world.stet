@@ -42,6 +42,9 @@ pub type World {
 }
 
 pub fn World.new(survey: Survey, settings: Settings, seed: Int) -> World {
+  claim before Network.tick(network, _) { network.traffic.layout == survey.layout }
+  claim result.network.traffic.layout == survey.layout
+
   layout = survey.layout
   var world = World {
     network: Network(layout, seed),
@@ -61,6 +64,8 @@ pub fn World.new(survey: Survey, settings: Settings, seed: Int) -> World {
 
 // This compares the layouts themselves, so that nothing has to tell the world of a change.
 fn World.follow(edit self, survey: Survey) {
+  claim @network.traffic.layout == survey.layout
+
   layout = survey.layout
   if layout == @network.traffic.layout { return }
   @network.lay_out(layout)
@@ -83,6 +88,10 @@ pub fn World.demonstrate(edit self, survey: Survey) {
 
 // The worms move on by `ticks`, and the lights by `seconds`, so those still fade during a pause.
 pub fn World.advance(edit self, survey: Survey, seconds: F64, ticks: F64, settings: Settings) {
+  // The worms only move on the layout that this survey is about, and are left on it in a pause too.
+  claim before Network.tick(network, _) { network.traffic.layout == survey.layout }
+  claim @network.traffic.layout == survey.layout
+
   @follow(survey)
   @seconds += seconds
   @sparks.advance(F32(seconds))

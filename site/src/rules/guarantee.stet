@@ -1,8 +1,11 @@
 // What the world promises, about any traffic that there could ever be. None of this runs.
+import ./grid { Lane }
 import ./knots { is_knot }
-import ./traffic { Traffic, WormId }
+import ./network { Network, Settings }
+import ./survey { Survey }
+import ./traffic { Traffic, WormId, has_moved }
 import ./turns { Turn }
-import ./verdict { is_downhill }
+import ./verdict { is_circle, is_downhill }
 
 // No lane ever has two segments in it, whether of two worms or of one.
 pub proof fn lanes_are_never_shared(traffic: Traffic, a: WormId, i: Int, b: WormId, j: Int) {
@@ -41,6 +44,54 @@ pub proof fn no_worm_is_on_a_cut_link(traffic: Traffic, id: WormId, segment: Int
   claim if traffic.worms[id].lane_of(segment) is some(lane) {
     not layout.is_cut(layout.grid.link(lane.from, lane.heading))
   }
+}
+
+// The panel says "Knot-free" just when there's no circle of permitted moves.
+pub proof fn the_verdict_is_right(survey: Survey, lanes: [Lane]) {
+  claim if survey.is_knot_free() { not is_circle(survey.layout, lanes) }
+  claim survey.is_knot_free() or is_circle(survey.layout, survey.circle())
+
+  if survey.verdict is :knot_free(heights) {
+    verdict.downhill_has_no_circle(survey.layout, heights, lanes)
+  }
+}
+
+// Under that verdict, no worm is stuck and no knot is tight, whatever traffic there has been.
+pub proof fn knot_free_networks_have_no_jam(survey: Survey, network: Network) {
+  require survey.is_knot_free() and survey.layout == network.traffic.layout
+  claim network.stuck.is_empty() and every knot in network.knots { not knot.is_tight }
+
+  if survey.verdict is :knot_free(heights) {
+    spec ids = network.traffic.worms.keys().filter(id => network.stuck.has(id))
+    knot_free_layouts_never_knot(network.traffic, heights, ids)
+    prove every id in network.stuck { ids.has(id) }
+    prove ids.is_empty()
+    prove every knot in network.knots { not knot.is_tight } by {
+      knot_free_layouts_never_knot(network.traffic, heights, knot.worms)
+    }
+  }
+}
+
+// And at each tick one of the worms moves, and none goes before it has arrived. The layout stays,
+// so the same holds of the next tick.
+pub proof fn knot_free_networks_keep_moving(survey: Survey, network: Network, settings: Settings) {
+  require survey.is_knot_free() and survey.layout == network.traffic.layout
+  claim if ticked(network, settings) returns after {
+    after.traffic.layout == survey.layout
+      and (network.traffic.worms.is_empty()
+        or any id, _ in network.traffic.worms { has_moved(network.traffic, after.traffic, id) })
+      and every id, worm in network.traffic.worms {
+        after.traffic.worms.has(id) or worm.progress + 1 >= worm.route.size + worm.length
+      }
+  }
+
+  knot_free_networks_have_no_jam(survey, network)
+}
+
+fn ticked(network: Network, settings: Settings) -> Network {
+  var after = network
+  after.tick(settings)
+  after
 }
 
 // This is what "knot-free" is worth. It's Dally and Seitz's theorem, from "Deadlock-Free Message
