@@ -65,6 +65,7 @@ pub fn Grid.row(self, junction: Junction) -> Int { junction / @width }
 // Any column and row will do, since the grid repeats for ever.
 pub fn Grid.junction_at(self, column: Int, row: Int) -> Junction {
   claim @has(result)
+  claim @column(result) == column.floor_mod(@width) and @row(result) == row.floor_mod(@height)
 
   row.floor_mod(@height) * @width + column.floor_mod(@width)
 }
@@ -74,7 +75,15 @@ pub fn Grid.center(self) -> Junction { @junction_at(@width / 2, @height / 2) }
 pub fn Grid.neighbor(self, junction: Junction, heading: Heading) -> Junction {
   claim @has(result)
 
+  // It's one step that way, and what leaves one side comes back on the other.
+  claim @column(result) == stepped(@column(junction), heading.dx, @width)
+  claim if @has(junction) { @row(result) == stepped(@row(junction), heading.dy, @height) }
+
   @junction_at(@column(junction) + heading.dx, @row(junction) + heading.dy)
+}
+
+spec fn stepped(at: Int, step: Int, side: Int) -> Int {
+  if at + step == side { 0 } else if at + step == -1 { side - 1 } else { at + step }
 }
 
 // The junction that a lane leads to.
@@ -82,6 +91,11 @@ pub fn Grid.end_of(self, lane: Lane) -> Junction { @neighbor(lane.from, lane.hea
 
 // The seam that's crossed by leaving a junction this way, if any is.
 pub fn Grid.seam_crossed(self, from: Junction, heading: Heading) -> Seam? {
+  claim (result == :side) == not (0 <= @column(from) + heading.dx < @width)
+  claim if @has(from) {
+    (result == :top) == not (0 <= @row(from) + heading.dy < @height)
+  }
+
   match heading {
     :east if @column(from) == @width - 1 => :side
     :west if @column(from) == 0 => :side
@@ -114,6 +128,14 @@ pub fn Grid.link(self, from: Junction, heading: Heading) -> Link {
     :west => Link { from: @neighbor(from, :west), is_vertical: false }
     :north => Link { from: @neighbor(from, :north), is_vertical: true }
   }
+}
+
+// Two lanes are on the same link just when they join the same two junctions, either way round.
+pub proof fn links_join_junctions(grid: Grid, a: Lane, b: Lane) {
+  require grid.has(a.from) and grid.has(b.from)
+  claim (grid.link(a.from, a.heading) == grid.link(b.from, b.heading))
+    == ((a.from == b.from and grid.end_of(a) == grid.end_of(b))
+      or (a.from == grid.end_of(b) and grid.end_of(a) == b.from))
 }
 
 pub fn Grid.links_across(self, seam: Seam) -> List<Link> {

@@ -52,11 +52,25 @@ pub fn Layout.ban_at(edit self, junction: Junction, turn: Turn, is_banned: Bool)
   require @grid.has(junction)
   claim @bans_at(junction).has(turn) == is_banned
 
+  // Each of these changes leaves all the student's other choices alone.
+  claim identical(self, Layout { ..old self, bans: @bans })
+  claim every at in 0..@grid.junction_count() {
+    every other: Turn {
+      (at == junction and other == turn) or @bans_at(at).has(other) == old @bans_at(at).has(other)
+    }
+  }
+
   @bans[junction].set(turn, is_banned)
 }
 
 pub fn Layout.ban_everywhere(edit self, turn: Turn, is_banned: Bool) {
   claim every junction in 0..@grid.junction_count() { @bans_at(junction).has(turn) == is_banned }
+  claim identical(self, Layout { ..old self, bans: @bans })
+  claim every at in 0..@grid.junction_count() {
+    every other: Turn {
+      other == turn or @bans_at(at).has(other) == old @bans_at(at).has(other)
+    }
+  }
 
   for edit banned in @bans { banned.set(turn, is_banned) }
 }
@@ -64,6 +78,10 @@ pub fn Layout.ban_everywhere(edit self, turn: Turn, is_banned: Bool) {
 pub fn Layout.cut(edit self, link: Link, is_cut: Bool) {
   require @grid.has(link.from)
   claim @is_cut(link) == is_cut
+  claim identical(self, Layout { ..old self, cuts: @cuts })
+  claim every other: Link {
+    if @grid.has(other.from) and other != link { @is_cut(other) == old @is_cut(other) }
+  }
 
   @cuts[link.index()] = is_cut
 }
@@ -72,7 +90,14 @@ pub fn Layout.cut_seam(edit self, seam: Seam, is_cut: Bool) {
   for link in @grid.links_across(seam) { @cut(link, is_cut) }
 }
 
-pub fn Layout.double(edit self, seam: Seam, is_doubled: Bool) { @doubled[Int(seam)] = is_doubled }
+pub fn Layout.double(edit self, seam: Seam, is_doubled: Bool) {
+  claim identical(self, Layout { ..old self, doubled: @doubled })
+  claim every other: Seam {
+    @is_doubled(other) == (if other == seam { is_doubled } else { old @is_doubled(other) })
+  }
+
+  @doubled[Int(seam)] = is_doubled
+}
 
 // ## The moves that they permit
 
@@ -103,11 +128,50 @@ pub fn Layout.permits(self, from: Lane, to: Lane) -> Bool {
     }
   }
 
+  // Nor does it jump a gap or turn back.
+  claim if result {
+    to.from == @grid.end_of(from) and to.heading != from.heading.opposite()
+  }
+
+  // Without second lanes, every other move between links that aren't cut is permitted. So a layout
+  // is never called knot-free just because a move was overlooked.
+  claim if not @has_second_lanes() and not from.is_second and not to.is_second {
+    result == is_unhindered(self, from, to)
+  }
+
+  // Second lanes take away only one move, which is to cross a doubled seam for a second time.
+  claim if @has_second_lanes() {
+    result
+      == (is_unhindered(self, from, to)
+        and to.is_second == (from.is_second or is_on_doubled_seam(self, from))
+        and every lane in [from, to] { not (lane.is_second and is_on_doubled_seam(self, lane)) })
+  }
+
   @is_open(from)
     and @is_open(to)
     and to.from == @grid.end_of(from)
     and to.is_second == @leads_to_second(from)
     and @may_turn(to.from, from.heading, to.heading)
+}
+
+spec fn is_unhindered(layout: Layout, from: Lane, to: Lane) -> Bool {
+  grid = layout.grid
+  grid.has(from.from)
+    and to.from == grid.end_of(from)
+    and to.heading != from.heading.opposite()
+    and not layout.is_cut(grid.link(from.from, from.heading))
+    and not layout.is_cut(grid.link(to.from, to.heading))
+    and every turn: Turn {
+      if turn.from == from.heading and turn.to == to.heading {
+        not layout.bans_at(to.from).has(turn)
+      }
+    }
+}
+
+spec fn is_on_doubled_seam(layout: Layout, lane: Lane) -> Bool {
+  any seam: Seam {
+    layout.is_doubled(seam) and layout.grid.seam_crossed(lane.from, lane.heading) == seam
+  }
 }
 
 fn Layout.may_turn(self, at: Junction, from: Heading, to: Heading) -> Bool {

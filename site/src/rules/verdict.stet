@@ -26,6 +26,7 @@ pub spec fn is_downhill(layout: Layout, heights: [Size]) -> Bool {
 }
 
 pub fn judge(layout: Layout) -> Verdict {
+  claim terminates
   claim if result is :circle(lanes) { is_circle(layout, lanes) }
   claim if result is :knot_free(heights) { is_downhill(layout, heights) }
   claim every lanes: List<Lane> {
@@ -38,6 +39,7 @@ pub fn judge(layout: Layout) -> Verdict {
   var heights: List<Size> = List.filled(count, 0), was_entered = List.filled(count, false)
   for index in 0..count {
     invariant every done in 0..index { heights[done] > 0 }
+    invariant are_accounted_for(was_entered, heights, [])
 
     if heights[index] > 0 { continue }
     if explore(layout, Lane.at(index), edit heights, edit was_entered) is some(lanes) {
@@ -59,6 +61,15 @@ spec fn is_downhill_so_far(layout: Layout, heights: [Size]) -> Bool {
   }
 }
 
+// A lane that has been entered either has its height, or is still on the search's path.
+spec fn are_accounted_for(was_entered: [Bool], heights: [Size], path: [Lane]) -> Bool {
+  was_entered.size == heights.size and every index in 0..heights.size {
+    if was_entered[index] {
+      heights[index] > 0 or any lane in path { lane.index() == index }
+    }
+  }
+}
+
 // A depth-first search. It gives a height to every lane that `start` leads to, unless it comes back
 // to a lane that's on its own path, and then it returns that circle.
 fn explore(
@@ -68,6 +79,9 @@ fn explore(
   edit was_entered: List<Bool>,
 ) -> List<Lane>? {
   proved require layout.grid.has(start.from) and is_downhill_so_far(layout, heights)
+  proved require are_accounted_for(was_entered, heights, [])
+  claim terminates
+  claim if result is none { are_accounted_for(was_entered, heights, []) }
   claim if result is some(lanes) { is_circle(layout, lanes) }
   claim is_downhill_so_far(layout, heights)
   claim every index in 0..heights.size {
@@ -77,13 +91,18 @@ fn explore(
   claim if result is none { heights[start.index()] > 0 }
 
   var path: List<Lane> = [start]
+  was_entered[start.index()] = true
   while path.size > 0 {
     invariant is_downhill_so_far(layout, heights) and is_path(layout, path)
 
     invariant if path.size == 0 { heights[start.index()] > 0 } else { path[0] == start }
 
+    invariant are_accounted_for(was_entered, heights, path)
+
+    // Each step either enters a lane for the first time, or goes back from one.
+    decreases (was_entered.count(it => not it), path.size)
+
     lane = path[path.size - 1]
-    was_entered[lane.index()] = true
     match look_ahead(layout, lane, heights) {
       :settled(height) => {
         if heights[lane.index()] == 0 { heights[lane.index()] = height }
@@ -91,6 +110,7 @@ fn explore(
       }
       :unsettled(next) => {
         if was_entered[next.index()] and path.find(next) is some(at) { return path[at..] }
+        was_entered[next.index()] = true
         path.push(next)
       }
     }
@@ -105,7 +125,7 @@ type Outlook = settled(height: Size) | unsettled(next: Lane)
 // that has no height yet.
 fn look_ahead(layout: Layout, lane: Lane, heights: [Size]) -> Outlook {
   proved require heights.size == layout.grid.lane_count()
-  claim if result is :unsettled(next) { layout.permits(lane, next) }
+  claim if result is :unsettled(next) { layout.permits(lane, next) and heights[next.index()] == 0 }
   claim if result is :settled(height) {
     height > 0 and every to: Lane {
       if layout.permits(lane, to) { 0 < heights[to.index()] < height }
