@@ -3,6 +3,7 @@ import ./looking { Screen, brightness, is_gold, is_gray, is_pale, is_red, is_vio
 import ./rules/grid { Grid, Lane, Seam }
 import ./rules/layout { Layout }
 import ./rules/network { Network, Settings }
+import ./rules/puzzles { Puzzle }
 import ./rules/schemes { Scheme }
 import ./rules/turns { Turn }
 import ./rules/worm { Worm }
@@ -269,13 +270,19 @@ test "the figures and the alarm follow the network, and stop while it's paused" 
 }
 
 // The figures depend on every worm's route, so they'd soon differ on any other layout.
-fn expect_to_run_on(screen: Screen, edit network: Network, layout: Layout, verdict: Str) {
+fn expect_to_run_on(
+  screen: Screen,
+  edit network: Network,
+  layout: Layout,
+  verdict: Str,
+  settings: Settings = Settings {},
+) {
   expect screen.tab.texts(css(".verdict h2")) == [verdict]
   network.lay_out(layout)
   for _ in 0..6 {
     screen.tab.press(".")
     wait(40ms)
-    network.tick(Settings {})
+    network.tick(settings)
     expect figures(screen)[..2] == ["{network.traffic.worms.size}", "{network.tally.delivered}"]
   }
 }
@@ -296,6 +303,31 @@ test "the worms run on the layout that the panel judges, through undo, redo and 
   expect_to_run_on(screen, edit network, safe, "Knot-free")
   screen.tab.press("ctrl+shift+z")
   expect_to_run_on(screen, edit network, open, "Can knot")
+}
+
+// These two puzzles have the same grid, so the stage keeps its world from one to the other.
+test "the worms follow the layout into a puzzle and on to another, and a change of grid is undone" {
+  set_time_limit(5m)
+  screen = looking.open()
+  for label in ["Pause", "Puzzles", "One each way"] { screen.tab.click(label) }
+  wait(40ms)
+  gentle = Settings { length: 3, crowding: 50 }
+  var network = Network(Puzzle.one_each_way.start(), 1)
+  for _ in 0..16 { network.tick(gentle) }
+
+  for label in ["Puzzles", "Round the world"] { screen.tab.click(label) }
+  expect_to_run_on(
+    screen,
+    edit network,
+    Puzzle.round_the_world.start(),
+    "Can knot",
+    settings: gentle,
+  )
+
+  for label in ["Traffic", "Small", "Undo"] { screen.tab.click(label) }
+  wait(40ms)
+  network = opening_network()
+  expect_to_run_on(screen, edit network, copy network.traffic.layout, "Can knot")
 }
 
 test "while it's paused, pointing at a worm shows the rest of its route" {

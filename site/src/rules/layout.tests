@@ -52,3 +52,18 @@ test "the second lanes do cross a seam that isn't doubled" {
   layout.double(:top, true)
   expect layout.next(climbing, :north) is none
 }
+
+test "cutting a seam cuts just its own links, and mending it leaves other cuts alone" {
+  (seam, count) = each((Seam.side, 4), (Seam.top, 5))
+  var layout = open_layout()
+  layout.cut(layout.grid.link(7, :east), true)
+  before = copy layout
+  layout.cut_seam(seam, true)
+  expect layout.count_cuts() == count + 1
+    and Seam.all.filter(it => layout.is_seam_cut(it)) == [seam]
+
+  layout.cut(layout.grid.links_across(seam)[count - 1], false)
+  expect not layout.is_seam_cut(seam)
+  layout.cut_seam(seam, false)
+  expect layout == before
+}

@@ -1,6 +1,6 @@
 import ./grid { Grid, Seam }
 import ./reach { Trip }
-import ./samples { Sample }
+import ./samples { Change, Sample }
 import ./schemes { Scheme }
 import ./turns { Turn }
 
@@ -59,4 +59,24 @@ test "a stranded pair really has no route" (sample: Sample) {
   if reach.stranded is some(trip) {
     expect samples.fewest_hops(layout, trip.from, trip.to) is none
   }
+}
+
+test "the trips that have a route are counted as a slow search counts them" (
+  changes: List<Change>,
+) {
+  layout = Sample { width: 4, height: 3, changes }.layout()
+  joined = List.filled_by(
+    12,
+    from => List
+      .filled_by(12, to => to != from and samples.fewest_hops(layout, from, to) is not none)
+      .count(it => it),
+  )
+  reach = Survey.of(layout).reach
+  expect reach.joined == joined.sum() and reach.pairs == 12 * 11
+}
+
+// The world draws the circle and ties worms round it, which a lane that came twice would spoil.
+test "the circle that's shown has no lane twice" (sample: Sample) {
+  circle = circle_of(sample.layout())
+  expect Set.of(circle).size == circle.size
 }
