@@ -3,6 +3,8 @@
 import ./grid { Lane }
 import ./traffic { Traffic, WormId, has_moved, takes_its_turn }
 
+part proofs/knots
+
 // A ring is noticed once each of its worms is within this many moves of the next.
 const foresight = 6
 
@@ -34,8 +36,7 @@ pub spec fn are_all_found(traffic: Traffic, knots: [Knot]) -> Bool {
     }
 }
 
-// These are just the worms that can never move: all that are in a knot, however large, and no
-// other.
+// These are just the worms whose chain of waiting never ends: those in a ring, and its queues.
 pub spec fn are_all_stuck(traffic: Traffic, stuck: Set<WormId>) -> Bool {
   block_each_other(traffic, stuck) and every ids: List<WormId> {
     if is_knot(traffic, ids) {
@@ -62,30 +63,6 @@ pub fn jams_in(traffic: Traffic) -> (List<Knot>, Set<WormId>) {
   (knots, stuck)
 }
 
-// Any that were left out would make a knot by themselves, and that would have been found.
-proof fn none_is_left_out(
-  traffic: Traffic,
-  knots: [Knot],
-  stuck: Set<WormId>,
-  ids: [WormId],
-  left_out: List<WormId>,
-) {
-  require are_all_found(traffic, knots)
-    and is_knot(traffic, ids)
-    and holds_jams(traffic, knots, stuck)
-  require every id in left_out { ids.has(id) and not stuck.has(id) }
-  require every id in ids { stuck.has(id) or left_out.has(id) }
-  claim left_out.is_empty()
-
-  if not left_out.is_empty() {
-    prove is_knot(traffic, left_out)
-    prove any knot in knots { knot.is_tight and is_among(knot.worms, left_out) }
-    prove every knot in knots {
-      if knot.is_tight { knot.worms.size > 0 and not left_out.has(knot.worms[0]) }
-    }
-  }
-}
-
 // The set has the worms of each tight knot, and whoever waits for a worm that's in it.
 pub spec fn holds_jams(traffic: Traffic, knots: [Knot], stuck: Set<WormId>) -> Bool {
   (every knot in knots {
@@ -96,36 +73,6 @@ pub spec fn holds_jams(traffic: Traffic, knots: [Knot], stuck: Set<WormId>) -> B
     and every id, _ in traffic.worms {
       if traffic.blocker(id) is some(other) and stuck.has(other) { stuck.has(id) }
     }
-}
-
-// Worms that block each other are all among the stuck.
-pub proof fn takes_in(traffic: Traffic, stuck: Set<WormId>, some_stuck: Set<WormId>) {
-  require are_all_stuck(traffic, stuck) and block_each_other(traffic, some_stuck)
-  claim every id in some_stuck { stuck.has(id) }
-
-  spec ids = traffic.worms.keys().filter(id => some_stuck.has(id))
-  prove every id in some_stuck { ids.has(id) }
-  if not ids.is_empty() {
-    prove is_knot(traffic, ids)
-    knot_is_stuck(traffic, stuck, ids)
-  }
-}
-
-pub proof fn knot_is_stuck(traffic: Traffic, stuck: Set<WormId>, ids: List<WormId>) {
-  require are_all_stuck(traffic, stuck) and is_knot(traffic, ids)
-  claim every id in ids { stuck.has(id) }
-}
-
-// A worm can only move after an older one that's in its way, and the oldest of these has none.
-pub proof fn stuck_worm_stays(before: Traffic, after: Traffic, stuck: Set<WormId>, id: WormId) {
-  require block_each_other(before, stuck) and stuck.has(id)
-  require every other, _ in before.worms { takes_its_turn(before, after, other) }
-  decreases id
-  claim not has_moved(before, after, id)
-
-  if before.blocker(id) is some(other) and other < id {
-    stuck_worm_stays(before, after, stuck, other)
-  }
 }
 
 spec fn is_among(few: [WormId], all: [WormId]) -> Bool {
@@ -160,7 +107,6 @@ pub fn find(traffic: Traffic) -> List<Knot> {
   var knots = List<Knot>()
   found = rings(traffic)
   for at, ring in found {
-    invariant every knot in knots { knot.is_tight == is_knot(traffic, knot.worms) }
     invariant every k in 0..at {
       if is_knot(traffic, found[k]) {
         any knot in knots { knot.worms == found[k] }
@@ -235,44 +181,6 @@ fn rings(traffic: Traffic) -> List<List<WormId>> {
 
 spec fn has_ring_among(traffic: Traffic, found: [List<WormId>], ids: [WormId]) -> Bool {
   any ring in found { is_knot(traffic, ring) and is_among(ring, ids) }
-}
-
-// The trail goes on from a worm that's blocked to the one that blocks it.
-spec fn leads_to(traffic: Traffic, id: WormId, next: WormId?) -> Bool {
-  if traffic.worms.has(id) and traffic.blocker(id) is some(holder) { next == holder } else { true }
-}
-
-spec fn is_trail(traffic: Traffic, trail: [WormId]) -> Bool {
-  every k in 1..trail.size { leads_to(traffic, trail[k - 1], trail[k]) }
-}
-
-proof fn trail_stays_in_knot(traffic: Traffic, trail: [WormId], ids: [WormId], from: Size) {
-  require is_trail(traffic, trail)
-    and is_knot(traffic, ids)
-    and from < trail.size
-    and ids.has(trail[from])
-  decreases trail.size - from
-  claim every k in from..trail.size { ids.has(trail[k]) }
-
-  if from + 1 < trail.size { trail_stays_in_knot(traffic, trail, ids, from + 1) }
-}
-
-proof fn ring_is_knot(traffic: Traffic, trail: [WormId], ring: [WormId], ids: [WormId]) {
-  require trail.size > 0
-    and is_trail(traffic, trail)
-    and leads_to(traffic, trail[trail.size - 1], trail[0])
-  require is_knot(traffic, ids)
-    and is_among(trail, ids)
-    and is_among(ring, trail)
-    and is_among(trail, ring)
-  claim is_knot(traffic, ring) and is_among(ring, ids)
-
-  prove every k in 0..trail.size {
-    traffic.worms.has(trail[k])
-      and traffic.blocker(trail[k]) == trail[if k + 1 < trail.size { k + 1 } else { 0 }]
-  }
-
-  prove ring.has(trail[0])
 }
 
 fn from_oldest(ring: [WormId]) -> List<WormId> {

@@ -9,6 +9,8 @@ import ./traffic {
 }
 import ./worm { Worm }
 
+part proofs/network
+
 pub const ticks_until_snap = 40
 
 // `crowding` is the share of the first lanes that the worms would fill, in percent, if each were
@@ -68,7 +70,7 @@ pub fn Network.tick(edit self, settings: Settings) {
     any id, _ in old @traffic.worms { has_moved(old @traffic, @traffic, id) }
   }
 
-  // A worm that's called stuck really is. It stays put, and stays stuck, until its knot snaps.
+  // A worm that's called stuck really is. Unless knots may snap, it stays put and stays stuck.
   claim if not settings.knots_snap {
     every id in old @stuck { @stuck.has(id) and not has_moved(old @traffic, @traffic, id) }
   }
@@ -104,44 +106,6 @@ pub fn Network.tick(edit self, settings: Settings) {
   }
 
   @tally.knots += @knots.count(knot => knot.is_tight and @age_of(knot) == 0)
-}
-
-proof fn one_moves(before: Traffic, ready: Traffic, after: Traffic, stuck: Set<WormId>) {
-  require are_all_stuck(before, stuck) and stuck.is_empty() and not before.worms.is_empty()
-  require only_adds_worms(before, ready)
-  require every id, _ in ready.worms { takes_its_turn(ready, after, id) }
-  claim any id, _ in before.worms { has_moved(before, after, id) }
-
-  spec ids = before.worms.keys()
-  if knots.is_knot(before, ids) {
-    knots.knot_is_stuck(before, stuck, ids)
-    prove stuck.has(ids[0])
-  }
-
-  prove any id in ids { before.blocker(id) is none }
-  if ids.first_where(id => before.blocker(id) is none) is some(id) {
-    traffic.free_lane_is_taken(ready, after, id)
-  }
-}
-
-proof fn stuck_worms_stay(before: Traffic, ready: Traffic, after: Traffic, stuck: Set<WormId>) {
-  require knots.block_each_other(before, stuck) and only_adds_worms(before, ready)
-  require every id, _ in ready.worms { takes_its_turn(ready, after, id) }
-  require every id, worm in ready.worms {
-    if after.worms.get(id) is some(later) { is_at_most_a_move_on(worm, later) }
-  }
-
-  claim knots.block_each_other(after, stuck)
-    and every id in stuck { not has_moved(before, after, id) }
-
-  prove knots.block_each_other(ready, stuck)
-  prove every id in stuck { not has_moved(ready, after, id) } by {
-    knots.stuck_worm_stays(ready, after, stuck, id)
-  }
-
-  prove every id in stuck {
-    after.worms.has(id) and after.blocker(id) == ready.blocker(id)
-  }
 }
 
 // The ticks since any worm in this knot last moved.

@@ -30,8 +30,6 @@ pub fn Senders.send(edit self, edit traffic: Traffic, settings: Settings) -> Lis
   last_visit = @router.visit_count + most_visits_per_tick
   var gave_up = List<Junction>()
   for _ in 0..min(crowd - traffic.worms.size, crowd.ceil_div(10)) {
-    invariant only_adds_worms(old traffic, traffic)
-
     if @router.visit_count > last_visit { break }
     if @send_one(edit traffic, settings.length, walls) is some(from) { gave_up.push(from) }
   }

@@ -39,7 +39,6 @@ pub fn judge(layout: Layout) -> Verdict {
   var heights: List<Size> = List.filled(count, 0), was_entered = List.filled(count, false)
   for index in 0..count {
     invariant every done in 0..index { heights[done] > 0 }
-    invariant are_accounted_for(was_entered, heights, [])
 
     if heights[index] > 0 { continue }
     if explore(layout, Lane.at(index), edit heights, edit was_entered) is some(lanes) {
