@@ -303,6 +303,11 @@ test "the worms run on the layout that the panel judges, through undo, redo and 
   expect_to_run_on(screen, edit network, safe, "Knot-free")
   screen.tab.press("ctrl+shift+z")
   expect_to_run_on(screen, edit network, open, "Can knot")
+
+  // A change that's only to the bans.
+  screen.tab.click("West first")
+  Scheme.west_first.apply(edit open)
+  expect_to_run_on(screen, edit network, open, "Can knot")
 }
 
 // These two puzzles have the same grid, so the stage keeps its world from one to the other.

@@ -45,14 +45,32 @@ test "too many bans strand most trips" {
   expect tab.texts(css(".reach")) == ["No route for 91% of trips, like ○ to □."]
 }
 
-test "a click on a junction narrows the dials to it" {
-  tab = open_tab("/")
-  tab.click("Traffic")
+// This is the junction in the middle of the opening grid.
+fn choose_junction(tab: BrowserTab) {
   box = tab.bounding_box(css("canvas"))
   link = min(box.width / 24.0, box.height / 16.0) * 0.88
   tab.point_at(css("canvas"), box.width / 2.0 + link / 2.0, box.height / 2.0 + link / 2.0)
   tab.pointer_down()
   tab.pointer_up()
+}
+
+// The small grid has no junction at that column and row.
+test "undoing or redoing a change of size lets go of the chosen junction" {
+  tab = open_tab("/")
+  (labels, keys) = each(("Small Medium", "ctrl+z"), ("Small Undo", "ctrl+shift+z"))
+  tab.click("Traffic")
+  for label in labels.words() { tab.click(label) }
+  choose_junction(tab)
+  expect tab.texts(css(".scope")) == ["at column 13, row 9"]
+
+  tab.press_in("Start over", keys)
+  expect tab.texts(css(".scope")) == ["click one to ban it everywhere"]
+}
+
+test "a click on a junction narrows the dials to it" {
+  tab = open_tab("/")
+  tab.click("Traffic")
+  choose_junction(tab)
   expect tab.texts(css(".scope")) == ["at column 13, row 9"]
 
   tab.click("Ban east to south")
