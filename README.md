@@ -21,29 +21,44 @@ To run it:
 ## The rules that it keeps
 
 These are proved, for every layout and any traffic. Most are set out in
-[guarantee.stet](site/src/rules/guarantee.stet), and the rest are in traffic.stet, worm.stet and
-verdict.stet beside it.
+[guarantee.stet](site/src/rules/guarantee.stet), and the rest are claims in the files beside it and in
+world.stet. `stet prove --list-claims` prints them.
 
 1. **A lane belongs to one worm at a time.** A worm holds just the lanes that it's in, and no lane ever
-   has two segments in it.
+   has two segments in it. Of the worms that want a lane, only the oldest can take it, and it does if
+   the lane is free as the tick begins.
 2. **Every worm keeps all its segments, in order.** When it moves, each takes the place of the one
-   ahead. A tick of the traffic never changes a worm's length or route, or removes it before its tail
-   has arrived. A worm can only be taken off early as a whole.
-3. **No worm takes a banned turn or lies on a cut link,** even just after the layout has changed.
-4. **A layout is called knot-free only if its lanes' dependencies have no cycle.** Otherwise the circle
-   that's given really is one, made of permitted moves.
-5. **On a knot-free layout, worms never knot,** and while there are any, at least one moves at each
-   tick.
+   ahead. A tick never changes a worm's length or route, and only takes it off before its tail has
+   arrived if it's stuck and knots may snap. A worm can only be taken off early as a whole.
+3. **No worm takes a banned turn or lies on a cut link,** even just after the layout has changed. A
+   change recalls just the worms whose way it closes, and leaves the rest as they were.
+4. **The permitted moves are the ones that you'd expect.** A step off one side of the grid comes back
+   on the other, and a cut closes both ways. Any move on to the next link is permitted, unless it turns
+   back, takes a banned turn, uses a cut link, or breaks the rule for second lanes that's given below.
+5. **A layout is called knot-free only if its lanes' dependencies have no cycle.** Otherwise the circle
+   that's given really is one, made of permitted moves. The search that decides this always ends.
+6. **On a layout that's called knot-free, worms never knot.** None is stuck or snapped, and while there
+   are any, at least one moves at each tick. That's one proof, from the survey that the panel reads to
+   the network's tick. The world only ticks on the layout of the survey that it's given.
+7. **Every real knot is found, however large,** by the end of the tick that closes it, and a knot that's
+   called tight is a real one. The worms that are called stuck are just those in a knot or queued behind
+   one, and while knots may not snap, no tick moves them.
+
+The proofs are about calls that return, so they don't rule out a panic. An index that's out of range,
+or a layout of another size under running worms, is checked at run time. Nor do they say that every
+worm arrives in the end, or that any is sent.
 
 These are only tested:
 
-- That the check comes to an end.
-- Which junction is next to which, which link a lane is on, and where the second lanes begin and end.
-  The proofs take those as they're written.
-- That every real knot is found, that it's noticed as it closes, and who is stuck behind it. It's
-  proved that a knot that's called tight is a real one.
-- That routes are as short as they can be, the count of trips that have no route, the textbook
-  schemes, and that each puzzle can be solved.
+- That the panel and the canvas are given the same survey, and that each control makes the change that
+  it names. Tests compare the page's figures with a network of their own, through bans, cuts, undo,
+  redo, puzzles and a change of size.
+- The warning of a knot that's about to close, the lanes that a knot's cord lies on, and the count of
+  knots. That a snap comes after 40 ticks and takes just its own jam, and that **Tie it** ties one.
+- That routes reach their receivers and are as short as they can be, how many messages are sent and
+  how far, the count of trips that have no route, cutting a whole seam, the textbook schemes, and that
+  each puzzle can be solved.
+- That the other searches end: those for knots, for routes and for a circle that's easier to see.
 - All that's on the page. No proof says that the picture or the panel matches the rules' state, so
   tests open the page with a GPU, read its text, and look in the picture for each kind of thing in it.
   It has been run only on Chromium's software GPU.
@@ -53,7 +68,7 @@ These are only tested:
 - A link has a lane each way. A worm that crosses a seam with second lanes moves over to a second set,
   which covers the whole grid but never crosses such a seam. So it crosses only one of them on a trip.
 - A worm's route is chosen when it's sent, and it never turns back. The oldest worm gets a lane that
-  two want.
+  two want, even if the lane then has to stand empty for a tick.
 - A change to the layout recalls the worms whose way it closes, and they dissolve.
 - After 40 ticks a knot snaps, which takes its worms and their queue off the grid, so that an
   unwatched world doesn't freeze. That can be turned off.
@@ -64,8 +79,9 @@ These are only tested:
 ## The code
 
 It's all in site/src. rules/ has the grid, the traffic and the checks, in whole numbers and with no
-graphics. look/ has a file for each thing that's drawn, and world.stet joins the two. session.stet
-keeps the student's choices, stage.stet is the canvas, and panel/ has the controls.
+graphics, and its proofs/ has their lemmas. look/ has a file for each thing that's drawn, and
+world.stet joins the two. session.stet keeps the student's choices, stage.stet is the canvas, and
+panel/ has the controls.
 
 The page uses Stet's look, icons, tabs, dialog, toasts, tooltips, shortcuts, undo, gestures and zoom
 buttons. It leaves extra/zoomable's frame, which is for a picture that has edges, and extra/panes,
