@@ -79,6 +79,15 @@ test "a click on a junction narrows the dials to it" {
   expect tab.attribute("Ban east to south", "aria-pressed") == "mixed"
 }
 
+test "under Odd and even, column 13 has an odd column's bans" {
+  tab = open_tab("/")
+  tab.click("Odd and even")
+  choose_junction(tab)
+  expect tab.texts(css(".scope")) == ["at column 13, row 9"]
+  expect tab.attribute("Ban north to west", "aria-pressed") == "true"
+  expect tab.attribute("Ban east to south", "aria-pressed") == "false"
+}
+
 test "a scheme is knot-free once both seams have second lanes or are cut" {
   tab = open_tab("/")
   tab.click("West first")
