@@ -1,5 +1,7 @@
 // The panel works without a GPU, so these tests are quick.
 import test_tabs { BrowserTab, css, open_tab }
+import ./rules/schemes { Scheme }
+import ./rules/turns { Turn }
 
 with test_tabs
 
@@ -45,11 +47,15 @@ test "too many bans strand most trips" {
   expect tab.texts(css(".reach")) == ["No route for 91% of trips, like ○ to □."]
 }
 
-// This is the junction in the middle of the opening grid.
-fn choose_junction(tab: BrowserTab) {
+// This is the junction in the middle of the opening grid, or one that's so many columns east of it.
+fn choose_junction(tab: BrowserTab, east: Int = 0) {
   box = tab.bounding_box(css("canvas"))
   link = min(box.width / 24.0, box.height / 16.0) * 0.88
-  tab.point_at(css("canvas"), box.width / 2.0 + link / 2.0, box.height / 2.0 + link / 2.0)
+  tab.point_at(
+    css("canvas"),
+    box.width / 2.0 + link * (F64(east) + 0.5),
+    box.height / 2.0 + link / 2.0,
+  )
   tab.pointer_down()
   tab.pointer_up()
 }
@@ -86,6 +92,33 @@ test "under Odd and even, column 13 has an odd column's bans" {
   expect tab.texts(css(".scope")) == ["at column 13, row 9"]
   expect tab.attribute("Ban north to west", "aria-pressed") == "true"
   expect tab.attribute("Ban east to south", "aria-pressed") == "false"
+}
+
+// Each scheme's rule as its tooltip words it, for a column as the panel numbers it.
+fn is_ruled_out(scheme: Scheme, turn: Turn, column: Int) -> Bool {
+  match scheme {
+    :anything_goes => false
+    :across_first => turn.from is :north | :south
+    :west_first => turn.to == :west
+    :north_last => turn.from == :north
+    :negative_first => (turn.from is :east | :north) and (turn.to is :west | :south)
+    :odd_even => if column % 2 == 0 { turn.from == :east } else { turn.to == :west }
+  }
+}
+
+test "at a junction, each scheme bans just the turns that its words rule out" {
+  set_time_limit(2m)
+  tab = open_tab("/")
+  column = each(1, 2, 24)
+  choose_junction(tab, east: column - 13)
+  expect tab.texts(css(".scope")) == ["at column {column}, row 9"]
+  for scheme in Scheme.all {
+    tab.click(scheme.label)
+    banned = Turn.all.filter(
+      turn => tab.attribute("Ban {turn.from.name} to {turn.to.name}", "aria-pressed") == "true"
+    )
+    expect banned == Turn.all.filter(turn => is_ruled_out(scheme, turn, column))
+  }
 }
 
 test "a scheme is knot-free once both seams have second lanes or are cut" {
