@@ -13,7 +13,7 @@ pub view TurnDials() {
       <h3>"Turns"</h3>
       if session.selected is some(junction) {
         <span class="scope chosen">
-          "at column {session.grid.column(junction) + 1}, row {session.grid.row(junction) + 1}"
+          "at column {session.grid.column_number(junction)}, row {session.grid.row_number(junction)}"
         </span>
         <button class="link end" on.click={session.select(none)}>"Everywhere"</button>
       } else {

@@ -62,6 +62,11 @@ pub fn Grid.column(self, junction: Junction) -> Int { junction % @width }
 
 pub fn Grid.row(self, junction: Junction) -> Int { junction / @width }
 
+// The student counts columns and rows from 1.
+pub fn Grid.column_number(self, junction: Junction) -> Int { @column(junction) + 1 }
+
+pub fn Grid.row_number(self, junction: Junction) -> Int { @row(junction) + 1 }
+
 // Any column and row will do, since the grid repeats for ever.
 pub fn Grid.junction_at(self, column: Int, row: Int) -> Junction {
   claim @has(result)

@@ -1,5 +1,5 @@
 // The turning rules from the textbooks, for the student to start from.
-import ./grid { Grid, Seam }
+import ./grid { Grid, Junction, Seam }
 import ./layout { Layout }
 import ./turns { Turn }
 
@@ -22,10 +22,14 @@ table bans(scheme: Scheme, turn: Turn, is_even_column: Bool) -> Bool {
   _               | _                          | _                               => false
 }
 
+fn is_in_even_column(grid: Grid, junction: Junction) -> Bool {
+  grid.column_number(junction) % 2 == 0
+}
+
 // Replaces all of the layout's bans, and leaves its cuts and lanes as they are.
 pub fn Scheme.apply(self, edit layout: Layout) {
   for junction in 0..layout.grid.junction_count() {
-    is_even_column = layout.grid.column(junction) % 2 == 0
+    is_even_column = is_in_even_column(layout.grid, junction)
     for turn in Turn.all {
       layout.ban_at(junction, turn, bans(self, turn, is_even_column))
     }
@@ -34,7 +38,7 @@ pub fn Scheme.apply(self, edit layout: Layout) {
 
 pub fn Scheme.is_followed_by(self, layout: Layout) -> Bool {
   for junction in 0..layout.grid.junction_count() {
-    (banned, is_even_column) = (layout.bans_at(junction), layout.grid.column(junction) % 2 == 0)
+    (banned, is_even_column) = (layout.bans_at(junction), is_in_even_column(layout.grid, junction))
     if Turn.all.any(turn => banned.has(turn) != bans(self, turn, is_even_column)) { return false }
   }
 
