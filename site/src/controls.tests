@@ -148,6 +148,17 @@ test "another size of grid keeps the rules" {
   expect tab.texts(css(".panel [aria-pressed=true].small")) == [scheme, "Second lanes", "Cut"]
 }
 
+test "another size of grid keeps Odd and even with a further ban" {
+  tab = open_tab("/")
+  for label in ["Odd and even", "Ban west to north", "Cut the side seam", "Cut the top seam"] {
+    tab.click(label)
+  }
+
+  expect verdict_in(tab)[0] == "Knot-free"
+  for label in ["Traffic", "Small"] { tab.click(label) }
+  expect verdict_in(tab)[0] == "Knot-free"
+}
+
 test "a puzzle's goals are ticked off, and leaving it brings back the layout from before" {
   tab = open_tab("/")
   for label in ["North last", "Puzzles", "One each way", "Ban north to west"] { tab.click(label) }
