@@ -1,0 +1,38 @@
+import ./grid { Heading }
+
+// What the student can choose for a whole grid.
+data Rules { scheme: Scheme, turns: List<(Turn, Bool)>, cut: List<Seam>, doubled: List<Seam> }
+
+fn Rules.on(self, grid: Grid) -> Layout {
+  var layout = Layout(grid)
+  @scheme.apply(edit layout)
+  for (turn, is_banned) in @turns { layout.ban_everywhere(turn, is_banned) }
+  for seam in @cut { layout.cut_seam(seam, true) }
+  for seam in @doubled { layout.double(seam, true) }
+  layout
+}
+
+// One junction, with a turn and a link that are the other way from the rules.
+data Exception { column: u8, row: u8, turn: Turn, heading: Heading }
+
+fn Exception.apply(self, edit layout: Layout) {
+  junction = layout.grid.junction_at(@column, @row)
+  link = layout.grid.link(junction, @heading)
+  layout.ban_at(junction, @turn, not layout.bans_at(junction).has(@turn))
+  layout.cut(link, not layout.is_cut(link))
+}
+
+test "another grid gets all the rules, and none of the exceptions" (
+  rules: Rules,
+  exceptions: [Exception?; 3],
+) {
+  (small, medium) = (Grid { width: 12, height: 8 }, Grid { width: 24, height: 16 })
+  for (from, to) in [(small, medium), (medium, small)] {
+    var layout = rules.on(from)
+    for exception in exceptions {
+      if exception is some(made) { made.apply(edit layout) }
+    }
+
+    expect carried_over(layout, to) == rules.on(to)
+  }
+}
