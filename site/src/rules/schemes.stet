@@ -45,17 +45,33 @@ pub fn Scheme.is_followed_by(self, layout: Layout) -> Bool {
   true
 }
 
-// The same rules on another grid, without those that were about one junction or one link.
+// The same rules on another grid, without those that were about one junction or one link. A ban is
+// a rule if most junctions in the odd columns have it, or most in the even ones.
 pub fn carried_over(layout: Layout, grid: Grid) -> Layout {
   var carried = Layout(grid)
-  common = layout.common_bans()
-  for turn in Turn.all { carried.ban_everywhere(turn, common.has(turn)) }
+  for is_even in [false, true] {
+    (from, to) = (junctions_in(layout.grid, is_even), junctions_in(grid, is_even))
+    for turn in Turn.all {
+      is_banned = holds_for_most(from, junction => layout.bans_at(junction).has(turn))
+      for junction in to { carried.ban_at(junction, turn, is_banned) }
+    }
+  }
 
-  if Scheme.odd_even.is_followed_by(layout) { Scheme.odd_even.apply(edit carried) }
   for seam in Seam.all {
-    carried.cut_seam(seam, layout.is_seam_cut(seam))
+    is_cut = holds_for_most(layout.grid.links_across(seam), link => layout.is_cut(link))
+    carried.cut_seam(seam, is_cut)
     carried.double(seam, layout.is_doubled(seam))
   }
 
   carried
+}
+
+fn junctions_in(grid: Grid, is_even_column: Bool) -> List<Junction> {
+  List
+    .filled_by(grid.junction_count(), index => Junction(index))
+    .filter(junction => is_in_even_column(grid, junction) == is_even_column)
+}
+
+fn holds_for_most<T>(items: [T], holds: fn(T) -> Bool) -> Bool {
+  items.count(holds) > items.size / 2
 }
