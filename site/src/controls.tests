@@ -85,6 +85,16 @@ test "a click on a junction narrows the dials to it" {
   expect tab.attribute("Ban east to south", "aria-pressed") == "mixed"
 }
 
+// The middle of this puzzle's grid is on a link.
+test "a click with the right button doesn't cut a link" {
+  tab = open_tab("/")
+  for label in ["Puzzles", "A ragged edge"] { tab.click(label) }
+  tab.right_click(css("canvas"))
+  expect tab.has_text(css(".puzzle"), "(0 so far)")
+  tab.click(css("canvas"))
+  expect tab.has_text(css(".puzzle"), "(1 so far)")
+}
+
 test "under Odd and even, column 13 has an odd column's bans" {
   tab = open_tab("/")
   tab.click("Odd and even")
