@@ -95,6 +95,25 @@ test "a click with the right button doesn't cut a link" {
   expect tab.has_text(css(".puzzle"), "(1 so far)")
 }
 
+// Whether the layout is untouched, and which junction is chosen.
+fn choices_in(tab: BrowserTab) -> (Bool, List<Text>) {
+  (tab.is_disabled("Undo"), tab.texts(css(".scope")))
+}
+
+// The middles of these grids are a link that runs down, one that runs across, and a junction.
+test "the right button changes nothing where the main one would" {
+  tab = open_tab("/")
+  for label in ["Puzzles", each("A ragged edge", "Scissors only", "Local laws")] {
+    tab.click(label)
+  }
+
+  untouched = choices_in(tab)
+  tab.right_click(css("canvas"))
+  expect choices_in(tab) == untouched
+  tab.click(css("canvas"))
+  expect choices_in(tab) != untouched
+}
+
 test "under Odd and even, column 13 has an odd column's bans" {
   tab = open_tab("/")
   tab.click("Odd and even")
