@@ -17,6 +17,8 @@ import ./world { World }
 // With this seed, the opening world ties its first knot within a few seconds.
 const seed = 1
 
+const main_button = 0
+
 var surface: HTMLCanvasElement? = none
 var has_gpu: Bool? = none
 var camera = Camera {}
@@ -92,7 +94,7 @@ fn move_pointer(event: PointerEvent) {
 }
 
 fn lift_pointer(event: PointerEvent) {
-  if not @pointers.lift(event) { return }
+  if not @pointers.lift(event) or event.button != main_button { return }
   @has_been_touched = true
   match target_under(event) {
     some(:link(link)) => session.toggle_cut(link)
