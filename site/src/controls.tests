@@ -211,6 +211,20 @@ test "a puzzle's goals are ticked off, and leaving it brings back the layout fro
   expect tab.is_visible("One each way, solved") and tab.is_visible("The loophole")
 }
 
+test "a look at a puzzle keeps what Undo could bring back, and leaving it keeps the attempt" {
+  tab = open_tab("/")
+  for label in ["West first", "Start over", "Puzzles", "Local laws", "North last", "Leave"] {
+    tab.click(label)
+  }
+
+  expect not tab.is_disabled("Undo")
+  tab.click("Undo")
+  expect tab.texts(css(".schemes [aria-pressed=true]")) == ["West first"]
+
+  for label in ["Puzzles", "Local laws"] { tab.click(label) }
+  expect tab.texts(css(".schemes [aria-pressed=true]")) == ["North last"]
+}
+
 test "a change can be undone and redone, and so can starting over" {
   tab = open_tab("/")
   expect tab.is_disabled("Undo")
