@@ -12,7 +12,7 @@ import ./rules/turns { Turn }
 pub var layout = Layout(Grid { width: 24, height: 16 })
 pub live grid = @layout.grid
 pub live survey = Survey.of(@layout)
-pub var history = History<Layout>.new(max_steps: 200)
+pub var history = no_history()
 
 // The junction whose turns the dials show. If it's none, they show every junction's.
 pub var selected: Junction? = none
@@ -21,10 +21,14 @@ pub var puzzle: Puzzle? = none
 pub var solved = Set<Puzzle>()
 pub live goals = if @puzzle is some(puzzle) { puzzle.goals(@layout, @survey) } else { List<Goal>() }
 
-// The student's own layout, which comes back when a puzzle is left.
-var set_aside: Layout? = none
+data Work { layout: Layout, history: History<Layout> }
+
+// The work that the student has left in each puzzle. Their own layout is kept under none.
+var set_aside = Map<Puzzle?, Work>()
 
 var wants_demonstration = false
+
+fn no_history() -> History<Layout> { History<Layout>.new(max_steps: 200) }
 
 pub fn select(junction: Junction?) { @selected = junction }
 
@@ -60,19 +64,25 @@ fn show(take changed: Layout) {
 }
 
 pub fn start(chosen: Puzzle) {
-  if @puzzle is none { @set_aside = @layout }
-  (@puzzle, @selected) = (chosen, none)
-  @history.clear()
+  if not @set_aside.has(chosen) {
+    @set_aside[chosen] = Work { layout: chosen.start(), history: no_history() }
+  }
+
   pace.ease_off()
-  show(chosen.start())
+  go_to(chosen)
 }
 
 pub fn leave_puzzle() {
-  earlier = @set_aside.take() else return
-  @puzzle = none
-  @history.clear()
+  if @puzzle is none { return }
   pace.resume()
-  show(earlier)
+  go_to(none)
+}
+
+fn go_to(place: Puzzle?) {
+  @set_aside[@puzzle] = Work { layout: @layout, history: @history }
+  work = @set_aside[place]
+  (@puzzle, @selected, @history) = (place, none, work.history)
+  show(work.layout)
 }
 
 // Asks the stage to act out the verdict.
