@@ -114,6 +114,15 @@ test "the right button changes nothing where the main one would" {
   expect choices_in(tab) != untouched
 }
 
+test "a link can be cut with the keyboard alone" {
+  tab = open_tab("/")
+  for label in ["Puzzles", "A ragged edge"] { tab.click(label) }
+  tab.press_in("Cut the top seam", "tab")
+  expect tab.is_focused(css("canvas"))
+  tab.press("enter")
+  expect tab.has_text(css(".puzzle"), "(1 so far)")
+}
+
 test "under Odd and even, column 13 has an odd column's bans" {
   tab = open_tab("/")
   tab.click("Odd and even")
