@@ -451,6 +451,19 @@ test "a cross marks a sender that has no route, and the figures count it" {
   expect figures(screen)[4] == "{senders.size}"
 }
 
+// With these bans some messages give up, so every figure is showing.
+test "whatever has a tooltip can take the keyboard's focus" {
+  set_time_limit(5m)
+  screen = looking.open()
+  for label in ["Across first", "Ban east to south", "Ban west to south", "Cut the top seam"] {
+    screen.tab.click(label)
+  }
+
+  wait(500ms)
+  expect screen.tab.count(css(".gauges [data-tip]")) == 2
+  expect screen.tab.count(css("[data-tip]:not(button, [tabindex='0'])")) == 0
+}
+
 test "the sliders change the traffic" {
   set_time_limit(5m)
   screen = looking.open()

@@ -123,6 +123,29 @@ test "a link can be cut with the keyboard alone" {
   expect tab.has_text(css(".puzzle"), "(1 so far)")
 }
 
+// The grid is 5 by 4, and the walk starts on the link above column 3 of row 3.
+test "the arrow keys reach every junction and every link, over both seams" {
+  tab = open_tab("/")
+  for label in ["Puzzles", "A ragged edge"] { tab.click(label) }
+  (across, columns) = each(("right", [3, 4, 5, 1, 2]), ("left", [3, 2, 1, 5, 4]))
+  (onward, rows, pick) = each(("down", [3, 4, 1, 2], "enter"), ("up", [2, 1, 4, 3], "space"))
+  tab.press_in("Cut the top seam", "tab")
+  for row in rows {
+    tab.press(onward)
+    for column in columns {
+      for key in [pick, across, pick, across] { tab.press(key) }
+      expect tab.texts(css(".scope")) == ["at column {column}, row {row}"]
+    }
+
+    tab.press(onward)
+    for _ in columns {
+      for key in [pick, across] { tab.press(key) }
+    }
+  }
+
+  expect tab.has_text(css(".puzzle"), "(40 so far)")
+}
+
 test "under Odd and even, column 13 has an odd column's bans" {
   tab = open_tab("/")
   tab.click("Odd and even")
