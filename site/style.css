@@ -23,6 +23,7 @@ main { display: grid; grid-template-columns: 344px 1fr; height: 100dvh; }
 .stage { position: relative; min-width: 0; min-height: 0; }
 .stage canvas { position: absolute; inset: 0; width: 100%; height: 100%; touch-action: none; cursor: grab; }
 .stage canvas.on-target { cursor: pointer; }
+.stage canvas:focus-visible { outline: 2px solid var(--mint); outline-offset: -2px; }
 .no-gpu { position: absolute; inset: 45% 1rem auto; text-align: center; }
 
 .gauges, .alarm, .hint { position: absolute; left: 50%; translate: -50%; width: max-content; margin: 0; border-radius: 12px; }

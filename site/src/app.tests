@@ -92,6 +92,18 @@ test "pointing at a link outlines it, a click cuts it, and another mends it" {
   expect not is_pale(screen.color_at(19.88, 3.5)) and not is_pale(screen.color_at(20.0, 3.2))
 }
 
+test "an arrow key brings a link to the middle, and outlines it until the focus leaves" {
+  set_time_limit(5m)
+  screen = looking.open()
+  screen.tab.press_in(css("canvas"), "down")
+  screen.draw()
+  expect is_pale(screen.color_at(12.0, 8.3))
+
+  screen.tab.press("tab")
+  screen.draw()
+  expect not is_pale(screen.color_at(12.0, 8.3))
+}
+
 test "a chosen junction is ringed" {
   set_time_limit(5m)
   screen = looking.open()

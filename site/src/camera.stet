@@ -1,9 +1,10 @@
 // Where the student is looking. The world has no edges, so it can be dragged any distance, and what
 // leaves one side of the picture comes back on the other.
-import shading { Vec2, clamp, fract, vec2 }
+import shading { Vec2, clamp, floor, fract, vec2 }
 import extra/gestures { Motion }
-import ./look/viewport { Viewport, period_of }
-import ./rules/grid { Grid }
+import ./look/viewport { Viewport, direction_of, period_of }
+import ./rules/grid { Grid, Heading }
+import ./target { Target }
 
 // At first the grid takes up this much of the canvas, which leaves a glimpse of its next copies.
 const fit: F32 = 0.88
@@ -24,6 +25,18 @@ pub fn Camera.viewport(self, grid: Grid, canvas: Vec2) -> Viewport {
 pub fn Camera.point_under(self, grid: Grid, canvas: Vec2, at: Vec2) -> Vec2 {
   view = @viewport(grid, canvas)
   view.center + (at - canvas / 2) * view.pixel
+}
+
+// The point of the world that's in the middle of the canvas.
+pub fn Camera.middle(self, grid: Grid) -> Vec2 { @center * period_of(grid) }
+
+// Moves on to the next link or junction that way. Their middles are all at multiples of half a
+// link.
+pub fn Camera.step(edit self, grid: Grid, heading: Heading) {
+  stride = direction_of(heading) / 2
+  var point = (@middle(grid) * 2 + 0.5).map(floor) / 2 + stride
+  if Target.at(grid, point) is none { point += stride }
+  @center = (point / period_of(grid)).map(fract)
 }
 
 // Moves and zooms so that what was under the gesture stays under it.

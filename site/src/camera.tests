@@ -25,3 +25,17 @@ test "the zoom has limits" {
   camera.zoom_by(board, 0.0001)
   expect not camera.can_zoom_out() and camera.viewport(board, canvas_size).shifts().size == 9
 }
+
+test "from anywhere, a step ends on a link or a junction that's a little further that way" (
+  x: u8,
+  y: u8,
+  heading: Heading,
+) {
+  var camera = Camera { center: vec2(F32(x), F32(y)) / 512 + 0.25 }
+  from = camera.middle(board)
+  camera.step(board, heading)
+  moved = camera.middle(board) - from
+  expect Target.at(board, camera.middle(board)) is not none
+  expect 0.2 < moved.dot(direction_of(heading)) < 1.3
+    and moved.cross(direction_of(heading)).abs() < 0.3
+}

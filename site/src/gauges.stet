@@ -21,7 +21,7 @@ pub view Gauges(meter: Meter) {
       <div class="wide-only"><dt>"per tick"</dt><dd>{meter.flow().to_fixed(1)}</dd></div>
       <div><dt>"knots tied"</dt><dd>{now.tally.knots.with_commas()}</dd></div>
       if now.tally.lost > 0 {
-        <div data-tip="Messages that found no route of {most_hops} links or fewer.">
+        <div tabindex="0" data-tip="Messages that found no route of {most_hops} links or fewer.">
           <dt>"gave up"</dt><dd>{now.tally.lost.with_commas()}</dd>
         </div>
       }
@@ -31,6 +31,7 @@ pub view Gauges(meter: Meter) {
       viewBox="0 0 {window_ticks} 100"
       preserveAspectRatio="none"
       role="img"
+      tabindex="0"
       aria-label="The share of worms that are moving, and the share that are stuck"
       data-tip="Green is the share of worms that are moving, and red is the share that are stuck."
     >

@@ -9,6 +9,7 @@ import ./camera { Camera }
 import ./gauges { Gauges }
 import ./look/marks { Mark }
 import ./pace
+import ./rules/grid { Heading }
 import ./rules/meter { Meter }
 import ./session
 import ./target { Target }
@@ -94,9 +95,35 @@ fn move_pointer(event: PointerEvent) {
 }
 
 fn lift_pointer(event: PointerEvent) {
-  if not @pointers.lift(event) or event.button != main_button { return }
+  if @pointers.lift(event) and event.button == main_button { pick(target_under(event)) }
+}
+
+table heading_of(key: Str) -> Heading? {
+  "ArrowRight" => :east
+  "ArrowDown" => :south
+  "ArrowLeft" => :west
+  "ArrowUp" => :north
+  else => none
+}
+
+// The keys work on what's in the middle of the canvas, and the arrows slide the world under that.
+fn press_key(event: KeyEvent) {
+  if event.ctrl or event.alt or event.meta { return }
+  if heading_of(event.key) is some(heading) {
+    event.prevent_default()
+    @camera.step(session.grid, heading)
+    point_at_middle()
+  } else if event.key is "Enter" | " " {
+    event.prevent_default()
+    if @hovered is none { point_at_middle() } else if not event.repeat { pick(@hovered) }
+  }
+}
+
+fn point_at_middle() { @hovered = Target.at(session.grid, @camera.middle(session.grid)) }
+
+fn pick(target: Target?) {
   @has_been_touched = true
-  match target_under(event) {
+  match target {
     some(:link(link)) => session.toggle_cut(link)
     some(:junction(junction)) if junction != session.selected => session.select(junction)
     else => session.select(none)
@@ -116,9 +143,10 @@ fn zoom(factor: F64) {
 pub view Stage() {
   <div class="stage">
     <canvas
-      role="img"
+      role="application"
+      tabindex="0"
       class.on-target={@hovered is not none}
-      aria-label="Worms crawling over a grid that wraps around"
+      aria-label="Worms crawling over a grid that wraps around. Use the arrow keys and Enter."
       on.mount={@surface = element}
       on.pointerdown={@pointers.press(event)}
       on.pointermove={move_pointer(event)}
@@ -126,6 +154,9 @@ pub view Stage() {
       on.pointerleave={@hovered = none}
       on.pointercancel={@pointers.cancel(event)}
       on.wheel={turn_wheel(event)}
+      on.keydown={press_key(event)}
+      on.keyup={if event.key == "Tab" { point_at_middle() }}
+      on.blur={@hovered = none}
     ></canvas>
     <Gauges meter={@meter}/>
     if not @has_been_touched and @meter.latest().knotted == 0 and @has_gpu == true {

@@ -67,6 +67,9 @@ pub view Tools() {
       <p>
         "Click a link to cut or mend it, or a junction to ban turns there alone. While it's paused, point at a worm to see where it's going."
       </p>
+      <p>
+        "With the keyboard, Tab to the grid, move with the arrow keys, and press Enter to click."
+      </p>
       <shortcuts.Sheet commands={commands}/>
       <button on.click={@is_open = false}>"Close"</button>
     </Dialog>
