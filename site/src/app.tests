@@ -1,4 +1,5 @@
 import test_tabs { css, open_tab, wait }
+import ./look/track { Track }
 import ./looking { Screen, brightness, is_gold, is_gray, is_pale, is_red, is_violet, is_worm }
 import ./rules/grid { Grid, Lane, Seam }
 import ./rules/layout { Layout }
@@ -363,6 +364,25 @@ test "while it's paused, pointing at a worm shows the rest of its route" {
   screen.point_at(x, y)
   screen.draw()
   expect ahead.all(lane => is_pale(screen.color_of(lane)))
+}
+
+test "a paused worm's route shows when it's pointed at in a junction" {
+  set_time_limit(5m)
+  screen = looking.open()
+  screen.tab.click("Pause")
+  worm = opening_network().traffic.worms.values().first_where(has_far_to_go) else panic("one has")
+  point_at_worm(screen, worm, worm.nose() - 2, 0.35)
+  expect worm.route[worm.nose()..].all(lane => is_pale(screen.color_of(lane)))
+}
+
+fn has_far_to_go(worm: Worm) -> Bool { worm.nose() >= 3 and worm.route.size - worm.nose() >= 4 }
+
+// A step of a route goes through a junction and then along a lane, as `share` goes from 0 to 1.
+fn point_at_worm(screen: Screen, worm: Worm, step: Size, share: F32) {
+  track = Track.along(screen.grid, worm.route, step)
+  point = track.junction + track.point_at(share).0
+  screen.point_at(F64(point.x), F64(point.y))
+  screen.draw()
 }
 
 test "a worm that has crossed a doubled seam is drawn in the second lane" {
