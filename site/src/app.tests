@@ -375,6 +375,29 @@ test "a paused worm's route shows when it's pointed at in a junction" {
   expect worm.route[worm.nose()..].all(lane => is_pale(screen.color_of(lane)))
 }
 
+test "a paused worm's route shows from all along its body, in either set of lanes" {
+  set_time_limit(5m)
+  screen = looking.open()
+  for label in ["Pause", "Second lanes at the side seam"] { screen.tab.click(label) }
+  var network = opening_network(), layout = copy network.traffic.layout
+  layout.double(:side, true)
+  for _ in 0..2 { expect_to_run_on(screen, edit network, layout, "Can knot") }
+
+  for is_second in [true, false] {
+    worm = network.traffic.worms.values()
+        .first_where(it => has_far_to_go(it) and it.route[it.nose() - 3].is_second == is_second)
+      else panic("each set of lanes has one")
+    ahead = worm.route[worm.nose() + 2]
+    screen.tab.hover("Play")
+    screen.draw()
+    expect not is_pale(screen.color_of(ahead))
+    for (behind, share) in [(2, F32(0.85)), (2, 0.35), (3, 0.6), (3, 0.1)] {
+      point_at_worm(screen, worm, worm.nose() - behind, share)
+      expect is_pale(screen.color_of(ahead))
+    }
+  }
+}
+
 fn has_far_to_go(worm: Worm) -> Bool { worm.nose() >= 3 and worm.route.size - worm.nose() >= 4 }
 
 // A step of a route goes through a junction and then along a lane, as `share` goes from 0 to 1.
