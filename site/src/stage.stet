@@ -26,7 +26,10 @@ var camera = Camera {}
 var pointers = gestures.Pointers.new()
 var meter = Meter()
 var has_been_touched = false
-var hovered: Target? = none
+
+// The point of the world that the pointer or the keyboard is on.
+var pointed: Vec2? = none
+live hovered = if @pointed is some(point) { Target.at(session.grid, point) } else { none }
 
 // A browser may take its GPU away, as after a long sleep, and then have none for a while.
 task find_gpu {
@@ -47,7 +50,7 @@ task play {
   restart on session.grid
 
   var world = World(session.survey, pace.settings, seed)
-  (@camera, @hovered) = (Camera {}, none)
+  (@camera, @pointed) = (Camera {}, none)
   var last_frame = await Window.next_frame()
   loop {
     now = await Window.next_frame()
@@ -61,7 +64,7 @@ task play {
 
     graphics.resize_to_display(canvas)
     view = @camera.viewport(session.grid, vec2(F32(canvas.width), F32(canvas.height)))
-    inspected = if pace.is_paused and @hovered is some(:link(link)) { link } else { none }
+    inspected = if pace.is_paused { @pointed } else { none }
     world.draw(canvas, view, current_marks(), inspected)
   }
 }
@@ -82,20 +85,17 @@ fn current_marks() -> List<Mark> {
 
 fn size_of(event: PointerEvent) -> Vec2 { vec2(F32(event.width), F32(event.height)) }
 
-fn target_under(event: PointerEvent) -> Target? {
-  Target.at(
-    session.grid,
-    @camera.point_under(session.grid, size_of(event), vec2(F32(event.x), F32(event.y))),
-  )
+fn point_under(event: PointerEvent) -> Vec2 {
+  @camera.point_under(session.grid, size_of(event), vec2(F32(event.x), F32(event.y)))
 }
 
 fn move_pointer(event: PointerEvent) {
   if @pointers.move(event) is some(motion) { @camera.follow(session.grid, size_of(event), motion) }
-  @hovered = if event.touch { none } else { target_under(event) }
+  @pointed = if event.touch { none } else { point_under(event) }
 }
 
 fn lift_pointer(event: PointerEvent) {
-  if @pointers.lift(event) and event.button == main_button { pick(target_under(event)) }
+  if @pointers.lift(event) and event.button == main_button { pick(Target.at(session.grid, point_under(event))) }
 }
 
 table heading_of(key: Str) -> Heading? {
@@ -119,7 +119,7 @@ fn press_key(event: KeyEvent) {
   }
 }
 
-fn point_at_middle() { @hovered = Target.at(session.grid, @camera.middle(session.grid)) }
+fn point_at_middle() { @pointed = @camera.middle(session.grid) }
 
 fn pick(target: Target?) {
   @has_been_touched = true
@@ -151,12 +151,12 @@ pub view Stage() {
       on.pointerdown={@pointers.press(event)}
       on.pointermove={move_pointer(event)}
       on.pointerup={lift_pointer(event)}
-      on.pointerleave={@hovered = none}
+      on.pointerleave={@pointed = none}
       on.pointercancel={@pointers.cancel(event)}
       on.wheel={turn_wheel(event)}
       on.keydown={press_key(event)}
       on.keyup={if event.key == "Tab" { point_at_middle() }}
-      on.blur={@hovered = none}
+      on.blur={@pointed = none}
     ></canvas>
     <Gauges meter={@meter}/>
     if not @has_been_touched and @meter.latest().knotted == 0 and @has_gpu == true {

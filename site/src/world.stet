@@ -3,7 +3,7 @@
 import browser
 import gpu
 import graphics { Frame }
-import shading { transparent }
+import shading { Vec2, transparent }
 import ./look/burrows { Burrow }
 import ./look/floor { Floor }
 import ./look/lens
@@ -13,12 +13,13 @@ import ./look/sparks { Sparks }
 import ./look/tide { Tide }
 import ./look/viewport { Viewport }
 import ./look/worms { Piece }
-import ./rules/grid { Lane, Link }
+import ./rules/grid { Lane }
 import ./rules/meter { Meter, Sample }
 import ./rules/network { Network, Settings }
 import ./rules/survey { Survey }
 import ./rules/traffic { WormId }
 import ./rules/worm { Worm }
+import ./target { Target }
 
 // The world has been running for this long when it's first seen, so that it isn't empty.
 const head_start_ticks = 16
@@ -137,13 +138,16 @@ fn World.catch_up(edit self) {
   @strands = gpu.Buffer.of(possible + ropes.of_knots(@network))
 }
 
-// The plans of the worms that are on this link.
-fn World.plans_on(self, link: Link) -> List<Strand> {
+// The plans of the worms that cover this point, or if none does, of those on the link that's there.
+fn World.plans_at(self, point: Vec2) -> List<Strand> {
   traffic = @network.traffic
   grid = traffic.layout.grid
-  grid.lanes_of(link)
-    .filter_map(lane => traffic.holder(lane))
-    .flat_map(id => ropes.of_plan(grid, traffic.worms[id]))
+  var ids = traffic.worms.keys().filter(id => worms.covers(grid, traffic.worms[id], F32(@phase), point))
+  if ids.is_empty() and Target.at(grid, point) is some(:link(link)) {
+    ids = grid.lanes_of(link).filter_map(lane => traffic.holder(lane))
+  }
+
+  ids.flat_map(id => ropes.of_plan(grid, traffic.worms[id]))
 }
 
 pub fn World.draw(
@@ -151,7 +155,7 @@ pub fn World.draw(
   canvas: HTMLCanvasElement,
   view: Viewport,
   outlines: List<Mark>,
-  inspected: Link?,
+  inspected: Vec2?,
 ) {
   (phase, beat) = (F32(@phase), F32(@seconds - @seconds.floor()))
   var frame = Frame.new(canvas)
@@ -163,8 +167,8 @@ pub fn World.draw(
     worms.draw(edit pass, @pieces, view, phase)
     @tide.draw(edit pass, view)
     ropes.draw(edit pass, @strands, view, phase, beat)
-    if inspected is some(link) {
-      ropes.draw(edit pass, gpu.Buffer.of(@plans_on(link)), view, phase, beat)
+    if inspected is some(point) {
+      ropes.draw(edit pass, gpu.Buffer.of(@plans_at(point)), view, phase, beat)
     }
 
     @sparks.draw(edit pass, view)

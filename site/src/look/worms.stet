@@ -12,10 +12,14 @@ import ../rules/network { Network }
 import ../rules/traffic { WormId }
 import ../rules/worm { Worm }
 import ./track { RibbonPoint, Track }
-import ./viewport { Viewport }
+import ./viewport { Viewport, period_of, place_of, wrapped }
 
 const girth: F32 = 0.108
 const shadow_width: F32 = 0.045
+
+// To find what's pointed at, this many places are tried along each piece that could be near.
+const probes_per_lane = 24
+const farthest_from_junction: F32 = 1.2
 
 const ember = rgb(1.25, 0.05, 0.035)
 const frost = rgb(0.17, 0.2, 0.29)
@@ -82,10 +86,36 @@ fn body_of(worm: Worm) -> Body {
 }
 
 fn add_pieces(edit pieces: List<Piece>, grid: Grid, worm: Worm, body: Body) {
-  // The tail is still sliding out of the lane that it has given up.
-  for step in max(worm.tail() - 1, 0)..worm.nose() {
+  for step in first_drawn(worm)..worm.nose() {
     pieces.push(Piece { track: Track.along(grid, worm.route, step), step: F32(step), body })
   }
+}
+
+// The tail is still sliding out of the lane that it has given up.
+fn first_drawn(worm: Worm) -> Size { max(worm.tail() - 1, 0) }
+
+// Whether a worm is drawn over this point, in any copy of the world.
+pub fn covers(grid: Grid, worm: Worm, phase: F32, point: Vec2) -> Bool {
+  period = period_of(grid)
+  for step in first_drawn(worm)..worm.nose() {
+    at = wrapped(point - place_of(grid, worm.route[step].from) + period / 2, period) - period / 2
+    if at.length() > farthest_from_junction { continue }
+
+    (body, under) = (body_of(worm), Track.along(grid, worm.route, step))
+    for k in 0..probes_per_lane {
+      share = F32(k) / F32(probes_per_lane)
+      behind = body.head_at(phase) - F32(step) - share
+      if 0 <= behind <= body.length and (under.point_at(share).0 - at).length() <= girth {
+        return true
+      }
+    }
+  }
+
+  false
+}
+
+fn Body.head_at(self, phase: F32) -> F32 {
+  if @waited == 0 { @head - 1 + phase } else { @head }
 }
 
 // `phase` runs from 0 to 1 between one tick and the next.
@@ -111,8 +141,7 @@ pub fn draw(edit pass: RenderPass, pieces: gpu.Buffer<Piece>, view: Viewport, ph
 fn Piece.color_at(self, point: RibbonPoint, phase: F32, pixel: F32) -> Rgba? {
   body = @body
   along = @step + point.share
-  head = if body.waited == 0 { body.head - 1 + phase } else { body.head }
-  behind = head - along
+  behind = body.head_at(phase) - along
   if behind < 0 or behind > body.length { return none }
 
   // The wiggle belongs to the route, so each part of the body follows the head through it.
