@@ -483,6 +483,27 @@ test "a worm whose link is cut dissolves into motes" {
   )
 }
 
+// As a tick begins, a moving worm's tail is still drawn in the lane that it has just given up.
+test "a paused worm's tail isn't left lying across a link that's cut" {
+  set_time_limit(5m)
+  screen = looking.open()
+  screen.tab.click("Pause")
+  worm = opening_network().traffic.worms
+      .values()
+      .first_where(it => it.waited == 0 and it.tail() >= 2 and it.nose() - it.tail() >= 3)
+    else panic("one is under way")
+  lane = worm.route[worm.tail() - 1]
+  screen.draw()
+  expect brightness(screen.color_of(lane)) > 110
+
+  (x, y) = screen.beside(lane, 0.5, 0.0)
+  screen.tap(x, y)
+  screen.tab.hover("Play")
+  wait(2s)
+  screen.draw()
+  expect brightness(screen.color_of(lane)) < 90
+}
+
 test "a cross marks a sender that has no route, and the figures count it" {
   set_time_limit(5m)
   screen = looking.open()
