@@ -142,7 +142,8 @@ fn World.catch_up(edit self) {
 fn World.plans_at(self, point: Vec2) -> List<Strand> {
   traffic = @network.traffic
   grid = traffic.layout.grid
-  var ids = traffic.worms.keys().filter(id => worms.covers(grid, traffic.worms[id], F32(@phase), point))
+  var ids = traffic.worms.keys()
+  ids.retain(id => worms.covers(traffic.layout, traffic.worms[id], F32(@phase), point))
   if ids.is_empty() and Target.at(grid, point) is some(:link(link)) {
     ids = grid.lanes_of(link).filter_map(lane => traffic.holder(lane))
   }

@@ -7,7 +7,7 @@ import shading {
   Rgb, Rgba, Vec2, abs, cos, fract, gray, mix, random, rgb, saturate, sin, smoothstep, sqrt, vec2,
   vec3,
 }
-import ../rules/grid { Grid }
+import ../rules/layout { Layout }
 import ../rules/network { Network }
 import ../rules/traffic { WormId }
 import ../rules/worm { Worm }
@@ -60,16 +60,16 @@ pub fn color_of(worm: Worm) -> Rgb {
 
 // `arriving` has the worms that were delivered by this tick, whose tails are still to be seen.
 pub fn pieces_of(network: Network, arriving: [Worm], stuck_for: Map<WormId, Int>) -> List<Piece> {
-  grid = network.traffic.layout.grid
+  layout = network.traffic.layout
   var pieces = List<Piece>()
-  for worm in arriving { add_pieces(edit pieces, grid, worm, body_of(worm)) }
+  for worm in arriving { add_pieces(edit pieces, layout, worm, body_of(worm)) }
 
   knotted = Set.of(network.knots.filter(knot => knot.is_tight).flat_map(knot => knot.worms))
   for id, worm in network.traffic.worms {
     var body = body_of(worm)
     body.stuck_for = F32(stuck_for.get(id) else 0)
     if knotted.has(id) { body.stuck_color = ember }
-    add_pieces(edit pieces, grid, worm, body)
+    add_pieces(edit pieces, layout, worm, body)
   }
 
   pieces
@@ -85,23 +85,27 @@ fn body_of(worm: Worm) -> Body {
   }
 }
 
-fn add_pieces(edit pieces: List<Piece>, grid: Grid, worm: Worm, body: Body) {
-  for step in first_drawn(worm)..worm.nose() {
-    pieces.push(Piece { track: Track.along(grid, worm.route, step), step: F32(step), body })
+fn add_pieces(edit pieces: List<Piece>, layout: Layout, worm: Worm, body: Body) {
+  for step in first_drawn(layout, worm)..worm.nose() {
+    pieces.push(Piece { track: Track.along(layout.grid, worm.route, step), step: F32(step), body })
   }
 }
 
-// The tail is still sliding out of the lane that it has given up.
-fn first_drawn(worm: Worm) -> Size { max(worm.tail() - 1, 0) }
+// The tail is still sliding out of the lane that it has given up, unless that has been closed.
+fn first_drawn(layout: Layout, worm: Worm) -> Size {
+  tail = worm.tail()
+  if tail > 0 and layout.is_open(worm.route[tail - 1]) { tail - 1 } else { tail }
+}
 
 // Whether a worm is drawn over this point, in any copy of the world.
-pub fn covers(grid: Grid, worm: Worm, phase: F32, point: Vec2) -> Bool {
-  period = period_of(grid)
-  for step in first_drawn(worm)..worm.nose() {
-    at = wrapped(point - place_of(grid, worm.route[step].from) + period / 2, period) - period / 2
+pub fn covers(layout: Layout, worm: Worm, phase: F32, point: Vec2) -> Bool {
+  period = period_of(layout.grid)
+  for step in first_drawn(layout, worm)..worm.nose() {
+    junction = place_of(layout.grid, worm.route[step].from)
+    at = wrapped(point - junction + period / 2, period) - period / 2
     if at.length() > farthest_from_junction { continue }
 
-    (body, under) = (body_of(worm), Track.along(grid, worm.route, step))
+    (body, under) = (body_of(worm), Track.along(layout.grid, worm.route, step))
     for k in 0..probes_per_lane {
       share = F32(k) / F32(probes_per_lane)
       behind = body.head_at(phase) - F32(step) - share

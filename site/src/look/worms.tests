@@ -1,5 +1,4 @@
-import ../rules/grid { Lane }
-import ../rules/layout { Layout }
+import ../rules/grid { Grid, Lane }
 import ../rules/network { Settings }
 import ../rules/samples { Change }
 
@@ -12,11 +11,11 @@ test "a worm covers the points that it's drawn on, in every copy of the world" {
   for _ in 0..4 { worm.crawl() }
   shift = each(vec2(0, 0), vec2(-6, 10))
   for point in [vec2(1.45, 0.625), vec2(2.5, 0.7), vec2(3.35, 0.625)] {
-    expect covers(board, worm, 0.25, point + shift)
+    expect covers(Layout(board), worm, 0.25, point + shift)
   }
 
   for point in [vec2(1.25, 0.625), vec2(2.0, 0.5), vec2(3.55, 0.625)] {
-    expect not covers(board, worm, 0.25, point + shift)
+    expect not covers(Layout(board), worm, 0.25, point + shift)
   }
 }
 
