@@ -95,15 +95,17 @@ fn move_pointer(event: PointerEvent) {
 }
 
 fn lift_pointer(event: PointerEvent) {
-  if @pointers.lift(event) and event.button == main_button { pick(Target.at(session.grid, point_under(event))) }
+  if @pointers.lift(event) and event.button == main_button {
+    pick(Target.at(session.grid, point_under(event)))
+  }
 }
 
 table heading_of(key: Str) -> Heading? {
   "ArrowRight" => :east
-  "ArrowDown" => :south
-  "ArrowLeft" => :west
-  "ArrowUp" => :north
-  else => none
+  "ArrowDown"  => :south
+  "ArrowLeft"  => :west
+  "ArrowUp"    => :north
+  else         => none
 }
 
 // The keys work on what's in the middle of the canvas, and the arrows slide the world under that.

@@ -21,6 +21,10 @@ pub table Heading.opposite(self) -> Heading {
   :north => :south
 }
 
+claim every heading: Heading {
+  heading.opposite().dx == -heading.dx and heading.opposite().dy == -heading.dy
+}
+
 // The side seam joins the last column to the first, and the top seam joins the last row to the
 // first.
 pub type Seam = side | top

@@ -15,6 +15,14 @@ pub proof fn lanes_are_never_shared(traffic: Traffic, a: WormId, i: Int, b: Worm
   }
 }
 
+// The claims about waiting and knots all go by Traffic.holder, so this ties it to where worms lie.
+pub proof fn a_lane_is_held_by_the_worm_in_it(traffic: Traffic, id: WormId, lane: Lane) {
+  require traffic.layout.grid.has(lane.from)
+  claim (traffic.holder(lane) == id)
+    == (traffic.worms.get(id) is some(worm)
+      and any step in worm.tail()..worm.nose() { worm.route[step] == lane })
+}
+
 // Each segment is right behind the one ahead, and a permitted move leads from the one to the other.
 pub proof fn segments_stay_in_order(traffic: Traffic, id: WormId, segment: Int) {
   require traffic.worms.has(id)

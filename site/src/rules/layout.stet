@@ -12,6 +12,12 @@ pub type Layout {
 
 // A layout with nothing banned, cut or doubled.
 pub fn Layout.new(grid: Grid) -> Layout {
+  claim result.grid == grid and every seam: Seam { not result.is_doubled(seam) }
+  claim every junction in 0..grid.junction_count() { result.bans_at(junction) == Turns() }
+  claim every link: Link {
+    if grid.has(link.from) { not result.is_cut(link) }
+  }
+
   Layout {
     grid,
     bans: List.filled(grid.junction_count(), Turns()),
@@ -46,7 +52,11 @@ pub fn Layout.is_seam_cut(self, seam: Seam) -> Bool {
 
 pub fn Layout.is_doubled(self, seam: Seam) -> Bool { @doubled[Int(seam)] }
 
-pub fn Layout.has_second_lanes(self) -> Bool { @is_doubled(:side) or @is_doubled(:top) }
+pub fn Layout.has_second_lanes(self) -> Bool {
+  claim result == any seam: Seam { @is_doubled(seam) }
+
+  @is_doubled(:side) or @is_doubled(:top)
+}
 
 pub fn Layout.ban_at(edit self, junction: Junction, turn: Turn, is_banned: Bool) {
   require @grid.has(junction)
@@ -135,11 +145,11 @@ pub fn Layout.permits(self, from: Lane, to: Lane) -> Bool {
 
   // Without second lanes, every other move between links that aren't cut is permitted. So a layout
   // is never called knot-free just because a move was overlooked.
-  claim if not @has_second_lanes() and not from.is_second and not to.is_second {
-    result == is_unhindered(self, from, to)
+  claim if not @has_second_lanes() {
+    result == (is_unhindered(self, from, to) and not from.is_second and not to.is_second)
   }
 
-  // Second lanes take away only one move, which is to cross a doubled seam for a second time.
+  // Second lanes take away only one move, which is to cross a doubled seam after crossing one.
   claim if @has_second_lanes() {
     result
       == (is_unhindered(self, from, to)

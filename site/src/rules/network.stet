@@ -75,6 +75,11 @@ pub fn Network.tick(edit self, settings: Settings) {
     every id in old @stuck { @stuck.has(id) and not has_moved(old @traffic, @traffic, id) }
   }
 
+  // Where nothing snaps, every worm takes its turn, and the new ones get in no older one's way.
+  claim if (old @stuck).is_empty() or not settings.knots_snap {
+    every id, _ in old @traffic.worms { takes_its_turn(old @traffic, @traffic, id) }
+  }
+
   if settings.knots_snap { @snap_old_knots() }
   if @quiet_ticks > 0 {
     @quiet_ticks -= 1
@@ -103,6 +108,12 @@ pub fn Network.tick(edit self, settings: Settings) {
   } by {
     stuck_worms_stay(old @traffic, ready, @traffic, old @stuck)
     knots.takes_in(@traffic, @stuck, old @stuck)
+  }
+
+  prove if (old @stuck).is_empty() or not settings.knots_snap {
+    every id, _ in old @traffic.worms { takes_its_turn(old @traffic, @traffic, id) }
+  } by {
+    newcomers_change_no_turn(old @traffic, ready, @traffic)
   }
 
   @tally.knots += @knots.count(knot => knot.is_tight and @age_of(knot) == 0)
@@ -152,6 +163,12 @@ fn Network.snap_old_knots(edit self) {
 pub fn Network.spring_trap(edit self, circle: [Lane]) {
   claim identical(@traffic.layout, old @traffic.layout)
 
+  // It leaves alone every worm that has no more use for the circle's lanes.
+  claim every id, worm in old @traffic.worms {
+    @traffic.worms.get(id) == worm
+      or any step in worm.tail()..worm.route.size { circle.has(worm.route[step]) }
+  }
+
   for worm in take @traffic.recall(in_the_way(@traffic, Set.of(circle))) {
     @events.push(:recalled(worm))
   }
@@ -169,6 +186,11 @@ pub fn Network.spring_trap(edit self, circle: [Lane]) {
 
 // The worms that are in one of these lanes, or on their way to one.
 fn in_the_way(traffic: Traffic, lanes: Set<Lane>) -> Set<WormId> {
+  claim every id in result {
+    traffic.worms.get(id) is some(worm)
+      and any step in worm.tail()..worm.route.size { lanes.has(worm.route[step]) }
+  }
+
   Set.of(
     traffic.worms.filter_map(
       (id, worm) => if worm.route[worm.tail()..].any(lane => lanes.has(lane)) { id } else { none }

@@ -18,6 +18,12 @@ proof fn one_moves(before: Traffic, ready: Traffic, after: Traffic, stuck: Set<W
   }
 }
 
+proof fn newcomers_change_no_turn(before: Traffic, ready: Traffic, after: Traffic) {
+  require only_adds_worms(before, ready)
+  require every id, _ in ready.worms { takes_its_turn(ready, after, id) }
+  claim every id, _ in before.worms { takes_its_turn(before, after, id) }
+}
+
 proof fn stuck_worms_stay(before: Traffic, ready: Traffic, after: Traffic, stuck: Set<WormId>) {
   require knots.block_each_other(before, stuck) and only_adds_worms(before, ready)
   require every id, _ in ready.worms { takes_its_turn(ready, after, id) }
