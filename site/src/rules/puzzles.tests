@@ -52,3 +52,16 @@ test "local laws takes two bans for each block" {
   expect solves(:local_laws, west_first)
   expect not solves(:local_laws, [:ban_everywhere(:north_west), :ban_everywhere(:south_west)])
 }
+
+test "a puzzle isn't solved by a means that it rules out" {
+  west_first: List<Change> = [:ban_everywhere(:north_west), :ban_everywhere(:south_west)]
+  expect not solves(:one_each_way, west_first + [:ban_everywhere(:north_east)])
+  expect not solves(:loophole, [
+    :ban_everywhere(:east_south), :ban_everywhere(:south_east), :cut(0, 0, :east),
+  ])
+  expect not solves(:ragged_edge, [:double(:side), :double(:top)])
+  expect not solves(:scissors, west_first + [:cut_seam(:side), :cut_seam(:top)])
+  expect not solves(:local_laws, [
+    :cut(0, 1, :east), :cut(1, 1, :east), :cut(0, 2, :east), :cut(1, 2, :east),
+  ])
+}
