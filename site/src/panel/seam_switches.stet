@@ -19,7 +19,7 @@ pub view SeamSwitches() {
           class="small"
           aria-label="Second lanes at the {seam.name} seam"
           aria-pressed={session.layout.is_doubled(seam)}
-          data-tip="A worm that crosses here goes on in a second set of lanes, which never cross here again."
+          data-tip="A worm that crosses here goes on in a second set of lanes, which never cross any seam that has second lanes."
           on.click={session.toggle_second_lanes(seam)}
         >
           "Second lanes"
