@@ -11,12 +11,27 @@ good, and the jam spreads. It's wormhole routing on a torus, drawn in the browse
 - Real knots get a cord as they close, then turn red, and the worms behind them turn gray.
 - Drag for ever in any direction, zoom, pause to see where a worm is going, try six puzzles, or choose
   the vast grid, which has over two thousand worms on it at once.
+- With a keyboard, Tab to the grid, move with the arrow keys, and press Enter or Space to click.
 
 To run it:
 
     stet run      # serves it at http://127.0.0.1:8080
     stet prove    # proves the claims
     stet test     # runs the tests, some of them in Chromium
+
+## Questions for the owner
+
+1. **Should a message with a long route be sent?** It gives up beyond 48 links, even while the panel
+   says that every trip has a route. On Vast, with Across first and second lanes at both seams, about
+   1 in 180 does. With no limit, a Vast grid that's cut in two takes four times the searching for a
+   fifth of the worms.
+2. **Should the two large grids count every trip?** Their 12 senders can miss a cut that strands some,
+   so the panel shows a check mark while messages give up. An exact count would slow each click.
+3. **May second lanes take routes away?** No trip crosses two doubled seams, so on a grid with cuts,
+   adding them can strand trips. The panel reports those. Going back to the first lanes at a turn
+   would keep the routes, but schemes that turn freely could then knot.
+4. **Should work outlast a reload?** Layouts and solved puzzles don't, so each visit opens on the same
+   world. If the GPU is lost, they're kept, but the traffic and the view start again.
 
 ## The rules that it keeps
 
@@ -29,7 +44,8 @@ world.stet. `stet prove --list-claims` prints them.
    the lane is free as the tick begins.
 2. **Every worm keeps all its segments, in order.** When it moves, each takes the place of the one
    ahead. A tick never changes a worm's length or route, and only takes it off before its tail has
-   arrived if it's stuck and knots may snap. A worm can only be taken off early as a whole.
+   arrived if it's stuck and knots may snap. A worm can only be taken off early as a whole, and
+   **Tie it** only takes those that are on its circle or heading for it.
 3. **No worm takes a banned turn or lies on a cut link,** even just after the layout has changed. A
    change recalls just the worms whose way it closes, and leaves the rest as they were.
 4. **The permitted moves are the ones that you'd expect.** A step off one side of the grid comes back
@@ -53,8 +69,9 @@ These are only tested:
 - That the panel and the canvas are given the same survey, and that each control makes the change that
   it names. Tests compare the page's figures with a network of their own, through bans, cuts, undo,
   redo, puzzles and a change of size.
-- The warning of a knot that's about to close, the lanes that a knot's cord lies on, and the count of
-  knots. That a snap comes after 40 ticks and takes just its own jam, and that **Tie it** ties one.
+- The warning of a knot that's about to close, which some knots don't get, the lanes that a knot's cord
+  lies on, and the counts of knots and deliveries. That a snap comes after 40 ticks and takes just its
+  own jam, and that **Tie it** ties one.
 - That routes reach their receivers and are as short as they can be, how many messages are sent and
   how far, the count of trips that have no route, cutting a whole seam, the textbook schemes, and that
   each puzzle can be solved.
@@ -70,6 +87,9 @@ These are only tested:
 - A worm's route is chosen when it's sent, and it never turns back. The oldest worm gets a lane that
   two want, even if the lane then has to stand empty for a tick.
 - A change to the layout recalls the worms whose way it closes, and they dissolve.
+- Columns count from 1, for Odd and even too. Another size of grid gets the bans that most junctions
+  in the odd or the even columns have, the seams that are mostly cut, and the second lanes.
+- Each puzzle keeps its own layout and Undo history, and so does the student's own grid.
 - After 40 ticks a knot snaps, which takes its worms and their queue off the grid, so that an
   unwatched world doesn't freeze. That can be turned off.
 - A message goes at most 12 columns and 12 rows, and gives up if it has no route of 48 links or fewer.
