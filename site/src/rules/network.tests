@@ -91,6 +91,17 @@ test "a large grid keeps its crowd when its seams are cut" {
   expect network.traffic.worms.size > 1200 and network.tally.lost == 0
 }
 
+test "no message gives up on the vast grid, with Across first and second lanes at both seams" {
+  set_time_limit(5m)
+  var network = Network(samples.across_first(samples.vast, [:double(:side), :double(:top)]), 1)
+  for _ in 0..1000 {
+    network.tick(Settings {})
+    _ = network.take_events()
+  }
+
+  expect network.tally.lost == 0 and network.traffic.worms.size > 2000
+}
+
 test "a tick gives up on sending once it has searched for long enough" {
   var layout = Layout(Grid { width: 100, height: 60 })
   for junction in 0..6000 by 2 {

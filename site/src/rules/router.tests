@@ -35,3 +35,11 @@ test "a route may have 48 hops, and no more" {
   expect plan_once(layout, 0, 48)?.size == 48
   expect plan_once(layout, 0, 49) is none
 }
+
+// Having crossed one doubled seam, it can't cross the other.
+test "a route between the vast grid's opposite corners goes one link east, and then 79 north" {
+  layout = samples.across_first(samples.vast, [:double(:side), :double(:top)])
+  route = plan_once(layout, layout.grid.junction_at(127, 79), 0)
+  expect route.map(lanes => lanes.map(lane => lane.heading))
+    == [Heading.east] + List.filled(79, Heading.north)
+}

@@ -1,6 +1,7 @@
-// Small layouts of every kind, for tests that generate their inputs.
+// Layouts for tests: small ones of every kind to generate, and large ones to work on by hand.
 import ./grid { Grid, Heading, Junction, Lane, Seam }
 import ./layout { Layout }
+import ./schemes { Scheme }
 import ./turns { Turn }
 import ./worm { Length, Worm }
 
@@ -31,6 +32,15 @@ pub fn apply(edit layout: Layout, change: Change) {
     :cut_seam(seam) => layout.cut_seam(seam, true)
     :double(seam) => layout.double(seam, true)
   }
+}
+
+pub const vast = Grid { width: 128, height: 80 }
+
+pub fn across_first(grid: Grid, changes: [Change]) -> Layout {
+  var layout = Layout(grid)
+  Scheme.across_first.apply(edit layout)
+  for change in changes { apply(edit layout, change) }
+  layout
 }
 
 pub fn open_lanes(layout: Layout) -> List<Lane> {
