@@ -520,8 +520,8 @@ test "a cross marks a sender that has no route, and the figures count it" {
   layout.cut_seam(:top, true)
   network.lay_out(layout)
   network.tick(Settings {})
-  senders =
-    network.take_events().filter_map(event => if event is :no_route(from) { from } else { none })
+  senders = network.take_events()
+    .filter_map(event => if event is :no_route(trip) { trip.from } else { none })
   screen.tab.press(".")
   expect flashes_at(screen, [screen.beside(Lane { from: senders[0], heading: :east }, 0.0, 0.0)])
   expect figures(screen)[4] == "{senders.size}"

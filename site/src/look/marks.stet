@@ -3,7 +3,7 @@ import gpu
 import graphics { RenderPass }
 import shading { Quad, Rgb, Vec2, abs, rgb, saturate, vec2 }
 import ../rules/grid { Grid }
-import ../rules/reach { Trip }
+import ../rules/routes { Trip }
 import ../target { Target }
 import ./viewport { Viewport, place_of }
 

@@ -47,9 +47,9 @@ pub fn Sparks.mark(edit self, grid: Grid, event: Event, tick_seconds: F32) {
       life: 0.8,
       age: -tick_seconds * 0.7,
     })
-    :no_route(junction) => @alive.push(Spark {
+    :no_route(trip) => @alive.push(Spark {
       shape: :cross,
-      at: place_of(grid, junction),
+      at: place_of(grid, trip.from),
       radius: 0.2,
       color: lost_color * 0.6,
       life: 0.7,

@@ -1,8 +1,9 @@
 // The running network. It sends messages between random junctions, moves them a tick at a time, and
 // watches for knots.
-import ./grid { Junction, Lane }
+import ./grid { Lane }
 import ./knots { Knot, are_all_found, are_all_stuck }
 import ./layout { Layout }
+import ./routes { Trip, is_stranded }
 import ./senders { Senders }
 import ./traffic {
   Traffic, WormId, has_moved, is_at_most_a_move_on, is_way_clear, only_adds_worms, takes_its_turn,
@@ -23,7 +24,7 @@ pub type TypicalLength = Int where 2 <= it <= 24
 // What has happened since the network was made. `lost` counts the messages that had no route.
 pub data Tally { delivered: Int = 0, lost: Int = 0, knots: Int = 0 }
 
-pub type Event = delivered(Worm) | no_route(Junction) | recalled(Worm) | snapped(Worm)
+pub type Event = delivered(Worm) | no_route(Trip) | recalled(Worm) | snapped(Worm)
 
 // `stuck` has the worms that are in a tight knot or behind one. Nothing is sent for `quiet_ticks`.
 pub type Network {
@@ -80,18 +81,25 @@ pub fn Network.tick(edit self, settings: Settings) {
     every id, _ in old @traffic.worms { takes_its_turn(old @traffic, @traffic, id) }
   }
 
+  // A message only gives up if its trip has no route.
+  claim only_stranded_give_up(@traffic.layout, old @events, @events)
+
   if settings.knots_snap { @snap_old_knots() }
   if @quiet_ticks > 0 {
     @quiet_ticks -= 1
   } else {
-    for from in @senders.send(edit @traffic, settings) {
+    for trip in @senders.send(edit @traffic, settings) {
+      invariant only_stranded_give_up(@traffic.layout, old @events, @events)
+
       @tally.lost += 1
-      @events.push(:no_route(from))
+      @events.push(:no_route(trip))
     }
   }
 
   spec ready = @traffic
   for worm in take @traffic.tick() {
+    invariant only_stranded_give_up(@traffic.layout, old @events, @events)
+
     @tally.delivered += 1
     @events.push(:delivered(worm))
   }
@@ -117,6 +125,12 @@ pub fn Network.tick(edit self, settings: Settings) {
   }
 
   @tally.knots += @knots.count(knot => knot.is_tight and @age_of(knot) == 0)
+}
+
+spec fn only_stranded_give_up(layout: Layout, before: [Event], after: [Event]) -> Bool {
+  every event in after {
+    if event is :no_route(trip) { before.has(event) or is_stranded(layout, trip) }
+  }
 }
 
 // The ticks since any worm in this knot last moved.
@@ -147,6 +161,7 @@ fn Network.snap_old_knots(edit self) {
   }
 
   claim if (old @stuck).is_empty() { identical(@traffic, old @traffic) }
+  claim every event in @events { event is :snapped(_) or (old @events).has(event) }
 
   doomed = @knots.filter(knot => knot.is_tight and @age_of(knot) >= ticks_until_snap)
   if doomed.is_empty() { return }

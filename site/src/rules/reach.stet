@@ -3,6 +3,7 @@
 import ./grid { Junction, Lane }
 import ./layout { Layout }
 import ./moves { Moves }
+import ./routes { Trip }
 
 // On a grid with more junctions than this, only a few senders are tried.
 const most_junctions_for_census = 400
@@ -11,8 +12,6 @@ const sampled_senders = 12
 // Of the `pairs` of a sender and another junction that were tried, `joined` have a route.
 // `stranded` is the closest pair that doesn't.
 pub data Reach { pairs: Int = 0, joined: Int = 0, is_sampled: Bool, stranded: Trip? = none }
-
-pub data Trip { from: Junction, to: Junction }
 
 pub fn Reach.of(layout: Layout, moves: Moves) -> Reach {
   grid = layout.grid

@@ -3,6 +3,7 @@
 import random { Rng }
 import ./grid { Grid, Heading, Junction, Lane }
 import ./layout { Layout }
+import ./routes { Trip, is_stranded }
 
 // A message gives up on a route that's longer than this, which keeps searches short on a huge grid.
 pub const most_hops = 48
@@ -25,6 +26,8 @@ pub fn Router.plan(
   to: Junction,
   edit rng: Rng,
 ) -> List<Lane>? {
+  claim if result is none { is_stranded(layout, Trip { from, to }) }
+
   @search += 1
   var visits = List<Visit>(), frontier = Heap<Visit>()
   for lane in layout.exits(from) {

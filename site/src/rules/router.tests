@@ -1,4 +1,4 @@
-import ./samples { Sample }
+import ./samples { Change, LongSample, Sample }
 import ./turns { Turn }
 
 fn plan_once(layout: Layout, from: Junction, to: Junction) -> List<Lane>? {
@@ -14,6 +14,28 @@ test "a route is permitted, and is as short as any" (sample: Sample, column: u8,
   if planned is some(route) {
     expect layout.permits_all(route) and layout.exits(4).has(route[0])
     expect layout.grid.end_of(route[route.size - 1]) == to
+  }
+}
+
+// One router serves for all the searches, as it does in a network.
+test "on a long grid that keeps changing, each trip gets a shortest route if it has any" (
+  sample: LongSample,
+  steps: [(Change, u8, u8); 3],
+) {
+  set_time_limit(2m)
+  var layout = sample.layout(), router = Router(layout.grid), rng = random.new(1)
+  for (change, column, row) in steps {
+    samples.apply(edit layout, change)
+    from = layout.grid.junction_at(column, row)
+    fewest = samples.hops_from(layout, from)
+    for to in 0..layout.grid.junction_count() by 31 {
+      planned = router.plan(layout, from, to, edit rng)
+      expect planned.map(route => route.size) == fewest.get(to)
+      if planned is some(route) {
+        expect layout.permits_all(route) and layout.exits(from).has(route[0])
+        expect layout.grid.end_of(route[route.size - 1]) == to
+      }
+    }
   }
 }
 

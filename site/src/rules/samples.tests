@@ -34,6 +34,17 @@ pub fn apply(edit layout: Layout, change: Change) {
   }
 }
 
+// A grid that's long enough for routes of over a hundred links, with a scheme to start from.
+pub data LongSample { is_upright: Bool, breadth: SmallSide, scheme: Scheme, changes: List<Change> }
+
+pub fn LongSample.layout(self) -> Layout {
+  (width, height) = if @is_upright { (Int(@breadth), 113) } else { (113, Int(@breadth)) }
+  var layout = Layout(Grid { width, height })
+  @scheme.apply(edit layout)
+  for change in @changes { apply(edit layout, change) }
+  layout
+}
+
 pub const vast = Grid { width: 128, height: 80 }
 
 pub fn across_first(grid: Grid, changes: [Change]) -> Layout {
@@ -87,3 +98,24 @@ pub fn fewest_hops(layout: Layout, from: Junction, to: Junction) -> Int? {
 
   hops
 }
+
+// The same for every receiver that can be reached, and quick enough for a large grid.
+pub fn hops_from(layout: Layout, from: Junction) -> Map<Junction, Int> {
+  var front = lanes_from(from).filter(lane => layout.is_open(lane) and not lane.is_second)
+  var seen = Set.of(front), fewest = Map<Junction, Int>(), hops = 1
+  while not front.is_empty() {
+    for last in replace(edit front, []) {
+      here = layout.grid.end_of(last)
+      _ = fewest.get_or_insert(here, hops)
+      for lane in lanes_from(here) {
+        if layout.permits(last, lane) and seen.add(lane) { front.push(lane) }
+      }
+    }
+
+    hops += 1
+  }
+
+  fewest
+}
+
+fn lanes_from(from: Junction) -> List<Lane> { List.filled_by(8, k => Lane.at(from * 8 + k)) }

@@ -1,8 +1,9 @@
 // Sends messages between random junctions, to keep the grid as crowded as it's meant to be.
 import random { Rng }
-import ./grid { Grid, Junction, Seam }
+import ./grid { Grid, Seam }
 import ./network { Settings, TypicalLength }
 import ./router { Router }
+import ./routes { Trip, is_stranded }
 import ./traffic { Traffic, only_adds_worms }
 import ./worm { Worm }
 
@@ -20,31 +21,33 @@ pub fn Senders.new(grid: Grid, seed: Int) -> Senders {
 }
 
 // The crowd is made up a little at a time, so that worms don't all set out and arrive together.
-// Returns the sender of each message that had no route.
-pub fn Senders.send(edit self, edit traffic: Traffic, settings: Settings) -> List<Junction> {
+// Returns the trips of the messages that gave up.
+pub fn Senders.send(edit self, edit traffic: Traffic, settings: Settings) -> List<Trip> {
   claim only_adds_worms(old traffic, traffic)
+  claim every trip in result { is_stranded(traffic.layout, trip) }
 
   first_lanes = traffic.layout.grid.junction_count() * 4
   crowd = (first_lanes * settings.crowding).ceil_div(100 * settings.length)
   walls = Seam.all.filter(seam => traffic.layout.is_seam_cut(seam))
   last_visit = @router.visit_count + most_visits_per_tick
-  var gave_up = List<Junction>()
+  var gave_up = List<Trip>()
   for _ in 0..min(crowd - traffic.worms.size, crowd.ceil_div(10)) {
     if @router.visit_count > last_visit { break }
-    if @send_one(edit traffic, settings.length, walls) is some(from) { gave_up.push(from) }
+    if @send_one(edit traffic, settings.length, walls) is some(trip) { gave_up.push(trip) }
   }
 
   gave_up
 }
 
-// Returns the sender if its message had no route.
+// Returns the trip if its message gave up.
 fn Senders.send_one(
   edit self,
   edit traffic: Traffic,
   typical_length: TypicalLength,
   walls: [Seam],
-) -> Junction? {
+) -> Trip? {
   claim only_adds_worms(old traffic, traffic)
+  claim if result is some(trip) { is_stranded(traffic.layout, trip) }
 
   grid = traffic.layout.grid
   from = @rng.below(grid.junction_count())
@@ -54,7 +57,7 @@ fn Senders.send_one(
   )
   if to == from { return none }
 
-  route = @router.plan(traffic.layout, from, to, edit @rng) else return from
+  route = @router.plan(traffic.layout, from, to, edit @rng) else return Trip { from, to }
 
   // A sender whose way out is taken tries again some other time.
   if traffic.holder(route[0]) is not none { return none }

@@ -1,5 +1,5 @@
 import ./grid { Grid, Seam }
-import ./reach { Trip }
+import ./routes { Trip }
 import ./samples { Change, Sample }
 import ./schemes { Scheme }
 import ./turns { Turn }
