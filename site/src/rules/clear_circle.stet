@@ -1,6 +1,6 @@
 // The judge's circle can wander all over the grid, so this looks for one that's easier to take in.
 // It checks each that it finds, so the searches needn't be right.
-import ./grid { Lane }
+import ./grid { Heading, Lane }
 import ./layout { Layout }
 import ./moves { Moves }
 import ./verdict { is_circle }
@@ -56,10 +56,11 @@ fn shortened(layout: Layout, moves: Moves, circle: List<Lane>) -> List<Lane> {
 
 // A breadth-first search for the shortest way from a lane back to itself.
 fn circle_through(moves: Moves, start: Lane, most_lanes: Int) -> List<Lane>? {
-  var previous: List<Size?> = List.filled(moves.size, none), front: List<Size> = [start.index()]
+  var previous: List<Size?> = List.filled(moves.lane_count(), none), front: List<Size> = [start.index()]
   for _ in 0..most_lanes {
     for index in replace(edit front, []) {
-      for next in moves[index] {
+      for heading in Heading.all {
+        next = moves.next(index, heading) else continue
         if next == start.index() { return trace_back(previous, index) }
         if previous[next] is not none { continue }
         previous[next] = index

@@ -35,6 +35,8 @@ pub data Lane { from: Junction, heading: Heading, is_second: Bool = false }
 
 pub const lanes_per_junction = 8
 
+pub type LaneIndex = Int where 0 <= it < longest_side * longest_side * lanes_per_junction
+
 // Where to find this lane in a list that has an item for each.
 pub fn Lane.index(self) -> Size {
   @from * lanes_per_junction + Int(@heading) * 2 + (if @is_second { 1 } else { 0 })

@@ -1,6 +1,6 @@
 // Counts the trips that a layout still has a route for. Banning every turn and cutting every link
 // would be knot-free, and no use to anyone.
-import ./grid { Junction, Lane }
+import ./grid { Heading, Junction, Lane }
 import ./layout { Layout }
 import ./moves { Moves }
 import ./routes { Trip }
@@ -16,10 +16,9 @@ pub data Reach { pairs: Int = 0, joined: Int = 0, is_sampled: Bool, stranded: Tr
 pub fn Reach.of(layout: Layout, moves: Moves) -> Reach {
   grid = layout.grid
   count = grid.junction_count()
-  ends = List.filled_by(grid.lane_count(), index => grid.end_of(Lane.at(index)))
   var reach = Reach { is_sampled: count > most_junctions_for_census }, closest = Int.max_value()
   for from in senders(layout, reach.is_sampled) {
-    for to, is_reached in reached_from(layout.exits(from), moves, ends, count) {
+    for to, is_reached in reached_from(layout.exits(from), moves, count) {
       if to == from { continue }
       reach.pairs += 1
       if is_reached {
@@ -51,12 +50,13 @@ fn senders(layout: Layout, is_sampled: Bool) -> List<Junction> {
   )
 }
 
-fn reached_from(exits: [Lane], moves: Moves, ends: [Junction], junction_count: Size) -> List<Bool> {
-  var is_reached = List.filled(junction_count, false), is_seen = List.filled(moves.size, false)
+fn reached_from(exits: [Lane], moves: Moves, junction_count: Size) -> List<Bool> {
+  var is_reached = List.filled(junction_count, false), is_seen = List.filled(moves.lane_count(), false)
   var to_visit = exits.map(lane => lane.index())
   while to_visit.pop() is some(index) {
-    is_reached[ends[index]] = true
-    for next in moves[index] {
+    is_reached[moves.end_of(index)] = true
+    for heading in Heading.all {
+      next = moves.next(index, heading) else continue
       if not replace(edit is_seen[next], true) { to_visit.push(next) }
     }
   }

@@ -2,7 +2,7 @@
 import ./clear_circle
 import ./grid { Lane }
 import ./layout { Layout }
-import ./moves
+import ./moves { Moves }
 import ./reach { Reach }
 import ./verdict { Verdict, is_circle, is_downhill, judge }
 
@@ -18,7 +18,7 @@ pub type Survey {
 pub fn Survey.of(layout: Layout) -> Survey {
   claim identical(result.layout, layout)
 
-  permitted = moves.table_of(layout)
+  permitted = Moves(layout)
   verdict: Verdict = match judge(layout) {
     :circle(lanes) => :circle(clear_circle.find(layout, permitted, lanes))
     :knot_free(heights) => :knot_free(heights)
