@@ -21,16 +21,12 @@ To run it:
 
 ## Questions for the owner
 
-1. **Should a message with a long route be sent?** It gives up beyond 48 links, even while the panel
-   says that every trip has a route. On Vast, with Across first and second lanes at both seams, about
-   1 in 180 does. With no limit, a Vast grid that's cut in two takes four times the searching for a
-   fifth of the worms.
-2. **Should the two large grids count every trip?** Their 12 senders can miss a cut that strands some,
+1. **Should the two large grids count every trip?** Their 12 senders can miss a cut that strands some,
    so the panel shows a check mark while messages give up. An exact count would slow each click.
-3. **May second lanes take routes away?** No trip crosses two doubled seams, so on a grid with cuts,
+2. **May second lanes take routes away?** No trip crosses two doubled seams, so on a grid with cuts,
    adding them can strand trips. The panel reports those. Going back to the first lanes at a turn
    would keep the routes, but schemes that turn freely could then knot.
-4. **Should work outlast a reload?** Layouts and solved puzzles don't, so each visit opens on the same
+3. **Should work outlast a reload?** Layouts and solved puzzles don't, so each visit opens on the same
    world. If the GPU is lost, they're kept, but the traffic and the view start again.
 
 ## The rules that it keeps
@@ -59,6 +55,8 @@ world.stet. `stet prove --list-claims` prints them.
 7. **Every real knot is found, however large,** by the end of the tick that closes it, and a knot that's
    called tight is a real one. The worms that are called stuck are just those in a knot or queued behind
    one, and while knots may not snap, no tick moves them.
+8. **A message gives up only if no permitted route joins its sender to its receiver,** however long
+   that route would be, on the layout that the worms are on.
 
 The proofs are about calls that return, so they don't rule out a panic. An index that's out of range,
 or a layout of another size under running worms, is checked at run time. Nor do they say that every
@@ -92,8 +90,9 @@ These are only tested:
 - Each puzzle keeps its own layout and Undo history, and so does the student's own grid.
 - After 40 ticks a knot snaps, which takes its worms and their queue off the grid, so that an
   unwatched world doesn't freeze. That can be turned off.
-- A message goes at most 12 columns and 12 rows, and gives up if it has no route of 48 links or fewer.
-  On the two large grids, the share of trips that have no route is worked out from 12 senders. The
+- A message's receiver is at most 12 columns and 12 rows away. A tick only spends so long on finding
+  routes, so a large grid has fewer worms if many trips are roundabout or are stranded by bans.
+- On the two large grids, the share of trips that have no route is worked out from 12 senders. The
   knot check is exact at every size.
 
 ## The code

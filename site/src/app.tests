@@ -537,6 +537,8 @@ test "whatever has a tooltip can take the keyboard's focus" {
 
   wait(500ms)
   expect screen.tab.count(css(".gauges [data-tip]")) == 2
+  expect screen.tab.attribute(css(".gauges dl [data-tip]"), "data-tip")
+    == "Messages that had no permitted route to their receivers."
   expect screen.tab.count(css("[data-tip]:not(button, [tabindex='0'])")) == 0
 }
 

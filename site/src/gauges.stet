@@ -2,7 +2,6 @@
 import icons { Icon }
 import ./pace
 import ./rules/meter { Meter, Sample, window_ticks }
-import ./rules/router { most_hops }
 
 pub view Gauges(meter: Meter) {
   now = meter.latest()
@@ -21,7 +20,7 @@ pub view Gauges(meter: Meter) {
       <div class="wide-only"><dt>"per tick"</dt><dd>{meter.flow().to_fixed(1)}</dd></div>
       <div><dt>"knots tied"</dt><dd>{now.tally.knots.with_commas()}</dd></div>
       if now.tally.lost > 0 {
-        <div tabindex="0" data-tip="Messages that found no route of {most_hops} links or fewer.">
+        <div tabindex="0" data-tip="Messages that had no permitted route to their receivers.">
           <dt>"gave up"</dt><dd>{now.tally.lost.with_commas()}</dd>
         </div>
       }

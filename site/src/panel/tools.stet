@@ -35,7 +35,7 @@ table Swatch | color: Literal | meaning: Str {
   knot       | "#ff5a4a"      | "A loose cord is a knot that's about to close. It pulls tight, and its worms turn red, once none of them can move."
   stuck      | "#7c849b"      | "Gray worms are stuck behind a knot."
   second     | "#a985f5"      | "Violet marks second lanes, and the seams where worms move over to them."
-  stranded   | "#f7a8e0"      | "Pink marks trips that have no route. A cross is a message that gave up, because it had none or the way was too long."
+  stranded   | "#f7a8e0"      | "Pink marks trips that have no route. A cross is a message that gave up, because it had none."
 }
 
 view Tool(label: Str, icon: icons.Drawing, ...button) {

@@ -56,7 +56,8 @@ fn shortened(layout: Layout, moves: Moves, circle: List<Lane>) -> List<Lane> {
 
 // A breadth-first search for the shortest way from a lane back to itself.
 fn circle_through(moves: Moves, start: Lane, most_lanes: Int) -> List<Lane>? {
-  var previous: List<Size?> = List.filled(moves.lane_count(), none), front: List<Size> = [start.index()]
+  var previous: List<Size?> = List.filled(moves.lane_count(), none)
+  var front: List<Size> = [start.index()]
   for _ in 0..most_lanes {
     for index in replace(edit front, []) {
       for heading in Heading.all {

@@ -39,11 +39,13 @@ pub type Network {
   // Whatever has just happened to the traffic, the knots and the stuck worms are up to date.
   claim are_all_found(@traffic, @knots)
   claim are_all_stuck(@traffic, @stuck)
+  // Routes are planned on the layout that the worms are on.
+  claim identical(@senders.router.moves.layout, @traffic.layout)
 
 pub fn Network.new(take layout: Layout, seed: Int) -> Network {
   claim identical(result.traffic.layout, old layout) and result.traffic.worms.is_empty()
 
-  Network { senders: Senders(layout.grid, seed), traffic: Traffic(layout) }
+  Network { senders: Senders(layout, seed), traffic: Traffic(layout) }
 }
 
 // Returns what has happened since this was last called.
@@ -148,6 +150,7 @@ pub fn Network.lay_out(edit self, take layout: Layout) {
 
   claim every id, worm in @traffic.worms { (old @traffic.worms).get(id) == worm }
 
+  @senders.lay_out(layout)
   for worm in take @traffic.lay_out(layout) { @events.push(:recalled(worm)) }
   (@knots, @stuck) = knots.jams_in(@traffic)
 }

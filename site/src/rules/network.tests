@@ -102,17 +102,26 @@ test "no message gives up on the vast grid, with Across first and second lanes a
   expect network.tally.lost == 0 and network.traffic.worms.size > 2000
 }
 
-test "a tick gives up on sending once it has searched for long enough" {
-  var layout = Layout(Grid { width: 100, height: 60 })
-  for junction in 0..6000 by 2 {
-    for heading in Heading.all {
-      if junction % 200 < 100 { layout.cut(layout.grid.link(junction, heading), true) }
-    }
+test "a vast grid that's cut in two keeps its crowd, and just the trips between halves give up" {
+  set_time_limit(5m)
+  var layout = samples.across_first(samples.vast, samples.down_the_middle(80))
+  each(Scheme.across_first, Scheme.anything_goes).apply(edit layout)
+  var network = Network(layout, 1)
+  run(edit network, Settings {}, 300)
+  expect network.traffic.worms.size > 2000 and network.tally.lost > 1000
+  for event in network.take_events() {
+    :no_route(trip) = event else continue
+    expect (layout.grid.column(trip.from) < 64) != (layout.grid.column(trip.to) < 64)
   }
+}
 
+// The way between the halves is through the last row, so a search for it covers most of one.
+test "a tick stops sending once it has searched for long enough" {
+  var layout = samples.across_first(samples.vast, samples.down_the_middle(79))
+  Scheme.anything_goes.apply(edit layout)
   var network = Network(layout, 1)
   network.tick(Settings {})
-  expect 8000 < network.senders.router.visit_count < 16_000
+  expect 8000 < network.senders.router.visit_count < 10_000 and network.tally.lost == 0
 }
 
 test "any circle that's shown can be made a real knot, even in traffic" (sample: Sample, seed: u8) {

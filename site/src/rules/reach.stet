@@ -51,7 +51,8 @@ fn senders(layout: Layout, is_sampled: Bool) -> List<Junction> {
 }
 
 fn reached_from(exits: [Lane], moves: Moves, junction_count: Size) -> List<Bool> {
-  var is_reached = List.filled(junction_count, false), is_seen = List.filled(moves.lane_count(), false)
+  var is_reached = List.filled(junction_count, false)
+  var is_seen = List.filled(moves.lane_count(), false)
   var to_visit = exits.map(lane => lane.index())
   while to_visit.pop() is some(index) {
     is_reached[moves.end_of(index)] = true

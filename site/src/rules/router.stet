@@ -1,12 +1,18 @@
-// Plans a shortest permitted route for each message, by an A* search over the lanes. Traffic checks
-// every route that it's given, so no rule rests on this file.
+// Plans a shortest permitted route for each message. An A* search over the lanes finds most of
+// them, and a flood settles the rest. Traffic checks every route that it's given.
 import random { Rng }
-import ./grid { Grid, Heading, Junction, Lane }
+import ./flood { Flood }
+import ./grid { Heading, Junction, Lane }
 import ./layout { Layout }
+import ./moves { Moves }
+import ./regions { Regions, are_regions, regions_of }
 import ./routes { Trip, is_stranded }
 
-// A message gives up on a route that's longer than this, which keeps searches short on a huge grid.
-pub const most_hops = 48
+// A* is quick only while the way is fairly direct, so it hands over after this many visits.
+const most_visits = 200
+
+// A flood takes about as long over this many lanes as A* does over one visit.
+const flooded_lanes_per_visit = 25
 
 // One way of reaching a lane. At least `left` more hops will be needed after it, and `previous` is
 // a position in the list of visits.
@@ -14,20 +20,46 @@ data Visit { lane: Lane, hops: Int, left: Int, previous: Size?, whim: Int }
 
 // `visited_in` has the number of the last search that reached each lane, so it's never cleared.
 // `visit_count` measures the work of all the searches so far.
-pub type Router { visited_in: List<Size>, search: Size = 0, pub readonly visit_count: Size = 0 }
+pub type Router {
+  pub readonly moves: Moves,
+  regions: Regions,
+  visited_in: List<Size>,
+  search: Size = 0,
+  pub readonly visit_count: Size = 0,
+}
+  claim are_regions(@moves.layout, @regions)
 
-pub fn Router.new(grid: Grid) -> Router { Router { visited_in: List.filled(grid.lane_count(), 0) } }
+pub fn Router.new(layout: Layout) -> Router {
+  claim identical(result.moves.layout, layout)
 
-// Chance chooses among the routes that are equally short, and favors going straight on.
-pub fn Router.plan(
-  edit self,
-  layout: Layout,
-  from: Junction,
-  to: Junction,
-  edit rng: Rng,
-) -> List<Lane>? {
-  claim if result is none { is_stranded(layout, Trip { from, to }) }
+  Router {
+    moves: Moves(layout),
+    regions: regions_of(layout),
+    visited_in: List.filled(layout.grid.lane_count(), 0),
+  }
+}
 
+pub fn Router.plan(edit self, from: Junction, to: Junction, edit rng: Rng) -> List<Lane>? {
+  claim if result is none { is_stranded(@moves.layout, Trip { from, to }) }
+  claim identical(@moves, old @moves)
+
+  if @regions[from] != @regions[to] {
+    proof regions.regions_keep_apart(@moves.layout, @regions, Trip { from, to })
+    return none
+  }
+
+  if @head_for(from, to, edit rng) is some(route) { return route }
+  flood = Flood.of(@moves, Trip { from, to })
+  @visit_count += flood.size.ceil_div(flooded_lanes_per_visit)
+  flood.route
+}
+
+// Chance chooses among the routes that are equally short, and favors going straight on. If this
+// finds no route, there may still be one.
+fn Router.head_for(edit self, from: Junction, to: Junction, edit rng: Rng) -> List<Lane>? {
+  claim identical(@moves, old @moves)
+
+  layout = @moves.layout
   @search += 1
   var visits = List<Visit>(), frontier = Heap<Visit>()
   for lane in layout.exits(from) {
@@ -35,7 +67,7 @@ pub fn Router.plan(
     frontier.push(Visit { lane, hops: 1, left, previous: none, whim: rng.below(16) }, is_sooner)
   }
 
-  while frontier.pop(is_sooner) is some(visit) and visit.hops + visit.left <= most_hops {
+  while frontier.pop(is_sooner) is some(visit) and visits.size < most_visits {
     if replace(edit @visited_in[visit.lane.index()], @search) == @search { continue }
     visits.push(visit)
     @visit_count += 1

@@ -1,9 +1,10 @@
-import ./samples { Change, LongSample, Sample }
+import ./grid { Grid, Seam }
+import ./samples { LongSample, Sample }
 import ./turns { Turn }
 
 fn plan_once(layout: Layout, from: Junction, to: Junction) -> List<Lane>? {
-  var router = Router(layout.grid), rng = random.new(1)
-  router.plan(layout, from, to, edit rng)
+  var router = Router(layout), rng = random.new(1)
+  router.plan(from, to, edit rng)
 }
 
 test "a route is permitted, and is as short as any" (sample: Sample, column: u8, row: u8) {
@@ -17,24 +18,22 @@ test "a route is permitted, and is as short as any" (sample: Sample, column: u8,
   }
 }
 
-// One router serves for all the searches, as it does in a network.
-test "on a long grid that keeps changing, each trip gets a shortest route if it has any" (
+test "on a long grid, each trip gets a shortest route if it has any" (
   sample: LongSample,
-  steps: [(Change, u8, u8); 3],
+  column: u8,
+  row: u8,
 ) {
   set_time_limit(2m)
-  var layout = sample.layout(), router = Router(layout.grid), rng = random.new(1)
-  for (change, column, row) in steps {
-    samples.apply(edit layout, change)
-    from = layout.grid.junction_at(column, row)
-    fewest = samples.hops_from(layout, from)
-    for to in 0..layout.grid.junction_count() by 31 {
-      planned = router.plan(layout, from, to, edit rng)
-      expect planned.map(route => route.size) == fewest.get(to)
-      if planned is some(route) {
-        expect layout.permits_all(route) and layout.exits(from).has(route[0])
-        expect layout.grid.end_of(route[route.size - 1]) == to
-      }
+  layout = sample.layout()
+  from = layout.grid.junction_at(column, row)
+  fewest = samples.hops_from(layout, from)
+  var router = Router(layout), rng = random.new(1)
+  for to in 0..layout.grid.junction_count() by 11 {
+    planned = router.plan(from, to, edit rng)
+    expect planned.map(route => route.size) == fewest.get(to)
+    if planned is some(route) {
+      expect layout.permits_all(route) and layout.exits(from).has(route[0])
+      expect layout.grid.end_of(route[route.size - 1]) == to
     }
   }
 }
@@ -52,10 +51,16 @@ test "with every turn banned, there's no way to another row and column" {
   expect plan_once(layout, 0, 6) is none
 }
 
-test "a route may have 48 hops, and no more" {
-  layout = Layout(Grid { width: 128, height: 3 })
-  expect plan_once(layout, 0, 48)?.size == 48
-  expect plan_once(layout, 0, 49) is none
+// Each row's links to the next are cut, but for one at the right end and the left by turns.
+test "a route may wind through every junction of the vast grid" {
+  var layout = Layout(samples.vast)
+  for seam in Seam.all { layout.cut_seam(seam, true) }
+  for junction in 0..128 * 79 {
+    is_gap = junction % 256 is 127 | 128
+    layout.cut(layout.grid.link(junction, :south), not is_gap)
+  }
+
+  expect plan_once(layout, 0, layout.grid.junction_at(0, 79))?.size == 128 * 80 - 1
 }
 
 // Having crossed one doubled seam, it can't cross the other.

@@ -40,6 +40,11 @@ pub spec fn is_stranded(layout: Layout, trip: Trip) -> Bool {
   any pen: List<Bool> { keeps_apart(layout, trip, pen) }
 }
 
+pub proof fn penned(layout: Layout, trip: Trip, pen: List<Bool>) {
+  require keeps_apart(layout, trip, pen)
+  claim is_stranded(layout, trip)
+}
+
 // A stranded trip has no route, however long.
 pub proof fn stranded_trips_have_no_route(layout: Layout, trip: Trip, lanes: [Lane]) {
   require is_stranded(layout, trip)

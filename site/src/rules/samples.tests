@@ -54,6 +54,12 @@ pub fn across_first(grid: Grid, changes: [Change]) -> Layout {
   layout
 }
 
+// Cuts both of the vast grid's seams, and so many of the links between its two halves.
+pub fn down_the_middle(rows: Size) -> List<Change> {
+  seams: List<Change> = [:cut_seam(:side), :cut_seam(:top)]
+  seams + List.filled_by(rows, row => Change.cut(63, u8(row), :east))
+}
+
 pub fn open_lanes(layout: Layout) -> List<Lane> {
   List
     .filled_by(layout.grid.lane_count(), index => Lane.at(index))

@@ -1,6 +1,7 @@
 // Sends messages between random junctions, to keep the grid as crowded as it's meant to be.
 import random { Rng }
-import ./grid { Grid, Seam }
+import ./grid { Seam }
+import ./layout { Layout }
 import ./network { Settings, TypicalLength }
 import ./router { Router }
 import ./routes { Trip, is_stranded }
@@ -10,19 +11,29 @@ import ./worm { Worm }
 // A message goes at most this many columns and this many rows from its sender.
 const farthest_trip = 12
 
-// Finding that there's no route is slow, so on a poor layout fewer messages are sent, and the
-// picture doesn't stutter.
+// Finding a roundabout route is slow, and so is finding that the bans leave none. So on a poor
+// layout fewer messages are sent, and the picture doesn't stutter.
 const most_visits_per_tick = 8000
 
 pub type Senders { pub readonly router: Router, rng: Rng }
 
-pub fn Senders.new(grid: Grid, seed: Int) -> Senders {
-  Senders { router: Router(grid), rng: random.new(seed) }
+pub fn Senders.new(layout: Layout, seed: Int) -> Senders {
+  claim identical(result.router.moves.layout, layout)
+
+  Senders { router: Router(layout), rng: random.new(seed) }
+}
+
+pub fn Senders.lay_out(edit self, layout: Layout) {
+  claim identical(@router.moves.layout, layout)
+
+  @router = Router(layout)
 }
 
 // The crowd is made up a little at a time, so that worms don't all set out and arrive together.
 // Returns the trips of the messages that gave up.
 pub fn Senders.send(edit self, edit traffic: Traffic, settings: Settings) -> List<Trip> {
+  proved require identical(@router.moves.layout, traffic.layout)
+  claim identical(@router.moves.layout, traffic.layout)
   claim only_adds_worms(old traffic, traffic)
   claim every trip in result { is_stranded(traffic.layout, trip) }
 
@@ -46,6 +57,8 @@ fn Senders.send_one(
   typical_length: TypicalLength,
   walls: [Seam],
 ) -> Trip? {
+  proved require identical(@router.moves.layout, traffic.layout)
+  claim identical(@router.moves.layout, traffic.layout)
   claim only_adds_worms(old traffic, traffic)
   claim if result is some(trip) { is_stranded(traffic.layout, trip) }
 
@@ -57,7 +70,7 @@ fn Senders.send_one(
   )
   if to == from { return none }
 
-  route = @router.plan(traffic.layout, from, to, edit @rng) else return Trip { from, to }
+  route = @router.plan(from, to, edit @rng) else return Trip { from, to }
 
   // A sender whose way out is taken tries again some other time.
   if traffic.holder(route[0]) is not none { return none }

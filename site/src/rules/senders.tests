@@ -1,8 +1,8 @@
-import ./layout { Layout }
+import ./grid { Grid }
 
 // The worms that ten rounds of sending put on an empty grid.
 fn sent_on(layout: Layout, settings: Settings) -> List<Worm> {
-  var traffic = Traffic(layout), senders = Senders(layout.grid, 1)
+  var traffic = Traffic(layout), senders = Senders(layout, 1)
   for _ in 0..10 { _ = senders.send(edit traffic, settings) }
   traffic.worms.values()
 }
@@ -22,7 +22,7 @@ test "a message goes up to 12 columns and 12 rows each way, and no further" {
 // There are 1,536 first lanes, and a fifth of those would hold 34.1 worms of length 9.
 test "the crowd and the worms' lengths follow the settings" {
   var traffic = Traffic(Layout(Grid { width: 24, height: 16 }))
-  var senders = Senders(traffic.layout.grid, 1)
+  var senders = Senders(traffic.layout, 1)
   for _ in 0..20 {
     _ = senders.send(edit traffic, Settings { crowding: 20, length: 9 })
   }
