@@ -1,5 +1,7 @@
 // The panel works without a GPU, so these tests are quick.
 import test_tabs { BrowserTab, css, open_tab }
+import ./looking { Screen }
+import ./rules/grid { Grid }
 import ./rules/schemes { Scheme }
 import ./rules/turns { Turn }
 
@@ -45,6 +47,31 @@ test "too many bans strand most trips" {
   }
 
   expect tab.texts(css(".reach")) == ["No route for 91% of trips, like ○ to □."]
+}
+
+// A grid of the given size, with Across first and both seams cut.
+fn walled_grid(size: Str, grid: Grid) -> Screen {
+  tab = open_tab("/")
+  for label in [
+    "Across first",
+    "Cut the side seam",
+    "Cut the top seam",
+    "Traffic",
+    size,
+    "Layout",
+  ] {
+    tab.click(label)
+  }
+
+  Screen { tab, grid }
+}
+
+test "one cut on the large grid strands trips, and the panel says so" {
+  screen = walled_grid("Large", Grid { width: 56, height: 36 })
+  screen.tap(10.0, 1.5)
+  expect screen.tab.texts(css(".reach")) == ["No route for 1% of trips, like ○ to □."]
+  screen.tab.click("Undo")
+  expect screen.tab.texts(css(".reach")) == ["Every junction can reach every other."]
 }
 
 // This is the junction in the middle of the opening grid, or one that's so many columns east of it.
