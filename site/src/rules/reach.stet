@@ -3,7 +3,7 @@
 import ./grid { Heading, Junction, Lane }
 import ./layout { Layout }
 import ./moves { Moves }
-import ./routes { Trip }
+import ./routes { Trip, joins_all }
 
 // On a grid with more junctions than this, only a few senders are tried.
 const most_junctions_for_census = 400
@@ -14,6 +14,8 @@ const sampled_senders = 12
 pub data Reach { pairs: Int = 0, joined: Int = 0, is_sampled: Bool, stranded: Trip? = none }
 
 pub fn Reach.of(layout: Layout, moves: Moves) -> Reach {
+  claim if result.stranded is none { joins_all(layout) }
+
   grid = layout.grid
   count = grid.junction_count()
   var reach = Reach { is_sampled: count > most_junctions_for_census }, closest = Int.max_value()

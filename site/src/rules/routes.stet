@@ -40,6 +40,12 @@ pub spec fn is_stranded(layout: Layout, trip: Trip) -> Bool {
   any pen: List<Bool> { keeps_apart(layout, trip, pen) }
 }
 
+pub spec fn joins_all(layout: Layout) -> Bool {
+  every from in 0..layout.grid.junction_count() {
+    every to in 0..layout.grid.junction_count() { from == to or not is_stranded(layout, Trip { from, to }) }
+  }
+}
+
 pub proof fn penned(layout: Layout, trip: Trip, pen: List<Bool>) {
   require keeps_apart(layout, trip, pen)
   claim is_stranded(layout, trip)

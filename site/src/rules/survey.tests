@@ -1,6 +1,6 @@
 import ./grid { Grid, Seam }
 import ./routes { Trip }
-import ./samples { Change, Sample }
+import ./samples { Change, LongSample, Sample }
 import ./schemes { Scheme }
 import ./turns { Turn }
 
@@ -73,6 +73,32 @@ test "the trips that have a route are counted as a slow search counts them" (
   )
   reach = Survey.of(layout).reach
   expect reach.joined == joined.sum() and reach.pairs == 12 * 11
+}
+
+// Of the closest stranded pairs, the one that's marked has the first sender from the center on.
+fn expect_plain_count(layout: Layout) {
+  count = layout.grid.junction_count()
+  var stranded = List<Trip>()
+  for k in 0..count {
+    from = (layout.grid.center() + k) % count
+    reached = samples.hops_from(layout, from)
+    for to in 0..count {
+      if to != from and not reached.has(to) { stranded.push(Trip { from, to }) }
+    }
+  }
+
+  reach = Survey.of(layout).reach
+  expect reach.pairs == count * (count - 1) and reach.pairs - reach.joined == stranded.size
+  expect reach.stranded == stranded.min_by(trip => layout.grid.distance(trip.from, trip.to))
+}
+
+test "every trip is counted, and a closest stranded pair is given" (sample: Sample) {
+  expect_plain_count(sample.layout())
+}
+
+test "so it is on a long grid" (sample: LongSample) {
+  set_time_limit(5m)
+  expect_plain_count(sample.layout())
 }
 
 // The world draws the circle and ties worms round it, which a lane that came twice would spoil.
