@@ -21,12 +21,10 @@ To run it:
 
 ## Questions for the owner
 
-1. **Should the two large grids count every trip?** Their 12 senders can miss a cut that strands some,
-   so the panel shows a check mark while messages give up. An exact count would slow each click.
-2. **May second lanes take routes away?** No trip crosses two doubled seams, so on a grid with cuts,
+1. **May second lanes take routes away?** No trip crosses two doubled seams, so on a grid with cuts,
    adding them can strand trips. The panel reports those. Going back to the first lanes at a turn
    would keep the routes, but schemes that turn freely could then knot.
-3. **Should work outlast a reload?** Layouts and solved puzzles don't, so each visit opens on the same
+2. **Should work outlast a reload?** Layouts and solved puzzles don't, so each visit opens on the same
    world. If the GPU is lost, they're kept, but the traffic and the view start again.
 
 ## The rules that it keeps
@@ -92,8 +90,6 @@ These are only tested:
   unwatched world doesn't freeze. That can be turned off.
 - A message's receiver is at most 12 columns and 12 rows away. A tick only spends so long on finding
   routes, so a large grid has fewer worms if many trips are roundabout or are stranded by bans.
-- On the two large grids, the share of trips that have no route is worked out from 12 senders. The
-  knot check is exact at every size.
 
 ## The code
 

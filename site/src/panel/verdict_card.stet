@@ -34,16 +34,9 @@ fn shape_of(circle: [Lane]) -> Shape {
 
 // The share is rounded up, so that a layout that strands anyone never shows 0%.
 fn describe(reach: Reach) -> Text {
-  if reach.joined == reach.pairs {
-    return if reach.is_sampled {
-      "Every trip in a sample has a route."
-    } else {
-      "Every junction can reach every other."
-    }
-  }
-
+  if reach.stranded is none { return "Every junction can reach every other." }
   percent = ((reach.pairs - reach.joined) * 100).ceil_div(reach.pairs)
-  "No route for {if reach.is_sampled { "~" } else { "" }}{percent}% of trips, like ○ to □."
+  "No route for {percent}% of trips, like ○ to □."
 }
 
 pub view VerdictCard() {

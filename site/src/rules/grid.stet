@@ -100,6 +100,17 @@ spec fn stepped(at: Int, step: Int, side: Int) -> Int {
 // The junction that a lane leads to.
 pub fn Grid.end_of(self, lane: Lane) -> Junction { @neighbor(lane.from, lane.heading) }
 
+pub fn Grid.lanes_into(self, junction: Junction) -> List<Lane> {
+  claim every lane in result {
+    @has(lane.from) and (not @has(junction) or @end_of(lane) == junction)
+  }
+
+  Heading.all.flat_map(heading => {
+    lane = Lane { from: @neighbor(junction, heading.opposite()), heading }
+    [lane, Lane { ..lane, is_second: true }]
+  })
+}
+
 // The seam that's crossed by leaving a junction this way, if any is.
 pub fn Grid.seam_crossed(self, from: Junction, heading: Heading) -> Seam? {
   claim (result == :side) == not (0 <= @column(from) + heading.dx < @width)

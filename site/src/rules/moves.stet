@@ -37,20 +37,13 @@ pub fn Moves.new(layout: Layout) -> Moves {
 
 pub fn Moves.lane_count(self) -> Size { @ends.size }
 
-// These two are Layout.next and Grid.end_of, for a lane's index.
+// This is Layout.next, for a lane's index.
 pub fn Moves.next(self, index: LaneIndex, heading: Heading) -> LaneIndex? {
   require index < @lane_count()
   claim result == @layout.next(Lane.at(index), heading)?.index()
 
   next = @onward[index * 4 + Int(heading)]
   if next == no_move { none } else { LaneIndex(next) }
-}
-
-pub fn Moves.end_of(self, index: LaneIndex) -> Junction {
-  require index < @lane_count()
-  claim result == @layout.grid.end_of(Lane.at(index))
-
-  @ends[index]
 }
 
 pub proof fn Moves.has_every_move(self, from: Lane, to: Lane) {

@@ -26,11 +26,11 @@ test "on a long grid, each trip gets a shortest route if it has any" (
   set_time_limit(2m)
   layout = sample.layout()
   from = layout.grid.junction_at(column, row)
-  fewest = samples.hops_from(layout, from)
+  fewest = samples.hops_from(layout, samples.onward_lanes(layout), from)
   var router = Router(layout), rng = random.new(1)
   for to in 0..layout.grid.junction_count() by 11 {
     planned = router.plan(from, to, edit rng)
-    expect planned.map(route => route.size) == fewest.get(to)
+    expect planned.map(route => route.size) == fewest[to]
     if planned is some(route) {
       expect layout.permits_all(route) and layout.exits(from).has(route[0])
       expect layout.grid.end_of(route[route.size - 1]) == to

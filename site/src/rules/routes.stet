@@ -26,6 +26,15 @@ pub spec fn is_pen(layout: Layout, pen: [Bool]) -> Bool {
   }
 }
 
+// One lane leads to another if no pen can shut the first in and the second out.
+pub spec fn leads_to(layout: Layout, from: Int, to: Int) -> Bool {
+  0 <= from < layout.grid.lane_count()
+    and 0 <= to < layout.grid.lane_count()
+    and every pen: List<Bool> {
+      if is_pen(layout, pen) and pen[from] { pen[to] }
+    }
+}
+
 // The pen has all the ways out of the sender, and none of the ways into the receiver.
 pub spec fn keeps_apart(layout: Layout, trip: Trip, pen: [Bool]) -> Bool {
   is_pen(layout, pen) and every lane: Lane {
@@ -42,7 +51,9 @@ pub spec fn is_stranded(layout: Layout, trip: Trip) -> Bool {
 
 pub spec fn joins_all(layout: Layout) -> Bool {
   every from in 0..layout.grid.junction_count() {
-    every to in 0..layout.grid.junction_count() { from == to or not is_stranded(layout, Trip { from, to }) }
+    every to in 0..layout.grid.junction_count() {
+      from == to or not is_stranded(layout, Trip { from, to })
+    }
   }
 }
 

@@ -105,16 +105,25 @@ pub fn fewest_hops(layout: Layout, from: Junction, to: Junction) -> Int? {
   hops
 }
 
-// The same for every receiver that can be reached, and quick enough for a large grid.
-pub fn hops_from(layout: Layout, from: Junction) -> Map<Junction, Int> {
-  var front = lanes_from(from).filter(lane => layout.is_open(lane) and not lane.is_second)
-  var seen = Set.of(front), fewest = Map<Junction, Int>(), hops = 1
+// For each lane's index, the junction that it ends at and the lanes that it may lead into.
+pub fn onward_lanes(layout: Layout) -> List<(Junction, List<Size>)> {
+  List.filled_by(layout.grid.lane_count(), index => {
+    end = layout.grid.end_of(Lane.at(index))
+    lanes = List.filled_by(8, k => Size(end * 8 + k))
+    (end, lanes.filter(next => layout.permits(Lane.at(index), Lane.at(next))))
+  })
+}
+
+// The same as fewest_hops for each receiver, and quick enough for a large grid.
+pub fn hops_from(layout: Layout, onward: [(Junction, List<Size>)], from: Junction) -> List<Int?> {
+  var front = layout.exits(from).map(lane => lane.index()), hops = 1
+  var is_seen = List.filled(onward.size, false)
+  var fewest: List<Int?> = List.filled(layout.grid.junction_count(), none)
   while not front.is_empty() {
-    for last in replace(edit front, []) {
-      here = layout.grid.end_of(last)
-      _ = fewest.get_or_insert(here, hops)
-      for lane in lanes_from(here) {
-        if layout.permits(last, lane) and seen.add(lane) { front.push(lane) }
+    for index in replace(edit front, []) {
+      if fewest[onward[index].0] is none { fewest[onward[index].0] = hops }
+      for next in onward[index].1 {
+        if not replace(edit is_seen[next], true) { front.push(next) }
       }
     }
 
@@ -123,5 +132,3 @@ pub fn hops_from(layout: Layout, from: Junction) -> Map<Junction, Int> {
 
   fewest
 }
-
-fn lanes_from(from: Junction) -> List<Lane> { List.filled_by(8, k => Lane.at(from * 8 + k)) }

@@ -18,13 +18,12 @@ pub type Survey {
 pub fn Survey.of(layout: Layout) -> Survey {
   claim identical(result.layout, layout)
 
-  permitted = Moves(layout)
   verdict: Verdict = match judge(layout) {
-    :circle(lanes) => :circle(clear_circle.find(layout, permitted, lanes))
+    :circle(lanes) => :circle(clear_circle.find(layout, Moves(layout), lanes))
     :knot_free(heights) => :knot_free(heights)
   }
 
-  Survey { layout, verdict, reach: Reach.of(layout, permitted) }
+  Survey { layout, verdict, reach: Reach.of(layout) }
 }
 
 pub fn Survey.is_knot_free(self) -> Bool { @verdict is :knot_free(_) }
