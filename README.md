@@ -55,6 +55,8 @@ world.stet. `stet prove --list-claims` prints them.
    one, and while knots may not snap, no tick moves them.
 8. **A message gives up only if no permitted route joins its sender to its receiver,** however long
    that route would be, on the layout that the worms are on.
+9. **If the count of trips finds none stranded, every junction can reach every other,** at every size.
+   A count that finishes late is only used if it's of the layout as it now is.
 
 The proofs are about calls that return, so they don't rule out a panic. An index that's out of range,
 or a layout of another size under running worms, is checked at run time. Nor do they say that every
@@ -90,6 +92,8 @@ These are only tested:
   unwatched world doesn't freeze. That can be turned off.
 - A message's receiver is at most 12 columns and 12 rows away. A tick only spends so long on finding
   routes, so a large grid has fewer worms if many trips are roundabout or are stranded by bans.
+- Every trip is counted. On the two large grids a worker does that, and meanwhile the panel says that
+  it's counting. Of the closest stranded pairs, one that doesn't straddle a seam is marked if there is one.
 
 ## The code
 

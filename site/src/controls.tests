@@ -1,7 +1,8 @@
 // The panel works without a GPU, so these tests are quick.
-import test_tabs { BrowserTab, css, open_tab }
+import test_tabs { BrowserTab, css, open_tab, wait }
 import ./looking { Screen }
 import ./rules/grid { Grid }
+import ./rules/samples
 import ./rules/schemes { Scheme }
 import ./rules/turns { Turn }
 
@@ -66,12 +67,40 @@ fn walled_grid(size: Str, grid: Grid) -> Screen {
   Screen { tab, grid }
 }
 
-test "one cut on the large grid strands trips, and the panel says so" {
+const all_joined = "Every junction can reach every other."
+const few_stranded = "No route for 1% of trips, like ○ to □."
+
+// Straight after a change, the verdict is in and the count isn't.
+fn expect_a_slow_count(tab: BrowserTab, answer: Str) {
+  expect tab.texts(css(".verdict h2, .reach")) == ["Knot-free", "Counting the trips…"]
+  wait(50ms)
+  expect tab.texts(css(".reach")) == [answer]
+}
+
+test "one cut on a large grid strands trips, and the panel says so" {
+  set_time_limit(2m)
+  (size, grid) = each(("Large", Grid { width: 56, height: 36 }), ("Vast", samples.vast))
+  screen = walled_grid(size, grid)
+  wait(50ms)
+  screen.tap(10.0, 1.5)
+  expect_a_slow_count(screen.tab, few_stranded)
+  screen.tab.click("Undo")
+  expect_a_slow_count(screen.tab, all_joined)
+  screen.tab.press("ctrl+shift+z")
+  expect_a_slow_count(screen.tab, few_stranded)
+}
+
+// In a test, a worker's job takes 10 ms.
+test "a count that's overtaken by a change is never shown" {
+  set_time_limit(2m)
   screen = walled_grid("Large", Grid { width: 56, height: 36 })
   screen.tap(10.0, 1.5)
-  expect screen.tab.texts(css(".reach")) == ["No route for 1% of trips, like ○ to □."]
+  wait(50ms)
   screen.tab.click("Undo")
-  expect screen.tab.texts(css(".reach")) == ["Every junction can reach every other."]
+  wait(each(0ms, 5ms, 50ms))
+  screen.tab.press("ctrl+shift+z")
+  always(() => screen.tab.texts(css(".reach")) != [all_joined], () => wait(50ms))
+  expect screen.tab.texts(css(".reach")) == [few_stranded]
 }
 
 // This is the junction in the middle of the opening grid, or one that's so many columns east of it.

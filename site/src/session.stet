@@ -1,10 +1,12 @@
 // What the student has chosen. The panel and the canvas both change it through these functions.
+import worker
 import extra/undo { History }
 import widgets/toasts
 import ./pace
 import ./rules/grid { Grid, Junction, Link, Seam }
 import ./rules/layout { Layout }
 import ./rules/puzzles { Goal, Puzzle }
+import ./rules/reach { Reach, is_slow_to_count }
 import ./rules/schemes { Scheme }
 import ./rules/survey { Survey }
 import ./rules/turns { Turn }
@@ -13,6 +15,19 @@ pub var layout = Layout(Grid { width: 24, height: 16 })
 pub live grid = @layout.grid
 pub live survey = Survey.of(@layout)
 pub var history = no_history()
+
+// It's none while the layout's trips are still being counted.
+pub live reach = Reach.so_far(@layout, @counted)
+var counted: Reach? = none
+
+// A large grid's trips are counted on another core, or here if the worker can't be loaded.
+task count_trips {
+  run while is_slow_to_count(@grid)
+  restart on @layout
+
+  current = @layout
+  @counted = await worker.run(() => Reach.of(current)) else Reach.of(current)
+}
 
 // The junction whose turns the dials show. If it's none, they show every junction's.
 pub var selected: Junction? = none

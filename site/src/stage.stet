@@ -79,7 +79,7 @@ fn current_marks() -> List<Mark> {
     shown.push(Mark.around(session.grid, :junction(junction), marks.chosen))
   }
 
-  if session.survey.reach.stranded is some(trip) { shown.extend(marks.ends_of(session.grid, trip)) }
+  if session.reach?.stranded is some(trip) { shown.extend(marks.ends_of(session.grid, trip)) }
   shown
 }
 

@@ -40,8 +40,6 @@ fn describe(reach: Reach) -> Text {
 }
 
 pub view VerdictCard() {
-  live reach = session.survey.reach
-
   <div class="verdict" class.safe={session.survey.is_knot_free()} role="status">
     match session.survey.verdict {
       :knot_free(_) => {
@@ -71,9 +69,13 @@ pub view VerdictCard() {
         </p>
       }
     }
-    <p class="reach" class.stranded={@reach.stranded is not none}>
-      <Icon name={if @reach.stranded is none { icons.check } else { icons.unlink }}/>
-      {describe(@reach)}
-    </p>
+    if session.reach is some(reach) {
+      <p class="reach" class.stranded={reach.stranded is not none}>
+        <Icon name={if reach.stranded is none { icons.check } else { icons.unlink }}/>
+        {describe(reach)}
+      </p>
+    } else {
+      <p class="reach"><Icon name={icons.hourglass}/>"Counting the trips…"</p>
+    }
   </div>
 }

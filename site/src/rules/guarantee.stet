@@ -1,7 +1,11 @@
 // What the world promises, about any traffic that there could ever be. None of this runs.
+import ./flood { Flood }
 import ./grid { Lane }
 import ./knots { is_knot }
+import ./moves { Moves }
 import ./network { Network, Settings }
+import ./reach { Reach }
+import ./routes { Trip, is_route }
 import ./survey { Survey }
 import ./traffic { Traffic, WormId, has_moved }
 import ./turns { Turn }
@@ -61,6 +65,15 @@ pub proof fn the_verdict_is_right(survey: Survey, lanes: [Lane]) {
 
   if survey.verdict is :knot_free(heights) {
     verdict.downhill_has_no_circle(survey.layout, heights, lanes)
+  }
+}
+
+// If the count finds no stranded trip, then any two junctions have a route, which a flood finds.
+pub proof fn the_check_mark_is_right(reach: Reach, trip: Trip) {
+  require reach.stranded is none and trip.from != trip.to
+  require reach.layout.grid.has(trip.from) and reach.layout.grid.has(trip.to)
+  claim if Flood.of(Moves(reach.layout), trip) returns flood {
+    flood.route is some(lanes) and is_route(reach.layout, trip, lanes)
   }
 }
 

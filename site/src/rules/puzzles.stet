@@ -1,6 +1,7 @@
 // Small puzzles, each of which teaches one thing about knots.
 import ./grid { Grid, Seam, Side }
 import ./layout { Layout }
+import ./reach { Reach }
 import ./schemes { Scheme }
 import ./survey { Survey }
 import ./turns { Turn }
@@ -32,7 +33,7 @@ pub data Goal { label: Text, is_met: Bool }
 pub fn Puzzle.goals(self, layout: Layout, survey: Survey) -> List<Goal> {
   knot_free = Goal {
     label: "Knot-free, with every trip possible",
-    is_met: survey.is_knot_free() and survey.reach.stranded is none,
+    is_met: survey.is_knot_free() and Reach.of(layout).stranded is none,
   }
 
   no_cuts = Goal { label: "No links cut", is_met: layout.count_cuts() == 0 }

@@ -7,15 +7,35 @@ import ./moves { Moves }
 import ./routes { Trip, is_exit, is_stranded, joins_all, leads_to }
 
 // Of the `pairs` of a sender and another junction, `joined` have a route. `stranded` is the closest
-// pair that doesn't.
-pub data Reach { pairs: Int, joined: Int, stranded: Trip? }
+// pair that doesn't. It keeps the layout that it's about, since a count can outlast its layout.
+pub type Reach {
+  pub readonly layout: Layout,
+  pub readonly pairs: Int,
+  pub readonly joined: Int,
+  pub readonly stranded: Trip?,
+}
+  claim if @stranded is none { joins_all(@layout) }
+
+// A grid with more junctions than this takes too long to count while the student waits.
+const most_junctions_counted_at_once = 400
+
+pub fn is_slow_to_count(grid: Grid) -> Bool { grid.junction_count() > most_junctions_counted_at_once }
+
+// What's known of a layout now, given the last slow count that finished.
+pub fn Reach.so_far(layout: Layout, counted: Reach?) -> Reach? {
+  claim if result is some(reach) { reach.layout == layout }
+  claim (result is none) == (is_slow_to_count(layout.grid) and counted?.layout != layout)
+
+  if not is_slow_to_count(layout.grid) { return Reach.of(layout) }
+  if counted?.layout == layout { counted } else { none }
+}
 
 // The vast grid has a hundred million trips, so they're counted for a batch of receivers at once.
 // Those are neighbors in one row, and each has a bit in a word.
 const batch_size = 32
 
 pub fn Reach.of(layout: Layout) -> Reach {
-  claim if result.stranded is none { joins_all(layout) }
+  claim identical(result.layout, layout)
 
   grid = layout.grid
   count = grid.junction_count()
@@ -40,7 +60,7 @@ pub fn Reach.of(layout: Layout) -> Reach {
     first += size
   }
 
-  Reach { pairs: count * (count - 1), joined, stranded }
+  Reach { layout, pairs: count * (count - 1), joined, stranded }
 }
 
 spec fn are_joined(layout: Layout, first: Int, end: Int, senders: Int) -> Bool {

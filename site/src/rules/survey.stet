@@ -1,17 +1,12 @@
-// All that the student is told about a layout: the verdict, and how many trips still have a route.
+// The verdict on a layout, with a circle that's easy to see if it can knot.
 import ./clear_circle
 import ./grid { Lane }
 import ./layout { Layout }
 import ./moves { Moves }
-import ./reach { Reach }
 import ./verdict { Verdict, is_circle, is_downhill, judge }
 
 // It keeps the layout that it's about, so that a verdict can't be paired with another one.
-pub type Survey {
-  pub readonly layout: Layout,
-  pub readonly verdict: Verdict,
-  pub readonly reach: Reach,
-}
+pub type Survey { pub readonly layout: Layout, pub readonly verdict: Verdict }
   claim if @verdict is :circle(lanes) { is_circle(@layout, lanes) }
   claim if @verdict is :knot_free(heights) { is_downhill(@layout, heights) }
 
@@ -23,7 +18,7 @@ pub fn Survey.of(layout: Layout) -> Survey {
     :knot_free(heights) => :knot_free(heights)
   }
 
-  Survey { layout, verdict, reach: Reach.of(layout) }
+  Survey { layout, verdict }
 }
 
 pub fn Survey.is_knot_free(self) -> Bool { @verdict is :knot_free(_) }

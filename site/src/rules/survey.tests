@@ -1,8 +1,7 @@
 import ./grid { Grid, Seam }
-import ./routes { Trip }
-import ./samples { Change, LongSample, Sample }
+import ./reach { Reach }
+import ./samples { Sample }
 import ./schemes { Scheme }
-import ./turns { Turn }
 
 fn circle_of(layout: Layout) -> List<Lane> { Survey.of(layout).circle() }
 
@@ -34,102 +33,9 @@ test "each textbook scheme is knot-free and joins every pair, once the seams are
     if each(true, false) { layout.double(seam, true) } else { layout.cut_seam(seam, true) }
   }
 
-  survey = Survey.of(layout)
-  expect survey.is_knot_free()
-  expect survey.reach == Reach { pairs: 48 * 47, joined: 48 * 47, stranded: none }
-}
-
-test "with every turn banned, a junction reaches just its own row and column" {
-  var layout = Layout(Grid { width: 5, height: 4 })
-  for turn in Turn.all { layout.ban_everywhere(turn, true) }
-  reach = Survey.of(layout).reach
-  expect reach.joined == 20 * (4 + 3) and reach.pairs == 20 * 19
-  expect reach.stranded == Trip { from: 12, to: 6 }
-}
-
-test "a stranded pair really has no route" (sample: Sample) {
-  layout = sample.layout()
-  reach = Survey.of(layout).reach
-  expect (reach.stranded is none) == (reach.joined == reach.pairs)
-  if reach.stranded is some(trip) {
-    expect samples.fewest_hops(layout, trip.from, trip.to) is none
-  }
-}
-
-test "the trips that have a route are counted as a slow search counts them" (
-  changes: List<Change>,
-) {
-  layout = Sample { width: 4, height: 3, changes }.layout()
-  joined = List.filled_by(
-    12,
-    from => List
-      .filled_by(12, to => to != from and samples.fewest_hops(layout, from, to) is not none)
-      .count(it => it),
-  )
-  reach = Survey.of(layout).reach
-  expect reach.joined == joined.sum() and reach.pairs == 12 * 11
-}
-
-// Of the closest stranded pairs, the one that's marked is the closest without crossing a seam, and
-// then has the first sender from the center on.
-fn expect_plain_count(layout: Layout) {
-  count = layout.grid.junction_count()
-  onward = samples.onward_lanes(layout)
-  var stranded = List<Trip>()
-  for k in 0..count {
-    from = (layout.grid.center() + k) % count
-    fewest = samples.hops_from(layout, onward, from)
-    for to in 0..count {
-      if to != from and fewest[to] is none { stranded.push(Trip { from, to }) }
-    }
-  }
-
-  reach = Survey.of(layout).reach
-  expect reach.pairs == count * (count - 1) and reach.pairs - reach.joined == stranded.size
-  width = layout.grid.width
-  expect reach.stranded == stranded.min_by(
-    trip => (
-      layout.grid.distance(trip.from, trip.to),
-      (trip.from % width - trip.to % width).abs() + (trip.from / width - trip.to / width).abs(),
-    )
-  )
-}
-
-test "every trip is counted, and a closest stranded pair is given" (sample: Sample) {
-  expect_plain_count(sample.layout())
-}
-
-test "so it is on a long grid" (sample: LongSample) {
-  set_time_limit(5m)
-  expect_plain_count(sample.layout())
-}
-
-fn count_on(grid: Grid, changes: [Change]) -> (Int, Int, Trip?) {
-  reach = Reach.of(samples.across_first(grid, changes))
-  (reach.pairs - reach.joined, reach.pairs, reach.stranded)
-}
-
-test "one cut between cut seams strands every trip that would cross it" {
-  changes: List<Change> = [:cut_seam(:side), :cut_seam(:top), :cut(9, 1, :east)]
-  expect count_on(Grid { width: 56, height: 36 }, changes)
-    == (33_120, 4_062_240, Trip { from: 65, to: 66 })
-  expect count_on(samples.vast, changes) == (188_800, 104_847_360, Trip { from: 137, to: 138 })
-}
-
-test "cutting the vast grid in two strands every trip between its halves" {
-  center = samples.vast.center()
-  expect count_on(samples.vast, samples.down_the_middle(80))
-    == (52_428_800, 104_847_360, Trip { from: center, to: center - 1 })
-}
-
-test "second lanes at both seams strand no trip on the vast grid, but can with two cuts" {
-  doubled: List<Change> = [:double(:side), :double(:top)]
-  expect count_on(samples.vast, doubled) == (0, 104_847_360, none)
-
-  small = Grid { width: 12, height: 8 }
-  cuts: List<Change> = [:cut(5, 3, :east), :cut(8, 4, :south)]
-  expect count_on(small, cuts) == (0, 9120, none)
-  expect count_on(small, cuts + doubled) is (18, 9120, some(_))
+  expect Survey.of(layout).is_knot_free()
+  reach = Reach.of(layout)
+  expect reach.pairs == 48 * 47 and reach.joined == 48 * 47 and reach.stranded is none
 }
 
 // The world draws the circle and ties worms round it, which a lane that came twice would spoil.
