@@ -19,13 +19,20 @@ To run it:
     stet prove    # proves the claims
     stet test     # runs the tests, some of them in Chromium
 
-## Questions for the owner
+## What to expect
 
-1. **May second lanes take routes away?** No trip crosses two doubled seams, so on a grid with cuts,
-   adding them can strand trips. The panel reports those. Going back to the first lanes at a turn
-   would keep the routes, but schemes that turn freely could then knot.
-2. **Should work outlast a reload?** Layouts and solved puzzles don't, so each visit opens on the same
-   world. If the GPU is lost, they're kept, but the traffic and the view start again.
+- **A message takes a shortest permitted route, however long,** and only gives up if it has none. Its
+  receiver is at most 12 columns and 12 rows away. A tick only spends so long on finding routes, so a
+  large grid has fewer worms if many trips are roundabout or are stranded by bans. A grid that's cut in
+  two keeps its crowd.
+- **Every trip is counted, at every size.** On Large and Vast a worker does that, and until it's done
+  the panel says that it's counting. A closest stranded pair is marked, and among those, one that
+  doesn't straddle a seam comes first.
+- **Second lanes can take routes away,** since a trip crosses only one seam that has them. The panel
+  says so when both seams have them and trips are stranded.
+- **A reload opens the same fresh world,** without the layouts or the solved puzzles. If the GPU is
+  lost, those are kept, but the traffic and the view start again.
+- **A knot may close without a warning** on the tick before.
 
 ## The rules that it keeps
 
@@ -90,10 +97,6 @@ These are only tested:
 - Each puzzle keeps its own layout and Undo history, and so does the student's own grid.
 - After 40 ticks a knot snaps, which takes its worms and their queue off the grid, so that an
   unwatched world doesn't freeze. That can be turned off.
-- A message's receiver is at most 12 columns and 12 rows away. A tick only spends so long on finding
-  routes, so a large grid has fewer worms if many trips are roundabout or are stranded by bans.
-- Every trip is counted. On the two large grids a worker does that, and meanwhile the panel says that
-  it's counting. Of the closest stranded pairs, one that doesn't straddle a seam is marked if there is one.
 
 ## The code
 

@@ -69,10 +69,13 @@ main { display: grid; grid-template-columns: 344px 1fr; height: 100dvh; }
 .panel .verdict button.small { position: absolute; top: 12px; right: 12px; color: var(--tone); border-color: color-mix(in srgb, var(--tone) 45%, transparent); }
 .verdict h2 { display: flex; align-items: center; gap: 8px; margin: 0; font-size: 18px; color: var(--tone); }
 
-/* The dials mustn't move under the pointer when the verdict's words change. */
+/* The dials mustn't move under the pointer when the verdict's words change. So there's always a
+   last row for the note on second lanes, which reaches into the padding. */
+.verdict { grid-template-rows: auto auto auto 4px; }
 .reason { min-height: 4lh; }
 .reach { display: flex; align-items: center; gap: 6px; color: var(--quiet); }
-.reach.stranded { color: #f7a8e0; }
+.reach.stranded, .one-seam { color: #f7a8e0; }
+.panel .one-seam { margin-top: -6px; font-size: 12px; line-height: 1.2; }
 
 .dials { display: flex; justify-content: space-evenly; }
 .dial { position: relative; display: grid; grid-template-columns: 62px 62px; }

@@ -103,6 +103,33 @@ test "a count that's overtaken by a change is never shown" {
   expect screen.tab.texts(css(".reach")) == [few_stranded]
 }
 
+test "if second lanes at both seams may be what strands trips, the panel adds why" {
+  set_time_limit(2m)
+  tab = looking.open().tab
+  for label in ["Traffic", "Small", "Layout", "Across first"] { tab.click(label) }
+  (side, top) = ("Second lanes at the side seam", "Second lanes at the top seam")
+  for label in [side, top] { tab.click(label) }
+  expect verdict_in(tab)[2..] == [all_joined]
+
+  for label in [side, top] { tab.click(label) }
+  screen = Screen { tab, grid: Grid { width: 12, height: 8 } }
+  screen.tap(6.0, 3.5)
+  screen.tap(8.5, 5.0)
+  expect verdict_in(tab)[2..] == [all_joined]
+
+  place = tab.bounding_box(top)
+  for label in [side, top] { tab.click(label) }
+  expect verdict_in(tab)[2..] == [few_stranded, "A trip can cross only one seam with second lanes."]
+  expect tab.bounding_box(top) == place
+
+  for label in [side, top] { tab.click(label) }
+  expect verdict_in(tab)[2..] == [all_joined]
+
+  // Trips are stranded again, but just one seam has second lanes.
+  for label in [each(side, top), "Ban east to south"] { tab.click(label) }
+  expect verdict_in(tab)[2..] is [line] and line.starts_with("No route")
+}
+
 // This is the junction in the middle of the opening grid, or one that's so many columns east of it.
 fn choose_junction(tab: BrowserTab, east: Int = 0) {
   box = tab.bounding_box(css("canvas"))

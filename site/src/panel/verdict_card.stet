@@ -1,6 +1,6 @@
 // Says whether the layout can knot, and who can still reach whom.
 import icons { Icon }
-import ../rules/grid { Lane }
+import ../rules/grid { Lane, Seam }
 import ../rules/reach { Reach }
 import ../rules/turns { turn_between }
 import ../session
@@ -74,6 +74,9 @@ pub view VerdictCard() {
         <Icon name={if reach.stranded is none { icons.check } else { icons.unlink }}/>
         {describe(reach)}
       </p>
+      if reach.stranded is not none and Seam.all.all(seam => reach.layout.is_doubled(seam)) {
+        <p class="one-seam">"A trip can cross only one seam with second lanes."</p>
+      }
     } else {
       <p class="reach"><Icon name={icons.hourglass}/>"Counting the trips…"</p>
     }
