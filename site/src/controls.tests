@@ -86,7 +86,7 @@ test "one cut on a large grid strands trips, and the panel says so" {
   expect_a_slow_count(screen.tab, few_stranded)
   screen.tab.click("Undo")
   expect_a_slow_count(screen.tab, all_joined)
-  screen.tab.press("ctrl+shift+z")
+  screen.tab.click("Redo")
   expect_a_slow_count(screen.tab, few_stranded)
 }
 
@@ -352,6 +352,16 @@ test "a change can be undone and redone, and so can starting over" {
   expect tab.texts(css(".schemes [aria-pressed=true]")) == ["Anything goes"]
   tab.press("ctrl+z")
   expect tab.texts(css(".schemes [aria-pressed=true]")) == ["North last"]
+}
+
+test "Redo is enabled just while there's something to redo" {
+  screen = Screen { tab: open_tab("/") }
+  expect screen.tab.is_disabled("Redo")
+  screen.tap(20.0, 3.5)
+  screen.tab.click("Undo")
+  expect screen.tab.is_enabled("Redo")
+  screen.tap(4.0, 3.5)
+  expect screen.tab.is_disabled("Redo")
 }
 
 test "the help explains the colors" {

@@ -54,4 +54,5 @@ test "the student's own layout and each puzzle's keep their changes, wherever th
 fn expect_to_show(tab: BrowserTab, trail: Trail) {
   expect tab.texts(css(".schemes [aria-pressed=true]")) == [trail.schemes[trail.at].label]
   expect tab.is_disabled("Undo") == (trail.at == 0)
+  expect tab.is_disabled("Redo") == (trail.at == trail.schemes.size - 1)
 }

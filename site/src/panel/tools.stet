@@ -50,6 +50,12 @@ pub view Tools() {
       disabled={not session.history.can_undo()}
       on.click={run(:undo)}
     />
+    <Tool
+      label="Redo"
+      icon={icons.redo_2}
+      disabled={not session.history.can_redo()}
+      on.click={run(:redo)}
+    />
     <Tool label="Start over" icon={icons.eraser} on.click={session.start_over()}/>
     <Tool label="Help" icon={icons.circle_question_mark} on.click={run(:help)}/>
   </div>
