@@ -47,6 +47,14 @@ test "the ends of a trip that has no route are marked in pink" {
   expect is_pink(screen.color_at(6.5 + 0.3, 3.5 + 0.26))
 }
 
+test "the alarm for a knot with no queue doesn't mention one" {
+  set_time_limit(5m)
+  screen = empty_grid()
+  screen.tab.click("Tie it")
+  wait(2s)
+  expect screen.tab.texts(css(".alarm")) == ["4 worms are knotted."]
+}
+
 // Under these rules the highest lane has 18 moves below it, counting itself. `high` has 14 and
 // `low` has 2, so the tide reaches them 4 and 16 eighteenths of the way through its five seconds.
 test "the tide runs when a layout becomes knot-free, from the high lanes to the low" {

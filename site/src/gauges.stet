@@ -42,8 +42,10 @@ pub view Gauges(meter: Meter) {
     </svg>
   </div>
   if now.knotted > 0 {
+    behind = now.stuck - now.knotted
     <p class="alarm">
-      "{now.knotted.with_noun("worm is", "worms are")} knotted, with {(now.stuck - now.knotted).with_commas()} stuck behind."
+      "{now.knotted.with_noun("worm is", "worms are")} knotted"
+      if behind > 0 { ", with {behind.with_commas()} stuck behind." } else { "." }
     </p>
   }
 }
