@@ -1,6 +1,7 @@
 import ../rules/grid { Grid, Lane }
 import ../rules/network { Settings }
 import ../rules/samples { Change }
+import ../rules/worm { Length }
 
 const board = Grid { width: 6, height: 5 }
 
@@ -45,4 +46,32 @@ test "after any change, worms are drawn in every lane that's held, and in none t
 fn lies_in(piece: Piece, grid: Grid, lane: Lane) -> Bool {
   own = Track(grid, none, lane)
   piece.track.junction == own.junction and piece.track.exit == own.exit
+}
+
+// The length of each stretch of eye that's drawn along one side of a worm. An eye is the only part
+// that's solid and has no hue.
+fn eyes_of(route: List<Lane>, length: Length, moves: Int, phase: F32) -> List<F32> {
+  var worm = Worm(route, length), pieces = List<Piece>()
+  for _ in 0..moves { worm.crawl() }
+  add_pieces(edit pieces, Layout(board), worm, body_of(worm))
+
+  var eyes = List<F32>(), was_eye = false
+  for piece in pieces {
+    for k in 0..200 {
+      point = RibbonPoint { share: F32(k) / 200, aside: 0.052, right: vec2(0, 1) }
+      is_eye = piece.color_at(point, phase, 0.001) is some(color)
+        and color.a == 1
+        and abs(color.r - color.g) + abs(color.g - color.b) < 0.0001
+      if is_eye and not was_eye { eyes.push(0) }
+      if is_eye { eyes[eyes.size - 1] += piece.track.length / 200 }
+      was_eye = is_eye
+    }
+  }
+
+  eyes
+}
+
+test "a head has one pair of eyes just after a burrow, and just after a turn" {
+  route = samples.walk(board, 0, [:east, :east, :south, :south, :south])
+  expect eyes_of(route, 3, each(2, 4), 0.19).size == 1
 }
