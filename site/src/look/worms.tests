@@ -1,4 +1,4 @@
-import ../rules/grid { Grid, Lane }
+import ../rules/grid { Grid, Heading, Lane }
 import ../rules/network { Settings }
 import ../rules/samples { Change }
 import ../rules/worm { Length }
@@ -74,4 +74,26 @@ fn eyes_of(route: List<Lane>, length: Length, moves: Int, phase: F32) -> List<F3
 test "a head has one pair of eyes just after a burrow, and just after a turn" {
   route = samples.walk(board, 0, [:east, :east, :south, :south, :south])
   expect eyes_of(route, 3, each(2, 4), 0.19).size == 1
+}
+
+type Swerve = Int where -1 <= it <= 1
+type Step = Int where 1 <= it <= 5
+
+test "a head has one pair of eyes, of one size, all along any route in either set of lanes" (
+  swerves: [Swerve; 4],
+  first_in_second_lanes: Step,
+) {
+  var headings: List<Heading> = [:east]
+  for swerve in swerves {
+    headings.push(Heading.all[(Int(headings[headings.size - 1]) + swerve).floor_mod(4)])
+  }
+
+  var route = samples.walk(board, 0, headings)
+  for edit lane in route[first_in_second_lanes..] { lane.is_second = true }
+
+  for frame in 0..7 * 23 {
+    eyes = eyes_of(route, 2, frame / 23 + 1, F32(frame % 23) / 23)
+    is_above_ground = 23 <= frame <= 23 * 4 + 11
+    expect if is_above_ground { eyes is [size] and 0.07 < size < 0.1 } else { eyes.size <= 1 }
+  }
 }
