@@ -36,16 +36,18 @@ const hues: [Rgb; _] = [
 
 // One lane's share of a worm. `step`, `head` and `route_size` count lanes along the route. `head`
 // is where the head will be at the end of this tick, and `waited` is 0 if it's on its way there.
-pub data Piece { track: Track, step: F32, body: Body }
+// Tracks differ in length, so `to_head` measures the way there from the start of this one.
+pub data Piece { track: Track, step: F32, to_head: F32 = 0, body: Body }
 
-// `stuck_for` counts the ticks that the worm has been in a knot or behind one, and it turns to
-// `stuck_color` over the first few.
+// `stride` is the length of the head's last move. `stuck_for` counts the ticks that the worm has
+// been in a knot or behind one, and it turns to `stuck_color` over the first few.
 data Body {
   color: Rgb,
   head: F32,
   length: F32,
   route_size: F32,
   waited: F32,
+  stride: F32 = 1,
   stuck_for: F32 = 0,
   stuck_color: Rgb = frost,
 }
@@ -86,8 +88,22 @@ fn body_of(worm: Worm) -> Body {
 }
 
 fn add_pieces(edit pieces: List<Piece>, layout: Layout, worm: Worm, body: Body) {
+  first = pieces.size
   for step in first_drawn(layout, worm)..worm.nose() {
     pieces.push(Piece { track: Track.along(layout.grid, worm.route, step), step: F32(step), body })
+  }
+
+  // In the receiver's burrow, each move is one link long.
+  var to_head = F32(worm.progress - worm.nose())
+  stride = if to_head == 0 and pieces[first..].last() is some(front) {
+    front.track.length
+  } else {
+    1
+  }
+
+  for k in reverse first..pieces.size {
+    to_head += pieces[k].track.length
+    (pieces[k].to_head, pieces[k].body.stride) = (to_head, stride)
   }
 }
 
@@ -150,7 +166,8 @@ fn Piece.color_at(self, point: RibbonPoint, phase: F32, pixel: F32) -> Rgba? {
 
   // The wiggle belongs to the route, so each part of the body follows the head through it.
   aside = point.aside - sin(along * 4.3 + body.color.g * 40) * 0.014
-  from_nose = behind * @track.length
+  from_nose =
+    @to_head - point.share * @track.length - (body.head - body.head_at(phase)) * body.stride
   burrow = smoothstep(0, 0.3, min(along, body.route_size - along))
   radius = body.radius_at(behind, from_nose) * sqrt(burrow)
   coverage = saturate((radius - abs(aside)) / pixel + 0.5) * saturate(radius / pixel * 2)
