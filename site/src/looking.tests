@@ -25,7 +25,7 @@ pub fn Screen.draw(self) {
 pub fn Screen.pixel_of(self, x: F64, y: F64) -> (F64, F64) {
   box = @tab.bounding_box(css("canvas"))
   (width, height) = (F64(@grid.width), F64(@grid.height))
-  scale = min(box.width / width, box.height / height) * 0.88
+  scale = min(box.width / max(width, 5.0), box.height / max(height, 5.0)) * 0.88
   (box.width / 2.0 + (x - width / 2.0) * scale, box.height / 2.0 + (y - height / 2.0) * scale)
 }
 
