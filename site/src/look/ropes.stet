@@ -4,28 +4,41 @@ import gpu
 import graphics { RenderPass }
 import math { tau }
 import shading {
-  Quad, Rgb, Rgba, abs, black, cos, fract, mix, rgb, saturate, sin, smoothstep, vec2, white,
+  Quad, Rgb, Rgba, Vec2, abs, black, fract, mix, rgb, saturate, sin, smoothstep, vec2, white,
 }
 import ../rules/grid { Grid, Lane }
 import ../rules/network { Network, ticks_until_snap }
 import ../rules/worm { Worm }
-import ./track { RibbonPoint, Track }
+import ./track { Track }
 import ./viewport { Viewport }
 
 const gold = rgb(1.0, 0.62, 0.1)
 const amber = rgb(1.0, 0.3, 0.04)
 const scarlet = rgb(1.0, 0.06, 0.03)
 
-// One lane of a rope. `age` is the ticks since a knot was tied.
-pub data Strand { track: Track, kind: Kind, age: F32 = 0 }
+// An arrowhead or a bead reaches no further than this each way, with its shadow.
+const charm_radius: F32 = 0.2
+const most_charms = 3
+
+// A thread is drawn in this many slices to a lane, and smoothed over this share of one.
+const thread_slices = 40
+const smoothing: F32 = 0.2
+
+// One lane of a rope. `before` is the track that leads into it, and `age` is the ticks since a knot
+// was tied. A cord keeps within `room` on the right, so that it isn't pinched inside a turn.
+pub data Strand { track: Track, before: Track, kind: Kind, age: F32 = 0, room: F32 = 0 }
 
 pub type Kind = possible | closing | tight | plan
 
 pub fn circle(grid: Grid, lanes: [Lane], kind: Kind = :possible, age: Int = 0) -> List<Strand> {
+  tracks =
+    List.filled_by(lanes.size, k => Track(grid, lanes[(k - 1).floor_mod(lanes.size)], lanes[k]))
   List.filled_by(lanes.size, k => Strand {
-    track: Track(grid, lanes[(k + lanes.size - 1) % lanes.size], lanes[k]),
+    track: tracks[k],
+    before: tracks[(k - 1).floor_mod(lanes.size)],
     kind,
     age: F32(age),
+    room: track.tightest_turn(lanes[k]) * 0.5,
   })
 }
 
@@ -45,6 +58,7 @@ pub fn of_knots(network: Network) -> List<Strand> {
 pub fn of_plan(grid: Grid, worm: Worm) -> List<Strand> {
   List.filled_by(worm.route.size - worm.nose(), k => Strand {
     track: Track.along(grid, worm.route, worm.nose() + k),
+    before: Track.along(grid, worm.route, max(worm.nose() + k - 1, 0)),
     kind: :plan,
   })
 }
@@ -87,61 +101,167 @@ pub fn draw(
   phase: F32,
   beat: F32,
 ) {
-  camera = view.camera()
   for shift in view.shifts() {
-    pass.draw(
-      :triangle_strip,
-      track.ribbon_corners,
-      strands.size,
-      :premultiplied,
-      (corner, k) => {
-        strand = strands.items()[k]
-        (at, point) = strand.track.ribbon_corner(corner, 0.23)
-        (camera.project(view.first_copy(strand.track.junction) + shift + at), point)
-      },
-      (_, point, k) => {
-        strand = strands.items()[k]
-        match strand.kind {
-          :possible => strand.arrows(point, beat, view.pixel)
-          :closing | :tight => strand.cord(point, phase, beat, view.pixel)
-          :plan => strand.dots(point, beat, view.pixel)
-        }
-      },
-    )
+    draw_charms(edit pass, strands, view, shift, beat, is_lit: false)
+    draw_lines(edit pass, strands, view, shift)
+    draw_charms(edit pass, strands, view, shift, beat, is_lit: true)
+    draw_threads(edit pass, strands, view, shift, phase, beat)
   }
 }
 
-// A gold line, with arrowheads that march the way that the waiting would go.
-fn Strand.arrows(self, point: RibbonPoint, beat: F32, pixel: F32) -> Rgba {
-  aside = abs(point.aside)
-  ahead = (fract(point.share * 2 - beat) - 0.5) * @track.length / 2
-  to_arrowhead = max(abs(ahead + aside - 0.06) * 0.7 - 0.022, aside - 0.11)
-  outside = min(aside - max(0.022, pixel), to_arrowhead)
-  (gold * (1.3 * saturate(0.5 - outside / pixel))).with_alpha(smoothstep(0.05, 0, outside) * 0.85)
+fn Strand.is_cord(self) -> Bool { @kind is :closing | :tight }
+
+fn draw_lines(edit pass: RenderPass, strands: gpu.Buffer<Strand>, view: Viewport, shift: Vec2) {
+  camera = view.camera()
+  pass.draw(
+    :triangle_strip,
+    track.ribbon_corners,
+    strands.size,
+    :premultiplied,
+    (corner, k) => {
+      strand = strands.items()[k]
+      if strand.is_cord() { return none }
+      (at, blend) = strand.track.ribbon_corner(corner, 0.23)
+      (camera.project(view.first_copy(strand.track.junction) + shift + at), blend.aside)
+    },
+    (_, aside, k) => {
+      strand = strands.items()[k]
+      half_width = if strand.kind == :plan {
+        max(0.016, view.pixel * 0.7)
+      } else {
+        max(0.022, view.pixel)
+      }
+
+      outside = abs(aside) - half_width
+      (strand.color() * saturate(0.5 - outside / view.pixel)).with_alpha(strand.shadow(outside))
+    },
+  )
 }
 
-// A white line, with beads that run along it.
-fn Strand.dots(self, point: RibbonPoint, beat: F32, pixel: F32) -> Rgba {
-  to_bead =
-    vec2((fract(point.share * 3 - beat) - 0.5) * @track.length / 3, point.aside).length() - 0.06
-  outside = min(abs(point.aside) - max(0.016, pixel * 0.7), to_bead)
-  (white * saturate(0.5 - outside / pixel)).with_alpha(smoothstep(0.04, 0, outside))
+// Arrowheads march the way that the waiting would go, and beads run along a plan. Each has a square
+// of its own, so that a bend turns it and doesn't warp it. Their shadows go under the line.
+fn draw_charms(
+  edit pass: RenderPass,
+  strands: gpu.Buffer<Strand>,
+  view: Viewport,
+  shift: Vec2,
+  beat: F32,
+  is_lit: Bool,
+) {
+  camera = view.camera()
+  pass.draw(
+    :triangle_strip,
+    4,
+    strands.size * most_charms,
+    :premultiplied,
+    (corner, k) => {
+      (strand, place) = (strands.items()[k / most_charms], F32(k % most_charms) + fract(beat + 0.5))
+      if place >= strand.charm_count() { return none }
+      (center, forward) = strand.track.point_at(place / strand.charm_count())
+      at = (vec2(F32(corner % 2), F32(corner / 2)) * 2 - 1) * charm_radius
+      (
+        camera.project(
+          view.first_copy(strand.track.junction) + shift + center + at.rotate(forward)
+        ),
+        at,
+      )
+    },
+    (_, at, k) => {
+      strand = strands.items()[k / most_charms]
+      outside = if strand.kind == :plan {
+        at.length() - 0.06
+      } else {
+        max(abs(at.x + abs(at.y) - 0.06) * 0.7 - 0.022, abs(at.y) - 0.11)
+      }
+
+      if is_lit {
+        cover = saturate(0.5 - outside / view.pixel)
+        (strand.color() * cover).with_alpha(cover)
+      } else {
+        black.with_alpha(strand.shadow(outside))
+      }
+    },
+  )
+}
+
+fn Strand.charm_count(self) -> F32 {
+  match @kind {
+    :possible => 2
+    :plan => F32(most_charms)
+    :closing | :tight => 0
+  }
+}
+
+// The circle is gold, and a plan is white.
+fn Strand.color(self) -> Rgb {
+  if @kind == :plan { white } else { gold * 1.3 }
+}
+
+// `outside` is the distance from a shape's edge.
+fn Strand.shadow(self, outside: F32) -> F32 {
+  if @kind == :plan { smoothstep(0.04, 0, outside) } else { smoothstep(0.05, 0, outside) * 0.85 }
 }
 
 // Two threads wind round the worms. They hang loose while the knot is closing, then pull in, and
 // grow hotter until it snaps.
-fn Strand.cord(self, point: RibbonPoint, phase: F32, beat: F32, pixel: F32) -> Rgba {
-  tightness = if @kind == :tight { smoothstep(0, 5, @age + phase) } else { 0 }
-  width = mix(0.2, 0.125, tightness)
-  twist = (point.share - beat / 2) * tau
-  slope = cos(twist) * width * tau / @track.length
-  distance = abs(abs(point.aside) - abs(sin(twist)) * width) / vec2(1, slope).length()
-  thread = saturate((max(0.015, pixel * 0.6) - distance) / pixel + 0.5)
-  color = if @kind == :tight {
+fn draw_threads(
+  edit pass: RenderPass,
+  strands: gpu.Buffer<Strand>,
+  view: Viewport,
+  shift: Vec2,
+  phase: F32,
+  beat: F32,
+) {
+  (camera, half_width) = (view.camera(), max(0.015, view.pixel * 0.6))
+  pass.draw(
+    :triangle_strip,
+    2 * (thread_slices + 1),
+    strands.size * 2,
+    :premultiplied,
+    (corner, k) => {
+      strand = strands.items()[k / 2]
+      if not strand.is_cord() { return none }
+      share = F32(corner / 2) / F32(thread_slices)
+      (point, forward) = strand.thread_at(share, (F32(k % 2) - beat) / 2, phase)
+      aside = (F32(corner % 2) * 2 - 1) * (half_width + view.pixel)
+      at = point + forward.perpendicular() * aside
+      (camera.project(view.first_copy(strand.track.junction) + shift + at), aside)
+    },
+    (_, aside, k) => {
+      cover = saturate((half_width - abs(aside)) / view.pixel + 0.5)
+      (strands.items()[k / 2].heat(phase) * cover).with_alpha(cover)
+    },
+  )
+}
+
+fn Strand.heat(self, phase: F32) -> Rgb {
+  if @kind == :tight {
     scarlet.mix(amber, 0.25) * (1.8 + @strain(phase).powi(4) * 7)
   } else {
     amber * 0.9
   }
+}
 
-  (color * thread).with_alpha(thread)
+// A point on a thread that has been wound on by `turns`, and its direction. It's the mean of a
+// short stretch, or the thread would kink wherever a bend begins or ends.
+fn Strand.thread_at(self, share: F32, turns: F32, phase: F32) -> (Vec2, Vec2) {
+  left = mix(0.21, 0.135, if @kind == :tight { smoothstep(0, 5, @age + phase) } else { 0 })
+  var sum = Vec2.zero(), forward = Vec2.zero()
+  for k in 0..9 {
+    along = share - smoothing * F32(k) / 8
+    (point, direction) = if along < 0 {
+      @before.point_at(along + 1)
+    } else {
+      @track.point_at(along)
+    }
+
+    aside = mix(-left, min(left, @room), 0.5 + 0.5 * sin((along + turns) * tau))
+    at = point
+      + direction.perpendicular() * aside
+      + (if along < 0 { @track.start - @before.end } else { Vec2.zero() })
+    sum += at
+    forward += at * F32(4 - k)
+  }
+
+  (sum / 9, forward.normalize_or_zero())
 }

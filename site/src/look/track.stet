@@ -16,7 +16,8 @@ const quarter_circle_handle: F32 = 0.55
 
 // The way through one junction and along the lane beyond it. It's a Bézier curve from `start` to
 // `exit`, which takes up `bend` of the `length`, and then a straight line to `end`. The points are
-// measured from the `junction`.
+// measured from the `junction`. If the bend is round, `curvature` is 1 over its radius, and is
+// negative to the left.
 pub data Track {
   junction: Vec2,
   start: Vec2,
@@ -25,6 +26,7 @@ pub data Track {
   exit: Vec2,
   end: Vec2,
   bend: F32,
+  curvature: F32,
   length: F32,
 }
 
@@ -38,6 +40,7 @@ pub fn Track.new(grid: Grid, previous: Lane?, lane: Lane, is_last: Bool = false)
   end = beside(lane) + outward * (if is_last { 1 } else { 1 - stop_of(lane) })
 
   is_straight = before.heading == lane.heading
+  is_round = not is_straight and before.is_second == lane.is_second
   handle = if is_straight { 1.0 / 3.0 } else { quarter_circle_handle }
   curve_length = (exit - start).length() * (if is_straight { 1 } else { 1.11 })
   length = curve_length + (end - exit).length()
@@ -49,6 +52,7 @@ pub fn Track.new(grid: Grid, previous: Lane?, lane: Lane, is_last: Bool = false)
     exit,
     end,
     bend: curve_length / length,
+    curvature: if is_round { inward.cross(outward) / (exit - start).dot(inward) } else { 0 },
     length,
   }
 }
@@ -75,6 +79,9 @@ pub fn beside(lane: Lane) -> Vec2 {
     * (if lane.is_second { second_offset } else { first_offset })
 }
 
+// The radius of a right turn in this lane's set, which is the tightest there is.
+pub fn tightest_turn(lane: Lane) -> F32 { stop_of(lane) - beside(lane).length() }
+
 fn stop_of(lane: Lane) -> F32 {
   if lane.is_second { second_stop } else { first_stop }
 }
@@ -96,16 +103,36 @@ pub fn Track.point_at(self, share: F32) -> (Vec2, Vec2) {
 // to the right of the middle, and `right` is that direction.
 pub data RibbonPoint { share: F32, aside: F32, right: Vec2 }
 
-const ribbon_slices = 9
-pub const ribbon_corners = 2 * (ribbon_slices + 1)
+// What the GPU blends between a ribbon's corners. A slice of a bend is a wedge, which is `stretch`
+// times as long there as in its middle. The share itself would zigzag from one triangle of that to
+// the next, but times the stretch it blends evenly.
+pub data RibbonBlend { stretched_share: F32, aside: F32, right: Vec2, stretch: F32 }
 
-// The corners of a triangle strip that covers the ribbon. All its slices but the last are in the
-// bend. The position is measured from the junction.
-pub fn Track.ribbon_corner(self, corner: Size, half_width: F32) -> (Vec2, RibbonPoint) {
-  slice = corner / 2
-  share = if slice >= ribbon_slices { 1 } else { @bend * F32(slice) / F32(ribbon_slices - 1) }
-  aside = if corner % 2 == 0 { -half_width } else { half_width }
+pub fn RibbonBlend.point(self) -> RibbonPoint {
+  RibbonPoint { share: @stretched_share / @stretch, aside: @aside, right: @right }
+}
+
+// The straight part has two edges of its own, since the stretch jumps where it meets the bend.
+const bend_slices = 8
+pub const ribbon_corners = 2 * (bend_slices + 3)
+
+// The corners of a triangle strip that covers the ribbon. The position is measured from the
+// junction.
+pub fn Track.ribbon_corner(self, corner: Size, half_width: F32) -> (Vec2, RibbonBlend) {
+  edge = corner / 2
+  share = if edge > bend_slices + 1 {
+    1
+  } else {
+    @bend * F32(min(edge, bend_slices)) / F32(bend_slices)
+  }
+
+  curvature = if edge > bend_slices { 0 } else { @curvature }
+
+  // On the inside of a tight bend, it stops just short of the center, where it would fold over.
+  side: F32 = if corner % 2 == 0 { -1 } else { 1 }
+  aside = side * half_width / max(side * half_width * curvature / 0.98, 1)
+  stretch = 1 - aside * curvature
   (point, direction) = @point_at(share)
   right = direction.perpendicular()
-  (point + right * aside, RibbonPoint { share, aside, right })
+  (point + right * aside, RibbonBlend { stretched_share: share * stretch, aside, right, stretch })
 }

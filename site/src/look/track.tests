@@ -5,11 +5,12 @@ fn middle_of_triangle(track: Track, first: Size) -> (Vec2, RibbonPoint) {
   corners = List.filled_by(3, k => track.ribbon_corner(first + k, 0.23))
   (
     (corners[0].0 + corners[1].0 + corners[2].0) / 3,
-    RibbonPoint {
-      share: corners.sum(corner => corner.1.share) / 3,
+    RibbonBlend {
+      stretched_share: corners.sum(corner => corner.1.stretched_share) / 3,
+      stretch: corners.sum(corner => corner.1.stretch) / 3,
       aside: corners.sum(corner => corner.1.aside) / 3,
       right: Vec2.zero(),
-    },
+    }.point(),
   )
 }
 

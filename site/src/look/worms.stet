@@ -150,10 +150,10 @@ pub fn draw(edit pass: RenderPass, pieces: gpu.Buffer<Piece>, view: Viewport, ph
       :premultiplied,
       (corner, k) => {
         piece = pieces.items()[k]
-        (at, point) = piece.track.ribbon_corner(corner, half_width)
-        (camera.project(view.first_copy(piece.track.junction) + shift + at), point)
+        (at, blend) = piece.track.ribbon_corner(corner, half_width)
+        (camera.project(view.first_copy(piece.track.junction) + shift + at), blend)
       },
-      (_, point, k) => pieces.items()[k].color_at(point, phase, view.pixel),
+      (_, blend, k) => pieces.items()[k].color_at(blend.point(), phase, view.pixel),
     )
   }
 }

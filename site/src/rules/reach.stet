@@ -19,7 +19,9 @@ pub type Reach {
 // A grid with more junctions than this takes too long to count while the student waits.
 const most_junctions_counted_at_once = 400
 
-pub fn is_slow_to_count(grid: Grid) -> Bool { grid.junction_count() > most_junctions_counted_at_once }
+pub fn is_slow_to_count(grid: Grid) -> Bool {
+  grid.junction_count() > most_junctions_counted_at_once
+}
 
 // What's known of a layout now, given the last slow count that finished.
 pub fn Reach.so_far(layout: Layout, counted: Reach?) -> Reach? {
