@@ -116,10 +116,12 @@ main { display: grid; grid-template-columns: 344px 1fr; height: 100dvh; }
 
 .parts { position: relative; }
 .tools { position: absolute; top: 0; right: 0; display: flex; gap: 4px; }
-.help[open] { display: grid; gap: 12px; width: min(34rem, 92vw); background: var(--slate); }
+.help[open] { display: grid; gap: 12px; width: min(46rem, 92vw); background: var(--slate); }
 .help ul { display: grid; gap: 6px; margin: 0; padding: 0; list-style: none; }
 .help li { display: flex; align-items: baseline; gap: 10px; margin: 0; }
 .help i { flex: none; width: 20px; height: 8px; border-radius: 4px; }
+.help i.cut { height: 20px; align-self: start; border-radius: 50%; background: linear-gradient(white, white) center / 14px 4px no-repeat; }
+.help i.ban { height: 3px; translate: 0 -3px; }
 
 @media (max-width: 720px) {
   main { grid-template: 52dvh 1fr / 1fr; }

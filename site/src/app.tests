@@ -82,15 +82,15 @@ test "pointing at a link outlines it, a click cuts it, and another mends it" {
   set_time_limit(5m)
   screen = looking.open()
   screen.tap(20.0, 3.5)
-  wait(500ms)
+  wait(2s)
   screen.draw()
-  expect is_pale(screen.color_at(19.88, 3.5)) and is_pale(screen.color_at(20.12, 3.5))
+  expect screen.has_sign_at(20.0, 3.5)
   expect is_pale(screen.color_at(20.0, 3.2))
 
   screen.tap(20.0, 3.5)
   screen.point_at(2.0, 2.0)
   screen.draw()
-  expect not is_pale(screen.color_at(19.88, 3.5)) and not is_pale(screen.color_at(20.0, 3.2))
+  expect not is_red(screen.color_at(20.0, 3.35)) and not is_pale(screen.color_at(20.0, 3.2))
 }
 
 test "an arrow key brings a link to the middle, and outlines it until the focus leaves" {
@@ -501,7 +501,7 @@ test "a paused worm's tail isn't left lying across a link that's cut" {
   screen.tab.hover("Play")
   wait(2s)
   screen.draw()
-  expect brightness(screen.color_of(lane)) < 90
+  expect screen.has_sign_at(x, y) and is_red(screen.color_of(lane, along: 0.4))
 }
 
 test "a cross marks a sender that has no route, and the figures count it" {

@@ -368,8 +368,18 @@ test "the help explains the colors" {
   tab = open_tab("/")
   tab.press("?")
   expect tab.has_text(css("dialog"), "Gray worms are stuck behind a knot.")
+  expect tab.has_text(css("dialog"), "A no-entry sign stands on a link that's cut")
+  expect tab.has_text(css("dialog"), "A red rail is a turn that's banned at that junction.")
+  expect tab.has_text(css("dialog"), "A cross is a message that gave up, because it had none.")
   tab.click("Close")
   expect tab.count(css("dialog")) == 0
+}
+
+test "the help opens at its title in a laptop's window" {
+  tab = open_tab("/")
+  tab.resize(1366, 768)
+  tab.click("Help")
+  expect tab.bounding_box(css("dialog h2")).y > tab.bounding_box(css("dialog")).y
 }
 
 test "no run of clicks breaks the page" {

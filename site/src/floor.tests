@@ -35,6 +35,34 @@ test "a turn's rail goes when it's banned everywhere, and is red where it alone 
   expect is_red(rail_color(screen))
 }
 
+test "a cut link has a no-entry sign, alone or along a seam, and no other link has" {
+  set_time_limit(5m)
+  screen = empty_grid()
+  screen.tap(2.5, 2.0)
+  screen.tab.click("Cut the side seam")
+  screen.draw()
+  expect screen.has_sign_at(2.5, 2.0) and not screen.has_sign_at(2.0, 2.5)
+  expect [0.5, 3.5, 7.5].all(y => screen.has_sign_at(0.03, y)) and not screen.has_sign_at(3.5, 0.03)
+}
+
+test "on the large grid, the marks are on the two ends of the link that strands trips" {
+  set_time_limit(5m)
+  screen = Screen { ..empty_grid(), grid: Grid { width: 56, height: 36 } }
+  for label in ["Across first", "Cut the side seam", "Cut the top seam", "Traffic", "Large"] {
+    screen.tab.click(label)
+  }
+
+  wait(100ms)
+  screen.tap(10.0, 1.5)
+  wait(8s)
+  screen.draw()
+  expect is_pink(screen.color_at(9.5, 1.8)) and is_pink(screen.color_at(10.5, 1.8))
+
+  screen.tab.click("Undo")
+  screen.draw()
+  expect not is_pink(screen.color_at(9.5, 1.8))
+}
+
 test "the ends of a trip that has no route are marked in pink" {
   set_time_limit(5m)
   screen = empty_grid()

@@ -84,6 +84,11 @@ pub fn is_mint(color: TestColor) -> Bool { color.g > 130 and color.g > color.b >
 
 pub fn is_worm(color: TestColor) -> Bool { brightness(color) > 110 and color.r < brightness(color) }
 
+// A red disc, with a white bar across it.
+pub fn Screen.has_sign_at(self, x: F64, y: F64) -> Bool {
+  is_pale(@color_at(x, y)) and [-0.125, 0.125].all(down => is_red(@color_at(x, y + down)))
+}
+
 pub fn Screen.point_at(self, x: F64, y: F64) {
   (left, top) = @pixel_of(x, y)
   @tab.point_at(css("canvas"), left, top)

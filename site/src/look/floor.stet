@@ -1,8 +1,8 @@
-// Draws what the worms crawl on: the links that aren't cut, a rail for each permitted move, and the
-// seams. One shader does it all, from a tile for each junction.
+// Draws what the worms crawl on: the links, a sign on each that's cut, a rail for each permitted
+// move, and the seams. One shader does it all, from a tile for each junction.
 import gpu
 import graphics { RenderPass }
-import shading { Rgb, Vec2, abs, exp, fract, mix, rgb, saturate, smoothstep, vec2 }
+import shading { Rgb, Vec2, abs, clamp, exp, fract, mix, rgb, saturate, smoothstep, vec2 }
 import ../rules/grid { Heading, Junction, Lane, Seam }
 import ../rules/layout { Layout }
 import ../rules/turns { Turn, Turns }
@@ -13,7 +13,8 @@ const ground = rgb(0.002, 0.003, 0.0075)
 const paving = rgb(0.0052, 0.0088, 0.021)
 const steel = rgb(0.015, 0.028, 0.064)
 const forbidden = rgb(0.5, 0.04, 0.06)
-const barrier = rgb(0.5, 0.52, 0.6)
+const sign_red = rgb(0.52, 0.02, 0.025)
+const sign_white = rgb(0.7, 0.7, 0.7)
 const second_steel = rgb(0.026, 0.015, 0.075)
 const plain_seam = rgb(0.16, 0.24, 0.42)
 const doubled_seam = rgb(0.55, 0.3, 1.1)
@@ -71,7 +72,9 @@ pub fn Floor.draw(self, edit pass: RenderPass, view: Viewport) {
     at = wrapped(pixel.position_2d(), view.period)
     index = at.y.to_int_clamped(0, 127) * @columns + at.x.to_int_clamped(0, 127)
     tile = @tiles.items().get(index) else return ground
-    tile.color_at(at.map(fract) - 0.5, view.pixel, @ban_color) + @seams(at, view)
+    from_junction = at.map(fract) - 0.5
+    under = tile.color_at(from_junction, view.pixel, @ban_color) + @seams(at, view)
+    tile.with_signs(under, from_junction, view.pixel)
   })
 }
 
@@ -90,19 +93,23 @@ fn Tile.color_at(self, at: Vec2, pixel: F32, ban_color: Rgb) -> Rgb {
     .mix(steel, rails)
     .mix(second_steel, line(@distance_to_second_lanes(at), 0.014, pixel))
     .mix(ban_color, line(@distance_to_own_bans(at), 0.012, pixel))
-    .mix(barrier, line(@distance_to_barrier(at), 0.022, pixel))
 }
 
-// There's a bar across each end of a link that's cut.
-fn Tile.distance_to_barrier(self, at: Vec2) -> F32 {
-  var nearest: F32 = 1
+// A "no entry" sign stands in the middle of a link that's cut. From far away it's drawn larger, up to
+// the whole gap between the roads.
+fn Tile.with_signs(self, under: Rgb, at: Vec2, pixel: F32) -> Rgb {
+  radius = clamp(pixel * 7.5, 0.16, 0.5 - road_half_width)
+  var color = under
   for heading in Heading.all {
-    forward = direction_of(heading)
-    from_bar = vec2(at.dot(forward) - 0.38, max(abs(at.cross(forward)) - 0.19, 0))
-    if not @is_open(heading) { nearest = min(nearest, from_bar.length()) }
+    if @is_open(heading) { continue }
+    from_sign = at - direction_of(heading) / 2
+    disc = saturate((radius - from_sign.length()) / pixel + 0.5)
+    bar = line(abs(from_sign.y), radius * 0.19, pixel)
+      * saturate((radius * 0.7 - abs(from_sign.x)) / pixel + 0.5)
+    color = color.mix(sign_red.mix(sign_white, bar), disc)
   }
 
-  nearest
+  color
 }
 
 // The roads meet in a disc, and their corners are rounded off to leave room for the turns.

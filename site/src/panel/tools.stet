@@ -34,6 +34,8 @@ table Swatch | color: Literal | meaning: Str {
   circle     | "#ffcf5c"      | "Gold arrows show one circle of lanes in which worms could all wait on each other."
   knot       | "#ff5a4a"      | "A loose cord is a knot that's about to close. It pulls tight, and its worms turn red, once none of them can move."
   stuck      | "#7c849b"      | "Gray worms are stuck behind a knot."
+  cut        | "#c7302f"      | "A no-entry sign stands on a link that's cut, which is closed both ways."
+  ban        | "#bc3845"      | "A red rail is a turn that's banned at that junction. One that's banned everywhere has no rail."
   second     | "#a985f5"      | "Violet marks second lanes, and the seams where worms move over to them."
   stranded   | "#f7a8e0"      | "Pink marks trips that have no route. A cross is a message that gave up, because it had none."
 }
@@ -67,7 +69,7 @@ pub view Tools() {
       </p>
       <ul>
         for swatch in Swatch.all {
-          <li><i style.background-color={swatch.color}></i>{swatch.meaning}</li>
+          <li><i class={swatch.name} style.background-color={swatch.color}></i>{swatch.meaning}</li>
         }
       </ul>
       <p>
