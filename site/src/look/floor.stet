@@ -95,8 +95,8 @@ fn Tile.color_at(self, at: Vec2, pixel: F32, ban_color: Rgb) -> Rgb {
     .mix(ban_color, line(@distance_to_own_bans(at), 0.012, pixel))
 }
 
-// A "no entry" sign stands in the middle of a link that's cut. From far away it's drawn larger, up to
-// the whole gap between the roads.
+// A "no entry" sign stands in the middle of a link that's cut. From far away it's drawn larger, up
+// to the whole gap between the roads.
 fn Tile.with_signs(self, under: Rgb, at: Vec2, pixel: F32) -> Rgb {
   radius = clamp(pixel * 7.5, 0.16, 0.5 - road_half_width)
   var color = under

@@ -60,7 +60,6 @@ fn gather(moves: Moves) -> (List<LaneIndex>, List<LaneIndex>) {
 
     if path.last() is some(draft) and draft.first_try == to_try.size {
       for at in draft.first_lane..open.size {
-        invariant are_leaders(moves.layout, leaders)
         invariant every index in 0..progress.size {
           if progress[index] is :open(place) {
             open.get(place) == index and not draft.first_lane <= place < at
@@ -97,6 +96,8 @@ fn gather(moves: Moves) -> (List<LaneIndex>, List<LaneIndex>) {
   }
 }
 
+// The drafts share out the open lanes and the lanes to try. A draft's leader leads to its share of
+// both, and every open lane up to the end of that share leads back to it.
 spec fn is_search(layout: Layout, path: [Draft], open: [LaneIndex], to_try: [LaneIndex]) -> Bool {
   (if path.is_empty() { open.is_empty() } else { path[0].first_lane == 0 })
     and every k in 0..path.size {

@@ -89,7 +89,6 @@ fn route_to(
   var backward: List<Lane> = [Lane.at(queue[last])], at: Int = last
   while previous[at] >= 0 {
     invariant 0 <= at < queue.size and backward.last() == Lane.at(queue[at])
-    invariant backward.first() == Lane.at(queue[last])
     invariant every k in 1..backward.size { layout.permits(backward[k], backward[k - 1]) }
 
     at = previous[at]

@@ -49,6 +49,4 @@ pub fn Moves.next(self, index: LaneIndex, heading: Heading) -> LaneIndex? {
 pub proof fn Moves.has_every_move(self, from: Lane, to: Lane) {
   require @layout.permits(from, to)
   claim @onward[from.index() * 4 + Int(to.heading)] == to.index()
-
-  prove @layout.next(from, to.heading) == to
 }

@@ -91,8 +91,6 @@ pub fn Network.tick(edit self, settings: Settings) {
     @quiet_ticks -= 1
   } else {
     for trip in @senders.send(edit @traffic, settings) {
-      invariant only_stranded_give_up(@traffic.layout, old @events, @events)
-
       @tally.lost += 1
       @events.push(:no_route(trip))
     }
@@ -100,8 +98,6 @@ pub fn Network.tick(edit self, settings: Settings) {
 
   spec ready = @traffic
   for worm in take @traffic.tick() {
-    invariant only_stranded_give_up(@traffic.layout, old @events, @events)
-
     @tally.delivered += 1
     @events.push(:delivered(worm))
   }

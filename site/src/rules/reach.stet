@@ -87,11 +87,7 @@ fn reached_by_cluster(
 
   var reached = List.filled(layout.grid.lane_count(), u32(0))
   for k in 0..size {
-    invariant are_reached(layout, reached, first)
-
     for lane in layout.grid.lanes_into(first + k) {
-      invariant are_reached(layout, reached, first)
-
       reached[clusters.leaders[lane.index()]] |= bit(k)
     }
   }

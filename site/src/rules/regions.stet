@@ -12,7 +12,7 @@ pub fn regions_of(layout: Layout) -> Regions {
 
   grid = layout.grid
   var regions: Regions = List.filled(grid.junction_count(), none), to_visit = List<Junction>()
-  prove every lane: Lane { is_two_way(layout, lane) } by { links_are_two_way(layout, lane) }
+  prove every lane: Lane { is_two_way(layout, lane) }
   for first in 0..grid.junction_count() {
     invariant to_visit.is_empty() and is_filled_up_to(layout, regions, first, to_visit)
 
@@ -49,14 +49,13 @@ spec fn is_filled_up_to(
   }
 }
 
+// This is why a later region can never run into an earlier one.
 spec fn is_two_way(layout: Layout, lane: Lane) -> Bool {
   back = Lane { from: layout.grid.end_of(lane), heading: lane.heading.opposite() }
   if layout.is_open(lane) {
     layout.is_open(back) and layout.grid.end_of(back) == lane.from
   }
 }
-
-proof fn links_are_two_way(layout: Layout, lane: Lane) { claim is_two_way(layout, lane) }
 
 pub spec fn are_regions(layout: Layout, regions: [Junction?]) -> Bool {
   regions.size == layout.grid.junction_count() and every lane: Lane {

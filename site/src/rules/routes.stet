@@ -57,6 +57,7 @@ pub spec fn joins_all(layout: Layout) -> Bool {
   }
 }
 
+// Gives the prover the pen that strands a trip.
 pub proof fn penned(layout: Layout, trip: Trip, pen: List<Bool>) {
   require keeps_apart(layout, trip, pen)
   claim is_stranded(layout, trip)
