@@ -5,7 +5,8 @@ its tail has passed. If a few of them come to wait on each other in a circle, th
 good, and the jam spreads. It's wormhole routing on a torus, drawn in the browser by WebGPU.
 
 - **Ban turns** on the two dials, everywhere or at a junction that you've clicked, or pick a scheme
-  from the textbooks. **Click a link** to cut it. **Add second lanes** at a seam, or cut all along it.
+  from the textbooks. **Click a link** to cut it, which puts a no-entry sign on it. **Add second lanes**
+  at a seam, or cut all along it. Any change can be undone and redone.
 - After each change, the page says whether the layout can knot. If it can, one circle is drawn in
   gold, and **Tie it** fills that circle with worms. If it can't, a green tide shows the reason.
 - Real knots get a cord as they close, then turn red, and the worms behind them turn gray.
@@ -75,12 +76,14 @@ These are only tested:
   it names. Tests compare the page's figures with a network of their own, through bans, cuts, undo,
   redo, puzzles and a change of size.
 - The warning of a knot that's about to close, which some knots don't get, the lanes that a knot's cord
-  lies on, and the counts of knots and deliveries. That a snap comes after 40 ticks and takes just its
-  own jam, and that **Tie it** ties one.
+  lies on, and the counts of knots, deliveries and messages that gave up. That a snap comes after 40
+  ticks and takes just its own jam, and that **Tie it** ties one.
 - That routes reach their receivers and are as short as they can be, how many messages are sent and
-  how far, the count of trips that have no route, cutting a whole seam, the textbook schemes, and that
-  each puzzle can be solved.
-- That the other searches end: those for knots, for routes and for a circle that's easier to see.
+  how far, cutting a whole seam, the textbook schemes, and that each puzzle can be solved.
+- That the trips that are counted as stranded really are, how many there are, and which pair is marked.
+  Tests compare those with a plain search from every sender.
+- That the other searches end: those for knots, for routes, for the count and for a circle that's
+  easier to see.
 - All that's on the page. No proof says that the picture or the panel matches the rules' state, so
   tests open the page with a GPU, read its text, and look in the picture for each kind of thing in it.
   It has been run only on Chromium's software GPU.
@@ -101,7 +104,7 @@ These are only tested:
 ## The code
 
 It's all in site/src. rules/ has the grid, the traffic and the checks, in whole numbers and with no
-graphics, and its proofs/ has their lemmas. look/ has a file for each thing that's drawn, and
+graphics, and its proofs/ has the longer lemmas. look/ has a file for each thing that's drawn, and
 world.stet joins the two. session.stet keeps the student's choices, stage.stet is the canvas, and
 panel/ has the controls.
 
