@@ -10,6 +10,8 @@ good, and the jam spreads. It's wormhole routing on a torus, drawn in the browse
 - After each change, the page says whether the layout can knot. If it can, one circle is drawn in
   gold, and **Tie it** fills that circle with worms. If it can't, a green tide shows the reason.
 - Real knots get a cord as they close, then turn red, and the worms behind them turn gray.
+- Choose who sends to whom, and **Run a trial** to see what a layout costs, as a chart of delay against
+  load. Choose a trial's row, and the grid glows where its traffic went.
 - Drag for ever in any direction, zoom, pause to see where a worm is going, try six puzzles, or choose
   the vast grid, which has over two thousand worms on it at once.
 - With a keyboard, Tab to the grid, move with the arrow keys, and press Enter or Space to click.
@@ -22,18 +24,41 @@ To run it:
 
 ## What to expect
 
-- **A message takes a shortest permitted route, however long,** and only gives up if it has none. Its
-  receiver is at most 12 columns and 12 rows away. A tick only spends so long on finding routes, so a
-  large grid has fewer worms if many trips are roundabout or are stranded by bans. A grid that's cut in
-  two keeps its crowd.
+- **A message takes a shortest permitted route, however long,** and only gives up if it has none. A
+  tick only spends so long on finding routes, so a large grid has fewer worms if many trips are
+  roundabout or are stranded by bans. A grid that's cut in two keeps its crowd.
+- **The pattern says who sends to whom.** Under Nearby, a receiver is at most 12 columns and 12 rows
+  away. Under Transpose, column c, row r sends to column r, row c, if that's on the grid. Under Hot spot,
+  one message in ten goes to the marked junction, and the rest are Nearby. A message to its own sender
+  isn't made, and no other is made in its place. Puzzles always use Nearby.
 - **Every trip is counted, at every size.** On Large and Vast a worker does that, and until it's done
   the panel says that it's counting. A closest stranded pair is marked, and among those, one that
   doesn't straddle a seam comes first.
 - **Second lanes can take routes away,** since a trip crosses only one seam that has them. The panel
   says so when both seams have them and trips are stranded.
-- **A reload opens the same fresh world,** without the layouts or the solved puzzles. If the GPU is
+- **A reload opens the same fresh world,** without the layouts, trials or solved puzzles. If the GPU is
   lost, those are kept, but the traffic and the view start again.
 - **A knot may close without a warning** on the tick before.
+
+## Trials
+
+- **A trial tries loads of 1%, 2% and so on up to 50%,** on the layout, pattern and Length that it began
+  with. Each load starts on an empty grid. For 1,000 ticks, each junction makes a message of exactly
+  Length segments with a chance of the load divided by Length. The messages depend only on the size,
+  pattern, Length and load, so Nearby takes no notice of cut seams here.
+- **A message is a worm from the tick that it's made,** so it gets older while it waits at its sender.
+  Its delay runs until its tail arrives. Alone, that would be its route's links plus its segments.
+- **A load ends when all its messages have arrived, or when a knot is tight.** One that knots early
+  counts just the messages that had been made by then.
+- **The trial ends at the first load that knots, or whose mean delay is over three times the mean
+  alone.** The layout carries the load before that, or 50% if there's no such load.
+- **It can't be started** in a puzzle, during another trial, or while trips are stranded or being
+  counted.
+- **The last six are kept.** One that's running has a row as well, and only pushes the oldest out when
+  it finishes, so Stop loses no other.
+- **Choosing a row** brings back its layout, pattern and Length, and each link glows by the segments
+  that crossed it, either way, at the load carried or else at 1%. The glow goes if any of the three
+  changes, or if the row goes or is chosen again. Undo doesn't bring it back.
 
 ## The rules that it keeps
 
