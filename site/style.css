@@ -88,7 +88,7 @@ main { display: grid; grid-template-columns: 344px 1fr; height: 100dvh; }
 .turn.ban-somewhere .way { stroke-dasharray: 1 6; }
 .turn.ban-somewhere .cross { display: block; opacity: 0.55; }
 .turn.ban-everywhere .cross { display: block; }
-.schemes { display: grid; grid-template-columns: repeat(3, 1fr); gap: 6px; }
+.schemes, .patterns { display: grid; grid-template-columns: repeat(3, 1fr); gap: 6px; }
 .schemes button { padding-inline: 0; font-size: 12px; }
 .seam { display: grid; grid-template-columns: auto 1fr auto auto; align-items: center; gap: 6px; }
 .seam > svg { color: var(--quiet); }

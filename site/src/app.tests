@@ -1,6 +1,8 @@
 import test_tabs { css, open_tab, wait }
 import ./look/track { Track }
-import ./looking { Screen, brightness, is_gold, is_gray, is_pale, is_red, is_violet, is_worm }
+import ./looking {
+  Screen, brightness, is_gold, is_gray, is_orange, is_pale, is_red, is_violet, is_worm,
+}
 import ./rules/grid { Grid, Lane, Seam }
 import ./rules/layout { Layout }
 import ./rules/network { Network, Settings }
@@ -321,6 +323,32 @@ test "the worms run on the layout that the panel judges, through undo, redo and 
   screen.tab.click("West first")
   Scheme.west_first.apply(edit open)
   expect_to_run_on(screen, edit network, open, "Can knot")
+}
+
+test "a change of pattern leaves the worms under way alone, and the new ones follow it" {
+  set_time_limit(5m)
+  screen = looking.open()
+  for label in ["Pause", "Traffic", "Transpose"] { screen.tab.click(label) }
+  var network = opening_network()
+  for _ in 0..3 {
+    layout = copy network.traffic.layout
+    expect_to_run_on(screen, edit network, layout, "Can knot", settings: Settings {
+      pattern: :transpose,
+    })
+  }
+}
+
+test "the hot spot is marked at column 13, row 9, just while that's the pattern" {
+  set_time_limit(5m)
+  screen = looking.open()
+  for label in ["Pause", "Across first", "Traffic", "Hot spot"] { screen.tab.click(label) }
+  ring = [(0.47, 0.47), (-0.47, 0.47), (0.47, -0.47), (-0.47, -0.47)]
+  screen.draw()
+  expect ring.all(((x, y)) => is_orange(screen.color_at(12.5 + x, 8.5 + y)))
+
+  screen.tab.click("Nearby")
+  screen.draw()
+  expect not ring.any(((x, y)) => is_orange(screen.color_at(12.5 + x, 8.5 + y)))
 }
 
 // These two puzzles have the same grid, so the stage keeps its world from one to the other.

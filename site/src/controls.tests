@@ -326,6 +326,18 @@ test "a puzzle's goals are ticked off, and leaving it brings back the layout fro
   expect tab.is_visible("One each way, solved") and tab.is_visible("The loophole")
 }
 
+test "a puzzle always uses Nearby, and leaving it brings back the pattern" {
+  tab = open_tab("/")
+  chosen = css(".patterns [aria-pressed=true]")
+  tab.click("Traffic")
+  expect tab.texts(chosen) == ["Nearby"]
+
+  for label in ["Hot spot", "Puzzles", "Local laws", "Traffic"] { tab.click(label) }
+  expect tab.texts(chosen) == ["Nearby"] and tab.is_disabled("Transpose")
+  tab.click("Leave")
+  expect tab.texts(chosen) == ["Hot spot"] and tab.is_enabled("Transpose")
+}
+
 test "a look at a puzzle keeps what Undo could bring back, and leaving it keeps the attempt" {
   tab = open_tab("/")
   for label in ["West first", "Start over", "Puzzles", "Local laws", "North last", "Leave"] {

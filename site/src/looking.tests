@@ -76,6 +76,10 @@ pub fn is_red(color: TestColor) -> Bool {
   color.r > 170 and color.r > color.g + 60 and color.r > color.b + 60
 }
 
+pub fn is_orange(color: TestColor) -> Bool {
+  color.r > 200 and color.r - 50 > color.g > color.b + 30
+}
+
 pub fn is_gray(color: TestColor) -> Bool { 55 < color.r <= color.g <= color.b < color.r * 3 / 2 }
 
 pub fn is_pink(color: TestColor) -> Bool { color.r > 200 and color.r >= color.b > color.g + 25 }

@@ -1,5 +1,6 @@
 // How hard and how fast the network is run.
 import ./rules/network { Settings }
+import ./rules/patterns { Pattern }
 
 // A slow machine runs the world more slowly, and doesn't fall further behind at each frame.
 const most_ticks_per_frame = 2.0
@@ -12,7 +13,7 @@ var wants_step = false
 // The pace from before a puzzle.
 var set_aside: (Settings, Int)? = none
 
-// A puzzle's grid is tiny, and suits shorter and slower worms.
+// A puzzle's grid is tiny, and suits shorter and slower worms. Its pattern is Nearby.
 pub fn ease_off() {
   if @set_aside is not none { return }
   @set_aside = (@settings, @ticks_a_second)
@@ -22,6 +23,8 @@ pub fn ease_off() {
 pub fn resume() {
   if @set_aside.take() is some(earlier) { (@settings, @ticks_a_second) = earlier }
 }
+
+pub fn set_pattern(pattern: Pattern) { @settings.pattern = pattern }
 
 pub fn toggle_pause() { @is_paused = not @is_paused }
 

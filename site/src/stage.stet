@@ -8,6 +8,7 @@ import extra/zoomable/buttons
 import ./camera { Camera }
 import ./gauges { Gauges }
 import ./look/marks { Mark }
+import ./look/viewport { Viewport }
 import ./pace
 import ./rules/grid { Heading }
 import ./rules/meter { Meter }
@@ -65,12 +66,13 @@ task play {
     graphics.resize_to_display(canvas)
     view = @camera.viewport(session.grid, vec2(F32(canvas.width), F32(canvas.height)))
     inspected = if pace.is_paused { @pointed } else { none }
-    world.draw(canvas, view, current_marks(), inspected)
+    world.draw(canvas, view, current_marks(view), inspected)
   }
 }
 
-fn current_marks() -> List<Mark> {
+fn current_marks(view: Viewport) -> List<Mark> {
   var shown = List<Mark>()
+  if pace.settings.pattern == :hot_spot { shown.extend(marks.hot_spot(session.grid, view)) }
   if @hovered is some(target) {
     shown.push(Mark.around(session.grid, target, marks.pointed_at))
   }

@@ -3,6 +3,7 @@ import gpu
 import graphics { RenderPass }
 import shading { Quad, Rgb, Vec2, abs, rgb, saturate, vec2 }
 import ../rules/grid { Grid }
+import ../rules/patterns
 import ../rules/routes { Trip }
 import ../target { Target }
 import ./viewport { Viewport, place_of }
@@ -10,6 +11,7 @@ import ./viewport { Viewport, place_of }
 pub const pointed_at = rgb(0.55, 0.62, 0.75)
 pub const chosen = rgb(1.2, 1.3, 1.4)
 const stranded = rgb(1.3, 0.4, 0.9)
+const hot = rgb(1.6, 0.36, 0.03)
 
 // A box with round corners. It's a circle if `rounding` is all of its `half_size`.
 pub data Mark { center: Vec2, half_size: Vec2, rounding: F32, color: Rgb }
@@ -41,6 +43,17 @@ pub fn ends_of(grid: Grid, trip: Trip) -> [Mark; 2] {
     Mark { center: place_of(grid, trip.from), half_size, rounding: 0.3, color: stranded },
     Mark { center: place_of(grid, trip.to), half_size, rounding: 0.03, color: stranded },
   ]
+}
+
+// Two rings, like a target. They're at least a few pixels wide, to be seen on the vast grid.
+pub fn hot_spot(grid: Grid, view: Viewport) -> List<Mark> {
+  inner = max(0.44, view.pixel * 7)
+  [inner, inner * 1.5].map(radius => Mark {
+    center: place_of(grid, patterns.hot_spot_of(grid)),
+    half_size: vec2(radius, radius),
+    rounding: radius,
+    color: hot,
+  })
 }
 
 pub fn draw(edit pass: RenderPass, marks: List<Mark>, view: Viewport) {

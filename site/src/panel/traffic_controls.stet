@@ -1,6 +1,7 @@
 // The size of the grid, and the traffic on it.
 import ../pace { Sliders }
 import ../rules/grid { Grid, Side }
+import ../rules/patterns { Pattern }
 import ../session
 
 table GridSize | label: Str | width: Side | height: Side {
@@ -26,7 +27,25 @@ pub view TrafficControls() {
     </div>
   </section>
   <section>
-    <header><h3>"Worms"</h3></header>
+    <header>
+      <h3>"Worms"</h3>
+      <span class="muted">
+        if session.puzzle is none { "who sends to whom" } else { "puzzles always use Nearby" }
+      </span>
+    </header>
+    <div class="patterns" role="group" aria-label="Pattern">
+      for pattern in Pattern.all {
+        <button
+          class="small"
+          data-tip={pattern.rule}
+          aria-pressed={pace.settings.pattern == pattern}
+          disabled={session.puzzle is not none}
+          on.click={pace.set_pattern(pattern)}
+        >
+          {pattern.label}
+        </button>
+      }
+    </div>
     <Sliders/>
   </section>
 }

@@ -3,6 +3,7 @@
 import ./grid { Lane }
 import ./knots { Knot, are_all_found, are_all_stuck }
 import ./layout { Layout }
+import ./patterns { Pattern }
 import ./routes { Trip, is_stranded }
 import ./senders { Senders }
 import ./traffic {
@@ -16,7 +17,12 @@ pub const ticks_until_snap = 40
 
 // `crowding` is the share of the first lanes that the worms would fill, in percent, if each were
 // stretched out in full. Their lengths vary around `length`.
-pub data Settings { crowding: Crowding = 40, length: TypicalLength = 7, knots_snap: Bool = true }
+pub data Settings {
+  crowding: Crowding = 40,
+  length: TypicalLength = 7,
+  pattern: Pattern = :nearby,
+  knots_snap: Bool = true,
+}
 
 pub type Crowding = Int where 0 <= it <= 80
 pub type TypicalLength = Int where 2 <= it <= 24

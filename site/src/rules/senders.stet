@@ -2,14 +2,11 @@
 import random { Rng }
 import ./grid { Seam }
 import ./layout { Layout }
-import ./network { Settings, TypicalLength }
+import ./network { Settings }
 import ./router { Router }
 import ./routes { Trip, is_stranded }
 import ./traffic { Traffic, only_adds_worms }
 import ./worm { Worm }
-
-// A message goes at most this many columns and this many rows from its sender.
-const farthest_trip = 12
 
 // Finding a roundabout route is slow, and so is finding that the bans leave none. So on a poor
 // layout fewer messages are sent, and the picture doesn't stutter.
@@ -44,19 +41,14 @@ pub fn Senders.send(edit self, edit traffic: Traffic, settings: Settings) -> Lis
   var gave_up = List<Trip>()
   for _ in 0..min(crowd - traffic.worms.size, crowd.ceil_div(10)) {
     if @router.visit_count > last_visit { break }
-    if @send_one(edit traffic, settings.length, walls) is some(trip) { gave_up.push(trip) }
+    if @send_one(edit traffic, settings, walls) is some(trip) { gave_up.push(trip) }
   }
 
   gave_up
 }
 
 // Returns the trip if its message gave up.
-fn Senders.send_one(
-  edit self,
-  edit traffic: Traffic,
-  typical_length: TypicalLength,
-  walls: [Seam],
-) -> Trip? {
+fn Senders.send_one(edit self, edit traffic: Traffic, settings: Settings, walls: [Seam]) -> Trip? {
   proved require identical(@router.moves.layout, traffic.layout)
   claim identical(@router.moves.layout, traffic.layout)
   claim only_adds_worms(old traffic, traffic)
@@ -64,26 +56,12 @@ fn Senders.send_one(
 
   grid = traffic.layout.grid
   from = @rng.below(grid.junction_count())
-  to = grid.junction_at(
-    @somewhere_near(grid.column(from), grid.width, walls.has(:side)),
-    @somewhere_near(grid.row(from), grid.height, walls.has(:top)),
-  )
-  if to == from { return none }
-
+  to = try settings.pattern.receiver(grid, from, walls, edit @rng)
   route = @router.plan(from, to, edit @rng) else return Trip { from, to }
 
   // A sender whose way out is taken tries again some other time.
   if traffic.holder(route[0]) is not none { return none }
-  spread = typical_length / 3
-  _ = traffic.send(Worm(route, typical_length - spread + @rng.below(2 * spread + 1)))
+  spread = settings.length / 3
+  _ = traffic.send(Worm(route, settings.length - spread + @rng.below(2 * spread + 1)))
   none
-}
-
-// Picks a column or a row. On a large grid, those beyond a seam that's been cut aren't near any
-// more.
-fn Senders.somewhere_near(edit self, here: Int, side: Int, has_wall: Bool) -> Int {
-  choices = min(side, 2 * farthest_trip + 1)
-  offset = @rng.below(choices) - choices / 2
-  is_out_of_reach = has_wall and choices < side and not 0 <= here + offset < side
-  if is_out_of_reach { here - offset } else { here + offset }
 }

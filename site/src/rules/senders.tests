@@ -41,3 +41,13 @@ test "a trip starts in the first lanes, and crosses one doubled seam at most" {
   )
   expect crossings.max() == 1
 }
+
+test "the worms follow the pattern" {
+  grid = Grid { width: 60, height: 40 }
+  worms = sent_on(Layout(grid), Settings { pattern: :transpose })
+  expect worms.size > 100
+  for worm in worms {
+    (from, to) = (worm.route[0].from, grid.end_of(worm.route[worm.route.size - 1]))
+    expect (grid.column(to), grid.row(to)) == (grid.row(from), grid.column(from))
+  }
+}
