@@ -1,6 +1,4 @@
-import ./samples
-
-const small = Grid { width: 12, height: 8 }
+import ./samples { small }
 
 // Columns and rows count from 1 here.
 fn transpose_on(grid: Grid, column: Int, row: Int) -> (Int, Int)? {

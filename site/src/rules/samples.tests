@@ -45,12 +45,21 @@ pub fn LongSample.layout(self) -> Layout {
   layout
 }
 
+pub const small = Grid { width: 12, height: 8 }
+pub const medium = Grid { width: 24, height: 16 }
 pub const vast = Grid { width: 128, height: 80 }
 
 pub fn across_first(grid: Grid, changes: [Change]) -> Layout {
   var layout = Layout(grid)
   Scheme.across_first.apply(edit layout)
   for change in changes { apply(edit layout, change) }
+  layout
+}
+
+pub fn walled(grid: Grid, scheme: Scheme) -> Layout {
+  var layout = Layout(grid)
+  scheme.apply(edit layout)
+  for seam in Seam.all { layout.cut_seam(seam, true) }
   layout
 }
 

@@ -84,6 +84,7 @@ pub fn Traffic.send(edit self, take worm: Worm) -> WormId? {
 
   // It adds no other worm, and leaves the layout and the rest of the traffic alone.
   claim every id, _ in @worms { (old @worms).has(id) or result == id }
+  claim @worms.size == (old @worms).size + (if result is none { 0 } else { 1 })
   claim only_adds_worms(old self, self)
 
   if not can_finish(@layout, worm) { return none }

@@ -31,3 +31,12 @@ pub fn Workload.trips_at(self, load: Load, tick: Size) -> List<Trip> {
 
   trips
 }
+
+// How many messages are made in a load's first ticks.
+pub spec fn Workload.made_within(self, load: Load, ticks: Size) -> Int {
+  if ticks == 0 {
+    0
+  } else {
+    @made_within(load, ticks - 1) + @trips_at(load, ticks - 1).size
+  }
+}

@@ -1,4 +1,4 @@
-const medium = Grid { width: 24, height: 16 }
+import ./samples { medium }
 
 fn all_trips(workload: Workload, load: Load) -> List<Trip> {
   List.filled_by(sending_ticks + 50, tick => workload.trips_at(load, tick)).flat_map(trips => trips)
@@ -24,7 +24,7 @@ test "Nearby takes no notice of seams, so the first column sends to the last" {
 }
 
 test "under Transpose, only the square part of the grid sends, and not its diagonal" {
-  grid = Grid { width: 12, height: 8 }
+  grid = samples.small
   senders =
     Set.of(all_trips(Workload { grid, pattern: :transpose, length: 7 }, 20).map(it => it.from))
   expect senders.size == 56

@@ -28,6 +28,9 @@ pub fn Worm.wanted(self) -> Lane? { @route.get(@progress) }
 
 pub fn Worm.is_delivered(self) -> Bool { @progress >= @route.size + @length }
 
+// How many of its segments have been through the lane at this step of its route, and left it.
+pub fn Worm.segments_past(self, step: Size) -> Int { (@progress - 1 - step).clamp(0, @length) }
+
 // The lane that a segment is in, counting from 0 at the head. It's none before the segment has left
 // the sender, and after it has reached the receiver.
 pub spec fn Worm.lane_of(self, segment: Int) -> Lane? {
