@@ -34,6 +34,8 @@ pub fn Workload.trips_at(self, load: Load, tick: Size) -> List<Trip> {
 
 // How many messages are made in a load's first ticks.
 pub spec fn Workload.made_within(self, load: Load, ticks: Size) -> Int {
+  claim if ticks > sending_ticks { result == @made_within(load, sending_ticks) }
+
   if ticks == 0 {
     0
   } else {
