@@ -112,6 +112,25 @@ main { display: grid; grid-template-columns: 344px 1fr; height: 100dvh; }
 .met > svg, li.met { color: var(--mint); }
 .toasts { --toasts-inset: auto 1rem 4rem auto; }
 
+/* The trials */
+
+.trial-controls { display: flex; flex-wrap: wrap; align-items: center; gap: 4px 6px; margin: auto -20px -20px; padding: 9px 20px; background: var(--slate); border-top: 1px solid var(--rule); }
+.trial-controls p { width: 100%; font-size: 12px; }
+.panel .results { display: flex; flex-direction: column; margin-top: 10px; }
+.results > * { flex: none; }
+.results table { font-size: 13px; }
+.results :is(th, td) { height: auto; padding: 5px 6px; line-height: 1.25; vertical-align: baseline; }
+.results th { font-size: 12px; }
+.results td small { display: block; font-size: 12px; color: var(--quiet); }
+.trial-rows .knots { margin-left: 8px; color: var(--gold); }
+.trial-rows .knots.safe { color: var(--mint); }
+
+@media (min-width: 1280px) {
+  main:has(.results) { padding-right: 400px; }
+  .trial-controls { position: sticky; bottom: -20px; }
+  .panel .results { position: fixed; inset: 0 0 0 auto; width: 400px; margin: 0; padding: 12px 14px; overflow-y: auto; background: var(--slate); border-left: 1px solid var(--rule); }
+}
+
 /* The tools and the help */
 
 .parts { position: relative; }
@@ -129,4 +148,5 @@ main { display: grid; grid-template-columns: 344px 1fr; height: 100dvh; }
   .gauges, .gauges dl { gap: 8px; }
   .alarm, .hint { left: 8px; translate: none; max-width: calc(100% - 130px); font-size: 12px; }
   .panel { padding: 14px; border-right: 0; border-top: 1px solid var(--rule); }
+  .trial-controls { margin: auto -14px -14px; padding-inline: 14px; }
 }

@@ -7,6 +7,7 @@ import ./panel/tools { Tools }
 import ./panel/puzzle_cards { PuzzleCard, PuzzleList }
 import ./panel/seam_switches { SeamSwitches }
 import ./panel/traffic_controls { TrafficControls }
+import ./panel/trial_panel { TrialPanel }
 import ./panel/turn_dials { TurnDials }
 import ./panel/verdict_card { VerdictCard }
 import ./session
@@ -65,6 +66,7 @@ view Page() {
           :puzzles => <PuzzleList on.start={@open_part = :layout}/>
         }
       </tabs.Panel>
+      <TrialPanel/>
     </aside>
     <Stage/>
     <Tooltips/>

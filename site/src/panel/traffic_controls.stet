@@ -4,12 +4,14 @@ import ../rules/grid { Grid, Side }
 import ../rules/patterns { Pattern }
 import ../session
 
-table GridSize | label: Str | width: Side | height: Side {
+pub table GridSize | label: Str | width: Side | height: Side {
   small        | "Small"    | 12          | 8
   medium       | "Medium"   | 24          | 16
   large        | "Large"    | 56          | 36
   vast         | "Vast"     | 128         | 80
 }
+
+pub fn GridSize.grid(self) -> Grid { Grid { width: @width, height: @height } }
 
 pub view TrafficControls() {
   <section>
@@ -19,7 +21,7 @@ pub view TrafficControls() {
     </header>
     <div class="sizes" role="group" aria-label="Size of the grid">
       for size in GridSize.all {
-        grid = Grid { width: size.width, height: size.height }
+        grid = size.grid()
         <button class="small" aria-pressed={session.grid == grid} on.click={session.resize(grid)}>
           {size.label}
         </button>

@@ -1,0 +1,98 @@
+// The table of trials, with what each was run on and what it found.
+import fields
+import extra/data_table
+import ../rules/grid { Seam }
+import ../rules/layout { Layout }
+import ../rules/schemes { Scheme }
+import ../rules/trial { Trial }
+import ../trials { Row }
+import ./traffic_controls { GridSize }
+
+data Summary {
+  number: Int,
+  bans: Text,
+  is_knot_free: Bool,
+  setting: Text,
+  delay: Text,
+  carries: Text,
+  remark: Text,
+}
+
+Summary is fields.Fields
+
+fn Summary.of(row: Row) -> Summary {
+  trial = row.trial
+  (layout, workload) = (trial.survey.layout, trial.workload)
+  size = GridSize.all.first_where(it => it.grid() == layout.grid) else panic("it isn't a puzzle")
+  Summary {
+    number: row.number,
+    bans: Scheme.all.first_where(scheme => scheme.is_followed_by(layout))?.label else "Own bans",
+    is_knot_free: trial.survey.is_knot_free(),
+    setting: "{size.label}, {workload.pattern.label}, Length {workload.length}, {seams_and_cuts(layout)}",
+    delay: trial.points.first()?.mean_delay()?.to_fixed(1) else "–",
+    carries: carries(trial),
+    remark: remark(trial),
+  }
+}
+
+fn seams_and_cuts(layout: Layout) -> Text {
+  cut = Seam.all.filter(seam => layout.is_seam_cut(seam))
+  doubled = Seam.all.filter(seam => layout.is_doubled(seam))
+  var parts = List<Text>()
+  if not cut.is_empty() { parts.push("{name_of(cut)} cut") }
+  if not doubled.is_empty() { parts.push("second lanes at {name_of(doubled)}") }
+  if parts.is_empty() { parts.push("plain seams") }
+
+  count = layout.count_cuts() - cut.sum(seam => layout.grid.links_across(seam).size)
+  noun = if cut.is_empty() { "cut" } else { "other cut" }
+  parts.push(if count == 0 { "no {noun}s" } else { count.with_noun(noun, "{noun}s") })
+  parts.join(", ")
+}
+
+fn name_of(seams: [Seam]) -> Text {
+  if seams is [seam] { "{seam.name} seam" } else { "both seams" }
+}
+
+fn carries(trial: Trial) -> Text {
+  if not trial.is_over() {
+    "–"
+  } else if trial.carried() == 0 {
+    "under 1%"
+  } else {
+    "{trial.carried()}%"
+  }
+}
+
+fn remark(trial: Trial) -> Text {
+  if not trial.is_over() { return "Trying {trial.points.size + 1}%…" }
+  if trial.points.last() is some(last) and last.is_knotted { "Knotted at {last.load}%" } else { "" }
+}
+
+pub view TrialRows() {
+  live columns = [
+    data_table.column("bans", "Trial", sortable: false, cell_class: "wrap"),
+    data_table.column("delay", "Delay at 1%", sortable: false, numeric: true),
+    data_table.column("carries", "Carries", sortable: false, numeric: true),
+  ]
+  live summaries = trials.rows.map(row => Summary.of(row))
+  live table = data_table.table(@summaries, summary => "{summary.number}", @columns)
+
+  <data_table.Table table={@table} label="Trials" cards={false} class="trial-rows">
+    view cell(summary, field) {
+      match field {
+        "bans" => {
+          <strong>"{summary.number} {summary.bans}"</strong>
+          <span class="knots" class.safe={summary.is_knot_free}>
+            if summary.is_knot_free { "Knot-free" } else { "Can knot" }
+          </span>
+          <small>{summary.setting}</small>
+        }
+        "delay" => <span class="delay">{summary.delay}</span>
+        else => {
+          <span class="carries">{summary.carries}</span>
+          if not summary.remark.is_empty() { <small class="remark">{summary.remark}</small> }
+        }
+      }
+    }
+  </data_table.Table>
+}

@@ -1,0 +1,181 @@
+import test_tabs { BrowserTab, becomes_true, css, open_tab, wait }
+import ./looking { Screen }
+import ./rules/layout { Layout }
+import ./rules/puzzles { Puzzle }
+import ./rules/samples { medium, small, walled }
+import ./rules/trial { trial_of }
+
+with test_tabs
+
+const cut_seams = ["Cut the side seam", "Cut the top seam"]
+const second_lanes = ["Second lanes at the side seam", "Second lanes at the top seam"]
+
+fn click_all(tab: BrowserTab, labels: [Str]) {
+  for label in labels { tab.click(label) }
+}
+
+// Across first with both seams cut, on a grid of this size. The Layout tab is left open.
+fn wall_in(tab: BrowserTab, size: Str, pattern: Str = "Nearby") {
+  click_all(tab, ["Traffic", size, pattern, "Layout", "Across first"])
+  click_all(tab, cut_seams)
+}
+
+fn finish(tab: BrowserTab) { expect becomes_true(10s, () => not tab.is_visible("Stop")) }
+
+fn run_trial(tab: BrowserTab) {
+  tab.click("Run a trial")
+  finish(tab)
+}
+
+// The words in a row of the table, counting from 1 at the top.
+fn row_in(tab: BrowserTab, place: Int) -> List<Text> {
+  tab.texts(css(".trial-rows tbody tr:nth-child({place}) td > *"))
+}
+
+fn titles_in(tab: BrowserTab) -> List<Text> { tab.texts(css(".trial-rows strong")) }
+
+fn note_in(tab: BrowserTab) -> List<Text> { tab.texts(css("#trial-note")) }
+
+fn first_delay(trial: Trial) -> Text { trial.points[0].mean_delay()?.to_fixed(1) else "none" }
+
+test "a row has a trial's figures, which are the same at another Speed and Crowding" {
+  set_time_limit(2m)
+  tab = open_tab("/")
+  wall_in(tab, "Medium")
+  run_trial(tab)
+  trial = trial_of(walled(medium, :across_first), :nearby)
+  expect row_in(tab, 1) == [
+    "1 Across first",
+    "Knot-free",
+    "Medium, Nearby, Length 7, both seams cut, no other cuts",
+    first_delay(trial),
+    "{trial.carried()}%",
+  ]
+
+  tab.click("Traffic")
+  tab.type(css("input[max='80']"), "75")
+  tab.type(css("input[max='30']"), "22")
+  run_trial(tab)
+  expect row_in(tab, 1)[1..] == row_in(tab, 2)[1..]
+}
+
+test "a trial that knots says so, and leaves the paused worms and their figures as they were" {
+  set_time_limit(5m)
+  tab = looking.open().tab
+  tab.click("Pause")
+  before = tab.texts(css(".gauges dd"))
+  run_trial(tab)
+  trial = trial_of(Layout(medium), :nearby)
+  expect row_in(tab, 1) == [
+    "1 Anything goes",
+    "Can knot",
+    "Medium, Nearby, Length 7, plain seams, no cuts",
+    first_delay(trial),
+    "{trial.carried()}%",
+    "Knotted at {trial.carried() + 1}%",
+  ]
+
+  expect tab.texts(css(".gauges dd")) == before and before[0] != "0"
+}
+
+test "the live worms go on just as they would without a trial" {
+  set_time_limit(5m)
+  var figures = List<List<Text>>()
+  for has_trial in [false, true] {
+    tab = looking.open().tab
+    if has_trial { tab.click("Run a trial") }
+    wait(3100ms)
+    figures.push(tab.texts(css(".gauges dd")))
+    expect titles_in(tab).is_empty() != has_trial
+    tab.close()
+  }
+
+  expect figures[0] == figures[1]
+}
+
+test "a layout that can knot is called that, even if it didn't" {
+  tab = open_tab("/")
+  click_all(tab, ["Across first", "Traffic", "Small", "Transpose"])
+  tab.type(css("input[max='24']"), "12")
+  run_trial(tab)
+  expect row_in(tab, 1)[1..3] == ["Can knot", "Small, Transpose, Length 12, plain seams, no cuts"]
+  expect tab.count(css(".remark")) == 0
+}
+
+test "a trial can't be run while trips are stranded, or in a puzzle" {
+  set_time_limit(2m)
+  screen = Screen { ..looking.open(), grid: small }
+  tab = screen.tab
+  click_all(tab, ["Traffic", "Small", "Layout", "Across first"])
+  click_all(tab, second_lanes)
+  screen.tap(6.0, 3.5)
+  screen.tap(8.5, 5.0)
+  expect tab.is_disabled("Run a trial") and note_in(tab) == ["Some trips have no route."]
+
+  click_all(tab, second_lanes)
+  for puzzle in Puzzle.all {
+    expect tab.is_enabled("Run a trial")
+    click_all(tab, ["Puzzles", puzzle.title])
+    expect tab.is_disabled("Run a trial") and note_in(tab) == ["Leave the puzzle to run a trial."]
+    tab.click("Leave")
+  }
+}
+
+test "a trial on Vast goes on unchanged beside the live worms, until Stop discards it alone" {
+  set_time_limit(5m)
+  tab = looking.open().tab
+  wall_in(tab, "Small")
+  run_trial(tab)
+  earlier = row_in(tab, 1)
+  click_all(tab, ["Traffic", "Vast", "Layout"])
+  expect tab.is_disabled("Run a trial") and note_in(tab) == ["The trips are still being counted."]
+
+  wait(50ms)
+  delivered = tab.texts(css(".gauges dd"))[1]
+  tab.click("Run a trial")
+  expect tab.is_disabled("Run a trial") and note_in(tab) == ["A trial is running."]
+  tab.click("West first")
+  expect tab.texts(css(".verdict h2, .reach")) == ["Knot-free", "Counting the trips…"]
+  wait(20ms)
+  expect tab.texts(css(".reach")) == ["Every junction can reach every other."]
+
+  expect becomes_true(5s, () => tab.is_visible("Trying 2%…"))
+  expect row_in(tab, 1) == [
+    "2 Across first",
+    "Knot-free",
+    "Vast, Nearby, Length 7, both seams cut, no other cuts",
+    "30.9",
+    "–",
+    "Trying 2%…",
+  ]
+
+  expect tab.texts(css(".gauges dd"))[1] != delivered
+
+  tab.click("Stop")
+  wait(500ms)
+  expect titles_in(tab).size == 1 and row_in(tab, 1) == earlier and tab.is_enabled("Run a trial")
+}
+
+test "the last six trials are kept, and one that's stopped pushes none out" {
+  set_time_limit(2m)
+  tab = open_tab("/")
+  click_all(tab, ["Traffic", "Small"])
+  for _ in 0..6 { run_trial(tab) }
+  click_all(tab, ["Run a trial", "Stop"])
+  wait(1s)
+  expect titles_in(tab) == [6, 5, 4, 3, 2, 1].map(number => "{number} Anything goes")
+
+  run_trial(tab)
+  expect titles_in(tab) == [7, 6, 5, 4, 3, 2].map(number => "{number} Anything goes")
+  tab.reload()
+  expect titles_in(tab).is_empty()
+}
+
+test "the results can be hidden, and come back for the next trial" {
+  tab = open_tab("/")
+  run_trial(tab)
+  tab.click("Hide results")
+  expect titles_in(tab).is_empty()
+  tab.click(each("Show results", "Run a trial"))
+  expect titles_in(tab).has("1 Anything goes")
+}
