@@ -116,7 +116,7 @@ main { display: grid; grid-template-columns: 344px 1fr; height: 100dvh; }
 
 .trial-controls { display: flex; flex-wrap: wrap; align-items: center; gap: 4px 6px; margin: auto -20px -20px; padding: 9px 20px; background: var(--slate); border-top: 1px solid var(--rule); }
 .trial-controls p { width: 100%; font-size: 12px; }
-.panel .results { display: flex; flex-direction: column; margin-top: 10px; }
+.panel .results { --background: var(--slate); --card: var(--slate); --muted: var(--raised); --border: var(--rule); display: flex; flex-direction: column; margin-top: 10px; }
 .results > * { flex: none; }
 .results table { font-size: 13px; }
 .results :is(th, td) { height: auto; padding: 5px 6px; line-height: 1.25; vertical-align: baseline; }
@@ -124,9 +124,25 @@ main { display: grid; grid-template-columns: 344px 1fr; height: 100dvh; }
 .results td small { display: block; font-size: 12px; color: var(--quiet); }
 .trial-rows .knots { margin-left: 8px; color: var(--gold); }
 .trial-rows .knots.safe { color: var(--mint); }
+.trial-badge { display: inline-block; min-width: 16px; border-radius: 8px; font-size: 11px; line-height: 16px; text-align: center; color: var(--night); }
 
-@media (min-width: 1280px) {
+.chart { position: relative; width: 100%; max-width: 480px; margin: 0; }
+.chart > svg { display: block; width: 100%; border-radius: 6px; }
+.chart figcaption { margin: 0; font-size: 12px; text-align: center; color: var(--quiet); }
+.chart text { font-size: 11px; fill: var(--quiet); text-anchor: middle; dominant-baseline: central; }
+.chart .delay-label { text-anchor: end; }
+.chart :is(.axis-name, .none-yet) { font-size: 12px; fill: #c3cee6; }
+.chart .rule { stroke: var(--rule); }
+.curve { fill: currentColor; }
+.curve :is(polyline, .cross) { fill: none; stroke: currentColor; stroke-width: 1.6; stroke-linejoin: round; }
+.curve .cross { stroke-width: 2.2; }
+.curve .beyond { stroke-dasharray: 3 3; }
+.curve text { font-weight: bold; fill: var(--night); }
+
+@media (min-width: 1240px) {
   main:has(.results) { padding-right: 400px; }
+  main:has(.results) .gauges > svg { width: 70px; }
+  .panel { scroll-padding-bottom: 72px; }
   .trial-controls { position: sticky; bottom: -20px; }
   .panel .results { position: fixed; inset: 0 0 0 auto; width: 400px; margin: 0; padding: 12px 14px; overflow-y: auto; background: var(--slate); border-left: 1px solid var(--rule); }
 }

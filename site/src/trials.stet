@@ -27,6 +27,9 @@ pub live workload = Workload {
   length: pace.settings.length,
 }
 
+// The trials that share the chart.
+pub live comparable = @rows.filter(row => row.trial.workload == @workload)
+
 pub table Obstacle | reason: Str {
   in_puzzle        | "Leave the puzzle to run a trial."
   busy             | "A trial is running."

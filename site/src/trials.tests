@@ -171,6 +171,74 @@ test "the last six trials are kept, and one that's stopped pushes none out" {
   expect titles_in(tab).is_empty()
 }
 
+fn curves_in(tab: BrowserTab) -> List<Text> { tab.texts(css(".curve text")) }
+
+test "the chart has the trials of the present size, pattern and Length, and the rest keep their rows" {
+  set_time_limit(2m)
+  tab = open_tab("/")
+  wall_in(tab, "Small", pattern: "Transpose")
+  run_trial(tab)
+  tab.click("Negative first")
+  run_trial(tab)
+  expect curves_in(tab) == ["1", "2"]
+  expect tab.texts(css(".axis-name")) == ["Load", "Mean delay, in ticks"]
+
+  tab.click("Traffic")
+  match each(0..3) {
+    0 => tab.click("Nearby")
+    1 => tab.click("Medium")
+    else => tab.type(css("input[max='24']"), "8")
+  }
+
+  expect curves_in(tab).is_empty() and titles_in(tab) == ["2 Negative first", "1 Across first"]
+  expect tab.is_visible("No trial has this size, pattern and Length.")
+}
+
+test "points appear as they're measured, and go when the trial is stopped" {
+  tab = open_tab("/")
+  wall_in(tab, "Small")
+  tab.click("Run a trial")
+  expect becomes_true(1s, () => tab.is_visible("Trying 4%…")) and tab.count(css(".curve .dot")) == 3
+  tab.click("Stop")
+  expect tab.count(css(".curve .dot")) == 0
+}
+
+test "a load that knotted has a cross, and no dot" {
+  tab = open_tab("/")
+  run_trial(tab)
+  expect tab.count(css(".curve .cross")) == 1
+  expect tab.count(css(".curve .dot")) == trial_of(Layout(medium), :nearby).carried()
+}
+
+test "in a laptop's window, three curves are apart on one chart beside the grid" {
+  set_time_limit(5m)
+  tab = open_tab("/")
+  tab.resize(1366, 768)
+  wall_in(tab, "Medium")
+  run_trial(tab)
+  for scheme in ["Across first", "West first"] {
+    click_all(tab, cut_seams[..] + second_lanes + [scheme])
+    run_trial(tab)
+  }
+
+  (grid, chart) = (tab.bounding_box(css("canvas")), tab.bounding_box(css(".chart")))
+  listed = tab.bounding_box(css(".trial-rows"))
+  expect grid.width > 600.0 and chart.x >= grid.x + grid.width and chart.x + chart.width <= 1366.0
+  expect chart.y >= 0.0 and listed.y + listed.height <= 768.0
+
+  // At 5%, the second trial is the quickest and the third is the slowest.
+  heights = tab.bounding_boxes(css(".curve .dot:nth-of-type(5)")).map(box => box.y)
+  expect heights is [cut, doubled, west] and doubled - 8.0 > cut > west + 8.0
+}
+
+test "the results fit a phone" {
+  tab = open_tab("/")
+  tab.resize(390, 800)
+  run_trial(tab)
+  expect not tab.overflows_horizontally(css(".panel"))
+    and not tab.overflows_horizontally(css(".trial-rows"))
+}
+
 test "the results can be hidden, and come back for the next trial" {
   tab = open_tab("/")
   run_trial(tab)

@@ -2,6 +2,7 @@
 // Those have a column beside the grid, if the window has room for one.
 import icons { Icon }
 import ../trials
+import ./delay_chart { DelayChart }
 import ./trial_rows { TrialRows }
 
 var are_results_shown = true
@@ -32,7 +33,12 @@ pub view TrialPanel() {
     </p>
   </div>
   if @are_results_shown and not trials.rows.is_empty() {
-    <section class="results" aria-label="Results">
+    <section id="results" class="results" aria-label="Results" on.mount={Window.scroll_into_view("results")}>
+      <header>
+        <h3>"Delay against load"</h3>
+        <span class="muted">{trial_rows.name_of(trials.workload)}</span>
+      </header>
+      <DelayChart/>
       <TrialRows/>
     </section>
   }

@@ -5,7 +5,9 @@ import ../rules/grid { Seam }
 import ../rules/layout { Layout }
 import ../rules/schemes { Scheme }
 import ../rules/trial { Trial }
+import ../rules/workload { Workload }
 import ../trials { Row }
+import ./badge { Badge }
 import ./traffic_controls { GridSize }
 
 data Summary {
@@ -22,25 +24,29 @@ Summary is fields.Fields
 
 fn Summary.of(row: Row) -> Summary {
   trial = row.trial
-  (layout, workload) = (trial.survey.layout, trial.workload)
-  size = GridSize.all.first_where(it => it.grid() == layout.grid) else panic("it isn't a puzzle")
+  layout = trial.survey.layout
   Summary {
     number: row.number,
     bans: Scheme.all.first_where(scheme => scheme.is_followed_by(layout))?.label else "Own bans",
     is_knot_free: trial.survey.is_knot_free(),
-    setting: "{size.label}, {workload.pattern.label}, Length {workload.length}, {seams_and_cuts(layout)}",
+    setting: "{name_of(trial.workload)}, {seams_and_cuts(layout)}",
     delay: trial.points.first()?.mean_delay()?.to_fixed(1) else "–",
     carries: carries(trial),
     remark: remark(trial),
   }
 }
 
+pub fn name_of(workload: Workload) -> Text {
+  size = GridSize.all.first_where(it => it.grid() == workload.grid)?.label else "Puzzle"
+  "{size}, {workload.pattern.label}, Length {workload.length}"
+}
+
 fn seams_and_cuts(layout: Layout) -> Text {
   cut = Seam.all.filter(seam => layout.is_seam_cut(seam))
   doubled = Seam.all.filter(seam => layout.is_doubled(seam))
   var parts = List<Text>()
-  if not cut.is_empty() { parts.push("{name_of(cut)} cut") }
-  if not doubled.is_empty() { parts.push("second lanes at {name_of(doubled)}") }
+  if not cut.is_empty() { parts.push("{which(cut)} cut") }
+  if not doubled.is_empty() { parts.push("second lanes at {which(doubled)}") }
   if parts.is_empty() { parts.push("plain seams") }
 
   count = layout.count_cuts() - cut.sum(seam => layout.grid.links_across(seam).size)
@@ -49,7 +55,7 @@ fn seams_and_cuts(layout: Layout) -> Text {
   parts.join(", ")
 }
 
-fn name_of(seams: [Seam]) -> Text {
+fn which(seams: [Seam]) -> Text {
   if seams is [seam] { "{seam.name} seam" } else { "both seams" }
 }
 
@@ -81,7 +87,7 @@ pub view TrialRows() {
     view cell(summary, field) {
       match field {
         "bans" => {
-          <strong>"{summary.number} {summary.bans}"</strong>
+          <strong><Badge number={summary.number}/>" {summary.bans}"</strong>
           <span class="knots" class.safe={summary.is_knot_free}>
             if summary.is_knot_free { "Knot-free" } else { "Can knot" }
           </span>
