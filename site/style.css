@@ -116,9 +116,10 @@ main { display: grid; grid-template-columns: 344px 1fr; height: 100dvh; }
 
 .trial-controls { display: flex; flex-wrap: wrap; align-items: center; gap: 4px 6px; margin: auto -20px -20px; padding: 9px 20px; background: var(--slate); border-top: 1px solid var(--rule); }
 .trial-controls p { width: 100%; font-size: 12px; }
-.panel .results { --background: var(--slate); --card: var(--slate); --muted: var(--raised); --border: var(--rule); display: flex; flex-direction: column; margin-top: 10px; }
+.panel .results { --border: var(--rule); display: flex; flex-direction: column; margin-top: 10px; }
 .results > * { flex: none; }
 .results table { font-size: 13px; }
+.results :is(table, thead, tr, th, td) { background: none; }
 .results :is(th, td) { height: auto; padding: 5px 6px; line-height: 1.25; vertical-align: baseline; }
 .results th { font-size: 12px; }
 .results td small { display: block; font-size: 12px; color: var(--quiet); }
@@ -133,6 +134,9 @@ main { display: grid; grid-template-columns: 344px 1fr; height: 100dvh; }
 .chart .delay-label { text-anchor: end; }
 .chart :is(.axis-name, .none-yet) { font-size: 12px; fill: #c3cee6; }
 .chart .rule { stroke: var(--rule); }
+.chart .cursor { stroke: var(--quiet); }
+.chart .load-figures { position: absolute; z-index: 5; top: calc(100% + 4px); width: 100%; box-sizing: border-box; margin: 0; padding: 2px; background: var(--raised); border: 1px solid var(--quiet); border-radius: 8px; box-shadow: 0 8px 20px 6px var(--slate); pointer-events: none; }
+.load-figures :is(th:first-child, td:first-child) { text-align: start; }
 .curve { fill: currentColor; }
 .curve :is(polyline, .cross) { fill: none; stroke: currentColor; stroke-width: 1.6; stroke-linejoin: round; }
 .curve .cross { stroke-width: 2.2; }

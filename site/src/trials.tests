@@ -2,6 +2,7 @@ import test_tabs { BrowserTab, becomes_true, css, open_tab, wait }
 import ./looking { Screen }
 import ./rules/layout { Layout }
 import ./rules/puzzles { Puzzle }
+import ./rules/run { Point }
 import ./rules/samples { medium, small, walled }
 import ./rules/trial { trial_of }
 
@@ -208,6 +209,56 @@ test "a load that knotted has a cross, and no dot" {
   run_trial(tab)
   expect tab.count(css(".curve .cross")) == 1
   expect tab.count(css(".curve .dot")) == trial_of(Layout(medium), :nearby).carried()
+}
+
+fn figures_in(tab: BrowserTab) -> List<Text> { tab.texts(css(".load-figures td")) }
+
+fn figures_of(title: Text, point: Point) -> List<Text> {
+  counts = [point.made, point.delivered, point.left].map(count => count.with_commas())
+  [title] + counts + [point.mean_delay()?.to_fixed(1) else "knotted"]
+}
+
+test "the keyboard shows each load's figures, for each trial that tried it" {
+  set_time_limit(2m)
+  tab = open_tab("/")
+  tab.click("Traffic")
+  tab.click("Small")
+  run_trial(tab)
+  wall_in(tab, "Small")
+  run_trial(tab)
+  (open, safe) = (trial_of(Layout(small), :nearby), trial_of(walled(small, :across_first), :nearby))
+  expect figures_in(tab).is_empty() and open.points[open.carried()].is_knotted
+
+  tab.press_in("Hide results", "tab")
+  for k, point in safe.points {
+    expect tab.texts(css(".load-figures th"))
+      == ["At {k + 1}%", "Made", "Delivered", "Left", "Mean delay"]
+    older = open.points.get(k).map(it => figures_of("1 Anything goes", it)) else []
+    expect figures_in(tab) == figures_of("2 Across first", point) + older
+    tab.press("right")
+  }
+
+  // It stops at the last load, and at the first.
+  tab.press("left")
+  expect tab.is_visible("At {safe.carried()}%")
+  for key in ["home", "left", "right"] { tab.press(key) }
+  expect tab.is_visible("At 2%")
+  tab.press("shift+tab")
+  expect figures_in(tab).is_empty()
+}
+
+test "pointing at a dot or a cross shows that load's figures" {
+  set_time_limit(2m)
+  tab = open_tab("/")
+  tab.resize(1366, 768)
+  run_trial(tab)
+  trial = trial_of(Layout(medium), :nearby)
+  tab.hover(css(".curve .dot:nth-of-type(2)"))
+  expect figures_in(tab) == figures_of("1 Anything goes", trial.points[1])
+  tab.hover(css(".curve .cross"))
+  expect figures_in(tab) == figures_of("1 Anything goes", trial.points[trial.carried()])
+  tab.hover("Run a trial")
+  expect figures_in(tab).is_empty()
 }
 
 test "in a laptop's window, three curves are apart on one chart beside the grid" {

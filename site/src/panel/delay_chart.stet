@@ -1,6 +1,7 @@
 // The chart of delay against load, for the trials of the present size, pattern and Length.
 import ../trials { Row }
 import ./badge { color_of }
+import ./load_figures { LoadFigures }
 import ./plot { Plot, Spot, bottom, left, right, top }
 
 data Curve { key number: Int, spots: List<Spot>, tag: Spot }
@@ -20,10 +21,50 @@ fn curves_of(rows: [Row], scale: Plot) -> List<Curve> {
 pub view DelayChart() {
   live points = trials.comparable.flat_map(row => row.trial.points)
   live scale = Plot.of(@points)
+  live heaviest = @points.map(point => point.load).max() else 0
+
+  // The load that the pointer or the keyboard is on.
+  var pointed: Int? = none
+  live shown: Int? = if @pointed is some(load) and @heaviest > 0 { load.clamp(1, @heaviest) } else { none }
+
+  fn point_at(event: PointerEvent) { @pointed = @scale.load_at(event.x / event.width * plot.width) }
+
+  fn press_key(event: KeyEvent) {
+    if event.ctrl or event.alt or event.meta { return }
+    @pointed = match event.key {
+      "ArrowRight" | "ArrowUp" => (@shown else 0) + 1
+      "ArrowLeft" | "ArrowDown" => (@shown else 0) - 1
+      "Home" => 1
+      "End" => @heaviest
+      "Escape" => none
+      else => return
+    }
+
+    event.prevent_default()
+  }
 
   <figure class="chart">
-    <svg viewBox="0 0 {plot.width} {plot.height}" role="img" aria-label="Mean delay against load">
+    <svg
+      viewBox="0 0 {plot.width} {plot.height}"
+      role="slider"
+      tabindex="0"
+      aria-label="Mean delay against load"
+      aria-valuemin="1"
+      aria-valuemax={max(@heaviest, 1)}
+      aria-valuenow={@shown else 1}
+      aria-valuetext={load_figures.in_words(@shown else 1)}
+      on.pointerdown={point_at(event)}
+      on.pointermove={point_at(event)}
+      on.pointerleave={if not event.touch { @pointed = none }}
+      on.keydown={press_key(event)}
+      on.focus={@pointed = @pointed else 1}
+      on.blur={@pointed = none}
+    >
       <Axes scale={@scale}/>
+      if @shown is some(load) {
+        x = @scale.x_of(F64(load))
+        <line class="cursor" x1={x} x2={x} y1="2" y2={bottom}/>
+      }
       for curve in curves_of(trials.comparable, @scale) { <Line curve={curve}/> }
       if trials.comparable.is_empty() {
         <text class="none-yet" x={(left + right) / 2.0} y={(top + bottom) / 2.0}>
@@ -31,7 +72,8 @@ pub view DelayChart() {
         </text>
       }
     </svg>
-    <figcaption>"▲ is off the chart, and ✕ knotted."</figcaption>
+    <figcaption>"Point at a load for its figures. ▲ is off the chart, and ✕ knotted."</figcaption>
+    if @shown is some(load) { <LoadFigures load={load}/> }
   </figure>
 }
 

@@ -47,6 +47,11 @@ pub fn Plot.of(points: [Point]) -> Plot {
 
 pub fn Plot.x_of(self, load: F64) -> F64 { left + (right - left) * load / F64(@loads.end) }
 
+// The load that's nearest to a place, whether or not it's on the chart.
+pub fn Plot.load_at(self, x: F64) -> Int {
+  ((x - left) / (right - left) * F64(@loads.end)).round().to_int() else 0
+}
+
 pub fn Plot.y_of(self, delay: F64) -> F64 { bottom - (bottom - top) * delay / F64(@delays.end) }
 
 pub type Shape = dot | arrow | cross

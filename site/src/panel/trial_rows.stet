@@ -27,7 +27,7 @@ fn Summary.of(row: Row) -> Summary {
   layout = trial.survey.layout
   Summary {
     number: row.number,
-    bans: Scheme.all.first_where(scheme => scheme.is_followed_by(layout))?.label else "Own bans",
+    bans: bans_in(layout),
     is_knot_free: trial.survey.is_knot_free(),
     setting: "{name_of(trial.workload)}, {seams_and_cuts(layout)}",
     delay: trial.points.first()?.mean_delay()?.to_fixed(1) else "–",
@@ -39,6 +39,10 @@ fn Summary.of(row: Row) -> Summary {
 pub fn name_of(workload: Workload) -> Text {
   size = GridSize.all.first_where(it => it.grid() == workload.grid)?.label else "Puzzle"
   "{size}, {workload.pattern.label}, Length {workload.length}"
+}
+
+pub fn bans_in(layout: Layout) -> Str {
+  Scheme.all.first_where(scheme => scheme.is_followed_by(layout))?.label else "Own bans"
 }
 
 fn seams_and_cuts(layout: Layout) -> Text {
