@@ -58,9 +58,9 @@ main { display: grid; grid-template-columns: 344px 1fr; height: 100dvh; }
 .panel section { display: grid; gap: 10px; }
 .panel section > header { display: flex; align-items: baseline; gap: 6px; }
 .panel h3 { font-size: 14px; }
-.panel button:not(.turn, .link, [role=tab]), .stage button { background: var(--raised); border: 1px solid var(--rule); }
-.panel button:not(.turn, .link, [role=tab], :disabled):hover, .stage button:hover { background: var(--rule); }
-.panel button[aria-pressed=true]:not(.turn, .link, [role=tab]) { color: var(--mint); border-color: currentColor; background: #4fe3b414; }
+.panel button:not(.turn, .link, .row-link, [role=tab]), .stage button { background: var(--raised); border: 1px solid var(--rule); }
+.panel button:not(.turn, .link, .row-link, [role=tab], :disabled):hover, .stage button:hover { background: var(--rule); }
+.panel button[aria-pressed=true]:not(.turn, .link, .row-link, [role=tab]) { color: var(--mint); border-color: currentColor; background: #4fe3b414; }
 .scope, .panel .muted { color: var(--quiet); }
 .scope.chosen { color: white; }
 
@@ -119,12 +119,17 @@ main { display: grid; grid-template-columns: 344px 1fr; height: 100dvh; }
 .panel .results { --border: var(--rule); display: flex; flex-direction: column; margin-top: 10px; }
 .results > * { flex: none; }
 .results table { font-size: 13px; }
-.results :is(table, thead, tr, th, td) { background: none; }
+.results tr { --row-background: transparent; }
+.results :is(table, thead, th) { background: none; }
 .results :is(th, td) { height: auto; padding: 5px 6px; line-height: 1.25; vertical-align: baseline; }
 .results th { font-size: 12px; }
 .results td small { display: block; font-size: 12px; color: var(--quiet); }
 .trial-rows .knots { margin-left: 8px; color: var(--gold); }
 .trial-rows .knots.safe { color: var(--mint); }
+.trial-rows .row-link { display: inline; width: auto; }
+.trial-rows tr:has(.row-link):hover { --row-background: var(--raised); }
+.trial-rows tr:has(.row-link[aria-pressed=true]) { --row-background: var(--rule); }
+.glow-note { font-size: 12px; }
 .trial-badge { display: inline-block; min-width: 16px; border-radius: 8px; font-size: 11px; line-height: 16px; text-align: center; color: var(--night); }
 
 .chart { position: relative; width: 100%; max-width: 480px; margin: 0; }
@@ -139,6 +144,7 @@ main { display: grid; grid-template-columns: 344px 1fr; height: 100dvh; }
 .load-figures :is(th:first-child, td:first-child) { text-align: start; }
 .curve { fill: currentColor; }
 .curve :is(polyline, .cross) { fill: none; stroke: currentColor; stroke-width: 1.6; stroke-linejoin: round; }
+.curve.chosen polyline { stroke-width: 3.2; }
 .curve .cross { stroke-width: 2.2; }
 .curve .beyond { stroke-dasharray: 3 3; }
 .curve text { font-weight: bold; fill: var(--night); }

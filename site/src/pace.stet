@@ -1,5 +1,5 @@
 // How hard and how fast the network is run.
-import ./rules/network { Settings }
+import ./rules/network { Settings, TypicalLength }
 import ./rules/patterns { Pattern }
 
 // A slow machine runs the world more slowly, and doesn't fall further behind at each frame.
@@ -25,6 +25,8 @@ pub fn resume() {
 }
 
 pub fn set_pattern(pattern: Pattern) { @settings.pattern = pattern }
+
+pub fn set_length(length: TypicalLength) { @settings.length = length }
 
 pub fn toggle_pause() { @is_paused = not @is_paused }
 

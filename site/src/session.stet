@@ -111,6 +111,11 @@ pub fn resize(to: Grid) {
   change((edit it) => { it = schemes.carried_over(it, to) })
 }
 
+pub fn bring_back(earlier: Layout) {
+  leave_puzzle()
+  change((edit it) => { it = earlier })
+}
+
 pub fn toggle_cut(link: Link) { change((edit it) => it.cut(link, not it.is_cut(link))) }
 
 pub fn toggle_seam_cut(seam: Seam) {

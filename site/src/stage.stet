@@ -14,6 +14,7 @@ import ./rules/grid { Heading }
 import ./rules/meter { Meter }
 import ./session
 import ./target { Target }
+import ./trials
 import ./world { World }
 
 // With this seed, the opening world ties its first knot within a few seconds.
@@ -61,6 +62,7 @@ task play {
     seconds = min(now - last_frame, 250.0) / 1000.0
     last_frame = now
     world.advance(session.survey, seconds, pace.take_ticks(seconds), pace.settings)
+    world.light(trials.crossings)
     if @meter != world.meter { @meter = world.meter }
 
     graphics.resize_to_display(canvas)

@@ -1,4 +1,4 @@
-// The trial that's running, and those that are kept.
+// The trial that's running, those that are kept, and the one whose links glow.
 import worker
 import ./pace
 import ./rules/survey { Survey }
@@ -29,6 +29,34 @@ pub live workload = Workload {
 
 // The trials that share the chart.
 pub live comparable = @rows.filter(row => row.trial.workload == @workload)
+
+var last_chosen: Int? = none
+
+// A row is only chosen while the grid has its layout, pattern and Length.
+pub live chosen = @comparable.first_where(
+  row => row.number == @last_chosen and row.trial.survey.layout == session.layout
+)
+
+pub live crossings = @chosen?.trial.crossings else List<Int>()
+
+// Once it has gone, the glow doesn't come back by itself when those are as they were.
+task forget_choice {
+  restart on @chosen?.number
+
+  if @chosen is none { @last_chosen = none }
+}
+
+pub fn choose(number: Int) {
+  if @chosen?.number == number {
+    @last_chosen = none
+  } else if @rows.first_where(row => row.number == number)?.trial is some(trial) {
+    // Leaving a puzzle puts back the pace from before it, so that has to come first.
+    session.bring_back(trial.survey.layout)
+    pace.set_pattern(trial.workload.pattern)
+    pace.set_length(trial.workload.length)
+    @last_chosen = number
+  }
+}
 
 pub table Obstacle | reason: Str {
   in_puzzle        | "Leave the puzzle to run a trial."
@@ -62,12 +90,12 @@ pub fn stop() {
 }
 
 // A trial has a worker of its own, so a count of trips never has to queue behind it.
-action measure(number: Int, survey: Survey, chosen: Workload) {
+action measure(number: Int, survey: Survey, asked: Workload) {
   skip if running
 
-  @running = Row { number, trial: Trial(survey, chosen) }
-  var kept = await worker.keep(() => Bench(survey, chosen))
-    else return await measure_on_page(number, Bench(survey, chosen))
+  @running = Row { number, trial: Trial(survey, asked) }
+  var kept = await worker.keep(() => Bench(survey, asked))
+    else return await measure_on_page(number, Bench(survey, asked))
   while @running is not none {
     if await kept.run((edit bench) => bench.work(effort_in_worker)) is some(trial) {
       record(Row { number, trial })

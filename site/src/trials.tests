@@ -1,9 +1,11 @@
 import test_tabs { BrowserTab, becomes_true, css, open_tab, wait }
 import ./looking { Screen }
+import ./rules/grid { Link }
 import ./rules/layout { Layout }
 import ./rules/puzzles { Puzzle }
 import ./rules/run { Point }
 import ./rules/samples { medium, small, walled }
+import ./rules/schemes { Scheme }
 import ./rules/trial { trial_of }
 
 with test_tabs
@@ -288,6 +290,146 @@ test "the results fit a phone" {
   run_trial(tab)
   expect not tab.overflows_horizontally(css(".panel"))
     and not tab.overflows_horizontally(css(".trial-rows"))
+}
+
+fn chosen_in(tab: BrowserTab) -> List<Text> { tab.texts(css(".row-link[aria-pressed=true]")) }
+
+// How much light there is in the middle of a link.
+fn light_on(screen: Screen, link: Link) -> Int {
+  (x, y) = (F64(screen.grid.column(link.from)), F64(screen.grid.row(link.from)))
+  color = if link.is_vertical {
+    screen.color_at(x + 0.5, y + 1.0)
+  } else {
+    screen.color_at(x + 1.0, y + 0.5)
+  }
+
+  color.r + color.g + color.b
+}
+
+// The results have a column of their own, and the worms are kept out of the picture.
+fn empty_screen() -> Screen {
+  screen = looking.open()
+  screen.tab.resize(1366, 600)
+  screen.tab.click("Traffic")
+  screen.tab.type(css("input[max='80']"), "0")
+  screen
+}
+
+test "with a Transpose row chosen, links glow by their crossings, and none east of column 8" {
+  set_time_limit(5m)
+  screen = Screen { ..empty_screen(), grid: small }
+  scheme = each(Scheme.across_first, Scheme.negative_first)
+  wall_in(screen.tab, "Small", pattern: "Transpose")
+  screen.tab.click(scheme.label)
+  run_trial(screen.tab)
+  screen.tab.click("1 {scheme.label}")
+  screen.draw()
+
+  trial = trial_of(walled(small, scheme), :transpose)
+  expect screen.tab.has_text(css(".glow-note"), "crossed it at {trial.carried()}%.")
+  var seen = List<(Int, Int)>()
+  for column in 0..11 {
+    for link in [small.link(column + 12, :east), small.link(column + 72, :south)] {
+      count = trial.crossings[link.index()]
+      expect (light_on(screen, link) > 130) == (count > 0) and (column < 8 or count == 0)
+      seen.push((count, light_on(screen, link)))
+    }
+  }
+
+  for (count, light) in seen {
+    expect seen.all(other => other.0 <= count * 3 / 2 or other.1 > light)
+  }
+}
+
+test "a Hot spot row brings back its layout, glowing brightest in column 13, until a link is cut" {
+  set_time_limit(5m)
+  screen = empty_screen()
+  tab = screen.tab
+  wall_in(tab, "Medium", pattern: "Hot spot")
+  run_trial(tab)
+  tab.click("1 Across first")
+
+  // The worms that the page opened with have to arrive first.
+  wait(15s)
+  screen.draw()
+  above = medium.link(medium.junction_at(12, 7), :north)
+  light = light_on(screen, above)
+  for column in 0..23 by 2 {
+    expect light > light_on(screen, medium.link(medium.junction_at(column, 6), :east))
+    expect light > light_on(screen, medium.link(medium.junction_at(column + 1, 7), :north))
+  }
+
+  screen.tap(4.0, 3.5)
+  wait(7s)
+  screen.draw()
+  expect chosen_in(tab).is_empty() and screen.has_sign_at(4.0, 3.5)
+  expect light_on(screen, above) < light / 3
+
+  click_all(tab, ["Traffic", "Small", "1 Across first"])
+  wait(50ms)
+  screen.draw()
+  expect tab.is_visible("24 by 16 junctions") and not screen.has_sign_at(4.0, 3.5)
+  expect light_on(screen, above) == light
+  tab.click("Undo")
+  expect tab.is_visible("12 by 8 junctions") and chosen_in(tab).is_empty()
+}
+
+test "choosing a row leaves a puzzle, and brings back just its pattern, Length and layout" {
+  tab = open_tab("/")
+  wall_in(tab, "Small", pattern: "Hot spot")
+  tab.click("Traffic")
+  tab.type(css("input[max='24']"), "11")
+  run_trial(tab)
+  tab.type(css("input[max='24']"), "4")
+  tab.type(css("input[max='80']"), "15")
+  click_all(tab, ["Transpose", "Layout", "North last", "Puzzles", "Local laws", "1 Across first"])
+  expect tab.count(css(".puzzle")) == 0 and chosen_in(tab) == ["1 Across first"]
+  expect tab.texts(css(".schemes [aria-pressed=true]")) == ["Across first"]
+
+  tab.click("Undo")
+  expect tab.texts(css(".schemes [aria-pressed=true]")) == ["North last"]
+  tab.click("Traffic")
+  expect tab.texts(css(".patterns [aria-pressed=true], output"))
+    == ["Hot spot", "15%", "11 lanes", "5 ticks/s"]
+}
+
+test "the glow goes for good if the layout, pattern or Length changes, or the row is chosen again" {
+  tab = open_tab("/")
+  click_all(tab, ["Traffic", "Small"])
+  run_trial(tab)
+  tab.click("1 Anything goes")
+  tab.type(css("input[max='80']"), "15")
+  tab.type(css("input[max='30']"), "9")
+  expect chosen_in(tab) == ["1 Anything goes"]
+
+  match each(0..5) {
+    0 => click_all(tab, ["Layout", "West first", "Undo"])
+    1 => click_all(tab, ["Transpose", "Nearby"])
+    2 => for length in ["8", "7"] { tab.type(css("input[max='24']"), length) }
+    3 => click_all(tab, ["Puzzles", "Local laws", "Leave"])
+    else => tab.click("1 Anything goes")
+  }
+
+  expect chosen_in(tab).is_empty()
+}
+
+test "a row that's chosen and then stopped doesn't pass its glow on to the next" {
+  tab = open_tab("/")
+  click_all(tab, ["Run a trial", "1 Anything goes"])
+  expect chosen_in(tab) == ["1 Anything goes"]
+  tab.click("Stop")
+  run_trial(tab)
+  expect chosen_in(tab).is_empty() and titles_in(tab) == ["1 Anything goes"]
+}
+
+test "the whole of a row can be clicked" {
+  tab = open_tab("/")
+  tab.resize(1366, 768)
+  run_trial(tab)
+  tab.point_at(css(".trial-rows tbody tr"), 340.0, 45.0)
+  tab.pointer_down()
+  tab.pointer_up()
+  expect chosen_in(tab) == ["1 Anything goes"]
 }
 
 test "the results can be hidden, and come back for the next trial" {

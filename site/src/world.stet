@@ -6,6 +6,7 @@ import graphics { Frame }
 import shading { Vec2, transparent }
 import ./look/burrows { Burrow }
 import ./look/floor { Floor }
+import ./look/glow { Glow }
 import ./look/lens
 import ./look/marks { Mark }
 import ./look/ropes { Strand }
@@ -36,6 +37,7 @@ pub type World {
   stuck_for: Map<WormId, Int> = Map(),
   floor: Floor,
   tide: Tide,
+  glow: Glow,
   sparks: Sparks = Sparks(),
   holes: gpu.Buffer<Burrow>,
   pieces: gpu.Buffer<Piece>,
@@ -52,6 +54,7 @@ pub fn World.new(survey: Survey, settings: Settings, seed: Int) -> World {
     circle: survey.circle(),
     floor: Floor(layout),
     tide: Tide(layout, survey.verdict),
+    glow: Glow(layout.grid, []),
     holes: gpu.Buffer.of(List<Burrow>()),
     pieces: gpu.Buffer.of(List<Piece>()),
     strands: gpu.Buffer.of(List<Strand>()),
@@ -85,6 +88,11 @@ pub fn World.demonstrate(edit self, survey: Survey) {
   @network.spring_trap(@circle)
   @mark_events(0)
   @catch_up()
+}
+
+// Makes each link glow by its count, or none of them if there are no counts.
+pub fn World.light(edit self, crossings: [Int]) {
+  if crossings != @glow.crossings { @glow = Glow(@network.traffic.layout.grid, crossings) }
 }
 
 // The worms move on by `ticks`, and the lights by `seconds`, so those still fade during a pause.
@@ -167,6 +175,7 @@ pub fn World.draw(
     burrows.draw(edit pass, @holes, view, phase)
     worms.draw(edit pass, @pieces, view, phase)
     @tide.draw(edit pass, view)
+    @glow.draw(edit pass, view)
     ropes.draw(edit pass, @strands, view, phase, beat)
     if inspected is some(point) {
       ropes.draw(edit pass, gpu.Buffer.of(@plans_at(point)), view, phase, beat)

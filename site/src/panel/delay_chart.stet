@@ -25,9 +25,15 @@ pub view DelayChart() {
 
   // The load that the pointer or the keyboard is on.
   var pointed: Int? = none
-  live shown: Int? = if @pointed is some(load) and @heaviest > 0 { load.clamp(1, @heaviest) } else { none }
+  live shown: Int? = if @pointed is some(load) and @heaviest > 0 {
+    load.clamp(1, @heaviest)
+  } else {
+    none
+  }
 
-  fn point_at(event: PointerEvent) { @pointed = @scale.load_at(event.x / event.width * plot.width) }
+  fn point_at(event: PointerEvent) {
+    @pointed = @scale.load_at(event.x / event.width * plot.width)
+  }
 
   fn press_key(event: KeyEvent) {
     if event.ctrl or event.alt or event.meta { return }
@@ -95,7 +101,11 @@ view Axes(scale: Plot) {
 fn corners(spots: [Spot]) -> Text { spots.map(spot => "{spot.x},{spot.y}").join(" ") }
 
 view Line(curve: Curve) {
-  <g class="curve" style.color={color_of(curve.number)}>
+  <g
+    class="curve"
+    class.chosen={trials.chosen?.number == curve.number}
+    style.color={color_of(curve.number)}
+  >
     <polyline points={corners(curve.spots.filter(spot => spot.shape == :dot))}/>
     if curve.spots is [.., before, last] and last.shape == :arrow {
       <polyline class="beyond" points={corners([before, last])}/>

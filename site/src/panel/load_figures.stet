@@ -19,7 +19,8 @@ fn figures_at(rows: [Row], load: Int) -> List<Figures> {
       made: point.made.with_commas(),
       delivered: point.delivered.with_commas(),
       left: point.left.with_commas(),
-      delay: point.mean_delay()?.to_fixed(1) else (if point.is_knotted { "knotted" } else { "none" }),
+      delay: point.mean_delay()?.to_fixed(1)
+        else (if point.is_knotted { "knotted" } else { "none" }),
     }
   })
 }
@@ -45,7 +46,11 @@ pub view LoadFigures(load: Int) {
 
   <data_table.Table table={@table} label="Messages at {load}%" cards={false} class="load-figures">
     view cell(figures, field) {
-      if field == "number" { <Badge number={figures.number}/>" {figures.bans}" } else { "{@table.cell_text(figures, field)}" }
+      if field == "number" {
+        <Badge number={figures.number}/>" {figures.bans}"
+      } else {
+        "{@table.cell_text(figures, field)}"
+      }
     }
   </data_table.Table>
 }

@@ -91,7 +91,13 @@ pub view TrialRows() {
     view cell(summary, field) {
       match field {
         "bans" => {
-          <strong><Badge number={summary.number}/>" {summary.bans}"</strong>
+          <button
+            class="plain row-link"
+            aria-pressed={trials.chosen?.number == summary.number}
+            on.click={trials.choose(summary.number)}
+          >
+            <strong><Badge number={summary.number}/>" {summary.bans}"</strong>
+          </button>
           <span class="knots" class.safe={summary.is_knot_free}>
             if summary.is_knot_free { "Knot-free" } else { "Can knot" }
           </span>
