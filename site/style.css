@@ -161,11 +161,17 @@ main { display: grid; grid-template-columns: 344px 1fr; height: 100dvh; }
 
 .parts { position: relative; }
 .tools { position: absolute; top: 0; right: 0; display: flex; gap: 4px; }
-.help[open] { display: grid; gap: 12px; width: min(46rem, 92vw); background: var(--slate); }
+.help[open] { display: grid; grid-template-columns: repeat(auto-fit, minmax(min(26rem, 100%), 1fr)); gap: 12px 32px; width: min(76rem, 92vw); max-width: none; background: var(--slate); }
+.help section { display: grid; align-content: start; gap: 10px; }
+.help :is(h2, p) { margin: 0; outline: none; }
+.help h2 { font-size: 17px; }
+.help > button { grid-column: 1 / -1; }
+.help li b { flex: none; width: 5.2em; }
 .help ul { display: grid; gap: 6px; margin: 0; padding: 0; list-style: none; }
 .help li { display: flex; align-items: baseline; gap: 10px; margin: 0; }
 .help i { flex: none; width: 20px; height: 8px; border-radius: 4px; }
 .help i.cut { height: 20px; align-self: start; border-radius: 50%; background: linear-gradient(white, white) center / 14px 4px no-repeat; }
+.help i.hot_spot { height: 20px; align-self: start; border-radius: 50%; mask: radial-gradient(closest-side, #0000 45%, #000 50% 62%, #0000 67% 80%, #000 85%); }
 .help i.ban { height: 3px; translate: 0 -3px; }
 
 @media (max-width: 720px) {

@@ -387,11 +387,25 @@ test "the help explains the colors" {
   expect tab.count(css("dialog")) == 0
 }
 
+test "the help explains patterns, trials and the glow" {
+  tab = open_tab("/")
+  tab.click("Help")
+  for words in [
+    "Column c, row r sends to column r, row c",
+    "Two orange rings mark the hot spot",
+    "The layout carries the load before that.",
+    "each link glows by how many segments crossed it",
+  ] {
+    expect tab.has_text(css("dialog"), words)
+  }
+}
+
 test "the help opens at its title in a laptop's window" {
   tab = open_tab("/")
   tab.resize(1366, 768)
   tab.click("Help")
-  expect tab.bounding_box(css("dialog h2")).y > tab.bounding_box(css("dialog")).y
+  expect tab.bounding_box(css("dialog h2", text: "What you're looking at")).y
+    > tab.bounding_box(css("dialog")).y
 }
 
 test "no run of clicks breaks the page" {

@@ -3,6 +3,7 @@ import icons { Icon }
 import widgets/dialog { Dialog }
 import widgets/shortcuts { Command }
 import ../pace
+import ../rules/patterns { Pattern }
 import ../session
 
 pub type Action = pause | step | demonstrate | undo | redo | help
@@ -38,6 +39,8 @@ table Swatch | color: Literal | meaning: Str {
   ban        | "#bc3845"      | "A red rail is a turn that's banned at that junction. One that's banned everywhere has no rail."
   second     | "#a985f5"      | "Violet marks second lanes, and the seams where worms move over to them."
   stranded   | "#f7a8e0"      | "Pink marks trips that have no route. A cross is a message that gave up, because it had none."
+  hot_spot   | "#ffa236"      | "Two orange rings mark the hot spot, if that's the pattern."
+  glow       | "#d9772e"      | "While a trial's row is chosen, each link glows by how many segments crossed it at the load carried, or at 1% if none was. Unused links stay dark."
 }
 
 view Tool(label: Str, icon: icons.Drawing, ...button) {
@@ -63,23 +66,45 @@ pub view Tools() {
   </div>
   if @is_open {
     <Dialog aria-label="Help" class="help" on.close={@is_open = false}>
-      <h2>"What you're looking at"</h2>
-      <p>
-        "Whatever leaves one side of the grid returns on the other. The dim grids around it are the same one again."
-      </p>
-      <ul>
-        for swatch in Swatch.all {
-          <li><i class={swatch.name} style.background-color={swatch.color}></i>{swatch.meaning}</li>
-        }
-      </ul>
-      <p>
-        "Click a link to cut or mend it, or a junction to ban turns there alone. While it's paused, point at a worm to see where it's going."
-      </p>
-      <p>
-        "With the keyboard, Tab to the grid, move with the arrow keys, and press Enter to click."
-      </p>
-      <shortcuts.Sheet commands={commands}/>
+      <section>
+        <h2 tabindex="-1" autofocus>"What you're looking at"</h2>
+        <p>
+          "Whatever leaves one side of the grid returns on the other. The dim grids around it are the same one again."
+        </p>
+        <ul>
+          for swatch in Swatch.all {
+            <li><i class={swatch.name} style.background-color={swatch.color}></i>{swatch.meaning}</li>
+          }
+        </ul>
+        <p>
+          "Click a link to cut or mend it, or a junction to ban turns there alone. While it's paused, point at a worm to see where it's going."
+        </p>
+        <p>
+          "With the keyboard, Tab to the grid, move with the arrow keys, and press Enter to click."
+        </p>
+      </section>
+      <section>
+        <TrialHelp/>
+        <shortcuts.Sheet commands={commands}/>
+      </section>
       <button on.click={@is_open = false}>"Close"</button>
     </Dialog>
   }
+}
+
+view TrialHelp() {
+  <h2>"What a layout costs"</h2>
+  <p>"Under Traffic, choose who sends to whom."</p>
+  <ul>
+    for pattern in Pattern.all { <li><b>{pattern.label}</b>{pattern.rule}</li> }
+  </ul>
+  <p>
+    "“Run a trial” tries loads of 1%, 2% and so on, up to 50%, out of sight. At a load of 5%, each junction makes about 5 segments in 100 ticks, for 1,000 ticks. Every layout gets the same messages."
+  </p>
+  <p>
+    "A message's delay runs from its making until its tail arrives, waiting included. A trial ends at the first load that knots, or whose mean delay is over three times what its messages would take alone. The layout carries the load before that."
+  </p>
+  <p>
+    "The last six trials are kept, and those of the present size, pattern and Length share the chart. Point at a load, or Tab to the chart and use the arrow keys, for its figures. Choose a row to bring back its layout, pattern and Length, and to see where its traffic went."
+  </p>
 }
