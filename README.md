@@ -26,7 +26,8 @@ To run it:
 
 - **A message takes a shortest permitted route, however long,** and only gives up if it has none. A
   tick only spends so long on finding routes, so a large grid has fewer worms if many trips are
-  roundabout or are stranded by bans. A grid that's cut in two keeps its crowd.
+  roundabout or are stranded by bans, or under Transpose on Vast with its seams cut. A grid that's cut
+  in two keeps its crowd.
 - **The pattern says who sends to whom.** Under Nearby, a receiver is at most 12 columns and 12 rows
   away. Under Transpose, column c, row r sends to column r, row c, if that's on the grid. Under Hot spot,
   one message in ten goes to the marked junction, and the rest are Nearby. A message to its own sender
@@ -54,11 +55,17 @@ To run it:
   alone.** The layout carries the load before that, or 50% if there's no such load.
 - **It can't be started** in a puzzle, during another trial, or while trips are stranded or being
   counted.
+- **It runs in a worker of its own,** or a little at a time on the page if that can't be loaded. It
+  takes about a second on Medium, and up to a minute on Vast, or a few with the shortest worms.
 - **The last six are kept.** One that's running has a row as well, and only pushes the oldest out when
   it finishes, so Stop loses no other.
+- **The chart's delays go up to about three times the delay alone,** so an overloaded point that's
+  higher is an arrow above it. A knot is a cross. The results have a column beside the grid in a window
+  of 1,240 px or more, and are otherwise at the foot of the panel. They can be hidden.
 - **Choosing a row** brings back its layout, pattern and Length, and each link glows by the segments
   that crossed it, either way, at the load carried or else at 1%. The glow goes if any of the three
-  changes, or if the row goes or is chosen again. Undo doesn't bring it back.
+  changes, or if the row goes or is chosen again. Undo doesn't bring it back. The worms are dimmed
+  meanwhile. A running trial's row can be chosen too, and shows the load that it has carried so far.
 
 ## The rules that it keeps
 
@@ -90,10 +97,17 @@ world.stet. `stet prove --list-claims` prints them.
    that route would be, on the layout that the worms are on.
 9. **If the count of trips finds none stranded, every junction can reach every other,** at every size.
    A count that finishes late is only used if it's of the layout as it now is.
+10. **A trial counts each message once.** Those made are those delivered plus those left, and some are
+    left just if the load knotted. A load is called knotted just when it has a real knot, so on a
+    knot-free layout none is left.
+11. **Every layout gets as many messages, tick for tick,** at the same size, pattern, Length and load,
+    until a knot ends the load.
+12. **No pattern picks a message's own sender as its receiver,** and Transpose picks just the junction
+    with the column and the row swapped, if that's another one on the grid.
 
 The proofs are about calls that return, so they don't rule out a panic. An index that's out of range,
 or a layout of another size under running worms, is checked at run time. Nor do they say that every
-worm arrives in the end, or that any is sent.
+worm arrives in the end, that any is sent, or that a trial ends.
 
 These are only tested:
 
@@ -107,6 +121,12 @@ These are only tested:
   how far, cutting a whole seam, the textbook schemes, and that each puzzle can be solved.
 - That the trips that are counted as stranded really are, how many there are, and which pair is marked.
   Tests compare those with a plain search from every sender.
+- That a trial's messages have the same senders and receivers on every layout, and how often they're
+  made. Its delays, its links' crossings and when a load ends are compared with a slow model that moves
+  each segment. The rule of three times, and which load's crossings are kept, have tests of their own.
+- That the same layout gets the same figures, and that a trial leaves the live worms alone. A trial is
+  a function of its own copy of the layout, and can reach nothing else. Running one without a worker
+  has only been tried by hand.
 - That the other searches end: those for knots, for routes, for the count and for a circle that's
   easier to see.
 - All that's on the page. No proof says that the picture or the panel matches the rules' state, so
@@ -130,9 +150,10 @@ These are only tested:
 
 It's all in site/src. rules/ has the grid, the traffic and the checks, in whole numbers and with no
 graphics, and its proofs/ has the longer lemmas. look/ has a file for each thing that's drawn, and
-world.stet joins the two. session.stet keeps the student's choices, stage.stet is the canvas, and
-panel/ has the controls.
+world.stet joins the two. session.stet keeps the student's choices, trials.stet runs and keeps their
+trials, stage.stet is the canvas, and panel/ has the controls and the chart.
 
-The page uses Stet's look, icons, tabs, dialog, toasts, tooltips, shortcuts, undo, gestures and zoom
-buttons. It leaves extra/zoomable's frame, which is for a picture that has edges, and extra/panes,
-since the panel's controls have one width and gain nothing from a divider.
+The page uses Stet's look, icons, tabs, dialog, toasts, tooltips, shortcuts, data table, undo, gestures
+and zoom buttons. It leaves extra/zoomable's frame, which is for a picture that has edges, and
+extra/panes, since the controls and the results each have one width and gain nothing from a divider.
+The chart shows a load's figures in a table and not in tooltips, since curves can lie on each other.
