@@ -73,7 +73,9 @@ pub view Tools() {
         </p>
         <ul>
           for swatch in Swatch.all {
-            <li><i class={swatch.name} style.background-color={swatch.color}></i>{swatch.meaning}</li>
+            <li>
+              <i class={swatch.name} style.background-color={swatch.color}></i>{swatch.meaning}
+            </li>
           }
         </ul>
         <p>
