@@ -6,7 +6,8 @@ good, and the jam spreads. It's wormhole routing on a torus, drawn in the browse
 
 - **Ban turns** on the two dials, everywhere or at a junction that you've clicked, or pick a scheme
   from the textbooks. **Click a link** to cut it, which puts a no-entry sign on it. **Add second lanes**
-  at a seam, or cut all along it. Any change can be undone and redone.
+  at a seam, or cut all along it. Any change can be undone and redone, and worms whose way it closes
+  take a detour if they can.
 - After each change, the page says whether the layout can knot. If it can, one circle is drawn in
   gold, and **Tie it** fills that circle with worms. If it can't, a green tide shows the reason.
 - Real knots get a cord as they close, then turn red, and the worms behind them turn gray.
@@ -40,6 +41,24 @@ To run it:
 - **A reload opens the same fresh world,** without the layouts, trials or solved puzzles. If the GPU is
   lost, those are kept, but the traffic and the view start again.
 - **A knot may close without a warning** on the tick before.
+
+## Detours
+
+- **When any change closes the way ahead of a worm, it takes a shortest open way** from its head to the
+  same receiver, at once, even in a pause. One that hasn't left its sender starts from there. A lane
+  that another worm holds counts as open.
+- **A detour is at most 8 links longer than what was left** just before that change. A worm that has no
+  such way dissolves, with no pink cross, and isn't counted as delivered or as giving up.
+- **A worm also dissolves if the change is beneath it,** as when it lies on the link that's cut, or
+  round the turn that's banned, since its tail has to follow its head.
+- **A detour never runs a worm into its own body,** which would knot it for certain. It may use one of
+  its own lanes again if its tail will have left by then, but it doesn't take a longer way to a lane
+  just to give its tail time.
+- **It's the same worm, with the same color and age.** A ring of that color goes with its head for about
+  a second. It keeps its detour if the old way opens again, and may take another after a later change.
+- **Detours can close a knot,** on a layout that can knot. That knot is counted at once, and its 40
+  ticks start then.
+- **The worms follow the layout that's drawn,** so changes within one frame count as one.
 
 ## Trials
 
@@ -137,9 +156,8 @@ These are only tested:
 
 - A link has a lane each way. A worm that crosses a seam with second lanes moves over to a second set,
   which covers the whole grid but never crosses such a seam. So it crosses only one of them on a trip.
-- A worm's route is chosen when it's sent, and it never turns back. The oldest worm gets a lane that
-  two want, even if the lane then has to stand empty for a tick.
-- A change to the layout recalls the worms whose way it closes, and they dissolve.
+- A worm's route is chosen when it's sent, and only changes for a detour. It never turns back. The
+  oldest worm gets a lane that two want, even if the lane then has to stand empty for a tick.
 - Columns count from 1, for Odd and even too. Another size of grid gets the bans that most junctions
   in the odd or the even columns have, the seams that are mostly cut, and the second lanes.
 - Each puzzle keeps its own layout and Undo history, and so does the student's own grid.
