@@ -22,7 +22,7 @@ data Visit { lane: Lane, hops: Int, left: Int, previous: Size?, whim: Int }
 // `visit_count` measures the work of all the searches so far.
 pub type Router {
   pub readonly moves: Moves,
-  regions: Regions,
+  pub readonly regions: Regions,
   visited_in: List<Size>,
   search: Size = 0,
   pub readonly visit_count: Size = 0,

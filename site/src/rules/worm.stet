@@ -1,6 +1,6 @@
 // A worm is a message on its way. It's a train of segments that follow the head along a route, one
 // to a lane. They come out of the sender one at a time, and go into the receiver in the same order.
-import ./grid { Lane }
+import ./grid { Grid, Junction, Lane }
 
 pub type Length = Int where 1 <= it <= 64
 
@@ -25,6 +25,11 @@ pub fn Worm.nose(self) -> Size { min(@progress, @route.size) }
 
 // The lane that it needs for its next move. Once its head is in the receiver, it needs no more.
 pub fn Worm.wanted(self) -> Lane? { @route.get(@progress) }
+
+// The links that its head has still to go along.
+pub fn Worm.links_left(self) -> Size { @route.size - @nose() }
+
+pub fn Worm.receiver(self, grid: Grid) -> Junction { grid.end_of(@route[@route.size - 1]) }
 
 pub fn Worm.is_delivered(self) -> Bool { @progress >= @route.size + @length }
 
@@ -51,3 +56,10 @@ pub fn Worm.crawl(edit self) {
 }
 
 pub fn Worm.wait(edit self) { @waited += 1 }
+
+// The same worm, as far along another route.
+pub fn Worm.rerouted(self, take route: List<Lane>) -> Worm {
+  require route.size > 0
+
+  Worm { ..self, route }
+}

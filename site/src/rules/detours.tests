@@ -1,0 +1,128 @@
+import random
+import ./grid { Grid }
+import ./samples { Change, Sample, medium }
+import ./traffic { Traffic }
+import ./turns { Turn }
+import ./worm { Length }
+
+fn after_moves(route: List<Lane>, length: Length, moves: Int) -> Worm {
+  var worm = Worm(route, length)
+  for _ in 0..moves { worm.crawl() }
+  worm
+}
+
+fn detour_on(layout: Layout, worm: Worm) -> Worm? {
+  var scout = Scout(layout)
+  scout.detour(Router(layout), worm)
+}
+
+fn medium_with(changes: [Change]) -> Layout {
+  var layout = Layout(medium)
+  for change in changes { samples.apply(edit layout, change) }
+  layout
+}
+
+fn headings_left(worm: Worm) -> List<Heading> {
+  worm.route[worm.nose()..].map(lane => lane.heading)
+}
+
+// It goes five links east along the second row, and has made this many moves.
+fn going_east(moves: Int) -> Worm {
+  after_moves(samples.walk(medium, 24, List.filled(5, Heading.east)), 3, moves)
+}
+
+test "a detour keeps straight on for as long as it can" {
+  expect detour_on(medium_with([:cut(3, 1, :east)]), going_east(1)).map(headings_left)
+    == [Heading.east, :east, :north, :east, :east, :south]
+}
+
+test "a worm that hasn't left its sender may set out any way, and one that has can't turn back" {
+  layout = medium_with([:cut(1, 1, :north), :cut(1, 1, :east), :cut(1, 1, :south)])
+  expect detour_on(layout, going_east(0))?.links_left() == 7
+  expect detour_on(layout, going_east(1)) is none
+}
+
+test "there's no detour for a worm that lies on a cut link, or round a banned turn" {
+  expect detour_on(medium_with([:cut(each(0, 1, 2), 1, :east)]), going_east(3)) is none
+  turning = after_moves(samples.walk(medium, 24, [:east, :south, :south, :south]), 3, 2)
+  expect detour_on(medium_with([:ban_at(1, 1, :east_south)]), turning) is none
+}
+
+// A worm that's sent round a figure of eight, to tie it, can pass its own receiver.
+test "a head that's at its receiver goes straight in" {
+  passing = after_moves(samples.walk(medium, 24, [:east, :east, :south, :west, :north]), 3, 1)
+  expect detour_on(medium_with([:cut(1, 1, :east)]), passing)?.route == passing.route[..1]
+}
+
+// The only turn that's left is one that the head has just passed. So it has to go round the world,
+// which is 6 links, and back into the lane that leads there.
+test "a worm goes back into one of its own lanes only if its tail will have left" {
+  var layout = Layout(Grid { width: 6, height: 4 })
+  for turn in Turn.all { layout.ban_everywhere(turn, true) }
+  layout.ban_at(1, :east_south, false)
+  route = samples.walk(layout.grid, 0, [:east, :east, :south, :west])
+  expect detour_on(layout, after_moves(route, 5, 2))?.links_left() == 6
+  expect detour_on(layout, after_moves(route, 6, 2)) is none
+}
+
+// The links in a shortest detour, found slowly by growing every route a lane at a time. Each lane
+// is reached as soon as it can be, and never while the worm's own body is still in it.
+pub fn fewest_links_left(layout: Layout, worm: Worm) -> Int? {
+  (lanes, gone) = (samples.open_lanes(layout), worm.route[..worm.nose()])
+  for step in worm.tail()..worm.nose() {
+    if not lanes.has(gone[step]) { return none }
+    if step > worm.tail() and not layout.permits(gone[step - 1], gone[step]) { return none }
+  }
+
+  receiver = layout.grid.end_of(worm.route[worm.route.size - 1])
+  var routes: List<List<Lane>> = [gone], reached = Set<Lane>()
+  for links in 0..=worm.route.size - gone.size + 8 {
+    for route in replace(edit routes, []) {
+      if route.last() is some(last) and layout.grid.end_of(last) == receiver { return links }
+      for lane in lanes {
+        is_permitted = if route.last() is some(last) {
+          layout.permits(last, lane)
+        } else {
+          lane.from == worm.route[0].from and not lane.is_second
+        }
+
+        is_its_own = route[max(route.size - worm.length, 0)..].has(lane)
+        if is_permitted and not is_its_own and reached.add(lane) { routes.push(route + [lane]) }
+      }
+    }
+  }
+
+  none
+}
+
+// On an empty grid, it has to go the whole way without waiting once.
+fn expect_to_arrive_alone(layout: Layout, worm: Worm) {
+  var traffic = Traffic(layout)
+  expect traffic.send(Worm(worm.route[worm.tail()..], worm.length)) is not none
+  for _ in 0..worm.route.size - worm.tail() + worm.length { _ = traffic.tick() }
+  expect traffic.worms.is_empty()
+}
+
+type ShortLength = Int where 1 <= it <= 9
+
+test "a detour is as short as the slow model's, and leads on from the head to the receiver" (
+  before: Sample,
+  later: List<Change>,
+  length: ShortLength,
+  seed: u8,
+) {
+  layout = Sample { ..before, changes: later }.layout()
+  var planner = Router(before.layout()), rng = random.new(seed), scout = Scout(layout)
+  router = Router(layout)
+  for to in 0..layout.grid.junction_count() {
+    route = planner.plan(rng.below(layout.grid.junction_count()), to, edit rng) else continue
+    worm = after_moves(route, length, rng.below(route.size))
+    found = scout.detour(router, worm)
+    expect found?.links_left() == fewest_links_left(layout, worm)
+
+    detour = found else continue
+    expect detour.route[..worm.nose()] == route[..worm.nose()] and detour.progress == worm.progress
+    expect detour.route[0].from == route[0].from and detour.receiver(layout.grid) == to
+    expect_to_arrive_alone(layout, detour)
+  }
+}
