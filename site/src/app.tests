@@ -409,12 +409,12 @@ test "a paused worm's route shows from all along its body, in either set of lane
   for label in ["Pause", "Second lanes at the side seam"] { screen.tab.click(label) }
   var network = opening_network(), layout = copy network.traffic.layout
   layout.double(:side, true)
-  for _ in 0..2 { expect_to_run_on(screen, edit network, layout, "Can knot") }
+  while far_to_go_in(network, true) is none {
+    expect_to_run_on(screen, edit network, layout, "Can knot")
+  }
 
   for is_second in [true, false] {
-    worm = network.traffic.worms.values()
-        .first_where(it => has_far_to_go(it) and it.route[it.nose() - 3].is_second == is_second)
-      else panic("each set of lanes has one")
+    worm = far_to_go_in(network, is_second) else panic("each set of lanes has one")
     ahead = worm.route[worm.nose() + 2]
     screen.tab.hover("Play")
     screen.draw()
@@ -427,6 +427,11 @@ test "a paused worm's route shows from all along its body, in either set of lane
 }
 
 fn has_far_to_go(worm: Worm) -> Bool { worm.nose() >= 3 and worm.route.size - worm.nose() >= 4 }
+
+fn far_to_go_in(network: Network, is_second: Bool) -> Worm? {
+  network.traffic.worms.values()
+    .first_where(it => has_far_to_go(it) and it.route[it.nose() - 3].is_second == is_second)
+}
 
 // A step of a route goes through a junction and then along a lane, as `share` goes from 0 to 1.
 fn point_at_worm(screen: Screen, worm: Worm, step: Size, share: F32) {

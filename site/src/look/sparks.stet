@@ -54,6 +54,7 @@ pub fn Sparks.mark(edit self, grid: Grid, event: Event, tick_seconds: F32) {
       color: lost_color * 0.6,
       life: 0.7,
     })
+    :detoured(_) => {}
     :recalled(worm) => @dissolve(grid, worm, worms.color_of(worm) * 1.3, 0.35)
     :snapped(worm) => @dissolve(grid, worm, snap_color, 1.0)
   }

@@ -52,10 +52,9 @@ data Body {
   stuck_color: Rgb = frost,
 }
 
-// A worm's color comes from its trip, so that it never changes.
+// A worm's color never changes, even if its route does.
 pub fn color_of(worm: Worm) -> Rgb {
-  seed = worm.route[0].index() * 61 + worm.route[worm.route.size - 1].index() * 7 + worm.length
-  place = random(seed) * F32(hues.size - 1)
+  place = random(worm.birthmark) * F32(hues.size - 1)
   below = place.to_int_clamped(0, hues.size - 2)
   hues[below].mix(hues[below + 1], fract(place))
 }

@@ -1,5 +1,5 @@
 import ../rules/grid { Grid, Heading, Lane }
-import ../rules/network { Settings }
+import ../rules/network { Settings, lone_worm }
 import ../rules/samples { Change }
 import ../rules/worm { Length }
 
@@ -41,6 +41,15 @@ test "after any change, worms are drawn in every lane that's held, and in none t
   for lane in open.filter(it => network.traffic.holder(it) is not none) {
     expect pieces.any(piece => lies_in(piece, layout.grid, lane))
   }
+}
+
+test "a worm keeps its color on a detour that leaves its sender and arrives by other lanes" {
+  var network = lone_worm(2, 4, [(:east, 1)], 0), layout = Layout(samples.medium)
+  worm = network.traffic.worms[0]
+  samples.apply(edit layout, :cut(1, 3, :east))
+  network.lay_out(layout)
+  expect network.traffic.worms[0].route.size == 3
+    and color_of(network.traffic.worms[0]) == color_of(worm)
 }
 
 fn lies_in(piece: Piece, grid: Grid, lane: Lane) -> Bool {

@@ -1,12 +1,24 @@
 // Finds a way round for a worm whose way ahead has been closed. One change can call for thousands
 // of these in a frame, so it's an A* search that goes by the table of moves, and has no heap.
-import ./grid { Heading, Junction, Lane, LaneIndex, Seam }
+import ./grid { Grid, Heading, Junction, Lane, LaneIndex, Seam }
 import ./layout { Layout }
 import ./moves { Moves }
 import ./router { Router }
+import ./traffic { is_way_clear }
 import ./worm { Worm }
 
 const most_extra_links = 8
+
+// It's the same worm, lying just where it was, on its way to the same receiver.
+pub spec fn is_detour(grid: Grid, before: Worm, after: Worm) -> Bool {
+  after.receiver(grid) == before.receiver(grid)
+    and after.route[0].from == before.route[0].from
+    and (after.length, after.birthmark) == (before.length, before.birthmark)
+    and (after.progress, after.waited) == (before.progress, before.waited)
+    and (after.tail(), after.nose()) == (before.tail(), before.nose())
+    and (every step in 0..before.nose() { after.route[step] == before.route[step] })
+    and after.links_left() <= before.links_left() + 8
+}
 
 // One way of reaching a lane, which is then `links` ahead of the worm's head. `previous` is a
 // position in the list of visits.
@@ -30,6 +42,10 @@ pub fn Scout.new(layout: Layout) -> Scout {
 
 // The same worm on a shortest way from its head to its receiver, or none if it can't go on.
 pub fn Scout.detour(edit self, router: Router, worm: Worm) -> Worm? {
+  claim if result is some(after) {
+    is_detour(router.moves.layout.grid, worm, after) and is_way_clear(router.moves.layout, after)
+  }
+
   layout = router.moves.layout
   body = worm.route[worm.tail()..worm.nose()]
   if not (body.all(lane => layout.is_open(lane)) and layout.permits_all(body)) { return none }

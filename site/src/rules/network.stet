@@ -7,7 +7,8 @@ import ./patterns { Pattern }
 import ./routes { Trip, is_stranded }
 import ./senders { Senders }
 import ./traffic {
-  Traffic, WormId, has_moved, is_at_most_a_move_on, is_way_clear, only_adds_worms, takes_its_turn,
+  Traffic, Upset, WormId, has_moved, is_at_most_a_move_on, only_adds_worms, only_closed_ways_change,
+  takes_its_turn,
 }
 import ./worm { Worm }
 
@@ -30,7 +31,12 @@ pub type TypicalLength = Int where 2 <= it <= 24
 // What has happened since the network was made. `lost` counts the messages that had no route.
 pub data Tally { delivered: Int = 0, lost: Int = 0, knots: Int = 0 }
 
-pub type Event = delivered(Worm) | no_route(Trip) | recalled(Worm) | snapped(Worm)
+pub type Event =
+  | delivered(Worm)
+  | no_route(Trip)
+  | detoured(WormId)
+  | recalled(Worm)
+  | snapped(Worm)
 
 // `stuck` has the worms that are in a tight knot or behind one. Nothing is sent for `quiet_ticks`.
 pub type Network {
@@ -142,18 +148,20 @@ pub fn Network.age_of(self, knot: Knot) -> Size {
   knot.worms.map(id => @traffic.worms[id].waited).min() else 0
 }
 
-pub fn Network.lay_out(edit self, take layout: Layout) {
-  claim identical(@traffic.layout, old layout)
+pub fn Network.lay_out(edit self, layout: Layout) {
+  claim identical(@traffic.layout, layout)
+  claim only_closed_ways_change(old @traffic, @traffic)
 
-  // Just the worms whose way is closed go, and the rest are as they were.
-  claim every id, worm in old @traffic.worms {
-    @traffic.worms.has(id) == is_way_clear(@traffic.layout, worm)
+  // A worm that dissolves isn't counted as delivered, nor as a message that gave up.
+  claim (@tally.delivered, @tally.lost) == old (@tally.delivered, @tally.lost)
+  claim every event in @events {
+    (event is :recalled(_) | :detoured(_)) or (old @events).has(event)
   }
 
-  claim every id, worm in @traffic.worms { (old @traffic.worms).get(id) == worm }
-
   @senders.lay_out(layout)
-  for worm in take @traffic.lay_out(layout) { @events.push(:recalled(worm)) }
+  Upset { detoured, recalled } = take @traffic.lay_out(@senders.router)
+  for id in detoured { @events.push(:detoured(id)) }
+  for worm in take recalled { @events.push(:recalled(worm)) }
   (@knots, @stuck) = knots.jams_in(@traffic)
 }
 

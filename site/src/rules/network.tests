@@ -1,5 +1,6 @@
+import ./detours { fewest_links_left }
 import ./grid { Grid, Heading, Seam }
-import ./samples { Change, Sample }
+import ./samples { Change, Sample, medium }
 import ./schemes { Scheme }
 import ./survey { Survey }
 import ./turns { Turn }
@@ -238,4 +239,156 @@ test "knots are found whenever some worms can never arrive, as the layout change
   expect network.stuck == Set.of(network.traffic.worms.keys())
   expect network.knots.all(knot => knot.is_tight)
   for id in stuck_early { expect network.stuck.has(id) }
+}
+
+// ## Detours
+
+const no_more = Settings { crowding: 0 }
+
+// One worm of 3 segments on Medium, which has made so many moves. Its sender's column and row count
+// from 1, and each leg of its route is a heading and a number of links.
+pub fn lone_worm(column: Int, row: Int, legs: [(Heading, Size)], moves: Int) -> Network {
+  headings = legs.flat_map(((heading, links)) => List.filled(links, heading))
+  route = samples.walk(medium, medium.junction_at(column - 1, row - 1), headings)
+  var network = Network(Layout(medium), 1)
+  _ = network.traffic.send(Worm(route, 3))
+  run(edit network, no_more, moves)
+  network
+}
+
+// Makes a change, and returns what came of it.
+fn change(edit network: Network, change: Change) -> List<Event> {
+  var layout = copy network.traffic.layout
+  samples.apply(edit layout, change)
+  network.lay_out(layout)
+  network.take_events()
+}
+
+fn cut_at(column: u8, row: u8, heading: Heading) -> Change { :cut(column - 1, row - 1, heading) }
+
+fn links_left(network: Network) -> Size? { network.traffic.worms.get(0)?.links_left() }
+
+test "a worm goes round a link that's cut ahead of it, and is delivered" {
+  var network = lone_worm(2, 4, [(:east, 8)], 3)
+  expect links_left(network) == 5
+  expect change(edit network, cut_at(7, 4, :east)) == [Event.detoured(0)]
+  expect links_left(network) == 7
+
+  run(edit network, no_more, 9)
+  expect network.tally.delivered == 0
+  network.tick(no_more)
+  expect network.tally.delivered == 1
+  expect network.take_events() is [:delivered(worm)]
+    and worm.receiver(medium) == medium.junction_at(9, 3)
+}
+
+test "a worm keeps its detour when the old way opens again" {
+  var network = lone_worm(2, 4, [(:east, 8)], 3)
+  _ = change(edit network, cut_at(7, 4, :east))
+  detour = network.traffic.worms[0]
+  network.lay_out(Layout(medium))
+  expect network.traffic.worms[0] == detour and links_left(network) == 7
+  expect network.take_events().is_empty()
+}
+
+test "a ban at one junction sends a worm by another route that's as short" {
+  var network = lone_worm(2, 4, [(:east, 6), (:south, 3)], 2)
+  route = network.traffic.worms[0].route
+  expect links_left(network) == 7
+  expect change(edit network, :ban_at(7, 3, :east_south)) == [Event.detoured(0)]
+  expect links_left(network) == 7 and network.traffic.worms[0].route != route
+}
+
+test "a detour may be 8 links longer than what was left, and no more" {
+  var network = lone_worm(20, 1, [(:south, 3), (:east, 8)], 2)
+  expect links_left(network) == 9
+  expect change(edit network, :cut_seam(:side)) == [Event.detoured(0)] and links_left(network) == 17
+
+  network = lone_worm(20, 1, [(:south, 3), (:east, 7)], 2)
+  expect links_left(network) == 8
+  expect change(edit network, :cut_seam(:side)) is [:recalled(_)] and links_left(network) is none
+}
+
+// In the end it has 10 links more than it began with.
+test "each change may add 8 links to what was left just before it" {
+  var network = lone_worm(20, 1, [(:south, 3), (:east, 8)], 2)
+  _ = change(edit network, :cut_seam(:side))
+  for heading in [Heading.east, :north] { _ = change(edit network, cut_at(4, 4, heading)) }
+  expect links_left(network) == 19
+}
+
+test "a worm takes one detour after another, until its receiver is cut off" {
+  var network = lone_worm(2, 4, [(:east, 8)], 3)
+  for (heading, links) in [(Heading.west, 7), (:north, 7), (:south, 9)] {
+    _ = change(edit network, cut_at(10, 4, heading))
+    expect links_left(network) == links
+  }
+
+  expect change(edit network, cut_at(10, 4, :east)) is [:recalled(_)]
+  run(edit network, no_more, 20)
+  expect network.traffic.worms.is_empty() and network.tally == Tally {}
+}
+
+test "a cut behind a worm or beside its way leaves it as it was" {
+  var network = lone_worm(2, 4, [(:east, 8)], 5)
+  worm = network.traffic.worms[0]
+  for cut in [cut_at(2, 4, :east), cut_at(8, 5, :east)] {
+    expect change(edit network, cut).is_empty() and network.traffic.worms[0] == worm
+  }
+}
+
+test "second lanes at a seam move the way beyond it over to them, and their going moves it back" {
+  var network = lone_worm(22, 4, [(:east, 6)], each(0, 3))
+  worm = network.traffic.worms[0]
+  expect change(edit network, :double(:side)) == [Event.detoured(0)]
+  expect network.traffic.worms[0].route.map(lane => lane.is_second)
+    == [false, false, false, true, true, true]
+
+  network.lay_out(Layout(medium))
+  expect network.traffic.worms[0] == worm
+}
+
+test "a detour takes no notice of the lanes that other worms hold" {
+  var network = lone_worm(2, 4, [(:east, 8)], 0)
+  for row in [2, 4] {
+    _ = network.traffic.send(
+      Worm(samples.walk(medium, medium.junction_at(4, row), List.filled(9, Heading.east)), 9)
+    )
+  }
+
+  run(edit network, no_more, 4)
+  expect change(edit network, cut_at(7, 4, :east)) == [Event.detoured(0)]
+  expect links_left(network) == 6
+}
+
+fn is_open_to(layout: Layout, worm: Worm) -> Bool {
+  layout.is_open(worm.route[worm.tail()]) and layout.permits_all(worm.route[worm.tail()..])
+}
+
+test "in traffic, each worm is left alone, or takes the slow model's detour, or dissolves" (
+  layouts: [List<Change>; 3],
+  seed: u8,
+) {
+  set_time_limit(2m)
+  var network = Network(Layout(Grid { width: 5, height: 4 }), seed)
+  for changes in layouts {
+    run(edit network, Settings { crowding: 70, length: 4 }, 5)
+    _ = network.take_events()
+    before = network.traffic.worms
+    layout = Sample { width: 5, height: 4, changes }.layout()
+    network.lay_out(layout)
+    expect_plain_jams(network)
+
+    (events, after) = (network.take_events(), network.traffic.worms)
+    expect after.keys() == before.keys().filter(id => after.has(id))
+    expect events.size == before.count((_, worm) => not is_open_to(layout, worm))
+    for id, worm in before {
+      if is_open_to(layout, worm) {
+        expect after.get(id) == worm
+      } else {
+        expect after.get(id)?.links_left() == fewest_links_left(layout, worm)
+        expect events.has(if after.has(id) { :detoured(id) } else { :recalled(worm) })
+      }
+    }
+  }
 }

@@ -1,7 +1,9 @@
 // The worms on a layout, and who holds each lane. Other modules can only change a Traffic through
 // these methods, so its claims hold whatever they do.
+import ./detours { Scout, is_detour }
 import ./grid { Lane }
 import ./layout { Layout }
+import ./router { Router }
 import ./worm { Worm }
 
 pub type WormId = Size
@@ -335,24 +337,41 @@ spec fn are_those_gone(gone: [Worm], before: Map<WormId, Worm>, after: Map<WormI
   }
 }
 
-// Changes the layout under the worms, and recalls just those whose way it closes.
-pub fn Traffic.lay_out(edit self, take layout: Layout) -> List<Worm> {
-  require layout.grid == @layout.grid
-  claim identical(@layout, old layout)
-  claim every id, worm in old @worms { @worms.has(id) == is_way_clear(@layout, worm) }
-  claim every id, worm in @worms { (old @worms).get(id) == worm }
-  claim are_those_gone(result, old @worms, @worms)
+// What a change of layout did to the worms whose way it closed.
+pub data Upset { detoured: List<WormId>, recalled: List<Worm> }
 
-  var stranded = Set<WormId>()
+// Changes the layout under the worms to the router's. Each whose way it closes takes a detour, or
+// else is recalled.
+pub fn Traffic.lay_out(edit self, router: Router) -> Upset {
+  require router.moves.layout.grid == @layout.grid
+  claim identical(@layout, router.moves.layout)
+  claim only_closed_ways_change(old self, self)
+  claim are_those_gone(result.recalled, old @worms, @worms)
+  claim every id: WormId {
+    result.detoured.has(id) == (@worms.has(id) and not is_way_clear(@layout, (old @worms)[id]))
+  }
+
+  layout = router.moves.layout
+  var scout = Scout(layout), detours = Map<WormId, Worm>(), stranded = Set<WormId>()
   for id, worm in @worms {
-    invariant every seen, other in @worms {
-      stranded.has(seen) == (not _rest.has(seen) and not is_way_clear(layout, other))
-    }
-
-    if not can_finish(layout, worm) { stranded.add(id) }
+    if can_finish(layout, worm) { continue }
+    if scout.detour(router, worm) is some(detour) { detours[id] = detour } else { stranded.add(id) }
   }
 
   recalled = @recall(stranded)
   @layout = layout
-  recalled
+  for id, detour in detours { @worms[id] = detour }
+  Upset { detoured: detours.keys(), recalled }
+}
+
+// A worm whose way is still open is exactly as it was, and any other that stays is on a detour.
+// Each keeps its id, which is its age.
+pub spec fn only_closed_ways_change(before: Traffic, after: Traffic) -> Bool {
+  (every id, _ in after.worms { before.worms.has(id) }) and every id, worm in before.worms {
+    if is_way_clear(after.layout, worm) {
+      after.worms.get(id) == worm
+    } else if after.worms.get(id) is some(detour) {
+      is_detour(after.layout.grid, worm, detour)
+    }
+  }
 }

@@ -78,6 +78,6 @@ test "a new ban recalls the worm that has yet to clear that turn, and spares one
   for _ in 0..3 { _ = traffic.tick() }
 
   layout.ban_everywhere(:east_south, true)
-  expect traffic.lay_out(layout).size == 1
+  expect traffic.lay_out(Router(layout)).recalled.size == 1
   expect traffic.worms.keys() == [0] and held_from(traffic) == [1, 7]
 }

@@ -4,10 +4,12 @@ import ./grid { Grid, Junction, Lane }
 
 pub type Length = Int where 1 <= it <= 64
 
-// `progress` counts the worm's moves, and `waited` counts the ticks since the last of them.
+// `progress` counts the worm's moves, and `waited` counts the ticks since the last of them. Its
+// `birthmark` comes from the route that it was sent on, and outlasts that.
 pub type Worm {
   pub readonly route: List<Lane>,
   pub readonly length: Length,
+  pub readonly birthmark: Int,
   pub readonly progress: Size = 0,
   pub readonly waited: Size = 0,
 } where route.size > 0
@@ -15,7 +17,8 @@ pub type Worm {
 pub fn Worm.new(take route: List<Lane>, length: Length) -> Worm {
   require route.size > 0
 
-  Worm { route, length }
+  birthmark = route[0].index() * 61 + route[route.size - 1].index() * 7 + length
+  Worm { route, length, birthmark }
 }
 
 // The worm lies on `route[tail()..nose()]`.
