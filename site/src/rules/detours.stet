@@ -9,6 +9,9 @@ import ./worm { Worm }
 
 const most_extra_links = 8
 
+// In quarter turns to the right. Going straight on is stacked last, so it's tried first.
+const order_of_turns = [1, 3, 0]
+
 // It's the same worm, lying just where it was, on its way to the same receiver.
 pub spec fn is_detour(grid: Grid, before: Worm, after: Worm) -> Bool {
   after.receiver(grid) == before.receiver(grid)
@@ -70,32 +73,32 @@ fn Scout.way_on(edit self, moves: Moves, worm: Worm) -> List<Lane>? {
 
   // There's a stack of visits for each length that a detour may have, and the shortest go first.
   var stacks = List.filled(worm.links_left() + most_extra_links + 1, List<Visit>())
-  for visit in starts { @stack(edit stacks, moves, visit, to) }
+  for visit in starts {
+    links = visit.links + @fewest_links(moves, visit.lane, to)
+    if links < stacks.size { stacks[links].push(visit) }
+  }
 
   @search += 1
   var visits = List<Visit>()
-  for links in 0..stacks.size {
-    while stacks[links].pop() is some(visit) {
+  for shortest in 0..stacks.size {
+    while stacks[shortest].pop() is some(visit) {
       if replace(edit @visited_in[visit.lane], @search) == @search { continue }
       visits.push(visit)
       @visit_count += 1
       if moves.ends[visit.lane] == to { return way_to_last(visits) }
 
-      // Going straight on is stacked last, so it's tried first.
-      for quarter_turns in [1, 3, 0] {
-        heading = Heading.all[(Int(Lane.at(visit.lane).heading) + quarter_turns) % 4]
-        lane = moves.next(visit.lane, heading) else continue
+      // So many of its own lanes will still be held, and a head that ran into one would wait for
+      // ever.
+      still_held = (worm.length - visit.links).clamp(0, body.size)
+      straight_on = Int(Lane.at(visit.lane).heading)
+      for quarter_turns in order_of_turns {
+        lane = moves.next(visit.lane, Heading.all[(straight_on + quarter_turns) % 4]) else continue
         if @visited_in[lane] == @search { continue }
-
-        // A head that ran into its own body would wait for ever.
-        still_there = (worm.length - visit.links).clamp(0, body.size)
-        if body[body.size - still_there..].has(lane) { continue }
-        @stack(
-          edit stacks,
-          moves,
-          Visit { lane, links: visit.links + 1, previous: visits.size - 1 },
-          to,
-        )
+        if still_held > 0 and body[body.size - still_held..].has(lane) { continue }
+        links = visit.links + 1 + @fewest_links(moves, lane, to)
+        if links < stacks.size {
+          stacks[links].push(Visit { lane, links: visit.links + 1, previous: visits.size - 1 })
+        }
       }
     }
   }
@@ -103,19 +106,23 @@ fn Scout.way_on(edit self, moves: Moves, worm: Worm) -> List<Lane>? {
   none
 }
 
-// Stacks a visit by the fewest links that a detour through it could have, unless that's too many.
-fn Scout.stack(self, edit stacks: [List<Visit>], moves: Moves, visit: Visit, to: Junction) {
-  (grid, at) = (moves.layout.grid, Junction(moves.ends[visit.lane]))
-  links = visit.links
-    + @apart(grid.column(at), grid.column(to), grid.width, :side)
-    + @apart(grid.row(at), grid.row(to), grid.height, :top)
-  if links < stacks.size { stacks[links].push(visit) }
+// The fewest links from a lane's end to a junction, if only the seams were in the way. Allowing for
+// those saves thousands of searches from trying every way up to one that they can't cross.
+fn Scout.fewest_links(self, moves: Moves, lane: LaneIndex, to: Junction) -> Int {
+  (layout, at) = (moves.layout, Junction(moves.ends[lane]))
+  grid = layout.grid
+  across = (grid.column(at) - grid.column(to)).abs()
+  down = (grid.row(at) - grid.row(to)).abs()
+  by_side = if @may_cross(layout, lane, :side) { max(2 * across - grid.width, 0) } else { 0 }
+  by_top = if @may_cross(layout, lane, :top) { max(2 * down - grid.height, 0) } else { 0 }
+
+  // Those are the links that each seam would save, and a trip crosses only one with second lanes.
+  is_one_only = layout.is_doubled(:side) and layout.is_doubled(:top)
+  across + down - (if is_one_only { max(by_side, by_top) } else { by_side + by_top })
 }
 
-// The fewest links between two columns or two rows. None leads over a seam that's cut all along.
-fn Scout.apart(self, a: Int, b: Int, side: Int, seam: Seam) -> Int {
-  direct = (a - b).abs()
-  if @is_walled[Int(seam)] { direct } else { min(direct, side - direct) }
+fn Scout.may_cross(self, layout: Layout, lane: LaneIndex, seam: Seam) -> Bool {
+  not @is_walled[Int(seam)] and not (layout.is_doubled(seam) and Lane.at(lane).is_second)
 }
 
 fn way_to_last(visits: [Visit]) -> List<Lane> {

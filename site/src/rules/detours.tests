@@ -1,6 +1,8 @@
 import random
 import ./grid { Grid }
-import ./samples { Change, Sample, medium }
+import ./network { Network, Settings }
+import ./patterns { Pattern }
+import ./samples { Change, Sample, medium, vast }
 import ./traffic { Traffic }
 import ./turns { Turn }
 import ./worm { Length }
@@ -16,8 +18,8 @@ fn detour_on(layout: Layout, worm: Worm) -> Worm? {
   scout.detour(Router(layout), worm)
 }
 
-fn medium_with(changes: [Change]) -> Layout {
-  var layout = Layout(medium)
+fn changed(grid: Grid, changes: [Change]) -> Layout {
+  var layout = Layout(grid)
   for change in changes { samples.apply(edit layout, change) }
   layout
 }
@@ -32,26 +34,26 @@ fn going_east(moves: Int) -> Worm {
 }
 
 test "a detour keeps straight on for as long as it can" {
-  expect detour_on(medium_with([:cut(3, 1, :east)]), going_east(1)).map(headings_left)
+  expect detour_on(changed(medium, [:cut(3, 1, :east)]), going_east(1)).map(headings_left)
     == [Heading.east, :east, :north, :east, :east, :south]
 }
 
 test "a worm that hasn't left its sender may set out any way, and one that has can't turn back" {
-  layout = medium_with([:cut(1, 1, :north), :cut(1, 1, :east), :cut(1, 1, :south)])
+  layout = changed(medium, [:cut(1, 1, :north), :cut(1, 1, :east), :cut(1, 1, :south)])
   expect detour_on(layout, going_east(0))?.links_left() == 7
   expect detour_on(layout, going_east(1)) is none
 }
 
 test "there's no detour for a worm that lies on a cut link, or round a banned turn" {
-  expect detour_on(medium_with([:cut(each(0, 1, 2), 1, :east)]), going_east(3)) is none
+  expect detour_on(changed(medium, [:cut(each(0, 1, 2), 1, :east)]), going_east(3)) is none
   turning = after_moves(samples.walk(medium, 24, [:east, :south, :south, :south]), 3, 2)
-  expect detour_on(medium_with([:ban_at(1, 1, :east_south)]), turning) is none
+  expect detour_on(changed(medium, [:ban_at(1, 1, :east_south)]), turning) is none
 }
 
 // A worm that's sent round a figure of eight, to tie it, can pass its own receiver.
 test "a head that's at its receiver goes straight in" {
   passing = after_moves(samples.walk(medium, 24, [:east, :east, :south, :west, :north]), 3, 1)
-  expect detour_on(medium_with([:cut(1, 1, :east)]), passing)?.route == passing.route[..1]
+  expect detour_on(changed(medium, [:cut(1, 1, :east)]), passing)?.route == passing.route[..1]
 }
 
 // The only turn that's left is one that the head has just passed. So it has to go round the world,
@@ -125,4 +127,26 @@ test "a detour is as short as the slow model's, and leads on from the head to th
     expect detour.route[0].from == route[0].from and detour.receiver(layout.grid) == to
     expect_to_arrive_alone(layout, detour)
   }
+}
+
+// The mean number of lanes that a search visits, among the worms whose way the later layout closes.
+fn work_per_worm(earlier: Layout, later: Layout, pattern: Pattern) -> Int {
+  var network = Network(earlier, 1), scout = Scout(later)
+  for _ in 0..16 { network.tick(Settings { pattern }) }
+  router = Router(later)
+  closed =
+    network.traffic.worms.filter((_, worm) => not later.permits_all(worm.route[worm.tail()..]))
+  for _, worm in closed { _ = scout.detour(router, worm) }
+  expect closed.size > 20
+  scout.visit_count / closed.size
+}
+
+test "on Vast, a closed seam or a receiver that's cut off takes little searching" {
+  set_time_limit(2m)
+  (pattern, earlier, later): (Pattern, List<Change>, List<Change>) = each(
+    (:transpose, [], [:cut_seam(:top)]),
+    (:transpose, [:double(:side)], [:double(:side), :double(:top)]),
+    (:hot_spot, [], Heading.all.map(heading => Change.cut(64, 40, heading))),
+  )
+  expect work_per_worm(changed(vast, earlier), changed(vast, later), pattern) < 100
 }
