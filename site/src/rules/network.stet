@@ -143,9 +143,9 @@ spec fn only_stranded_give_up(layout: Layout, before: [Event], after: [Event]) -
   }
 }
 
-// The ticks since any worm in this knot last moved.
+// The ticks since any worm in this knot last moved, or turned to another lane for a detour.
 pub fn Network.age_of(self, knot: Knot) -> Size {
-  knot.worms.map(id => @traffic.worms[id].waited).min() else 0
+  knot.worms.map(id => @traffic.worms[id].waited_for_lane).min() else 0
 }
 
 pub fn Network.lay_out(edit self, layout: Layout) {
@@ -162,7 +162,11 @@ pub fn Network.lay_out(edit self, layout: Layout) {
   Upset { detoured, recalled } = take @traffic.lay_out(@senders.router)
   for id in detoured { @events.push(:detoured(id)) }
   for worm in take recalled { @events.push(:recalled(worm)) }
+
+  // A detour can close a knot without any worm moving, so no tick would count it.
+  earlier = Set.of(@knots.filter(knot => knot.is_tight).map(knot => knot.worms))
   (@knots, @stuck) = knots.jams_in(@traffic)
+  @tally.knots += @knots.count(knot => knot.is_tight and not earlier.has(knot.worms))
 }
 
 // A real router gives up on the messages in a deadlock after a timeout, and so does this one. The

@@ -361,6 +361,49 @@ test "a detour takes no notice of the lanes that other worms hold" {
   expect links_left(network) == 6
 }
 
+// Three worms wait along three sides of a square, for a fourth that lies on its last side. That one
+// is waiting to go straight on, behind a worm that's queued at an older knot.
+fn all_but_knotted() -> Network {
+  var network = open_network()
+  grid = network.traffic.layout.grid
+  network.spring_trap(samples.walk(grid, 1, [:east, :south, :west, :north]))
+  _ = network.traffic.send(Worm(samples.walk(grid, 25, [:north, :north]), 3))
+  for worm in samples.chasing_round_a_square(grid, 25, 1, 3)[..3] { _ = network.traffic.send(worm) }
+  _ = network.traffic.send(Worm(samples.walk(grid, 37, [:north, :north, :east, :east]), 3))
+  run(edit network, no_more, 30)
+  network
+}
+
+test "a knot that a detour closes is counted once, and has 40 ticks from then" {
+  var network = all_but_knotted()
+  expect network.tally.knots == 1 and network.stuck.size == 9
+
+  expect change(edit network, :ban_at(1, 1, :north_east)) == [Event.detoured(8)]
+  expect network.tally.knots == 2 and network.knots.map(knot => network.age_of(knot)) == [29, 0]
+
+  run(edit network, no_more, 40)
+  expect tight_rings(network) == [[5, 6, 7, 8]] and network.tally.knots == 2
+  network.tick(no_more)
+  expect network.traffic.worms.is_empty()
+}
+
+test "a knot keeps its age and isn't counted again, if its worms' detours only change further on" {
+  var network = open_network(), layout = copy network.traffic.layout
+  for corner, heading in Heading.all {
+    from = [25, 26, 38, 37][corner]
+    turned = Heading.all[(corner + 1) % 4]
+    _ = network.traffic.send(
+      Worm(samples.walk(layout.grid, from, [heading, turned, turned, turned]), 3)
+    )
+  }
+
+  run(edit network, no_more, 30)
+  layout.cut(layout.grid.link(50, :south), true)
+  network.lay_out(layout)
+  expect network.take_events() == [Event.detoured(0)] and network.tally.knots == 1
+  expect network.knots.map(knot => network.age_of(knot)) == [29]
+}
+
 fn is_open_to(layout: Layout, worm: Worm) -> Bool {
   layout.is_open(worm.route[worm.tail()]) and layout.permits_all(worm.route[worm.tail()..])
 }
@@ -376,8 +419,10 @@ test "in traffic, each worm is left alone, or takes the slow model's detour, or 
     _ = network.take_events()
     before = network.traffic.worms
     layout = Sample { width: 5, height: 4, changes }.layout()
+    (earlier, count) = (tight_rings(network), network.tally.knots)
     network.lay_out(layout)
     expect_plain_jams(network)
+    expect network.tally.knots == count + tight_rings(network).count(ring => not earlier.has(ring))
 
     (events, after) = (network.take_events(), network.traffic.worms)
     expect after.keys() == before.keys().filter(id => after.has(id))

@@ -4,7 +4,8 @@ import ./grid { Grid, Junction, Lane }
 
 pub type Length = Int where 1 <= it <= 64
 
-// `progress` counts the worm's moves, and `waited` counts the ticks since the last of them. Its
+// `progress` counts the worm's moves, and `waited` counts the ticks since the last of them. It has
+// wanted the same lane for `waited_for_lane` of those, which is all of them but for a detour. Its
 // `birthmark` comes from the route that it was sent on, and outlasts that.
 pub type Worm {
   pub readonly route: List<Lane>,
@@ -12,6 +13,7 @@ pub type Worm {
   pub readonly birthmark: Int,
   pub readonly progress: Size = 0,
   pub readonly waited: Size = 0,
+  pub readonly waited_for_lane: Size = 0,
 } where route.size > 0
 
 pub fn Worm.new(take route: List<Lane>, length: Length) -> Worm {
@@ -47,7 +49,7 @@ pub spec fn Worm.lane_of(self, segment: Int) -> Lane? {
 }
 
 pub fn Worm.crawl(edit self) {
-  claim identical(self, Worm { ..old self, progress: old @progress + 1, waited: 0 })
+  claim identical(self, Worm { ..old self, progress: old @progress + 1, waited: 0, waited_for_lane: 0 })
 
   // The head takes the lane that it wanted, and each other segment takes the place of the one
   // ahead.
@@ -55,14 +57,18 @@ pub fn Worm.crawl(edit self) {
   claim every segment in 1..@length { @lane_of(segment) == (old self).lane_of(segment - 1) }
 
   @progress += 1
-  @waited = 0
+  (@waited, @waited_for_lane) = (0, 0)
 }
 
-pub fn Worm.wait(edit self) { @waited += 1 }
+pub fn Worm.wait(edit self) {
+  @waited += 1
+  @waited_for_lane += 1
+}
 
 // The same worm, as far along another route.
 pub fn Worm.rerouted(self, take route: List<Lane>) -> Worm {
   require route.size > 0
 
-  Worm { ..self, route }
+  waited_for_lane = if route.get(@progress) == @wanted() { @waited_for_lane } else { 0 }
+  Worm { ..self, route, waited_for_lane }
 }
