@@ -1,5 +1,7 @@
+import shading { Vec2, direction }
 import test_tabs { css, open_tab, wait }
 import ./look/track { Track }
+import ./look/worms
 import ./looking {
   Screen, brightness, is_gold, is_gray, is_orange, is_pale, is_red, is_violet, is_worm,
 }
@@ -514,6 +516,44 @@ test "a worm whose link is cut dissolves into motes" {
     screen,
     List.filled_by(12, k => screen.beside(worm.route[worm.tail() + 2], F64(k) / 12.0, 0.125)),
   )
+}
+
+// Whether there's light all round a point, where a ring is drawn soon after a detour.
+fn has_ring_at(screen: Screen, head: Vec2) -> Bool {
+  List
+    .filled_by(8, k => head + direction(F32(k) * 0.785) * 0.39)
+    .all(at => brightness(screen.color_at(F64(at.x), F64(at.y))) > 130)
+}
+
+test "a paused worm dodges a cut with a brief ring, shows its new way, and keeps that after Undo" {
+  set_time_limit(5m)
+  screen = looking.open()
+  screen.tab.click("Pause")
+  var network = opening_network(), layout = copy network.traffic.layout
+  id = network.traffic.worms.keys().first_where(it => has_far_to_go(network.traffic.worms[it]))
+    else panic("one has")
+  worm = copy network.traffic.worms[id]
+  cut = worm.route[worm.nose() + 2]
+  layout.cut(screen.grid.link(cut.from, cut.heading), true)
+  network.lay_out(layout)
+  detour = network.traffic.worms[id]
+  head = worms.head_of(screen.grid, worm, 0)
+
+  (x, y) = screen.beside(cut, 0.5, 0.0)
+  screen.tap(x, y)
+  wait(250ms)
+  screen.draw()
+  expect has_ring_at(screen, head) and figures(screen)[0] == "{network.traffic.worms.size}"
+
+  wait(1s)
+  screen.tab.click("Undo")
+  wait(250ms)
+  screen.draw()
+  expect not has_ring_at(screen, head)
+
+  point_at_worm(screen, detour, detour.nose() - 2, 0.35)
+  expect detour.route[detour.nose()..].all(lane => is_pale(screen.color_of(lane)))
+  expect not is_pale(screen.color_of(cut))
 }
 
 // As a tick begins, a moving worm's tail is still drawn in the lane that it has just given up.

@@ -9,6 +9,7 @@ import ./look/floor { Floor }
 import ./look/glow { Glow }
 import ./look/lens
 import ./look/marks { Mark }
+import ./look/rings { Rings }
 import ./look/ropes { Strand }
 import ./look/sparks { Sparks }
 import ./look/tide { Tide }
@@ -39,6 +40,7 @@ pub type World {
   tide: Tide,
   glow: Glow,
   sparks: Sparks = Sparks(),
+  rings: Rings = Rings(),
   holes: gpu.Buffer<Burrow>,
   pieces: gpu.Buffer<Piece>,
   strands: gpu.Buffer<Strand>,
@@ -104,6 +106,7 @@ pub fn World.advance(edit self, survey: Survey, seconds: F64, ticks: F64, settin
   @follow(survey)
   @seconds += seconds
   @sparks.advance(F32(seconds))
+  @rings.advance(F32(seconds))
   @tide.advance(F32(seconds))
   @phase += ticks
   if @phase < 1.0 { return }
@@ -130,6 +133,7 @@ fn World.mark_events(edit self, tick_seconds: F32) {
   for event in take @network.take_events() {
     @sparks.mark(@network.traffic.layout.grid, event, tick_seconds)
     if event is :delivered(worm) { @arriving.push(worm) }
+    if event is :detoured(id) { @rings.start(id) }
   }
 }
 
@@ -182,6 +186,7 @@ pub fn World.draw(
     }
 
     @sparks.draw(edit pass, view)
+    rings.draw(edit pass, gpu.Buffer.of(@rings.on(@network.traffic, phase)), view)
     marks.draw(edit pass, outlines, view)
   })
 

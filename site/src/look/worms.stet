@@ -7,6 +7,7 @@ import shading {
   Rgb, Rgba, Vec2, abs, cos, fract, gray, mix, random, rgb, saturate, sin, smoothstep, sqrt, vec2,
   vec3,
 }
+import ../rules/grid { Grid }
 import ../rules/layout { Layout }
 import ../rules/network { Network }
 import ../rules/traffic { WormId }
@@ -131,6 +132,14 @@ pub fn covers(layout: Layout, worm: Worm, phase: F32, point: Vec2) -> Bool {
   }
 
   false
+}
+
+// Where a worm's head is drawn, or the burrow that it's in.
+pub fn head_of(grid: Grid, worm: Worm, phase: F32) -> Vec2 {
+  along = body_of(worm).head_at(phase)
+  step = along.to_int_clamped(0, worm.route.size - 1)
+  under = Track.along(grid, worm.route, step)
+  under.junction + under.point_at(saturate(along - F32(step))).0
 }
 
 fn Body.head_at(self, phase: F32) -> F32 {
