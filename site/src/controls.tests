@@ -400,6 +400,12 @@ test "the help explains patterns, trials and the glow" {
   }
 }
 
+test "the help explains detours" {
+  tab = open_tab("/")
+  tab.click("Help")
+  expect tab.has_text(css("dialog"), "A worm whose way ahead is closed takes a detour")
+}
+
 test "the help opens at its title in a laptop's window" {
   tab = open_tab("/")
   tab.resize(1366, 768)
