@@ -404,6 +404,24 @@ test "a knot keeps its age and isn't counted again, if its worms' detours only c
   expect network.knots.map(knot => network.age_of(knot)) == [29]
 }
 
+// A nearby receiver that's over the side seam is at least 116 columns away once that's cut, so
+// under Nearby no detour is short enough.
+test "on Vast, cutting the side seam gives some long trips detours, and West first gives many" {
+  set_time_limit(2m)
+  pattern = each(Pattern.nearby, Pattern.transpose)
+  var layout = Layout(samples.vast), network = Network(layout, 1)
+  while network.traffic.worms.size <= 2000 { network.tick(Settings { pattern }) }
+  _ = network.take_events()
+  events = change(edit network, :cut_seam(:side))
+  expect events.any(event => event is :recalled(_))
+  expect events.any(event => event is :detoured(_)) == (pattern == :transpose)
+
+  layout.cut_seam(:side, true)
+  Scheme.west_first.apply(edit layout)
+  network.lay_out(layout)
+  expect network.take_events().count(event => event is :detoured(_)) > 50
+}
+
 fn is_open_to(layout: Layout, worm: Worm) -> Bool {
   layout.is_open(worm.route[worm.tail()]) and layout.permits_all(worm.route[worm.tail()..])
 }

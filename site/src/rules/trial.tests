@@ -33,6 +33,14 @@ test "on Medium, second lanes cost less than cut seams, and West first costs mor
   expect 4 <= trial_of(walled(medium, :west_first), :nearby).carried() <= 6
 }
 
+test "detours have changed none of a trial's figures" {
+  set_time_limit(2m)
+  trial = trial_of(walled(medium, :across_first), :nearby)
+  expect trial.points[0].made == 535
+    and first_delay(trial).to_fixed(1) == "21.3"
+    and trial.carried() == 9
+}
+
 test "a trial ends at the first load that takes over three times as long as it would alone" {
   trial = trial_of(walled(small, :negative_first), :nearby)
   slowdowns = trial.points.map(point => F64(point.total_delay) / F64(point.total_alone))
