@@ -79,7 +79,7 @@ pub view Tools() {
           }
         </ul>
         <p>
-          "Click a link to cut or mend it, or a junction to ban turns there alone. A worm whose way ahead is closed takes a detour, with a brief ring at its head, or dissolves if it can't go on or would need over 8 more links. While it's paused, point at a worm to see where it's going."
+          "Click a link to cut or mend it, or a junction to ban turns there alone. While it's paused, point at a worm to see where it's going. A worm whose way ahead is closed takes a detour, with a brief ring at its head, or dissolves if it can't go on or would need over 8 more links."
         </p>
         <p>
           "With the keyboard, Tab to the grid, move with the arrow keys, and press Enter to click."
