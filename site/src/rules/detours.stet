@@ -1,9 +1,10 @@
 // Finds a way round for a worm whose way ahead has been closed. One change can call for thousands
 // of these in a frame, so it's an A* search that goes by the table of moves, and has no heap.
 import ./grid { Grid, Heading, Junction, Lane, LaneIndex, Seam }
-import ./layout { Layout }
+import ./layout { Layout, is_path }
 import ./moves { Moves }
 import ./router { Router }
+import ./routes { is_exit }
 import ./traffic { is_way_clear }
 import ./worm { Worm }
 
@@ -59,8 +60,55 @@ pub fn Scout.detour(edit self, router: Router, worm: Worm) -> Worm? {
   worm.rerouted(worm.route[..max(worm.nose() - 1, 0)] + way)
 }
 
-// The way begins with the lane that the head is in, or else with a way out of the sender.
+// A way on begins with the lane that the head is in, or else with a way out of the sender.
+spec fn is_start(layout: Layout, worm: Worm, lane: Lane, links: Int) -> Bool {
+  if worm.progress == 0 {
+    is_exit(layout, worm.route[0].from, lane) and links == 1
+  } else {
+    worm.route.get(worm.progress - 1) == lane and links == 0
+  }
+}
+
+spec fn is_way_on(layout: Layout, worm: Worm, way: [Lane], last: Visit) -> Bool {
+  way.size > 0
+    and is_start(layout, worm, way[0], last.links - (way.size - 1))
+    and is_path(layout, way)
+    and way[way.size - 1] == Lane.at(last.lane)
+}
+
+// It's a start, or else one of the first `count` visits leads into it.
+spec fn follows(layout: Layout, worm: Worm, visits: [Visit], count: Int, visit: Visit) -> Bool {
+  visit.links <= worm.links_left() + 8
+    and if visit.previous is some(at) {
+      at < count
+        and at < visits.size
+        and layout.permits(Lane.at(visits[at].lane), Lane.at(visit.lane))
+        and visit.links == visits[at].links + 1
+    } else {
+      is_start(layout, worm, Lane.at(visit.lane), visit.links)
+    }
+}
+
+spec fn is_trail(layout: Layout, worm: Worm, visits: [Visit]) -> Bool {
+  every k in 0..visits.size { follows(layout, worm, visits, k, visits[k]) }
+}
+
+spec fn all_follow(layout: Layout, worm: Worm, visits: [Visit], stacks: [List<Visit>]) -> Bool {
+  stacks.size == worm.links_left() + 9 and every stack in stacks {
+    every visit in stack { follows(layout, worm, visits, visits.size, visit) }
+  }
+}
+
 fn Scout.way_on(edit self, moves: Moves, worm: Worm) -> List<Lane>? {
+  proved require worm.progress < worm.route.size
+  claim if result is some(way) {
+    way.size > 0
+      and is_start(moves.layout, worm, way[0], if worm.progress == 0 { 1 } else { 0 })
+      and is_path(moves.layout, way)
+      and moves.layout.grid.end_of(way[way.size - 1]) == worm.receiver(moves.layout.grid)
+      and max(worm.progress - 1, 0) + way.size <= worm.route.size + 8
+  }
+
   grid = moves.layout.grid
   to = worm.receiver(grid)
   body = worm.route[worm.tail()..worm.nose()].map(lane => lane.index())
@@ -74,6 +122,8 @@ fn Scout.way_on(edit self, moves: Moves, worm: Worm) -> List<Lane>? {
   // There's a stack of visits for each length that a detour may have, and the shortest go first.
   var stacks = List.filled(worm.links_left() + most_extra_links + 1, List<Visit>())
   for visit in starts {
+    invariant all_follow(moves.layout, worm, [], stacks)
+
     links = visit.links + @fewest_links(moves, visit.lane, to)
     if links < stacks.size { stacks[links].push(visit) }
   }
@@ -81,17 +131,25 @@ fn Scout.way_on(edit self, moves: Moves, worm: Worm) -> List<Lane>? {
   @search += 1
   var visits = List<Visit>()
   for shortest in 0..stacks.size {
+    invariant is_trail(moves.layout, worm, visits)
+      and all_follow(moves.layout, worm, visits, stacks)
+
     while stacks[shortest].pop() is some(visit) {
+      invariant is_trail(moves.layout, worm, visits)
+        and all_follow(moves.layout, worm, visits, stacks)
+
       if replace(edit @visited_in[visit.lane], @search) == @search { continue }
       visits.push(visit)
       @visit_count += 1
-      if moves.ends[visit.lane] == to { return way_to_last(visits) }
+      if moves.ends[visit.lane] == to { return way_to_last(moves.layout, worm, visits) }
 
       // So many of its own lanes will still be held, and a head that ran into one would wait for
       // ever.
       still_held = (worm.length - visit.links).clamp(0, body.size)
       straight_on = Int(Lane.at(visit.lane).heading)
       for quarter_turns in order_of_turns {
+        invariant all_follow(moves.layout, worm, visits, stacks)
+
         lane = moves.next(visit.lane, Heading.all[(straight_on + quarter_turns) % 4]) else continue
         if @visited_in[lane] == @search { continue }
         if still_held > 0 and body[body.size - still_held..].has(lane) { continue }
@@ -109,6 +167,9 @@ fn Scout.way_on(edit self, moves: Moves, worm: Worm) -> List<Lane>? {
 // The fewest links from a lane's end to a junction, if only the seams were in the way. Allowing for
 // those saves thousands of searches from trying every way up to one that they can't cross.
 fn Scout.fewest_links(self, moves: Moves, lane: LaneIndex, to: Junction) -> Int {
+  proved require moves.layout.grid.has(to)
+  claim result >= 0
+
   (layout, at) = (moves.layout, Junction(moves.ends[lane]))
   grid = layout.grid
   across = (grid.column(at) - grid.column(to)).abs()
@@ -125,11 +186,19 @@ fn Scout.may_cross(self, layout: Layout, lane: LaneIndex, seam: Seam) -> Bool {
   not @is_walled[Int(seam)] and not (layout.is_doubled(seam) and Lane.at(lane).is_second)
 }
 
-fn way_to_last(visits: [Visit]) -> List<Lane> {
-  var backward = List<Lane>(), next: Size? = visits.size - 1
-  while next is some(at) {
+fn way_to_last(layout: Layout, worm: Worm, visits: [Visit]) -> List<Lane> {
+  proved require is_trail(layout, worm, visits) and visits.size > 0
+  claim is_way_on(layout, worm, result, visits[visits.size - 1])
+
+  var at: Size = visits.size - 1, backward: List<Lane> = [Lane.at(visits[at].lane)]
+  while visits[at].previous is some(previous) {
+    invariant at < visits.size and backward.last() == Lane.at(visits[at].lane)
+    invariant backward[0] == Lane.at(visits[visits.size - 1].lane)
+    invariant visits[at].links + backward.size - 1 == visits[visits.size - 1].links
+    invariant every k in 1..backward.size { layout.permits(backward[k], backward[k - 1]) }
+
+    at = previous
     backward.push(Lane.at(visits[at].lane))
-    next = visits[at].previous
   }
 
   backward.reversed()

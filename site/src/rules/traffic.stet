@@ -354,13 +354,35 @@ pub fn Traffic.lay_out(edit self, router: Router) -> Upset {
   layout = router.moves.layout
   var scout = Scout(layout), detours = Map<WormId, Worm>(), stranded = Set<WormId>()
   for id, worm in @worms {
+    invariant every seen, other in @worms {
+      (stranded.has(seen) or detours.has(seen))
+        == (not _rest.has(seen) and not is_way_clear(layout, other))
+    }
+
+    invariant every seen, detour in detours {
+      not stranded.has(seen)
+        and @worms.get(seen) is some(other)
+        and is_detour(layout.grid, other, detour)
+        and is_way_clear(layout, detour)
+    }
+
     if can_finish(layout, worm) { continue }
     if scout.detour(router, worm) is some(detour) { detours[id] = detour } else { stranded.add(id) }
   }
 
   recalled = @recall(stranded)
   @layout = layout
-  for id, detour in detours { @worms[id] = detour }
+  spec spared = @worms
+  for id, detour in detours {
+    invariant @worms.keys() == spared.keys()
+    invariant every other, worm in spared {
+      @worms.get(other)
+        == (if detours.has(other) and not _rest.has(other) { detours[other] } else { worm })
+    }
+
+    @worms[id] = detour
+  }
+
   Upset { detoured: detours.keys(), recalled }
 }
 

@@ -49,7 +49,12 @@ pub spec fn Worm.lane_of(self, segment: Int) -> Lane? {
 }
 
 pub fn Worm.crawl(edit self) {
-  claim identical(self, Worm { ..old self, progress: old @progress + 1, waited: 0, waited_for_lane: 0 })
+  claim identical(self, Worm {
+    ..old self,
+    progress: old @progress + 1,
+    waited: 0,
+    waited_for_lane: 0,
+  })
 
   // The head takes the lane that it wanted, and each other segment takes the place of the one
   // ahead.
