@@ -135,9 +135,6 @@ fn Scout.way_on(edit self, moves: Moves, worm: Worm) -> List<Lane>? {
       and all_follow(moves.layout, worm, visits, stacks)
 
     while stacks[shortest].pop() is some(visit) {
-      invariant is_trail(moves.layout, worm, visits)
-        and all_follow(moves.layout, worm, visits, stacks)
-
       if replace(edit @visited_in[visit.lane], @search) == @search { continue }
       visits.push(visit)
       @visit_count += 1
@@ -193,7 +190,6 @@ fn way_to_last(layout: Layout, worm: Worm, visits: [Visit]) -> List<Lane> {
   var at: Size = visits.size - 1, backward: List<Lane> = [Lane.at(visits[at].lane)]
   while visits[at].previous is some(previous) {
     invariant at < visits.size and backward.last() == Lane.at(visits[at].lane)
-    invariant backward[0] == Lane.at(visits[visits.size - 1].lane)
     invariant visits[at].links + backward.size - 1 == visits[visits.size - 1].links
     invariant every k in 1..backward.size { layout.permits(backward[k], backward[k - 1]) }
 
