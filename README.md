@@ -23,6 +23,12 @@ To run it:
     stet prove    # proves the claims
     stet test     # runs the tests, some of them in Chromium
 
+## An open question
+
+Should worms get round a cut side seam on Vast under Nearby? The ticket for detours has a case in which
+some do, and names no pattern. But each would need over 100 more links, and its limit is 8. The limit is
+kept, so they all dissolve. Under Transpose, some do take detours.
+
 ## What to expect
 
 - **A message takes a shortest permitted route, however long,** and only gives up if it has none. A
@@ -59,6 +65,8 @@ To run it:
 - **Detours can close a knot,** on a layout that can knot. That knot is counted at once, and its 40
   ticks start then.
 - **The worms follow the layout that's drawn,** so changes within one frame count as one.
+- **All the detours are found in that frame.** On Vast, a change takes about a tenth of a second in all,
+  and up to half a second with the most and the shortest worms, or with many long trips to replan.
 
 ## Trials
 
@@ -100,7 +108,10 @@ world.stet. `stet prove --list-claims` prints them.
    arrived if it's stuck and knots may snap. A worm can only be taken off early as a whole, and
    **Tie it** only takes those that are on its circle or heading for it.
 3. **No worm takes a banned turn or lies on a cut link,** even just after the layout has changed. A
-   change recalls just the worms whose way it closes, and leaves the rest as they were.
+   worm whose way is still open is left exactly as it was. Any other is either taken off, without
+   counting as delivered or as giving up, or is on a detour. **A detour ends at the worm's own
+   receiver,** is at most 8 links longer than what was left, and leaves the worm where it lay, with its
+   length and its age.
 4. **The permitted moves are the ones that you'd expect.** A step off one side of the grid comes back
    on the other, and a cut closes both ways. Any move on to the next link is permitted, unless it turns
    back, takes a banned turn, uses a cut link, or breaks the rule for second lanes that's given below.
@@ -136,8 +147,11 @@ These are only tested:
 - The warning of a knot that's about to close, which some knots don't get, the lanes that a knot's cord
   lies on, and the counts of knots, deliveries and messages that gave up. That a snap comes after 40
   ticks and takes just its own jam, and that **Tie it** ties one.
-- That routes reach their receivers and are as short as they can be, how many messages are sent and
-  how far, cutting a whole seam, the textbook schemes, and that each puzzle can be solved.
+- That a worm takes a detour whenever it has one, that it's a shortest, and that it keeps clear of the
+  worm's own body. Tests compare those with a slow search. Its color and its ring are only tested too.
+- That new worms' routes reach their receivers and are as short as they can be, how many messages
+  are sent and how far, cutting a whole seam, the textbook schemes, and that each puzzle can be
+  solved.
 - That the trips that are counted as stranded really are, how many there are, and which pair is marked.
   Tests compare those with a plain search from every sender.
 - That a trial's messages have the same senders and receivers on every layout, and how often they're
@@ -146,8 +160,8 @@ These are only tested:
 - That the same layout gets the same figures, and that a trial leaves the live worms alone. A trial is
   a function of its own copy of the layout, and can reach nothing else. Running one without a worker
   has only been tried by hand.
-- That the other searches end: those for knots, for routes, for the count and for a circle that's
-  easier to see.
+- That the other searches end: those for knots, for routes, for detours, for the count and for a
+  circle that's easier to see.
 - All that's on the page. No proof says that the picture or the panel matches the rules' state, so
   tests open the page with a GPU, read its text, and look in the picture for each kind of thing in it.
   It has been run only on Chromium's software GPU.
