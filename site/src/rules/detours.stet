@@ -180,7 +180,8 @@ fn Scout.fewest_links(self, moves: Moves, lane: LaneIndex, to: Junction) -> Int 
 }
 
 fn Scout.may_cross(self, layout: Layout, lane: LaneIndex, seam: Seam) -> Bool {
-  not @is_walled[Int(seam)] and not (layout.is_doubled(seam) and Lane.at(lane).is_second)
+  not @is_walled[Int(seam)]
+    and not (layout.is_doubled(seam) and layout.leads_to_second(Lane.at(lane)))
 }
 
 fn way_to_last(layout: Layout, worm: Worm, visits: [Visit]) -> List<Lane> {

@@ -113,6 +113,11 @@ test "a detour is as short as the slow model's, and leads on from the head to th
   length: ShortLength,
   seed: u8,
 ) {
+  expect_the_models_detours(before, later, length, seed)
+}
+
+// Sends a worm to each junction, moves it some way, and then changes the layout to a fresh one.
+fn expect_the_models_detours(before: Sample, later: List<Change>, length: Length, seed: u8) {
   layout = Sample { ..before, changes: later }.layout()
   var planner = Router(before.layout()), rng = random.new(seed), scout = Scout(layout)
   router = Router(layout)
@@ -127,6 +132,32 @@ test "a detour is as short as the slow model's, and leads on from the head to th
     expect detour.route[0].from == route[0].from and detour.receiver(layout.grid) == to
     expect_to_arrive_alone(layout, detour)
   }
+}
+
+// A search loses track of a lane if its estimate drops, as it once did on crossing a doubled seam.
+test "the estimate of links to go never drops by more than one a move, whatever the seams are" {
+  side: List<Change> = each([], [:double(:side)], [:cut_seam(:side)])
+  top: List<Change> = each([], [:double(:top)], [:cut_seam(:top)])
+  layout = changed(Grid { width: 7, height: 6 }, side + top)
+  (scout, moves) = (Scout(layout), Moves(layout))
+  for lane in samples.open_lanes(layout) {
+    for next in Heading.all.filter_map(heading => layout.next(lane, heading)) {
+      for to in 0..layout.grid.junction_count() {
+        expect scout.fewest_links(moves, next.index(), to)
+          >= scout.fewest_links(moves, lane.index(), to) - 1
+      }
+    }
+  }
+}
+
+test "a detour is found over one of two doubled seams" {
+  before = Sample {
+    width: 3,
+    height: 5,
+    changes: [:cut_seam(:side), :double(:top), :cut(0, 1, :north)],
+  }
+
+  expect_the_models_detours(before, [:cut(0, 4, :east), :double(:top), :double(:side)], 1, 26)
 }
 
 // The mean number of lanes that a search visits, among the worms whose way the later layout closes.

@@ -124,7 +124,7 @@ fn Layout.crosses_doubled_seam(self, lane: Lane) -> Bool {
 
 // A worm that crosses a doubled seam goes on in the second lanes, and stays in them. They stop
 // short of every doubled seam, so they can't lead it round again.
-fn Layout.leads_to_second(self, lane: Lane) -> Bool {
+pub fn Layout.leads_to_second(self, lane: Lane) -> Bool {
   lane.is_second or @crosses_doubled_seam(lane)
 }
 
