@@ -65,8 +65,8 @@ kept, so they all dissolve. Under Transpose, some do take detours.
 - **Detours can close a knot,** on a layout that can knot. That knot is counted at once, and its 40
   ticks start then.
 - **The worms follow the layout that's drawn,** so changes within one frame count as one.
-- **All the detours are found in that frame.** On Vast, a change takes about a tenth of a second in all,
-  and up to half a second with the most and the shortest worms, or with many long trips to replan.
+- **All the detours are found in that frame.** On Vast, a change takes a tenth to a third of a second in
+  all, depending on the machine. With the most and the shortest worms, it can take half a second or more.
 
 ## Trials
 
