@@ -108,47 +108,55 @@ world.stet. `stet prove --list-claims` prints them.
    arrived if it's stuck and knots may snap. A worm can only be taken off early as a whole, and
    **Tie it** only takes those that are on its circle or heading for it.
 3. **No worm takes a banned turn or lies on a cut link,** even just after the layout has changed. A
-   worm whose way is still open is left exactly as it was. Any other is either taken off, without
-   counting as delivered or as giving up, or is on a detour. **A detour ends at the worm's own
-   receiver,** is at most 8 links longer than what was left, and leaves the worm where it lay, with its
-   length and its age.
+   change leaves a worm exactly as it was if its way is still open, from its tail to its receiver. Any
+   other worm takes a detour or dissolves, and which of the two is only tested. One that dissolves
+   doesn't count as delivered or as giving up. **A detour ends at the worm's own receiver,** is at most
+   8 links longer than what was left, and leaves the worm where it lay, with its length and its age.
 4. **The permitted moves are the ones that you'd expect.** A step off one side of the grid comes back
    on the other, and a cut closes both ways. Any move on to the next link is permitted, unless it turns
-   back, takes a banned turn, uses a cut link, or breaks the rule for second lanes that's given below.
-5. **A layout is called knot-free only if its lanes' dependencies have no cycle.** Otherwise the circle
-   that's given really is one, made of permitted moves. The search that decides this always ends.
+   back, takes a banned turn, uses a cut link, or breaks the rule for second lanes. That rule is under
+   "Choices that the brief left open".
+5. **A layout is called knot-free only if no circle of lanes can be made of permitted moves.** Otherwise
+   the circle that's given really is one. The search that decides this always ends.
 6. **On a layout that's called knot-free, worms never knot.** None is stuck or snapped, and while there
-   are any, at least one moves at each tick. That's one proof, from the survey that the panel reads to
-   the network's tick. The world only ticks on the layout of the survey that it's given.
-7. **Every real knot is found, however large,** by the end of the tick that closes it, and a knot that's
-   called tight is a real one. The worms that are called stuck are just those in a knot or queued behind
-   one, and while knots may not snap, no tick moves them.
+   are any worms, at least one moves at each tick. They only ever move on the layout that the verdict
+   is about.
+7. **Every real knot is found, however large,** by the end of the tick or the change that closes it. A
+   knot is only called tight if each of its worms is blocked by one of them. The worms that are called
+   stuck are exactly those in a tight knot or queued behind one, and while knots may not snap, no tick
+   moves them.
 8. **A message gives up only if no permitted route joins its sender to its receiver,** however long
    that route would be, on the layout that the worms are on.
-9. **If the count of trips finds none stranded, every junction can reach every other,** at every size.
+9. **If the count finds no trip without a route, every junction can reach every other,** at every size.
    A count that finishes late is only used if it's of the layout as it now is.
-10. **A trial counts each message once.** Those made are those delivered plus those left, and some are
-    left just if the load knotted. A load is called knotted just when it has a real knot, so on a
-    knot-free layout none is left.
-11. **Every layout gets as many messages, tick for tick,** at the same size, pattern, Length and load,
-    until a knot ends the load.
+10. **A trial counts each message once.** Those made are those delivered plus those left. Messages are
+    left when a load knots, and only then. A load is called knotted exactly when it has a real knot, so
+    on a knot-free layout none is left.
+11. **A trial gives every layout the same number of messages, tick for tick,** at the same size,
+    pattern, Length and load, until a knot ends the load.
 12. **No pattern picks a message's own sender as its receiver,** and Transpose picks just the junction
     with the column and the row swapped, if that's another one on the grid.
 
-The proofs are about calls that return, so they don't rule out a panic. An index that's out of range,
-or a layout of another size under running worms, is checked at run time. Nor do they say that every
-worm arrives in the end, that any is sent, or that a trial ends.
+The rules are about where worms are at whole ticks. The picture glides between ticks, so a moving worm
+is drawn up to one link behind that. It already holds the link that its head is gliding toward, so a cut
+or a ban there dissolves it. REVIEWS.md lists that as a bug.
+
+The proofs don't say that any worm is sent, that every worm arrives in the end, or that a trial ends.
+Nor do they rule out a panic, which is what an index that's out of range would cause, or a layout of
+another size under running worms.
 
 These are only tested:
 
-- That the panel and the canvas are given the same survey, and that each control makes the change that
-  it names. Tests compare the page's figures with a network of their own, through bans, cuts, undo,
-  redo, puzzles and a change of size.
+- That the panel and the canvas are given the same verdict, that each control makes the change that it
+  names, and that a change of layout only starts the traffic afresh if it's to another size. Tests
+  compare the page's figures with a network of their own, through bans, cuts, undo, redo, puzzles and
+  a change of size.
 - The warning of a knot that's about to close, which some knots don't get, the lanes that a knot's cord
   lies on, and the counts of knots, deliveries and messages that gave up. That a snap comes after 40
   ticks and takes just its own jam, and that **Tie it** ties one.
 - That a worm takes a detour whenever it has one, that it's a shortest, and that it keeps clear of the
-  worm's own body. Tests compare those with a slow search. Its color and its ring are only tested too.
+  worm's own body. Tests compare those with a slow search, which also leaves out the ways that only
+  give a tail time to clear. A worm's color and its ring are only tested too.
 - That new worms' routes reach their receivers and are as short as they can be, how many messages
   are sent and how far, cutting a whole seam, the textbook schemes, and that each puzzle can be
   solved.
