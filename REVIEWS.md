@@ -63,3 +63,60 @@ README.md names each of these.
   5, row 4. It dissolves, though 8 links (E N W W W S E S) would do where it had 2. I had to build this
   by hand, and none of the random detours above met it.
 - **A reload loses every layout, trial and solved puzzle,** with no warning.
+
+## 2027-01-09, a second look at the same code
+
+I looked where the review above didn't: worms' tails, the puzzles, the keyboard, touch, small windows,
+the workers, slow trials and a long run. I used the built site in Chromium and test tabs, with the GPU's
+drawing turned off except for pictures. I didn't try the three bugs above again.
+
+These turned up nothing:
+
+- Six trials on Vast, with every pattern and Lengths of 2 and 7. They took 8 to 52 s, but for 183 s with
+  Length 2 and second lanes, which is within what README.md says.
+- 41 trials in a row and 15 that were stopped, which left no pile of workers. With the server gone, a
+  trial on Medium gave the same figures, and Vast was counted with frames of at most 0.55 s.
+- Nine minutes on Vast at Speed 30, with 750,000 deliveries. Memory stayed level.
+- Holding Undo and Redo across changes of size, choosing a running trial's row from a puzzle, and the
+  shortcuts from a slider, a switch, the help and a button that has just been disabled.
+- Cutting every link of "Scissors only". After 16,000 random cuts there, no circle was a figure of eight,
+  which the panel would have put down to a ban.
+- 6,000 ticks of the opening world, in which each of 29 loose cords had a worm that ended up in a knot.
+- Taps with one and two fingers, a drag that ends over the panel, and windows from 320 to 1,366 px wide.
+  At 320 px, "gave up" pushes a quarter of the Pause button off the screen, but it's still in reach.
+
+### Bugs
+
+**1. A worm's tail goes on through a turn that has just been banned.**
+
+- Input: open the page and pause before its first tick, as `looking.open()` and a click on Pause do. A
+  teal worm lies round the turn from east to south at column 4, row 10, with a whole segment still west
+  of the junction. Ban that turn there alone, and then press ".".
+- Right answer: the worm dissolves. README.md says that one does if it lies "round the turn that's
+  banned, since its tail has to follow its head", and SPEC.md says "no worm takes a banned turn".
+- What it did: the worm stayed, and "worms" stayed at 84. At the step, its tail crawled round the turn.
+- A worm that's standing still does it too, so it isn't only the glide between ticks. In that first
+  pause, ban north to east at column 13, row 5. The purple worm that's waiting there stays, with its last
+  segment lying round the banned turn.
+- A cut there takes a segment off the picture. In that first pause, cut between columns 3 and 4 in row
+  10. The blue worm on that link dissolves, but the teal one stays, with its tail chopped off square.
+- It's the other end of the worm from bug 1 above, where a worm dissolves that should stay. It harms
+  only what the student sees, and I found no figure or verdict that it makes wrong.
+
+**2. After a right click, the grid can stick to the pointer.** It's a small one.
+
+- Input: press the right button on the junction in column 6, row 6, with no release reaching the page,
+  and then move the mouse with no button down. I sent those events to headless Chromium, which fired
+  `contextmenu` and had no menu to show. Browsers on Linux and macOS open the menu at the press and are
+  known to keep the release from the page, but I had no real window to see that in.
+- Right answer: the grid stays put, since no button is down.
+- What it did: the grid followed the pointer. A click aimed at column 11, row 11 then chose column 6,
+  row 6, which had come along under it.
+
+### For the owner to decide
+
+- **On Vast, stranded trips thin out the traffic, and the page doesn't say so.** With Across first, both
+  seams cut and east to south banned everywhere, Crowding 40 gave 820 to 890 worms, where it gives over
+  2,200 without that ban. So the live figures of two layouts can't be compared. README.md names this.
+- **The last two puzzles open with their titles out of sight** in a window of 1366 by 768, since the
+  panel stays scrolled to where their buttons were. "Leave" is hidden too, until it's scrolled back.
