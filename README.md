@@ -23,12 +23,6 @@ To run it:
     stet prove    # proves the claims
     stet test     # runs the tests, some of them in Chromium
 
-## An open question
-
-Should worms get round a cut side seam on Vast under Nearby? The ticket for detours has a case in which
-some do, and names no pattern. But each would need over 100 more links, and its limit is 8. The limit is
-kept, so they all dissolve. Under Transpose, some do take detours.
-
 ## What to expect
 
 - **A message takes a shortest permitted route, however long,** and only gives up if it has none. A
