@@ -93,7 +93,19 @@ fn point_under(event: PointerEvent) -> Vec2 {
   @camera.point_under(session.grid, size_of(event), vec2(F32(event.x), F32(event.y)))
 }
 
+// A release may never come, as when a menu opens. So the mouse or a first finger starts afresh, and
+// a pointer that moves with no button down is let go.
+fn press_pointer(event: PointerEvent) {
+  if details_of(event)?.is_primary == true { @pointers = gestures.Pointers.new() }
+  @pointers.press(event)
+}
+
+fn details_of(event: PointerEvent) -> browser.PointerEvent? {
+  (try browser.event_of(event.handle)).as<browser.PointerEvent>()
+}
+
 fn move_pointer(event: PointerEvent) {
+  if details_of(event)?.buttons == 0 { @pointers.cancel(event) }
   if @pointers.move(event) is some(motion) { @camera.follow(session.grid, size_of(event), motion) }
   @pointed = if event.touch { none } else { point_under(event) }
 }
@@ -154,7 +166,7 @@ pub view Stage() {
       class.on-target={@hovered is not none}
       aria-label="Worms crawling over a grid that wraps around. Use the arrow keys and Enter."
       on.mount={@surface = element}
-      on.pointerdown={@pointers.press(event)}
+      on.pointerdown={press_pointer(event)}
       on.pointermove={move_pointer(event)}
       on.pointerup={lift_pointer(event)}
       on.pointerleave={@pointed = none}
