@@ -34,7 +34,7 @@ view Page() {
     class="dark"
     on.keydown={if @keys.press(event, tools.commands) is some(action) { tools.run(action) }}
   >
-    <aside class="panel">
+    <aside id="panel" class="panel">
       <h1>"Worms Without Edges"</h1>
       if session.puzzle is some(puzzle) {
         <PuzzleCard puzzle={puzzle}/>

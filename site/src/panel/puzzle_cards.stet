@@ -3,6 +3,12 @@ import icons { Icon }
 import ../rules/puzzles { Puzzle }
 import ../session
 
+// The card is at the top of the panel, which may have been scrolled a long way down.
+fn open(puzzle: Puzzle) {
+  session.start(puzzle)
+  Window.scroll("panel", 0, 0)
+}
+
 pub view PuzzleList(on.start) {
   <ol class="puzzles">
     for puzzle in Puzzle.all {
@@ -12,7 +18,7 @@ pub view PuzzleList(on.start) {
           aria-label="{puzzle.title}{if is_solved { ", solved" } else { "" }}"
           class.met={is_solved}
           on.click={
-            session.start(puzzle)
+            open(puzzle)
             on.start()
           }
         >
@@ -30,7 +36,7 @@ pub view PuzzleCard(puzzle: Puzzle) {
     <header>
       <h2>{puzzle.title}</h2>
       if session.solved.has(puzzle) and Puzzle.all.get(Int(puzzle) + 1) is some(next) {
-        <button class="link end" on.click={session.start(next)}>"Next puzzle"</button>
+        <button class="link end" on.click={open(next)}>"Next puzzle"</button>
       }
       <button class="link end" on.click={session.leave_puzzle()}>"Leave"</button>
     </header>
