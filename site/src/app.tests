@@ -1,4 +1,4 @@
-import shading { Vec2, direction }
+import shading { Vec2, direction, vec2 }
 import test_tabs { css, open_tab, wait }
 import ./look/track { Track }
 import ./look/worms
@@ -554,6 +554,43 @@ test "a paused worm dodges a cut with a brief ring, shows its new way, and keeps
   point_at_worm(screen, detour, detour.nose() - 2, 0.35)
   expect detour.route[detour.nose()..].all(lane => is_pale(screen.color_of(lane)))
   expect not is_pale(screen.color_of(cut))
+}
+
+// The teal worm is moving, and the purple one is waiting.
+test "a paused worm dissolves if the turn that its last segment lies round is banned" {
+  set_time_limit(5m)
+  (column, row, turn) = each((4.0, 10.0, "east to south"), (13.0, 5.0, "north to east"))
+  screen = looking.open()
+  screen.tab.click("Pause")
+  screen.tap(column - 0.5, row - 0.5)
+  screen.tab.click("Ban {turn}")
+  wait(50ms)
+  expect figures(screen)[..2] == ["83", "15"]
+}
+
+// The blue worm is going west along row 10, to column 5.
+test "a paused worm goes round a cut just beyond the junction that its head is drawn short of" {
+  set_time_limit(5m)
+  screen = looking.open()
+  screen.tab.click("Pause")
+  screen.draw()
+  ahead = [10, 9, 8]
+      .map(column => Lane { from: 9 * 24 + column, heading: :west })
+      .first_where(lane => not is_worm(screen.color_of(lane)))
+    else panic("its head is in column 9 or 10")
+  (x, y) = screen.beside(ahead, 0.5, 0.0)
+  screen.tap(x, y)
+  wait(250ms)
+  screen.draw()
+  expect figures(screen)[0] == "84"
+
+  (head_x, head_y) = screen.beside(ahead, -0.36, 0.125)
+  expect has_ring_at(screen, vec2(F32(head_x), F32(head_y)))
+
+  var network = opening_network(), layout = copy network.traffic.layout
+  layout.cut(screen.grid.link(ahead.from, :west), true)
+  network.lay_out(layout)
+  expect network.traffic.worms[12].route.size == opening_network().traffic.worms[12].route.size + 2
 }
 
 // As a tick begins, a moving worm's tail is still drawn in the lane that it has just given up.
