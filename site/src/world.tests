@@ -1,16 +1,18 @@
 import shading { vec2 }
+import ./look/worms { Sight }
+import ./rules/detours { fewest_links_left }
+import ./rules/grid { Grid, Heading }
 import ./rules/layout { Layout }
 import ./rules/network { lone_worm }
-import ./rules/samples { medium }
+import ./rules/samples { Change, medium }
 
 const no_more = Settings { crowding: 0 }
 
 // A worm is going east along row 4 from column 2 to column 10, and has made so many moves.
-fn world_after(moves: Int) -> World {
-  World {
-    ..World(Survey.of(Layout(medium)), no_more, 1),
-    network: lone_worm(2, 4, [(:east, 8)], moves),
-  }
+fn world_after(moves: Int) -> World { world_with([(:east, 8)], moves) }
+
+fn world_with(legs: [(Heading, Size)], moves: Int) -> World {
+  World { ..World(Survey.of(Layout(medium)), no_more, 1), network: lone_worm(2, 4, legs, moves) }
 }
 
 // Each cut is east of a column and a row, which count from 1.
@@ -61,4 +63,121 @@ test "a cut behind a worm or beside its way shows no ring" {
   var world = world_after(5)
   world.advance(survey_with([(2, 4), (8, 5)]), 0.02, 0.0, no_more)
   expect rings_in(world).is_empty() and world.network.traffic.worms.size == 1
+}
+
+// ## A worm's fate follows from where it's drawn
+
+fn pause(edit world: World) {
+  world.advance(Survey.of(world.network.traffic.layout), 0.02, 0.0, no_more)
+}
+
+fn sight_of(world: World) -> Sight {
+  pieces = worms.pieces_of(world.network, world.arriving, world.stuck_for)
+  Sight.of(pieces, world.network.traffic.layout.grid, F32(world.phase))
+}
+
+fn expect_a_lawful_picture(world: World) {
+  sight = sight_of(world)
+  expect not sight.offends(world.network.traffic.layout) and not sight.has_square_tail
+}
+
+// The worm turns south at column 8, where that's then banned. Or else it goes straight on, and the
+// link from column 7 to column 8 is cut.
+table Closing | legs: List<(Heading, Size)> | change: Change             | extra_links: Int {
+  ban         | [(:east, 6), (:south, 3)]   | :ban_at(7, 3, :east_south) | 0
+  cut         | [(:east, 8)]                | :cut(6, 3, :east)          | 2
+}
+
+fn Closing.survey(self) -> Survey {
+  var layout = Layout(medium)
+  samples.apply(edit layout, @change)
+  Survey.of(layout)
+}
+
+// It's so many tenths of the way through one of the worm's moves.
+fn Closing.world_at(self, move: Int, tenths: Int) -> World {
+  var world = world_with(@legs, move - 1)
+  world.advance(Survey.of(Layout(medium)), 0.02, 1.05 + F64(tenths) / 10.0, no_more)
+  world
+}
+
+test "paused at any moment, a worm goes round if it's short, dissolves if it's on, or is past" {
+  set_time_limit(2m)
+  (closing, tenths) = (each(Closing.all), each(0..10))
+  (survey, links) = (closing.survey(), closing.legs.sum(leg => leg.1))
+  var has_been_on = false
+  for move in 1..links + 3 {
+    var world = closing.world_at(move, tenths)
+    pause(edit world)
+    (worm, sight) = (copy world.network.traffic.worms[0], sight_of(world))
+    world.advance(survey, 0.02, 0.0, no_more)
+    (after, rings) = (world.network.traffic.worms.get(0), rings_in(world).size)
+    if sight.offends(survey.layout) {
+      has_been_on = true
+      expect after is none and sight_of(world) == Sight {}
+    } else if has_been_on {
+      expect after == worm and rings == 0 and sight_of(world) == sight
+      expect not sight.has_square_tail
+    } else {
+      // From the lane that leads into a banned turn, it has to go on past it and come back.
+      extra_links = if closing == :ban and move == 6 { 2 } else { closing.extra_links }
+      expect after?.route.size == links + extra_links and rings == 1
+    }
+
+    world.advance(survey, 0.02, 20.0, no_more)
+    expect world.network.tally.delivered == (if sight.offends(survey.layout) { 0 } else { 1 })
+  }
+
+  expect has_been_on
+}
+
+test "running, no frame after a change has a worm on what was closed, or with a square tail" {
+  set_time_limit(2m)
+  (closing, tenths) = (each(Closing.all), each(0..10))
+  survey = closing.survey()
+  for move in 1..=12 {
+    var world = closing.world_at(move, tenths)
+    for _ in 0..60 {
+      world.advance(survey, 0.02, 0.04, no_more)
+      expect_a_lawful_picture(world)
+    }
+  }
+}
+
+// `share` says how far through a tick the change comes.
+test "in any traffic, a change dissolves the worms that are drawn on it, and spares the rest" (
+  earlier: List<Change>,
+  later: List<Change>,
+  seed: u8,
+  share: u8,
+  is_paused: Bool,
+) {
+  set_time_limit(2m)
+  busy = Settings { crowding: 70, length: 3 }
+  first = Survey.of(samples.Sample { width: 5, height: 4, changes: earlier }.layout())
+  second = Survey.of(samples.Sample { width: 5, height: 4, changes: later }.layout())
+  var world = World(first, busy, seed)
+  world.advance(first, 0.02, 1.0 + (F64(share) + 0.5) / 256.0, busy)
+  if is_paused { pause(edit world) }
+
+  (before, phase) = (copy world.network.traffic.worms, F32(world.phase))
+  world.advance(second, 0.02, 0.0, busy)
+  for id, worm in before {
+    (sight, after) = (Sight.of_worm(first.layout, worm, phase), world.network.traffic.worms.get(id))
+
+    // The rules go by the lanes that a worm holds, so in a pause those have to be what's seen.
+    if is_paused { expect sight.middles == worm.route[worm.tail()..worm.nose()] }
+    if sight.offends(second.layout) {
+      expect after is none
+    } else if network.is_open_to(second.layout, worm) {
+      expect after == worm
+    } else {
+      expect after?.links_left() == fewest_links_left(second.layout, worm)
+    }
+  }
+
+  for _ in 0..12 {
+    expect_a_lawful_picture(world)
+    world.advance(second, 0.02, 0.2, busy)
+  }
 }

@@ -1,7 +1,9 @@
-import ../rules/grid { Grid, Heading, Lane }
+import ../rules/grid { Grid, Heading, Junction, Lane }
 import ../rules/network { Settings, lone_worm }
 import ../rules/samples { Change }
+import ../rules/turns { Turn, turn_between }
 import ../rules/worm { Length }
+import ./viewport { direction_of }
 
 const board = Grid { width: 6, height: 5 }
 
@@ -105,4 +107,56 @@ test "a head has one pair of eyes, of one size, all along any route in either se
     is_above_ground = 23 <= frame <= 23 * 4 + 11
     expect if is_above_ground { eyes is [size] and 0.07 < size < 0.1 } else { eyes.size <= 1 }
   }
+}
+
+// What the shader draws of some pieces: the turns that they lie round, the lanes whose middles they
+// cover, and whether a tail stops short of its point.
+pub data Sight {
+  turns: List<(Junction, Turn)> = [],
+  middles: List<Lane> = [],
+  has_square_tail: Bool = false,
+}
+
+pub fn Sight.of(pieces: [Piece], grid: Grid, phase: F32) -> Sight {
+  var sight = Sight {}
+  for k, piece in pieces {
+    way = piece.track
+    from = grid.junction_at(way.junction.x.to_int_clamped(), way.junction.y.to_int_clamped())
+    heading = heading_along(way.end - way.exit)
+    if turn_between(heading_along(way.start_handle - way.start), heading) is some(turn)
+        and [F32(0.0001), 0.9999].any(share => is_drawn(piece, way.bend * share, phase)) {
+      sight.turns.push((from, turn))
+    }
+
+    (exit, end) = (way.exit.dot(direction_of(heading)), way.end.dot(direction_of(heading)))
+    if is_drawn(piece, mix(way.bend, 1, (0.5 - exit) / (end - exit)), phase) {
+      sight.middles.push(Lane { from, heading, is_second: exit > 0.4 })
+    }
+
+    is_last = piece.step > 0 and (k == 0 or pieces[k - 1].step != piece.step - 1)
+    if is_last and is_drawn(piece, -0.001, phase) { sight.has_square_tail = true }
+  }
+
+  sight
+}
+
+pub fn Sight.of_worm(layout: Layout, worm: Worm, phase: F32) -> Sight {
+  var pieces = List<Piece>()
+  add_pieces(edit pieces, layout, worm, body_of(worm))
+  Sight.of(pieces, layout.grid, phase)
+}
+
+fn heading_along(way: Vec2) -> Heading {
+  Heading.all.max_by(heading => (direction_of(heading).dot(way) * 1000).to_int_clamped())
+    else panic("there are four")
+}
+
+fn is_drawn(piece: Piece, share: F32, phase: F32) -> Bool {
+  piece.color_at(RibbonPoint { share, aside: 0, right: vec2(0, 1) }, phase, 0.001) is not none
+}
+
+// Whether it's round a turn that's banned, or over the middle of a lane that's closed.
+pub fn Sight.offends(self, layout: Layout) -> Bool {
+  @turns.any(((junction, turn)) => layout.bans_at(junction).has(turn))
+    or @middles.any(lane => not layout.is_open(lane))
 }

@@ -67,9 +67,21 @@ test "a worm goes back into one of its own lanes only if its tail will have left
   expect detour_on(layout, after_moves(route, 6, 2)) is none
 }
 
+// Each segment lies through the junction that its lane leaves, and the last one is no exception.
+pub fn lies_round_a_ban(layout: Layout, worm: Worm) -> Bool {
+  for step in max(worm.tail(), 1)..worm.nose() {
+    (from, to) = (worm.route[step - 1], worm.route[step])
+    turn = Turn.all.first_where(it => it.from == from.heading and it.to == to.heading) else continue
+    if layout.bans_at(to.from).has(turn) { return true }
+  }
+
+  false
+}
+
 // The links in a shortest detour, found slowly by growing every route a lane at a time. Each lane
 // is reached as soon as it can be, and never while the worm's own body is still in it.
 pub fn fewest_links_left(layout: Layout, worm: Worm) -> Int? {
+  if lies_round_a_ban(layout, worm) { return none }
   (lanes, gone) = (samples.open_lanes(layout), worm.route[..worm.nose()])
   for step in worm.tail()..worm.nose() {
     if not lanes.has(gone[step]) { return none }

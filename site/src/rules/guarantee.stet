@@ -49,6 +49,24 @@ pub proof fn no_worm_takes_a_banned_turn(traffic: Traffic, id: WormId, turn: Tur
   }
 }
 
+// A segment lies through the junction that its lane leaves. So even the last one is still round the
+// turn that led into its lane, though the worm has given up the lane before.
+pub proof fn no_worm_lies_round_a_banned_turn(
+  traffic: Traffic,
+  id: WormId,
+  step: Size,
+  turn: Turn,
+) {
+  require traffic.worms.has(id)
+
+  spec worm = traffic.worms[id]
+  claim if step > 0 and worm.tail() <= step < worm.nose() {
+    not (worm.route[step - 1].heading == turn.from
+      and worm.route[step].heading == turn.to
+      and traffic.layout.bans_at(worm.route[step].from).has(turn))
+  }
+}
+
 pub proof fn no_worm_is_on_a_cut_link(traffic: Traffic, id: WormId, segment: Int) {
   require traffic.worms.has(id)
 

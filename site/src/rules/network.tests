@@ -1,4 +1,4 @@
-import ./detours { fewest_links_left }
+import ./detours { fewest_links_left, lies_round_a_ban }
 import ./grid { Grid, Heading, Seam }
 import ./samples { Change, Sample, medium }
 import ./schemes { Scheme }
@@ -422,8 +422,10 @@ test "on Vast, cutting the side seam gives some long trips detours, and West fir
   expect network.take_events().count(event => event is :detoured(_)) > 50
 }
 
-fn is_open_to(layout: Layout, worm: Worm) -> Bool {
-  layout.is_open(worm.route[worm.tail()]) and layout.permits_all(worm.route[worm.tail()..])
+pub fn is_open_to(layout: Layout, worm: Worm) -> Bool {
+  layout.is_open(worm.route[worm.tail()])
+    and layout.permits_all(worm.route[worm.tail()..])
+    and not lies_round_a_ban(layout, worm)
 }
 
 test "in traffic, each worm is left alone, or takes the slow model's detour, or dissolves" (
