@@ -537,7 +537,7 @@ test "a paused worm dodges a cut with a brief ring, shows its new way, and keeps
   layout.cut(screen.grid.link(cut.from, cut.heading), true)
   network.lay_out(layout)
   detour = network.traffic.worms[id]
-  head = worms.head_of(screen.grid, worm, 0)
+  head = worms.head_of(screen.grid, worm, 1)
 
   (x, y) = screen.beside(cut, 0.5, 0.0)
   screen.tap(x, y)
@@ -593,11 +593,11 @@ test "a paused worm goes round a cut just beyond the junction that its head is d
   expect network.traffic.worms[12].route.size == opening_network().traffic.worms[12].route.size + 2
 }
 
-// As a tick begins, a moving worm's tail is still drawn in the lane that it has just given up.
+// As a tick begins, a moving worm's tail is still drawn in the lane that it has just given up. The
+// pause lets it finish leaving.
 test "a paused worm's tail isn't left lying across a link that's cut" {
   set_time_limit(5m)
   screen = looking.open()
-  screen.tab.click("Pause")
   worm = opening_network().traffic.worms
       .values()
       .first_where(it => it.waited == 0 and it.tail() >= 2 and it.nose() - it.tail() >= 3)
@@ -606,6 +606,7 @@ test "a paused worm's tail isn't left lying across a link that's cut" {
   screen.draw()
   expect brightness(screen.color_of(lane)) > 110
 
+  screen.tab.click("Pause")
   (x, y) = screen.beside(lane, 0.5, 0.0)
   screen.tap(x, y)
   screen.tab.hover("Play")

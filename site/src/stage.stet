@@ -56,6 +56,7 @@ task play {
   var last_frame = await Window.next_frame()
   loop {
     now = await Window.next_frame()
+    if pace.is_paused { world.finish_moves() }
     if session.take_demonstration() { world.demonstrate(session.survey) }
 
     // A hidden tab gets no frames, so the gap is limited.

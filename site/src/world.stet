@@ -16,6 +16,7 @@ import ./look/tide { Tide }
 import ./look/viewport { Viewport }
 import ./look/worms { Piece }
 import ./rules/grid { Lane }
+import ./rules/layout { Layout }
 import ./rules/meter { Meter, Sample }
 import ./rules/network { Network, Settings }
 import ./rules/survey { Survey }
@@ -74,6 +75,7 @@ fn World.follow(edit self, survey: Survey) {
 
   layout = survey.layout
   if layout == @network.traffic.layout { return }
+  @dissolve_trailing(layout)
   @network.lay_out(layout)
   @floor = Floor(layout)
   @tide = Tide(layout, survey.verdict)
@@ -82,6 +84,20 @@ fn World.follow(edit self, survey: Survey) {
   @mark_events(0)
   @catch_up()
 }
+
+// Partway through a move, a tail is drawn behind where the rules have it, so they'd overlook a
+// change that's beneath it there.
+fn World.dissolve_trailing(edit self, layout: Layout) {
+  phase = F32(@phase)
+  trailing = @network.traffic.worms.filter_map(
+    (id, worm) => if worms.trails_over_closure(layout, worm, phase) { id } else { none }
+  )
+  @network.recall(Set.of(trailing))
+  @arriving.retain(worm => not worms.trails_over_closure(layout, worm, phase))
+}
+
+// Puts every worm just where the rules have it, so that a change does what it looks as if it would.
+pub fn World.finish_moves(edit self) { @phase = 1.0 }
 
 // Acts out the verdict, by tying a knot on the circle or else by showing the tide again.
 pub fn World.demonstrate(edit self, survey: Survey) {
@@ -109,8 +125,8 @@ pub fn World.advance(edit self, survey: Survey, seconds: F64, ticks: F64, settin
   @rings.advance(F32(seconds))
   @tide.advance(F32(seconds))
   @phase += ticks
-  if @phase < 1.0 { return }
-  while @phase >= 1.0 {
+  if @phase <= 1.0 { return }
+  while @phase > 1.0 {
     @phase -= 1.0
     @tick(settings)
     @mark_events(F32(min(seconds / ticks, 1.0)))

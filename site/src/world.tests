@@ -2,7 +2,6 @@ import shading { vec2 }
 import ./look/worms { Sight }
 import ./rules/detours { fewest_links_left }
 import ./rules/grid { Grid, Heading }
-import ./rules/layout { Layout }
 import ./rules/network { lone_worm }
 import ./rules/samples { Change, medium }
 
@@ -67,10 +66,6 @@ test "a cut behind a worm or beside its way shows no ring" {
 
 // ## A worm's fate follows from where it's drawn
 
-fn pause(edit world: World) {
-  world.advance(Survey.of(world.network.traffic.layout), 0.02, 0.0, no_more)
-}
-
 fn sight_of(world: World) -> Sight {
   pieces = worms.pieces_of(world.network, world.arriving, world.stuck_for)
   Sight.of(pieces, world.network.traffic.layout.grid, F32(world.phase))
@@ -108,7 +103,7 @@ test "paused at any moment, a worm goes round if it's short, dissolves if it's o
   var has_been_on = false
   for move in 1..links + 3 {
     var world = closing.world_at(move, tenths)
-    pause(edit world)
+    world.finish_moves()
     (worm, sight) = (copy world.network.traffic.worms[0], sight_of(world))
     world.advance(survey, 0.02, 0.0, no_more)
     (after, rings) = (world.network.traffic.worms.get(0), rings_in(world).size)
@@ -158,7 +153,7 @@ test "in any traffic, a change dissolves the worms that are drawn on it, and spa
   second = Survey.of(samples.Sample { width: 5, height: 4, changes: later }.layout())
   var world = World(first, busy, seed)
   world.advance(first, 0.02, 1.0 + (F64(share) + 0.5) / 256.0, busy)
-  if is_paused { pause(edit world) }
+  if is_paused { world.finish_moves() }
 
   (before, phase) = (copy world.network.traffic.worms, F32(world.phase))
   world.advance(second, 0.02, 0.0, busy)

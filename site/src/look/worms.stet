@@ -13,7 +13,7 @@ import ../rules/network { Network }
 import ../rules/traffic { WormId }
 import ../rules/worm { Worm }
 import ./track { RibbonPoint, Track }
-import ./viewport { Viewport, period_of, place_of, wrapped }
+import ./viewport { Viewport, direction_of, period_of, place_of, wrapped }
 
 const girth: F32 = 0.108
 const shadow_width: F32 = 0.045
@@ -89,7 +89,7 @@ fn body_of(worm: Worm) -> Body {
 
 fn add_pieces(edit pieces: List<Piece>, layout: Layout, worm: Worm, body: Body) {
   first = pieces.size
-  for step in first_drawn(layout, worm)..worm.nose() {
+  for step in first_drawn(worm)..worm.nose() {
     pieces.push(Piece { track: Track.along(layout.grid, worm.route, step), step: F32(step), body })
   }
 
@@ -107,16 +107,27 @@ fn add_pieces(edit pieces: List<Piece>, layout: Layout, worm: Worm, body: Body) 
   }
 }
 
-// The tail is still sliding out of the lane that it has given up, unless that has been closed.
-fn first_drawn(layout: Layout, worm: Worm) -> Size {
-  tail = worm.tail()
-  if tail > 0 and layout.is_open(worm.route[tail - 1]) { tail - 1 } else { tail }
+// The tail is still sliding out of the lane that it has given up.
+fn first_drawn(worm: Worm) -> Size { max(worm.tail() - 1, 0) }
+
+// Whether that part of it is round a turn that's banned, or over the middle of a closed lane.
+pub fn trails_over_closure(layout: Layout, worm: Worm, phase: F32) -> Bool {
+  if worm.tail() == 0 { return false }
+  step = first_drawn(worm)
+  lane = worm.route[step]
+  (is_banned, is_closed) = (layout.bans_turn_into(worm.route, step), not layout.is_open(lane))
+  if not (is_banned or is_closed) { return false }
+
+  under = Track.along(layout.grid, worm.route, step)
+  tip = body_of(worm).head_at(phase) - F32(worm.length + step)
+  (is_banned and tip <= under.bend)
+    or (is_closed and under.point_at(tip).0.dot(direction_of(lane.heading)) <= 0.5)
 }
 
 // Whether a worm is drawn over this point, in any copy of the world.
 pub fn covers(layout: Layout, worm: Worm, phase: F32, point: Vec2) -> Bool {
   period = period_of(layout.grid)
-  for step in first_drawn(layout, worm)..worm.nose() {
+  for step in first_drawn(worm)..worm.nose() {
     junction = place_of(layout.grid, worm.route[step].from)
     at = wrapped(point - junction + period / 2, period) - period / 2
     if at.length() > farthest_from_junction { continue }

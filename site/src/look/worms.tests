@@ -3,7 +3,6 @@ import ../rules/network { Settings, lone_worm }
 import ../rules/samples { Change }
 import ../rules/turns { Turn, turn_between }
 import ../rules/worm { Length }
-import ./viewport { direction_of }
 
 const board = Grid { width: 6, height: 5 }
 
@@ -22,7 +21,7 @@ test "a worm covers the points that it's drawn on, in every copy of the world" {
   }
 }
 
-test "after any change, worms are drawn in every lane that's held, and in none that's closed" (
+test "after any change, paused worms are drawn in every held lane, and on nothing that's closed" (
   earlier: List<Change>,
   later: List<Change>,
   seed: u8,
@@ -39,7 +38,7 @@ test "after any change, worms are drawn in every lane that's held, and in none t
   network.lay_out(layout)
 
   (pieces, open) = (pieces_of(network, arriving, Map()), samples.open_lanes(layout))
-  expect pieces.all(piece => open.any(lane => lies_in(piece, layout.grid, lane)))
+  expect not Sight.of(pieces, layout.grid, 1).offends(layout)
   for lane in open.filter(it => network.traffic.holder(it) is not none) {
     expect pieces.any(piece => lies_in(piece, layout.grid, lane))
   }
@@ -124,7 +123,7 @@ pub fn Sight.of(pieces: [Piece], grid: Grid, phase: F32) -> Sight {
     from = grid.junction_at(way.junction.x.to_int_clamped(), way.junction.y.to_int_clamped())
     heading = heading_along(way.end - way.exit)
     if turn_between(heading_along(way.start_handle - way.start), heading) is some(turn)
-        and [F32(0.0001), 0.9999].any(share => is_drawn(piece, way.bend * share, phase)) {
+        and [0, way.bend].any(share => is_drawn(piece, share, phase)) {
       sight.turns.push((from, turn))
     }
 

@@ -53,6 +53,7 @@ pub fn Scout.detour(edit self, router: Router, worm: Worm) -> Worm? {
   layout = router.moves.layout
   body = worm.route[worm.tail()..worm.nose()]
   if not (body.all(lane => layout.is_open(lane)) and layout.permits_all(body)) { return none }
+  if layout.bans_turn_into(worm.route, worm.tail()) { return none }
 
   ahead = try worm.wanted()
   if router.regions[ahead.from] != router.regions[worm.receiver(layout.grid)] { return none }

@@ -189,6 +189,13 @@ fn Layout.may_turn(self, at: Junction, from: Heading, to: Heading) -> Bool {
   not @bans_at(at).has(turn)
 }
 
+// Whether a route comes into the lane at this step by a turn that it may not take, whether or not
+// the links on either side are cut.
+pub fn Layout.bans_turn_into(self, route: [Lane], step: Int) -> Bool {
+  0 < step < route.size
+    and not @may_turn(route[step].from, route[step - 1].heading, route[step].heading)
+}
+
 // The lane that a worm enters if it leaves `lane` with this heading, or none if it may not.
 pub fn Layout.next(self, lane: Lane, heading: Heading) -> Lane? {
   claim if result is some(to) { @permits(lane, to) and to.heading == heading }

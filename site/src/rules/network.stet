@@ -169,6 +169,18 @@ pub fn Network.lay_out(edit self, layout: Layout) {
   @tally.knots += @knots.count(knot => knot.is_tight and not earlier.has(knot.worms))
 }
 
+// Dissolves just these worms.
+pub fn Network.recall(edit self, ids: Set<WormId>) {
+  claim identical(@traffic.layout, old @traffic.layout) and @tally == old @tally
+  claim every id, worm in old @traffic.worms {
+    if ids.has(id) { not @traffic.worms.has(id) } else { @traffic.worms.get(id) == worm }
+  }
+
+  if ids.is_empty() { return }
+  for worm in take @traffic.recall(ids) { @events.push(:recalled(worm)) }
+  (@knots, @stuck) = knots.jams_in(@traffic)
+}
+
 // A real router gives up on the messages in a deadlock after a timeout, and so does this one. The
 // queues go too, or they'd knot again at once.
 fn Network.snap_old_knots(edit self) {

@@ -42,8 +42,10 @@ pub type Traffic {
     }
   }
 
+// The last segment has left the link behind it, but it's still round the turn from there.
 pub spec fn is_way_clear(layout: Layout, worm: Worm) -> Bool {
   (every step in worm.tail()..worm.route.size { layout.is_open(worm.route[step]) })
+    and not layout.bans_turn_into(worm.route, worm.tail())
     and every step in worm.tail() + 1..worm.route.size {
       layout.permits(worm.route[step - 1], worm.route[step])
     }
@@ -59,7 +61,7 @@ fn can_finish(layout: Layout, worm: Worm) -> Bool {
     }
   }
 
-  true
+  not layout.bans_turn_into(worm.route, worm.tail())
 }
 
 pub fn Traffic.new(take layout: Layout) -> Traffic {

@@ -71,13 +71,14 @@ test "a route is refused if it takes a banned turn, turns back or has a gap" {
   expect traffic.send(worm_along(6, [:east, :north], 3)) is not none
 }
 
+// Only the second worm's last segment is still round its turn.
 test "a new ban recalls the worm that has yet to clear that turn, and spares one that's past it" {
   var layout = Layout(six_by_five), traffic = Traffic(layout)
   _ = traffic.send(worm_along(0, [:east, :south, :south, :south], 2))
   _ = traffic.send(worm_along(2, [:east, :east, :south, :south], 2))
-  for _ in 0..3 { _ = traffic.tick() }
+  for _ in 0..4 { _ = traffic.tick() }
 
   layout.ban_everywhere(:east_south, true)
   expect traffic.lay_out(Router(layout)).recalled.size == 1
-  expect traffic.worms.keys() == [0] and held_from(traffic) == [1, 7]
+  expect traffic.worms.keys() == [0] and held_from(traffic) == [7, 13]
 }

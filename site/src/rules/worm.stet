@@ -23,7 +23,7 @@ pub fn Worm.new(take route: List<Lane>, length: Length) -> Worm {
   Worm { route, length, birthmark }
 }
 
-// The worm lies on `route[tail()..nose()]`.
+// The worm lies on `route[tail()..nose()]`, and through the junction that each of those leaves.
 pub fn Worm.tail(self) -> Size { (@progress - @length).clamp(0, @route.size) }
 
 pub fn Worm.nose(self) -> Size { min(@progress, @route.size) }
