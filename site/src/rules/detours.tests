@@ -1,8 +1,9 @@
 import random
 import ./grid { Grid }
-import ./network { Network, Settings }
+import ./network { Network, Settings, is_open_to }
 import ./patterns { Pattern }
 import ./samples { Change, Sample, medium, vast }
+import ./schemes { Scheme }
 import ./traffic { Traffic }
 import ./turns { Turn }
 import ./worm { Length }
@@ -192,4 +193,25 @@ test "on Vast, a closed seam or a receiver that's cut off takes little searching
     (:hot_spot, [], Heading.all.map(heading => Change.cut(64, 40, heading))),
   )
   expect work_per_worm(changed(vast, earlier), changed(vast, later), pattern) < 100
+}
+
+// After 150 ticks, over a thousand worms are on their way to the hot spot.
+test "on a crowded Vast, cutting three of the hot spot's links takes little searching" {
+  set_time_limit(2m)
+  var layout = Layout(vast)
+  Scheme.west_first.apply(edit layout)
+  var network = Network(layout, 1)
+  for _ in 0..150 {
+    network.tick(Settings { pattern: :hot_spot, crowding: 80, length: 2 })
+  }
+
+  for heading in [Heading.west, :north, :south] {
+    samples.apply(edit layout, :cut(64, 40, heading))
+    var scout = Scout(layout)
+    router = Router(layout)
+    closed = network.traffic.worms.filter((_, worm) => not is_open_to(layout, worm))
+    for _, worm in closed { _ = scout.detour(router, worm) }
+    expect closed.size > 300 and scout.visit_count < 300_000
+    network.lay_out(layout)
+  }
 }
