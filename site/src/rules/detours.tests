@@ -215,3 +215,70 @@ test "on a crowded Vast, cutting three of the hot spot's links takes little sear
     network.lay_out(layout)
   }
 }
+
+// The receiver is in column 2, row 2, and these close some of the ways in at it and beside it.
+type Near = u8 where it <= 2
+type Obstacle = cut(Near, Near, Heading) | ban(Near, Near, Turn)
+
+fn obstructed(take layout: Layout, obstacles: [Obstacle]) -> Layout {
+  for obstacle in obstacles {
+    samples.apply(edit layout, match obstacle {
+      :cut(column, row, heading) => :cut(column, row, heading)
+      :ban(column, row, turn) => :ban_at(column, row, turn)
+    })
+  }
+
+  layout
+}
+
+// One from each junction that has a route there, some way along it.
+fn worms_bound_for(layout: Layout, to: Junction, length: Length, seed: u8) -> List<Worm> {
+  var planner = Router(layout), rng = random.new(seed), worms = List<Worm>()
+  for from in 0..layout.grid.junction_count() {
+    route = planner.plan(from, to, edit rng) else continue
+    worms.push(after_moves(route, length, rng.below(min(route.size, 4))))
+  }
+
+  worms
+}
+
+test "a crowd for one receiver costs a few looks at the grid, and little more than its own ways" (
+  scheme: Scheme,
+  seams: List<Change>,
+  obstacles: List<Obstacle>,
+  seed: u8,
+) {
+  set_time_limit(2m)
+  var earlier = changed(medium, seams.filter(change => change is :double(_) | :cut_seam(_)))
+  scheme.apply(edit earlier)
+  later = obstructed(earlier, obstacles)
+  var scout = Scout(later), links = 0
+  router = Router(later)
+  for worm in worms_bound_for(earlier, medium.junction_at(1, 1), 2, seed) {
+    _ = scout.detour(router, worm)
+    links += worm.links_left() + 8
+  }
+
+  expect scout.visit_count <= 3 * medium.lane_count() + links
+}
+
+// It goes over the crowd many times, so that what the scout has learned from some is used on all.
+test "each of a crowd for one receiver gets a detour as short as the slow model's" (
+  before: Sample,
+  later: List<Change>,
+  length: ShortLength,
+  seed: u8,
+) {
+  set_time_limit(2m)
+  layout = Sample { ..before, changes: later }.layout()
+  worms = worms_bound_for(before.layout(), 4, length, seed)
+  (router, fewest) = (Router(layout), worms.map(worm => fewest_links_left(layout, worm)))
+  var scout = Scout(layout)
+  for _ in 0..20 {
+    for k, worm in worms { expect scout.detour(router, worm)?.links_left() == fewest[k] }
+  }
+
+  for worm in worms {
+    if scout.detour(router, worm) is some(detour) { expect_to_arrive_alone(layout, detour) }
+  }
+}
