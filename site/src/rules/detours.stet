@@ -5,6 +5,7 @@ import ./layout { Layout, is_path }
 import ./moves { Moves }
 import ./router { Router }
 import ./routes { is_exit }
+import ./signposts { Signposts }
 import ./traffic { is_way_clear }
 import ./worm { Worm }
 
@@ -29,12 +30,15 @@ pub spec fn is_detour(grid: Grid, before: Worm, after: Worm) -> Bool {
 data Visit { lane: LaneIndex, links: Size, previous: Size? }
 
 // What the searches on one layout share. `visited_in` has the number of the last one that reached
-// each lane, and `visit_count` measures the work of them all.
+// each lane. `visit_count` measures the work of them all, and `visits_for` is each receiver's
+// share.
 pub type Scout {
   is_walled: [Bool; 2],
   visited_in: List<i32>,
   search: i32 = 0,
   pub readonly visit_count: Size = 0,
+  visits_for: Map<Junction, Size> = Map(),
+  signposts: Map<Junction, Signposts> = Map(),
 }
 
 pub fn Scout.new(layout: Layout) -> Scout {
@@ -56,9 +60,24 @@ pub fn Scout.detour(edit self, router: Router, worm: Worm) -> Worm? {
   if layout.bans_turn_into(worm.route, worm.tail()) { return none }
 
   ahead = try worm.wanted()
-  if router.regions[ahead.from] != router.regions[worm.receiver(layout.grid)] { return none }
-  way = try @way_on(router.moves, worm)
-  worm.rerouted(worm.route[..max(worm.nose() - 1, 0)] + way)
+  to = worm.receiver(layout.grid)
+  if router.regions[ahead.from] != router.regions[to] { return none }
+
+  earlier = @visit_count
+  way = @way_on(router.moves, worm)
+  @charge(router.moves, to, @visit_count - earlier)
+  worm.rerouted(worm.route[..max(worm.nose() - 1, 0)] + try way)
+}
+
+// Thousands of worms may be bound for a hot spot. So once the searches for one receiver have cost
+// as much as signposts to it would, it gets them, and the rest go straight there or give up at
+// once.
+fn Scout.charge(edit self, moves: Moves, to: Junction, visits: Int) {
+  edit total = @visits_for.get_or_insert(to, 0)
+  total += visits
+  if total < moves.lane_count() or @signposts.has(to) { return }
+  @signposts[to] = Signposts.to(moves, to)
+  @visit_count += moves.lane_count()
 }
 
 // A way on begins with the lane that the head is in, or else with a way out of the sender.
@@ -162,12 +181,14 @@ fn Scout.way_on(edit self, moves: Moves, worm: Worm) -> List<Lane>? {
   none
 }
 
-// The fewest links from a lane's end to a junction, if only the seams were in the way. Allowing for
-// those saves thousands of searches from trying every way up to one that they can't cross.
+// The fewest links from a lane's end to a junction. Without signposts, that's as if only the seams
+// were in the way. Allowing for those saves thousands of searches from trying every way up to one
+// that they can't cross.
 fn Scout.fewest_links(self, moves: Moves, lane: LaneIndex, to: Junction) -> Int {
   proved require moves.layout.grid.has(to)
   claim result >= 0
 
+  if @signposts.get(to) is some(signposts) { return signposts.links_from(lane) }
   (layout, at) = (moves.layout, Junction(moves.ends[lane]))
   grid = layout.grid
   across = (grid.column(at) - grid.column(to)).abs()
