@@ -112,16 +112,16 @@ fn first_drawn(worm: Worm) -> Size { max(worm.tail() - 1, 0) }
 
 // Whether that part of it is round a turn that's banned, or over the middle of a closed lane.
 pub fn trails_over_closure(layout: Layout, worm: Worm, phase: F32) -> Bool {
-  if worm.tail() == 0 { return false }
+  if worm.waited > 0 or phase == 1 or worm.tail() == 0 { return false }
   step = first_drawn(worm)
   lane = worm.route[step]
   (is_banned, is_closed) = (layout.bans_turn_into(worm.route, step), not layout.is_open(lane))
   if not (is_banned or is_closed) { return false }
 
+  // The tip is `phase` of the way along this track.
   under = Track.along(layout.grid, worm.route, step)
-  tip = body_of(worm).head_at(phase) - F32(worm.length + step)
-  (is_banned and tip <= under.bend)
-    or (is_closed and under.point_at(tip).0.dot(direction_of(lane.heading)) <= 0.5)
+  (is_banned and phase <= under.bend)
+    or (is_closed and under.point_at(phase).0.dot(direction_of(lane.heading)) <= 0.5)
 }
 
 // Whether a worm is drawn over this point, in any copy of the world.

@@ -11,6 +11,9 @@ import ./worm { Worm }
 
 const most_extra_links = 8
 
+// Signposts take about as long over this many lanes as a search does over one visit.
+const signposted_lanes_per_visit = 3
+
 // In quarter turns to the right. Going straight on is stacked last, so it's tried first.
 const order_of_turns = [1, 3, 0]
 
@@ -75,9 +78,10 @@ pub fn Scout.detour(edit self, router: Router, worm: Worm) -> Worm? {
 fn Scout.charge(edit self, moves: Moves, to: Junction, visits: Int) {
   edit total = @visits_for.get_or_insert(to, 0)
   total += visits
-  if total < moves.lane_count() or @signposts.has(to) { return }
+  cost = moves.lane_count() / signposted_lanes_per_visit
+  if total < cost or @signposts.has(to) { return }
   @signposts[to] = Signposts.to(moves, to)
-  @visit_count += moves.lane_count()
+  @visit_count += cost
 }
 
 // A way on begins with the lane that the head is in, or else with a way out of the sender.
