@@ -6,8 +6,8 @@ good, and the jam spreads. It's wormhole routing on a torus, drawn in the browse
 
 - **Ban turns** on the two dials, everywhere or at a junction that you've clicked, or pick a scheme
   from the textbooks. **Click a link** to cut it, which puts a no-entry sign on it. **Add second lanes**
-  at a seam, or cut all along it. Any change can be undone and redone, and worms whose way it closes
-  take a detour if they can.
+  at a seam, or cut all along it. The last 200 changes can be undone and redone. Worms whose way a
+  change closes take a detour if they can.
 - After each change, the page says whether the layout can knot. If it can, one circle is drawn in
   gold, and **Tie it** fills that circle with worms. If it can't, a green tide shows the reason.
 - Real knots get a cord as they close, then turn red, and the worms behind them turn gray.
@@ -22,6 +22,7 @@ To run it:
     stet run      # serves it at http://127.0.0.1:8080
     stet prove    # proves the claims
     stet test     # runs the tests, some of them in Chromium
+    stet build && slow/hot_spot_cuts.py site/tmp/site    # times the slowest cuts
 
 ## What to expect
 
@@ -41,6 +42,9 @@ To run it:
 - **A reload opens the same fresh world,** without the layouts, trials or solved puzzles. If the GPU is
   lost, those are kept, but the traffic and the view start again.
 - **A knot may close without a warning** on the tick before.
+- **Pausing puts every worm at the end of the move that it's making,** and so does each step.
+- **A puzzle opens with the panel scrolled to its top,** where its title, task and goals are.
+- **The mouse only drags the grid while a button is down,** even if a release never reaches the page.
 
 ## Detours
 
@@ -49,8 +53,15 @@ To run it:
   that another worm holds counts as open.
 - **A detour is at most 8 links longer than what was left** just before that change. A worm that has no
   such way dissolves, with no pink cross, and isn't counted as delivered or as giving up.
-- **A worm also dissolves if the change is beneath it,** as when it lies on the link that's cut, or
-  round the turn that's banned, since its tail has to follow its head.
+- **A worm also dissolves if the change is beneath it,** as when it's drawn over the middle of the link
+  that's cut, or round the turn that's banned, since its tail has to follow its head. One that's wholly
+  past is untouched. So once a change shows, no worm is drawn round a banned turn or over a cut link's
+  middle.
+- **While they're running, a head counts as having finished its move.** It already holds the link that
+  it's gliding into, so cutting that link or banning the turn into it dissolves the worm, though its
+  head may be drawn up to a link short. In a pause, a worm's fate follows just from where it's drawn.
+- **A running worm is delivered as its last move begins.** A change beneath what's left of its tail
+  takes that out of the picture, and the delivery stands.
 - **A detour never runs a worm into its own body,** which would knot it for certain. It may use one of
   its own lanes again if its tail will have left by then, but it doesn't take a longer way to a lane
   just to give its tail time.
@@ -59,8 +70,19 @@ To run it:
 - **Detours can close a knot,** on a layout that can knot. That knot is counted at once, and its 40
   ticks start then.
 - **The worms follow the layout that's drawn,** so changes within one frame count as one.
-- **All the detours are found in that frame.** On Vast, a change takes a tenth to a third of a second in
-  all, depending on the machine. With the most and the shortest worms, it can take half a second or more.
+- **All the detours are found in that frame.** Worms that are bound for one receiver share a search, so
+  even a cut at Vast's hot spot only holds the picture for up to about half a second.
+
+These are the seconds that it was held by cutting the hot spot's west, north and south links in turn,
+and then choosing Across first. They're for Vast with West first, paused, in Chromium with drawing off,
+on four cores. `slow/hot_spot_cuts.py` measures the first two rows, which give the range of three runs.
+
+| Crowding, Length | Worms | Browser | West | North | South | Across first |
+|-|-|-|-|-|-|-|
+| 80, 2 | 16,300 | fresh | 0.28 to 0.36 | 0.25 to 0.30 | 0.21 to 0.33 | 0.20 to 0.25 |
+| 80, 2 | 16,300 | reloaded | 0.35 to 0.45 | 0.41 to 0.47 | 0.26 to 0.27 | 0.24 to 0.31 |
+| 40, 7 | 2,300 | fresh | 0.08 | 0.13 | 0.13 | 0.10 |
+| 40, 7 | 2,300 | reloaded | 0.10 | 0.23 | 0.18 | 0.12 |
 
 ## Trials
 
@@ -101,11 +123,12 @@ world.stet. `stet prove --list-claims` prints them.
    ahead. A tick never changes a worm's length or route, and only takes it off before its tail has
    arrived if it's stuck and knots may snap. A worm can only be taken off early as a whole, and
    **Tie it** only takes those that are on its circle or heading for it.
-3. **No worm takes a banned turn or lies on a cut link,** even just after the layout has changed. A
-   change leaves a worm exactly as it was if its way is still open, from its tail to its receiver. Any
-   other worm takes a detour or dissolves, and which of the two is only tested. One that dissolves
-   doesn't count as delivered or as giving up. **A detour ends at the worm's own receiver,** is at most
-   8 links longer than what was left, and leaves the worm where it lay, with its length and its age.
+3. **No worm takes a banned turn, lies round one or lies on a cut link,** from its head to its last
+   segment, even just after the layout has changed. A change at a whole tick leaves a worm exactly as
+   it was if its way is still open, from the turn that its tail lies round to its receiver. Any other
+   worm takes a detour or dissolves, and which of the two is only tested. One that dissolves doesn't
+   count as delivered or as giving up. **A detour ends at the worm's own receiver,** is at most 8 links
+   longer than what was left, and leaves the worm where it lay, with its length and its age.
 4. **The permitted moves are the ones that you'd expect.** A step off one side of the grid comes back
    on the other, and a cut closes both ways. Any move on to the next link is permitted, unless it turns
    back, takes a banned turn, uses a cut link, or breaks the rule for second lanes. That rule is under
@@ -131,9 +154,9 @@ world.stet. `stet prove --list-claims` prints them.
 12. **No pattern picks a message's own sender as its receiver,** and Transpose picks just the junction
     with the column and the row swapped, if that's another one on the grid.
 
-The rules are about where worms are at whole ticks. The picture glides between ticks, so a moving worm
-is drawn up to one link behind that. It already holds the link that its head is gliding toward, so a cut
-or a ban there dissolves it. REVIEWS.md lists that as a bug.
+The rules are about where worms are at whole ticks, which is where a pause shows them. While they're
+running the picture glides between ticks, so a moving worm is drawn up to one link behind that. A change
+then also dissolves the worms whose tails are still drawn on it, and picking those is only tested.
 
 The proofs don't say that any worm is sent, that every worm arrives in the end, or that a trial ends.
 Nor do they rule out a panic, which is what an index that's out of range would cause, or a layout of
@@ -151,6 +174,9 @@ These are only tested:
 - That a worm takes a detour whenever it has one, that it's a shortest, and that it keeps clear of the
   worm's own body. Tests compare those with a slow search, which also leaves out the ways that only
   give a tail time to clear. A worm's color and its ring are only tested too.
+- That a worm's fate follows from where it's drawn, that none is drawn round a banned turn or over a
+  cut link's middle, and that no tail is cut short. Tests ask the worms' shader what it draws, paused
+  and running. How much searching a change takes is only tested too.
 - That new worms' routes reach their receivers and are as short as they can be, how many messages
   are sent and how far, cutting a whole seam, the textbook schemes, and that each puzzle can be
   solved.
@@ -162,8 +188,8 @@ These are only tested:
 - That the same layout gets the same figures, and that a trial leaves the live worms alone. A trial is
   a function of its own copy of the layout, and can reach nothing else. Running one without a worker
   has only been tried by hand.
-- That the other searches end: those for knots, for routes, for detours, for the count and for a
-  circle that's easier to see.
+- That the other searches end: those for knots, for routes, for detours and their signposts, for the
+  count and for a circle that's easier to see.
 - All that's on the page. No proof says that the picture or the panel matches the rules' state, so
   tests open the page with a GPU, read its text, and look in the picture for each kind of thing in it.
   It has been run only on Chromium's software GPU.
