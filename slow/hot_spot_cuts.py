@@ -66,8 +66,9 @@ class Chromium:
             .find(it => (it.ariaLabel ?? it.textContent.trim()) == "{label}").click()""")
         time.sleep(0.2)
 
-    def slide(self, most, value):
-        self.run(f"""Object.assign(document.querySelector("input[max='{most}']"), {{value: {value}}})
+    def slide(self, label, value):
+        self.run(f"""Object.assign([...document.querySelectorAll("label")]
+            .find(it => it.textContent.trim().startsWith("{label}")).control, {{value: {value}}})
             .dispatchEvent(new Event("input", {{bubbles: true}}))""")
 
     def tap(self, x, y):
@@ -93,8 +94,8 @@ class Chromium:
 def is_quick(page, title):
     time.sleep(3)
     page.click("Traffic")
-    for most, value in (80, 80), (24, 2), (30, 30):
-        page.slide(most, value)
+    for label, value in ("Crowding", 80), ("Length", 2), ("Speed", 30):
+        page.slide(label, value)
     for label in "Hot spot", "Vast", "Layout", "West first":
         page.click(label)
     time.sleep(25)

@@ -1,5 +1,6 @@
 import shading { Vec2, direction, vec2 }
 import test_tabs { css, open_tab, wait }
+import ./clicking { click_all }
 import ./look/track { Track }
 import ./look/worms
 import ./looking {
@@ -41,7 +42,7 @@ test "between ticks, a moving worm's head glides into its new lane" {
   set_time_limit(5m)
   screen = looking.open()
   screen.tab.click("Traffic")
-  screen.tab.type(css("input[max='30']"), "1")
+  screen.tab.type("Speed", "1")
   moving = opening_network().traffic.worms
     .values()
     .filter(worm => worm.waited == 0 and 3 <= worm.progress < worm.route.size)
@@ -312,7 +313,7 @@ test "the worms run on the layout that the panel judges, through undo, redo and 
   Scheme.across_first.apply(edit safe)
   for seam in Seam.all { safe.cut_seam(seam, true) }
 
-  for label in ["Across first", "Cut the side seam", "Cut the top seam"] { screen.tab.click(label) }
+  click_all(screen.tab, ["Across first", "Cut the side seam", "Cut the top seam"])
   expect_to_run_on(screen, edit network, safe, "Knot-free")
   screen.tab.click("Start over")
   expect_to_run_on(screen, edit network, open, "Can knot")
@@ -330,7 +331,7 @@ test "the worms run on the layout that the panel judges, through undo, redo and 
 test "a change of pattern leaves the worms under way alone, and the new ones follow it" {
   set_time_limit(5m)
   screen = looking.open()
-  for label in ["Pause", "Traffic", "Transpose"] { screen.tab.click(label) }
+  click_all(screen.tab, ["Pause", "Traffic", "Transpose"])
   var network = opening_network()
   for _ in 0..3 {
     layout = copy network.traffic.layout
@@ -343,7 +344,7 @@ test "a change of pattern leaves the worms under way alone, and the new ones fol
 test "the hot spot is marked at column 13, row 9, just while that's the pattern" {
   set_time_limit(5m)
   screen = looking.open()
-  for label in ["Pause", "Across first", "Traffic", "Hot spot"] { screen.tab.click(label) }
+  click_all(screen.tab, ["Pause", "Across first", "Traffic", "Hot spot"])
   ring = [(0.47, 0.47), (-0.47, 0.47), (0.47, -0.47), (-0.47, -0.47)]
   screen.draw()
   expect ring.all(((x, y)) => is_orange(screen.color_at(12.5 + x, 8.5 + y)))
@@ -357,13 +358,13 @@ test "the hot spot is marked at column 13, row 9, just while that's the pattern"
 test "the worms follow the layout into a puzzle and on to another, and a change of grid is undone" {
   set_time_limit(5m)
   screen = looking.open()
-  for label in ["Pause", "Puzzles", "One each way"] { screen.tab.click(label) }
+  click_all(screen.tab, ["Pause", "Puzzles", "One each way"])
   wait(40ms)
   gentle = Settings { length: 3, crowding: 50 }
   var network = Network(Puzzle.one_each_way.start(), 1)
   for _ in 0..16 { network.tick(gentle) }
 
-  for label in ["Puzzles", "Round the world"] { screen.tab.click(label) }
+  click_all(screen.tab, ["Puzzles", "Round the world"])
   expect_to_run_on(
     screen,
     edit network,
@@ -372,7 +373,7 @@ test "the worms follow the layout into a puzzle and on to another, and a change 
     settings: gentle,
   )
 
-  for label in ["Traffic", "Small", "Undo"] { screen.tab.click(label) }
+  click_all(screen.tab, ["Traffic", "Small", "Undo"])
   wait(40ms)
   network = opening_network()
   expect_to_run_on(screen, edit network, copy network.traffic.layout, "Can knot")
@@ -408,7 +409,7 @@ test "a paused worm's route shows when it's pointed at in a junction" {
 test "a paused worm's route shows from all along its body, in either set of lanes" {
   set_time_limit(5m)
   screen = looking.open()
-  for label in ["Pause", "Second lanes at the side seam"] { screen.tab.click(label) }
+  click_all(screen.tab, ["Pause", "Second lanes at the side seam"])
   var network = opening_network(), layout = copy network.traffic.layout
   layout.double(:side, true)
   while far_to_go_in(network, true) is none {
@@ -559,10 +560,10 @@ test "a paused worm dodges a cut with a brief ring, shows its new way, and keeps
 // The teal worm is moving, and the purple one is waiting.
 test "a paused worm dissolves if the turn that its last segment lies round is banned" {
   set_time_limit(5m)
-  (column, row, turn) = each((4.0, 10.0, "east to south"), (13.0, 5.0, "north to east"))
+  (column, row, turn) = each((4, 10, "east to south"), (13, 5, "north to east"))
   screen = looking.open()
   screen.tab.click("Pause")
-  screen.tap(column - 0.5, row - 0.5)
+  screen.tap_junction(column, row)
   screen.tab.click("Ban {turn}")
   wait(50ms)
   expect figures(screen)[..2] == ["83", "15"]
@@ -619,9 +620,9 @@ test "a cross marks a sender that has no route, and the figures count it" {
   set_time_limit(5m)
   screen = looking.open()
   screen.tab.click("Pause")
-  for label in ["Across first", "Ban east to south", "Ban west to south", "Cut the top seam"] {
-    screen.tab.click(label)
-  }
+  click_all(screen.tab, [
+    "Across first", "Ban east to south", "Ban west to south", "Cut the top seam",
+  ])
 
   wait(7s)
 
@@ -642,9 +643,9 @@ test "a cross marks a sender that has no route, and the figures count it" {
 test "whatever has a tooltip can take the keyboard's focus" {
   set_time_limit(5m)
   screen = looking.open()
-  for label in ["Across first", "Ban east to south", "Ban west to south", "Cut the top seam"] {
-    screen.tab.click(label)
-  }
+  click_all(screen.tab, [
+    "Across first", "Ban east to south", "Ban west to south", "Cut the top seam",
+  ])
 
   wait(500ms)
   expect screen.tab.count(css(".gauges [data-tip]")) == 2
@@ -657,8 +658,8 @@ test "the sliders change the traffic" {
   set_time_limit(5m)
   screen = looking.open()
   screen.tab.click("Traffic")
-  screen.tab.type(css("input[max='80']"), "0")
-  screen.tab.type(css("input[max='30']"), "30")
+  screen.tab.type("Crowding", "0")
+  screen.tab.type("Speed", "30")
   wait(5s)
   expect figures(screen)[0] == "0"
 }
@@ -666,8 +667,7 @@ test "the sliders change the traffic" {
 test "the vast grid has thousands of worms" {
   set_time_limit(5m)
   screen = Screen { ..looking.open(), grid: Grid { width: 128, height: 80 } }
-  screen.tab.click("Traffic")
-  screen.tab.click("Vast")
+  click_all(screen.tab, ["Traffic", "Vast"])
   wait(100ms)
   screen.draw()
   expect figures(screen)[0].replace(",", "").to_int() is some(count) and count > 2000

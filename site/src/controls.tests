@@ -1,8 +1,8 @@
 // The panel works without a GPU, so these tests are quick.
 import test_tabs { BrowserTab, css, open_tab, wait }
+import ./clicking { click_all, second_lanes, wall_in }
 import ./looking { Screen }
-import ./rules/grid { Grid }
-import ./rules/samples
+import ./rules/samples { large, small, vast }
 import ./rules/schemes { Scheme }
 import ./rules/turns { Turn }
 
@@ -42,29 +42,12 @@ test "the dials and the schemes follow each other" {
 // A junction reaches only the 23 others in its row and the 15 in its column, out of 383.
 test "too many bans strand most trips" {
   tab = open_tab("/")
-  tab.click("Across first")
-  for turn in ["east to south", "east to north", "west to south", "west to north"] {
-    tab.click("Ban {turn}")
-  }
+  click_all(tab, [
+    "Across first", "Ban east to south", "Ban east to north", "Ban west to south",
+    "Ban west to north",
+  ])
 
   expect tab.texts(css(".reach")) == ["No route for 91% of trips, like ○ to □."]
-}
-
-// A grid of the given size, with Across first and both seams cut.
-fn walled_grid(size: Str, grid: Grid) -> Screen {
-  tab = open_tab("/")
-  for label in [
-    "Across first",
-    "Cut the side seam",
-    "Cut the top seam",
-    "Traffic",
-    size,
-    "Layout",
-  ] {
-    tab.click(label)
-  }
-
-  Screen { tab, grid }
 }
 
 const all_joined = "Every junction can reach every other."
@@ -79,8 +62,8 @@ fn expect_a_slow_count(tab: BrowserTab, answer: Str) {
 
 test "one cut on a large grid strands trips, and the panel says so" {
   set_time_limit(2m)
-  (size, grid) = each(("Large", Grid { width: 56, height: 36 }), ("Vast", samples.vast))
-  screen = walled_grid(size, grid)
+  screen = Screen { tab: open_tab("/"), grid: each(large, vast) }
+  wall_in(screen.tab, screen.grid)
   wait(50ms)
   screen.tap(10.0, 1.5)
   expect_a_slow_count(screen.tab, few_stranded)
@@ -93,7 +76,8 @@ test "one cut on a large grid strands trips, and the panel says so" {
 // In a test, a worker's job takes 10 ms.
 test "a count that's overtaken by a change is never shown" {
   set_time_limit(2m)
-  screen = walled_grid("Large", Grid { width: 56, height: 36 })
+  screen = Screen { tab: open_tab("/"), grid: large }
+  wall_in(screen.tab, large)
   screen.tap(10.0, 1.5)
   wait(50ms)
   screen.tab.click("Undo")
@@ -106,50 +90,35 @@ test "a count that's overtaken by a change is never shown" {
 test "if second lanes at both seams may be what strands trips, the panel adds why" {
   set_time_limit(2m)
   tab = looking.open().tab
-  for label in ["Traffic", "Small", "Layout", "Across first"] { tab.click(label) }
-  (side, top) = ("Second lanes at the side seam", "Second lanes at the top seam")
-  for label in [side, top] { tab.click(label) }
+  click_all(tab, ["Traffic", "Small", "Layout", "Across first"])
+  click_all(tab, second_lanes)
   expect verdict_in(tab)[2..] == [all_joined]
 
-  for label in [side, top] { tab.click(label) }
-  screen = Screen { tab, grid: Grid { width: 12, height: 8 } }
+  click_all(tab, second_lanes)
+  screen = Screen { tab, grid: small }
   screen.tap(6.0, 3.5)
   screen.tap(8.5, 5.0)
   expect verdict_in(tab)[2..] == [all_joined]
 
-  place = tab.bounding_box(top)
-  for label in [side, top] { tab.click(label) }
+  place = tab.bounding_box("Second lanes at the top seam")
+  click_all(tab, second_lanes)
   expect verdict_in(tab)[2..] == [few_stranded, "A trip can cross only one seam with second lanes."]
-  expect tab.bounding_box(top) == place
+  expect tab.bounding_box("Second lanes at the top seam") == place
 
-  for label in [side, top] { tab.click(label) }
+  click_all(tab, second_lanes)
   expect verdict_in(tab)[2..] == [all_joined]
 
   // Trips are stranded again, but just one seam has second lanes.
-  for label in [each(side, top), "Ban east to south"] { tab.click(label) }
+  click_all(tab, [each(second_lanes), "Ban east to south"])
   expect verdict_in(tab)[2..] is [line] and line.starts_with("No route")
-}
-
-// This is the junction in the middle of the opening grid, or one that's so many columns east of it.
-fn choose_junction(tab: BrowserTab, east: Int = 0) {
-  box = tab.bounding_box(css("canvas"))
-  link = min(box.width / 24.0, box.height / 16.0) * 0.88
-  tab.point_at(
-    css("canvas"),
-    box.width / 2.0 + link * (F64(east) + 0.5),
-    box.height / 2.0 + link / 2.0,
-  )
-  tab.pointer_down()
-  tab.pointer_up()
 }
 
 // The small grid has no junction at that column and row.
 test "undoing or redoing a change of size lets go of the chosen junction" {
   tab = open_tab("/")
-  (labels, keys) = each(("Small Medium", "ctrl+z"), ("Small Undo", "ctrl+shift+z"))
-  tab.click("Traffic")
-  for label in labels.words() { tab.click(label) }
-  choose_junction(tab)
+  (way_back, keys) = each(("Medium", "ctrl+z"), ("Undo", "ctrl+shift+z"))
+  click_all(tab, ["Traffic", "Small", way_back])
+  Screen { tab }.tap_junction(13, 9)
   expect tab.texts(css(".scope")) == ["at column 13, row 9"]
 
   tab.press_in("Start over", keys)
@@ -159,7 +128,7 @@ test "undoing or redoing a change of size lets go of the chosen junction" {
 test "a click on a junction narrows the dials to it" {
   tab = open_tab("/")
   tab.click("Traffic")
-  choose_junction(tab)
+  Screen { tab }.tap_junction(13, 9)
   expect tab.texts(css(".scope")) == ["at column 13, row 9"]
 
   tab.click("Ban east to south")
@@ -171,7 +140,7 @@ test "a click on a junction narrows the dials to it" {
 // The middle of this puzzle's grid is on a link.
 test "a click with the right button doesn't cut a link" {
   tab = open_tab("/")
-  for label in ["Puzzles", "A ragged edge"] { tab.click(label) }
+  click_all(tab, ["Puzzles", "A ragged edge"])
   tab.right_click(css("canvas"))
   expect tab.has_text(css(".puzzle"), "(0 so far)")
   tab.click(css("canvas"))
@@ -186,10 +155,7 @@ fn choices_in(tab: BrowserTab) -> (Bool, List<Text>) {
 // The middles of these grids are a link that runs down, one that runs across, and a junction.
 test "the right button changes nothing where the main one would" {
   tab = open_tab("/")
-  for label in ["Puzzles", each("A ragged edge", "Scissors only", "Local laws")] {
-    tab.click(label)
-  }
-
+  click_all(tab, ["Puzzles", each("A ragged edge", "Scissors only", "Local laws")])
   untouched = choices_in(tab)
   tab.right_click(css("canvas"))
   expect choices_in(tab) == untouched
@@ -199,7 +165,7 @@ test "the right button changes nothing where the main one would" {
 
 test "a link can be cut with the keyboard alone" {
   tab = open_tab("/")
-  for label in ["Puzzles", "A ragged edge"] { tab.click(label) }
+  click_all(tab, ["Puzzles", "A ragged edge"])
   tab.press_in("Cut the top seam", "tab")
   expect tab.is_focused(css("canvas"))
   tab.press("enter")
@@ -209,7 +175,7 @@ test "a link can be cut with the keyboard alone" {
 // The grid is 5 by 4, and the walk starts on the link above column 3 of row 3.
 test "the arrow keys reach every junction and every link, over both seams" {
   tab = open_tab("/")
-  for label in ["Puzzles", "A ragged edge"] { tab.click(label) }
+  click_all(tab, ["Puzzles", "A ragged edge"])
   (across, columns) = each(("right", [3, 4, 5, 1, 2]), ("left", [3, 2, 1, 5, 4]))
   (onward, rows, pick) = each(("down", [3, 4, 1, 2], "enter"), ("up", [2, 1, 4, 3], "space"))
   tab.press_in("Cut the top seam", "tab")
@@ -232,7 +198,7 @@ test "the arrow keys reach every junction and every link, over both seams" {
 test "under Odd and even, column 13 has an odd column's bans" {
   tab = open_tab("/")
   tab.click("Odd and even")
-  choose_junction(tab)
+  Screen { tab }.tap_junction(13, 9)
   expect tab.texts(css(".scope")) == ["at column 13, row 9"]
   expect tab.attribute("Ban north to west", "aria-pressed") == "true"
   expect tab.attribute("Ban east to south", "aria-pressed") == "false"
@@ -254,7 +220,7 @@ test "at a junction, each scheme bans just the turns that its words rule out" {
   set_time_limit(2m)
   tab = open_tab("/")
   column = each(1, 2, 24)
-  choose_junction(tab, east: column - 13)
+  Screen { tab }.tap_junction(column, 9)
   expect tab.texts(css(".scope")) == ["at column {column}, row 9"]
   for scheme in Scheme.all {
     tab.click(scheme.label)
@@ -282,10 +248,7 @@ test "a scheme is knot-free once both seams have second lanes or are cut" {
 test "another size of grid keeps the rules" {
   tab = open_tab("/")
   scheme = each("Odd and even", "North last")
-  for label in [scheme, "Cut the top seam", "Second lanes at the side seam", "Traffic", "Small"] {
-    tab.click(label)
-  }
-
+  click_all(tab, [scheme, "Cut the top seam", "Second lanes at the side seam", "Traffic", "Small"])
   expect tab.is_visible("12 by 8 junctions") and verdict_in(tab)[0] == "Knot-free"
 
   tab.click("Layout")
@@ -294,18 +257,15 @@ test "another size of grid keeps the rules" {
 
 test "another size of grid keeps Odd and even with a further ban" {
   tab = open_tab("/")
-  for label in ["Odd and even", "Ban west to north", "Cut the side seam", "Cut the top seam"] {
-    tab.click(label)
-  }
-
+  click_all(tab, ["Odd and even", "Ban west to north", "Cut the side seam", "Cut the top seam"])
   expect verdict_in(tab)[0] == "Knot-free"
-  for label in ["Traffic", "Small"] { tab.click(label) }
+  click_all(tab, ["Traffic", "Small"])
   expect verdict_in(tab)[0] == "Knot-free"
 }
 
 test "a puzzle's goals are ticked off, and leaving it brings back the layout from before" {
   tab = open_tab("/")
-  for label in ["North last", "Puzzles", "One each way", "Ban north to west"] { tab.click(label) }
+  click_all(tab, ["North last", "Puzzles", "One each way", "Ban north to west"])
   expect tab.texts(css(".puzzle li.met")) == ["Done: The seams cut, and nothing else"]
   expect not tab.is_visible("Next puzzle")
 
@@ -326,13 +286,20 @@ test "a puzzle's goals are ticked off, and leaving it brings back the layout fro
   expect tab.is_visible("One each way, solved") and tab.is_visible("The loophole")
 }
 
+test "Crowding goes up to 80, Length to 24 and Speed to 30" {
+  tab = open_tab("/")
+  tab.click("Traffic")
+  (slider, most) = each(("Crowding", "80"), ("Length", "24"), ("Speed", "30"))
+  expect tab.attribute(slider, "max") == most
+}
+
 test "a puzzle always uses Nearby, and leaving it brings back the pattern" {
   tab = open_tab("/")
   chosen = css(".patterns [aria-pressed=true]")
   tab.click("Traffic")
   expect tab.texts(chosen) == ["Nearby"]
 
-  for label in ["Hot spot", "Puzzles", "Local laws", "Traffic"] { tab.click(label) }
+  click_all(tab, ["Hot spot", "Puzzles", "Local laws", "Traffic"])
   expect tab.texts(chosen) == ["Nearby"] and tab.is_disabled("Transpose")
   tab.click("Leave")
   expect tab.texts(chosen) == ["Hot spot"] and tab.is_enabled("Transpose")
@@ -340,22 +307,19 @@ test "a puzzle always uses Nearby, and leaving it brings back the pattern" {
 
 test "a look at a puzzle keeps what Undo could bring back, and leaving it keeps the attempt" {
   tab = open_tab("/")
-  for label in ["West first", "Start over", "Puzzles", "Local laws", "North last", "Leave"] {
-    tab.click(label)
-  }
-
+  click_all(tab, ["West first", "Start over", "Puzzles", "Local laws", "North last", "Leave"])
   expect not tab.is_disabled("Undo")
   tab.click("Undo")
   expect tab.texts(css(".schemes [aria-pressed=true]")) == ["West first"]
 
-  for label in ["Puzzles", "Local laws"] { tab.click(label) }
+  click_all(tab, ["Puzzles", "Local laws"])
   expect tab.texts(css(".schemes [aria-pressed=true]")) == ["North last"]
 }
 
 test "a change can be undone and redone, and so can starting over" {
   tab = open_tab("/")
   expect tab.is_disabled("Undo")
-  for label in ["West first", "North last", "Undo"] { tab.click(label) }
+  click_all(tab, ["West first", "North last", "Undo"])
   expect tab.texts(css(".schemes [aria-pressed=true]")) == ["West first"]
   tab.press("ctrl+shift+z")
   expect tab.texts(css(".schemes [aria-pressed=true]")) == ["North last"]

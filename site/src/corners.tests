@@ -1,6 +1,7 @@
 // These look closely at the circle in "Local laws", which is four tight turns round one block.
 import shading { Vec2 }
 import test_tabs { css, wait }
+import ./clicking { click_all }
 import ./look/track { Track }
 import ./looking { Screen, is_gold }
 import ./rules/grid { Grid, Lane }
@@ -10,8 +11,8 @@ with test_tabs
 fn local_laws() -> Screen {
   screen = Screen { ..looking.open(), grid: Grid { width: 3, height: 3 } }
   screen.tab.resize(1366, 768)
-  for label in ["Puzzles", "Local laws", "Traffic"] { screen.tab.click(label) }
-  screen.tab.type(css("input[max='80']"), "0")
+  click_all(screen.tab, ["Puzzles", "Local laws", "Traffic"])
+  screen.tab.type("Crowding", "0")
   wait(10s)
   screen
 }

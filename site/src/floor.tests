@@ -1,26 +1,19 @@
 // These look at the layout itself, on a small grid from which the worms have gone.
 import test_tabs { css, wait }
-import ./looking { Screen, brightness, is_mint, is_pink, is_red }
-import ./rules/grid { Grid, Lane }
+import ./clicking { click_all, wall_in }
+import ./looking { Screen, brightness, is_mint, is_pink, is_red, open_empty }
+import ./rules/grid { Lane }
+import ./rules/samples { large, small }
 
 with test_tabs
-
-fn empty_grid() -> Screen {
-  screen = Screen { ..looking.open(), grid: Grid { width: 12, height: 8 } }
-  screen.tab.click("Traffic")
-  screen.tab.type(css("input[max='80']"), "0")
-  screen.tab.click("Small")
-  screen.tab.click("Layout")
-  screen
-}
 
 // The middle of the rail that turns from east to north, at the junction in column 2 and row 1.
 fn rail_color(screen: Screen) -> test_tabs.TestColor { screen.color_at(2.5 - 0.017, 1.5 - 0.017) }
 
 test "a turn's rail goes when it's banned everywhere, and is red where it alone is banned" {
   set_time_limit(5m)
-  screen = empty_grid()
-  for turn in ["north to west", "west to south", "south to east"] { screen.tab.click("Ban {turn}") }
+  screen = open_empty(small)
+  click_all(screen.tab, ["Ban north to west", "Ban west to south", "Ban south to east"])
   screen.draw()
   allowed = brightness(rail_color(screen))
 
@@ -37,7 +30,7 @@ test "a turn's rail goes when it's banned everywhere, and is red where it alone 
 
 test "a cut link has a no-entry sign, alone or along a seam, and no other link has" {
   set_time_limit(5m)
-  screen = empty_grid()
+  screen = open_empty(small)
   screen.tap(2.5, 2.0)
   screen.tab.click("Cut the side seam")
   screen.draw()
@@ -47,11 +40,8 @@ test "a cut link has a no-entry sign, alone or along a seam, and no other link h
 
 test "on the large grid, the marks are on the two ends of the link that strands trips" {
   set_time_limit(5m)
-  screen = Screen { ..empty_grid(), grid: Grid { width: 56, height: 36 } }
-  for label in ["Across first", "Cut the side seam", "Cut the top seam", "Traffic", "Large"] {
-    screen.tab.click(label)
-  }
-
+  screen = open_empty(large)
+  wall_in(screen.tab, large)
   wait(100ms)
   screen.tap(10.0, 1.5)
   wait(8s)
@@ -65,7 +55,7 @@ test "on the large grid, the marks are on the two ends of the link that strands 
 
 test "the ends of a trip that has no route are marked in pink" {
   set_time_limit(5m)
-  screen = empty_grid()
+  screen = open_empty(small)
   for (x, y) in [(6.0, 3.5), (7.0, 3.5), (6.5, 3.0), (6.5, 4.0)] { screen.tap(x, y) }
   screen.draw()
 
@@ -77,7 +67,7 @@ test "the ends of a trip that has no route are marked in pink" {
 
 test "the alarm for a knot with no queue doesn't mention one" {
   set_time_limit(5m)
-  screen = empty_grid()
+  screen = open_empty(small)
   screen.tab.click("Tie it")
   wait(2s)
   expect screen.tab.texts(css(".alarm")) == ["4 worms are knotted."]
@@ -87,8 +77,8 @@ test "the alarm for a knot with no queue doesn't mention one" {
 // `low` has 2, so the tide reaches them 4 and 16 eighteenths of the way through its five seconds.
 test "the tide runs when a layout becomes knot-free, from the high lanes to the low" {
   set_time_limit(5m)
-  screen = empty_grid()
-  for label in ["Across first", "Cut the side seam", "Cut the top seam"] { screen.tab.click(label) }
+  screen = open_empty(small)
+  click_all(screen.tab, ["Across first", "Cut the side seam", "Cut the top seam"])
   (high, low) =
     (Lane { from: 3 * 12 + 1, heading: :east }, Lane { from: 5 * 12 + 3, heading: :south })
   wait(1300ms)

@@ -1,9 +1,11 @@
 // Helpers for tests that look at the picture.
 import test_tabs { BrowserTab, TestColor, css, open_blank_tab, wait }
+import ./clicking { click_all }
 import ./rules/grid { Grid, Lane }
+import ./rules/samples { medium }
 
 // A tab, and the grid that its canvas shows whole.
-pub data Screen { tab: BrowserTab, grid: Grid = Grid { width: 24, height: 16 } }
+pub data Screen { tab: BrowserTab, grid: Grid = medium }
 
 pub fn open() -> Screen {
   tab = open_blank_tab()
@@ -12,6 +14,15 @@ pub fn open() -> Screen {
   tab.set_gpu_drawing(false)
   tab.visit("/")
   Screen { tab }
+}
+
+// No worms are sent. On Medium, those that the page opened with have still to arrive.
+pub fn open_empty(grid: Grid) -> Screen {
+  tab = open().tab
+  tab.click("Traffic")
+  tab.type("Crowding", "0")
+  click_all(tab, [clicking.label_of(grid), "Layout"])
+  Screen { tab, grid }
 }
 
 // The GPU is slow in a test, so it only draws when it's asked to.
@@ -103,3 +114,10 @@ pub fn Screen.tap(self, x: F64, y: F64) {
   @tab.pointer_down()
   @tab.pointer_up()
 }
+
+// Where a junction is on the canvas. Columns and rows count from 1, as they do on the page.
+pub fn Screen.pixel_of_junction(self, column: Int, row: Int) -> (F64, F64) {
+  @pixel_of(F64(column) - 0.5, F64(row) - 0.5)
+}
+
+pub fn Screen.tap_junction(self, column: Int, row: Int) { @tap(F64(column) - 0.5, F64(row) - 0.5) }

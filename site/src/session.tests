@@ -1,4 +1,5 @@
 import test_tabs { BrowserTab, css, open_tab }
+import ./clicking { click_all }
 
 with test_tabs
 
@@ -42,7 +43,7 @@ test "the student's own layout and each puzzle's keep their changes, wherever th
       }
       :leave => if place.take() is not none { tab.click("Leave") }
       :choose_size => {
-        for label in ["Traffic", "Medium", "Layout"] { tab.click(label) }
+        click_all(tab, ["Traffic", "Medium", "Layout"])
         place = none
       }
     }

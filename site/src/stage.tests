@@ -9,7 +9,7 @@ fn press_with_no_release(screen: Screen) { screen.tab.fire_event(css("canvas"), 
 
 // Clicks where this column and row were when the page opened.
 fn chosen_at(screen: Screen, column: Int, row: Int) -> List<Text> {
-  screen.tap(F64(column) - 0.5, F64(row) - 0.5)
+  screen.tap_junction(column, row)
   screen.tab.texts(css(".scope"))
 }
 
@@ -22,14 +22,10 @@ test "the grid stays put after a press whose release never comes" {
 
 type Gesture = hover | lost_release | drag | swipe
 
-fn pixel_of(screen: Screen, column: Int, row: Int) -> (F64, F64) {
-  screen.pixel_of(F64(column) - 0.5, F64(row) - 0.5)
-}
-
 // Any that moves goes 3 columns east and 2 rows south.
 fn make(screen: Screen, gesture: Gesture) {
   (tab, canvas) = (screen.tab, css("canvas"))
-  (from, to) = (pixel_of(screen, 6, 6), pixel_of(screen, 9, 8))
+  (from, to) = (screen.pixel_of_junction(6, 6), screen.pixel_of_junction(9, 8))
   match gesture {
     :lost_release => press_with_no_release(screen)
     :hover | :drag => {
@@ -59,12 +55,12 @@ test "the grid moves just as far as the mouse has with a button down, and a fing
 test "a pinch zooms about its middle" {
   screen = Screen { tab: open_tab("/") }
   for finger, way in [-1, 1] {
-    (x, y) = pixel_of(screen, 12 + way, 8)
+    (x, y) = screen.pixel_of_junction(12 + way, 8)
     screen.tab.finger_down(css("canvas"), x, y, finger: finger + 1)
   }
 
   for finger, way in [-1, 1] {
-    (x, y) = pixel_of(screen, 12 + 3 * way, 8)
+    (x, y) = screen.pixel_of_junction(12 + 3 * way, 8)
     screen.tab.finger_move(css("canvas"), x, y, finger: finger + 1)
   }
 

@@ -1,6 +1,7 @@
 import test_tabs { BrowserTab, becomes_true, css, open_tab, wait }
+import ./clicking { click_all, cut_seams, second_lanes, wall_in }
 import ./looking { Screen }
-import ./rules/grid { Link }
+import ./rules/grid { Grid, Link }
 import ./rules/layout { Layout }
 import ./rules/puzzles { Puzzle }
 import ./rules/run { Point }
@@ -9,19 +10,6 @@ import ./rules/schemes { Scheme }
 import ./rules/trial { trial_of }
 
 with test_tabs
-
-const cut_seams = ["Cut the side seam", "Cut the top seam"]
-const second_lanes = ["Second lanes at the side seam", "Second lanes at the top seam"]
-
-fn click_all(tab: BrowserTab, labels: [Str]) {
-  for label in labels { tab.click(label) }
-}
-
-// Across first with both seams cut, on a grid of this size. The Layout tab is left open.
-fn wall_in(tab: BrowserTab, size: Str, pattern: Str = "Nearby") {
-  click_all(tab, ["Traffic", size, pattern, "Layout", "Across first"])
-  click_all(tab, cut_seams)
-}
 
 fn finish(tab: BrowserTab) { expect becomes_true(10s, () => not tab.is_visible("Stop")) }
 
@@ -44,7 +32,7 @@ fn first_delay(trial: Trial) -> Text { trial.points[0].mean_delay()?.to_fixed(1)
 test "a row has a trial's figures, which are the same at another Speed and Crowding" {
   set_time_limit(2m)
   tab = open_tab("/")
-  wall_in(tab, "Medium")
+  wall_in(tab, medium)
   run_trial(tab)
   trial = trial_of(walled(medium, :across_first), :nearby)
   expect row_in(tab, 1) == [
@@ -56,8 +44,8 @@ test "a row has a trial's figures, which are the same at another Speed and Crowd
   ]
 
   tab.click("Traffic")
-  tab.type(css("input[max='80']"), "75")
-  tab.type(css("input[max='30']"), "22")
+  tab.type("Crowding", "75")
+  tab.type("Speed", "22")
   run_trial(tab)
   expect row_in(tab, 1)[1..] == row_in(tab, 2)[1..]
 }
@@ -99,7 +87,7 @@ test "the live worms go on just as they would without a trial" {
 test "a layout that can knot is called that, even if it didn't" {
   tab = open_tab("/")
   click_all(tab, ["Across first", "Traffic", "Small", "Transpose"])
-  tab.type(css("input[max='24']"), "12")
+  tab.type("Length", "12")
   run_trial(tab)
   expect row_in(tab, 1)[1..3] == ["Can knot", "Small, Transpose, Length 12, plain seams, no cuts"]
   expect tab.count(css(".remark")) == 0
@@ -127,7 +115,7 @@ test "a trial can't be run while trips are stranded, or in a puzzle" {
 test "a trial on Vast goes on unchanged beside the live worms, until Stop discards it alone" {
   set_time_limit(5m)
   tab = looking.open().tab
-  wall_in(tab, "Small")
+  wall_in(tab, small)
   run_trial(tab)
   earlier = row_in(tab, 1)
   click_all(tab, ["Traffic", "Vast", "Layout"])
@@ -179,7 +167,7 @@ fn curves_in(tab: BrowserTab) -> List<Text> { tab.texts(css(".curve text")) }
 test "the chart has the trials of the present size, pattern and Length, and the rest keep their rows" {
   set_time_limit(2m)
   tab = open_tab("/")
-  wall_in(tab, "Small", pattern: "Transpose")
+  wall_in(tab, small, pattern: "Transpose")
   run_trial(tab)
   tab.click("Negative first")
   run_trial(tab)
@@ -190,7 +178,7 @@ test "the chart has the trials of the present size, pattern and Length, and the 
   match each(0..3) {
     0 => tab.click("Nearby")
     1 => tab.click("Medium")
-    else => tab.type(css("input[max='24']"), "8")
+    else => tab.type("Length", "8")
   }
 
   expect curves_in(tab).is_empty() and titles_in(tab) == ["2 Negative first", "1 Across first"]
@@ -199,7 +187,7 @@ test "the chart has the trials of the present size, pattern and Length, and the 
 
 test "points appear as they're measured, and go when the trial is stopped" {
   tab = open_tab("/")
-  wall_in(tab, "Small")
+  wall_in(tab, small)
   tab.click("Run a trial")
   expect becomes_true(1s, () => tab.is_visible("Trying 4%…")) and tab.count(css(".curve .dot")) == 3
   tab.click("Stop")
@@ -223,10 +211,9 @@ fn figures_of(title: Text, point: Point) -> List<Text> {
 test "the keyboard shows each load's figures, for each trial that tried it" {
   set_time_limit(2m)
   tab = open_tab("/")
-  tab.click("Traffic")
-  tab.click("Small")
+  click_all(tab, ["Traffic", "Small"])
   run_trial(tab)
-  wall_in(tab, "Small")
+  wall_in(tab, small)
   run_trial(tab)
   (open, safe) = (trial_of(Layout(small), :nearby), trial_of(walled(small, :across_first), :nearby))
   expect figures_in(tab).is_empty() and open.points[open.carried()].is_knotted
@@ -267,7 +254,7 @@ test "in a laptop's window, three curves are apart on one chart beside the grid"
   set_time_limit(5m)
   tab = open_tab("/")
   tab.resize(1366, 768)
-  wall_in(tab, "Medium")
+  wall_in(tab, medium)
   run_trial(tab)
   for scheme in ["Across first", "West first"] {
     click_all(tab, cut_seams[..] + second_lanes + [scheme])
@@ -306,20 +293,18 @@ fn light_on(screen: Screen, link: Link) -> Int {
   color.r + color.g + color.b
 }
 
-// The results have a column of their own, and the worms are kept out of the picture.
-fn empty_screen() -> Screen {
-  screen = looking.open()
+// In this window the results have a column of their own.
+fn open_wide(grid: Grid) -> Screen {
+  screen = looking.open_empty(grid)
   screen.tab.resize(1366, 600)
-  screen.tab.click("Traffic")
-  screen.tab.type(css("input[max='80']"), "0")
   screen
 }
 
 test "with a Transpose row chosen, links glow by their crossings, and none east of column 8" {
   set_time_limit(5m)
-  screen = Screen { ..empty_screen(), grid: small }
+  screen = open_wide(small)
   scheme = each(Scheme.across_first, Scheme.negative_first)
-  wall_in(screen.tab, "Small", pattern: "Transpose")
+  wall_in(screen.tab, small, pattern: "Transpose")
   screen.tab.click(scheme.label)
   run_trial(screen.tab)
   screen.tab.click("1 {scheme.label}")
@@ -343,9 +328,9 @@ test "with a Transpose row chosen, links glow by their crossings, and none east 
 
 test "a Hot spot row brings back its layout, glowing brightest in column 13, until a link is cut" {
   set_time_limit(5m)
-  screen = empty_screen()
+  screen = open_wide(medium)
   tab = screen.tab
-  wall_in(tab, "Medium", pattern: "Hot spot")
+  wall_in(tab, medium, pattern: "Hot spot")
   run_trial(tab)
   tab.click("1 Across first")
 
@@ -376,12 +361,12 @@ test "a Hot spot row brings back its layout, glowing brightest in column 13, unt
 
 test "choosing a row leaves a puzzle, and brings back just its pattern, Length and layout" {
   tab = open_tab("/")
-  wall_in(tab, "Small", pattern: "Hot spot")
+  wall_in(tab, small, pattern: "Hot spot")
   tab.click("Traffic")
-  tab.type(css("input[max='24']"), "11")
+  tab.type("Length", "11")
   run_trial(tab)
-  tab.type(css("input[max='24']"), "4")
-  tab.type(css("input[max='80']"), "15")
+  tab.type("Length", "4")
+  tab.type("Crowding", "15")
   click_all(tab, ["Transpose", "Layout", "North last", "Puzzles", "Local laws", "1 Across first"])
   expect tab.count(css(".puzzle")) == 0 and chosen_in(tab) == ["1 Across first"]
   expect tab.texts(css(".schemes [aria-pressed=true]")) == ["Across first"]
@@ -398,14 +383,14 @@ test "the glow goes for good if the layout, pattern or Length changes, or the ro
   click_all(tab, ["Traffic", "Small"])
   run_trial(tab)
   tab.click("1 Anything goes")
-  tab.type(css("input[max='80']"), "15")
-  tab.type(css("input[max='30']"), "9")
+  tab.type("Crowding", "15")
+  tab.type("Speed", "9")
   expect chosen_in(tab) == ["1 Anything goes"]
 
   match each(0..5) {
     0 => click_all(tab, ["Layout", "West first", "Undo"])
     1 => click_all(tab, ["Transpose", "Nearby"])
-    2 => for length in ["8", "7"] { tab.type(css("input[max='24']"), length) }
+    2 => for length in ["8", "7"] { tab.type("Length", length) }
     3 => click_all(tab, ["Puzzles", "Local laws", "Leave"])
     else => tab.click("1 Anything goes")
   }

@@ -1,4 +1,5 @@
 import test_tabs { BrowserTab, css, open_tab }
+import ../clicking { click_all }
 
 with test_tabs
 
@@ -10,9 +11,7 @@ fn expect_in_sight(tab: BrowserTab, puzzle: Puzzle) {
   expect not card.overlaps(tab.bounding_box(css(".trial-controls")))
 }
 
-fn open_from_list(tab: BrowserTab, puzzle: Puzzle) {
-  for label in ["Puzzles", puzzle.title] { tab.click(label) }
-}
+fn open_from_list(tab: BrowserTab, puzzle: Puzzle) { click_all(tab, ["Puzzles", puzzle.title]) }
 
 test "the last two puzzles open with their titles in sight in a laptop's window" {
   tab = open_tab("/")
@@ -49,7 +48,7 @@ test "the next puzzle opens in sight" {
   (width, height) = each(windows)
   tab.resize(width, height)
   open_from_list(tab, :one_each_way)
-  for label in ["Ban north to west", "Ban south to west"] { tab.click(label) }
+  click_all(tab, ["Ban north to west", "Ban south to west"])
   above = tab.bounding_box("Next puzzle").y - tab.bounding_box(css(".panel")).y
   tab.scroll_by(css(".panel"), 0.0, above + 4.0)
   tab.click("Next puzzle")

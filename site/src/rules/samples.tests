@@ -47,6 +47,7 @@ pub fn LongSample.layout(self) -> Layout {
 
 pub const small = Grid { width: 12, height: 8 }
 pub const medium = Grid { width: 24, height: 16 }
+pub const large = Grid { width: 56, height: 36 }
 pub const vast = Grid { width: 128, height: 80 }
 
 pub fn across_first(grid: Grid, changes: [Change]) -> Layout {
