@@ -104,6 +104,22 @@ pub fn Screen.has_sign_at(self, x: F64, y: F64) -> Bool {
   is_pale(@color_at(x, y)) and [-0.125, 0.125].all(down => is_red(@color_at(x, y + down)))
 }
 
+// While the page is paused the worms stay put, so only a spark can make any of these points
+// brighter now than it is later.
+pub fn Screen.flashes_at(self, points: [(F64, F64)]) -> Bool {
+  wait(250ms)
+  @draw()
+  soon = points.map(((x, y)) => @color_at(x, y))
+  wait(2s)
+  @draw()
+  for k, (x, y) in points {
+    later = @color_at(x, y)
+    if soon[k].r + soon[k].g + soon[k].b > later.r + later.g + later.b + 60 { return true }
+  }
+
+  false
+}
+
 pub fn Screen.point_at(self, x: F64, y: F64) {
   (left, top) = @pixel_of(x, y)
   @tab.point_at(css("canvas"), left, top)
