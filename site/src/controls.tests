@@ -286,6 +286,23 @@ test "a puzzle's goals are ticked off, and leaving it brings back the layout fro
   expect tab.is_visible("One each way, solved") and tab.is_visible("The loophole")
 }
 
+test "a puzzle stays solved after starting over, and Undo brings back its answer" {
+  tab = open_tab("/")
+  click_all(tab, ["Puzzles", "Round the world"])
+  click_all(tab, second_lanes)
+  expect tab.has_text(css(".toast"), "You solved “Round the world”.")
+
+  tab.click("Start over")
+  expect tab.texts(css(".schemes [aria-pressed=true], .seam [aria-pressed=true]"))
+    == ["Across first"]
+  expect verdict_in(tab)[0] == "Can knot" and tab.is_visible("Next puzzle")
+  tab.click("Puzzles")
+  expect tab.is_visible("Round the world, solved")
+
+  tab.click("Undo")
+  expect verdict_in(tab)[0] == "Knot-free"
+}
+
 test "Crowding goes up to 80, Length to 24 and Speed to 30" {
   tab = open_tab("/")
   tab.click("Traffic")
@@ -328,6 +345,21 @@ test "a change can be undone and redone, and so can starting over" {
   expect tab.texts(css(".schemes [aria-pressed=true]")) == ["Anything goes"]
   tab.press("ctrl+z")
   expect tab.texts(css(".schemes [aria-pressed=true]")) == ["North last"]
+}
+
+test "the last 200 changes can be undone, and no more" {
+  set_time_limit(2m)
+  tab = open_tab("/")
+  tab.click("West first")
+  for _ in 0..200 { tab.click("Cut the side seam") }
+  for _ in 0..200 {
+    expect tab.is_enabled("Undo")
+    tab.click("Undo")
+  }
+
+  expect tab.is_disabled("Undo")
+  expect tab.texts(css(".schemes [aria-pressed=true]")) == ["West first"]
+  expect tab.attribute("Cut the side seam", "aria-pressed") == "false"
 }
 
 test "Redo is enabled just while there's something to redo" {

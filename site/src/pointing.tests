@@ -58,6 +58,26 @@ test "a chosen junction is ringed" {
   expect is_pale(screen.color_at(12.5 + 0.255, 8.5 - 0.255))
 }
 
+test "a first click hides the hint, and a junction is let go by a click on it or on a gap" {
+  set_time_limit(5m)
+  screen = looking.open()
+  tab = screen.tab
+  (here, everywhere) = ("at column 6, row 6", "click one to ban it everywhere")
+  tab.click("Pause")
+  expect tab.count(css(".hint")) == 1
+
+  screen.tap_junction(6, 6)
+  expect tab.count(css(".hint")) == 0 and tab.texts(css(".scope")) == [here]
+  screen.tap_junction(6, 6)
+  expect tab.texts(css(".scope")) == [everywhere]
+  screen.tap_junction(6, 6)
+  expect tab.texts(css(".scope")) == [here]
+
+  // This is the gap between columns 6 and 7, and rows 6 and 7.
+  screen.tap(6.0, 6.0)
+  expect tab.texts(css(".scope")) == [everywhere] and tab.is_disabled("Undo")
+}
+
 test "while it's paused, pointing at a worm shows the rest of its route" {
   set_time_limit(5m)
   screen = looking.open()

@@ -50,6 +50,20 @@ test "a row has a trial's figures, which are the same at another Speed and Crowd
   expect row_in(tab, 1)[1..] == row_in(tab, 2)[1..]
 }
 
+test "with both seams cut, a textbook scheme has exactly these figures" {
+  set_time_limit(2m)
+  (grid, pattern, scheme, delay, carries) = each(
+    (small, "Transpose", "Negative first", "13.8", "20%"),
+    (small, "Transpose", "Across first", "13.7", "15%"),
+    (medium, "Nearby", "West first", "21.4", "5%"),
+  )
+  tab = open_tab("/")
+  wall_in(tab, grid, pattern: pattern)
+  tab.click(scheme)
+  run_trial(tab)
+  expect row_in(tab, 1)[0] == "1 {scheme}" and row_in(tab, 1)[3..] == [delay, carries]
+}
+
 test "a trial that knots says so, and leaves the paused worms and their figures as they were" {
   set_time_limit(5m)
   tab = looking.open().tab
