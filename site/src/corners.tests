@@ -1,6 +1,6 @@
 // These look closely at the circle in "Local laws", which is four tight turns round one block.
 import shading { Vec2 }
-import test_tabs { css, wait }
+import test_tabs { wait }
 import ./clicking { click_all }
 import ./look/track { Track }
 import ./looking { Screen, is_gold }

@@ -3,8 +3,9 @@ import test_tabs { wait }
 import ./clicking { click_all }
 import ./looking { Screen, brightness, is_orange, is_violet, is_worm }
 import ./opening { figures, opening_network, run_until }
-import ./rules/grid { Grid, Lane }
+import ./rules/grid { Lane }
 import ./rules/network { Settings }
+import ./rules/samples { layout_of, medium, vast }
 import ./rules/worm { Worm }
 
 with test_tabs
@@ -65,7 +66,7 @@ test "a worm that's coming out has a black burrow with a bright rim" {
 
 fn passes(worm: Worm, junction: Int) -> Bool {
   worm.route[max(worm.tail() - 1, 0)..worm.nose()].any(
-    lane => lane.from == junction or Grid { width: 24, height: 16 }.end_of(lane) == junction
+    lane => lane.from == junction or medium.end_of(lane) == junction
   )
 }
 
@@ -104,9 +105,8 @@ test "a worm that has crossed a doubled seam is drawn in the second lane" {
   set_time_limit(5m)
   screen = looking.open()
   screen.tab.click("Second lanes at the side seam")
-  var network = opening_network(), layout = copy network.traffic.layout
-  layout.double(:side, true)
-  network.lay_out(layout)
+  var network = opening_network()
+  network.lay_out(layout_of(medium, [:double(:side)]))
   run_until(screen, edit network, it => it.tally.delivered > 70)
   necks = network.traffic.worms.filter_map((_, worm) => if worm.nose() - worm.tail() >= 5 {
     worm.route[worm.nose() - 3]
@@ -147,7 +147,7 @@ test "the hot spot is marked at column 13, row 9, just while that's the pattern"
 
 test "the vast grid has thousands of worms" {
   set_time_limit(5m)
-  screen = Screen { ..looking.open(), grid: Grid { width: 128, height: 80 } }
+  screen = Screen { ..looking.open(), grid: vast }
   click_all(screen.tab, ["Traffic", "Vast"])
   wait(100ms)
   screen.draw()

@@ -3,11 +3,10 @@ import test_tabs { css, wait }
 import ./clicking { click_all }
 import ./looking
 import ./opening { expect_to_run_on, figures, opening_network }
-import ./rules/grid { Lane, Seam }
+import ./rules/grid { Lane }
 import ./rules/network { Network, Settings }
 import ./rules/puzzles { Puzzle }
-import ./rules/schemes { Scheme }
-import ./rules/turns { Turn }
+import ./rules/samples { Change, banning, both_cut, layout_of, medium }
 
 with test_tabs
 
@@ -53,9 +52,8 @@ test "the worms run on the layout that the panel judges, through undo, redo and 
   set_time_limit(5m)
   screen = looking.open()
   screen.tab.click("Pause")
-  var network = opening_network(), open = copy network.traffic.layout, safe = copy open
-  Scheme.across_first.apply(edit safe)
-  for seam in Seam.all { safe.cut_seam(seam, true) }
+  var network = opening_network()
+  (open, safe) = (layout_of(medium, []), layout_of(medium, both_cut, scheme: :across_first))
 
   click_all(screen.tab, ["Across first", "Cut the side seam", "Cut the top seam"])
   expect_to_run_on(screen, edit network, safe, "Knot-free")
@@ -68,8 +66,7 @@ test "the worms run on the layout that the panel judges, through undo, redo and 
 
   // A change that's only to the bans.
   screen.tab.click("West first")
-  Scheme.west_first.apply(edit open)
-  expect_to_run_on(screen, edit network, open, "Can knot")
+  expect_to_run_on(screen, edit network, layout_of(medium, [], scheme: :west_first), "Can knot")
 }
 
 test "a change of pattern leaves the worms under way alone, and the new ones follow it" {
@@ -120,11 +117,9 @@ test "a cross marks a sender that has no route, and the figures count it" {
 
   wait(7s)
 
-  var network = opening_network(), layout = copy network.traffic.layout
-  Scheme.across_first.apply(edit layout)
-  for turn in [Turn.east_south, Turn.west_south] { layout.ban_everywhere(turn, true) }
-  layout.cut_seam(:top, true)
-  network.lay_out(layout)
+  var network = opening_network()
+  changes = banning([:east_south, :west_south]) + [Change.cut_seam(:top)]
+  network.lay_out(layout_of(medium, changes, scheme: :across_first))
   network.tick(Settings {})
   senders = network.take_events()
     .filter_map(event => if event is :no_route(trip) { trip.from } else { none })

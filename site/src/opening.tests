@@ -2,14 +2,14 @@
 import test_tabs { css, wait }
 import ./look/track { Track }
 import ./looking { Screen }
-import ./rules/grid { Grid }
 import ./rules/layout { Layout }
 import ./rules/network { Network, Settings }
+import ./rules/samples { medium }
 import ./rules/worm { Worm }
 
 // The network that the page opens with, as it is during the first tick.
 pub fn opening_network() -> Network {
-  var network = Network(Layout(Grid { width: 24, height: 16 }), 1)
+  var network = Network(Layout(medium), 1)
   for _ in 0..16 { network.tick(Settings {}) }
   network
 }

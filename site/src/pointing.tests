@@ -4,6 +4,7 @@ import ./clicking { click_all }
 import ./looking { brightness, is_pale, is_red }
 import ./opening { expect_to_run_on, has_far_to_go, opening_network, point_at_worm }
 import ./rules/network { Network }
+import ./rules/samples { layout_of, medium }
 import ./rules/worm { Worm }
 
 with test_tabs
@@ -114,8 +115,8 @@ test "a paused worm's route shows from all along its body, in either set of lane
   set_time_limit(5m)
   screen = looking.open()
   click_all(screen.tab, ["Pause", "Second lanes at the side seam"])
-  var network = opening_network(), layout = copy network.traffic.layout
-  layout.double(:side, true)
+  var network = opening_network()
+  layout = layout_of(medium, [:double(:side)])
   while far_to_go_in(network, true) is none {
     expect_to_run_on(screen, edit network, layout, "Can knot")
   }

@@ -5,7 +5,7 @@ import ./rules/grid { Grid, Link }
 import ./rules/layout { Layout }
 import ./rules/puzzles { Puzzle }
 import ./rules/run { Point }
-import ./rules/samples { medium, small, walled }
+import ./rules/samples { both_cut, junction_in, layout_of, medium, small }
 import ./rules/schemes { Scheme }
 import ./rules/trial { trial_of }
 
@@ -34,7 +34,7 @@ test "a row has a trial's figures, which are the same at another Speed and Crowd
   tab = open_tab("/")
   wall_in(tab, medium)
   run_trial(tab)
-  trial = trial_of(walled(medium, :across_first), :nearby)
+  trial = trial_of(layout_of(medium, both_cut, scheme: :across_first), :nearby)
   expect row_in(tab, 1) == [
     "1 Across first",
     "Knot-free",
@@ -229,7 +229,10 @@ test "the keyboard shows each load's figures, for each trial that tried it" {
   run_trial(tab)
   wall_in(tab, small)
   run_trial(tab)
-  (open, safe) = (trial_of(Layout(small), :nearby), trial_of(walled(small, :across_first), :nearby))
+  (open, safe) = (
+    trial_of(Layout(small), :nearby),
+    trial_of(layout_of(small, both_cut, scheme: :across_first), :nearby),
+  )
   expect figures_in(tab).is_empty() and open.points[open.carried()].is_knotted
 
   tab.press_in("Hide results", "tab")
@@ -324,7 +327,7 @@ test "with a Transpose row chosen, links glow by their crossings, and none east 
   screen.tab.click("1 {scheme.label}")
   screen.draw()
 
-  trial = trial_of(walled(small, scheme), :transpose)
+  trial = trial_of(layout_of(small, both_cut, scheme: scheme), :transpose)
   expect screen.tab.has_text(css(".glow-note"), "crossed it at {trial.carried()}%.")
   var seen = List<(Int, Int)>()
   for column in 0..11 {
@@ -351,11 +354,11 @@ test "a Hot spot row brings back its layout, glowing brightest in column 13, unt
   // The worms that the page opened with have to arrive first.
   wait(15s)
   screen.draw()
-  above = medium.link(medium.junction_at(12, 7), :north)
+  above = medium.link(junction_in(medium, 13, 8), :north)
   light = light_on(screen, above)
-  for column in 0..23 by 2 {
-    expect light > light_on(screen, medium.link(medium.junction_at(column, 6), :east))
-    expect light > light_on(screen, medium.link(medium.junction_at(column + 1, 7), :north))
+  for column in 1..24 by 2 {
+    expect light > light_on(screen, medium.link(junction_in(medium, column, 7), :east))
+    expect light > light_on(screen, medium.link(junction_in(medium, column + 1, 8), :north))
   }
 
   screen.tap(4.0, 3.5)

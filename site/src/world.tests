@@ -1,9 +1,9 @@
 import shading { vec2 }
 import ./look/worms { Sight }
 import ./rules/detours { fewest_links_left }
-import ./rules/grid { Grid, Heading }
+import ./rules/grid { Heading }
 import ./rules/network { lone_worm }
-import ./rules/samples { Change, medium }
+import ./rules/samples { Change, layout_of, medium, tiny }
 
 const no_more = Settings { crowding: 0 }
 
@@ -14,14 +14,9 @@ fn world_with(legs: [(Heading, Size)], moves: Int) -> World {
   World { ..World(Survey.of(Layout(medium)), no_more, 1), network: lone_worm(2, 4, legs, moves) }
 }
 
-// Each cut is east of a column and a row, which count from 1.
-fn survey_with(cuts: [(Int, Int)]) -> Survey {
-  var layout = Layout(medium)
-  for (column, row) in cuts {
-    layout.cut(medium.link(medium.junction_at(column - 1, row - 1), :east), true)
-  }
-
-  Survey.of(layout)
+// Runs a frame, in which the layout is the one that has just these changes.
+fn run_frame(edit world: World, changes: [Change], seconds: F64, ticks: F64) {
+  world.advance(Survey.of(layout_of(medium, changes)), seconds, ticks, no_more)
 }
 
 fn rings_in(world: World) -> List<rings.Ring> {
@@ -31,36 +26,36 @@ fn rings_in(world: World) -> List<rings.Ring> {
 // The lane east along row 4 is at y = 3.625, and a head stops 0.36 short of a junction.
 test "a detour in a pause puts a ring of the worm's color at its head, and Undo puts no second one" {
   var world = world_after(3)
-  world.advance(survey_with([]), 0.1, 0.999, no_more)
+  run_frame(edit world, [], 0.1, 0.999)
   color = worms.color_of(world.network.traffic.worms[0])
-  world.advance(survey_with([(7, 4)]), 0.02, 0.0, no_more)
+  run_frame(edit world, [:cut(7, 4, :east)], 0.02, 0.0)
   expect rings_in(world) is [ring]
     and ring.color == color
     and (ring.at - vec2(4.14, 3.625)).length() < 0.01
 
-  world.advance(survey_with([(7, 4)]), 1.2, 0.0, no_more)
+  run_frame(edit world, [:cut(7, 4, :east)], 1.2, 0.0)
   expect rings_in(world).is_empty()
-  world.advance(survey_with([]), 0.02, 0.0, no_more)
+  run_frame(edit world, [], 0.02, 0.0)
   expect rings_in(world).is_empty() and world.network.traffic.worms[0].links_left() == 7
 }
 
 test "a ring goes along with the head, and goes when the worm dissolves" {
   var world = world_after(3)
-  world.advance(survey_with([(7, 4)]), 0.3, 1.5, no_more)
+  run_frame(edit world, [:cut(7, 4, :east)], 0.3, 1.5)
   expect rings_in(world) is [ring] and (ring.at - vec2(4.64, 3.625)).length() < 0.01
-  world.advance(survey_with([(7, 4), (5, 4)]), 0.02, 0.0, no_more)
+  run_frame(edit world, [:cut(7, 4, :east), :cut(5, 4, :east)], 0.02, 0.0)
   expect rings_in(world).is_empty()
 }
 
 test "a worm that hasn't left its sender has its ring there" {
   var world = world_after(0)
-  world.advance(survey_with([(7, 4)]), 0.02, 0.0, no_more)
+  run_frame(edit world, [:cut(7, 4, :east)], 0.02, 0.0)
   expect rings_in(world) is [ring] and (ring.at - vec2(1.5, 3.625)).length() < 0.01
 }
 
 test "a cut behind a worm or beside its way shows no ring" {
   var world = world_after(5)
-  world.advance(survey_with([(2, 4), (8, 5)]), 0.02, 0.0, no_more)
+  run_frame(edit world, [:cut(2, 4, :east), :cut(8, 5, :east)], 0.02, 0.0)
   expect rings_in(world).is_empty() and world.network.traffic.worms.size == 1
 }
 
@@ -79,27 +74,21 @@ fn expect_a_lawful_picture(world: World) {
 // The worm turns south at column 8, where that's then banned. Or else it goes straight on, and the
 // link from column 7 to column 8 is cut.
 table Closing | legs: List<(Heading, Size)> | change: Change             | extra_links: Int {
-  ban         | [(:east, 6), (:south, 3)]   | :ban_at(7, 3, :east_south) | 0
-  cut         | [(:east, 8)]                | :cut(6, 3, :east)          | 2
-}
-
-fn Closing.survey(self) -> Survey {
-  var layout = Layout(medium)
-  samples.apply(edit layout, @change)
-  Survey.of(layout)
+  ban         | [(:east, 6), (:south, 3)]   | :ban_at(8, 4, :east_south) | 0
+  cut         | [(:east, 8)]                | :cut(7, 4, :east)          | 2
 }
 
 // It's so many tenths of the way through one of the worm's moves.
 fn Closing.world_at(self, move: Int, tenths: Int) -> World {
   var world = world_with(@legs, move - 1)
-  world.advance(Survey.of(Layout(medium)), 0.02, 1.05 + F64(tenths) / 10.0, no_more)
+  run_frame(edit world, [], 0.02, 1.05 + F64(tenths) / 10.0)
   world
 }
 
 test "paused at any moment, a worm goes round if it's short, dissolves if it's on, or is past" {
   set_time_limit(2m)
   (closing, tenths) = (each(Closing.all), each(0..10))
-  (survey, links) = (closing.survey(), closing.legs.sum(leg => leg.1))
+  (survey, links) = (Survey.of(layout_of(medium, [closing.change])), closing.legs.sum(leg => leg.1))
   var has_been_on = false
   for move in 1..links + 3 {
     var world = closing.world_at(move, tenths)
@@ -129,7 +118,7 @@ test "paused at any moment, a worm goes round if it's short, dissolves if it's o
 test "running, no frame after a change has a worm on what was closed, or with a square tail" {
   set_time_limit(2m)
   (closing, tenths) = (each(Closing.all), each(0..10))
-  survey = closing.survey()
+  survey = Survey.of(layout_of(medium, [closing.change]))
   for move in 1..=12 {
     var world = closing.world_at(move, tenths)
     for _ in 0..60 {
@@ -149,8 +138,8 @@ test "in any traffic, a change dissolves the worms that are drawn on it, and spa
 ) {
   set_time_limit(2m)
   busy = Settings { crowding: 70, length: 3 }
-  first = Survey.of(samples.Sample { width: 5, height: 4, changes: earlier }.layout())
-  second = Survey.of(samples.Sample { width: 5, height: 4, changes: later }.layout())
+  first = Survey.of(layout_of(tiny, earlier))
+  second = Survey.of(layout_of(tiny, later))
   var world = World(first, busy, seed)
   world.advance(first, 0.02, 1.0 + (F64(share) + 0.5) / 256.0, busy)
   if is_paused { world.finish_moves() }

@@ -1,6 +1,6 @@
 import ../rules/grid { Grid, Heading, Junction, Lane }
 import ../rules/network { Settings, lone_worm }
-import ../rules/samples { Change }
+import ../rules/samples { Change, layout_of, medium, tiny }
 import ../rules/turns { Turn, turn_between }
 import ../rules/worm { Length }
 
@@ -26,7 +26,7 @@ test "after any change, paused worms are drawn in every held lane, and on nothin
   later: List<Change>,
   seed: u8,
 ) {
-  var network = Network(samples.Sample { width: 5, height: 4, changes: earlier }.layout(), seed)
+  var network = Network(layout_of(tiny, earlier), seed)
   for _ in 0..12 {
     _ = network.take_events()
     network.tick(Settings { length: 2, crowding: 80 })
@@ -34,7 +34,7 @@ test "after any change, paused worms are drawn in every held lane, and on nothin
 
   arriving =
     network.take_events().filter_map(event => if event is :delivered(worm) { worm } else { none })
-  layout = samples.Sample { width: 5, height: 4, changes: later }.layout()
+  layout = layout_of(tiny, later)
   network.lay_out(layout)
 
   (pieces, open) = (pieces_of(network, arriving, Map()), samples.open_lanes(layout))
@@ -45,10 +45,9 @@ test "after any change, paused worms are drawn in every held lane, and on nothin
 }
 
 test "a worm keeps its color on a detour that leaves its sender and arrives by other lanes" {
-  var network = lone_worm(2, 4, [(:east, 1)], 0), layout = Layout(samples.medium)
+  var network = lone_worm(2, 4, [(:east, 1)], 0)
   worm = network.traffic.worms[0]
-  samples.apply(edit layout, :cut(1, 3, :east))
-  network.lay_out(layout)
+  network.lay_out(layout_of(medium, [:cut(2, 4, :east)]))
   expect network.traffic.worms[0].route.size == 3
     and color_of(network.traffic.worms[0]) == color_of(worm)
 }

@@ -1,18 +1,19 @@
-import ../rules/samples { Change, small }
+import ../rules/samples { Change, both_doubled, layout_of, small }
 import ../rules/trial { trial_of }
 
-fn words_for(changes: [Change]) -> Text { seams_and_cuts(samples.across_first(small, changes)) }
+fn words_for(changes: [Change]) -> Text {
+  seams_and_cuts(layout_of(small, changes, scheme: :across_first))
+}
 
 test "a row gives each seam's state, and counts the cuts that aren't part of a whole seam" {
-  expect words_for([:double(:side), :double(:top)]) == "second lanes at both seams, no cuts"
-  expect words_for([:cut(11, 2, :east), :cut(3, 3, :south)]) == "plain seams, 2 cuts"
-  expect words_for([:cut_seam(:top), :double(:side), :cut(11, 2, :east)])
+  expect words_for(both_doubled) == "second lanes at both seams, no cuts"
+  expect words_for([:cut(12, 3, :east), :cut(4, 4, :south)]) == "plain seams, 2 cuts"
+  expect words_for([:cut_seam(:top), :double(:side), :cut(12, 3, :east)])
     == "top seam cut, second lanes at side seam, 1 other cut"
 }
 
 test "bans that follow no scheme are called the student's own" {
-  var layout = Layout(small)
-  layout.ban_at(5, :east_south, true)
+  layout = layout_of(small, [:ban_at(6, 1, :east_south)])
   expect Summary.of(Row { number: 1, trial: trial_of(layout, :nearby) }).bans == "Own bans"
 }
 

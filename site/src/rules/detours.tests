@@ -2,7 +2,9 @@ import random
 import ./grid { Grid }
 import ./network { Network, Settings, is_open_to }
 import ./patterns { Pattern }
-import ./samples { Change, Sample, medium, vast }
+import ./samples {
+  Change, Sample, banning, both_doubled, changed, junction_in, layout_of, medium, vast,
+}
 import ./schemes { Scheme }
 import ./traffic { Traffic }
 import ./turns { Turn }
@@ -19,51 +21,47 @@ fn detour_on(layout: Layout, worm: Worm) -> Worm? {
   scout.detour(Router(layout), worm)
 }
 
-fn changed(grid: Grid, changes: [Change]) -> Layout {
-  var layout = Layout(grid)
-  for change in changes { samples.apply(edit layout, change) }
-  layout
-}
-
 fn headings_left(worm: Worm) -> List<Heading> {
   worm.route[worm.nose()..].map(lane => lane.heading)
 }
 
-// It goes five links east along the second row, and has made this many moves.
-fn going_east(moves: Int) -> Worm {
-  after_moves(samples.walk(medium, 24, List.filled(5, Heading.east)), 3, moves)
+// It has 3 segments, sets out from column 1, row 2, and has made this many moves.
+fn going(headings: [Heading], moves: Int) -> Worm {
+  after_moves(samples.walk(medium, junction_in(medium, 1, 2), headings), 3, moves)
 }
 
+fn going_east(moves: Int) -> Worm { going(List.filled(5, Heading.east), moves) }
+
 test "a detour keeps straight on for as long as it can" {
-  expect detour_on(changed(medium, [:cut(3, 1, :east)]), going_east(1)).map(headings_left)
+  expect detour_on(layout_of(medium, [:cut(4, 2, :east)]), going_east(1)).map(headings_left)
     == [Heading.east, :east, :north, :east, :east, :south]
 }
 
 test "a worm that hasn't left its sender may set out any way, and one that has can't turn back" {
-  layout = changed(medium, [:cut(1, 1, :north), :cut(1, 1, :east), :cut(1, 1, :south)])
+  layout = layout_of(medium, [:cut(2, 2, :north), :cut(2, 2, :east), :cut(2, 2, :south)])
   expect detour_on(layout, going_east(0))?.links_left() == 7
   expect detour_on(layout, going_east(1)) is none
 }
 
 test "there's no detour for a worm that lies on a cut link, or round a banned turn" {
-  expect detour_on(changed(medium, [:cut(each(0, 1, 2), 1, :east)]), going_east(3)) is none
-  turning = after_moves(samples.walk(medium, 24, [:east, :south, :south, :south]), 3, 2)
-  expect detour_on(changed(medium, [:ban_at(1, 1, :east_south)]), turning) is none
+  expect detour_on(layout_of(medium, [:cut(each(1, 2, 3), 2, :east)]), going_east(3)) is none
+  turning = going([:east, :south, :south, :south], 2)
+  expect detour_on(layout_of(medium, [:ban_at(2, 2, :east_south)]), turning) is none
 }
 
 // A worm that's sent round a figure of eight, to tie it, can pass its own receiver.
 test "a head that's at its receiver goes straight in" {
-  passing = after_moves(samples.walk(medium, 24, [:east, :east, :south, :west, :north]), 3, 1)
-  expect detour_on(changed(medium, [:cut(1, 1, :east)]), passing)?.route == passing.route[..1]
+  passing = going([:east, :east, :south, :west, :north], 1)
+  expect detour_on(layout_of(medium, [:cut(2, 2, :east)]), passing)?.route == passing.route[..1]
 }
 
 // The only turn that's left is one that the head has just passed. So it has to go round the world,
 // which is 6 links, and back into the lane that leads there.
 test "a worm goes back into one of its own lanes only if its tail will have left" {
-  var layout = Layout(Grid { width: 6, height: 4 })
-  for turn in Turn.all { layout.ban_everywhere(turn, true) }
-  layout.ban_at(1, :east_south, false)
-  route = samples.walk(layout.grid, 0, [:east, :east, :south, :west])
+  grid = Grid { width: 6, height: 4 }
+  var layout = layout_of(grid, banning(Turn.all))
+  layout.ban_at(junction_in(grid, 2, 1), :east_south, false)
+  route = samples.walk(grid, junction_in(grid, 1, 1), [:east, :east, :south, :west])
   expect detour_on(layout, after_moves(route, 5, 2))?.links_left() == 6
   expect detour_on(layout, after_moves(route, 6, 2)) is none
 }
@@ -131,7 +129,7 @@ test "a detour is as short as the slow model's, and leads on from the head to th
 
 // Sends a worm to each junction, moves it some way, and then changes the layout to a fresh one.
 fn expect_the_models_detours(before: Sample, later: List<Change>, length: Length, seed: u8) {
-  layout = Sample { ..before, changes: later }.layout()
+  layout = layout_of(before.grid(), later)
   var planner = Router(before.layout()), rng = random.new(seed), scout = Scout(layout)
   router = Router(layout)
   for to in 0..layout.grid.junction_count() {
@@ -151,7 +149,7 @@ fn expect_the_models_detours(before: Sample, later: List<Change>, length: Length
 test "the estimate of links to go never drops by more than one a move, whatever the seams are" {
   side: List<Change> = each([], [:double(:side)], [:cut_seam(:side)])
   top: List<Change> = each([], [:double(:top)], [:cut_seam(:top)])
-  layout = changed(Grid { width: 7, height: 6 }, side + top)
+  layout = layout_of(Grid { width: 7, height: 6 }, side + top)
   (scout, moves) = (Scout(layout), Moves(layout))
   for lane in samples.open_lanes(layout) {
     for next in Heading.all.filter_map(heading => layout.next(lane, heading)) {
@@ -167,10 +165,10 @@ test "a detour is found over one of two doubled seams" {
   before = Sample {
     width: 3,
     height: 5,
-    changes: [:cut_seam(:side), :double(:top), :cut(0, 1, :north)],
+    changes: [:cut_seam(:side), :double(:top), :cut(1, 2, :north)],
   }
 
-  expect_the_models_detours(before, [:cut(0, 4, :east), :double(:top), :double(:side)], 1, 26)
+  expect_the_models_detours(before, [:cut(1, 5, :east), :double(:top), :double(:side)], 1, 26)
 }
 
 // The mean number of lanes that a search visits, among the worms whose way the later layout closes.
@@ -189,24 +187,22 @@ test "on Vast, a closed seam or a receiver that's cut off takes little searching
   set_time_limit(2m)
   (pattern, earlier, later): (Pattern, List<Change>, List<Change>) = each(
     (:transpose, [], [:cut_seam(:top)]),
-    (:transpose, [:double(:side)], [:double(:side), :double(:top)]),
-    (:hot_spot, [], Heading.all.map(heading => Change.cut(64, 40, heading))),
+    (:transpose, [:double(:side)], both_doubled),
+    (:hot_spot, [], Heading.all.map(heading => Change.cut(65, 41, heading))),
   )
-  expect work_per_worm(changed(vast, earlier), changed(vast, later), pattern) < 100
+  expect work_per_worm(layout_of(vast, earlier), layout_of(vast, later), pattern) < 100
 }
 
 // After 150 ticks, over a thousand worms are on their way to the hot spot.
 test "on a crowded Vast, cutting three of the hot spot's links takes little searching" {
   set_time_limit(2m)
-  var layout = Layout(vast)
-  Scheme.west_first.apply(edit layout)
-  var network = Network(layout, 1)
+  var layout = layout_of(vast, [], scheme: :west_first), network = Network(layout, 1)
   for _ in 0..150 {
     network.tick(Settings { pattern: :hot_spot, crowding: 80, length: 2 })
   }
 
   for heading in [Heading.west, :north, :south] {
-    samples.apply(edit layout, :cut(64, 40, heading))
+    layout = changed(layout, [:cut(65, 41, heading)])
     var scout = Scout(layout)
     router = Router(layout)
     closed = network.traffic.worms.filter((_, worm) => not is_open_to(layout, worm))
@@ -217,18 +213,14 @@ test "on a crowded Vast, cutting three of the hot spot's links takes little sear
 }
 
 // The receiver is in column 2, row 2, and these close some of the ways in at it and beside it.
-type Near = u8 where it <= 2
+type Near = u8 where 1 <= it <= 3
 type Obstacle = cut(Near, Near, Heading) | ban(Near, Near, Turn)
 
-fn obstructed(take layout: Layout, obstacles: [Obstacle]) -> Layout {
-  for obstacle in obstacles {
-    samples.apply(edit layout, match obstacle {
-      :cut(column, row, heading) => :cut(column, row, heading)
-      :ban(column, row, turn) => :ban_at(column, row, turn)
-    })
+fn Obstacle.change(self) -> Change {
+  match self {
+    :cut(column, row, heading) => :cut(column, row, heading)
+    :ban(column, row, turn) => :ban_at(column, row, turn)
   }
-
-  layout
 }
 
 // One from each junction that has a route there, some way along it.
@@ -249,12 +241,12 @@ test "a crowd for one receiver costs a few looks at the grid, and little more th
   seed: u8,
 ) {
   set_time_limit(2m)
-  var earlier = changed(medium, seams.filter(change => change is :double(_) | :cut_seam(_)))
-  scheme.apply(edit earlier)
-  later = obstructed(earlier, obstacles)
+  at_seams = seams.filter(change => change is :double(_) | :cut_seam(_))
+  earlier = layout_of(medium, at_seams, scheme: scheme)
+  later = changed(earlier, obstacles.map(obstacle => obstacle.change()))
   var scout = Scout(later), links = 0
   router = Router(later)
-  for worm in worms_bound_for(earlier, medium.junction_at(1, 1), 2, seed) {
+  for worm in worms_bound_for(earlier, junction_in(medium, 2, 2), 2, seed) {
     _ = scout.detour(router, worm)
     links += worm.links_left() + 8
   }
@@ -270,7 +262,7 @@ test "each of a crowd for one receiver gets a detour as short as the slow model'
   seed: u8,
 ) {
   set_time_limit(2m)
-  layout = Sample { ..before, changes: later }.layout()
+  layout = layout_of(before.grid(), later)
   worms = worms_bound_for(before.layout(), 4, length, seed)
   (router, fewest) = (Router(layout), worms.map(worm => fewest_links_left(layout, worm)))
   var scout = Scout(layout)

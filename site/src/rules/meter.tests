@@ -1,10 +1,10 @@
-import ./grid { Grid }
 import ./layout { Layout }
 import ./network { Settings }
+import ./samples { small }
 
 // No knot snaps, so a worm that has gone has been delivered.
 test "a sample counts the worms that moved in its tick, and all that have been delivered" {
-  var network = Network(Layout(Grid { width: 12, height: 8 }), each(1..=3)), delivered = 0
+  var network = Network(Layout(small), each(1..=3)), delivered = 0
   for _ in 0..100 {
     before = copy network.traffic.worms
     network.tick(Settings { knots_snap: false })

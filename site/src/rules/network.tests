@@ -1,6 +1,9 @@
 import ./detours { fewest_links_left, lies_round_a_ban }
-import ./grid { Grid, Heading, Seam }
-import ./samples { Change, Sample, medium }
+import ./grid { Grid, Heading }
+import ./samples {
+  Change, Sample, banning, both_cut, both_doubled, changed, junction_in, layout_of, medium, small,
+  tiny, vast,
+}
 import ./schemes { Scheme }
 import ./survey { Survey }
 import ./turns { Turn }
@@ -12,7 +15,7 @@ fn run(edit network: Network, settings: Settings, ticks: Int) {
   for _ in 0..ticks { network.tick(settings) }
 }
 
-fn open_network() -> Network { Network(Layout(Grid { width: 12, height: 8 }), 1) }
+fn open_network() -> Network { Network(Layout(small), 1) }
 
 // The first knot comes by chance, after about 200 ticks on average, and then the jam spreads.
 fn jammed_network() -> Network {
@@ -35,10 +38,8 @@ test "with no rules, heavy traffic knots and everything stops" {
 }
 
 test "the same traffic flows for good on a knot-free layout, and no message is lost" {
-  var layout = Layout(Grid { width: 12, height: 8 })
-  each(Scheme.across_first, Scheme.odd_even).apply(edit layout)
-  for seam in Seam.all { layout.double(seam, true) }
-  var network = Network(layout, 1)
+  scheme = each(Scheme.across_first, Scheme.odd_even)
+  var network = Network(layout_of(small, both_doubled, scheme: scheme), 1)
   run(edit network, rush_hour, 400)
   expect network.tally.delivered > 300 and network.tally.knots == 0 and network.tally.lost == 0
 
@@ -76,17 +77,13 @@ test "a snap leaves a younger knot alone" {
 }
 
 test "a message with no route is counted as lost" {
-  var layout = Layout(Grid { width: 12, height: 8 })
-  for turn in Turn.all { layout.ban_everywhere(turn, true) }
-  var network = Network(layout, 1)
+  var network = Network(layout_of(small, banning(Turn.all)), 1)
   run(edit network, Settings {}, 20)
   expect network.tally.lost == network.take_events().count(event => event is :no_route(_)) > 20
 }
 
 test "a large grid keeps its crowd when its seams are cut" {
-  var layout = Layout(Grid { width: 100, height: 60 })
-  Scheme.across_first.apply(edit layout)
-  for seam in Seam.all { layout.cut_seam(seam, true) }
+  layout = layout_of(Grid { width: 100, height: 60 }, both_cut, scheme: :across_first)
   var network = Network(layout, 1)
   run(edit network, Settings {}, 16)
   expect network.traffic.worms.size > 1200 and network.tally.lost == 0
@@ -94,7 +91,7 @@ test "a large grid keeps its crowd when its seams are cut" {
 
 test "no message gives up on the vast grid, with Across first and second lanes at both seams" {
   set_time_limit(5m)
-  var network = Network(samples.across_first(samples.vast, [:double(:side), :double(:top)]), 1)
+  var network = Network(layout_of(vast, both_doubled, scheme: :across_first), 1)
   for _ in 0..1000 {
     network.tick(Settings {})
     _ = network.take_events()
@@ -105,22 +102,19 @@ test "no message gives up on the vast grid, with Across first and second lanes a
 
 test "a vast grid that's cut in two keeps its crowd, and just the trips between halves give up" {
   set_time_limit(5m)
-  var layout = samples.across_first(samples.vast, samples.down_the_middle(80))
-  each(Scheme.across_first, Scheme.anything_goes).apply(edit layout)
-  var network = Network(layout, 1)
+  scheme = each(Scheme.across_first, Scheme.anything_goes)
+  var network = Network(layout_of(vast, samples.down_the_middle(80), scheme: scheme), 1)
   run(edit network, Settings {}, 300)
   expect network.traffic.worms.size > 2000 and network.tally.lost > 1000
   for event in network.take_events() {
     :no_route(trip) = event else continue
-    expect (layout.grid.column(trip.from) < 64) != (layout.grid.column(trip.to) < 64)
+    expect (vast.column_number(trip.from) <= 64) != (vast.column_number(trip.to) <= 64)
   }
 }
 
 // The way between the halves is through the last row, so a search for it covers most of one.
 test "a tick stops sending once it has searched for long enough" {
-  var layout = samples.across_first(samples.vast, samples.down_the_middle(79))
-  Scheme.anything_goes.apply(edit layout)
-  var network = Network(layout, 1)
+  var network = Network(layout_of(vast, samples.down_the_middle(79)), 1)
   network.tick(Settings {})
   expect 8000 < network.senders.router.visit_count < 10_000 and network.tally.lost == 0
 }
@@ -191,15 +185,14 @@ fn run_watched(edit network: Network, settings: Settings, ticks: Int) {
 }
 
 test "knots that tie themselves are found and counted in the tick that they close" {
-  var network = Network(Layout(Grid { width: 12, height: 8 }), each(1..=6))
+  var network = Network(Layout(small), each(1..=6))
   run_watched(edit network, Settings { ..rush_hour, knots_snap: true }, 600)
   expect network.tally.knots > 0
 }
 
 test "a ring of 14 worms round the vast grid is found, and so is one of 22 round the largest" {
   (height, count) = each((80, 14), (128, 22))
-  var layout = Layout(Grid { width: 128, height })
-  Scheme.across_first.apply(edit layout)
+  layout = layout_of(Grid { width: 128, height }, [], scheme: :across_first)
   var network = Network(layout, 1)
   network.spring_trap(Survey.of(layout).circle())
   run_watched(edit network, Settings { crowding: 0 }, 6)
@@ -223,11 +216,11 @@ test "knots are found whenever some worms can never arrive, as the layout change
   is_roomy: Bool,
 ) {
   set_time_limit(2m)
-  grid = if is_roomy { Grid { width: 9, height: 7 } } else { Grid { width: 5, height: 4 } }
+  grid = if is_roomy { Grid { width: 9, height: 7 } } else { tiny }
   var layout = Layout(grid), network = Network(layout, seed)
   for change in changes {
     tie_a_knot(edit network)
-    samples.apply(edit layout, change)
+    layout = changed(layout, [change])
     network.lay_out(layout)
     expect_plain_jams(network)
   }
@@ -249,7 +242,7 @@ const no_more = Settings { crowding: 0 }
 // from 1, and each leg of its route is a heading and a number of links.
 pub fn lone_worm(column: Int, row: Int, legs: [(Heading, Size)], moves: Int) -> Network {
   headings = legs.flat_map(((heading, links)) => List.filled(links, heading))
-  route = samples.walk(medium, medium.junction_at(column - 1, row - 1), headings)
+  route = samples.walk(medium, junction_in(medium, column, row), headings)
   var network = Network(Layout(medium), 1)
   _ = network.traffic.send(Worm(route, 3))
   run(edit network, no_more, moves)
@@ -258,20 +251,16 @@ pub fn lone_worm(column: Int, row: Int, legs: [(Heading, Size)], moves: Int) -> 
 
 // Makes a change, and returns what came of it.
 fn change(edit network: Network, change: Change) -> List<Event> {
-  var layout = copy network.traffic.layout
-  samples.apply(edit layout, change)
-  network.lay_out(layout)
+  network.lay_out(changed(network.traffic.layout, [change]))
   network.take_events()
 }
-
-fn cut_at(column: u8, row: u8, heading: Heading) -> Change { :cut(column - 1, row - 1, heading) }
 
 fn links_left(network: Network) -> Size? { network.traffic.worms.get(0)?.links_left() }
 
 test "a worm goes round a link that's cut ahead of it, and is delivered" {
   var network = lone_worm(2, 4, [(:east, 8)], 3)
   expect links_left(network) == 5
-  expect change(edit network, cut_at(7, 4, :east)) == [Event.detoured(0)]
+  expect change(edit network, :cut(7, 4, :east)) == [Event.detoured(0)]
   expect links_left(network) == 7
 
   run(edit network, no_more, 9)
@@ -279,12 +268,12 @@ test "a worm goes round a link that's cut ahead of it, and is delivered" {
   network.tick(no_more)
   expect network.tally.delivered == 1
   expect network.take_events() is [:delivered(worm)]
-    and worm.receiver(medium) == medium.junction_at(9, 3)
+    and worm.receiver(medium) == junction_in(medium, 10, 4)
 }
 
 test "a worm keeps its detour when the old way opens again" {
   var network = lone_worm(2, 4, [(:east, 8)], 3)
-  _ = change(edit network, cut_at(7, 4, :east))
+  _ = change(edit network, :cut(7, 4, :east))
   detour = network.traffic.worms[0]
   network.lay_out(Layout(medium))
   expect network.traffic.worms[0] == detour and links_left(network) == 7
@@ -295,7 +284,7 @@ test "a ban at one junction sends a worm by another route that's as short" {
   var network = lone_worm(2, 4, [(:east, 6), (:south, 3)], 2)
   route = network.traffic.worms[0].route
   expect links_left(network) == 7
-  expect change(edit network, :ban_at(7, 3, :east_south)) == [Event.detoured(0)]
+  expect change(edit network, :ban_at(8, 4, :east_south)) == [Event.detoured(0)]
   expect links_left(network) == 7 and network.traffic.worms[0].route != route
 }
 
@@ -313,18 +302,18 @@ test "a detour may be 8 links longer than what was left, and no more" {
 test "each change may add 8 links to what was left just before it" {
   var network = lone_worm(20, 1, [(:south, 3), (:east, 8)], 2)
   _ = change(edit network, :cut_seam(:side))
-  for heading in [Heading.east, :north] { _ = change(edit network, cut_at(4, 4, heading)) }
+  for heading in [Heading.east, :north] { _ = change(edit network, :cut(4, 4, heading)) }
   expect links_left(network) == 19
 }
 
 test "a worm takes one detour after another, until its receiver is cut off" {
   var network = lone_worm(2, 4, [(:east, 8)], 3)
   for (heading, links) in [(Heading.west, 7), (:north, 7), (:south, 9)] {
-    _ = change(edit network, cut_at(10, 4, heading))
+    _ = change(edit network, :cut(10, 4, heading))
     expect links_left(network) == links
   }
 
-  expect change(edit network, cut_at(10, 4, :east)) is [:recalled(_)]
+  expect change(edit network, :cut(10, 4, :east)) is [:recalled(_)]
   run(edit network, no_more, 20)
   expect network.traffic.worms.is_empty() and network.tally == Tally {}
 }
@@ -332,7 +321,7 @@ test "a worm takes one detour after another, until its receiver is cut off" {
 test "a cut behind a worm or beside its way leaves it as it was" {
   var network = lone_worm(2, 4, [(:east, 8)], 5)
   worm = network.traffic.worms[0]
-  for cut in [cut_at(2, 4, :east), cut_at(8, 5, :east)] {
+  for cut in [Change.cut(2, 4, :east), :cut(8, 5, :east)] {
     expect change(edit network, cut).is_empty() and network.traffic.worms[0] == worm
   }
 }
@@ -350,14 +339,14 @@ test "second lanes at a seam move the way beyond it over to them, and their goin
 
 test "a detour takes no notice of the lanes that other worms hold" {
   var network = lone_worm(2, 4, [(:east, 8)], 0)
-  for row in [2, 4] {
+  for row in [3, 5] {
     _ = network.traffic.send(
-      Worm(samples.walk(medium, medium.junction_at(4, row), List.filled(9, Heading.east)), 9)
+      Worm(samples.walk(medium, junction_in(medium, 5, row), List.filled(9, Heading.east)), 9)
     )
   }
 
   run(edit network, no_more, 4)
-  expect change(edit network, cut_at(7, 4, :east)) == [Event.detoured(0)]
+  expect change(edit network, :cut(7, 4, :east)) == [Event.detoured(0)]
   expect links_left(network) == 6
 }
 
@@ -365,11 +354,15 @@ test "a detour takes no notice of the lanes that other worms hold" {
 // is waiting to go straight on, behind a worm that's queued at an older knot.
 fn all_but_knotted() -> Network {
   var network = open_network()
-  grid = network.traffic.layout.grid
-  network.spring_trap(samples.walk(grid, 1, [:east, :south, :west, :north]))
-  _ = network.traffic.send(Worm(samples.walk(grid, 25, [:north, :north]), 3))
-  for worm in samples.chasing_round_a_square(grid, 25, 1, 3)[..3] { _ = network.traffic.send(worm) }
-  _ = network.traffic.send(Worm(samples.walk(grid, 37, [:north, :north, :east, :east]), 3))
+  corner = junction_in(small, 2, 3)
+  network.spring_trap(samples.walk(small, junction_in(small, 2, 1), [:east, :south, :west, :north]))
+  _ = network.traffic.send(Worm(samples.walk(small, corner, [:north, :north]), 3))
+  for worm in samples.chasing_round_a_square(small, corner, 1, 3)[..3] {
+    _ = network.traffic.send(worm)
+  }
+
+  fourth = samples.walk(small, junction_in(small, 2, 4), [:north, :north, :east, :east])
+  _ = network.traffic.send(Worm(fourth, 3))
   run(edit network, no_more, 30)
   network
 }
@@ -378,7 +371,7 @@ test "a knot that a detour closes is counted once, and has 40 ticks from then" {
   var network = all_but_knotted()
   expect network.tally.knots == 1 and network.stuck.size == 9
 
-  expect change(edit network, :ban_at(1, 1, :north_east)) == [Event.detoured(8)]
+  expect change(edit network, :ban_at(2, 2, :north_east)) == [Event.detoured(8)]
   expect network.tally.knots == 2 and network.knots.map(knot => network.age_of(knot)) == [29, 0]
 
   run(edit network, no_more, 40)
@@ -388,19 +381,17 @@ test "a knot that a detour closes is counted once, and has 40 ticks from then" {
 }
 
 test "a knot keeps its age and isn't counted again, if its worms' detours only change further on" {
-  var network = open_network(), layout = copy network.traffic.layout
+  var network = open_network()
   for corner, heading in Heading.all {
-    from = [25, 26, 38, 37][corner]
+    (column, row) = [(2, 3), (3, 3), (3, 4), (2, 4)][corner]
+    from = junction_in(small, column, row)
     turned = Heading.all[(corner + 1) % 4]
-    _ = network.traffic.send(
-      Worm(samples.walk(layout.grid, from, [heading, turned, turned, turned]), 3)
-    )
+    _ = network.traffic.send(Worm(samples.walk(small, from, [heading, turned, turned, turned]), 3))
   }
 
   run(edit network, no_more, 30)
-  layout.cut(layout.grid.link(50, :south), true)
-  network.lay_out(layout)
-  expect network.take_events() == [Event.detoured(0)] and network.tally.knots == 1
+  expect change(edit network, :cut(3, 5, :south)) == [Event.detoured(0)]
+    and network.tally.knots == 1
   expect network.knots.map(knot => network.age_of(knot)) == [29]
 }
 
@@ -409,16 +400,14 @@ test "a knot keeps its age and isn't counted again, if its worms' detours only c
 test "on Vast, cutting the side seam gives some long trips detours, and West first gives many" {
   set_time_limit(2m)
   pattern = each(Pattern.nearby, Pattern.transpose)
-  var layout = Layout(samples.vast), network = Network(layout, 1)
+  var network = Network(Layout(vast), 1)
   while network.traffic.worms.size <= 2000 { network.tick(Settings { pattern }) }
   _ = network.take_events()
   events = change(edit network, :cut_seam(:side))
   expect events.any(event => event is :recalled(_))
   expect events.any(event => event is :detoured(_)) == (pattern == :transpose)
 
-  layout.cut_seam(:side, true)
-  Scheme.west_first.apply(edit layout)
-  network.lay_out(layout)
+  network.lay_out(layout_of(vast, [:cut_seam(:side)], scheme: :west_first))
   expect network.take_events().count(event => event is :detoured(_)) > 50
 }
 
@@ -433,12 +422,12 @@ test "in traffic, each worm is left alone, or takes the slow model's detour, or 
   seed: u8,
 ) {
   set_time_limit(2m)
-  var network = Network(Layout(Grid { width: 5, height: 4 }), seed)
+  var network = Network(Layout(tiny), seed)
   for changes in layouts {
     run(edit network, Settings { crowding: 70, length: 4 }, 5)
     _ = network.take_events()
     before = network.traffic.worms
-    layout = Sample { width: 5, height: 4, changes }.layout()
+    layout = layout_of(tiny, changes)
     (earlier, count) = (tight_rings(network), network.tally.knots)
     network.lay_out(layout)
     expect_plain_jams(network)

@@ -1,14 +1,8 @@
-import ./samples { small }
+import ./samples { junction_in, small }
 
-// Columns and rows count from 1 here.
 fn transpose_on(grid: Grid, column: Int, row: Int) -> (Int, Int)? {
   var rng = random.new(1)
-  to = try Pattern.transpose.receiver(
-    grid,
-    grid.junction_at(column - 1, row - 1),
-    Seam.all,
-    edit rng,
-  )
+  to = try Pattern.transpose.receiver(grid, junction_in(grid, column, row), Seam.all, edit rng)
   (grid.column_number(to), grid.row_number(to))
 }
 
@@ -32,11 +26,11 @@ fn receivers_of(pattern: Pattern, grid: Grid, from: Junction) -> List<Junction> 
 }
 
 test "Hot spot sends one message in ten to the middle, and the rest nearby" {
-  (grid, from) = (samples.vast, samples.vast.junction_at(20, 20))
+  (grid, from) = (samples.vast, junction_in(samples.vast, 21, 21))
   receivers = receivers_of(:hot_spot, grid, from)
   others = receivers.filter(to => (grid.column_number(to), grid.row_number(to)) != (65, 41))
   expect 900 < receivers.size - others.size < 1100
-  expect others.all(to => 8 <= grid.column(to) <= 32 and 8 <= grid.row(to) <= 32)
+  expect others.all(to => 9 <= grid.column_number(to) <= 33 and 9 <= grid.row_number(to) <= 33)
   expect Set.of(others).size == 25 * 25 - 1
 }
 

@@ -1,10 +1,10 @@
-import ./samples { Change, LongSample, Sample }
+import ./samples {
+  Change, LongSample, Sample, banning, both_cut, both_doubled, large, layout_of, small, tiny,
+}
 import ./turns { Turn }
 
 test "with every turn banned, a junction reaches just its own row and column" {
-  var layout = Layout(Grid { width: 5, height: 4 })
-  for turn in Turn.all { layout.ban_everywhere(turn, true) }
-  reach = Reach.of(layout)
+  reach = Reach.of(layout_of(tiny, banning(Turn.all)))
   expect reach.joined == 20 * (4 + 3) and reach.pairs == 20 * 19
   expect reach.stranded == Trip { from: 12, to: 6 }
 }
@@ -21,7 +21,7 @@ test "a stranded pair really has no route" (sample: Sample) {
 test "the trips that have a route are counted as a slow search counts them" (
   changes: List<Change>,
 ) {
-  layout = Sample { width: 4, height: 3, changes }.layout()
+  layout = layout_of(Grid { width: 4, height: 3 }, changes)
   joined = List.filled_by(
     12,
     from => List
@@ -67,14 +67,13 @@ test "so it is on a long grid" (sample: LongSample) {
 }
 
 fn count_on(grid: Grid, changes: [Change]) -> (Int, Int, Trip?) {
-  reach = Reach.of(samples.across_first(grid, changes))
+  reach = Reach.of(layout_of(grid, changes, scheme: :across_first))
   (reach.pairs - reach.joined, reach.pairs, reach.stranded)
 }
 
 test "one cut between cut seams strands every trip that would cross it" {
-  changes: List<Change> = [:cut_seam(:side), :cut_seam(:top), :cut(9, 1, :east)]
-  expect count_on(Grid { width: 56, height: 36 }, changes)
-    == (33_120, 4_062_240, Trip { from: 65, to: 66 })
+  changes = both_cut + [Change.cut(10, 2, :east)]
+  expect count_on(large, changes) == (33_120, 4_062_240, Trip { from: 65, to: 66 })
   expect count_on(samples.vast, changes) == (188_800, 104_847_360, Trip { from: 137, to: 138 })
 }
 
@@ -85,11 +84,9 @@ test "cutting the vast grid in two strands every trip between its halves" {
 }
 
 test "second lanes at both seams strand no trip on the vast grid, but can with two cuts" {
-  doubled: List<Change> = [:double(:side), :double(:top)]
-  expect count_on(samples.vast, doubled) == (0, 104_847_360, none)
+  expect count_on(samples.vast, both_doubled) == (0, 104_847_360, none)
 
-  small = Grid { width: 12, height: 8 }
-  cuts: List<Change> = [:cut(5, 3, :east), :cut(8, 4, :south)]
+  cuts: List<Change> = [:cut(6, 4, :east), :cut(9, 5, :south)]
   expect count_on(small, cuts) == (0, 9120, none)
-  expect count_on(small, cuts + doubled) is (18, 9120, some(_))
+  expect count_on(small, cuts + both_doubled) is (18, 9120, some(_))
 }

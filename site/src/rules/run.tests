@@ -3,7 +3,9 @@ import ./layout { Layout }
 import ./network { TypicalLength }
 import ./patterns { Pattern }
 import ./reach { Reach }
-import ./samples { Sample, medium, small }
+import ./samples {
+  Sample, both_cut, both_doubled, changed, junction_in, layout_of, medium, small, tiny,
+}
 import ./schemes { Scheme }
 
 fn run_through(layout: Layout, workload: Workload, load: Load) -> Run {
@@ -95,11 +97,10 @@ test "a load comes to the same as in a slow model" (
   set_time_limit(2m)
 
   // A trial can't be run while trips are stranded, so the changes that would do that are left out.
-  var layout = Sample { ..sample, changes: [] }.layout()
+  var layout = Layout(sample.grid())
   for change in sample.changes {
-    var changed = copy layout
-    samples.apply(edit changed, change)
-    if Reach.of(changed).stranded is none { layout = changed }
+    next = changed(layout, [change])
+    if Reach.of(next).stranded is none { layout = next }
   }
 
   _ = expect_the_model(layout, Workload { grid: layout.grid, pattern, length }, load)
@@ -107,7 +108,7 @@ test "a load comes to the same as in a slow model" (
 
 test "a load that queues at its senders still delivers every message, as in the model" {
   set_time_limit(2m)
-  layout = samples.walled(Grid { width: 5, height: 4 }, :west_first)
+  layout = layout_of(tiny, both_cut, scheme: :west_first)
   point =
     expect_the_model(layout, Workload { grid: layout.grid, pattern: :hot_spot, length: 24 }, 50)
   expect point.delivered == point.made and point.total_delay > 3 * point.total_alone
@@ -122,7 +123,7 @@ test "a load ends in the tick that a knot is tight, as in the model, and has no 
 
 // At this load the messages are too few to meet.
 test "alone, a message takes a tick for each link and each segment" {
-  layout = samples.walled(Grid { width: 3, height: 3 }, :across_first)
+  layout = layout_of(Grid { width: 3, height: 3 }, both_cut, scheme: :across_first)
   workload = Workload { grid: layout.grid, pattern: :transpose, length: 7 }
   trips = List.filled_by(1000, tick => workload.trips_at(1, tick)).flat_map(it => it)
   links = trips.sum(trip => 2 * (layout.grid.column(trip.from) - layout.grid.row(trip.from)).abs())
@@ -133,9 +134,9 @@ test "alone, a message takes a tick for each link and each segment" {
 }
 
 test "on Small, column 3, row 7 sends to column 7, row 3, which takes 15 ticks alone" {
-  survey = Survey.of(samples.walled(small, :across_first))
+  survey = Survey.of(layout_of(small, both_cut, scheme: :across_first))
   workload = Workload { grid: small, pattern: :transpose, length: 7 }
-  trip = Trip { from: small.junction_at(2, 6), to: small.junction_at(6, 2) }
+  trip = Trip { from: junction_in(small, 3, 7), to: junction_in(small, 7, 3) }
   var took = List<Int>()
   for load in 1..=5 {
     var run = Run(survey, workload, load), made_at = Map<WormId, Int>()
@@ -159,9 +160,9 @@ test "on Small, column 3, row 7 sends to column 7, row 3, which takes 15 ticks a
 }
 
 test "each layout is given the workload's messages, in order and at their ticks" {
-  var layout = samples.walled(small, each(Scheme.across_first, Scheme.odd_even))
+  var layout = layout_of(small, both_cut, scheme: each(Scheme.across_first, Scheme.odd_even))
   if each(true, false) {
-    layout = samples.across_first(small, [:double(:side), :double(:top)])
+    layout = layout_of(small, both_doubled, scheme: :across_first)
   }
 
   workload = Workload { grid: small, pattern: :hot_spot, length: 5 }

@@ -1,11 +1,21 @@
-// Layouts for tests: small ones of every kind to generate, and large ones to work on by hand.
+// Layouts and worms for tests: small ones of every kind to generate, and large ones to work on by
+// hand. Columns and rows count from 1, as they do on the page.
 import ./grid { Grid, Heading, Junction, Lane, Seam }
 import ./layout { Layout }
 import ./schemes { Scheme }
 import ./turns { Turn }
 import ./worm { Length, Worm }
 
-pub type SmallSide = Int where 3 <= it <= 5
+pub const tiny = Grid { width: 5, height: 4 }
+pub const small = Grid { width: 12, height: 8 }
+pub const medium = Grid { width: 24, height: 16 }
+pub const large = Grid { width: 56, height: 36 }
+pub const vast = Grid { width: 128, height: 80 }
+
+// The grid wraps around, so any column and row will do.
+pub fn junction_in(grid: Grid, column: Int, row: Int) -> Junction {
+  grid.junction_at(column - 1, row - 1)
+}
 
 pub type Change =
   | ban_everywhere(Turn)
@@ -14,60 +24,53 @@ pub type Change =
   | cut_seam(Seam)
   | double(Seam)
 
-pub data Sample { width: SmallSide, height: SmallSide, changes: List<Change> }
+pub const both_cut: List<Change> = [:cut_seam(:side), :cut_seam(:top)]
+pub const both_doubled: List<Change> = [:double(:side), :double(:top)]
 
-pub fn Sample.layout(self) -> Layout {
-  var layout = Layout(Grid { width: @width, height: @height })
-  for change in @changes { apply(edit layout, change) }
+// Cuts both of the vast grid's seams, and so many of the links between its two halves.
+pub fn down_the_middle(rows: Size) -> List<Change> {
+  both_cut + List.filled_by(rows, k => Change.cut(64, u8(k + 1), :east))
+}
+
+pub fn banning(turns: [Turn]) -> List<Change> { turns.map(turn => Change.ban_everywhere(turn)) }
+
+pub fn changed(take layout: Layout, changes: [Change]) -> Layout {
+  grid = layout.grid
+  for change in changes {
+    match change {
+      :ban_everywhere(turn) => layout.ban_everywhere(turn, true)
+      :ban_at(column, row, turn) => layout.ban_at(junction_in(grid, column, row), turn, true)
+      :cut(column, row, heading) =>
+        layout.cut(grid.link(junction_in(grid, column, row), heading), true)
+      :cut_seam(seam) => layout.cut_seam(seam, true)
+      :double(seam) => layout.double(seam, true)
+    }
+  }
+
   layout
 }
 
-pub fn apply(edit layout: Layout, change: Change) {
-  grid = layout.grid
-  match change {
-    :ban_everywhere(turn) => layout.ban_everywhere(turn, true)
-    :ban_at(column, row, turn) => layout.ban_at(grid.junction_at(column, row), turn, true)
-    :cut(column, row, heading) =>
-      layout.cut(grid.link(grid.junction_at(column, row), heading), true)
-    :cut_seam(seam) => layout.cut_seam(seam, true)
-    :double(seam) => layout.double(seam, true)
-  }
+// A fresh layout, which is given the scheme and then the changes.
+pub fn layout_of(grid: Grid, changes: [Change], scheme: Scheme = :anything_goes) -> Layout {
+  var layout = Layout(grid)
+  scheme.apply(edit layout)
+  changed(layout, changes)
 }
+
+// A test that has a Sample or a LongSample as a parameter is tried on many layouts.
+pub type SmallSide = Int where 3 <= it <= 5
+pub data Sample { width: SmallSide, height: SmallSide, changes: List<Change> }
+
+pub fn Sample.grid(self) -> Grid { Grid { width: @width, height: @height } }
+
+pub fn Sample.layout(self) -> Layout { layout_of(@grid(), @changes) }
 
 // A grid that's long enough for routes of over a hundred links, with a scheme to start from.
 pub data LongSample { is_upright: Bool, breadth: SmallSide, scheme: Scheme, changes: List<Change> }
 
 pub fn LongSample.layout(self) -> Layout {
   (width, height) = if @is_upright { (Int(@breadth), 113) } else { (113, Int(@breadth)) }
-  var layout = Layout(Grid { width, height })
-  @scheme.apply(edit layout)
-  for change in @changes { apply(edit layout, change) }
-  layout
-}
-
-pub const small = Grid { width: 12, height: 8 }
-pub const medium = Grid { width: 24, height: 16 }
-pub const large = Grid { width: 56, height: 36 }
-pub const vast = Grid { width: 128, height: 80 }
-
-pub fn across_first(grid: Grid, changes: [Change]) -> Layout {
-  var layout = Layout(grid)
-  Scheme.across_first.apply(edit layout)
-  for change in changes { apply(edit layout, change) }
-  layout
-}
-
-pub fn walled(grid: Grid, scheme: Scheme) -> Layout {
-  var layout = Layout(grid)
-  scheme.apply(edit layout)
-  for seam in Seam.all { layout.cut_seam(seam, true) }
-  layout
-}
-
-// Cuts both of the vast grid's seams, and so many of the links between its two halves.
-pub fn down_the_middle(rows: Size) -> List<Change> {
-  seams: List<Change> = [:cut_seam(:side), :cut_seam(:top)]
-  seams + List.filled_by(rows, row => Change.cut(63, u8(row), :east))
+  layout_of(Grid { width, height }, @changes, scheme: @scheme)
 }
 
 pub fn open_lanes(layout: Layout) -> List<Lane> {

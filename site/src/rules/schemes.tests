@@ -1,11 +1,11 @@
 import ./grid { Heading }
+import ./samples { junction_in, layout_of, medium, small }
 
 // What the student can choose for a whole grid.
 data Rules { scheme: Scheme, turns: List<(Turn, Bool)>, cut: List<Seam>, doubled: List<Seam> }
 
 fn Rules.on(self, grid: Grid) -> Layout {
-  var layout = Layout(grid)
-  @scheme.apply(edit layout)
+  var layout = layout_of(grid, [], scheme: @scheme)
   for (turn, is_banned) in @turns { layout.ban_everywhere(turn, is_banned) }
   for seam in @cut { layout.cut_seam(seam, true) }
   for seam in @doubled { layout.double(seam, true) }
@@ -16,7 +16,7 @@ fn Rules.on(self, grid: Grid) -> Layout {
 data Exception { column: u8, row: u8, turn: Turn, heading: Heading }
 
 fn Exception.apply(self, edit layout: Layout) {
-  junction = layout.grid.junction_at(@column, @row)
+  junction = junction_in(layout.grid, @column, @row)
   link = layout.grid.link(junction, @heading)
   layout.ban_at(junction, @turn, not layout.bans_at(junction).has(@turn))
   layout.cut(link, not layout.is_cut(link))
@@ -26,7 +26,6 @@ test "another grid gets all the rules, and none of the exceptions" (
   rules: Rules,
   exceptions: [Exception?; 3],
 ) {
-  (small, medium) = (Grid { width: 12, height: 8 }, Grid { width: 24, height: 16 })
   for (from, to) in [(small, medium), (medium, small)] {
     var layout = rules.on(from)
     for exception in exceptions {

@@ -1,4 +1,5 @@
 import ./grid { Grid }
+import ./samples { both_cut, both_doubled, layout_of, medium }
 
 // The worms that ten rounds of sending put on an empty grid.
 fn sent_on(layout: Layout, settings: Settings) -> List<Worm> {
@@ -8,11 +9,7 @@ fn sent_on(layout: Layout, settings: Settings) -> List<Worm> {
 }
 
 test "a message goes up to 12 columns and 12 rows each way, and no further" {
-  var layout = Layout(Grid { width: 60, height: 40 })
-  if each(true, false) {
-    for seam in Seam.all { layout.cut_seam(seam, true) }
-  }
-
+  layout = layout_of(Grid { width: 60, height: 40 }, each(both_cut, []))
   worms = sent_on(layout, Settings {})
   across = worms.map(worm => worm.route.sum(lane => lane.heading.dx))
   down = worms.map(worm => worm.route.sum(lane => lane.heading.dy))
@@ -21,7 +18,7 @@ test "a message goes up to 12 columns and 12 rows each way, and no further" {
 
 // There are 1,536 first lanes, and a fifth of those would hold 34.1 worms of length 9.
 test "the crowd and the worms' lengths follow the settings" {
-  var traffic = Traffic(Layout(Grid { width: 24, height: 16 }))
+  var traffic = Traffic(Layout(medium))
   var senders = Senders(traffic.layout, 1)
   for _ in 0..20 {
     _ = senders.send(edit traffic, Settings { crowding: 20, length: 9 })
@@ -32,8 +29,7 @@ test "the crowd and the worms' lengths follow the settings" {
 }
 
 test "a trip starts in the first lanes, and crosses one doubled seam at most" {
-  var layout = Layout(Grid { width: 24, height: 16 })
-  for seam in Seam.all { layout.double(seam, true) }
+  layout = layout_of(medium, both_doubled)
   worms = sent_on(layout, Settings { crowding: 80 })
   expect not worms.any(worm => worm.route[0].is_second)
   crossings = worms.map(

@@ -1,6 +1,6 @@
 import ./grid { Grid, Seam }
 import ./reach { Reach }
-import ./samples { Sample }
+import ./samples { Change, Sample, banning, changed, layout_of }
 import ./schemes { Scheme }
 
 fn circle_of(layout: Layout) -> List<Lane> { Survey.of(layout).circle() }
@@ -10,11 +10,10 @@ test "the circle that's shown is a square, then a figure of eight, then one roun
   expect circle_of(layout).size == 4 * 3
   expect circle_of(layout).all(lane => layout.grid.distance(lane.from, layout.grid.center()) <= 4)
 
-  layout.ban_everywhere(:east_south, true)
-  layout.ban_everywhere(:south_east, true)
+  layout = changed(layout, banning([:east_south, :south_east]))
   expect circle_of(layout).size == 8 * 3
 
-  Scheme.across_first.apply(edit layout)
+  layout = layout_of(layout.grid, [], scheme: :across_first)
   expect circle_of(layout).size == 12 and circle_of(layout).all(lane => lane.heading.dx == 0)
 }
 
@@ -24,13 +23,12 @@ test "a circle is left small where there's no room to enlarge it" {
 
 test "each textbook scheme is knot-free and joins every pair, once the seams are dealt with" {
   scheme = each(Scheme.all.filter(it => it != :anything_goes))
-  var layout = Layout(Grid { width: 8, height: 6 })
-  scheme.apply(edit layout)
+  var layout = layout_of(Grid { width: 8, height: 6 }, [], scheme: scheme)
   expect Scheme.all.filter(it => it.is_followed_by(layout)) == [scheme]
   expect not Survey.of(layout).is_knot_free()
 
   for seam in Seam.all {
-    if each(true, false) { layout.double(seam, true) } else { layout.cut_seam(seam, true) }
+    layout = changed(layout, [each(Change.double(seam), Change.cut_seam(seam))])
   }
 
   expect Survey.of(layout).is_knot_free()

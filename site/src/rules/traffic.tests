@@ -1,5 +1,5 @@
 import ./grid { Grid, Heading, Junction }
-import ./samples
+import ./samples { layout_of }
 import ./worm { Length }
 
 const six_by_five = Grid { width: 6, height: 5 }
@@ -61,9 +61,7 @@ test "a stream of younger worms can't keep an older one waiting" {
 }
 
 test "a route is refused if it takes a banned turn, turns back or has a gap" {
-  var layout = Layout(six_by_five)
-  layout.ban_at(7, :east_south, true)
-  var traffic = Traffic(layout)
+  var traffic = Traffic(layout_of(six_by_five, [:ban_at(2, 2, :east_south)]))
   expect traffic.send(worm_along(6, [:east, :south], 3)) is none
   expect traffic.send(worm_along(6, [:east, :west], 3)) is none
   expect traffic.send(Worm([Lane { from: 6, heading: :east }, Lane { from: 8, heading: :east }], 3))
@@ -73,12 +71,12 @@ test "a route is refused if it takes a banned turn, turns back or has a gap" {
 
 // Only the second worm's last segment is still round its turn.
 test "a new ban recalls the worm that has yet to clear that turn, and spares one that's past it" {
-  var layout = Layout(six_by_five), traffic = Traffic(layout)
+  var traffic = Traffic(Layout(six_by_five))
   _ = traffic.send(worm_along(0, [:east, :south, :south, :south], 2))
   _ = traffic.send(worm_along(2, [:east, :east, :south, :south], 2))
   for _ in 0..4 { _ = traffic.tick() }
 
-  layout.ban_everywhere(:east_south, true)
+  layout = layout_of(six_by_five, [:ban_everywhere(:east_south)])
   expect traffic.lay_out(Router(layout)).recalled.size == 1
   expect traffic.worms.keys() == [0] and held_from(traffic) == [7, 13]
 }

@@ -1,32 +1,26 @@
 import ./grid { Grid, Seam }
-import ./samples { Sample }
+import ./samples { Change, Sample, banning, both_cut, changed, layout_of }
 import ./turns { Turn }
 
-fn with_bans(banned: [Turn]) -> Layout {
-  var layout = Layout(Grid { width: 6, height: 5 })
-  for turn in banned { layout.ban_everywhere(turn, true) }
-  layout
-}
+const six_by_five = Grid { width: 6, height: 5 }
 
 test "with every turn banned, a worm can still wait on itself round the world" {
-  expect judge(with_bans(Turn.all)) is :circle(lanes) and lanes.size == 6
+  expect judge(layout_of(six_by_five, banning(Turn.all))) is :circle(lanes) and lanes.size == 6
 }
 
 test "each seam needs a cut or second lanes" {
-  var layout = with_bans([:north_west, :south_west])
   (first, other) = each((Seam.side, Seam.top), (Seam.top, Seam.side))
-  if each(true, false) { layout.double(first, true) } else { layout.cut_seam(first, true) }
+  bans = banning([:north_west, :south_west])
+  layout = layout_of(six_by_five, bans + [each(Change.double(first), Change.cut_seam(first))])
   expect judge(layout) is :circle(_)
-
-  if each(true, false) { layout.double(other, true) } else { layout.cut_seam(other, true) }
-  expect judge(layout) is :knot_free(_)
+  expect judge(changed(layout, [each(Change.double(other), Change.cut_seam(other))]))
+    is :knot_free(_)
 }
 
 // This is Glass and Ni's result, from "The Turn Model for Adaptive Routing" (1992).
 test "of the 16 ways to ban one turn of each hand, the 4 that ban a turn and its reverse still knot" {
   (right, left) = (Turn.all[each(0..4)], Turn.all[each(4..8)])
-  var layout = with_bans([right, left])
-  for seam in Seam.all { layout.cut_seam(seam, true) }
+  layout = layout_of(six_by_five, banning([right, left]) + both_cut)
   expect (judge(layout) is :circle(_)) == (right.from == left.to and right.to == left.from)
 }
 

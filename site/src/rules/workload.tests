@@ -17,7 +17,7 @@ test "messages are made for 1,000 ticks" {
 }
 
 test "Nearby takes no notice of seams, so the first column sends to the last" {
-  grid = Grid { width: 56, height: 36 }
+  grid = samples.large
   trips = all_trips(Workload { grid, pattern: :nearby, length: 7 }, 2)
   expect trips.any(trip => grid.column(trip.from) == 0 and grid.column(trip.to) == 55)
   expect trips.all(trip => grid.distance(trip.from, trip.to) <= 24)
