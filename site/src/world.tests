@@ -1,11 +1,9 @@
 import shading { vec2 }
 import ./look/worms { Sight }
-import ./rules/detours { fewest_links_left }
 import ./rules/grid { Heading }
+import ./rules/models { fewest_links_left, is_open_to }
 import ./rules/network { lone_worm }
-import ./rules/samples { Change, layout_of, medium, tiny }
-
-const no_more = Settings { crowding: 0 }
+import ./rules/samples { Change, layout_of, medium, no_more, tiny }
 
 // A worm is going east along row 4 from column 2 to column 10, and has made so many moves.
 fn world_after(moves: Int) -> World { world_with([(:east, 8)], moves) }
@@ -153,7 +151,7 @@ test "in any traffic, a change dissolves the worms that are drawn on it, and spa
     if is_paused { expect sight.middles == worm.route[worm.tail()..worm.nose()] }
     if sight.offends(second.layout) {
       expect after is none
-    } else if network.is_open_to(second.layout, worm) {
+    } else if is_open_to(second.layout, worm) {
       expect after == worm
     } else {
       expect after?.links_left() == fewest_links_left(second.layout, worm)

@@ -1,6 +1,7 @@
 import random
 import ./grid { Grid }
-import ./network { Network, Settings, is_open_to }
+import ./models { fewest_links_left, is_open_to }
+import ./network { Network, Settings }
 import ./patterns { Pattern }
 import ./samples {
   Change, Sample, banning, both_doubled, changed, junction_in, layout_of, medium, vast,
@@ -66,48 +67,6 @@ test "a worm goes back into one of its own lanes only if its tail will have left
   expect detour_on(layout, after_moves(route, 6, 2)) is none
 }
 
-// Each segment lies through the junction that its lane leaves, and the last one is no exception.
-pub fn lies_round_a_ban(layout: Layout, worm: Worm) -> Bool {
-  for step in max(worm.tail(), 1)..worm.nose() {
-    (from, to) = (worm.route[step - 1], worm.route[step])
-    turn = Turn.all.first_where(it => it.from == from.heading and it.to == to.heading) else continue
-    if layout.bans_at(to.from).has(turn) { return true }
-  }
-
-  false
-}
-
-// The links in a shortest detour, found slowly by growing every route a lane at a time. Each lane
-// is reached as soon as it can be, and never while the worm's own body is still in it.
-pub fn fewest_links_left(layout: Layout, worm: Worm) -> Int? {
-  if lies_round_a_ban(layout, worm) { return none }
-  (lanes, gone) = (samples.open_lanes(layout), worm.route[..worm.nose()])
-  for step in worm.tail()..worm.nose() {
-    if not lanes.has(gone[step]) { return none }
-    if step > worm.tail() and not layout.permits(gone[step - 1], gone[step]) { return none }
-  }
-
-  receiver = layout.grid.end_of(worm.route[worm.route.size - 1])
-  var routes: List<List<Lane>> = [gone], reached = Set<Lane>()
-  for links in 0..=worm.route.size - gone.size + 8 {
-    for route in replace(edit routes, []) {
-      if route.last() is some(last) and layout.grid.end_of(last) == receiver { return links }
-      for lane in lanes {
-        is_permitted = if route.last() is some(last) {
-          layout.permits(last, lane)
-        } else {
-          lane.from == worm.route[0].from and not lane.is_second
-        }
-
-        is_its_own = route[max(route.size - worm.length, 0)..].has(lane)
-        if is_permitted and not is_its_own and reached.add(lane) { routes.push(route + [lane]) }
-      }
-    }
-  }
-
-  none
-}
-
 // On an empty grid, it has to go the whole way without waiting once.
 fn expect_to_arrive_alone(layout: Layout, worm: Worm) {
   var traffic = Traffic(layout)
@@ -145,7 +104,7 @@ fn expect_the_models_detours(before: Sample, later: List<Change>, length: Length
   }
 }
 
-// A search loses track of a lane if its estimate drops, as it once did on crossing a doubled seam.
+// A search would lose track of a lane whose estimate dropped by more.
 test "the estimate of links to go never drops by more than one a move, whatever the seams are" {
   side: List<Change> = each([], [:double(:side)], [:cut_seam(:side)])
   top: List<Change> = each([], [:double(:top)], [:cut_seam(:top)])

@@ -1,8 +1,8 @@
-import ./detours { fewest_links_left, lies_round_a_ban }
 import ./grid { Grid, Heading }
+import ./models { fewest_links_left, is_open_to }
 import ./samples {
-  Change, Sample, banning, both_cut, both_doubled, changed, junction_in, layout_of, medium, small,
-  tiny, vast,
+  Change, Sample, banning, both_cut, both_doubled, changed, junction_in, layout_of, medium, no_more,
+  small, tiny, vast,
 }
 import ./schemes { Scheme }
 import ./survey { Survey }
@@ -37,7 +37,7 @@ test "with no rules, heavy traffic knots and everything stops" {
   expect network.tally.knots == network.knots.size > 0
 }
 
-test "the same traffic flows for good on a knot-free layout, and no message is lost" {
+test "heavy traffic flows for good on a knot-free layout, and no message gives up" {
   scheme = each(Scheme.across_first, Scheme.odd_even)
   var network = Network(layout_of(small, both_doubled, scheme: scheme), 1)
   run(edit network, rush_hour, 400)
@@ -50,17 +50,17 @@ test "the same traffic flows for good on a knot-free layout, and no message is l
 test "a knot snaps after 40 ticks, if knots may" {
   var network = open_network()
   network.spring_trap(samples.walk(network.traffic.layout.grid, 0, [:east, :south, :west, :north]))
-  run(edit network, Settings { crowding: 0 }, 41)
+  run(edit network, no_more, 41)
   expect network.traffic.worms.size == 4 and network.tally.knots == 1
 
-  network.tick(Settings { crowding: 0 })
+  network.tick(no_more)
   expect network.traffic.worms.is_empty() and network.knots.is_empty()
   expect network.take_events().count(event => event is :snapped(_)) == 4
 }
 
 test "a snap takes the whole jam with it" {
   var network = jammed_network()
-  network.tick(Settings { crowding: 0 })
+  network.tick(no_more)
   expect network.traffic.worms.is_empty()
 }
 
@@ -70,7 +70,7 @@ test "a snap leaves a younger knot alone" {
     network.spring_trap(samples.walk(network.traffic.layout.grid, corner, [
       :east, :south, :west, :north,
     ]))
-    run(edit network, Settings { crowding: 0 }, 25)
+    run(edit network, no_more, 25)
   }
 
   expect network.traffic.worms.keys() == [4, 5, 6, 7] and network.tally.knots == 2
@@ -195,7 +195,7 @@ test "a ring of 14 worms round the vast grid is found, and so is one of 22 round
   layout = layout_of(Grid { width: 128, height }, [], scheme: :across_first)
   var network = Network(layout, 1)
   network.spring_trap(Survey.of(layout).circle())
-  run_watched(edit network, Settings { crowding: 0 }, 6)
+  run_watched(edit network, no_more, 6)
   expect network.knots is [knot] and knot.is_tight and knot.lanes.size == height
   expect network.stuck.size == count and network.tally.knots == 1
 }
@@ -236,10 +236,9 @@ test "knots are found whenever some worms can never arrive, as the layout change
 
 // ## Detours
 
-const no_more = Settings { crowding: 0 }
-
-// One worm of 3 segments on Medium, which has made so many moves. Its sender's column and row count
-// from 1, and each leg of its route is a heading and a number of links.
+// One worm of 3 segments on Medium, which has made so many moves. Each leg of its route is a
+// heading and a number of links. It's here because only this file may put a worm into a Network by
+// hand.
 pub fn lone_worm(column: Int, row: Int, legs: [(Heading, Size)], moves: Int) -> Network {
   headings = legs.flat_map(((heading, links)) => List.filled(links, heading))
   route = samples.walk(medium, junction_in(medium, column, row), headings)
@@ -409,12 +408,6 @@ test "on Vast, cutting the side seam gives some long trips detours, and West fir
 
   network.lay_out(layout_of(vast, [:cut_seam(:side)], scheme: :west_first))
   expect network.take_events().count(event => event is :detoured(_)) > 50
-}
-
-pub fn is_open_to(layout: Layout, worm: Worm) -> Bool {
-  layout.is_open(worm.route[worm.tail()])
-    and layout.permits_all(worm.route[worm.tail()..])
-    and not lies_round_a_ban(layout, worm)
 }
 
 test "in traffic, each worm is left alone, or takes the slow model's detour, or dissolves" (

@@ -1,3 +1,4 @@
+import ./models
 import ./samples {
   Change, LongSample, Sample, banning, both_cut, both_doubled, large, layout_of, small, tiny,
 }
@@ -14,7 +15,7 @@ test "a stranded pair really has no route" (sample: Sample) {
   reach = Reach.of(layout)
   expect (reach.stranded is none) == (reach.joined == reach.pairs)
   if reach.stranded is some(trip) {
-    expect samples.fewest_hops(layout, trip.from, trip.to) is none
+    expect models.fewest_hops(layout, trip.from, trip.to) is none
   }
 }
 
@@ -25,7 +26,7 @@ test "the trips that have a route are counted as a slow search counts them" (
   joined = List.filled_by(
     12,
     from => List
-      .filled_by(12, to => to != from and samples.fewest_hops(layout, from, to) is not none)
+      .filled_by(12, to => to != from and models.fewest_hops(layout, from, to) is not none)
       .count(it => it),
   )
   reach = Reach.of(layout)
@@ -36,11 +37,11 @@ test "the trips that have a route are counted as a slow search counts them" (
 // then has the first sender from the center on.
 fn expect_plain_count(layout: Layout) {
   count = layout.grid.junction_count()
-  onward = samples.onward_lanes(layout)
+  onward = models.onward_lanes(layout)
   var stranded = List<Trip>()
   for k in 0..count {
     from = (layout.grid.center() + k) % count
-    fewest = samples.hops_from(layout, onward, from)
+    fewest = models.hops_from(layout, onward, from)
     for to in 0..count {
       if to != from and fewest[to] is none { stranded.push(Trip { from, to }) }
     }
@@ -61,7 +62,9 @@ test "every trip is counted, and a closest stranded pair is given" (sample: Samp
   expect_plain_count(sample.layout())
 }
 
-test "so it is on a long grid" (sample: LongSample) {
+test "on a long grid too, every trip is counted and a closest stranded pair is given" (
+  sample: LongSample,
+) {
   set_time_limit(5m)
   expect_plain_count(sample.layout())
 }

@@ -14,8 +14,8 @@ fn run_through(layout: Layout, workload: Workload, load: Load) -> Run {
   run
 }
 
-// A slow model, from the ticket's words. A message has a place for each segment, which is a step of
-// its route. That's -1 in the sender, and the route's size in the receiver.
+// A slow model of a load, which moves each segment. A message has a place for each, which is a step
+// of its route. That's -1 in the sender, and the route's size in the receiver.
 data Message { made_at: Int, route: List<Lane>, places: List<Int> }
 
 fn Message.next_lane(self) -> Lane? { @route.get(@places[0] + 1) }

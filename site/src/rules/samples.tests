@@ -2,6 +2,7 @@
 // hand. Columns and rows count from 1, as they do on the page.
 import ./grid { Grid, Heading, Junction, Lane, Seam }
 import ./layout { Layout }
+import ./network { Settings }
 import ./schemes { Scheme }
 import ./turns { Turn }
 import ./worm { Length, Worm }
@@ -105,43 +106,5 @@ pub fn chasing_round_a_square(
   List.filled_by(4, k => Worm(round[k * side..k * side + side + 1], length))
 }
 
-// The length of the shortest route, found slowly by trying every lane after every other.
-pub fn fewest_hops(layout: Layout, from: Junction, to: Junction) -> Int? {
-  lanes = open_lanes(layout)
-  var reached = lanes.filter(lane => lane.from == from and not lane.is_second), hops = 1
-  while not reached.any(lane => layout.grid.end_of(lane) == to) {
-    further = lanes.filter(lane => reached.any(last => last == lane or layout.permits(last, lane)))
-    if further.size == reached.size { return none }
-    (reached, hops) = (further, hops + 1)
-  }
-
-  hops
-}
-
-// For each lane's index, the junction that it ends at and the lanes that it may lead into.
-pub fn onward_lanes(layout: Layout) -> List<(Junction, List<Size>)> {
-  List.filled_by(layout.grid.lane_count(), index => {
-    end = layout.grid.end_of(Lane.at(index))
-    lanes = List.filled_by(8, k => Size(end * 8 + k))
-    (end, lanes.filter(next => layout.permits(Lane.at(index), Lane.at(next))))
-  })
-}
-
-// The same as fewest_hops for each receiver, and quick enough for a large grid.
-pub fn hops_from(layout: Layout, onward: [(Junction, List<Size>)], from: Junction) -> List<Int?> {
-  var front = layout.exits(from).map(lane => lane.index()), hops = 1
-  var is_seen = List.filled(onward.size, false)
-  var fewest: List<Int?> = List.filled(layout.grid.junction_count(), none)
-  while not front.is_empty() {
-    for index in replace(edit front, []) {
-      if fewest[onward[index].0] is none { fewest[onward[index].0] = hops }
-      for next in onward[index].1 {
-        if not replace(edit is_seen[next], true) { front.push(next) }
-      }
-    }
-
-    hops += 1
-  }
-
-  fewest
-}
+// With these settings, no more worms are sent.
+pub const no_more = Settings { crowding: 0 }

@@ -33,7 +33,7 @@ test "on Medium, second lanes cost less than cut seams, and West first costs mor
   expect 4 <= trial_of(layout_of(medium, both_cut, scheme: :west_first), :nearby).carried() <= 6
 }
 
-test "detours have changed none of a trial's figures" {
+test "on Medium, Across first with both seams cut has a delay of 21.3 at 1%, and carries 9%" {
   set_time_limit(2m)
   trial = trial_of(layout_of(medium, both_cut, scheme: :across_first), :nearby)
   expect trial.points[0].made == 535
