@@ -8,10 +8,11 @@ import ./rules/layout { Layout }
 import ./rules/puzzles { Goal, Puzzle }
 import ./rules/reach { Reach, is_slow_to_count }
 import ./rules/schemes { Scheme }
+import ./rules/sizes { GridSize }
 import ./rules/survey { Survey }
 import ./rules/turns { Turn }
 
-pub var layout = Layout(Grid { width: 24, height: 16 })
+pub var layout = Layout(GridSize.medium.grid())
 pub live grid = @layout.grid
 pub live survey = Survey.of(@layout)
 pub var history = no_history()

@@ -3,7 +3,7 @@
 import gpu
 import graphics { RenderPass }
 import shading { Rgb, Vec2, abs, clamp, exp, fract, mix, rgb, saturate, smoothstep, vec2 }
-import ../rules/grid { Heading, Junction, Lane, Seam }
+import ../rules/grid { Heading, Junction, Lane, Seam, longest_side }
 import ../rules/layout { Layout }
 import ../rules/turns { Turn, Turns }
 import ./track { first_offset, first_stop, second_offset }
@@ -70,8 +70,9 @@ fn bit(heading: Heading) -> u32 { u32(1) << Int(heading) }
 pub fn Floor.draw(self, edit pass: RenderPass, view: Viewport) {
   pass.fill(pixel => {
     at = wrapped(pixel.position_2d(), view.period)
-    index = at.y.to_int_clamped(0, 127) * @columns + at.x.to_int_clamped(0, 127)
-    tile = @tiles.items().get(index) else return ground
+    column = at.x.to_int_clamped(0, longest_side - 1)
+    row = at.y.to_int_clamped(0, longest_side - 1)
+    tile = @tiles.items().get(row * @columns + column) else return ground
     from_junction = at.map(fract) - 0.5
     under = tile.color_at(from_junction, view.pixel, @ban_color) + @seams(at, view)
     tile.with_signs(under, from_junction, view.pixel)

@@ -3,7 +3,7 @@
 import gpu
 import graphics { RenderPass }
 import shading { Quad, Rgb, Vec2, abs, black, mix, rgb, saturate, vec2 }
-import ../rules/grid { Grid }
+import ../rules/grid { Grid, Link }
 import ./viewport { Viewport, place_of }
 
 // If these were any brighter, the lens would spill a busy link's light on to its quiet neighbors.
@@ -25,9 +25,10 @@ pub fn Glow.new(grid: Grid, take crossings: List<Int>) -> Glow {
   var bars = List<Bar>()
   for index, count in crossings {
     if count == 0 { continue }
-    along = if index % 2 == 1 { vec2(0, 1) } else { vec2(1, 0) }
+    link = Link.at(index)
+    along = if link.is_vertical { vec2(0, 1) } else { vec2(1, 0) }
     bars.push(Bar {
-      at: place_of(grid, index / 2) + along / 2,
+      at: place_of(grid, link.from) + along / 2,
       along,
       heat: F32(count) / F32(busiest),
     })

@@ -1,17 +1,8 @@
 // The size of the grid, and the traffic on it.
 import ../pace { Sliders }
-import ../rules/grid { Grid, Side }
 import ../rules/patterns { Pattern }
+import ../rules/sizes { GridSize }
 import ../session
-
-pub table GridSize | label: Str | width: Side | height: Side {
-  small            | "Small"    | 12          | 8
-  medium           | "Medium"   | 24          | 16
-  large            | "Large"    | 56          | 36
-  vast             | "Vast"     | 128         | 80
-}
-
-pub fn GridSize.grid(self) -> Grid { Grid { width: @width, height: @height } }
 
 pub view TrafficControls() {
   <section>

@@ -4,11 +4,11 @@ import extra/data_table
 import ../rules/grid { Seam }
 import ../rules/layout { Layout }
 import ../rules/schemes { Scheme }
+import ../rules/sizes { GridSize }
 import ../rules/trial { Trial }
 import ../rules/workload { Workload }
 import ../trials { Row }
 import ./badge { Badge }
-import ./traffic_controls { GridSize }
 
 data Summary {
   number: Int,

@@ -137,9 +137,25 @@ pub fn Grid.distance(self, a: Junction, b: Junction) -> Int {
 // A link is named from its west or north end, so that both directions give it the same name.
 pub data Link { from: Junction, is_vertical: Bool }
 
+// Each junction names the link to its east and the link to its south.
+const links_per_junction = 2
+
+// Where to find this link in a list that has an item for each.
 pub fn Link.index(self) -> Size {
-  @from * 2 + (if @is_vertical { 1 } else { 0 })
+  @from * links_per_junction + (if @is_vertical { 1 } else { 0 })
 }
+
+pub fn Link.at(index: Size) -> Link {
+  require index < longest_side * longest_side * links_per_junction
+  claim result.index() == index
+
+  Link { from: index / links_per_junction, is_vertical: index % links_per_junction == 1 }
+}
+
+// No two links have the same index.
+claim every link: Link { Link.at(link.index()) == link }
+
+pub fn Grid.link_count(self) -> Size { @junction_count() * links_per_junction }
 
 pub fn Grid.link(self, from: Junction, heading: Heading) -> Link {
   claim if @has(from) { @has(result.from) }

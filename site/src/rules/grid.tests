@@ -35,6 +35,12 @@ test "the short way between opposite corners is over the seams" {
 
 test "a lane is found again from its index" (lane: Lane) { expect Lane.at(lane.index()) == lane }
 
+test "a grid's links have the indexes from 0 up to their count" {
+  links = List.filled_by(five_by_four.link_count(), index => Link.at(index))
+  expect links.size == 40 and Set.of(links).size == 40
+  expect links.has(five_by_four.link(each(0..20), each(Heading.all)))
+}
+
 test "each lane is one of its link's four" {
   lane = Lane.at(each(0..160))
   expect five_by_four.lanes_of(five_by_four.link(lane.from, lane.heading)).has(lane)

@@ -8,7 +8,7 @@ pub type Layout {
   bans: List<Turns>,
   cuts: List<Bool>,
   doubled: [Bool; 2] = [false, false],
-} where bans.size == grid.junction_count() and cuts.size == grid.junction_count() * 2
+} where bans.size == grid.junction_count() and cuts.size == grid.link_count()
 
 // A layout with nothing banned, cut or doubled.
 pub fn Layout.new(grid: Grid) -> Layout {
@@ -21,7 +21,7 @@ pub fn Layout.new(grid: Grid) -> Layout {
   Layout {
     grid,
     bans: List.filled(grid.junction_count(), Turns()),
-    cuts: List.filled(grid.junction_count() * 2, false),
+    cuts: List.filled(grid.link_count(), false),
   }
 }
 

@@ -61,7 +61,7 @@ pub fn Run.new(survey: Survey, workload: Workload, load: Load) -> Run {
     point: Point { load },
     router: Router(layout),
     rng: random.new(route_seed),
-    finished: List.filled(layout.grid.junction_count() * 2, 0),
+    finished: List.filled(layout.grid.link_count(), 0),
   }
 }
 
