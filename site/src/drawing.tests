@@ -4,8 +4,8 @@ import ./clicking { click_all }
 import ./looking { Screen, brightness, is_orange, is_violet, is_worm }
 import ./opening { figures, opening_network, run_until }
 import ./rules/grid { Lane }
-import ./rules/network { Settings }
 import ./rules/samples { layout_of, medium, vast }
+import ./rules/settings { Settings }
 import ./rules/worm { Worm }
 
 with test_tabs

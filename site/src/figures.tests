@@ -4,9 +4,10 @@ import ./clicking { click_all }
 import ./looking
 import ./opening { expect_to_run_on, figures, opening_network }
 import ./rules/grid { Lane }
-import ./rules/network { Network, Settings }
+import ./rules/network { Network }
 import ./rules/puzzles { Puzzle }
 import ./rules/samples { Change, banning, both_cut, layout_of, medium }
+import ./rules/settings { Settings }
 
 with test_tabs
 

@@ -3,8 +3,9 @@ import test_tabs { css, wait }
 import ./look/track { Track }
 import ./looking { Screen }
 import ./rules/layout { Layout }
-import ./rules/network { Network, Settings }
+import ./rules/network { Network }
 import ./rules/samples { medium }
+import ./rules/settings { Settings }
 import ./rules/worm { Worm }
 
 // The network that the page opens with, as it is during the first tick.

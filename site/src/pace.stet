@@ -1,6 +1,6 @@
 // How hard and how fast the network is run.
-import ./rules/network { Settings, TypicalLength }
 import ./rules/patterns { Pattern }
+import ./rules/settings { Settings, TypicalLength }
 
 // A slow machine runs the world more slowly, and doesn't fall further behind at each frame.
 const most_ticks_per_frame = 2.0

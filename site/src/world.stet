@@ -18,7 +18,8 @@ import ./look/worms { Piece }
 import ./rules/grid { Lane }
 import ./rules/layout { Layout }
 import ./rules/meter { Meter, Sample }
-import ./rules/network { Network, Settings }
+import ./rules/network { Network }
+import ./rules/settings { Settings }
 import ./rules/survey { Survey }
 import ./rules/traffic { WormId }
 import ./rules/worm { Worm }

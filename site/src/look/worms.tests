@@ -1,6 +1,7 @@
 import ../rules/grid { Grid, Heading, Junction, Lane }
-import ../rules/network { Settings, lone_worm }
+import ../rules/network { lone_worm }
 import ../rules/samples { Change, layout_of, medium, tiny }
+import ../rules/settings { Settings }
 import ../rules/turns { Turn, turn_between }
 import ../rules/worm { Length }
 

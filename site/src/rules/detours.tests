@@ -1,12 +1,13 @@
 import random
 import ./grid { Grid }
 import ./models { fewest_links_left, is_open_to }
-import ./network { Network, Settings }
+import ./network { Network }
 import ./patterns { Pattern }
 import ./samples {
   Change, Sample, banning, both_doubled, changed, junction_in, layout_of, medium, vast,
 }
 import ./schemes { Scheme }
+import ./settings { Settings }
 import ./traffic { Traffic }
 import ./turns { Turn }
 import ./worm { Length }

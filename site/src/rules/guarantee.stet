@@ -3,9 +3,10 @@ import ./flood { Flood }
 import ./grid { Lane }
 import ./knots { is_knot }
 import ./moves { Moves }
-import ./network { Network, Settings }
+import ./network { Network }
 import ./reach { Reach }
 import ./routes { Trip, is_route }
+import ./settings { Settings }
 import ./survey { Survey }
 import ./traffic { Traffic, WormId, has_moved }
 import ./turns { Turn }

@@ -1,6 +1,6 @@
 import ./layout { Layout }
-import ./network { Settings }
 import ./samples { small }
+import ./settings { Settings }
 
 // No knot snaps, so a worm that has gone has been delivered.
 test "a sample counts the worms that moved in its tick, and all that have been delivered" {

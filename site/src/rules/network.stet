@@ -3,9 +3,9 @@
 import ./grid { Lane }
 import ./knots { Knot, are_all_found, are_all_stuck }
 import ./layout { Layout }
-import ./patterns { Pattern }
 import ./routes { Trip, is_stranded }
 import ./senders { Senders }
+import ./settings { Settings }
 import ./traffic {
   Traffic, Upset, WormId, has_moved, is_at_most_a_move_on, only_adds_worms, only_closed_ways_change,
   takes_its_turn,
@@ -15,18 +15,6 @@ import ./worm { Worm }
 part proofs/network
 
 pub const ticks_until_snap = 40
-
-// `crowding` is the share of the first lanes that the worms would fill, in percent, if each were
-// stretched out in full. Their lengths vary around `length`.
-pub data Settings {
-  crowding: Crowding = 40,
-  length: TypicalLength = 7,
-  pattern: Pattern = :nearby,
-  knots_snap: Bool = true,
-}
-
-pub type Crowding = Int where 0 <= it <= 80
-pub type TypicalLength = Int where 2 <= it <= 24
 
 // What has happened since the network was made. `lost` counts the messages that had no route.
 pub data Tally { delivered: Int = 0, lost: Int = 0, knots: Int = 0 }

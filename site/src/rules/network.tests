@@ -1,5 +1,6 @@
 import ./grid { Grid, Heading }
 import ./models { fewest_links_left, is_open_to }
+import ./patterns { Pattern }
 import ./samples {
   Change, Sample, banning, both_cut, both_doubled, changed, junction_in, layout_of, medium, no_more,
   small, tiny, vast,

@@ -1,12 +1,12 @@
 import ./grid { Lane }
 import ./layout { Layout }
-import ./network { TypicalLength }
 import ./patterns { Pattern }
 import ./reach { Reach }
 import ./samples {
   Sample, both_cut, both_doubled, changed, junction_in, layout_of, medium, small, tiny,
 }
 import ./schemes { Scheme }
+import ./settings { TypicalLength }
 
 fn run_through(layout: Layout, workload: Workload, load: Load) -> Run {
   var run = Run(Survey.of(layout), workload, load)

@@ -2,8 +2,8 @@
 // hand. Columns and rows count from 1, as they do on the page.
 import ./grid { Grid, Heading, Junction, Lane, Seam }
 import ./layout { Layout }
-import ./network { Settings }
 import ./schemes { Scheme }
+import ./settings { Settings }
 import ./turns { Turn }
 import ./worm { Length, Worm }
 

@@ -2,9 +2,9 @@
 import random { Rng }
 import ./grid { Seam }
 import ./layout { Layout }
-import ./network { Settings }
 import ./router { Router }
 import ./routes { Trip, is_stranded }
+import ./settings { Settings }
 import ./traffic { Traffic, only_adds_worms }
 import ./worm { Worm }
 

@@ -1,9 +1,9 @@
 import ./grid { Grid, Link }
 import ./layout { Layout }
-import ./network { TypicalLength }
 import ./patterns { Pattern }
 import ./samples { both_cut, both_doubled, layout_of, medium, small }
 import ./schemes { Scheme }
+import ./settings { TypicalLength }
 
 pub fn trial_of(
   layout: Layout,

@@ -1,9 +1,9 @@
 // The messages of a trial. Nothing here knows of a layout, so every layout gets the same ones.
 import random
 import ./grid { Grid }
-import ./network { TypicalLength }
 import ./patterns { Pattern }
 import ./routes { Trip }
+import ./settings { TypicalLength }
 
 pub const sending_ticks = 1000
 pub const highest_load = 50
