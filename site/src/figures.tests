@@ -123,7 +123,7 @@ test "a cross marks a sender that has no route, and the figures count it" {
   network.lay_out(layout_of(medium, changes, scheme: :across_first))
   network.tick(Settings {})
   senders = network.take_events()
-    .filter_map(event => if event is :no_route(trip) { trip.from } else { none })
+    .filter_map(event => if event is :gave_up(trip) { trip.from } else { none })
   screen.tab.press(".")
   expect screen.flashes_at([screen.beside(Lane { from: senders[0], heading: :east }, 0.0, 0.0)])
   expect figures(screen)[4] == "{senders.size}"

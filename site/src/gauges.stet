@@ -19,9 +19,9 @@ pub view Gauges(meter: Meter) {
       <div><dt>"delivered"</dt><dd>{now.tally.delivered.with_commas()}</dd></div>
       <div class="wide-only"><dt>"per tick"</dt><dd>{meter.flow().to_fixed(1)}</dd></div>
       <div><dt>"knots tied"</dt><dd>{now.tally.knots.with_commas()}</dd></div>
-      if now.tally.lost > 0 {
+      if now.tally.gave_up > 0 {
         <div tabindex="0" data-tip="Messages that had no permitted route to their receivers.">
-          <dt>"gave up"</dt><dd>{now.tally.lost.with_commas()}</dd>
+          <dt>"gave up"</dt><dd>{now.tally.gave_up.with_commas()}</dd>
         </div>
       }
     </dl>

@@ -93,7 +93,7 @@ fn World.dissolve_trailing(edit self, layout: Layout) {
   trailing = @network.traffic.worms.filter_map(
     (id, worm) => if worms.trails_over_closure(layout, worm, phase) { id } else { none }
   )
-  @network.recall(Set.of(trailing))
+  @network.dissolve(Set.of(trailing))
   @arriving.retain(worm => not worms.trails_over_closure(layout, worm, phase))
 }
 
@@ -104,7 +104,7 @@ pub fn World.finish_moves(edit self) { @phase = 1.0 }
 pub fn World.demonstrate(edit self, survey: Survey) {
   @follow(survey)
   if @circle.is_empty() { return @tide.start() }
-  @network.spring_trap(@circle)
+  @network.tie_knot(@circle)
   @mark_events(0)
   @catch_up()
 }

@@ -1,5 +1,5 @@
 // Short-lived lights that mark what has just happened: a ripple where a message arrives, a cross
-// where one has no route, and a cloud of motes where a worm is taken off the grid.
+// where one gives up, and a cloud of motes where a worm is taken off the grid.
 import gpu
 import graphics { RenderPass }
 import math { tau }
@@ -11,7 +11,7 @@ import ./track { Track }
 import ./viewport { Viewport, place_of }
 import ./worms
 
-const lost_color = rgb(0.9, 0.3, 0.7)
+const gave_up_color = rgb(0.9, 0.3, 0.7)
 const snap_color = rgb(2.2, 0.4, 0.1)
 
 const motes_per_lane = 5
@@ -47,20 +47,20 @@ pub fn Sparks.mark(edit self, grid: Grid, event: Event, tick_seconds: F32) {
       life: 0.8,
       age: -tick_seconds * 0.7,
     })
-    :no_route(trip) => @alive.push(Spark {
+    :gave_up(trip) => @alive.push(Spark {
       shape: :cross,
       at: place_of(grid, trip.from),
       radius: 0.2,
-      color: lost_color * 0.6,
+      color: gave_up_color * 0.6,
       life: 0.7,
     })
     :detoured(_) => {}
-    :recalled(worm) => @dissolve(grid, worm, worms.color_of(worm) * 1.3, 0.35)
-    :snapped(worm) => @dissolve(grid, worm, snap_color, 1.0)
+    :dissolved(worm) => @scatter_motes(grid, worm, worms.color_of(worm) * 1.3, 0.35)
+    :snapped(worm) => @scatter_motes(grid, worm, snap_color, 1.0)
   }
 }
 
-fn Sparks.dissolve(edit self, grid: Grid, worm: Worm, color: Rgb, scatter: F32) {
+fn Sparks.scatter_motes(edit self, grid: Grid, worm: Worm, color: Rgb, scatter: F32) {
   for step in worm.tail()..worm.nose() {
     along = Track.along(grid, worm.route, step)
     for k in 0..motes_per_lane {

@@ -6,5 +6,5 @@ test "a flood finds a route that's as short as any" (sample: Sample, column: u8,
   layout = sample.layout()
   to = junction_in(layout.grid, column, row)
   flood = Flood.of(Moves(layout), Trip { from: 4, to })
-  expect flood.route.map(route => route.size) == models.fewest_hops(layout, 4, to)
+  expect flood.route.map(route => route.size) == models.fewest_links(layout, 4, to)
 }

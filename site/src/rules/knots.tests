@@ -44,7 +44,7 @@ test "worms that queue behind a knot are stuck too, and a passer-by isn't" {
   _ = traffic.tick()
   expect stuck_behind(traffic, find(traffic)) == Set.of([0, 1, 2, 3, 4, 5])
 
-  _ = traffic.recall(Set.of([2]))
+  _ = traffic.take_off(Set.of([2]))
   expect find(traffic).is_empty()
   for _ in 0..30 { _ = traffic.tick() }
   expect traffic.worms.is_empty()

@@ -9,16 +9,16 @@ import ./worm { Worm }
 // ## Routes
 
 // The length of the shortest route, found slowly by trying every lane after every other.
-pub fn fewest_hops(layout: Layout, from: Junction, to: Junction) -> Int? {
+pub fn fewest_links(layout: Layout, from: Junction, to: Junction) -> Int? {
   lanes = open_lanes(layout)
-  var reached = lanes.filter(lane => lane.from == from and not lane.is_second), hops = 1
+  var reached = lanes.filter(lane => lane.from == from and not lane.is_second), links = 1
   while not reached.any(lane => layout.grid.end_of(lane) == to) {
     further = lanes.filter(lane => reached.any(last => last == lane or layout.permits(last, lane)))
     if further.size == reached.size { return none }
-    (reached, hops) = (further, hops + 1)
+    (reached, links) = (further, links + 1)
   }
 
-  hops
+  links
 }
 
 // For each lane's index, the junction that it ends at and the lanes that it may lead into.
@@ -30,20 +30,24 @@ pub fn onward_lanes(layout: Layout) -> List<(Junction, List<Size>)> {
   })
 }
 
-// The same as fewest_hops for each receiver, and quick enough for a large grid.
-pub fn hops_from(layout: Layout, onward: [(Junction, List<Size>)], from: Junction) -> List<Int?> {
-  var front = layout.exits(from).map(lane => lane.index()), hops = 1
+// The same as fewest_links for each receiver, and quick enough for a large grid.
+pub fn fewest_links_from(
+  layout: Layout,
+  onward: [(Junction, List<Size>)],
+  from: Junction,
+) -> List<Int?> {
+  var front = layout.exits(from).map(lane => lane.index()), links = 1
   var is_seen = List.filled(onward.size, false)
   var fewest: List<Int?> = List.filled(layout.grid.junction_count(), none)
   while not front.is_empty() {
     for index in replace(edit front, []) {
-      if fewest[onward[index].0] is none { fewest[onward[index].0] = hops }
+      if fewest[onward[index].0] is none { fewest[onward[index].0] = links }
       for next in onward[index].1 {
         if not replace(edit is_seen[next], true) { front.push(next) }
       }
     }
 
-    hops += 1
+    links += 1
   }
 
   fewest

@@ -16,14 +16,14 @@ part proofs/network
 
 pub const ticks_until_snap = 40
 
-// What has happened since the network was made. `lost` counts the messages that had no route.
-pub data Tally { delivered: Int = 0, lost: Int = 0, knots: Int = 0 }
+// What has happened since the network was made. A message gives up if its trip has no route.
+pub data Tally { delivered: Int = 0, gave_up: Int = 0, knots: Int = 0 }
 
 pub type Event =
   | delivered(Worm)
-  | no_route(Trip)
+  | gave_up(Trip)
   | detoured(WormId)
-  | recalled(Worm)
+  | dissolved(Worm)
   | snapped(Worm)
 
 // `stuck` has the worms that are in a tight knot or behind one. Nothing is sent for `quiet_ticks`.
@@ -91,8 +91,8 @@ pub fn Network.tick(edit self, settings: Settings) {
     @quiet_ticks -= 1
   } else {
     for trip in @senders.send(edit @traffic, settings) {
-      @tally.lost += 1
-      @events.push(:no_route(trip))
+      @tally.gave_up += 1
+      @events.push(:gave_up(trip))
     }
   }
 
@@ -127,7 +127,7 @@ pub fn Network.tick(edit self, settings: Settings) {
 
 spec fn only_stranded_give_up(layout: Layout, before: [Event], after: [Event]) -> Bool {
   every event in after {
-    if event is :no_route(trip) { before.has(event) or is_stranded(layout, trip) }
+    if event is :gave_up(trip) { before.has(event) or is_stranded(layout, trip) }
   }
 }
 
@@ -141,15 +141,15 @@ pub fn Network.lay_out(edit self, layout: Layout) {
   claim only_closed_ways_change(old @traffic, @traffic)
 
   // A worm that dissolves isn't counted as delivered, nor as a message that gave up.
-  claim (@tally.delivered, @tally.lost) == old (@tally.delivered, @tally.lost)
+  claim (@tally.delivered, @tally.gave_up) == old (@tally.delivered, @tally.gave_up)
   claim every event in @events {
-    (event is :recalled(_) | :detoured(_)) or (old @events).has(event)
+    (event is :dissolved(_) | :detoured(_)) or (old @events).has(event)
   }
 
   @senders.lay_out(layout)
-  Upset { detoured, recalled } = take @traffic.lay_out(@senders.router)
+  Upset { detoured, dissolved } = take @traffic.lay_out(@senders.router)
   for id in detoured { @events.push(:detoured(id)) }
-  for worm in take recalled { @events.push(:recalled(worm)) }
+  for worm in take dissolved { @events.push(:dissolved(worm)) }
 
   // A detour can close a knot without any worm moving, so no tick would count it.
   earlier = Set.of(@knots.filter(knot => knot.is_tight).map(knot => knot.worms))
@@ -157,15 +157,15 @@ pub fn Network.lay_out(edit self, layout: Layout) {
   @tally.knots += @knots.count(knot => knot.is_tight and not earlier.has(knot.worms))
 }
 
-// Dissolves just these worms.
-pub fn Network.recall(edit self, ids: Set<WormId>) {
+// Takes just these worms off. They count neither as delivered nor as giving up.
+pub fn Network.dissolve(edit self, ids: Set<WormId>) {
   claim identical(@traffic.layout, old @traffic.layout) and @tally == old @tally
   claim every id, worm in old @traffic.worms {
     if ids.has(id) { not @traffic.worms.has(id) } else { @traffic.worms.get(id) == worm }
   }
 
   if ids.is_empty() { return }
-  for worm in take @traffic.recall(ids) { @events.push(:recalled(worm)) }
+  for worm in take @traffic.take_off(ids) { @events.push(:dissolved(worm)) }
   (@knots, @stuck) = knots.jams_in(@traffic)
 }
 
@@ -185,14 +185,14 @@ fn Network.snap_old_knots(edit self) {
   jam = knots.stuck_behind(@traffic, doomed)
   proof knots.takes_in(@traffic, @stuck, jam)
   prove jam.has(doomed[0].worms[0])
-  for worm in take @traffic.recall(jam) { @events.push(:snapped(worm)) }
+  for worm in take @traffic.take_off(jam) { @events.push(:snapped(worm)) }
 
   (@knots, @stuck) = knots.jams_in(@traffic)
 }
 
 // Turns a circle of permitted moves into a real knot. It clears the circle, and sends a few worms
 // round it at even spaces, each of which will run into the next one's tail.
-pub fn Network.spring_trap(edit self, circle: [Lane]) {
+pub fn Network.tie_knot(edit self, circle: [Lane]) {
   claim identical(@traffic.layout, old @traffic.layout)
 
   // It leaves alone every worm that has no more use for the circle's lanes.
@@ -201,8 +201,8 @@ pub fn Network.spring_trap(edit self, circle: [Lane]) {
       or any step in worm.tail()..worm.route.size { circle.has(worm.route[step]) }
   }
 
-  for worm in take @traffic.recall(in_the_way(@traffic, Set.of(circle))) {
-    @events.push(:recalled(worm))
+  for worm in take @traffic.take_off(in_the_way(@traffic, Set.of(circle))) {
+    @events.push(:dissolved(worm))
   }
 
   count = min(circle.size, max(4, circle.size.ceil_div(6)))

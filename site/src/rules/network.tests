@@ -42,7 +42,7 @@ test "heavy traffic flows for good on a knot-free layout, and no message gives u
   scheme = each(Scheme.across_first, Scheme.odd_even)
   var network = Network(layout_of(small, both_doubled, scheme: scheme), 1)
   run(edit network, rush_hour, 400)
-  expect network.tally.delivered > 300 and network.tally.knots == 0 and network.tally.lost == 0
+  expect network.tally.delivered > 300 and network.tally.knots == 0 and network.tally.gave_up == 0
 
   run(edit network, Settings { ..rush_hour, crowding: 0 }, 200)
   expect network.traffic.worms.is_empty()
@@ -50,7 +50,7 @@ test "heavy traffic flows for good on a knot-free layout, and no message gives u
 
 test "a knot snaps after 40 ticks, if knots may" {
   var network = open_network()
-  network.spring_trap(samples.walk(network.traffic.layout.grid, 0, [:east, :south, :west, :north]))
+  network.tie_knot(samples.walk(network.traffic.layout.grid, 0, [:east, :south, :west, :north]))
   run(edit network, no_more, 41)
   expect network.traffic.worms.size == 4 and network.tally.knots == 1
 
@@ -68,7 +68,7 @@ test "a snap takes the whole jam with it" {
 test "a snap leaves a younger knot alone" {
   var network = open_network()
   for corner in [0, 40] {
-    network.spring_trap(samples.walk(network.traffic.layout.grid, corner, [
+    network.tie_knot(samples.walk(network.traffic.layout.grid, corner, [
       :east, :south, :west, :north,
     ]))
     run(edit network, no_more, 25)
@@ -77,17 +77,17 @@ test "a snap leaves a younger knot alone" {
   expect network.traffic.worms.keys() == [4, 5, 6, 7] and network.tally.knots == 2
 }
 
-test "a message with no route is counted as lost" {
+test "a message with no route is counted as giving up" {
   var network = Network(layout_of(small, banning(Turn.all)), 1)
   run(edit network, Settings {}, 20)
-  expect network.tally.lost == network.take_events().count(event => event is :no_route(_)) > 20
+  expect network.tally.gave_up == network.take_events().count(event => event is :gave_up(_)) > 20
 }
 
 test "a large grid keeps its crowd when its seams are cut" {
   layout = layout_of(Grid { width: 100, height: 60 }, both_cut, scheme: :across_first)
   var network = Network(layout, 1)
   run(edit network, Settings {}, 16)
-  expect network.traffic.worms.size > 1200 and network.tally.lost == 0
+  expect network.traffic.worms.size > 1200 and network.tally.gave_up == 0
 }
 
 test "no message gives up on the vast grid, with Across first and second lanes at both seams" {
@@ -98,7 +98,7 @@ test "no message gives up on the vast grid, with Across first and second lanes a
     _ = network.take_events()
   }
 
-  expect network.tally.lost == 0 and network.traffic.worms.size > 2000
+  expect network.tally.gave_up == 0 and network.traffic.worms.size > 2000
 }
 
 test "a vast grid that's cut in two keeps its crowd, and just the trips between halves give up" {
@@ -106,9 +106,9 @@ test "a vast grid that's cut in two keeps its crowd, and just the trips between 
   scheme = each(Scheme.across_first, Scheme.anything_goes)
   var network = Network(layout_of(vast, samples.down_the_middle(80), scheme: scheme), 1)
   run(edit network, Settings {}, 300)
-  expect network.traffic.worms.size > 2000 and network.tally.lost > 1000
+  expect network.traffic.worms.size > 2000 and network.tally.gave_up > 1000
   for event in network.take_events() {
-    :no_route(trip) = event else continue
+    :gave_up(trip) = event else continue
     expect (vast.column_number(trip.from) <= 64) != (vast.column_number(trip.to) <= 64)
   }
 }
@@ -117,7 +117,7 @@ test "a vast grid that's cut in two keeps its crowd, and just the trips between 
 test "a tick stops sending once it has searched for long enough" {
   var network = Network(layout_of(vast, samples.down_the_middle(79)), 1)
   network.tick(Settings {})
-  expect 8000 < network.senders.router.visit_count < 10_000 and network.tally.lost == 0
+  expect 8000 < network.senders.router.visit_count < 10_000 and network.tally.gave_up == 0
 }
 
 test "any circle that's shown can be made a real knot, even in traffic" (sample: Sample, seed: u8) {
@@ -125,7 +125,7 @@ test "any circle that's shown can be made a real knot, even in traffic" (sample:
   :circle(lanes) = Survey.of(layout).verdict else return
   var network = Network(layout, seed)
   run(edit network, rush_hour, 10)
-  network.spring_trap(lanes)
+  network.tie_knot(lanes)
   run(edit network, rush_hour, 8)
   expect network.knots.any(knot => knot.is_tight and Set.of(knot.lanes) == Set.of(lanes))
 }
@@ -195,16 +195,16 @@ test "a ring of 14 worms round the vast grid is found, and so is one of 22 round
   (height, count) = each((80, 14), (128, 22))
   layout = layout_of(Grid { width: 128, height }, [], scheme: :across_first)
   var network = Network(layout, 1)
-  network.spring_trap(Survey.of(layout).circle())
+  network.tie_knot(Survey.of(layout).circle())
   run_watched(edit network, no_more, 6)
   expect network.knots is [knot] and knot.is_tight and knot.lanes.size == height
   expect network.stuck.size == count and network.tally.knots == 1
 }
 
 // Traffic on a small grid seldom knots by itself, so this ties one wherever it can.
-fn tie_a_knot(edit network: Network) {
+fn tie_if_possible(edit network: Network) {
   survey = Survey.of(network.traffic.layout)
-  if not survey.is_knot_free() { network.spring_trap(survey.circle()) }
+  if not survey.is_knot_free() { network.tie_knot(survey.circle()) }
   expect_plain_jams(network)
   run_watched(edit network, rush_hour, 6)
   expect network.stuck.is_empty() == survey.is_knot_free()
@@ -220,13 +220,13 @@ test "knots are found whenever some worms can never arrive, as the layout change
   grid = if is_roomy { Grid { width: 9, height: 7 } } else { tiny }
   var layout = Layout(grid), network = Network(layout, seed)
   for change in changes {
-    tie_a_knot(edit network)
+    tie_if_possible(edit network)
     layout = changed(layout, [change])
     network.lay_out(layout)
     expect_plain_jams(network)
   }
 
-  tie_a_knot(edit network)
+  tie_if_possible(edit network)
   run_watched(edit network, rush_hour, 30)
   stuck_early = network.stuck
   run(edit network, Settings { ..rush_hour, crowding: 0 }, 200)
@@ -295,7 +295,7 @@ test "a detour may be 8 links longer than what was left, and no more" {
 
   network = lone_worm(20, 1, [(:south, 3), (:east, 7)], 2)
   expect links_left(network) == 8
-  expect change(edit network, :cut_seam(:side)) is [:recalled(_)] and links_left(network) is none
+  expect change(edit network, :cut_seam(:side)) is [:dissolved(_)] and links_left(network) is none
 }
 
 // In the end it has 10 links more than it began with.
@@ -313,7 +313,7 @@ test "a worm takes one detour after another, until its receiver is cut off" {
     expect links_left(network) == links
   }
 
-  expect change(edit network, :cut(10, 4, :east)) is [:recalled(_)]
+  expect change(edit network, :cut(10, 4, :east)) is [:dissolved(_)]
   run(edit network, no_more, 20)
   expect network.traffic.worms.is_empty() and network.tally == Tally {}
 }
@@ -355,7 +355,7 @@ test "a detour takes no notice of the lanes that other worms hold" {
 fn all_but_knotted() -> Network {
   var network = open_network()
   corner = junction_in(small, 2, 3)
-  network.spring_trap(samples.walk(small, junction_in(small, 2, 1), [:east, :south, :west, :north]))
+  network.tie_knot(samples.walk(small, junction_in(small, 2, 1), [:east, :south, :west, :north]))
   _ = network.traffic.send(Worm(samples.walk(small, corner, [:north, :north]), 3))
   for worm in samples.chasing_round_a_square(small, corner, 1, 3)[..3] {
     _ = network.traffic.send(worm)
@@ -404,7 +404,7 @@ test "on Vast, cutting the side seam gives some long trips detours, and West fir
   while network.traffic.worms.size <= 2000 { network.tick(Settings { pattern }) }
   _ = network.take_events()
   events = change(edit network, :cut_seam(:side))
-  expect events.any(event => event is :recalled(_))
+  expect events.any(event => event is :dissolved(_))
   expect events.any(event => event is :detoured(_)) == (pattern == :transpose)
 
   network.lay_out(layout_of(vast, [:cut_seam(:side)], scheme: :west_first))
@@ -435,7 +435,7 @@ test "in traffic, each worm is left alone, or takes the slow model's detour, or 
         expect after.get(id) == worm
       } else {
         expect after.get(id)?.links_left() == fewest_links_left(layout, worm)
-        expect events.has(if after.has(id) { :detoured(id) } else { :recalled(worm) })
+        expect events.has(if after.has(id) { :detoured(id) } else { :dissolved(worm) })
       }
     }
   }

@@ -15,7 +15,7 @@ test "a stranded pair really has no route" (sample: Sample) {
   reach = Reach.of(layout)
   expect (reach.stranded is none) == (reach.joined == reach.pairs)
   if reach.stranded is some(trip) {
-    expect models.fewest_hops(layout, trip.from, trip.to) is none
+    expect models.fewest_links(layout, trip.from, trip.to) is none
   }
 }
 
@@ -26,7 +26,7 @@ test "the trips that have a route are counted as a slow search counts them" (
   joined = List.filled_by(
     12,
     from => List
-      .filled_by(12, to => to != from and models.fewest_hops(layout, from, to) is not none)
+      .filled_by(12, to => to != from and models.fewest_links(layout, from, to) is not none)
       .count(it => it),
   )
   reach = Reach.of(layout)
@@ -41,7 +41,7 @@ fn expect_plain_count(layout: Layout) {
   var stranded = List<Trip>()
   for k in 0..count {
     from = (layout.grid.center() + k) % count
-    fewest = models.hops_from(layout, onward, from)
+    fewest = models.fewest_links_from(layout, onward, from)
     for to in 0..count {
       if to != from and fewest[to] is none { stranded.push(Trip { from, to }) }
     }

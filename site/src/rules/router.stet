@@ -14,9 +14,9 @@ const most_visits = 200
 // A flood takes about as long over this many lanes as A* does over one visit.
 const flooded_lanes_per_visit = 25
 
-// One way of reaching a lane. At least `left` more hops will be needed after it, and `previous` is
+// One way of reaching a lane. At least `left` more links will be needed after it, and `previous` is
 // a position in the list of visits.
-data Visit { lane: Lane, hops: Int, left: Int, previous: Size?, whim: Int }
+data Visit { lane: Lane, links: Int, left: Int, previous: Size?, whim: Int }
 
 // `visited_in` has the number of the last search that reached each lane, so it's never cleared.
 // `visit_count` measures the work of all the searches so far.
@@ -64,7 +64,7 @@ fn Router.head_for(edit self, from: Junction, to: Junction, edit rng: Rng) -> Li
   var visits = List<Visit>(), frontier = Heap<Visit>()
   for lane in layout.exits(from) {
     left = layout.grid.distance(layout.grid.end_of(lane), to)
-    frontier.push(Visit { lane, hops: 1, left, previous: none, whim: rng.below(16) }, is_sooner)
+    frontier.push(Visit { lane, links: 1, left, previous: none, whim: rng.below(16) }, is_sooner)
   }
 
   while frontier.pop(is_sooner) is some(visit) and visits.size < most_visits {
@@ -78,7 +78,7 @@ fn Router.head_for(edit self, from: Junction, to: Junction, edit rng: Rng) -> Li
       left = layout.grid.distance(layout.grid.end_of(lane), to)
       whim = rng.below(16) + (if heading == visit.lane.heading { 0 } else { 6 })
       frontier.push(
-        Visit { lane, hops: visit.hops + 1, left, previous: visits.size - 1, whim },
+        Visit { lane, links: visit.links + 1, left, previous: visits.size - 1, whim },
         is_sooner,
       )
     }
@@ -89,7 +89,7 @@ fn Router.head_for(edit self, from: Junction, to: Junction, edit rng: Rng) -> Li
 
 // The shortest routes are tried first, and of those, the ones that are nearest to the end.
 fn is_sooner(a: Visit, b: Visit) -> Bool {
-  (a.hops + a.left, a.left, a.whim) < (b.hops + b.left, b.left, b.whim)
+  (a.links + a.left, a.left, a.whim) < (b.links + b.left, b.left, b.whim)
 }
 
 fn route_to_last(visits: [Visit]) -> List<Lane> {

@@ -14,7 +14,7 @@ test "a route is permitted, and is as short as any" (sample: Sample, column: u8,
   layout = sample.layout()
   to = junction_in(layout.grid, column, row)
   planned = plan_once(layout, 4, to)
-  expect planned.map(route => route.size) == models.fewest_hops(layout, 4, to)
+  expect planned.map(route => route.size) == models.fewest_links(layout, 4, to)
   if planned is some(route) {
     expect layout.permits_all(route) and layout.exits(4).has(route[0])
     expect layout.grid.end_of(route[route.size - 1]) == to
@@ -29,7 +29,7 @@ test "on a long grid, each trip gets a shortest route if it has any" (
   set_time_limit(2m)
   layout = sample.layout()
   from = junction_in(layout.grid, column, row)
-  fewest = models.hops_from(layout, models.onward_lanes(layout), from)
+  fewest = models.fewest_links_from(layout, models.onward_lanes(layout), from)
   var router = Router(layout), rng = random.new(1)
   for to in 0..layout.grid.junction_count() by 11 {
     planned = router.plan(from, to, edit rng)

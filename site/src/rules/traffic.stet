@@ -315,7 +315,7 @@ fn Traffic.advance(edit self, id: WormId) {
 }
 
 // Takes whole worms off the grid, and frees their lanes.
-pub fn Traffic.recall(edit self, ids: Set<WormId>) -> List<Worm> {
+pub fn Traffic.take_off(edit self, ids: Set<WormId>) -> List<Worm> {
   claim every id, worm in old @worms {
     if ids.has(id) { not @worms.has(id) } else { @worms.get(id) == worm }
   }
@@ -324,13 +324,13 @@ pub fn Traffic.recall(edit self, ids: Set<WormId>) -> List<Worm> {
   claim are_those_gone(result, old @worms, @worms)
   claim identical(@layout, old @layout)
 
-  recalled = @worms.filter_map((id, worm) => if ids.has(id) { worm } else { none })
+  gone = @worms.filter_map((id, worm) => if ids.has(id) { worm } else { none })
   @worms.retain((id, _) => not ids.has(id))
   for edit slot in @holds {
     if slot is some(hold) and ids.has(hold.worm) { slot = none }
   }
 
-  recalled
+  gone
 }
 
 spec fn are_those_gone(gone: [Worm], before: Map<WormId, Worm>, after: Map<WormId, Worm>) -> Bool {
@@ -340,39 +340,43 @@ spec fn are_those_gone(gone: [Worm], before: Map<WormId, Worm>, after: Map<WormI
 }
 
 // What a change of layout did to the worms whose way it closed.
-pub data Upset { detoured: List<WormId>, recalled: List<Worm> }
+pub data Upset { detoured: List<WormId>, dissolved: List<Worm> }
 
 // Changes the layout under the worms to the router's. Each whose way it closes takes a detour, or
-// else is recalled.
+// else dissolves.
 pub fn Traffic.lay_out(edit self, router: Router) -> Upset {
   require router.moves.layout.grid == @layout.grid
   claim identical(@layout, router.moves.layout)
   claim only_closed_ways_change(old self, self)
-  claim are_those_gone(result.recalled, old @worms, @worms)
+  claim are_those_gone(result.dissolved, old @worms, @worms)
   claim every id: WormId {
     result.detoured.has(id) == (@worms.has(id) and not is_way_clear(@layout, (old @worms)[id]))
   }
 
   layout = router.moves.layout
-  var scout = Scout(layout), detours = Map<WormId, Worm>(), stranded = Set<WormId>()
+  var scout = Scout(layout), detours = Map<WormId, Worm>(), dissolving = Set<WormId>()
   for id, worm in @worms {
     invariant every seen, other in @worms {
-      (stranded.has(seen) or detours.has(seen))
+      (dissolving.has(seen) or detours.has(seen))
         == (not _rest.has(seen) and not is_way_clear(layout, other))
     }
 
     invariant every seen, detour in detours {
-      not stranded.has(seen)
+      not dissolving.has(seen)
         and @worms.get(seen) is some(other)
         and is_detour(layout.grid, other, detour)
         and is_way_clear(layout, detour)
     }
 
     if can_finish(layout, worm) { continue }
-    if scout.detour(router, worm) is some(detour) { detours[id] = detour } else { stranded.add(id) }
+    if scout.detour(router, worm) is some(detour) {
+      detours[id] = detour
+    } else {
+      dissolving.add(id)
+    }
   }
 
-  recalled = @recall(stranded)
+  dissolved = @take_off(dissolving)
   @layout = layout
   spec spared = @worms
   for id, detour in detours {
@@ -385,7 +389,7 @@ pub fn Traffic.lay_out(edit self, router: Router) -> Upset {
     @worms[id] = detour
   }
 
-  Upset { detoured: detours.keys(), recalled }
+  Upset { detoured: detours.keys(), dissolved }
 }
 
 // A worm whose way is still open is exactly as it was, and any other that stays is on a detour.

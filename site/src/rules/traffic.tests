@@ -70,13 +70,13 @@ test "a route is refused if it takes a banned turn, turns back or has a gap" {
 }
 
 // Only the second worm's last segment is still round its turn.
-test "a new ban recalls the worm that has yet to clear that turn, and spares one that's past it" {
+test "a new ban dissolves the worm that has yet to clear that turn, and spares one that's past it" {
   var traffic = Traffic(Layout(six_by_five))
   _ = traffic.send(worm_along(0, [:east, :south, :south, :south], 2))
   _ = traffic.send(worm_along(2, [:east, :east, :south, :south], 2))
   for _ in 0..4 { _ = traffic.tick() }
 
   layout = layout_of(six_by_five, [:ban_everywhere(:east_south)])
-  expect traffic.lay_out(Router(layout)).recalled.size == 1
+  expect traffic.lay_out(Router(layout)).dissolved.size == 1
   expect traffic.worms.keys() == [0] and held_from(traffic) == [7, 13]
 }
