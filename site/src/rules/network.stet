@@ -16,6 +16,15 @@ part proofs/network
 
 pub const ticks_until_snap = 40
 
+// “Tie it” shares a circle out among a few worms. With four, a square has one on each side.
+const fewest_tying_worms = 4
+
+// A longer circle gets more worms, so that they're of an ordinary length and it closes quickly.
+const most_lanes_per_tying_worm = 6
+
+// These stay in the burrow. They hide the tail's thin end, so that the circle looks full.
+const spare_segments = 2
+
 // What has happened since the network was made. A message gives up if its trip has no route.
 pub data Tally { delivered: Int = 0, gave_up: Int = 0, knots: Int = 0 }
 
@@ -102,7 +111,7 @@ pub fn Network.tick(edit self, settings: Settings) {
     @events.push(:delivered(worm))
   }
 
-  (@knots, @stuck) = knots.jams_in(@traffic)
+  @tally.knots += update_jams(@traffic, edit @knots, edit @stuck)
   prove if (old @stuck).is_empty() and not (old @traffic.worms).is_empty() {
     any id, _ in old @traffic.worms { has_moved(old @traffic, @traffic, id) }
   } by {
@@ -121,8 +130,16 @@ pub fn Network.tick(edit self, settings: Settings) {
   } by {
     newcomers_change_no_turn(old @traffic, ready, @traffic)
   }
+}
 
-  @tally.knots += @knots.count(knot => knot.is_tight and @age_of(knot) == 0)
+// Brings the knots and the stuck worms up to date, and returns how many tight knots are new. A knot
+// that's tight has the same list of worms for as long as it lasts.
+fn update_jams(traffic: Traffic, edit found: List<Knot>, edit stuck: Set<WormId>) -> Size {
+  claim are_all_found(traffic, found) and are_all_stuck(traffic, stuck)
+
+  earlier = Set.of(found.filter(knot => knot.is_tight).map(knot => knot.worms))
+  (found, stuck) = knots.jams_in(traffic)
+  found.count(knot => knot.is_tight and not earlier.has(knot.worms))
 }
 
 spec fn only_stranded_give_up(layout: Layout, before: [Event], after: [Event]) -> Bool {
@@ -152,9 +169,7 @@ pub fn Network.lay_out(edit self, layout: Layout) {
   for worm in take dissolved { @events.push(:dissolved(worm)) }
 
   // A detour can close a knot without any worm moving, so no tick would count it.
-  earlier = Set.of(@knots.filter(knot => knot.is_tight).map(knot => knot.worms))
-  (@knots, @stuck) = knots.jams_in(@traffic)
-  @tally.knots += @knots.count(knot => knot.is_tight and not earlier.has(knot.worms))
+  @tally.knots += update_jams(@traffic, edit @knots, edit @stuck)
 }
 
 // Takes just these worms off. They count neither as delivered nor as giving up.
@@ -164,8 +179,19 @@ pub fn Network.dissolve(edit self, ids: Set<WormId>) {
     if ids.has(id) { not @traffic.worms.has(id) } else { @traffic.worms.get(id) == worm }
   }
 
-  if ids.is_empty() { return }
-  for worm in take @traffic.take_off(ids) { @events.push(:dissolved(worm)) }
+  if not ids.is_empty() { @take_off(ids, worm => :dissolved(worm)) }
+}
+
+// Takes worms off with an event for each, and sends any replacements. Those hold no lane yet, so
+// this can undo a knot but can't close one.
+fn Network.take_off(
+  edit self,
+  ids: Set<WormId>,
+  event_for: fn(Worm) -> Event,
+  replacements: [Worm] = [],
+) {
+  for worm in take @traffic.take_off(ids) { @events.push(event_for(worm)) }
+  for worm in replacements { _ = @traffic.send(worm) }
   (@knots, @stuck) = knots.jams_in(@traffic)
 }
 
@@ -185,13 +211,11 @@ fn Network.snap_old_knots(edit self) {
   jam = knots.stuck_behind(@traffic, doomed)
   proof knots.takes_in(@traffic, @stuck, jam)
   prove jam.has(doomed[0].worms[0])
-  for worm in take @traffic.take_off(jam) { @events.push(:snapped(worm)) }
-
-  (@knots, @stuck) = knots.jams_in(@traffic)
+  @take_off(jam, worm => :snapped(worm))
 }
 
-// Turns a circle of permitted moves into a real knot. It clears the circle, and sends a few worms
-// round it at even spaces, each of which will run into the next one's tail.
+// This is the page's “Tie it”, which turns a circle of permitted moves into a real knot. It clears
+// the circle, sends a few worms round it, and sends no others until those have met.
 pub fn Network.tie_knot(edit self, circle: [Lane]) {
   claim identical(@traffic.layout, old @traffic.layout)
 
@@ -201,19 +225,20 @@ pub fn Network.tie_knot(edit self, circle: [Lane]) {
       or any step in worm.tail()..worm.route.size { circle.has(worm.route[step]) }
   }
 
-  for worm in take @traffic.take_off(in_the_way(@traffic, Set.of(circle))) {
-    @events.push(:dissolved(worm))
-  }
-
-  count = min(circle.size, max(4, circle.size.ceil_div(6)))
-  two_laps = circle + circle
-  for k in 0..count {
-    (from, to) = (k * circle.size / count, (k + 1) * circle.size / count)
-    _ = @traffic.send(Worm(two_laps[from..to + 1], to - from + 2))
-  }
-
+  count = min(circle.size, max(fewest_tying_worms, circle.size.ceil_div(most_lanes_per_tying_worm)))
+  blocking = in_the_way(@traffic, Set.of(circle))
+  @take_off(blocking, worm => :dissolved(worm), replacements: spaced_round(circle, count))
   @quiet_ticks = circle.size.ceil_div(count)
-  (@knots, @stuck) = knots.jams_in(@traffic)
+}
+
+// Each worm's route is its share of the circle and one lane more, where it meets the next one's
+// tail.
+fn spaced_round(circle: [Lane], count: Size) -> List<Worm> {
+  two_laps = circle + circle
+  List.filled_by(count, k => {
+    (from, to) = (k * circle.size / count, (k + 1) * circle.size / count)
+    Worm(two_laps[from..to + 1], to - from + spare_segments)
+  })
 }
 
 // The worms that are in one of these lanes, or on their way to one.
