@@ -15,6 +15,7 @@ import ./look/sparks { Sparks }
 import ./look/tide { Tide }
 import ./look/viewport { Viewport }
 import ./look/worms { Piece }
+import ./rules/fate
 import ./rules/grid { Lane }
 import ./rules/layout { Layout }
 import ./rules/meter { Meter, Sample }
@@ -86,15 +87,23 @@ fn World.follow(edit self, survey: Survey) {
   @catch_up()
 }
 
-// Partway through a move, a tail is drawn behind where the rules have it, so they'd overlook a
-// change that's beneath it there.
+// Partway through a move, a tail is drawn behind where the network has it, which is the one part of
+// a worm's fate that the network can't see. A worm that has been delivered only leaves the picture.
 fn World.dissolve_trailing(edit self, layout: Layout) {
   phase = F32(@phase)
-  trailing = @network.traffic.worms.filter_map(
-    (id, worm) => if worms.trails_over_closure(layout, worm, phase) { id } else { none }
-  )
+  if phase == 1 { return }
+  trailing = @network.traffic.worms.filter_map((id, worm) => if is_tail_clear(layout, worm, phase) {
+    none
+  } else {
+    id
+  })
+
   @network.dissolve(Set.of(trailing))
-  @arriving.retain(worm => not worms.trails_over_closure(layout, worm, phase))
+  @arriving.retain(worm => is_tail_clear(layout, worm, phase))
+}
+
+fn is_tail_clear(layout: Layout, worm: Worm, phase: F32) -> Bool {
+  fate.is_clear_behind(layout, worm, step => worms.overhang_at(layout.grid, worm, step, phase))
 }
 
 // Puts every worm just where the rules have it, so that a change does what it looks as if it would.
@@ -172,7 +181,7 @@ fn World.plans_at(self, point: Vec2) -> List<Strand> {
   traffic = @network.traffic
   grid = traffic.layout.grid
   var ids = traffic.worms.keys()
-  ids.retain(id => worms.covers(traffic.layout, traffic.worms[id], F32(@phase), point))
+  ids.retain(id => worms.covers(grid, traffic.worms[id], F32(@phase), point))
   if ids.is_empty() and Target.at(grid, point) is some(:link(link)) {
     ids = grid.lanes_of(link).filter_map(lane => traffic.holder(lane))
   }

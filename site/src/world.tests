@@ -145,7 +145,7 @@ test "in any traffic, a change dissolves the worms that are drawn on it, and spa
   (before, phase) = (copy world.network.traffic.worms, F32(world.phase))
   world.advance(second, 0.02, 0.0, busy)
   for id, worm in before {
-    (sight, after) = (Sight.of_worm(first.layout, worm, phase), world.network.traffic.worms.get(id))
+    (sight, after) = (Sight.of_worm(tiny, worm, phase), world.network.traffic.worms.get(id))
 
     // The rules go by the lanes that a worm holds, so in a pause those have to be what's seen.
     if is_paused { expect sight.middles == worm.route[worm.tail()..worm.nose()] }

@@ -7,8 +7,8 @@ import shading {
   Rgb, Rgba, Vec2, abs, cos, fract, gray, mix, random, rgb, saturate, sin, smoothstep, sqrt, vec2,
   vec3,
 }
+import ../rules/fate { Overhang }
 import ../rules/grid { Grid }
-import ../rules/layout { Layout }
 import ../rules/network { Network }
 import ../rules/traffic { WormId }
 import ../rules/worm { Worm }
@@ -62,16 +62,16 @@ pub fn color_of(worm: Worm) -> Rgb {
 
 // `arriving` has the worms that were delivered by this tick, whose tails are still to be seen.
 pub fn pieces_of(network: Network, arriving: [Worm], stuck_for: Map<WormId, Int>) -> List<Piece> {
-  layout = network.traffic.layout
+  grid = network.traffic.layout.grid
   var pieces = List<Piece>()
-  for worm in arriving { add_pieces(edit pieces, layout, worm, body_of(worm)) }
+  for worm in arriving { add_pieces(edit pieces, grid, worm, body_of(worm)) }
 
   knotted = Set.of(network.knots.filter(knot => knot.is_tight).flat_map(knot => knot.worms))
   for id, worm in network.traffic.worms {
     var body = body_of(worm)
     body.stuck_for = F32(stuck_for.get(id) else 0)
     if knotted.has(id) { body.stuck_color = ember }
-    add_pieces(edit pieces, layout, worm, body)
+    add_pieces(edit pieces, grid, worm, body)
   }
 
   pieces
@@ -87,10 +87,10 @@ fn body_of(worm: Worm) -> Body {
   }
 }
 
-fn add_pieces(edit pieces: List<Piece>, layout: Layout, worm: Worm, body: Body) {
+fn add_pieces(edit pieces: List<Piece>, grid: Grid, worm: Worm, body: Body) {
   first = pieces.size
   for step in first_drawn(worm)..worm.nose() {
-    pieces.push(Piece { track: Track.along(layout.grid, worm.route, step), step: F32(step), body })
+    pieces.push(Piece { track: Track.along(grid, worm.route, step), step: F32(step), body })
   }
 
   // In the receiver's burrow, each move is one link long.
@@ -110,29 +110,25 @@ fn add_pieces(edit pieces: List<Piece>, layout: Layout, worm: Worm, body: Body) 
 // The tail is still sliding out of the lane that it has given up.
 fn first_drawn(worm: Worm) -> Size { max(worm.tail() - 1, 0) }
 
-// Whether that part of it is round a turn that's banned, or over the middle of a closed lane.
-pub fn trails_over_closure(layout: Layout, worm: Worm, phase: F32) -> Bool {
-  if worm.waited > 0 or phase == 1 or worm.tail() == 0 { return false }
-  step = first_drawn(worm)
-  lane = worm.route[step]
-  (is_banned, is_closed) = (layout.bans_turn_into(worm.route, step), not layout.is_open(lane))
-  if not (is_banned or is_closed) { return false }
-
+// What the tail is drawn on, at the step that it's sliding out of.
+pub fn overhang_at(grid: Grid, worm: Worm, step: Size, phase: F32) -> Overhang {
   // The tip is `phase` of the way along this track.
-  under = Track.along(layout.grid, worm.route, step)
-  (is_banned and phase <= under.bend)
-    or (is_closed and under.point_at(phase).0.dot(direction_of(lane.heading)) <= 0.5)
+  under = Track.along(grid, worm.route, step)
+  Overhang {
+    is_round_turn: phase <= under.bend,
+    is_over_middle: under.point_at(phase).0.dot(direction_of(worm.route[step].heading)) <= 0.5,
+  }
 }
 
 // Whether a worm is drawn over this point, in any copy of the world.
-pub fn covers(layout: Layout, worm: Worm, phase: F32, point: Vec2) -> Bool {
-  period = period_of(layout.grid)
+pub fn covers(grid: Grid, worm: Worm, phase: F32, point: Vec2) -> Bool {
+  period = period_of(grid)
   for step in first_drawn(worm)..worm.nose() {
-    junction = place_of(layout.grid, worm.route[step].from)
+    junction = place_of(grid, worm.route[step].from)
     at = wrapped(point - junction + period / 2, period) - period / 2
     if at.length() > farthest_from_junction { continue }
 
-    (body, under) = (body_of(worm), Track.along(layout.grid, worm.route, step))
+    (body, under) = (body_of(worm), Track.along(grid, worm.route, step))
     for k in 0..probes_per_lane {
       share = F32(k) / F32(probes_per_lane)
       behind = body.head_at(phase) - F32(step) - share

@@ -1,4 +1,5 @@
 import ../rules/grid { Grid, Heading, Junction, Lane }
+import ../rules/layout { Layout }
 import ../rules/network { lone_worm }
 import ../rules/samples { Change, layout_of, medium, tiny }
 import ../rules/settings { Settings }
@@ -14,11 +15,11 @@ test "a worm covers the points that it's drawn on, in every copy of the world" {
   for _ in 0..4 { worm.crawl() }
   shift = each(vec2(0, 0), vec2(-6, 10))
   for point in [vec2(1.45, 0.625), vec2(2.5, 0.7), vec2(3.35, 0.625)] {
-    expect covers(Layout(board), worm, 0.25, point + shift)
+    expect covers(board, worm, 0.25, point + shift)
   }
 
   for point in [vec2(1.25, 0.625), vec2(2.0, 0.5), vec2(3.55, 0.625)] {
-    expect not covers(Layout(board), worm, 0.25, point + shift)
+    expect not covers(board, worm, 0.25, point + shift)
   }
 }
 
@@ -63,7 +64,7 @@ fn lies_in(piece: Piece, grid: Grid, lane: Lane) -> Bool {
 fn eyes_of(route: List<Lane>, length: Length, moves: Int, phase: F32) -> List<F32> {
   var worm = Worm(route, length), pieces = List<Piece>()
   for _ in 0..moves { worm.crawl() }
-  add_pieces(edit pieces, Layout(board), worm, body_of(worm))
+  add_pieces(edit pieces, board, worm, body_of(worm))
 
   var eyes = List<F32>(), was_eye = false
   for piece in pieces {
@@ -139,10 +140,10 @@ pub fn Sight.of(pieces: [Piece], grid: Grid, phase: F32) -> Sight {
   sight
 }
 
-pub fn Sight.of_worm(layout: Layout, worm: Worm, phase: F32) -> Sight {
+pub fn Sight.of_worm(grid: Grid, worm: Worm, phase: F32) -> Sight {
   var pieces = List<Piece>()
-  add_pieces(edit pieces, layout, worm, body_of(worm))
-  Sight.of(pieces, layout.grid, phase)
+  add_pieces(edit pieces, grid, worm, body_of(worm))
+  Sight.of(pieces, grid, phase)
 }
 
 fn heading_along(way: Vec2) -> Heading {

@@ -6,7 +6,6 @@ import ./moves { Moves }
 import ./router { Router }
 import ./routes { is_exit }
 import ./signposts { Signposts }
-import ./traffic { is_way_clear }
 import ./worm { Worm }
 
 const most_extra_links = 8
@@ -26,6 +25,14 @@ pub spec fn is_detour(grid: Grid, before: Worm, after: Worm) -> Bool {
     and (after.tail(), after.nose()) == (before.tail(), before.nose())
     and (every step in 0..before.nose() { after.route[step] == before.route[step] })
     and after.links_left() <= before.links_left() + 8
+}
+
+// Each lane ahead of the worm is open, and each move that its head has still to make is permitted.
+spec fn leads_on(layout: Layout, worm: Worm) -> Bool {
+  every step in worm.nose()..worm.route.size {
+    layout.is_open(worm.route[step])
+      and (step == 0 or layout.permits(worm.route[step - 1], worm.route[step]))
+  }
 }
 
 // One way of reaching a lane, which is then `links` ahead of the worm's head. `previous` is a
@@ -51,19 +58,15 @@ pub fn Scout.new(layout: Layout) -> Scout {
   }
 }
 
-// The same worm on a shortest way from its head to its receiver, or none if it can't go on.
+// The same worm on a shortest way from its head to its receiver, or none if it has no such way.
+// Whether its body can follow is for Fate.of to say.
 pub fn Scout.detour(edit self, router: Router, worm: Worm) -> Worm? {
   claim if result is some(after) {
-    is_detour(router.moves.layout.grid, worm, after) and is_way_clear(router.moves.layout, after)
+    is_detour(router.moves.layout.grid, worm, after) and leads_on(router.moves.layout, after)
   }
 
-  layout = router.moves.layout
-  body = worm.route[worm.tail()..worm.nose()]
-  if not (body.all(lane => layout.is_open(lane)) and layout.permits_all(body)) { return none }
-  if layout.bans_turn_into(worm.route, worm.tail()) { return none }
-
   ahead = try worm.wanted()
-  to = worm.receiver(layout.grid)
+  to = worm.receiver(router.moves.layout.grid)
   if router.regions[ahead.from] != router.regions[to] { return none }
 
   earlier = @visit_count

@@ -1,4 +1,5 @@
 import random
+import ./fate { Fate }
 import ./grid { Grid }
 import ./models { fewest_links_left, is_open_to }
 import ./network { Network }
@@ -18,9 +19,18 @@ fn after_moves(route: List<Lane>, length: Length, moves: Int) -> Worm {
   worm
 }
 
+// The detour that a change gives a worm. One that it leaves untouched is searched for all the same.
+fn detour_for(edit scout: Scout, router: Router, worm: Worm) -> Worm? {
+  match Fate.of(worm, router, edit scout) {
+    :untouched => scout.detour(router, worm)
+    :detours(detour) => detour
+    :dissolves => none
+  }
+}
+
 fn detour_on(layout: Layout, worm: Worm) -> Worm? {
   var scout = Scout(layout)
-  scout.detour(Router(layout), worm)
+  detour_for(edit scout, Router(layout), worm)
 }
 
 fn headings_left(worm: Worm) -> List<Heading> {
@@ -95,7 +105,7 @@ fn expect_the_models_detours(before: Sample, later: List<Change>, length: Length
   for to in 0..layout.grid.junction_count() {
     route = planner.plan(rng.below(layout.grid.junction_count()), to, edit rng) else continue
     worm = after_moves(route, length, rng.below(route.size))
-    found = scout.detour(router, worm)
+    found = detour_for(edit scout, router, worm)
     expect found?.links_left() == fewest_links_left(layout, worm)
 
     detour = found else continue
@@ -138,7 +148,7 @@ fn work_per_worm(earlier: Layout, later: Layout, pattern: Pattern) -> Int {
   router = Router(later)
   closed =
     network.traffic.worms.filter((_, worm) => not later.permits_all(worm.route[worm.tail()..]))
-  for _, worm in closed { _ = scout.detour(router, worm) }
+  for _, worm in closed { _ = detour_for(edit scout, router, worm) }
   expect closed.size > 20
   scout.visit_count / closed.size
 }
@@ -166,7 +176,7 @@ test "on a crowded Vast, cutting three of the hot spot's links takes little sear
     var scout = Scout(layout)
     router = Router(layout)
     closed = network.traffic.worms.filter((_, worm) => not is_open_to(layout, worm))
-    for _, worm in closed { _ = scout.detour(router, worm) }
+    for _, worm in closed { _ = detour_for(edit scout, router, worm) }
     expect closed.size > 300 and scout.visit_count < 300_000
     network.lay_out(layout)
   }
@@ -207,7 +217,7 @@ test "a crowd for one receiver costs a few looks at the grid, and little more th
   var scout = Scout(later), links = 0
   router = Router(later)
   for worm in worms_bound_for(earlier, junction_in(medium, 2, 2), 2, seed) {
-    _ = scout.detour(router, worm)
+    _ = detour_for(edit scout, router, worm)
     links += worm.links_left() + 8
   }
 
@@ -227,10 +237,14 @@ test "each of a crowd for one receiver gets a detour as short as the slow model'
   (router, fewest) = (Router(layout), worms.map(worm => fewest_links_left(layout, worm)))
   var scout = Scout(layout)
   for _ in 0..20 {
-    for k, worm in worms { expect scout.detour(router, worm)?.links_left() == fewest[k] }
+    for k, worm in worms {
+      expect detour_for(edit scout, router, worm)?.links_left() == fewest[k]
+    }
   }
 
   for worm in worms {
-    if scout.detour(router, worm) is some(detour) { expect_to_arrive_alone(layout, detour) }
+    if detour_for(edit scout, router, worm) is some(detour) {
+      expect_to_arrive_alone(layout, detour)
+    }
   }
 }

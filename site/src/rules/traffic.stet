@@ -1,6 +1,7 @@
 // The worms on a layout, and who holds each lane. Other modules can only change a Traffic through
 // these methods, so its claims hold whatever they do.
 import ./detours { Scout, is_detour }
+import ./fate { Fate, can_finish, is_way_clear }
 import ./grid { Lane }
 import ./layout { Layout }
 import ./router { Router }
@@ -41,28 +42,6 @@ pub type Traffic {
         and worm.route[hold.step].index() == index
     }
   }
-
-// The last segment has left the link behind it, but it's still round the turn from there.
-pub spec fn is_way_clear(layout: Layout, worm: Worm) -> Bool {
-  (every step in worm.tail()..worm.route.size { layout.is_open(worm.route[step]) })
-    and not layout.bans_turn_into(worm.route, worm.tail())
-    and every step in worm.tail() + 1..worm.route.size {
-      layout.permits(worm.route[step - 1], worm.route[step])
-    }
-}
-
-fn can_finish(layout: Layout, worm: Worm) -> Bool {
-  claim result == is_way_clear(layout, worm)
-
-  for step in worm.tail()..worm.route.size {
-    if not layout.is_open(worm.route[step]) { return false }
-    if step > worm.tail() and not layout.permits(worm.route[step - 1], worm.route[step]) {
-      return false
-    }
-  }
-
-  not layout.bans_turn_into(worm.route, worm.tail())
-}
 
 pub fn Traffic.new(take layout: Layout) -> Traffic {
   claim identical(result.layout, old layout) and result.worms.is_empty()
@@ -342,8 +321,7 @@ spec fn are_those_gone(gone: [Worm], before: Map<WormId, Worm>, after: Map<WormI
 // What a change of layout did to the worms whose way it closed.
 pub data Upset { detoured: List<WormId>, dissolved: List<Worm> }
 
-// Changes the layout under the worms to the router's. Each whose way it closes takes a detour, or
-// else dissolves.
+// Changes the layout under the worms to the router's, and gives each its fate.
 pub fn Traffic.lay_out(edit self, router: Router) -> Upset {
   require router.moves.layout.grid == @layout.grid
   claim identical(@layout, router.moves.layout)
@@ -368,11 +346,10 @@ pub fn Traffic.lay_out(edit self, router: Router) -> Upset {
         and is_way_clear(layout, detour)
     }
 
-    if can_finish(layout, worm) { continue }
-    if scout.detour(router, worm) is some(detour) {
-      detours[id] = detour
-    } else {
-      dissolving.add(id)
+    match Fate.of(worm, router, edit scout) {
+      :untouched => {}
+      :detours(detour) => detours[id] = detour
+      :dissolves => dissolving.add(id)
     }
   }
 
