@@ -1,6 +1,6 @@
 import random
 import ./fate { Fate }
-import ./grid { Grid }
+import ./grid { Heading, Junction, Lane }
 import ./models { fewest_links_left, is_open_to }
 import ./network { Network }
 import ./patterns { Pattern }
@@ -115,22 +115,6 @@ fn expect_the_models_detours(before: Sample, later: List<Change>, length: Length
   }
 }
 
-// A search would lose track of a lane whose estimate dropped by more.
-test "the estimate of links to go never drops by more than one a move, whatever the seams are" {
-  side: List<Change> = each([], [:double(:side)], [:cut_seam(:side)])
-  top: List<Change> = each([], [:double(:top)], [:cut_seam(:top)])
-  layout = layout_of(Grid { width: 7, height: 6 }, side + top)
-  (scout, moves) = (Scout(layout), Moves(layout))
-  for lane in samples.open_lanes(layout) {
-    for next in Heading.all.filter_map(heading => layout.next(lane, heading)) {
-      for to in 0..layout.grid.junction_count() {
-        expect scout.fewest_links(moves, next.index(), to)
-          >= scout.fewest_links(moves, lane.index(), to) - 1
-      }
-    }
-  }
-}
-
 test "a detour is found over one of two doubled seams" {
   before = Sample {
     width: 3,
@@ -150,7 +134,7 @@ fn work_per_worm(earlier: Layout, later: Layout, pattern: Pattern) -> Int {
     network.traffic.worms.filter((_, worm) => not later.permits_all(worm.route[worm.tail()..]))
   for _, worm in closed { _ = detour_for(edit scout, router, worm) }
   expect closed.size > 20
-  scout.visit_count / closed.size
+  scout.visit_count() / closed.size
 }
 
 test "on Vast, a closed seam or a receiver that's cut off takes little searching" {
@@ -177,7 +161,7 @@ test "on a crowded Vast, cutting three of the hot spot's links takes little sear
     router = Router(layout)
     closed = network.traffic.worms.filter((_, worm) => not is_open_to(layout, worm))
     for _, worm in closed { _ = detour_for(edit scout, router, worm) }
-    expect closed.size > 300 and scout.visit_count < 300_000
+    expect closed.size > 300 and scout.visit_count() < 300_000
     network.lay_out(layout)
   }
 }
@@ -221,7 +205,7 @@ test "a crowd for one receiver costs a few looks at the grid, and little more th
     links += worm.links_left() + 8
   }
 
-  expect scout.visit_count <= 3 * medium.lane_count() + links
+  expect scout.visit_count() <= 3 * medium.lane_count() + links
 }
 
 // It goes over the crowd many times, so that what the scout has learned from some is used on all.

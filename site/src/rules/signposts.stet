@@ -6,6 +6,9 @@ import ./moves { Moves }
 // This is more links than any way has, since a shortest one uses no lane twice.
 const no_way = 1_000_000
 
+// Signposts take about as long over this many lanes as a search for a detour does over one visit.
+const signposted_lanes_per_visit = 3
+
 pub type Signposts { links: List<u32> }
 
 pub fn Signposts.to(moves: Moves, junction: Junction) -> Signposts {
@@ -37,3 +40,25 @@ pub fn Signposts.to(moves: Moves, junction: Junction) -> Signposts {
 }
 
 pub fn Signposts.links_from(self, lane: LaneIndex) -> Size { @links[lane] }
+
+// Decides which receivers get signposts. `spent_on` has the visits that the searches for each have
+// made, and `visit_count` measures the work of building, in the same units.
+pub type Signposter {
+  pub readonly built: Map<Junction, Signposts> = Map(),
+  spent_on: Map<Junction, Size> = Map(),
+  pub readonly visit_count: Size = 0,
+}
+
+pub fn Signposter.new() -> Signposter { Signposter {} }
+
+// Thousands of worms may be bound for a hot spot. So once the searches for one receiver have cost
+// as much as signposts to it would, it gets them, and the rest go straight there or dissolve at
+// once. `visits` is what the latest search cost.
+pub fn Signposter.build_once_worthwhile(edit self, moves: Moves, to: Junction, visits: Int) {
+  edit spent = @spent_on.get_or_insert(to, 0)
+  spent += visits
+  cost = moves.lane_count() / signposted_lanes_per_visit
+  if spent < cost or @built.has(to) { return }
+  @built[to] = Signposts.to(moves, to)
+  @visit_count += cost
+}
