@@ -8,7 +8,7 @@ import ./senders { Senders }
 import ./settings { Settings }
 import ./traffic {
   Traffic, Upset, WormId, has_moved, is_at_most_a_move_on, only_adds_worms, only_closed_ways_change,
-  takes_its_turn,
+  reuses_no_id, takes_its_turn,
 }
 import ./worm { Worm }
 
@@ -106,6 +106,11 @@ pub fn Network.tick(edit self, settings: Settings) {
   }
 
   spec ready = @traffic
+  prove every id, worm in old @traffic.worms {
+    ready.worms.get(id) == worm
+      or (settings.knots_snap and (old @stuck).has(id) and not ready.worms.has(id))
+  }
+
   for worm in take @traffic.tick() {
     @tally.delivered += 1
     @events.push(:delivered(worm))
@@ -190,6 +195,13 @@ fn Network.take_off(
   event_for: fn(Worm) -> Event,
   replacements: [Worm] = [],
 ) {
+  proved require every worm in replacements { worm.progress == 0 }
+  claim identical(@traffic.layout, old @traffic.layout) and @tally == old @tally
+  claim reuses_no_id(old @traffic, @traffic)
+  claim every id, worm in old @traffic.worms {
+    if ids.has(id) { not @traffic.worms.has(id) } else { @traffic.worms.get(id) == worm }
+  }
+
   for worm in take @traffic.take_off(ids) { @events.push(event_for(worm)) }
   for worm in replacements { _ = @traffic.send(worm) }
   (@knots, @stuck) = knots.jams_in(@traffic)
@@ -203,6 +215,7 @@ fn Network.snap_old_knots(edit self) {
     @traffic.worms.get(id) == worm or ((old @stuck).has(id) and not @traffic.worms.has(id))
   }
 
+  claim reuses_no_id(old @traffic, @traffic)
   claim if (old @stuck).is_empty() { identical(@traffic, old @traffic) }
   claim every event in @events { event is :snapped(_) or (old @events).has(event) }
 
@@ -234,6 +247,8 @@ pub fn Network.tie_knot(edit self, circle: [Lane]) {
 // Each worm's route is its share of the circle and one lane more, where it meets the next one's
 // tail.
 fn spaced_round(circle: [Lane], count: Size) -> List<Worm> {
+  claim every worm in result { worm.progress == 0 }
+
   two_laps = circle + circle
   List.filled_by(count, k => {
     (from, to) = (k * circle.size / count, (k + 1) * circle.size / count)

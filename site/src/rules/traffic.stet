@@ -85,6 +85,11 @@ pub spec fn only_adds_worms(before: Traffic, after: Traffic) -> Bool {
     and after.holds == before.holds
 }
 
+// No later worm can be mistaken for one that has gone.
+pub spec fn reuses_no_id(before: Traffic, after: Traffic) -> Bool {
+  after.next_id >= before.next_id
+}
+
 // Gives each worm a chance to move, the oldest first, and returns those that are now delivered.
 pub fn Traffic.tick(edit self) -> List<Worm> {
   // No worm loses a segment, changes its route, goes back, or goes before its tail has arrived.
