@@ -1,15 +1,30 @@
 // The search for a shortest way on from a worm's head. One change can call for thousands of these
 // in a frame, so it's an A* search that goes by the table of moves, and has no heap.
-import ./grid { Grid, Heading, Lane, LaneIndex }
+import ./estimates { Estimator }
+import ./grid { Grid, Heading, Junction, Lane, LaneIndex }
 import ./layout { Layout, is_path }
 import ./moves { Moves }
 import ./routes { is_exit }
+import ./signposts { Signposts }
 import ./worm { Worm }
 
 const most_extra_links = 8
 
 // In quarter turns to the right. Going straight on is stacked last, so it's tried first.
 const order_of_turns = [1, 3, 0]
+
+// What steers a search. Signposts to its receiver are exact, so with them it goes straight there.
+pub type Guide = signposts(read Signposts) | estimate(read Estimator)
+
+// No way from the lane's end to the receiver has fewer links than this.
+fn Guide.links_at_least(self, moves: Moves, lane: LaneIndex, to: Junction) -> Int {
+  proved require moves.layout.grid.has(to)
+
+  match self {
+    :signposts(signposts) => signposts.links_from(lane)
+    :estimate(estimator) => estimator.links_at_least(moves, lane, to)
+  }
+}
 
 // One way of reaching a lane, which is then `links` ahead of the worm's head. `previous` is a
 // position in the list of visits.
@@ -60,14 +75,7 @@ spec fn all_follow(layout: Layout, worm: Worm, visits: [Visit], stacks: [List<Vi
   }
 }
 
-// `links_at_least` must never overstate the links from a lane's end to the worm's receiver, nor
-// drop by more than one in a move. The nearer that it is to the truth, the fewer lanes are visited.
-pub fn Search.way_on(
-  edit self,
-  moves: Moves,
-  worm: Worm,
-  links_at_least: fn(LaneIndex) -> Size,
-) -> List<Lane>? {
+pub fn Search.way_on(edit self, moves: Moves, worm: Worm, guide: Guide) -> List<Lane>? {
   proved require worm.progress < worm.route.size
   claim if result is some(way) {
     way.size > 0
@@ -91,7 +99,7 @@ pub fn Search.way_on(
   for visit in starts {
     invariant all_follow(moves.layout, worm, [], stacks)
 
-    links = visit.links + links_at_least(visit.lane)
+    links = visit.links + guide.links_at_least(moves, visit.lane, to)
     if links < stacks.size { stacks[links].push(visit) }
   }
 
@@ -117,7 +125,7 @@ pub fn Search.way_on(
         lane = moves.next(visit.lane, Heading.all[(straight_on + quarter_turns) % 4]) else continue
         if @visited_in[lane] == @number { continue }
         if still_held > 0 and body[body.size - still_held..].has(lane) { continue }
-        links = visit.links + 1 + links_at_least(lane)
+        links = visit.links + 1 + guide.links_at_least(moves, lane, to)
         if links < stacks.size {
           stacks[links].push(Visit { lane, links: visit.links + 1, previous: visits.size - 1 })
         }

@@ -1,6 +1,6 @@
 // Finds a way round for a worm whose way ahead has been closed. The search is steered by exact
 // signposts if its receiver has them, and otherwise by an estimate.
-import ./detour_search { Search }
+import ./detour_search { Guide, Search }
 import ./estimates { Estimator }
 import ./grid { Grid }
 import ./layout { Layout }
@@ -49,12 +49,13 @@ pub fn Scout.detour(edit self, router: Router, worm: Worm) -> Worm? {
   if router.regions[ahead.from] != router.regions[to] { return none }
 
   (moves, earlier) = (router.moves, @search.visit_count)
-  way = if @signposter.built.get(to) is some(signposts) {
-    @search.way_on(moves, worm, lane => signposts.links_from(lane))
+  guide: Guide = if @signposter.built.get(to) is some(signposts) {
+    :signposts(signposts)
   } else {
-    @search.way_on(moves, worm, lane => @estimator.links_at_least(moves, lane, to))
+    :estimate(@estimator)
   }
 
+  way = @search.way_on(moves, worm, guide)
   @signposter.build_once_worthwhile(moves, to, @search.visit_count - earlier)
   worm.rerouted(worm.route[..max(worm.nose() - 1, 0)] + try way)
 }
